@@ -1,6 +1,29 @@
-// Steps that the tests of the routes share.
+// Steps that the tests of the routes share. A scene begins on 2027-03-01.
+import json
 import server/scenarios { TestClient, anonymous, as_user }
 
-pub fn sign_up(name: Str) -> TestClient {
-  as_user(name).with_login(anonymous().post("/join", "name={name}&password={name}+password", :form))
+pub data Person { id: Text, api: TestClient }
+
+pub fn sign_up(name: Str) -> Person {
+  reply = anonymous().post("/join", "name={name}&password={name}+password", :form)
+  Person { id: reply.text_at("id"), api: as_user(name).with_login(reply) }
+}
+
+// A client's file, and two of the people on it.
+pub data File { path: Text, adviser: TestClient, assistant: TestClient }
+
+// Opens a file for a client of that name, with a new adviser and a new assistant.
+pub fn open_file(name: Str = "ann") -> File {
+  (adviser, assistant) = (sign_up("{name}adviser").api, sign_up("{name}assistant"))
+  id = adviser.post("/clients", json.object().put("name", name).finish()).text_at("id")
+  expect adviser.put("/clients/{id}/people/{assistant.id}", `{"role":"assistant"}`).status() == 200
+  File { path: "/clients/{id}", adviser, assistant: assistant.api }
+}
+
+pub fn File.add_person(self, name: Str, role: Str) -> Person {
+  person = sign_up(name)
+  expect @adviser.put("{@path}/people/{person.id}", json.object().put("role", role).finish())
+      .status()
+    == 200
+  person
 }

@@ -8,19 +8,58 @@ pub type Name = Text where 1 <= it.size <= 200
 // The person whose days are counted.
 pub data Client { name: Name }
 
-// Each private row is owned by the id of the client whose file it's in.
-pub type State { pub clients: store.Table<Text, Private<Client>> = store.Table() }
+// What a member is to a client. The adviser is whoever opened the file.
+pub type Role = adviser | client | spouse | assistant
+
+pub data PeopleIndexes { member: store.Index<Text>, adviser: store.Index<Text> }
+
+pub PeopleIndexes is store.Indexes<(Text, Text), Role> {
+  fn add_keys(edit self, key: (Text, Text), role: Role) {
+    (_, member) = key
+    @member.add(member)
+    if role is :adviser { @adviser.add(member) }
+  }
+}
+
+// Every key begins with the id of a client, which also owns the private rows in that client's file.
+pub type State {
+  pub clients: store.Table<Text, Private<Client>> = store.Table(),
+  pub people: store.Table<(Text, Text), Role, store.InMemory, PeopleIndexes> = store.Table(),
+}
+
 pub State is store.Tables
 
 pub const database = saved_state.Database<State>.new()
+
+pub fn State.role(self, client: Str, member: Str) -> Role? { @people.get((client, member)) }
+
+pub fn State.remove_client(edit self, client: Str) {
+  State { clients: _, people: _ } = self  // A new table won't compile until it's listed here.
+  @clients.remove(client)
+  _ = @people.remove_range(:under(client))
+}
 
 pub State is saved_state.Stored {
   keeps_members = true
 
   fn rules(before: State, after: State, edit tx: Tx) {
-    State { clients } = after
+    State { clients, people } = after
 
     is_filed = clients.all_changes(before.clients, (id, _, row) => row is none or row?.owner == id)
     tx.guard_rule("a row belongs to the file that it's in", is_filed)
+
+    by_adviser = clients.all_changes(before.clients, (id, was, _) => {
+      was is none or before.role(id, tx.user_id) == :adviser
+    })
+
+    tx.guard_rule("only the adviser changes a file", by_adviser)
+
+    is_admitted = people.all_changes(before.people, ((client, member), _, role) => {
+      is_opening_or_leaving =
+        member == tx.user_id and (role is none or not before.clients.has(client))
+      is_opening_or_leaving or before.role(client, tx.user_id) == :adviser
+    })
+
+    tx.guard_rule("only the adviser chooses who is on a file", is_admitted)
   }
 }

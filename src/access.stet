@@ -1,0 +1,44 @@
+// Who may do what. Handlers look inside a client's file only through a Viewer.
+import error
+import server/http
+import server/private_rows { Private, Reader }
+import server/saved_state { Tx }
+import ./state { Client, Role, State }
+
+// Someone who is on one client's file.
+pub check Viewer { reader: Reader, member: Text, role: Role }
+
+// Anyone who isn't on the file gets 404, as if it didn't exist.
+pub fn viewer_for(state: State, caller: http.SignedIn<Text>, client: Str) -> Viewer {
+  claim if succeeds { state.role(result.reader.owner, caller.id) == result.role }
+
+  role = error.found(state.role(client, caller.id))
+  Viewer { reader: private_rows.read_as(client), member: caller.id, role }
+}
+
+// The same, for the member whom a change is made for.
+pub fn writer_for(state: State, tx: Tx, client: Str) -> Viewer {
+  claim if succeeds { state.role(result.reader.owner, tx.user_id) == result.role }
+
+  role = error.found(state.role(client, tx.user_id))
+  Viewer { reader: private_rows.read_as(client), member: tx.user_id, role }
+}
+
+pub fn Viewer.require_adviser(self) {
+  if @role is not :adviser {
+    fail error.forbidden("only the adviser may do that", code: "adviser_only")
+  }
+}
+
+// The adviser may take anyone off the file, and the others only themselves.
+pub fn Viewer.permit_removing(self, member: Str) {
+  if member != @member { @require_adviser() }
+}
+
+fn Viewer.open<T: Copy>(self, row: Private<T>) -> T {
+  row.read(@reader) else panic("a row belongs to the file that it's in")
+}
+
+pub fn Viewer.client(self, state: State) -> Client {
+  @open(state.clients.get(@reader.owner) else panic("people are removed along with their file"))
+}

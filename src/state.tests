@@ -1,0 +1,37 @@
+// These break each rule in `State.rules` on purpose, which the routes never do.
+
+// Ann's file, with Ada as its adviser and Sam as her spouse.
+fn anns_file() -> State {
+  var state = State {}
+  state.clients.put("ann", client_row("ann"))
+  state.people.put(("ann", "ada"), :adviser)
+  state.people.put(("ann", "sam"), :spouse)
+  state
+}
+
+fn client_row(owner: Str) -> Private<Client> { Private(owner, Client { name: "A client" }) }
+
+fn is_allowed(member: Str, make_edit: fn(edit State)) -> Bool {
+  before = anns_file()
+  var after = copy before, tx = saved_state.fake_tx(member, Moment.epoch())
+  make_edit(edit after)
+  saved_state.run_rules(before, after, edit tx)
+  tx.broken_rule is none
+}
+
+test "a row belongs to the file that it's in" {
+  expect is_allowed("ada", state => state.clients.put("bo", client_row("bo")))
+  expect not is_allowed("ada", state => state.clients.put("bo", client_row("ann")))
+}
+
+test "only the adviser changes a file" {
+  expect is_allowed("ada", state => state.remove_client("ann"))
+  expect not is_allowed("sam", state => state.clients.remove("ann"))
+}
+
+test "only the adviser chooses who is on a file" {
+  expect is_allowed("ada", state => state.people.put(("ann", "eve"), :assistant))
+  expect is_allowed("sam", state => state.people.remove(("ann", "sam")))
+  expect not is_allowed("sam", state => state.people.put(("ann", "sam"), :adviser))
+  expect not is_allowed("eve", state => state.people.put(("ann", "eve"), :assistant))
+}
