@@ -1,0 +1,122 @@
+// Sets of calendar days, and how many of them fall in a window.
+import time { Date }
+
+// A date, as a count from 1970-01-01. The range ends in 2243, long after any trip's last window.
+pub type Day = Int where 0 <= it <= 100_000
+
+pub fn date_of(day: time.DayNumber) -> Date { Date.from_day_number(day) }
+
+// The days from `from` up to, but not including, `until`. It's empty unless `from < until`.
+pub data Span { from: Day, until: Day }
+
+pub spec fn is_counted(spans: [Span], day: Int) -> Bool {
+  any span in spans { span.from <= day < span.until }
+}
+
+// How many of the days in `from..until` are in at least one of the spans.
+pub spec fn days_in(spans: [Span], from: Int, until: Int) -> Int {
+  claim result >= 0
+  decreases max(until - from, 0)
+
+  if until <= from {
+    0
+  } else {
+    days_in(spans, from, until - 1) + Int(is_counted(spans, until - 1))
+  }
+}
+
+// Running totals of the days in some spans, so that any window is counted in constant time.
+pub type Tally {
+  pub readonly spans: ProofOnly<List<Span>>,
+  pub readonly extent: Span,
+  totals: List<Size>,
+}
+  claim every span in @spans { @extent.from <= span.from and span.until <= @extent.until }
+  claim @extent.from <= @extent.until and @totals.size == @extent.until - @extent.from + 1
+  claim every at, total in @totals { total == days_in(@spans, @extent.from, @extent.from + at) }
+
+// The spans may overlap, and come in any order.
+pub fn Tally.of(spans: [Span]) -> Tally {
+  claim result.spans == spans
+
+  extent = extent_of(spans)
+  marks = mark_days(spans, extent)
+  var totals: List<Size> = [0], total = 0
+  for done, is_marked in marks {
+    invariant totals.size == done + 1 and total == days_in(spans, extent.from, extent.from + done)
+    invariant every at, earlier in totals {
+      earlier == days_in(spans, extent.from, extent.from + at)
+    }
+
+    total += Int(is_marked)
+    totals.push(total)
+  }
+
+  Tally { spans: proof_only(spans), extent, totals }
+}
+
+fn extent_of(spans: [Span]) -> Span {
+  claim result.from <= result.until
+  claim every span in spans { result.from <= span.from and span.until <= result.until }
+
+  from = spans.map(span => span.from).min() else return Span { from: 0, until: 0 }
+  var until = from
+  for span in spans { until = max(until, span.until) }
+  Span { from, until }
+}
+
+fn mark_days(spans: [Span], extent: Span) -> List<Bool> {
+  proved require extent.from <= extent.until
+  proved require every span in spans { extent.from <= span.from and span.until <= extent.until }
+  claim result.size == extent.until - extent.from
+  claim every at, mark in result { mark == is_counted(spans, extent.from + at) }
+
+  var marks = List.filled(extent.until - extent.from, false)
+  for done, span in spans {
+    invariant every at, mark in marks { mark == is_counted(spans[..done], extent.from + at) }
+
+    for day in span.from..span.until {
+      invariant every at, mark in marks {
+        mark == (is_counted(spans[..done], extent.from + at) or span.from <= extent.from + at < day)
+      }
+
+      marks[day - extent.from] = true
+    }
+  }
+
+  marks
+}
+
+// The number of counted days in `from..until`.
+pub fn Tally.count(self, from: Int, until: Int) -> Int {
+  claim result == days_in(@spans, from, until)
+
+  (low, high) = (max(from, @extent.from), min(until, @extent.until))
+  if high <= low {
+    proof no_days_in(@spans, from, until)
+    return 0
+  }
+
+  proof no_days_in(@spans, from, low)
+  proof no_days_in(@spans, high, until)
+  proof days_add_up(@spans, from, low, high)
+  proof days_add_up(@spans, from, high, until)
+  proof days_add_up(@spans, @extent.from, low, high)
+  @totals[high - @extent.from] - @totals[low - @extent.from]
+}
+
+proof fn no_days_in(spans: [Span], from: Int, until: Int) {
+  require every day in from..until { not is_counted(spans, day) }
+  claim days_in(spans, from, until) == 0
+  decreases max(until - from, 0)
+
+  if from < until { no_days_in(spans, from, until - 1) }
+}
+
+proof fn days_add_up(spans: [Span], from: Int, middle: Int, until: Int) {
+  require from <= middle <= until
+  claim days_in(spans, from, middle) + days_in(spans, middle, until) == days_in(spans, from, until)
+  decreases until - middle
+
+  if middle < until { days_add_up(spans, from, middle, until - 1) }
+}

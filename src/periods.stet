@@ -1,0 +1,54 @@
+// The period of a rule. Every day is the last day of exactly one of its windows.
+import json { Json }
+import time { Date }
+import ./days { Day, date_of }
+
+pub type DayCount = Int where 1 <= it <= 3_660
+pub type MonthCount = Int where 1 <= it <= 120
+
+const common_year = 2001
+
+pub data MonthAndDay { month: time.Month, day: time.Day }
+  where day <= time.days_in_month(common_year, month), "must be a date that every year has"
+
+pub type Period = days(DayCount) | months(MonthCount) | year_from(MonthAndDay)
+pub Period is Json
+
+// No window has more days than this.
+pub fn Period.longest(self) -> Int {
+  match self {
+    :days(count) => count
+    :months(count) => count * 31
+    :year_from(_) => 366
+  }
+}
+
+// The first day of the window that ends on `last`. For a fixed year, that's the year to date.
+pub fn Period.window_start(self, last: Day) -> time.DayNumber {
+  claim last - @longest() < result <= last
+  claim if self is :days(count) { last - result + 1 == count }
+
+  match self {
+    :days(count) => last - count + 1
+    :months(count) => months_before(date_of(last), count).day_number() + 1
+    :year_from(first) => latest_anniversary(date_of(last), first).day_number()
+  }
+}
+
+fn months_before(date: Date, count: MonthCount) -> Date {
+  claim 1 <= time.epoch_day(date) - time.epoch_day(result) <= count * 31
+
+  date.plus_months(-count) else panic("a Day is long after the year 0")
+}
+
+fn latest_anniversary(date: Date, first: MonthAndDay) -> Date {
+  claim result.month == first.month and result.day == first.day
+  claim 0 <= time.epoch_day(date) - time.epoch_day(result) < 366
+
+  has_come = (first.month, first.day) <= (date.month, date.day)
+  Date {
+    year: if has_come { date.year } else { date.year - 1 },
+    month: first.month,
+    day: first.day,
+  }
+}

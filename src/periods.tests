@@ -1,0 +1,28 @@
+fn start(period: Period, last: Str) -> Text {
+  date = Date.parse(last) else panic("not a date")
+  "{date_of(period.window_start(date.day_number()))}"
+}
+
+test "a window of days includes its last day" {
+  expect start(:days(180), "2027-06-29") == "2027-01-01"
+  expect start(:days(1), "2027-06-29") == "2027-06-29"
+}
+
+test "a window of months follows the calendar" {
+  expect start(:months(12), "2027-12-31") == "2027-01-01"
+  expect start(:months(12), "2028-02-29") == "2027-03-01"
+  expect start(:months(12), "2029-02-28") == "2028-02-29"
+  expect start(:months(1), "2027-03-28") == "2027-03-01"
+  expect start(:months(1), "2027-03-31") == "2027-03-01"
+}
+
+test "a tax year starts again on its first day" {
+  british: Period = :year_from(MonthAndDay { month: 4, day: 6 })
+  expect start(british, "2028-04-05") == "2027-04-06"
+  expect start(british, "2028-04-06") == "2028-04-06"
+}
+
+test "a year can't start on a leap day" {
+  expect json.try_decode<Period>(`{"year_from":{"month":2,"day":28}}`) is not none
+  expect json.try_decode<Period>(`{"year_from":{"month":2,"day":29}}`) is none
+}
