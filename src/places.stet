@@ -1,0 +1,63 @@
+// Countries, and what their clocks show.
+import tzdata
+import zone { LocalTime, Zone }
+import ./days { Day }
+
+// Each line has a country's code and then its zones. It's from zone.tab in IANA's tz database
+// 2025b, with Kosovo added, and without Busingen, whose clocks are Berlin's. Saved trips name
+// these, so add to the file but don't remove from it.
+const zone_table: [u8] = embed "country_zones.txt"
+const country_zones: Map<Text, List<Text>> = read_zone_table()
+
+fn read_zone_table() -> Map<Text, List<Text>> {
+  var zones = Map<Text, List<Text>>()
+  text = zone_table.utf8() else panic("the table is ASCII")
+  for line in text.lines() {
+    words = line.words().list()
+    for name in words[1..] { zones.get_or_insert(words[0], []).push(name) }
+  }
+
+  zones
+}
+
+pub type Country = Text where country_zones.has(it), "must be an ISO country code, such as US or GB"
+
+const first_year = 2000
+const last_year = 2099
+
+// A departure or an arrival. Days are counted by `local`, and `at` puts waypoints in order.
+pub data Waypoint { country: Country, zone: Text, local: LocalTime, at: Moment, starts_day: Bool }
+  where first_year <= local.date.year <= last_year
+
+pub type PlaceError = zone_needed | foreign_zone | skipped_time | out_of_range
+
+// `zone_name` may be left out if the country has only one.
+pub fn Waypoint.new(country: Country, zone_name: Str?, local: LocalTime) -> Waypoint {
+  if not (first_year <= local.date.year <= last_year) { fail PlaceError.out_of_range }
+
+  name = choose_zone(country, zone_name)
+  clock = load_zone(name)
+  at = match clock.to_moment(local) {
+    :unique(moment) | :ambiguous(moment, _) => moment
+    :skipped(_, _) => fail PlaceError.skipped_time
+  }
+
+  Waypoint { country, zone: name, local, at, starts_day: at == clock.start_of_day(local.date) }
+}
+
+fn choose_zone(country: Country, zone_name: Str?) -> Text {
+  names = country_zones.get(country) else panic("a Country is in the table")
+  if zone_name is some(name) {
+    return names.first_where(known => known == name) else fail PlaceError.foreign_zone
+  }
+
+  [only] = names else fail PlaceError.zone_needed
+  only
+}
+
+fn load_zone(name: Str) -> Zone {
+  tzdata.load(name) else panic("tzdata has every zone in the table")
+}
+
+// The local date.
+pub fn Waypoint.day(self) -> Day { @local.date.day_number() }
