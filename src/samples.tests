@@ -1,9 +1,32 @@
 // Short ways to write travel in tests.
 import zone { LocalTime }
+import ./itineraries { Itinerary, Leg }
 import ./places { Waypoint }
 
 // Reads "FR 2027-06-01T09:00", which may have a zone's name after it.
 pub fn waypoint(text: Str) -> Waypoint {
   words = text.words().list()
   Waypoint(copy words[0], words.get(2), LocalTime.read(words[1]) else panic("not a local time"))
+}
+
+// Reads two waypoints with " > " between them, and perhaps " transit" at the end.
+pub fn leg(text: Str) -> Leg {
+  ends = text.trim_suffix(" transit").split('>').list()
+  Leg {
+    departure: waypoint(ends[0]),
+    arrival: waypoint(ends[1]),
+    is_transit: text.ends_with(" transit"),
+  }
+}
+
+// The client of the tests lives in the Emirates.
+pub fn itinerary(legs: [Str]) -> Itinerary { Itinerary(legs.map(text => leg(text)), "AE") }
+
+// The legs of a trip to one country, which arrives on `first` and leaves on `last`.
+pub fn out_and_back(country: Str, first: Str, last: Str) -> List<Text> {
+  ["AE {first}T04:00 > {country} {first}T10:00", "{country} {last}T12:00 > AE {last}T23:00"]
+}
+
+pub fn round_trip(country: Str, first: Str, last: Str) -> Itinerary {
+  itinerary(out_and_back(country, first, last).map(text => text[..]))
 }

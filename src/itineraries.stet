@@ -1,0 +1,98 @@
+// The legs of one trip, and the stops between them.
+import server/store
+import ./days { Day, Span }
+import ./places { Country, Waypoint }
+
+// `is_transit` says that the stop after this leg is only a connection.
+pub data Leg { departure: Waypoint, arrival: Waypoint, is_transit: Bool = false }
+
+// A round trip from home, with no gap in it, so the client's whereabouts are known throughout.
+pub type Itinerary { pub readonly legs: List<Leg> } where legs.size >= 2
+pub Itinerary is store.Row
+
+pub type ItineraryError =
+  | not_a_round_trip
+  | arrives_too_soon(leg: Size)
+  | leaves_too_soon(leg: Size)
+  | leaves_elsewhere(leg: Size)
+
+pub fn Itinerary.new(take legs: List<Leg>, home: Country) -> Itinerary {
+  if legs.size < 2
+      or legs[0].departure.country != home
+      or legs[legs.size - 1].arrival.country != home {
+    fail ItineraryError.not_a_round_trip
+  }
+
+  for at, leg in legs {
+    if leg.arrival.at < leg.departure.at { fail ItineraryError.arrives_too_soon(at) }
+    if at == 0 { continue }
+
+    landed = legs[at - 1].arrival
+    if leg.departure.at <= landed.at { fail ItineraryError.leaves_too_soon(at) }
+    if leg.departure.country != landed.country { fail ItineraryError.leaves_elsewhere(at) }
+  }
+
+  Itinerary { legs }
+}
+
+pub fn Itinerary.start(self) -> read Waypoint { @legs[0].departure }
+pub fn Itinerary.end(self) -> read Waypoint { @legs[@legs.size - 1].arrival }
+
+// One trip may leave at the very moment that another gets home.
+pub fn Itinerary.overlaps(self, other: Itinerary) -> Bool {
+  claim every moment: Moment {
+    if @is_away(moment) and other.is_away(moment) { result }
+  }
+
+  @start().at < other.end().at and other.start().at < @end().at
+}
+
+pub spec fn Itinerary.is_away(self, moment: Moment) -> Bool {
+  @legs[0].departure.at <= moment < @legs[@legs.size - 1].arrival.at
+}
+
+// An unbroken time in a group of countries. Stop n is the one between leg n and the next.
+pub data Visit {
+  first_stop: Size,
+  first_day: Day,
+  last_day: Day,
+  starts_day: Bool,       // It began at the first instant of `first_day`.
+  connection: Duration?,  // Its length, if it's a single stop that's marked as transit.
+}
+
+// A leg from one of the countries to another doesn't end a visit, so a night train is part of it.
+pub fn Itinerary.visits(self, countries: [Country]) -> List<Visit> {
+  var visits = List<Visit>(), was_inside = false
+  for stop in 0..@legs.size - 1 {
+    is_inside = countries.has(@legs[stop].arrival.country)
+    if is_inside and was_inside {
+      visits[visits.size - 1].continue_with(@visit_at(stop))
+    } else if is_inside {
+      visits.push(@visit_at(stop))
+    }
+
+    was_inside = is_inside
+  }
+
+  visits
+}
+
+// Someone who crosses time zones may leave on an earlier date than they came.
+fn Itinerary.visit_at(self, stop: Size) -> Visit {
+  arrival = @legs[stop].arrival
+  departure = @legs[stop + 1].departure
+  Visit {
+    first_stop: stop,
+    first_day: min(arrival.day(), departure.day()),
+    last_day: max(arrival.day(), departure.day()),
+    starts_day: arrival.starts_day and arrival.day() <= departure.day(),
+    connection: if @legs[stop].is_transit { departure.at - arrival.at } else { none },
+  }
+}
+
+fn Visit.continue_with(edit self, next: Visit) {
+  @starts_day = @starts_day and @first_day <= next.first_day
+  @first_day = min(@first_day, next.first_day)
+  @last_day = max(@last_day, next.last_day)
+  @connection = none
+}
