@@ -1,6 +1,8 @@
 // Short ways to write travel in tests.
 import zone { LocalTime }
 import ./itineraries { Itinerary, Leg }
+import ./limits { Counting, MaxDays, Rule }
+import ./periods { Period }
 import ./places { Waypoint }
 
 // Reads "FR 2027-06-01T09:00", which may have a zone's name after it.
@@ -29,4 +31,13 @@ pub fn out_and_back(country: Str, first: Str, last: Str) -> List<Text> {
 
 pub fn round_trip(country: Str, first: Str, last: Str) -> Itinerary {
   itinerary(out_and_back(country, first, last).map(text => text[..]))
+}
+
+// A rule for France and Italy together, which doesn't count transit.
+pub fn europe(
+  max_days: MaxDays = 90,
+  period: Period = :days(180),
+  counts: Counting = :partial_days,
+) -> Rule {
+  Rule { name: "Europe", countries: ["FR", "IT"], max_days, period, counts, counts_transit: false }
 }

@@ -1,0 +1,65 @@
+import ./days { Tally }
+import ./samples { europe, itinerary, round_trip }
+
+fn Rule.total(self, trip: Itinerary) -> Int { Tally.of(@spans(trip)).count(0, 100_000) }
+
+// A trip's partial days, midnights and whole days in Europe.
+fn totals(trip: Itinerary) -> List<Int> {
+  Counting.all.map(counts => europe(counts: counts).total(trip))
+}
+
+test "each rule counts by its own definition" {
+  expect totals(round_trip("FR", "2027-06-01", "2027-06-04")) == [4, 3, 2]
+  expect totals(round_trip("FR", "2027-06-01", "2027-06-02")) == [2, 1, 0]
+  expect totals(round_trip("FR", "2027-06-01", "2027-06-01")) == [1, 0, 0]
+  expect totals(round_trip("GB", "2027-06-01", "2027-06-04")) == [0, 0, 0]
+}
+
+test "midnight is the country's own, and not the one at home or in UTC" {
+  trip = itinerary([
+    "AE 2027-06-01T18:00 > FR 2027-06-01T23:50",
+    "FR 2027-06-02T00:10 > AE 2027-06-02T09:00",
+  ])
+  expect totals(trip) == [2, 1, 0]
+}
+
+test "00:00 is part of the date that it begins" {
+  trip = itinerary([
+    "AE 2027-06-01T18:00 > FR 2027-06-02T00:00",
+    "FR 2027-06-03T00:00 > AE 2027-06-03T09:00",
+  ])
+  expect totals(trip) == [2, 1, 1]
+}
+
+test "a night train between a rule's countries is time in them" {
+  trip = itinerary([
+    "AE 2027-06-01T08:00 > FR 2027-06-01T13:00",
+    "FR 2027-06-02T20:00 > IT 2027-06-03T08:00",
+    "IT 2027-06-04T08:00 > AE 2027-06-04T16:00",
+  ])
+  expect totals(trip) == [4, 3, 2]
+}
+
+fn connection_in_paris(leaves: Str) -> Itinerary {
+  itinerary([
+    "AE 2027-06-01T17:00 > FR 2027-06-01T22:00 transit",
+    "FR {leaves} > GB 2027-06-02T23:00",
+    "GB 2027-06-04T08:00 > AE 2027-06-04T19:00",
+  ])
+}
+
+test "transit is let off only if the rule says so, and it's short enough" {
+  (short, long) = (connection_in_paris("2027-06-02T21:59"), connection_in_paris("2027-06-02T22:00"))
+  expect totals(short) == [0, 0, 0] and totals(long) == [2, 1, 0]
+  expect Rule { ..europe(), counts_transit: true }.total(short) == 2
+  expect Rule { ..europe(), transit_hours: 48 }.total(long) == 0
+}
+
+test "a chain of connections inside a rule's countries isn't transit" {
+  trip = itinerary([
+    "AE 2027-06-01T08:00 > FR 2027-06-01T13:00 transit",
+    "FR 2027-06-02T08:00 > IT 2027-06-02T10:00 transit",
+    "IT 2027-06-03T08:00 > AE 2027-06-03T16:00",
+  ])
+  expect totals(trip) == [3, 2, 1]
+}
