@@ -3,6 +3,7 @@ import error
 import server/http
 import server/private_rows { Private, Reader }
 import server/saved_state { Tx }
+import ./limits { Rule }
 import ./state { Client, Role, State }
 
 // Someone who is on one client's file.
@@ -24,6 +25,8 @@ pub fn writer_for(state: State, tx: Tx, client: Str) -> Viewer {
   Viewer { reader: private_rows.read_as(client), member: tx.user_id, role }
 }
 
+pub fn Viewer.client_id(self) -> Str { @reader.owner }
+
 pub fn Viewer.require_adviser(self) {
   if @role is not :adviser {
     fail error.forbidden("only the adviser may do that", code: "adviser_only")
@@ -41,4 +44,9 @@ fn Viewer.open<T: Copy>(self, row: Private<T>) -> T {
 
 pub fn Viewer.client(self, state: State) -> Client {
   @open(state.clients.get(@reader.owner) else panic("people are removed along with their file"))
+}
+
+// Each rule with its id, oldest first.
+pub fn Viewer.rules(self, state: State) -> List<(Text, Rule)> {
+  state.limits.all().under(@client_id()).to_list().map((((_, id), row)) => (id, @open(row)))
 }

@@ -5,6 +5,7 @@ import server/http { Created, Reply, Request, Response, SignedIn }
 import server/private_rows { Private }
 import server/verbs { Verbs }
 import ./access
+import ./places { Country }
 import ./state { database, Client, Name, Role }
 
 const max_clients = 1_000  // of one adviser
@@ -19,8 +20,8 @@ pub fn add_routes(edit router: http.Router<Text>) {
   router.write("DELETE /clients/:client/people/:id", remove_person)
 }
 
-data NewClient is Json { name: Name }
-data ClientReply is Json { id: Text, name: Text, role: Role }
+data NewClient is Json { name: Name, home: Country }
+data ClientReply is Json { id: Text, name: Text, home: Text, role: Role }
 data ClientsReply is Json { clients: List<ClientReply>, next: Text? }
 data PageWanted is http.Query { from: Text = "" }
 
@@ -29,7 +30,7 @@ fn list(caller: SignedIn<Text>, request: Request, wanted: PageWanted) -> Clients
     seats = state.people.all_with_key(it => it.member, caller.id)
     page = seats.page(wanted.from, 100, ((id, _), role) => {
       client = access.viewer_for(state, caller, id).client(state)
-      some(ClientReply { id, name: client.name, role })
+      some(ClientReply { id, name: client.name, home: client.home, role })
     })
 
     ClientsReply { clients: page.items, next: page.next }
@@ -43,9 +44,9 @@ fn create(caller: SignedIn<Text>, request: Request, new: NewClient) -> Response 
     }
 
     id = tx.new_id()
-    state.clients.insert(id, Private(id, Client { name: new.name }))
+    state.clients.insert(id, Private(id, Client { name: new.name, home: new.home }))
     state.people.insert((id, tx.user_id), :adviser)
-    Created(ClientReply { id, name: new.name, role: :adviser }).respond()
+    Created(ClientReply { id, name: new.name, home: new.home, role: :adviser }).respond()
   })
 }
 

@@ -13,6 +13,7 @@ import server/saved_state
 import ./access
 import ./accounts
 import ./client_routes
+import ./rule_routes
 import ./state { database }
 
 // With the claims on these two, a client's rows can only be read for someone who is on that file.
@@ -21,6 +22,7 @@ claim never uses private_rows.read_as except [access.viewer_for, access.writer_f
 fn add_routes(edit router: http.Router<Text>) {
   accounts.add_routes(edit router)
   client_routes.add_routes(edit router)
+  rule_routes.add_routes(edit router)
   router.health("/healthz", () => true)
 }
 

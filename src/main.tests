@@ -2,6 +2,8 @@
 import server/access_test { Customer }
 import server/request_search
 import server/scenarios { kill, start }
+import ./limits { Rule }
+import ./samples { europe }
 import ./scenes { open_file }
 
 fn with_server(scene: fn()) { scenarios.run(main, scene) }
@@ -19,6 +21,7 @@ test "a client's file survives a crash" with scenarios {
 // route one here.
 fn set_up_customer(name: Str) -> Customer {
   file = open_file(name)
+  _ = file.add_rule(Rule { ..europe(10), name: "{name} in Europe" })
   spouse = file.add_person("{name}spouse", "spouse")
   removal = file.adviser.new_request("DELETE", "{file.path}/people/{spouse.id}", "")
   Customer { people: [file.adviser, file.assistant], leavers: [(spouse.api, removal)] }

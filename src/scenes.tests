@@ -1,6 +1,7 @@
 // Steps that the tests of the routes share. A scene begins on 2027-03-01.
 import json
 import server/scenarios { TestClient, anonymous, as_user }
+import ./limits { Rule }
 
 pub data Person { id: Text, api: TestClient }
 
@@ -15,7 +16,8 @@ pub data File { path: Text, adviser: TestClient, assistant: TestClient }
 // Opens a file for a client of that name, with a new adviser and a new assistant.
 pub fn open_file(name: Str = "ann") -> File {
   (adviser, assistant) = (sign_up("{name}adviser").api, sign_up("{name}assistant"))
-  id = adviser.post("/clients", json.object().put("name", name).finish()).text_at("id")
+  id = adviser.post("/clients", json.object().put("name", name).put("home", "AE").finish())
+    .text_at("id")
   expect adviser.put("/clients/{id}/people/{assistant.id}", `{"role":"assistant"}`).status() == 200
   File { path: "/clients/{id}", adviser, assistant: assistant.api }
 }
@@ -26,4 +28,9 @@ pub fn File.add_person(self, name: Str, role: Str) -> Person {
       .status()
     == 200
   person
+}
+
+// Returns the new rule's path.
+pub fn File.add_rule(self, rule: Rule) -> Text {
+  "{@path}/rules/{@adviser.post("{@path}/rules", json.encode(rule)).text_at("id")}"
 }

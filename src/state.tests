@@ -1,4 +1,5 @@
 // These break each rule in `State.rules` on purpose, which the routes never do.
+import ./samples { europe }
 
 // Ann's file, with Ada as its adviser and Sam as her spouse.
 fn anns_file() -> State {
@@ -6,10 +7,13 @@ fn anns_file() -> State {
   state.clients.put("ann", client_row("ann"))
   state.people.put(("ann", "ada"), :adviser)
   state.people.put(("ann", "sam"), :spouse)
+  state.limits.put(("ann", "europe"), Private("ann", europe(10)))
   state
 }
 
-fn client_row(owner: Str) -> Private<Client> { Private(owner, Client { name: "A client" }) }
+fn client_row(owner: Str) -> Private<Client> {
+  Private(owner, Client { name: "A client", home: "AE" })
+}
 
 fn is_allowed(member: Str, make_edit: fn(edit State)) -> Bool {
   before = anns_file()
@@ -22,6 +26,7 @@ fn is_allowed(member: Str, make_edit: fn(edit State)) -> Bool {
 test "a row belongs to the file that it's in" {
   expect is_allowed("ada", state => state.clients.put("bo", client_row("bo")))
   expect not is_allowed("ada", state => state.clients.put("bo", client_row("ann")))
+  expect not is_allowed("ada", state => state.limits.put(("ann", "new"), Private("bo", europe())))
 }
 
 test "only the adviser changes a file" {
@@ -34,4 +39,15 @@ test "only the adviser chooses who is on a file" {
   expect is_allowed("sam", state => state.people.remove(("ann", "sam")))
   expect not is_allowed("sam", state => state.people.put(("ann", "sam"), :adviser))
   expect not is_allowed("eve", state => state.people.put(("ann", "eve"), :assistant))
+}
+
+test "only the adviser sets limits" {
+  expect is_allowed("ada", state => state.limits.remove(("ann", "europe")))
+  expect not is_allowed("sam", state => state.limits.remove(("ann", "europe")))
+}
+
+test "removing a client leaves none of their rows" {
+  var state = anns_file()
+  state.remove_client("ann")
+  expect state.clients.size() + state.people.size() + state.limits.size() == 0
 }

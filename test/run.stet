@@ -24,7 +24,7 @@ fn main() {
   login = Login { name: "ann", password: "a long password" }
   token = api.post_json<Joined>("/join", json.encode(login)).token
   api.auth = web.bearer_from_secret(copy token, url)
-  _ = api.post_json<Saved>("/clients", `{"name":"Ann"}`)
+  _ = api.post_json<Saved>("/clients", `{"name":"Ann","home":"AE"}`)
 
   // On Windows, :term is a kill.
   stopped = exec.stop(server, :term, 10s)

@@ -1,0 +1,78 @@
+// The routes for the rules on a client's file.
+import error
+import format { Flat }
+import json { Json }
+import server/http { Created, Reply, Request, Response, SignedIn }
+import server/private_rows { Private }
+import server/verbs { Verbs }
+import ./access { Viewer }
+import ./limits { Rule }
+import ./state { database, State }
+
+const max_rules = 50  // on one file
+
+pub fn add_routes(edit router: http.Router<Text>) {
+  router.read("GET /clients/:client/rules", list)
+
+  // allow(mass-assignment): the adviser enters all of a rule
+  router.write("POST /clients/:client/rules", create)
+
+  // allow(mass-assignment): the adviser enters all of a rule
+  router.write("PUT /clients/:client/rules/:id", change)
+  router.write("DELETE /clients/:client/rules/:id", delete)
+}
+
+data RuleReply is Json { id: Text, rule: Flat<Rule> }
+data RulesReply is Json { rules: List<RuleReply> }
+
+fn list(caller: SignedIn<Text>, request: Request, client: Str) -> RulesReply {
+  database.read(request, state => {
+    rules = access.viewer_for(state, caller, client).rules(state)
+    RulesReply { rules: rules.map(((id, rule)) => RuleReply { id, rule: Flat(rule) }) }
+  })
+}
+
+fn create(caller: SignedIn<Text>, request: Request, client: Str, rule: Rule) -> Response {
+  database.write(request, caller, (state, tx) => {
+    viewer = access.writer_for(state, tx, client)
+    viewer.require_adviser()
+    if state.limits.count_under(client) >= max_rules {
+      fail error.conflict("a file has at most {max_rules} rules", code: "over_quota")
+    }
+
+    Created(save(edit state, viewer, tx.new_id(), rule)).respond()
+  })
+}
+
+fn change(caller: SignedIn<Text>, request: Request, client: Str, id: Str, rule: Rule) -> Response {
+  database.write(request, caller, (state, tx) => {
+    viewer = access.writer_for(state, tx, client)
+    viewer.require_adviser()
+    if not state.limits.has((client, id)) { fail error.not_found() }
+
+    http.json_of(200, save(edit state, viewer, id, rule))
+  })
+}
+
+fn save(edit state: State, viewer: Viewer, id: Str, rule: Rule) -> RuleReply {
+  if rule.countries.has(viewer.client(state).home) {
+    fail error.new(
+      422,
+      "days at home aren't counted, so a rule can't name the home country",
+      code: "home_country",
+    )
+  }
+
+  state.limits.put((viewer.client_id(), id), Private(viewer.client_id(), rule))
+  RuleReply { id, rule: Flat(rule) }
+}
+
+fn delete(caller: SignedIn<Text>, request: Request, client: Str, id: Str) -> Response {
+  database.write(request, caller, (state, tx) => {
+    access.writer_for(state, tx, client).require_adviser()
+    if not state.limits.has((client, id)) { fail error.not_found() }
+
+    state.limits.remove((client, id))
+    http.empty(204)
+  })
+}

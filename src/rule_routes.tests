@@ -1,0 +1,34 @@
+import server/scenarios
+import ./main
+import ./samples { europe }
+import ./scenes { open_file }
+
+const british = `{"name":"UK","countries":["GB"],"max_days":45,"counts":"midnights",`
+  + `"counts_transit":false,"period":{"year_from":{"month":4,"day":6}}}`
+
+test "the adviser enters, changes and removes rules, and the others only read them" with scenarios {
+  scenarios.run(main.main, () => {
+    file = open_file()
+    (rules, rule) = ("{file.path}/rules", file.add_rule(europe()))
+    expect file.assistant.get(rules).int_at("rules.0.period.days") == 180
+    expect file.assistant.post(rules, british).status() == 403
+    expect file.assistant.put(rule, british).status() == 403
+    expect file.assistant.delete(rule).status() == 403
+
+    expect file.adviser.put(rule, british).status() == 200
+    expect file.assistant.get(rules).text_at("rules.0.counts") == "midnights"
+    expect file.adviser.delete(rule).status() == 204
+    expect file.adviser.put(rule, british).status() == 404
+    expect file.assistant.get(rules).int_at("rules.size") == 0
+  })
+}
+
+test "a rule that couldn't be counted is refused" with scenarios {
+  scenarios.run(main.main, () => {
+    file = open_file()
+    rules = "{file.path}/rules"
+    expect file.adviser.post(rules, british.replace("GB", "UK")).text_at("field") == "countries[0]"
+    expect file.adviser.post(rules, british.replace("45", "-1")).text_at("field") == "max_days"
+    expect file.adviser.post(rules, british.replace("GB", "AE")).text_at("error") == "home_country"
+  })
+}
