@@ -105,7 +105,7 @@ pub fn Tally.count(self, from: Int, until: Int) -> Int {
   @totals[high - @extent.from] - @totals[low - @extent.from]
 }
 
-proof fn no_days_in(spans: [Span], from: Int, until: Int) {
+pub proof fn no_days_in(spans: [Span], from: Int, until: Int) {
   require every day in from..until { not is_counted(spans, day) }
   claim days_in(spans, from, until) == 0
   decreases max(until - from, 0)
