@@ -1,5 +1,6 @@
 // Short ways to write travel in tests.
 import zone { LocalTime }
+import ./booking { Calendar, Trip }
 import ./itineraries { Itinerary, Leg }
 import ./limits { Counting, MaxDays, Rule }
 import ./periods { Period }
@@ -40,4 +41,14 @@ pub fn europe(
   counts: Counting = :partial_days,
 ) -> Rule {
   Rule { name: "Europe", countries: ["FR", "IT"], max_days, period, counts, counts_transit: false }
+}
+
+pub fn trip_of(itinerary: Itinerary) -> Trip { Trip { itinerary, purpose: :work, requested_by: "sam" } }
+
+// A rule's id is its name, and a trip's is the date that it leaves.
+pub fn calendar_of(rules: [Rule], trips: [Itinerary]) -> Calendar {
+  Calendar {
+    rules: rules.map(rule => (copy rule.name, copy rule)),
+    trips: trips.map(trip => ("{trip.start().local.date}", trip_of(trip))),
+  }
 }

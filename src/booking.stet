@@ -1,0 +1,100 @@
+// Decides whether a trip may be booked. Past and planned travel are treated alike.
+import ./days { Day, Span, Tally, is_counted }
+import ./itineraries { Itinerary }
+import ./limits { Rule }
+import ./windows { Window, days_in_window }
+
+pub type Purpose = work | family
+
+pub data Trip { itinerary: Itinerary, purpose: Purpose, requested_by: Text }
+
+// What a request is checked against: one client's rules and confirmed trips, each with its id.
+pub data Calendar { rules: List<(Text, Rule)>, trips: List<(Text, Trip)> }
+
+// The days of the confirmed trips that a rule counts.
+pub fn Calendar.spans(self, rule: Rule) -> List<Span> {
+  @trips.flat_map(((_, trip)) => rule.spans(trip.itinerary))
+}
+
+// A confirmed trip that would be over a limit on the last day of `window`.
+pub data Risk { trip_id: Text, window: Window }
+
+// How a trip stands with one rule. `fullest` is none if the rule counts none of its days.
+pub data Finding { rule_id: Text, rule: Rule, fullest: Window?, is_broken: Bool, risks: List<Risk> }
+
+pub data Verdict { overlaps: List<Text>, findings: List<Finding> }
+
+pub fn Verdict.fits(self) -> Bool {
+  @overlaps.is_empty() and not @findings.any(finding => finding.is_broken)
+}
+
+pub fn Calendar.check(self, wanted: Itinerary) -> Verdict {
+  claim result.overlaps.is_empty()
+    == every (_, trip) in @trips { not trip.itinerary.overlaps(wanted) }
+  claim result.fits()
+    == (result.overlaps.is_empty()
+      and every (_, rule) in @rules { is_within_limit(rule, @spans(rule), rule.spans(wanted)) })
+
+  Verdict {
+    overlaps: @trips.filter_map(((id, trip)) => if trip.itinerary.overlaps(wanted) {
+      some(copy id)
+    } else {
+      none
+    }),
+    findings: @rules.map(((id, rule)) => @check_rule(id, rule, wanted)),
+  }
+}
+
+// No window that holds a wanted day is over the limit.
+spec fn is_within_limit(rule: Rule, booked: [Span], wanted: [Span]) -> Bool {
+  every last: Day {
+    if days_in_window(rule.period, wanted, last) > 0 {
+      days_in_window(rule.period, booked + wanted, last) <= rule.max_days
+    }
+  }
+}
+
+// One of the trip's days was within the limit, and with the wanted days it no longer is.
+spec fn is_pushed_over(rule: Rule, trip: [Span], booked: [Span], wanted: [Span]) -> Bool {
+  any day: Day {
+    is_counted(trip, day)
+      and days_in_window(rule.period, booked, day) <= rule.max_days
+      and days_in_window(rule.period, booked + wanted, day) > rule.max_days
+  }
+}
+
+fn Calendar.check_rule(self, rule_id: Str, rule: Rule, wanted: Itinerary) -> Finding {
+  claim result.is_broken == not is_within_limit(rule, @spans(rule), rule.spans(wanted))
+
+  // No confirmed trip is put over the limit without being named.
+  claim every (id, trip) in @trips {
+    if is_pushed_over(rule, rule.spans(trip.itinerary), @spans(rule), rule.spans(wanted)) {
+      result.is_broken and result.risks.any(risk => risk.trip_id == id)
+    }
+  }
+
+  (booked, asked) = (@spans(rule), rule.spans(wanted))
+  prove every day: Day {
+    days_in_window(rule.period, booked + asked, day)
+      <= days_in_window(rule.period, booked, day) + days_in_window(rule.period, asked, day)
+  } by {
+    days.days_in_both(booked, asked, rule.period.window_start(day), day + 1)
+  }
+
+  (added, travel) = (Tally.of(asked), Tally.of(booked + asked))
+  fullest = windows.fullest(rule.period, added, travel)
+  is_broken = fullest is some(window) and window.days > rule.max_days
+  risks = if is_broken { @risks(rule, travel, added) } else { List<Risk>() }
+  Finding { rule_id, rule, fullest, is_broken, risks }
+}
+
+// The confirmed trips that are over the limit in a window that holds a day of `cause`.
+fn Calendar.risks(self, rule: Rule, travel: Tally, cause: Tally) -> List<Risk> {
+  @trips.filter_map(((trip_id, trip)) => {
+    spans = rule.spans(trip.itinerary)
+    Risk {
+      trip_id,
+      window: try windows.first_breach(rule.period, rule.max_days, spans, travel, cause),
+    }
+  })
+}

@@ -1,0 +1,55 @@
+import ./periods { MonthAndDay }
+import ./samples { calendar_of, europe, itinerary, round_trip }
+
+test "the last day that's allowed fits, and one more doesn't" {
+  calendar = calendar_of([europe()], [round_trip("IT", "2027-01-01", "2027-03-01")])
+  expect calendar.check(round_trip("FR", "2027-04-01", "2027-04-30")).fits()
+  expect not calendar.check(round_trip("FR", "2027-04-01", "2027-05-01")).fits()
+}
+
+test "a trip that's within the limit itself is refused if it puts a later one over" {
+  calendar = calendar_of(
+    [europe()],
+    [
+      round_trip("IT", "2027-03-01", "2027-03-02"),
+      round_trip("IT", "2027-06-01", "2027-08-19"),
+      round_trip("IT", "2028-06-01", "2028-06-05"),
+    ],
+  )
+  verdict = calendar.check(round_trip("FR", "2027-04-01", "2027-04-10"))
+  expect not verdict.fits()
+  [risk] = verdict.findings[0].risks else panic("one trip is at risk")
+  expect risk.trip_id == "2027-06-01" and "{days.date_of(risk.window.last)}" == "2027-08-18"
+}
+
+test "a trip has to fit every rule" {
+  tax_year = europe(5, :year_from(MonthAndDay { month: 4, day: 6 }), :midnights)
+  calendar = calendar_of([europe(), tax_year], [])
+  expect calendar.check(round_trip("FR", "2027-04-01", "2027-04-11")).fits()
+  expect not calendar.check(round_trip("FR", "2027-04-02", "2027-04-12")).fits()
+}
+
+test "a date that two trips share counts once" {
+  morning = itinerary([
+    "AE 2027-06-01T01:00 > FR 2027-06-01T06:00",
+    "FR 2027-06-02T01:00 > AE 2027-06-02T10:00",
+  ])
+  evening = itinerary([
+    "AE 2027-06-02T15:00 > FR 2027-06-02T20:00",
+    "FR 2027-06-03T09:00 > AE 2027-06-03T18:00",
+  ])
+  expect calendar_of([europe(3)], [morning]).check(evening).fits()
+}
+
+test "an overstay stops only the trips whose windows it's in" {
+  calendar = calendar_of([europe()], [round_trip("IT", "2026-01-01", "2026-05-01")])
+  expect not calendar.check(round_trip("FR", "2026-06-01", "2026-06-01")).fits()
+  expect calendar.check(round_trip("GB", "2026-06-01", "2026-06-01")).fits()
+  expect calendar.check(round_trip("FR", "2027-06-01", "2027-06-01")).fits()
+}
+
+test "nobody is on two trips at once" {
+  calendar = calendar_of([], [round_trip("IT", "2027-06-01", "2027-06-10")])
+  verdict = calendar.check(round_trip("GB", "2027-06-04", "2027-06-05"))
+  expect not verdict.fits() and verdict.overlaps == ["2027-06-01"]
+}
