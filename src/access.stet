@@ -3,8 +3,9 @@ import error
 import server/http
 import server/private_rows { Private, Reader }
 import server/saved_state { Tx }
+import ./booking { Calendar }
 import ./limits { Rule }
-import ./state { Client, Role, State }
+import ./state { Client, Role, State, open }
 
 // Someone who is on one client's file.
 pub check Viewer { reader: Reader, member: Text, role: Role }
@@ -38,15 +39,13 @@ pub fn Viewer.permit_removing(self, member: Str) {
   if member != @member { @require_adviser() }
 }
 
-fn Viewer.open<T: Copy>(self, row: Private<T>) -> T {
-  row.read(@reader) else panic("a row belongs to the file that it's in")
-}
-
 pub fn Viewer.client(self, state: State) -> Client {
-  @open(state.clients.get(@reader.owner) else panic("people are removed along with their file"))
+  row = state.clients.get(@client_id()) else panic("people are removed along with their file")
+  open(row, @reader)
 }
 
-// Each rule with its id, oldest first.
-pub fn Viewer.rules(self, state: State) -> List<(Text, Rule)> {
-  state.limits.all().under(@client_id()).to_list().map((((_, id), row)) => (id, @open(row)))
+pub fn Viewer.rules(self, state: State) -> List<(Text, Rule)> { state.rules_of(@reader) }
+
+pub fn Viewer.calendar(self, state: State, without: Str? = none) -> Calendar {
+  state.calendar(@reader, without)
 }

@@ -6,7 +6,12 @@ import ./windows { Window, days_in_window }
 
 pub type Purpose = work | family
 
-pub data Trip { itinerary: Itinerary, purpose: Purpose, requested_by: Text }
+pub data Trip {
+  itinerary: Itinerary,
+  purpose: Purpose,
+  requested_by: Text,
+  is_overridden: Bool = false,  // It broke a limit, and the adviser booked it anyway.
+}
 
 // What a request is checked against: one client's rules and confirmed trips, each with its id.
 pub data Calendar { rules: List<(Text, Rule)>, trips: List<(Text, Trip)> }
@@ -26,6 +31,26 @@ pub data Verdict { overlaps: List<Text>, findings: List<Finding> }
 
 pub fn Verdict.fits(self) -> Bool {
   @overlaps.is_empty() and not @findings.any(finding => finding.is_broken)
+}
+
+// Whether an adviser who accepts the risk to these trips may book this one.
+pub fn Verdict.yields_to(self, accepted: [Text]) -> Bool {
+  claim result
+    == (@overlaps.is_empty() and every finding in @findings {
+      every risk in finding.risks { accepted.has(risk.trip_id) }
+    })
+
+  @overlaps.is_empty() and @findings.all(each => each.risks.all(risk => accepted.has(risk.trip_id)))
+}
+
+// How the confirmed trips stand with each rule. An override or a new rule can put them over.
+pub fn Calendar.review(self) -> List<Finding> {
+  @rules.map(((rule_id, rule)) => {
+    travel = Tally.of(@spans(rule))
+    risks = @risks(rule, travel, travel)
+    fullest = windows.fullest(rule.period, travel, travel)
+    Finding { rule_id, rule, fullest, is_broken: not risks.is_empty(), risks }
+  })
 }
 
 pub fn Calendar.check(self, wanted: Itinerary) -> Verdict {

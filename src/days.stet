@@ -122,7 +122,8 @@ proof fn days_add_up(spans: [Span], from: Int, middle: Int, until: Int) {
 }
 
 pub proof fn days_in_both(left: [Span], right: [Span], from: Int, until: Int) {
-  claim days_in(left + right, from, until) <= days_in(left, from, until) + days_in(right, from, until)
+  claim days_in(left + right, from, until)
+    <= days_in(left, from, until) + days_in(right, from, until)
   decreases max(until - from, 0)
 
   if from < until { days_in_both(left, right, from, until - 1) }

@@ -15,14 +15,20 @@ import ./accounts
 import ./client_routes
 import ./rule_routes
 import ./state { database }
+import ./trip_routes
 
-// With the claims on these two, a client's rows can only be read for someone who is on that file.
-claim never uses private_rows.read_as except [access.viewer_for, access.writer_for]
+// A client's rows are only read for someone who is on that file, or to check a change.
+claim never uses private_rows.read_as except [
+  access.viewer_for,
+  access.writer_for,
+  state.State.rules,
+]
 
 fn add_routes(edit router: http.Router<Text>) {
   accounts.add_routes(edit router)
   client_routes.add_routes(edit router)
   rule_routes.add_routes(edit router)
+  trip_routes.add_routes(edit router)
   router.health("/healthz", () => true)
 }
 

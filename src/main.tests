@@ -1,10 +1,11 @@
 // Tests of the whole server, on a simulated network, disk and clock.
+import tasks
 import server/access_test { Customer }
 import server/request_search
-import server/scenarios { kill, start }
+import server/scenarios { Reply, kill, start }
 import ./limits { Rule }
 import ./samples { europe }
-import ./scenes { open_file }
+import ./scenes { File, open_file, to_france }
 
 fn with_server(scene: fn()) { scenarios.run(main, scene) }
 
@@ -17,11 +18,48 @@ test "a client's file survives a crash" with scenarios {
   })
 }
 
+test "when several people ask for the last days at once, only one gets them" with scenarios {
+  with_server(() => {
+    file = open_file()
+    _ = file.add_rule(europe(10))
+    people = [file.adviser, file.assistant, file.add_person("sam", "spouse").api]
+    statuses = simulate(only: [], () => tasks.map_index(3, at => {
+      trip = to_france("2027-0{at + 5}-01", "2027-0{at + 5}-06")
+      people[at].post("{file.path}/trips", trip).status()
+    }))
+
+    expect statuses.sorted() == [201, 409, 409]
+  })
+}
+
+fn book_with_key(file: File, at: Int) -> Reply {
+  trip = to_france("2027-0{at + 5}-01", "2027-0{at + 5}-06")
+  file.assistant.with_header("idempotency-key", "key-{at}").post("{file.path}/trips", trip)
+}
+
+test "whatever fails, a confirmed trip is kept and a retry doesn't book it twice" with scenarios {
+  set_time_limit(120s)
+  with_server(() => {
+    file = open_file()
+    replies = simulate(() => tasks.map_index(2, at => book_with_key(file, at)))
+    saved = file.trips()
+    for reply in replies {
+      if reply.end is :status(201) { expect saved.contains(reply.text_at("id")) }
+    }
+
+    for at in 0..2 { expect book_with_key(file, at).status() == 201 }
+    expect file.trips().int_at("trips.size") == 2
+  })
+}
+
 // The next two tests find each route by themselves. If they can't make a request work, send that
 // route one here.
 fn set_up_customer(name: Str) -> Customer {
   file = open_file(name)
   _ = file.add_rule(Rule { ..europe(10), name: "{name} in Europe" })
+  expect file.request("2027-06-01", "2027-06-06").status() == 201
+  expect file.adviser.post("{file.path}/checks", to_france("2027-07-01", "2027-07-02")).status()
+    == 200
   spouse = file.add_person("{name}spouse", "spouse")
   removal = file.adviser.new_request("DELETE", "{file.path}/people/{spouse.id}", "")
   Customer { people: [file.adviser, file.assistant], leavers: [(spouse.api, removal)] }

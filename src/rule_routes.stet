@@ -6,8 +6,10 @@ import server/http { Created, Reply, Request, Response, SignedIn }
 import server/private_rows { Private }
 import server/verbs { Verbs }
 import ./access { Viewer }
+import ./booking { Calendar }
 import ./limits { Rule }
 import ./state { database, State }
+import ./trip_replies { RiskReply, risk_replies }
 
 const max_rules = 50  // on one file
 
@@ -23,6 +25,7 @@ pub fn add_routes(edit router: http.Router<Text>) {
 }
 
 data RuleReply is Json { id: Text, rule: Flat<Rule> }
+data SavedReply is Json { id: Text, rule: Flat<Rule>, trips_at_risk: List<RiskReply> }
 data RulesReply is Json { rules: List<RuleReply> }
 
 fn list(caller: SignedIn<Text>, request: Request, client: Str) -> RulesReply {
@@ -54,7 +57,8 @@ fn change(caller: SignedIn<Text>, request: Request, client: Str, id: Str, rule: 
   })
 }
 
-fn save(edit state: State, viewer: Viewer, id: Str, rule: Rule) -> RuleReply {
+// A rule is saved even if confirmed trips break it, and the reply names them.
+fn save(edit state: State, viewer: Viewer, id: Str, rule: Rule) -> SavedReply {
   if rule.countries.has(viewer.client(state).home) {
     fail error.new(
       422,
@@ -64,7 +68,8 @@ fn save(edit state: State, viewer: Viewer, id: Str, rule: Rule) -> RuleReply {
   }
 
   state.limits.put((viewer.client_id(), id), Private(viewer.client_id(), rule))
-  RuleReply { id, rule: Flat(rule) }
+  calendar = Calendar { ..viewer.calendar(state), rules: [(id, rule)] }
+  SavedReply { id, rule: Flat(rule), trips_at_risk: risk_replies(calendar.review()) }
 }
 
 fn delete(caller: SignedIn<Text>, request: Request, client: Str, id: Str) -> Response {

@@ -43,7 +43,9 @@ pub fn europe(
   Rule { name: "Europe", countries: ["FR", "IT"], max_days, period, counts, counts_transit: false }
 }
 
-pub fn trip_of(itinerary: Itinerary) -> Trip { Trip { itinerary, purpose: :work, requested_by: "sam" } }
+pub fn trip_of(itinerary: Itinerary) -> Trip {
+  Trip { itinerary, purpose: :work, requested_by: "sam" }
+}
 
 // A rule's id is its name, and a trip's is the date that it leaves.
 pub fn calendar_of(rules: [Rule], trips: [Itinerary]) -> Calendar {

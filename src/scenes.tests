@@ -1,7 +1,10 @@
 // Steps that the tests of the routes share. A scene begins on 2027-03-01.
 import json
-import server/scenarios { TestClient, anonymous, as_user }
+import server/scenarios { Reply, TestClient, anonymous, as_user }
 import ./limits { Rule }
+import ./samples { round_trip, trip_of }
+import ./trip_replies { trip_reply }
+import ./trip_requests { Override, TripRequest }
 
 pub data Person { id: Text, api: TestClient }
 
@@ -34,3 +37,16 @@ pub fn File.add_person(self, name: Str, role: Str) -> Person {
 pub fn File.add_rule(self, rule: Rule) -> Text {
   "{@path}/rules/{@adviser.post("{@path}/rules", json.encode(rule)).text_at("id")}"
 }
+
+// The body of a request for a trip to France.
+pub fn to_france(first: Str, last: Str, override: Override? = none) -> Text {
+  shown = trip_reply("", trip_of(round_trip("FR", first, last)), [])
+  json.encode(TripRequest { purpose: :family, legs: shown.legs, override })
+}
+
+// The assistant asks for a trip to France.
+pub fn File.request(self, first: Str, last: Str) -> Reply {
+  @assistant.post("{@path}/trips", to_france(first, last))
+}
+
+pub fn File.trips(self) -> Reply { @assistant.get("{@path}/trips") }

@@ -1,7 +1,8 @@
 // The stored data, and the rules that every change to it follows.
-import server/private_rows { Private }
+import server/private_rows { Private, Reader }
 import server/saved_state { Tx }
 import server/store
+import ./booking { Calendar, Trip }
 import ./limits { Rule }
 import ./places { Country }
 
@@ -28,6 +29,7 @@ pub type State {
   pub clients: store.Table<Text, Private<Client>> = store.Table(),
   pub people: store.Table<(Text, Text), Role, store.InMemory, PeopleIndexes> = store.Table(),
   pub limits: store.Table<(Text, Text), Private<Rule>> = store.Table(),
+  pub trips: store.Table<(Text, Text), Private<Trip>> = store.Table(),
 }
 
 pub State is store.Tables
@@ -36,20 +38,42 @@ pub const database = saved_state.Database<State>.new()
 
 pub fn State.role(self, client: Str, member: Str) -> Role? { @people.get((client, member)) }
 
+pub fn open<T: Copy>(row: Private<T>, reader: Reader) -> T {
+  row.read(reader) else panic("a row belongs to the file that it's in")
+}
+
+// Each of a client's rules with its id, oldest first.
+pub fn State.rules_of(self, reader: Reader) -> List<(Text, Rule)> {
+  @limits.all().under(reader.owner).to_list().map((((_, id), row)) => (id, open(row, reader)))
+}
+
+// A client's rules and trips. `without` is the id of a trip to leave out.
+pub fn State.calendar(self, reader: Reader, without: Str? = none) -> Calendar {
+  var trips = List<(Text, Trip)>()
+  for row in @trips.all().under(reader.owner) {
+    (_, id) = row.key()
+    if without != id { trips.push((id, open(row.value(), reader))) }
+  }
+
+  Calendar { rules: @rules_of(reader), trips }
+}
+
 pub fn State.remove_client(edit self, client: Str) {
-  State { clients: _, people: _, limits: _ } = self  // A new table has to be listed here.
+  State { clients: _, people: _, limits: _, trips: _ } = self  // A new table has to be listed here.
   @clients.remove(client)
   _ = @people.remove_range(:under(client))
   _ = @limits.remove_range(:under(client))
+  _ = @trips.remove_range(:under(client))
 }
 
 pub State is saved_state.Stored {
   keeps_members = true
 
   fn rules(before: State, after: State, edit tx: Tx) {
-    State { clients, people, limits } = after
+    State { clients, people, limits, trips } = after
 
     is_filed = clients.all_changes(before.clients, (id, _, row) => row is none or row?.owner == id)
+      and trips.all_changes(before.trips, ((id, _), _, row) => row is none or row?.owner == id)
       and limits.all_changes(before.limits, ((id, _), _, row) => row is none or row?.owner == id)
     tx.guard_rule("a row belongs to the file that it's in", is_filed)
 
@@ -64,6 +88,22 @@ pub State is saved_state.Stored {
     })
 
     tx.guard_rule("only the adviser sets limits", set_by_adviser)
+
+    by_insider = trips.all_changes(before.trips, ((client, _), _, _) => {
+      before.role(client, tx.user_id) is not none
+    })
+
+    tx.guard_rule("only the people on a file change its trips", by_insider)
+
+    all_fit = trips.all_changes(before.trips, ((client, id), _, row) => {
+      reader = private_rows.read_as(client)
+      trip = row?.read(reader) else return row is none
+      verdict = after.calendar(reader, without: id).check(trip.itinerary)
+      is_excused = trip.is_overridden and before.role(client, tx.user_id) == :adviser
+      verdict.fits() or (is_excused and verdict.overlaps.is_empty())
+    })
+
+    tx.guard_rule("a trip fits, unless the adviser overrides a limit", all_fit)
 
     is_admitted = people.all_changes(before.people, ((client, member), _, role) => {
       is_opening_or_leaving =

@@ -1,5 +1,5 @@
 // These break each rule in `State.rules` on purpose, which the routes never do.
-import ./samples { europe }
+import ./samples { europe, round_trip, trip_of }
 
 // Ann's file, with Ada as its adviser and Sam as her spouse.
 fn anns_file() -> State {
@@ -48,6 +48,26 @@ test "only the adviser sets limits" {
 
 test "removing a client leaves none of their rows" {
   var state = anns_file()
+  book_until(edit state, "2027-06-10")
   state.remove_client("ann")
-  expect state.clients.size() + state.people.size() + state.limits.size() == 0
+  expect state.trips.size() + state.clients.size() + state.people.size() + state.limits.size() == 0
+}
+
+fn book_until(edit state: State, last: Str, is_overridden: Bool = false) {
+  trip = Trip { ..trip_of(round_trip("FR", "2027-06-01", last)), is_overridden }
+  state.trips.put(("ann", last), Private("ann", trip))
+}
+
+test "only the people on a file change its trips" {
+  expect is_allowed("sam", state => book_until(edit state, "2027-06-10"))
+  expect not is_allowed("eve", state => book_until(edit state, "2027-06-10"))
+}
+
+test "a trip fits, unless the adviser overrides a limit" {
+  expect not is_allowed("ada", state => book_until(edit state, "2027-06-11"))
+  expect not is_allowed("sam", state => book_until(edit state, "2027-06-11", is_overridden: true))
+  expect is_allowed("ada", state => book_until(edit state, "2027-06-11", is_overridden: true))
+  expect not is_allowed("ada", state => {
+    for last in ["2027-06-02", "2027-06-03"] { book_until(edit state, last, is_overridden: true) }
+  })
 }

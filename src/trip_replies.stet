@@ -1,0 +1,93 @@
+// How trips and decisions are shown to callers.
+import json { Json }
+import time { Date }
+import ./booking { Finding, Purpose, Trip, Verdict }
+import ./days { date_of }
+import ./places { Waypoint }
+import ./trip_requests { LegJson, WaypointJson }
+import ./windows { Window }
+
+// The days that a rule counts in one of its windows.
+pub data WindowReply { rule: Text, name: Text, from: Date, through: Date, days: Int, max_days: Int }
+
+// A trip whose first day over a limit is the last day of `window`.
+pub data RiskReply { trip: Text, window: WindowReply }
+
+pub data DecisionReply {
+  id: Text?,
+  fits: Bool,
+  overlaps: List<Text>,
+  fullest_windows: List<WindowReply>,
+  trips_at_risk: List<RiskReply>,
+}
+
+pub DecisionReply is Json { writes_null = true }
+
+pub data TripReply {
+  id: Text,
+  purpose: Purpose,
+  legs: List<LegJson>,
+  requested_by: Text,
+  overridden: Bool,
+  over_limit: List<WindowReply>,
+}
+
+pub TripReply is Json
+
+fn window_reply(finding: Finding, window: Window) -> WindowReply {
+  WindowReply {
+    rule: finding.rule_id,
+    name: finding.rule.name,
+    from: date_of(window.first),
+    through: date_of(window.last),
+    days: window.days,
+    max_days: finding.rule.max_days,
+  }
+}
+
+pub fn risk_replies(findings: [Finding]) -> List<RiskReply> {
+  findings.flat_map(finding => {
+    finding.risks.map(risk => RiskReply {
+      trip: risk.trip_id,
+      window: window_reply(finding, risk.window),
+    })
+  })
+}
+
+// `id` is none unless the trip was saved.
+pub fn decision_reply(id: Text?, verdict: Verdict) -> DecisionReply {
+  DecisionReply {
+    id,
+    fits: verdict.fits(),
+    overlaps: verdict.overlaps,
+    fullest_windows: verdict.findings.filter_map(each => window_reply(each, try each.fullest)),
+    trips_at_risk: risk_replies(verdict.findings),
+  }
+}
+
+fn waypoint_json(waypoint: Waypoint) -> WaypointJson {
+  WaypointJson { country: waypoint.country, zone: waypoint.zone, time: waypoint.local }
+}
+
+// `findings` is a review of the whole calendar.
+pub fn trip_reply(id: Str, trip: Trip, findings: [Finding]) -> TripReply {
+  legs = trip.itinerary.legs.map(leg => LegJson {
+    departure: waypoint_json(leg.departure),
+    arrival: waypoint_json(leg.arrival),
+    transit: leg.is_transit,
+  })
+
+  over_limit = findings.filter_map(finding => {
+    risk = try finding.risks.first_where(each => each.trip_id == id)
+    window_reply(finding, risk.window)
+  })
+
+  TripReply {
+    id,
+    purpose: trip.purpose,
+    legs,
+    requested_by: trip.requested_by,
+    overridden: trip.is_overridden,
+    over_limit,
+  }
+}

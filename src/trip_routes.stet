@@ -1,0 +1,77 @@
+// The routes for a client's trips.
+import error
+import json { Json }
+import server/http { Request, Response, SignedIn }
+import server/private_rows { Private }
+import server/saved_state { Tx }
+import server/verbs { Verbs }
+import ./access { Viewer }
+import ./booking { Trip }
+import ./state { database, State }
+import ./trip_replies { DecisionReply, TripReply, decision_reply, trip_reply }
+import ./trip_requests { TripRequest }
+
+const max_trips = 1_000  // on one file
+
+pub fn add_routes(edit router: http.Router<Text>) {
+  router.read("GET /clients/:client/trips", list)
+  router.read("POST /clients/:client/checks", check_only)
+  router.write("POST /clients/:client/trips", create)
+}
+
+data TripsReply is Json { trips: List<TripReply> }
+
+fn list(caller: SignedIn<Text>, request: Request, client: Str) -> TripsReply {
+  database.read(request, state => {
+    var calendar = access.viewer_for(state, caller, client).calendar(state)
+    calendar.trips.sort_by(((_, trip)) => trip.itinerary.start().at)
+    findings = calendar.review()
+    TripsReply { trips: calendar.trips.map(((id, trip)) => trip_reply(id, trip, findings)) }
+  })
+}
+
+fn check_only(
+  caller: SignedIn<Text>,
+  request: Request,
+  client: Str,
+  asked: TripRequest,
+) -> DecisionReply {
+  database.read(request, state => {
+    viewer = access.viewer_for(state, caller, client)
+    wanted = asked.itinerary(viewer.client(state).home)
+    calendar = viewer.calendar(state)
+    verdict = calendar.check(wanted)
+    decision_reply(none, verdict)
+  })
+}
+
+fn create(caller: SignedIn<Text>, request: Request, client: Str, asked: TripRequest) -> Response {
+  database.write(request, caller, (state, tx) => {
+    viewer = access.writer_for(state, tx, client)
+    if state.trips.count_under(client) >= max_trips {
+      fail error.conflict("a file has at most {max_trips} trips", code: "over_quota")
+    }
+
+    id = tx.new_id()
+    book(edit state, tx, viewer, id, asked)
+  })
+}
+
+// Checks and saves in one change, so that two requests can't both take the last days.
+fn book(edit state: State, tx: Tx, viewer: Viewer, id: Str, asked: TripRequest) -> Response {
+  if asked.override is not none { viewer.require_adviser() }
+
+  wanted = asked.itinerary(viewer.client(state).home)
+  calendar = viewer.calendar(state)
+  verdict = calendar.check(wanted)
+  is_overridden = not verdict.fits()
+    and asked.override is some(accepted)
+    and verdict.yields_to(accepted.trips_at_risk)
+  if not verdict.fits() and not is_overridden {
+    return http.json(409, json.encode(decision_reply(none, verdict)))
+  }
+
+  trip = Trip { itinerary: wanted, purpose: asked.purpose, requested_by: tx.user_id, is_overridden }
+  state.trips.put((viewer.client_id(), id), Private(viewer.client_id(), trip))
+  http.json_of(201, decision_reply(copy id, verdict))
+}
