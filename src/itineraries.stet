@@ -38,6 +38,18 @@ pub fn Itinerary.new(take legs: List<Leg>, home: Country) -> Itinerary {
 pub fn Itinerary.start(self) -> read Waypoint { @legs[0].departure }
 pub fn Itinerary.end(self) -> read Waypoint { @legs[@legs.size - 1].arrival }
 
+// Every date that the trip is on, by any of its clocks.
+pub fn Itinerary.dates(self) -> Span {
+  var first = @start().day(), last = @start().day()
+  for leg in @legs {
+    (leaves, arrives) = (leg.departure.day(), leg.arrival.day())
+    first = min(first, min(leaves, arrives))
+    last = max(last, max(leaves, arrives))
+  }
+
+  Span { from: first, until: last + 1 }
+}
+
 // One trip may leave at the very moment that another gets home.
 pub fn Itinerary.overlaps(self, other: Itinerary) -> Bool {
   claim every moment: Moment {

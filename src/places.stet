@@ -1,4 +1,5 @@
 // Countries, and what their clocks show.
+import time { Date }
 import tzdata
 import zone { LocalTime, Zone }
 import ./days { Day }
@@ -24,6 +25,7 @@ pub type Country = Text where country_zones.has(it), "must be an ISO country cod
 
 const first_year = 2000
 const last_year = 2099
+pub const last_day: Day = Date { year: last_year, month: 12, day: 31 }.day_number()
 
 // A departure or an arrival. Days are counted by `local`, and `at` puts waypoints in order.
 pub data Waypoint { country: Country, zone: Text, local: LocalTime, at: Moment, starts_day: Bool }
@@ -61,3 +63,8 @@ fn load_zone(name: Str) -> Zone {
 
 // The local date.
 pub fn Waypoint.day(self) -> Day { @local.date.day_number() }
+
+// The date at this place at another moment.
+pub fn Waypoint.day_at(self, moment: Moment) -> Day {
+  load_zone(@zone).to_local(moment).date.day_number()
+}

@@ -1,6 +1,7 @@
 // How trips and decisions are shown to callers.
 import json { Json }
 import time { Date }
+import ./advice { Advice, StayAdvice }
 import ./booking { Finding, Purpose, Trip, Verdict }
 import ./days { date_of }
 import ./places { Waypoint }
@@ -13,14 +14,25 @@ pub data WindowReply { rule: Text, name: Text, from: Date, through: Date, days: 
 // A trip whose first day over a limit is the last day of `window`.
 pub data RiskReply { trip: Text, window: WindowReply }
 
+pub data StayReply {
+  country: Text,
+  arrives: Date,
+  longest_stay_days: Int,
+  leave_by: Date?,
+  earliest_return: Date?,
+}
+
 pub data DecisionReply {
   id: Text?,
   fits: Bool,
   overlaps: List<Text>,
   fullest_windows: List<WindowReply>,
   trips_at_risk: List<RiskReply>,
+  stays: List<StayReply>,
+  earliest_departure: Date?,
 }
 
+pub StayReply is Json { writes_null = true }
 pub DecisionReply is Json { writes_null = true }
 
 pub data TripReply {
@@ -54,14 +66,26 @@ pub fn risk_replies(findings: [Finding]) -> List<RiskReply> {
   })
 }
 
+fn stay_reply(stay: StayAdvice) -> StayReply {
+  StayReply {
+    country: stay.country,
+    arrives: date_of(stay.arrives),
+    longest_stay_days: if stay.leave_by is some(last) { last - stay.arrives + 1 } else { 0 },
+    leave_by: stay.leave_by.map(day => date_of(day)),
+    earliest_return: stay.earliest_return.map(day => date_of(day)),
+  }
+}
+
 // `id` is none unless the trip was saved.
-pub fn decision_reply(id: Text?, verdict: Verdict) -> DecisionReply {
+pub fn decision_reply(id: Text?, verdict: Verdict, advice: Advice) -> DecisionReply {
   DecisionReply {
     id,
     fits: verdict.fits(),
     overlaps: verdict.overlaps,
     fullest_windows: verdict.findings.filter_map(each => window_reply(each, try each.fullest)),
     trips_at_risk: risk_replies(verdict.findings),
+    stays: advice.stays.map(stay => stay_reply(stay)),
+    earliest_departure: advice.earliest_departure.map(day => date_of(day)),
   }
 }
 

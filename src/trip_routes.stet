@@ -6,6 +6,7 @@ import server/private_rows { Private }
 import server/saved_state { Tx }
 import server/verbs { Verbs }
 import ./access { Viewer }
+import ./advice { advise }
 import ./booking { Trip }
 import ./state { database, State }
 import ./trip_replies { DecisionReply, TripReply, decision_reply, trip_reply }
@@ -41,7 +42,7 @@ fn check_only(
     wanted = asked.itinerary(viewer.client(state).home)
     calendar = viewer.calendar(state)
     verdict = calendar.check(wanted)
-    decision_reply(none, verdict)
+    decision_reply(none, verdict, advise(calendar, wanted, verdict.fits()))
   })
 }
 
@@ -68,10 +69,13 @@ fn book(edit state: State, tx: Tx, viewer: Viewer, id: Str, asked: TripRequest) 
     and asked.override is some(accepted)
     and verdict.yields_to(accepted.trips_at_risk)
   if not verdict.fits() and not is_overridden {
-    return http.json(409, json.encode(decision_reply(none, verdict)))
+    return http.json(
+      409,
+      json.encode(decision_reply(none, verdict, advise(calendar, wanted, is_taken: false))),
+    )
   }
 
   trip = Trip { itinerary: wanted, purpose: asked.purpose, requested_by: tx.user_id, is_overridden }
   state.trips.put((viewer.client_id(), id), Private(viewer.client_id(), trip))
-  http.json_of(201, decision_reply(copy id, verdict))
+  http.json_of(201, decision_reply(copy id, verdict, advise(calendar, wanted, is_taken: true)))
 }

@@ -21,6 +21,8 @@ test "past and planned travel are checked together" with scenarios {
     expect refused.status() == 409 and refused.int_at("fullest_windows.0.days") == 11
     expect refused.text_at("trips_at_risk.0.trip") == file.trips().text_at("trips.1.id")
     expect refused.text_at("trips_at_risk.0.window.through") == "2027-06-04"
+    expect refused.int_at("stays.0.longest_stay_days") == 2
+    expect refused.text_at("earliest_departure") == "2027-07-29"
     expect file.request("2027-04-01", "2027-04-02").status() == 201
   })
 }

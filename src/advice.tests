@@ -1,0 +1,64 @@
+import ./days { date_of }
+import ./limits { Counting }
+import ./samples { calendar_of, europe, itinerary, round_trip }
+
+fn shown(day: Day?) -> Text {
+  if day is some(known) { "{date_of(known)}" } else { "never" }
+}
+
+test "90 days in Europe are followed by 90 days out" {
+  advice = advise(calendar_of([europe()], []), round_trip("FR", "2027-01-01", "2027-03-31"), true)
+  expect shown(advice.stays[0].leave_by) == "2027-03-31"
+  expect shown(advice.stays[0].earliest_return) == "2027-06-30"
+}
+
+test "a stop's longest stay allows for the stops before it" {
+  tour = itinerary([
+    "AE 2027-06-01T08:00 > FR 2027-06-01T13:00",
+    "FR 2027-06-04T08:00 > GB 2027-06-04T10:00",
+    "GB 2027-06-10T08:00 > IT 2027-06-10T11:00",
+    "IT 2027-06-20T08:00 > AE 2027-06-20T17:00",
+  ])
+  advice = advise(calendar_of([europe(10)], []), tour, false)
+  expect advice.stays.map(stay => shown(stay.leave_by))
+    == ["2027-06-10", "2099-12-31", "2027-06-15"]
+  expect advice.earliest_departure is none
+}
+
+type Few = Int where 0 <= it <= 6
+type Offset = Int where 0 <= it <= 40
+
+const base = 21_000
+
+fn in_france(first: Day, last: Day) -> Itinerary { round_trip("FR", shown(first), shown(last)) }
+
+test "advice is what trying each date in turn finds" (
+  booked: [(Offset, Few); 3],
+  offset: Offset,
+  nights: Few,
+  spare: Few,
+  length: Offset,
+  counts: Counting,
+) {
+  trips = booked.map(((at, stay)) => in_france(base + at, base + at + stay))
+  calendar = calendar_of(
+    [europe(nights + 1 + spare, :days(length + 1), counts), europe(12, :months(1))],
+    trips,
+  )
+  first = base + offset
+  wanted = in_france(first, first + nights)
+  fits = calendar.check(wanted).fits()
+  advice = advise(calendar, wanted, fits)
+
+  // The flight home is late in the day, so it clashes with a trip that leaves on the same date.
+  var last = first
+  while calendar.check(in_france(first, last)).fits() { last += 1 }
+  told = if advice.stays[0].leave_by is some(day) { Int(day) } else { first - 1 }
+  is_only_clash =
+    last > first and not calendar.check(in_france(first, last)).findings.any(each => each.is_broken)
+  expect told == last - 1 + Int(is_only_clash)
+
+  var start = first
+  while not fits and not calendar.check(in_france(start, start + nights)).fits() { start += 1 }
+  expect advice.earliest_departure == start
+}
