@@ -4,6 +4,7 @@ import server/http
 import server/private_rows { Private, Reader }
 import server/saved_state { Tx }
 import ./booking { Calendar }
+import ./itineraries { Leg }
 import ./limits { Rule }
 import ./state { Client, Role, State, open }
 
@@ -48,4 +49,11 @@ pub fn Viewer.rules(self, state: State) -> List<(Text, Rule)> { state.rules_of(@
 
 pub fn Viewer.calendar(self, state: State, without: Str? = none) -> Calendar {
   state.calendar(@reader, without)
+}
+
+// Days that were spent can't be won back, so only the adviser corrects the past. A canceled trip
+// has no `new_legs`.
+pub fn Viewer.permit_changing(self, state: State, trip_id: Str, new_legs: [Leg], now: Moment) {
+  trip = open(error.found(state.trips.get((@client_id(), trip_id))), @reader)
+  if not trip.itinerary.past_is_kept_by(new_legs, now) { @require_adviser() }
 }

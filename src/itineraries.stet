@@ -50,6 +50,18 @@ pub fn Itinerary.dates(self) -> Span {
   Span { from: first, until: last + 1 }
 }
 
+// Whether `legs` still has each of this trip's departures and arrivals that has happened.
+pub fn Itinerary.past_is_kept_by(self, legs: [Leg], now: Moment) -> Bool {
+  for at, leg in @legs {
+    if leg.departure.at > now { break }
+    changed = legs.get(at) else return false
+    if changed.departure != leg.departure { return false }
+    if leg.arrival.at <= now and changed != leg { return false }
+  }
+
+  true
+}
+
 // One trip may leave at the very moment that another gets home.
 pub fn Itinerary.overlaps(self, other: Itinerary) -> Bool {
   claim every moment: Moment {

@@ -6,6 +6,7 @@ import server/scenarios { Reply, kill, start }
 import ./limits { Rule }
 import ./samples { europe }
 import ./scenes { File, open_file, to_france }
+import ./trip_requests { Override }
 
 fn with_server(scene: fn()) { scenarios.run(main, scene) }
 
@@ -58,8 +59,10 @@ fn set_up_customer(name: Str) -> Customer {
   file = open_file(name)
   _ = file.add_rule(Rule { ..europe(10), name: "{name} in Europe" })
   expect file.request("2027-06-01", "2027-06-06").status() == 201
-  expect file.adviser.post("{file.path}/checks", to_france("2027-07-01", "2027-07-02")).status()
-    == 200
+  expect file.adviser.post("{file.path}/checks", to_france("2027-07-01", "2027-07-02", Override {
+    trips_at_risk: [],
+  })).status() == 200
+
   spouse = file.add_person("{name}spouse", "spouse")
   removal = file.adviser.new_request("DELETE", "{file.path}/people/{spouse.id}", "")
   Customer { people: [file.adviser, file.assistant], leavers: [(spouse.api, removal)] }

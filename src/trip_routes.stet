@@ -18,6 +18,8 @@ pub fn add_routes(edit router: http.Router<Text>) {
   router.read("GET /clients/:client/trips", list)
   router.read("POST /clients/:client/checks", check_only)
   router.write("POST /clients/:client/trips", create)
+  router.write("PUT /clients/:client/trips/:id", change)
+  router.write("DELETE /clients/:client/trips/:id", cancel)
 }
 
 data TripsReply is Json { trips: List<TripReply> }
@@ -58,12 +60,34 @@ fn create(caller: SignedIn<Text>, request: Request, client: Str, asked: TripRequ
   })
 }
 
+fn change(
+  caller: SignedIn<Text>,
+  request: Request,
+  client: Str,
+  id: Str,
+  asked: TripRequest,
+) -> Response {
+  database.write(request, caller, (state, tx) => {
+    viewer = access.writer_for(state, tx, client)
+    viewer.permit_changing(state, id, asked.itinerary(viewer.client(state).home).legs, tx.now)
+    book(edit state, tx, viewer, id, asked)
+  })
+}
+
+fn cancel(caller: SignedIn<Text>, request: Request, client: Str, id: Str) -> Response {
+  database.write(request, caller, (state, tx) => {
+    access.writer_for(state, tx, client).permit_changing(state, id, [], tx.now)
+    state.trips.remove((client, id))
+    http.empty(204)
+  })
+}
+
 // Checks and saves in one change, so that two requests can't both take the last days.
 fn book(edit state: State, tx: Tx, viewer: Viewer, id: Str, asked: TripRequest) -> Response {
   if asked.override is not none { viewer.require_adviser() }
 
   wanted = asked.itinerary(viewer.client(state).home)
-  calendar = viewer.calendar(state)
+  calendar = viewer.calendar(state, without: id)
   verdict = calendar.check(wanted)
   is_overridden = not verdict.fits()
     and asked.override is some(accepted)
@@ -76,6 +100,11 @@ fn book(edit state: State, tx: Tx, viewer: Viewer, id: Str, asked: TripRequest) 
   }
 
   trip = Trip { itinerary: wanted, purpose: asked.purpose, requested_by: tx.user_id, is_overridden }
-  state.trips.put((viewer.client_id(), id), Private(viewer.client_id(), trip))
-  http.json_of(201, decision_reply(copy id, verdict, advise(calendar, wanted, is_taken: true)))
+  key = (viewer.client_id(), id)
+  is_new = not state.trips.has(key)
+  state.trips.put(key, Private(viewer.client_id(), trip))
+  http.json_of(
+    if is_new { 201 } else { 200 },
+    decision_reply(copy id, verdict, advise(calendar, wanted, is_taken: true)),
+  )
 }

@@ -69,3 +69,27 @@ test "a mistake in a trip is told by its field" with scenarios {
     expect backward.text_at("field") == "legs[1].departure.time"
   })
 }
+
+test "a changed trip is checked in place of its old self, and a canceled one frees its days"
+    with scenarios {
+  with_file(file => {
+    trip = "{file.path}/trips/{file.request("2027-06-01", "2027-06-08").text_at("id")}"
+    expect file.assistant.put(trip, to_france("2027-06-01", "2027-06-10")).status() == 200
+    expect file.assistant.put(trip, to_france("2027-06-01", "2027-06-11")).status() == 409
+    expect file.request("2027-07-01", "2027-07-01").status() == 409
+    expect file.assistant.delete(trip).status() == 204
+    expect file.assistant.delete(trip).status() == 404
+    expect file.request("2027-07-01", "2027-07-10").status() == 201
+  })
+}
+
+test "only the adviser rewrites travel that has happened" with scenarios {
+  with_file(file => {
+    trip = "{file.path}/trips/{file.request("2027-02-27", "2027-03-03").text_at("id")}"
+    expect file.assistant.put(trip, to_france("2027-02-27", "2027-03-05")).status() == 200
+    expect file.assistant.put(trip, to_france("2027-02-28", "2027-03-05")).status() == 403
+    expect file.assistant.delete(trip).status() == 403
+    expect file.adviser.put(trip, to_france("2027-02-28", "2027-03-05")).status() == 200
+    expect file.adviser.delete(trip).status() == 204
+  })
+}
