@@ -27,3 +27,19 @@
 6. Only the people on my file see or book my travel, and only my adviser changes my rules or
    rewrites travel that has happened.
 7. A trip that was confirmed isn't lost, and a retry doesn't book it twice.
+
+## Other rules
+- A midnight belongs to the day that it ends, and the time 00:00 to the date that it begins.
+- A local time that the clocks skip is refused, and one that they repeat means the first.
+- Travel between two of a rule's countries is time in them, so a chain of connections isn't transit.
+- Past travel is checked like any trip, so only the adviser can record an overstay.
+- A changed trip is checked like a new one. If it's still over a limit, it needs an override again.
+- Anyone on a file may change a trip's departures and arrivals that are still ahead.
+- A longest stay counts the dates of arrival and departure, and treats a connection as a stay. It
+  ends by the date that the next trip leaves, and doesn't allow for the time to get home. If nothing
+  limits it, it runs to 2099-12-31.
+- An earliest return or departure shares no date with another trip.
+- A person is put on a file by their member id, without being asked, and may take themselves off.
+  A file's adviser can't be changed, and an account can't be deleted.
+- Travel is in the years 2000 to 2099, and a period is at most 3,660 days or 120 months. A trip has
+  at most 50 legs, a file 5,000 legs, 20 rules and 100 people, and an adviser 1,000 clients.
