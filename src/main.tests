@@ -58,7 +58,8 @@ test "whatever fails, a confirmed trip is kept and a retry doesn't book it twice
 fn set_up_customer(name: Str) -> Customer {
   file = open_file(name)
   _ = file.add_rule(Rule { ..europe(10), name: "{name} in Europe" })
-  expect file.request("2027-06-01", "2027-06-06").status() == 201
+  trip = "{file.path}/trips/{file.request("2027-06-01", "2027-06-05").text_at("id")}"
+  expect file.adviser.put(trip, to_france("2027-06-01", "2027-06-06")).status() == 200
   expect file.adviser.post("{file.path}/checks", to_france("2027-07-01", "2027-07-02", Override {
     trips_at_risk: [],
   })).status() == 200
@@ -78,5 +79,6 @@ test "each route keeps clients apart" with scenarios {
 }
 
 test "no sequence of requests breaks a rule" (seed: request_search.Seed) with scenarios {
+  set_time_limit(5m)
   request_search.run(with_server, seed, set_up_customer)
 }

@@ -11,7 +11,7 @@ import ./limits { Rule }
 import ./state { database, State }
 import ./trip_replies { RiskReply, risk_replies }
 
-const max_rules = 50  // on one file
+const max_rules = 20  // on one file
 
 pub fn add_routes(edit router: http.Router<Text>) {
   router.read("GET /clients/:client/rules", list)

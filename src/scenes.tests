@@ -40,7 +40,8 @@ pub fn File.add_rule(self, rule: Rule) -> Text {
 
 // The body of a request for a trip to France.
 pub fn to_france(first: Str, last: Str, override: Override? = none) -> Text {
-  shown = trip_reply("", trip_of(round_trip("FR", first, last)), [])
+  itinerary = round_trip("FR", first, last) catch _ { panic("not a valid trip") }
+  shown = trip_reply("", trip_of(itinerary), [])
   json.encode(TripRequest { purpose: :family, legs: shown.legs, override })
 }
 

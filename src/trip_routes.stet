@@ -12,7 +12,8 @@ import ./state { database, State }
 import ./trip_replies { DecisionReply, TripReply, decision_reply, trip_reply }
 import ./trip_requests { TripRequest }
 
-const max_trips = 1_000  // on one file
+// On one file. This keeps a booking well inside the store's time limit for a change.
+const max_legs = 5_000
 
 pub fn add_routes(edit router: http.Router<Text>) {
   router.read("GET /clients/:client/trips", list)
@@ -51,10 +52,6 @@ fn check_only(
 fn create(caller: SignedIn<Text>, request: Request, client: Str, asked: TripRequest) -> Response {
   database.write(request, caller, (state, tx) => {
     viewer = access.writer_for(state, tx, client)
-    if state.trips.count_under(client) >= max_trips {
-      fail error.conflict("a file has at most {max_trips} trips", code: "over_quota")
-    }
-
     id = tx.new_id()
     book(edit state, tx, viewer, id, asked)
   })
@@ -88,6 +85,10 @@ fn book(edit state: State, tx: Tx, viewer: Viewer, id: Str, asked: TripRequest) 
 
   wanted = asked.itinerary(viewer.client(state).home)
   calendar = viewer.calendar(state, without: id)
+  if calendar.trips.sum(((_, other)) => other.itinerary.legs.size) + wanted.legs.size > max_legs {
+    fail error.conflict("a file has at most {max_legs} legs", code: "over_quota")
+  }
+
   verdict = calendar.check(wanted)
   is_overridden = not verdict.fits()
     and asked.override is some(accepted)

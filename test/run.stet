@@ -1,13 +1,36 @@
-// Runs the built server on real sockets and files.
+// Runs the built server on real sockets and files, with the largest rules and trips.
 import exec
 import json { Json }
 import settings
+import time { Date }
 import unix
 import web
 
 data Login is Json { name: Text, password: Text }
 data Joined is Json { token: Text }
 data Saved is Json { id: Text }
+
+data Trips is Json { trips: List<Saved> }
+
+const longest_rule = `{"name":"A decade","countries":["FR","IT"],"max_days":3000,`
+  + `"period":{"months":120},"counts":"partial_days","counts_transit":true}`
+
+data Place { country: Text, time: Text }
+data Leg { departure: Place, arrival: Place }
+data Trip is Json { purpose: Text, legs: List<Leg> }
+
+// A trip of 50 legs in five days. Twenty of these are spread over the century.
+fn longest_trip(number: Int) -> Text {
+  legs = List.filled_by(50, at => {
+    hour = "{Date.from_day_number(10_960 + number * 1_800 + at / 10)}T{10 + at % 10}"
+    Leg {
+      departure: Place { country: if at == 0 { "BE" } else { "FR" }, time: "{hour}:00" },
+      arrival: Place { country: if at == 49 { "BE" } else { "FR" }, time: "{hour}:30" },
+    }
+  })
+
+  json.encode(Trip { purpose: "work", legs })
+}
 
 // Starts the server, and waits until it says that it's ready.
 fn start() -> exec.Child {
@@ -24,7 +47,19 @@ fn main() {
   login = Login { name: "ann", password: "a long password" }
   token = api.post_json<Joined>("/join", json.encode(login)).token
   api.auth = web.bearer_from_secret(copy token, url)
-  _ = api.post_json<Saved>("/clients", `{"name":"Ann","home":"AE"}`)
+  client = api.post_json<Saved>("/clients", `{"name":"Ann","home":"BE"}`).id
+  for _ in 0..20 {
+    _ = api.post_json<Saved>("/clients/{client}/rules", longest_rule)
+  }
+
+  count = 20
+  for number in 0..count {
+    _ = api.post_json<Saved>("/clients/{client}/trips", longest_trip(number))
+  }
+
+  _ = exec.stop(server, :kill, 0s)
+  server = start()
+  if api.get_json<Trips>("/clients/{client}/trips").trips.size != count { panic("a trip is lost") }
 
   // On Windows, :term is a kill.
   stopped = exec.stop(server, :term, 10s)
