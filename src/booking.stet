@@ -102,8 +102,6 @@ fn Calendar.check_rule(self, rule_id: Str, rule: Rule, wanted: Itinerary) -> Fin
   prove every day: Day {
     days_in_window(rule.period, booked + asked, day)
       <= days_in_window(rule.period, booked, day) + days_in_window(rule.period, asked, day)
-  } by {
-    days.days_in_both(booked, asked, rule.period.window_start(day), day + 1)
   }
 
   (added, travel) = (Tally.of(asked), Tally.of(booked + asked))

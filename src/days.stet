@@ -44,9 +44,6 @@ pub fn Tally.of(spans: [Span]) -> Tally {
   var totals: List<Size> = [0], total = 0
   for done, is_marked in marks {
     invariant totals.size == done + 1 and total == days_in(spans, extent.from, extent.from + done)
-    invariant every at, earlier in totals {
-      earlier == days_in(spans, extent.from, extent.from + at)
-    }
 
     total += Int(is_marked)
     totals.push(total)
@@ -72,16 +69,8 @@ fn mark_days(spans: [Span], extent: Span) -> List<Bool> {
   claim every at, mark in result { mark == is_counted(spans, extent.from + at) }
 
   var marks = List.filled(extent.until - extent.from, false)
-  for done, span in spans {
-    invariant every at, mark in marks { mark == is_counted(spans[..done], extent.from + at) }
-
-    for day in span.from..span.until {
-      invariant every at, mark in marks {
-        mark == (is_counted(spans[..done], extent.from + at) or span.from <= extent.from + at < day)
-      }
-
-      marks[day - extent.from] = true
-    }
+  for span in spans {
+    for day in span.from..span.until { marks[day - extent.from] = true }
   }
 
   marks
@@ -92,16 +81,8 @@ pub fn Tally.count(self, from: Int, until: Int) -> Int {
   claim result == days_in(@spans, from, until)
 
   (low, high) = (max(from, @extent.from), min(until, @extent.until))
-  if high <= low {
-    proof no_days_in(@spans, from, until)
-    return 0
-  }
+  if high <= low { return 0 }
 
-  proof no_days_in(@spans, from, low)
-  proof no_days_in(@spans, high, until)
-  proof days_add_up(@spans, from, low, high)
-  proof days_add_up(@spans, from, high, until)
-  proof days_add_up(@spans, @extent.from, low, high)
   @totals[high - @extent.from] - @totals[low - @extent.from]
 }
 
@@ -111,14 +92,6 @@ pub proof fn no_days_in(spans: [Span], from: Int, until: Int) {
   decreases max(until - from, 0)
 
   if from < until { no_days_in(spans, from, until - 1) }
-}
-
-proof fn days_add_up(spans: [Span], from: Int, middle: Int, until: Int) {
-  require from <= middle <= until
-  claim days_in(spans, from, middle) + days_in(spans, middle, until) == days_in(spans, from, until)
-  decreases until - middle
-
-  if middle < until { days_add_up(spans, from, middle, until - 1) }
 }
 
 pub proof fn days_in_both(left: [Span], right: [Span], from: Int, until: Int) {

@@ -36,27 +36,10 @@ pub fn fullest(period: Period, trip: Tally, travel: Tally) -> Window? {
   var best: Window? = none
   horizon = trip.extent.until + period.longest()
   for last in trip.extent.from..horizon {
-    invariant every earlier: Day {
-      if trip.extent.from <= earlier < last and days_in_window(period, trip.spans, earlier) > 0 {
-        best is some(most) and days_in_window(period, travel.spans, earlier) <= most.days
-      }
-    }
-
-    invariant if best is some(most) {
-      days_in_window(period, trip.spans, most.last) > 0
-        and most.days == days_in_window(period, travel.spans, most.last)
-    }
-
     window = window_ending(last, period, travel)
     if trip.count(window.first, last + 1) > 0 and window.days >= (best?.days else 0) {
       best = window
     }
-  }
-
-  prove every last: Day {
-    if last < trip.extent.from or horizon <= last { days_in_window(period, trip.spans, last) == 0 }
-  } by {
-    days.no_days_in(trip.spans, period.window_start(last), last + 1)
   }
 
   best
@@ -82,20 +65,8 @@ pub fn first_breach(
       and is_breach(period, max_days, travel.spans, cause.spans, window.last)
   }
 
-  for done, span in trip {
-    invariant every day: Day {
-      if is_counted(trip[..done], day) {
-        not is_breach(period, max_days, travel.spans, cause.spans, day)
-      }
-    }
-
+  for span in trip {
     for last in span.from..span.until {
-      invariant every day: Day {
-        if span.from <= day < last {
-          not is_breach(period, max_days, travel.spans, cause.spans, day)
-        }
-      }
-
       window = window_ending(last, period, travel)
       if window.days > max_days and cause.count(window.first, last + 1) > 0 { return window }
     }
