@@ -1,8 +1,9 @@
 // Steps that the tests of the routes share. A scene begins on 2027-03-01.
 import json
 import server/scenarios { Reply, TestClient, anonymous, as_user }
+import ./booking { Purpose }
 import ./limits { Rule }
-import ./samples { round_trip, trip_of }
+import ./samples { itinerary, out_and_back, trip_of }
 import ./trip_replies { trip_reply }
 import ./trip_requests { Override, TripRequest }
 
@@ -38,11 +39,15 @@ pub fn File.add_rule(self, rule: Rule) -> Text {
   "{@path}/rules/{@adviser.post("{@path}/rules", json.encode(rule)).text_at("id")}"
 }
 
+// The body of a request for a trip, whose legs are written as in samples.tests.
+pub fn trip_body(legs: [Str], purpose: Purpose = :family, override: Override? = none) -> Text {
+  wanted = itinerary(legs) catch _ { panic("not a valid trip") }
+  json.encode(TripRequest { purpose, legs: trip_reply("", trip_of(wanted), []).legs, override })
+}
+
 // The body of a request for a trip to France.
 pub fn to_france(first: Str, last: Str, override: Override? = none) -> Text {
-  itinerary = round_trip("FR", first, last) catch _ { panic("not a valid trip") }
-  shown = trip_reply("", trip_of(itinerary), [])
-  json.encode(TripRequest { purpose: :family, legs: shown.legs, override })
+  trip_body(out_and_back("FR", first, last).map(text => text[..]), override: override)
 }
 
 // The assistant asks for a trip to France.
