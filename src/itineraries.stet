@@ -50,8 +50,23 @@ pub fn Itinerary.dates(self) -> Span {
   Span { from: first, until: last + 1 }
 }
 
-// Whether `legs` still has each of this trip's departures and arrivals that has happened.
+// Whether changing this trip to `legs` leaves what has happened on it just as it is. A trip that
+// hasn't begun has no past to keep.
 pub fn Itinerary.past_is_kept_by(self, legs: [Leg], now: Moment) -> Bool {
+  spec has_begun = @legs[0].departure.at <= now
+  claim result
+    == (not has_begun or every at in 0..max(@legs.size, legs.size) {
+      past_departure(@legs, at, now) == past_departure(legs, at, now)
+        and finished_leg(@legs, at, now) == finished_leg(legs, at, now)
+    })
+
+  // The client is taken out of no country that they've been in, and put in no other.
+  claim every country: Country, moment: Moment {
+    if result and has_begun and moment <= now {
+      is_stopped_in(@legs, country, moment) == is_stopped_in(legs, country, moment)
+    }
+  }
+
   for at, leg in @legs {
     if leg.departure.at > now { break }
     changed = legs.get(at) else return false
@@ -60,6 +75,23 @@ pub fn Itinerary.past_is_kept_by(self, legs: [Leg], now: Moment) -> Bool {
   }
 
   true
+}
+
+spec fn past_departure(legs: [Leg], at: Size, now: Moment) -> Waypoint? {
+  if at < legs.size and legs[at].departure.at <= now { legs[at].departure } else { none }
+}
+
+spec fn finished_leg(legs: [Leg], at: Size, now: Moment) -> Leg? {
+  if at < legs.size and legs[at].arrival.at <= now { legs[at] } else { none }
+}
+
+// The client has arrived in the country, and hasn't yet set off again.
+spec fn is_stopped_in(legs: [Leg], country: Country, moment: Moment) -> Bool {
+  any at in 0..legs.size {
+    legs[at].arrival.country == country
+      and legs[at].arrival.at <= moment
+      and (at + 1 == legs.size or moment < legs[at + 1].departure.at)
+  }
 }
 
 // One trip may leave at the very moment that another gets home.

@@ -95,6 +95,17 @@ pub State is saved_state.Stored {
 
     tx.guard_rule("only the people on a file change its trips", by_insider)
 
+    past_is_kept = trips.all_changes(before.trips, ((client, _), was, row) => {
+      if before.role(client, tx.user_id) == :adviser { return true }
+
+      reader = private_rows.read_as(client)
+      saved = was?.read(reader) else return was is none
+      changed = row?.read(reader) else return saved.itinerary.past_is_kept_by([], tx.now)
+      saved.itinerary.past_is_kept_by(changed.itinerary.legs, tx.now)
+    })
+
+    tx.guard_rule("only the adviser changes the past of a trip that has begun", past_is_kept)
+
     all_fit = trips.all_changes(before.trips, ((client, id), _, row) => {
       reader = private_rows.read_as(client)
       trip = row?.read(reader) else return row is none

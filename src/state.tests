@@ -1,4 +1,5 @@
 // These break each rule in `State.rules` on purpose, which the routes never do.
+import ./itineraries { Itinerary }
 import ./samples { europe, round_trip, trip_of }
 
 // Ann's file, with Ada as its adviser and Sam as her spouse.
@@ -16,8 +17,11 @@ fn client_row(owner: Str) -> Private<Client> {
 }
 
 fn is_allowed(member: Str, make_edit: fn(edit State)) -> Bool {
-  before = anns_file()
-  var after = copy before, tx = saved_state.fake_tx(member, Moment.epoch())
+  is_allowed_at(Moment.epoch(), anns_file(), member, make_edit)
+}
+
+fn is_allowed_at(now: Moment, before: State, member: Str, make_edit: fn(edit State)) -> Bool {
+  var after = copy before, tx = saved_state.fake_tx(member, now)
   make_edit(edit after)
   saved_state.run_rules(before, after, edit tx)
   tx.broken_rule is none
@@ -70,4 +74,25 @@ test "a trip fits, unless the adviser overrides a limit" {
   expect not is_allowed("ada", state => {
     for last in ["2027-06-02", "2027-06-03"] { book_until(edit state, last, is_overridden: true) }
   })
+}
+
+fn save_trip(edit state: State, itinerary: Itinerary) {
+  state.trips.put(("ann", "june"), Private("ann", trip_of(itinerary)))
+}
+
+test "only the adviser changes the past of a trip that has begun" {
+  booked = round_trip("FR", "2027-06-01", "2027-06-10")
+  shorter = round_trip("FR", "2027-06-01", "2027-06-05")
+  var file = anns_file()
+  save_trip(edit file, booked)
+
+  leaves_france = shorter.legs[1].departure.at
+  expect is_allowed_at(leaves_france - 1ms, file, "sam", state => save_trip(edit state, shorter))
+  expect not is_allowed_at(leaves_france, file, "sam", state => save_trip(edit state, shorter))
+  expect is_allowed_at(leaves_france, file, "ada", state => save_trip(edit state, shorter))
+
+  begins = booked.start().at
+  expect is_allowed_at(begins - 1ms, file, "sam", state => state.trips.remove(("ann", "june")))
+  expect not is_allowed_at(begins, file, "sam", state => state.trips.remove(("ann", "june")))
+  expect is_allowed_at(begins, file, "ada", state => state.trips.remove(("ann", "june")))
 }
