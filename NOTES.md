@@ -24,9 +24,11 @@
 4. I'm never booked on two trips at once.
 5. The longest stay and the earliest return that I'm told are within my limits, and a day more or a
    day sooner isn't.
-6. Only the people on my file see or book my travel, and only my adviser changes my rules or
-   rewrites travel that has happened.
+6. Only the people on my file see or book my travel, and only my adviser changes my rules.
 7. A trip that was confirmed isn't lost, and a retry doesn't book it twice.
+8. Only my adviser can change where I've already been on a trip that has begun.
+9. While I'm away, anyone on my file can still shorten or lengthen the rest of my trip, within my
+   limits.
 
 ## Other rules
 - A midnight belongs to the day that it ends, and the time 00:00 to the date that it begins.
@@ -34,7 +36,7 @@
 - Travel between two of a rule's countries is time in them, so a chain of connections isn't transit.
 - Past travel is checked like any trip, so only the adviser can record an overstay.
 - A changed trip is checked like a new one. If it's still over a limit, it needs an override again.
-- Anyone on a file may change a trip's departures and arrivals that are still ahead.
+- A leg's transit mark is part of its arrival, so only the adviser changes it after that.
 - A longest stay counts the dates of arrival and departure, and treats a connection as a stay. It
   ends by the date that the next trip leaves, and doesn't allow for the time to get home. If nothing
   limits it, it runs to 2099-12-31.

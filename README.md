@@ -52,6 +52,17 @@ a country has several time zones, add a `zone` from src/country_zones.txt. `"tra
 leg marks the stop after it as a connection. To book a trip that breaks a limit, the adviser adds
 `"override": {"trips_at_risk": […]}`, with the id of each trip that the refusal named.
 
+**The past.** A departure or arrival has happened if its moment is now or earlier, and a trip has
+begun if its first departure, as saved, has happened. When a client, spouse or assistant changes a
+trip that has begun, the departures and arrivals that have happened must stay exactly the same: none
+altered, removed or added. Otherwise, or if they cancel it, the answer is 403 `adviser_only`,
+whether or not it would fit, and nothing is saved. So only the adviser records an early return after
+the event.
+
+Anyone on the file may change what's ahead to other times that are ahead, change a trip's purpose,
+change or cancel a trip that hasn't begun, and record a separate past trip. The adviser may correct
+anything, subject to the limits.
+
 **A decision** comes with 201 or 200, or with 409 if a booking is refused.
 
 | Field | Meaning |
@@ -72,11 +83,16 @@ leg marks the stop after it as a connection. To book a trip that breaks a limit,
   that it touches is over a limit, including those that end after it.
 - A rule's check names every confirmed trip that the new one would put over the limit, and the test
   of an override passes only if it lists them all and nothing overlaps.
+- Given each departure's and arrival's moment, a change to a trip that has begun is found to keep
+  its past exactly when those that have happened are the same before and after. The client is then
+  in the same country as before at every moment until now.
 - A client's name, rules and trips are read only for someone on the file, or by the store's checks.
 
 **Checked on every change:** a saved trip fits or has the adviser's override, only people on a file
-change its trips, and only the adviser changes its rules or adds people.
+change its trips, and only the adviser changes its rules, adds people, or changes the past of a trip
+that has begun.
 
 **Only tested:** turning local times and legs into visits, where a window of months starts, the
 longest stay and earliest departure (against trying each date), the earliest return (by one
-example), who may rewrite the past, the routes and their replies, races, crashes and retries.
+example), that the others on a file can still change what's ahead, the routes and their replies,
+races, crashes and retries.

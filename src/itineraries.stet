@@ -67,11 +67,21 @@ pub fn Itinerary.past_is_kept_by(self, legs: [Leg], now: Moment) -> Bool {
     }
   }
 
-  for at, leg in @legs {
-    if leg.departure.at > now { break }
-    changed = legs.get(at) else return false
-    if changed.departure != leg.departure { return false }
-    if leg.arrival.at <= now and changed != leg { return false }
+  now < @start().at or (has_past_of(legs, @legs, now) and has_past_of(@legs, legs, now))
+}
+
+// Whether `legs` has each of the departures and arrivals in `others` that has happened. The transit
+// mark goes with an arrival, since it can stop a stay from being counted.
+fn has_past_of(legs: [Leg], others: [Leg], now: Moment) -> Bool {
+  claim result == every at in 0..others.size {
+    (left, finished) = (past_departure(others, at, now), finished_leg(others, at, now))
+    (left is none or left == past_departure(legs, at, now))
+      and (finished is none or finished == finished_leg(legs, at, now))
+  }
+
+  for at, other in others {
+    if other.departure.at <= now and legs.get(at)?.departure != other.departure { return false }
+    if other.arrival.at <= now and legs.get(at) != other { return false }
   }
 
   true
