@@ -1,19 +1,7 @@
 # Notes
 
 ## Open questions
-- **Can a rule limit days at home?** I took it that limits are on travel. A trip starts and ends in
-  the client's home country, and a rule that names that country is refused, since its count would
-  be too low. A client who moves needs a new file.
-- **What is "the earliest return"?** I took it as the first date on which the client may be in that
-  country again. A refused trip also gets the first date to which all of it could be moved.
-- **May a trip ever break a limit?** The spec says "never silently", and past travel has to be
-  recorded as it happened. So the adviser alone can override a refusal, and only by naming every
-  confirmed trip that it puts at risk.
-- **Do spouses travel too?** A file counts one person's days. A spouse requests trips for the
-  client, and needs a file of their own for their own days.
-- **Are there limits other than "at most N days"?** I took it that there aren't. Weighted years and
-  minimums can't be entered. The 330 days of the US physical presence test can be approximated as
-  at most 35 days in the US, but that misses days which are lost over international waters.
+None.
 
 ## What must always hold
 1. A trip that's confirmed for me breaks no limit in any window that it touches, even one that ends
@@ -31,6 +19,13 @@
    limits.
 
 ## Other rules
+- No rule names the client's home country, since its count would be too low. A client who moves
+  needs a new file.
+- The earliest return is the first date with a day to spare.
+- Only the adviser overrides a refusal, and only by naming each confirmed trip that's put at risk.
+- A file counts one person's days. A spouse requests trips for the client, and needs a file of their
+  own for their own days.
+- Every limit is "at most N days", so weighted years and minimums can't be entered.
 - A midnight belongs to the day that it ends, and the time 00:00 to the date that it begins.
 - A local time that the clocks skip is refused, and one that they repeat means the first.
 - Travel between two of a rule's countries is time in them, so a chain of connections isn't transit.
