@@ -7,7 +7,7 @@ import unix
 import web
 
 data Login is Json { name: Text, password: Text }
-data Joined is Json { token: Text }
+data Joined is Json { id: Text, token: Text }
 data Saved is Json { id: Text }
 
 data Trips is Json { trips: List<Saved> }
@@ -41,6 +41,13 @@ fn start() -> exec.Child {
   server
 }
 
+// Returns the reply's status.
+fn put(api: web.Client, path: Url, body: Str) -> Int {
+  request = web.Request { method: "PUT", body: :bytes("application/json", body) }
+  :response(reply) = api.send(path, request) else panic("the server didn't answer")
+  reply.status
+}
+
 fn main() {
   url = settings.url("URL") else panic("URL isn't set")
   var api = web.Client { site: web.site(url) }, server = start()
@@ -53,9 +60,17 @@ fn main() {
   }
 
   count = 20
-  for number in 0..count {
-    _ = api.post_json<Saved>("/clients/{client}/trips", longest_trip(number))
-  }
+  ids = List.filled_by(count, number => {
+    api.post_json<Saved>("/clients/{client}/trips", longest_trip(number)).id
+  })
+
+  // The first trip is over, so an assistant may save it as it is, but can't move it.
+  helper = api.post_json<Joined>("/join", json.encode(Login { ..login, name: "sam" }))
+  _ = put(api, "/clients/{client}/people/{helper.id}", `{"role":"assistant"}`)
+  assistant = web.Client { site: web.site(url), auth: web.bearer_from_secret(helper.token, url) }
+  trip: Url = "/clients/{client}/trips/{ids[0]}"
+  if put(assistant, trip, longest_trip(0)) != 200 { panic("a past that's kept was refused") }
+  if put(assistant, trip, longest_trip(1)) != 403 { panic("a changed past wasn't refused") }
 
   _ = exec.stop(server, :kill, 0s)
   server = start()
