@@ -84,8 +84,8 @@ anything, subject to the limits.
 - A rule's check names every confirmed trip that the new one would put over the limit, and the test
   of an override passes only if it lists them all and nothing overlaps.
 - Given each departure's and arrival's moment, a change to a trip that has begun is found to keep
-  its past exactly when those that have happened are the same before and after. The client is then
-  in the same country as before at every moment until now.
+  its past exactly when those that have happened are the same before and after, with the arrivals'
+  transit marks. The client is then in the same country as before at every moment until now.
 - A client's name, rules and trips are read only for someone on the file, or by the store's checks.
 
 **Checked on every change:** a saved trip fits or has the adviser's override, only people on a file
