@@ -1,7 +1,7 @@
 import server/scenarios
 import ./main
 import ./samples { europe }
-import ./scenes { open_file }
+import ./scenes { is_over_quota, open_file }
 
 const british = `{"name":"UK","countries":["GB"],"max_days":45,"counts":"midnights",`
   + `"counts_transit":false,"period":{"year_from":{"month":4,"day":6}}}`
@@ -30,5 +30,19 @@ test "a rule that couldn't be counted is refused" with scenarios {
     expect file.adviser.post(rules, british.replace("GB", "UK")).text_at("field") == "countries[0]"
     expect file.adviser.post(rules, british.replace("45", "-1")).text_at("field") == "max_days"
     expect file.adviser.post(rules, british.replace("GB", "AE")).text_at("error") == "home_country"
+  })
+}
+
+test "a file has at most 20 rules, which can still change" with scenarios {
+  scenarios.run(main.main, () => {
+    (file, other) = (open_file(), open_file("bo"))
+    (rules, saved) = ("{file.path}/rules", List.filled_by(20, _ => file.add_rule(europe())))
+    expect is_over_quota(file.adviser.post(rules, british))
+    expect file.adviser.get(rules).int_at("rules.size") == 20
+    expect other.adviser.post("{other.path}/rules", british).status() == 201
+    expect file.adviser.put(saved[0], british).status() == 200
+
+    expect file.adviser.delete(saved[0]).status() == 204
+    expect file.adviser.post(rules, british).status() == 201
   })
 }

@@ -7,6 +7,10 @@ import ./samples { itinerary, out_and_back, trip_of }
 import ./trip_replies { trip_reply }
 import ./trip_requests { Override, TripRequest }
 
+pub fn is_over_quota(reply: Reply) -> Bool {
+  reply.status() == 409 and reply.text_at("error") == "over_quota"
+}
+
 pub data Person { id: Text, api: TestClient }
 
 pub fn sign_up(name: Str) -> Person {

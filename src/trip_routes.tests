@@ -2,7 +2,7 @@ import time
 import server/scenarios { Reply, move_clock }
 import ./main
 import ./samples { europe }
-import ./scenes { File, open_file, to_france, trip_body }
+import ./scenes { File, is_over_quota, open_file, to_france, trip_body }
 import ./trip_requests { Override }
 
 // Runs a scene on a file that allows 10 days in Europe in any 180.
@@ -68,6 +68,10 @@ test "a mistake in a trip is told by its field" with scenarios {
     expect foreign.status() == 400 and foreign.text_at("field") == "legs[0].arrival.zone"
     backward = file.assistant.post(trips, body.replace("06-08", "05-08"))
     expect backward.text_at("field") == "legs[1].departure.time"
+    skipped = file.assistant.post(trips, body.replace("06-01T10:00", "03-28T02:30"))
+    expect skipped.text_at("field") == "legs[0].arrival.time"
+    vague = file.assistant.post(trips, body.replace(`"FR","zone":"Europe/Paris"`, `"US"`))
+    expect vague.text_at("field") == "legs[0].arrival.zone"
   })
 }
 
@@ -220,5 +224,36 @@ test "an assistant can change a begun trip's purpose, but not call its stay a co
 
     as_connection = trip_body(["{flight_out} transit", flight_home])
     expect is_left_to_adviser(file.assistant.put(trip, as_connection))
+  })
+}
+
+// A day in France with a flight every 10 minutes. Each `number` has its own date.
+fn trip_with(legs: Int, number: Int) -> Text {
+  date = time.Date.from_day_number(21_000 + number)
+  trip_body(
+    List
+      .filled_by(legs, at => {
+        clock = "{date}T{10 + at / 6}:{at % 6}"
+        from = if at == 0 { "AE {date}T04:00" } else { "FR {clock}0" }
+        to = if at == legs - 1 { "AE {date}T23:00" } else { "FR {clock}5" }
+        "{from} > {to}"
+      })
+      .map(text => text[..])
+  )
+}
+
+test "a file has at most 5,000 legs, and a changed trip's old ones don't count" with scenarios {
+  set_time_limit(120s)
+  scenarios.run(main.main, () => {
+    file = open_file()
+    trips = "{file.path}/trips"
+    ids = List.filled_by(100, at => file.assistant.post(trips, trip_with(50, at)).text_at("id"))
+    first = "{trips}/{ids[0]}"
+    expect is_over_quota(file.assistant.post(trips, trip_with(2, 100)))
+    expect file.assistant.put(first, trip_with(48, 0)).status() == 200
+
+    expect is_over_quota(file.assistant.post(trips, trip_with(3, 100)))
+    expect file.assistant.post(trips, trip_with(2, 100)).status() == 201
+    expect is_over_quota(file.assistant.put(first, trip_with(49, 0)))
   })
 }
