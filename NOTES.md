@@ -27,6 +27,8 @@ None.
   own for their own days.
 - Every limit is "at most N days", so weighted years and minimums can't be entered.
 - A midnight belongs to the day that it ends, and the time 00:00 to the date that it begins.
+- A stay that crosses time zones runs from the earliest local date of its arrivals and departures to
+  the latest. Its first date is whole if one of those is at that date's first instant.
 - A local time that the clocks skip is refused, and one that they repeat means the first.
 - Travel between two of a rule's countries is time in them, so a chain of connections isn't transit.
 - Past travel is checked like any trip, so only the adviser can record an overstay.

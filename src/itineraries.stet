@@ -120,45 +120,64 @@ pub spec fn Itinerary.is_away(self, moment: Moment) -> Bool {
 // An unbroken time in a group of countries. Stop n is the one between leg n and the next.
 pub data Visit {
   first_stop: Size,
+  last_stop: Size,
   first_day: Day,
   last_day: Day,
-  starts_day: Bool,       // It began at the first instant of `first_day`.
+  starts_day: Bool,       // The client was there at the first instant of `first_day`.
   connection: Duration?,  // Its length, if it's a single stop that's marked as transit.
 }
 
 // A leg from one of the countries to another doesn't end a visit, so a night train is part of it.
 pub fn Itinerary.visits(self, countries: [Country]) -> List<Visit> {
-  var visits = List<Visit>(), was_inside = false
-  for stop in 0..@legs.size - 1 {
-    is_inside = countries.has(@legs[stop].arrival.country)
-    if is_inside and was_inside {
-      visits[visits.size - 1].continue_with(@visit_at(stop))
-    } else if is_inside {
-      visits.push(@visit_at(stop))
-    }
+  var visits = List<Visit>(), first_stop = 0
+  for stop, leg in @legs {
+    if stop < @legs.size - 1 and countries.has(leg.arrival.country) { continue }
 
-    was_inside = is_inside
+    if first_stop < stop { visits.push(@whole_visit(first_stop, stop - 1)) }
+    first_stop = stop + 1
   }
 
   visits
 }
 
-// Someone who crosses time zones may leave on an earlier date than they came.
-fn Itinerary.visit_at(self, stop: Size) -> Visit {
-  arrival = @legs[stop].arrival
-  departure = @legs[stop + 1].departure
-  Visit {
-    first_stop: stop,
-    first_day: min(arrival.day(), departure.day()),
-    last_day: max(arrival.day(), departure.day()),
-    starts_day: arrival.starts_day and arrival.day() <= departure.day(),
-    connection: if @legs[stop].is_transit { departure.at - arrival.at } else { none },
+fn Itinerary.whole_visit(self, first_stop: Size, last_stop: Size) -> Visit {
+  (last_leg, departure) = (@legs[last_stop], @legs[last_stop + 1].departure)
+  var visit = @visit_on_arrival(first_stop, last_stop).including(departure)
+  if first_stop == last_stop and last_leg.is_transit {
+    visit.connection = departure.at - last_leg.arrival.at
   }
+
+  visit
 }
 
-fn Visit.continue_with(edit self, next: Visit) {
-  @starts_day = @starts_day and @first_day <= next.first_day
-  @first_day = min(@first_day, next.first_day)
-  @last_day = max(@last_day, next.last_day)
-  @connection = none
+// A visit as it stands when the client arrives at `last_stop`.
+fn Itinerary.visit_on_arrival(self, first_stop: Size, last_stop: Size) -> Visit {
+  arrival = @legs[first_stop].arrival
+  var visit = Visit {
+    first_stop,
+    last_stop,
+    first_day: arrival.day(),
+    last_day: arrival.day(),
+    starts_day: arrival.starts_day,
+    connection: none,
+  }
+
+  for at in first_stop + 1..last_stop + 1 {
+    visit = visit.including(@legs[at].departure).including(@legs[at].arrival)
+  }
+
+  visit
+}
+
+// Someone who crosses time zones may reach an earlier date than the one they came on.
+fn Visit.including(self, waypoint: Waypoint) -> Visit {
+  day = waypoint.day()
+  first_day = min(@first_day, day)
+  Visit {
+    ..self,
+    first_day,
+    last_day: max(@last_day, day),
+    starts_day: (@starts_day and @first_day == first_day)
+      or (waypoint.starts_day and day == first_day),
+  }
 }

@@ -1,4 +1,6 @@
 import ./days { Tally }
+import ./drawn { Group, Limit, Tour }
+import ./model
 import ./samples { europe, itinerary, round_trip }
 
 fn Rule.total(self, trip: Itinerary) -> Int { Tally.of(@spans(trip)).count(0, 100_000) }
@@ -62,4 +64,29 @@ test "a chain of connections inside a rule's countries isn't transit" {
     "IT 2027-06-03T08:00 > AE 2027-06-03T16:00",
   ])
   expect totals(trip) == [3, 2, 1]
+}
+
+test "a day that begins as the client lands is whole, even after a stop further east" {
+  trip = itinerary([
+    "AE 2027-06-01T19:00 > FR 2027-06-02T00:05",
+    "FR 2027-06-02T00:30 > PT 2027-06-02T00:00 Europe/Lisbon",
+    "PT 2027-06-03T08:00 Europe/Lisbon > AE 2027-06-03T19:00",
+  ])
+  expect Rule { ..europe(counts: :whole_days), countries: ["PT"] }.total(trip) == 1
+  expect Rule { ..europe(counts: :whole_days), countries: ["FR", "PT"] }.total(trip) == 1
+}
+
+test "every kind of rule counts the same days as the plain model" (
+  tour: Tour,
+  counts_transit: Bool,
+) {
+  trip = tour.itinerary()
+  for group in Group.all {
+    for counts in Counting.all {
+      rule = Limit { group, max_days: 0, period: :month, counts, counts_transit }.rule()
+      (tally, expected) = (Tally.of(rule.spans(trip)), model.counted_days(rule, trip.legs))
+      expect tally.count(0, 100_000) == expected.size
+      expect expected.all(day => tally.count(day, day + 1) == 1)
+    }
+  }
 }

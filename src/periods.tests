@@ -1,3 +1,5 @@
+import ./model
+
 fn start(period: Period, last: Str) -> Text {
   date = Date.parse(last) else panic("not a date")
   "{date_of(period.window_start(date.day_number()))}"
@@ -25,4 +27,25 @@ test "a tax year starts again on its first day" {
 test "a year can't start on a leap day" {
   expect json.try_decode<Period>(`{"year_from":{"month":2,"day":28}}`) is not none
   expect json.try_decode<Period>(`{"year_from":{"month":2,"day":29}}`) is none
+}
+
+test "through four years, each window starts where the plain model says" {
+  period: Period = each(
+    :days(180),
+    :months(1),
+    :months(6),
+    :months(12),
+    :months(120),
+    :year_from(MonthAndDay { month: 1, day: 1 }),
+    :year_from(MonthAndDay { month: 3, day: 1 }),
+    :year_from(MonthAndDay { month: 12, day: 31 }),
+  )
+
+  // The first of these has a leap day, and the second has 2100, which doesn't.
+  from = Date { year: each(2027, 2098), month: 1, day: 1 }.day_number()
+  for last in from..from + 1_461 {
+    first = period.window_start(last)
+    expect model.is_in_window(period, first, last)
+    expect not model.is_in_window(period, first - 1, last)
+  }
 }
