@@ -18,6 +18,11 @@ pub data Calendar { rules: List<(Text, Rule)>, trips: List<(Text, Trip)> }
 
 // The days of the confirmed trips that a rule counts.
 pub fn Calendar.spans(self, rule: Rule) -> List<Span> {
+  claim every day: Int {
+    is_counted(result, day)
+      == any (_, trip) in @trips { is_counted(rule.spans(trip.itinerary), day) }
+  }
+
   @trips.flat_map(((_, trip)) => rule.spans(trip.itinerary))
 }
 

@@ -1,7 +1,7 @@
 // The legs of one trip, and the stops between them.
 import server/store
 import ./days { Day, Span }
-import ./places { Country, Waypoint }
+import ./places { Country, TravelDay, Waypoint }
 
 // `is_transit` says that the stop after this leg is only a connection.
 pub data Leg { departure: Waypoint, arrival: Waypoint, is_transit: Bool = false }
@@ -17,6 +17,9 @@ pub type ItineraryError =
   | leaves_elsewhere(leg: Size)
 
 pub fn Itinerary.new(take legs: List<Leg>, home: Country) -> Itinerary {
+  claim succeeds == is_round_trip(old legs, home)
+  claim if succeeds { result.legs == old legs }
+
   if legs.size < 2
       or legs[0].departure.country != home
       or legs[legs.size - 1].arrival.country != home {
@@ -35,13 +38,37 @@ pub fn Itinerary.new(take legs: List<Leg>, home: Country) -> Itinerary {
   Itinerary { legs }
 }
 
+spec fn is_round_trip(legs: [Leg], home: Country) -> Bool {
+  legs.size >= 2
+    and legs[0].departure.country == home
+    and legs[legs.size - 1].arrival.country == home
+    and (every leg in legs { leg.departure.at <= leg.arrival.at })
+    and every at in 1..legs.size {
+      legs[at - 1].arrival.at < legs[at].departure.at
+        and legs[at - 1].arrival.country == legs[at].departure.country
+    }
+}
+
 pub fn Itinerary.start(self) -> read Waypoint { @legs[0].departure }
 pub fn Itinerary.end(self) -> read Waypoint { @legs[@legs.size - 1].arrival }
 
 // Every date that the trip is on, by any of its clocks.
 pub fn Itinerary.dates(self) -> Span {
+  claim every leg in @legs {
+    result.from <= leg.departure.day() < result.until
+      and result.from <= leg.arrival.day() < result.until
+  }
+
+  claim any leg in @legs { result.from == min(leg.departure.day(), leg.arrival.day()) }
+  claim any leg in @legs {
+    result.until == max(leg.departure.day(), leg.arrival.day()) + 1
+  }
+
   var first = @start().day(), last = @start().day()
   for leg in @legs {
+    invariant any each in @legs { first == each.departure.day() or first == each.arrival.day() }
+    invariant any each in @legs { last == each.departure.day() or last == each.arrival.day() }
+
     (leaves, arrives) = (leg.departure.day(), leg.arrival.day())
     first = min(first, min(leaves, arrives))
     last = max(last, max(leaves, arrives))
@@ -121,16 +148,86 @@ pub spec fn Itinerary.is_away(self, moment: Moment) -> Bool {
 pub data Visit {
   first_stop: Size,
   last_stop: Size,
-  first_day: Day,
-  last_day: Day,
+  first_day: TravelDay,
+  last_day: TravelDay,
   starts_day: Bool,       // The client was there at the first instant of `first_day`.
   connection: Duration?,  // Its length, if it's a single stop that's marked as transit.
 }
 
+// The trip has such a stop, and it's in one of the countries.
+pub spec fn Itinerary.stops_in(self, countries: [Country], stop: Int) -> Bool {
+  0 <= stop < @legs.size - 1 and countries.has(@legs[stop].arrival.country)
+}
+
+// The visit is a run of stops in the countries, with no other such stop on either side.
+pub spec fn Itinerary.is_visit(self, countries: [Country], visit: Visit) -> Bool {
+  (first, last) = (visit.first_stop, visit.last_stop)
+  first <= last < @legs.size - 1
+    and (every stop in first..last + 1 { @stops_in(countries, stop) })
+    and not @stops_in(countries, first - 1)
+    and not @stops_in(countries, last + 1)
+    and visit.has_dates_of(@waypoints(first, last) + [@legs[last + 1].departure])
+    and @has_connection(visit)
+}
+
+// The arrivals and departures from landing at `first_stop` until landing at `last_stop`.
+pub spec fn Itinerary.waypoints(self, first_stop: Int, last_stop: Int) -> [Waypoint] {
+  claim if 0 <= first_stop <= last_stop < @legs.size {
+    (every at in first_stop..last_stop + 1 { result.has(@legs[at].arrival) })
+      and every at in first_stop + 1..last_stop + 1 { result.has(@legs[at].departure) }
+  }
+
+  claim every each in result {
+    any leg in @legs { each == leg.arrival or each == leg.departure }
+  }
+
+  decreases max(last_stop - first_stop, 0)
+
+  if not (0 <= first_stop <= last_stop < @legs.size) { return [] }
+  leg = @legs[last_stop]
+  if first_stop == last_stop { return [leg.arrival] }
+  @waypoints(first_stop, last_stop - 1) + [leg.departure] + [leg.arrival]
+}
+
+// The visit runs from the earliest of these local dates to the latest.
+pub spec fn Visit.has_dates_of(self, waypoints: [Waypoint]) -> Bool {
+  (every each in waypoints { @first_day <= each.day() <= @last_day })
+    and (any each in waypoints { each.day() == @first_day })
+    and (any each in waypoints { each.day() == @last_day })
+    and @starts_day == any each in waypoints { each.day() == @first_day and each.starts_day }
+}
+
+spec fn Itinerary.has_connection(self, visit: Visit) -> Bool {
+  stop = visit.first_stop
+  if stop == visit.last_stop and stop < @legs.size - 1 and @legs[stop].is_transit {
+    visit.connection == @legs[stop + 1].departure.at - @legs[stop].arrival.at
+  } else {
+    visit.connection is none
+  }
+}
+
 // A leg from one of the countries to another doesn't end a visit, so a night train is part of it.
 pub fn Itinerary.visits(self, countries: [Country]) -> List<Visit> {
+  claim every visit in result { @is_visit(countries, visit) }
+
+  // No stop is dropped.
+  claim every stop in 0..@legs.size {
+    if @stops_in(countries, stop) {
+      any visit in result { visit.first_stop <= stop <= visit.last_stop }
+    }
+  }
+
   var visits = List<Visit>(), first_stop = 0
   for stop, leg in @legs {
+    invariant 0 <= first_stop <= stop and not @stops_in(countries, first_stop - 1)
+    invariant every at in first_stop..stop { @stops_in(countries, at) }
+    invariant every visit in visits { @is_visit(countries, visit) }
+    invariant every at in 0..first_stop {
+      if @stops_in(countries, at) {
+        any visit in visits { visit.first_stop <= at <= visit.last_stop }
+      }
+    }
+
     if stop < @legs.size - 1 and countries.has(leg.arrival.country) { continue }
 
     if first_stop < stop { visits.push(@whole_visit(first_stop, stop - 1)) }
@@ -141,6 +238,11 @@ pub fn Itinerary.visits(self, countries: [Country]) -> List<Visit> {
 }
 
 fn Itinerary.whole_visit(self, first_stop: Size, last_stop: Size) -> Visit {
+  require first_stop <= last_stop < @legs.size - 1
+  claim result.first_stop == first_stop and result.last_stop == last_stop
+  claim result.has_dates_of(@waypoints(first_stop, last_stop) + [@legs[last_stop + 1].departure])
+  claim @has_connection(result)
+
   (last_leg, departure) = (@legs[last_stop], @legs[last_stop + 1].departure)
   var visit = @visit_on_arrival(first_stop, last_stop).including(departure)
   if first_stop == last_stop and last_leg.is_transit {
@@ -152,6 +254,10 @@ fn Itinerary.whole_visit(self, first_stop: Size, last_stop: Size) -> Visit {
 
 // A visit as it stands when the client arrives at `last_stop`.
 fn Itinerary.visit_on_arrival(self, first_stop: Size, last_stop: Size) -> Visit {
+  require first_stop <= last_stop < @legs.size - 1
+  claim result.first_stop == first_stop and result.last_stop == last_stop
+  claim result.has_dates_of(@waypoints(first_stop, last_stop)) and result.connection is none
+
   arrival = @legs[first_stop].arrival
   var visit = Visit {
     first_stop,
@@ -163,6 +269,11 @@ fn Itinerary.visit_on_arrival(self, first_stop: Size, last_stop: Size) -> Visit 
   }
 
   for at in first_stop + 1..last_stop + 1 {
+    invariant visit.has_dates_of(@waypoints(first_stop, at - 1))
+    invariant visit.first_stop == first_stop
+      and visit.last_stop == last_stop
+      and visit.connection is none
+
     visit = visit.including(@legs[at].departure).including(@legs[at].arrival)
   }
 

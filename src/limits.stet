@@ -1,9 +1,9 @@
 // A rule that limits the days in some countries, and which days of a trip it counts.
 import json { Json }
-import ./days { Day, Span }
+import ./days { Day, Span, is_counted }
 import ./itineraries { Itinerary, Visit }
 import ./periods { Period }
-import ./places { Country }
+import ./places { Country, Waypoint }
 
 pub type Counting = partial_days | midnights | whole_days
 
@@ -53,10 +53,13 @@ pub data Rule {
 
 pub Rule is Json
 
+spec fn Rule.lets_off(self, visit: Visit) -> Bool {
+  not @counts_transit and visit.connection is some(length) and length < 1h * @transit_hours
+}
+
 // The days of a visit that this rule counts.
 pub fn Rule.span(self, visit: Visit) -> Span? {
-  claim (result is none)
-    == (not @counts_transit and visit.connection is some(length) and length < 1h * @transit_hours)
+  claim (result is none) == @lets_off(visit)
   claim if result is some(span) { span == @counts.span(visit) }
 
   is_transit = visit.connection is some(length) and length < 1h * @transit_hours
@@ -65,5 +68,73 @@ pub fn Rule.span(self, visit: Visit) -> Span? {
 
 // The days of a trip that this rule counts.
 pub fn Rule.spans(self, itinerary: Itinerary) -> List<Span> {
-  itinerary.visits(@countries).filter_map(visit => @span(visit))
+  claim every day: Int {
+    is_counted(result, day) == any visit in itinerary.visits(@countries) {
+      not @lets_off(visit) and @counts.counts(visit, day)
+    }
+  }
+
+  // No day of a stop goes uncounted, whatever comes before or after it.
+  claim every stop in 0..itinerary.legs.size - 1, day: Int {
+    (leg, departure) = (itinerary.legs[stop], itinerary.legs[stop + 1].departure)
+    is_short_connection = leg.is_transit and departure.at - leg.arrival.at < 1h * @transit_hours
+    if @countries.has(leg.arrival.country)
+        and (@counts_transit or not is_short_connection)
+        and @counts.spends(leg.arrival, departure, day) {
+      is_counted(result, day)
+    }
+  }
+
+  // No day is counted for a trip that's elsewhere, or that isn't on that date.
+  claim every day: Int {
+    if is_counted(result, day) {
+      itinerary.dates().from <= day < itinerary.dates().until
+        and any leg in itinerary.legs { @countries.has(leg.arrival.country) }
+    }
+  }
+
+  visits = itinerary.visits(@countries)
+  prove every visit in visits {
+    itinerary.dates().from <= visit.first_day
+      and visit.last_day < itinerary.dates().until
+      and any leg in itinerary.legs { @countries.has(leg.arrival.country) }
+  } by {
+    visit_is_on_trip(itinerary, @countries, visit)
+  }
+
+  prove every visit in visits, stop in visit.first_stop..visit.last_stop + 1, day: Int {
+    if @counts.spends(itinerary.legs[stop].arrival, itinerary.legs[stop + 1].departure, day) {
+      @counts.counts(visit, day)
+    }
+  } by {
+    visit_has_stop(itinerary, @countries, visit, stop)
+  }
+
+  visits.filter_map(visit => @span(visit))
+}
+
+// Whether a day counts for someone who stays from `arrival` until `departure`.
+spec fn Counting.spends(self, arrival: Waypoint, departure: Waypoint, day: Int) -> Bool {
+  match self {
+    :partial_days => arrival.day() <= day <= departure.day()
+    :midnights => arrival.day() <= day < departure.day()
+    :whole_days => (arrival.day() < day or (arrival.day() == day and arrival.starts_day))
+      and day < departure.day()
+  }
+}
+
+proof fn visit_is_on_trip(trip: Itinerary, countries: [Country], visit: Visit) {
+  require trip.is_visit(countries, visit)
+  claim trip.dates().from <= visit.first_day and visit.last_day < trip.dates().until
+  claim any leg in trip.legs { countries.has(leg.arrival.country) }
+
+  prove trip.stops_in(countries, visit.first_stop)
+}
+
+proof fn visit_has_stop(trip: Itinerary, countries: [Country], visit: Visit, stop: Int) {
+  require trip.is_visit(countries, visit) and visit.first_stop <= stop <= visit.last_stop
+
+  spec arrival = trip.legs[stop].arrival
+  claim visit.first_day <= arrival.day() and trip.legs[stop + 1].departure.day() <= visit.last_day
+  claim if arrival.day() == visit.first_day and arrival.starts_day { visit.starts_day }
 }

@@ -26,6 +26,7 @@ pub type Country = Text where country_zones.has(it), "must be an ISO country cod
 const first_year = 2000
 const last_year = 2099
 pub const last_day: Day = Date { year: last_year, month: 12, day: 31 }.day_number()
+pub type TravelDay = Int where 0 <= it <= last_day
 
 // A departure or an arrival. Days are counted by `local`, and `at` puts waypoints in order.
 pub data Waypoint { country: Country, zone: Text, local: LocalTime, at: Moment, starts_day: Bool }
@@ -62,7 +63,11 @@ fn load_zone(name: Str) -> Zone {
 }
 
 // The local date.
-pub fn Waypoint.day(self) -> Day { @local.date.day_number() }
+pub fn Waypoint.day(self) -> TravelDay {
+  claim result == time.epoch_day(@local.date)
+
+  @local.date.day_number()
+}
 
 // The date at this place at another moment.
 pub fn Waypoint.day_at(self, moment: Moment) -> Day {
