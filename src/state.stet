@@ -44,11 +44,30 @@ pub fn open<T: Copy>(row: Private<T>, reader: Reader) -> T {
 
 // Each of a client's rules with its id, oldest first.
 pub fn State.rules_of(self, reader: Reader) -> List<(Text, Rule)> {
+  claim every id: Text {
+    if @limits.row((reader.owner, id)) is some(row) {
+      any (listed, rule) in result { listed == id and row.read(reader) == rule }
+    }
+  }
+
+  claim every (id, rule) in result { @limits.row((reader.owner, id))?.read(reader) == rule }
+
   @limits.all().under(reader.owner).to_list().map((((_, id), row)) => (id, open(row, reader)))
 }
 
 // A client's rules and trips. `without` is the id of a trip to leave out.
 pub fn State.calendar(self, reader: Reader, without: Str? = none) -> Calendar {
+  claim result.rules == @rules_of(reader)
+  claim every id: Text {
+    if without != id and @trips.row((reader.owner, id)) is some(row) {
+      any (listed, trip) in result.trips { listed == id and row.read(reader) == trip }
+    }
+  }
+
+  claim every (id, trip) in result.trips {
+    without != id and @trips.row((reader.owner, id))?.read(reader) == trip
+  }
+
   var trips = List<(Text, Trip)>()
   for row in @trips.all().under(reader.owner) {
     (_, id) = row.key()
