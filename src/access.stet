@@ -29,7 +29,11 @@ pub fn writer_for(state: State, tx: Tx, client: Str) -> Viewer {
 
 pub fn Viewer.client_id(self) -> Str { @reader.owner }
 
+pub spec fn Viewer.is_adviser(self) -> Bool { @role is :adviser }
+
 pub fn Viewer.require_adviser(self) {
+  claim succeeds == @is_adviser()
+
   if @role is not :adviser {
     fail error.forbidden("only the adviser may do that", code: "adviser_only")
   }

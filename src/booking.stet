@@ -38,6 +38,12 @@ pub fn Verdict.fits(self) -> Bool {
   @overlaps.is_empty() and not @findings.any(finding => finding.is_broken)
 }
 
+pub spec fn Verdict.names(self, trip_id: Str) -> Bool {
+  any finding in @findings {
+    any risk in finding.risks { risk.trip_id == trip_id }
+  }
+}
+
 // Whether an adviser who accepts the risk to these trips may book this one.
 pub fn Verdict.yields_to(self, accepted: [Text]) -> Bool {
   claim result
@@ -64,6 +70,23 @@ pub fn Calendar.check(self, wanted: Itinerary) -> Verdict {
   claim result.fits()
     == (result.overlaps.is_empty()
       and every (_, rule) in @rules { is_within_limit(rule, @spans(rule), rule.spans(wanted)) })
+
+  // No confirmed trip is put over a limit without being named, and only one that's over is named.
+  claim every (id, trip) in @trips {
+    if @is_pushed_over(trip, wanted) { not result.fits() and result.names(id) }
+  }
+
+  claim every finding in result.findings, risk in finding.risks {
+    any (id, trip) in @trips, (_, rule) in @rules {
+      id == risk.trip_id
+        and is_over(
+          rule,
+          rule.spans(trip.itinerary),
+          @spans(rule) + rule.spans(wanted),
+          risk.window.last,
+        )
+    }
+  }
 
   Verdict {
     overlaps: @trips.filter_map(((id, trip)) => if trip.itinerary.overlaps(wanted) {
@@ -93,6 +116,17 @@ spec fn is_pushed_over(rule: Rule, trip: [Span], booked: [Span], wanted: [Span])
   }
 }
 
+spec fn Calendar.is_pushed_over(self, trip: Trip, wanted: Itinerary) -> Bool {
+  any (_, rule) in @rules {
+    is_pushed_over(rule, rule.spans(trip.itinerary), @spans(rule), rule.spans(wanted))
+  }
+}
+
+// The day is one of the trip's, and the window that ends on it is over the limit.
+spec fn is_over(rule: Rule, trip: [Span], travel: [Span], day: Day) -> Bool {
+  is_counted(trip, day) and days_in_window(rule.period, travel, day) > rule.max_days
+}
+
 fn Calendar.check_rule(self, rule_id: Str, rule: Rule, wanted: Itinerary) -> Finding {
   claim result.is_broken == not is_within_limit(rule, @spans(rule), rule.spans(wanted))
 
@@ -100,6 +134,18 @@ fn Calendar.check_rule(self, rule_id: Str, rule: Rule, wanted: Itinerary) -> Fin
   claim every (id, trip) in @trips {
     if is_pushed_over(rule, rule.spans(trip.itinerary), @spans(rule), rule.spans(wanted)) {
       result.is_broken and result.risks.any(risk => risk.trip_id == id)
+    }
+  }
+
+  claim every risk in result.risks {
+    any (id, trip) in @trips {
+      id == risk.trip_id
+        and is_over(
+          rule,
+          rule.spans(trip.itinerary),
+          @spans(rule) + rule.spans(wanted),
+          risk.window.last,
+        )
     }
   }
 

@@ -81,6 +81,16 @@ fn cancel(caller: SignedIn<Text>, request: Request, client: Str, id: Str) -> Res
 
 // Checks and saves in one change, so that two requests can't both take the last days.
 fn book(edit state: State, tx: Tx, viewer: Viewer, id: Str, asked: TripRequest) -> Response {
+  // Nothing is saved unless it fits, or this request has the adviser accept each trip at risk.
+  claim if succeeds and not identical(state, old state) {
+    checked =
+      viewer.calendar(old state, without: id).check(asked.itinerary(viewer.client(old state).home))
+    checked.fits()
+      or (viewer.is_adviser()
+        and asked.override is some(accepted)
+        and checked.yields_to(accepted.trips_at_risk))
+  }
+
   if asked.override is not none { viewer.require_adviser() }
 
   wanted = asked.itinerary(viewer.client(state).home)
