@@ -10,7 +10,8 @@ pub data Trip {
   itinerary: Itinerary,
   purpose: Purpose,
   requested_by: Text,
-  is_overridden: Bool = false,  // It broke a limit, and the adviser booked it anyway.
+  is_overridden: Bool = false,      // It broke a limit, and the adviser booked it anyway.
+  accepted_risks: List<Text> = [],  // The trips that it put at risk, which the adviser named.
 }
 
 // What a request is checked against: one client's rules and confirmed trips, each with its id.
@@ -52,6 +53,41 @@ pub fn Verdict.yields_to(self, accepted: [Text]) -> Bool {
     })
 
   @overlaps.is_empty() and @findings.all(each => each.risks.all(risk => accepted.has(risk.trip_id)))
+}
+
+// The trips at risk that are among `accepted`. A request may list anything, so only these are
+// saved.
+pub fn Verdict.risks_among(self, accepted: [Text]) -> List<Text> {
+  claim every id: Text { result.has(id) == (@names(id) and accepted.has(id)) }
+
+  at_risk = @findings.flat_map(finding => finding.risks.map(risk => copy risk.trip_id))
+  Set.of(at_risk).keys().filter(id => accepted.has(id))
+}
+
+// Whether a trip may be saved beside these. The store asks this of every trip that changes.
+pub fn Calendar.admits(self, trip: Trip, by_adviser: Bool) -> Bool {
+  spec wanted = trip.itinerary
+  spec is_excused = trip.is_overridden and by_adviser
+  claim if @check(wanted).fits() { result }
+
+  // The client is never on two trips at once.
+  claim every (_, other) in @trips, moment: Moment {
+    if result {
+      not (wanted.is_away(moment) and other.itinerary.is_away(moment))
+    }
+  }
+
+  // Only the adviser lets a trip break a limit, or put another over one, which they have to name.
+  claim every (_, rule) in @rules {
+    if result and not is_excused { is_within_limit(rule, @spans(rule), rule.spans(wanted)) }
+  }
+
+  claim every (id, other) in @trips {
+    if result and @is_pushed_over(other, wanted) { is_excused and trip.accepted_risks.has(id) }
+  }
+
+  verdict = @check(trip.itinerary)
+  verdict.fits() or (trip.is_overridden and by_adviser and verdict.yields_to(trip.accepted_risks))
 }
 
 // How the confirmed trips stand with each rule. An override or a new rule can put them over.

@@ -58,11 +58,16 @@ test "whatever fails, a confirmed trip is kept and a retry doesn't book it twice
 fn set_up_customer(name: Str) -> Customer {
   file = open_file(name)
   _ = file.add_rule(Rule { ..europe(10), name: "{name} in Europe" })
-  trip = "{file.path}/trips/{file.request("2027-06-01", "2027-06-05").text_at("id")}"
-  expect file.adviser.put(trip, to_france("2027-06-01", "2027-06-06")).status() == 200
-  expect file.adviser.post("{file.path}/checks", to_france("2027-07-01", "2027-07-02", Override {
-    trips_at_risk: [],
-  })).status() == 200
+  (trips, june) = ("{file.path}/trips", file.request("2027-06-01", "2027-06-05").text_at("id"))
+  july = file.request("2027-07-01", "2027-07-02").text_at("id")
+  expect file.adviser.put("{trips}/{june}", to_france("2027-06-01", "2027-06-06")).status() == 200
+
+  override = Override { trips_at_risk: [june, july] }
+  too_long = to_france("2027-05-01", "2027-05-05", override)
+  expect file.adviser.post("{file.path}/checks", too_long).status() == 200
+  may = file.adviser.post(trips, too_long).text_at("id")
+  expect file.adviser.put("{trips}/{may}", to_france("2027-05-01", "2027-05-06", override)).status()
+    == 200
 
   spouse = file.add_person("{name}spouse", "spouse")
   removal = file.adviser.new_request("DELETE", "{file.path}/people/{spouse.id}", "")

@@ -128,12 +128,13 @@ pub State is saved_state.Stored {
     all_fit = trips.all_changes(before.trips, ((client, id), _, row) => {
       reader = private_rows.read_as(client)
       trip = row?.read(reader) else return row is none
-      verdict = after.calendar(reader, without: id).check(trip.itinerary)
-      is_excused = trip.is_overridden and before.role(client, tx.user_id) == :adviser
-      verdict.fits() or (is_excused and verdict.overlaps.is_empty())
+      after.calendar(reader, without: id).admits(trip, before.role(client, tx.user_id) == :adviser)
     })
 
-    tx.guard_rule("a trip fits, unless the adviser overrides a limit", all_fit)
+    tx.guard_rule(
+      "a trip fits, unless the adviser overrides it and names each trip at risk",
+      all_fit,
+    )
 
     is_admitted = people.all_changes(before.people, ((client, member), _, role) => {
       is_opening_or_leaving =

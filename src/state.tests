@@ -76,6 +76,37 @@ test "a trip fits, unless the adviser overrides a limit" {
   })
 }
 
+test "an override names each trip that it puts at risk" {
+  var file = anns_file()
+  for (id, first, last) in [
+    ("july", "2027-07-01", "2027-07-08"),
+    ("august", "2027-08-01", "2027-08-02"),
+  ] {
+    file.trips.put(("ann", id), Private("ann", trip_of(round_trip("FR", first, last))))
+  }
+
+  expect may_override(file, "ada", ["august", "july"])
+  expect not may_override(file, "sam", ["august", "july"])
+  expect not may_override(file, "ada", [])
+  expect not may_override(file, "ada", [each("july", "august"), "another"])
+}
+
+// Whether the member may book three days in June, accepting the risk to these trips.
+fn may_override(file: State, member: Str, accepted_risks: List<Text>) -> Bool {
+  trip = Trip {
+    ..trip_of(round_trip("FR", "2027-06-01", "2027-06-03")),
+    is_overridden: true,
+    accepted_risks,
+  }
+
+  is_allowed_at(
+    Moment.epoch(),
+    file,
+    member,
+    state => state.trips.put(("ann", "june"), Private("ann", trip)),
+  )
+}
+
 fn save_trip(edit state: State, itinerary: Itinerary) {
   state.trips.put(("ann", "june"), Private("ann", trip_of(itinerary)))
 }

@@ -110,7 +110,18 @@ fn book(edit state: State, tx: Tx, viewer: Viewer, id: Str, asked: TripRequest) 
     )
   }
 
-  trip = Trip { itinerary: wanted, purpose: asked.purpose, requested_by: tx.user_id, is_overridden }
+  trip = Trip {
+    itinerary: wanted,
+    purpose: asked.purpose,
+    requested_by: tx.user_id,
+    is_overridden,
+    accepted_risks: if asked.override is some(accepted) {
+      verdict.risks_among(accepted.trips_at_risk)
+    } else {
+      []
+    },
+  }
+
   key = (viewer.client_id(), id)
   is_new = not state.trips.has(key)
   state.trips.put(key, Private(viewer.client_id(), trip))

@@ -52,6 +52,47 @@ test "only the adviser overrides a limit, by naming each trip at risk" with scen
   })
 }
 
+test "a refused change needs an override that names each trip at risk, every time" with scenarios {
+  with_file(file => {
+    trip = "{file.path}/trips/{file.request("2027-04-01", "2027-04-02").text_at("id")}"
+    june = file.request("2027-06-01", "2027-06-06").text_at("id")
+    july = file.request("2027-07-01", "2027-07-02").text_at("id")
+    before = file.trips().body
+
+    refused = file.adviser.put(trip, to_france("2027-04-01", "2027-04-05"))
+    expect refused.status() == 409 and refused.int_at("trips_at_risk.size") == 2
+    for named in [[june, june], [july, "unknown"]] {
+      partial = to_france("2027-04-01", "2027-04-05", Override { trips_at_risk: named })
+      expect file.adviser.put(trip, partial).status() == 409
+    }
+
+    knowing = to_france("2027-04-01", "2027-04-05", Override { trips_at_risk: [july, june] })
+    expect is_left_to_adviser(file.assistant.put(trip, knowing))
+    expect file.trips().body == before
+
+    expect status_and_days(file.adviser.put(trip, knowing)) == (200, 13)
+    expect file.trips().json_at("trips.0.overridden") == "true"
+    expect file.trips().text_at("trips.1.over_limit.0.through") == "2027-06-06"
+
+    // What was accepted for one version of a trip doesn't carry over to the next.
+    expect file.adviser.put(trip, to_france("2027-04-01", "2027-04-04")).status() == 409
+    expect file.assistant.put(trip, to_france("2027-04-01", "2027-04-02")).status() == 200
+    expect file.trips().body == before
+  })
+}
+
+test "an override doesn't cover a trip that was booked after the refusal" with scenarios {
+  with_file(file => {
+    june = file.request("2027-06-01", "2027-06-08").text_at("id")
+    expect file.request("2027-04-01", "2027-04-03").int_at("trips_at_risk.size") == 1
+    expect file.request("2027-07-01", "2027-07-01").status() == 201
+
+    stale = to_france("2027-04-01", "2027-04-03", Override { trips_at_risk: [june] })
+    refused = file.adviser.post("{file.path}/trips", stale)
+    expect refused.status() == 409 and refused.int_at("trips_at_risk.size") == 2
+  })
+}
+
 test "a new rule names the confirmed trips that break it" with scenarios {
   with_file(file => {
     id = file.request("2027-06-01", "2027-06-08").text_at("id")
