@@ -3,7 +3,7 @@ import ./booking { Calendar }
 import ./days { Day, Span, Tally }
 import ./itineraries { Itinerary }
 import ./limits { Rule }
-import ./places { Country }
+import ./places { Country, TravelDay, Waypoint }
 import ./windows { window_ending }
 
 // `leave_by` is the last date on which the client could go straight home from this stop, or none
@@ -52,25 +52,36 @@ pub fn advise(calendar: Calendar, wanted: Itinerary, is_taken: Bool) -> Advice {
 
 fn leave_by(calendar: Calendar, budgets: [Budget], wanted: Itinerary, stop: Size) -> Day? {
   arrival = wanted.legs[stop].arrival
-  var latest: Int = places.last_day
-  if next_departure(calendar, arrival.at) is some(next) {
-    if next <= arrival.at { return none }
-    latest = min(latest, arrival.day_at(next))
-  }
-
+  var latest = try last_free_day(calendar, arrival)
   for budget in budgets {
-    rule = budget.rule
-    if not rule.countries.has(arrival.country) { continue }
-
-    var visits = wanted.visits(rule.countries).filter(visit => visit.first_stop <= stop)
-    current = visits.pop() else panic("the stop is in one of the rule's countries")
-    used = Tally.of(budget.booked + visits.filter_map(visit => rule.span(visit)))
-    free = rule.counts.free_days_to_leave()
-    stay = Span { from: rule.counts.span(current).from, until: latest + 1 - free }
-    latest = shorten_to_fit(rule, used, stay).until - 1 + free
+    if budget.rule.countries.has(arrival.country) {
+      latest = try budget.leave_by(wanted, stop, latest)
+    }
   }
 
-  if latest < arrival.day() { none } else { latest }
+  latest
+}
+
+// The last date, up to `latest`, until which this rule lets the client stay at a stop.
+fn Budget.leave_by(self, wanted: Itinerary, stop: Size, latest: TravelDay) -> TravelDay? {
+  visit = wanted.visit_so_far(@rule.countries, stop)
+  used = Tally.of(@booked + @rule.spans_before(wanted, stop))
+  longest = @rule.counts.span(visit.until(latest))
+  allowed = shorten_to_fit(@rule, used, longest)
+  if allowed == longest { return latest }
+
+  // An earlier stop, further east, may have reached a later date than this one has.
+  last_day = allowed.until - 1 + @rule.counts.free_days_to_leave()
+  if last_day < visit.last_day { none } else { last_day }
+}
+
+// The date here on which the next confirmed trip leaves, or none if one is under way.
+fn last_free_day(calendar: Calendar, arrival: Waypoint) -> TravelDay? {
+  next = next_departure(calendar, arrival.at) else return places.last_day
+  if next <= arrival.at { return none }
+
+  day = min(arrival.day_at(next), places.last_day)
+  if day < arrival.day() { none } else { day }
 }
 
 // When the first confirmed trip that isn't over at `moment` starts.

@@ -1,4 +1,6 @@
 import ./days { date_of }
+import ./drawn { Limit, Tour }
+import ./model
 import ./limits { Counting }
 import ./samples { calendar_of, europe, itinerary, round_trip }
 
@@ -61,4 +63,76 @@ test "advice is what trying each date in turn finds" (
   var start = first
   while not fits and not calendar.check(in_france(start, start + nights)).fits() { start += 1 }
   expect advice.earliest_departure == start
+}
+
+test "a longest stay allows for a date that was already reached further east" {
+  trip = itinerary([
+    "AE 2027-06-01T08:00 > FR 2027-06-01T13:00",
+    "FR 2027-06-03T00:10 > PT 2027-06-02T23:50 Europe/Lisbon",
+    "PT 2027-06-05T08:00 Europe/Lisbon > AE 2027-06-05T19:00",
+  ])
+  two_days = Rule { ..europe(2), countries: ["FR", "PT"] }
+  expect advise(calendar_of([two_days], []), trip, false).stays[1].leave_by is none
+}
+
+test "a longest stay doesn't depend on the legs that it would replace" {
+  trip = itinerary([
+    "AE 2027-06-01T19:00 > FR 2027-06-02T00:05",
+    "FR 2027-06-02T00:20 > PT 2027-06-01T23:50 Europe/Lisbon",
+    "PT 2027-06-05T08:00 Europe/Lisbon > AE 2027-06-05T19:00",
+  ])
+  three_days = Rule { ..europe(3), countries: ["FR", "PT"] }
+  expect shown(advise(calendar_of([three_days], []), trip, false).stays[0].leave_by) == "2027-06-04"
+}
+
+type Limits = List<Limit> where it.size <= 3
+type Tours = List<Tour> where it.size <= 3
+
+test "each stop's longest stay is within the limits, and a day more isn't" (
+  limits: Limits,
+  booked: Tours,
+  asked: Tour,
+  is_taken: Bool,
+) {
+  (rules, trips) = (limits.map(limit => limit.rule()), booked.map(tour => tour.itinerary()))
+  wanted = asked.itinerary()
+  stays = advise(calendar_of(rules, trips), wanted, is_taken).stays
+  expect stays.size == asked.stops.size
+  for stop, stay in stays {
+    arrival = wanted.legs[stop].arrival
+    expect stay.country == arrival.country and stay.arrives == model.day_of(arrival)
+
+    free_until = model.last_free_day(trips, arrival) else stay.arrives - 1
+    told = if stay.leave_by is some(day) { Int(day) } else { stay.arrives - 1 }
+    expect told <= free_until
+
+    // A drawn rule that allows 100 days in a row allows any number.
+    if stay.leave_by is not none {
+      expect told >= stay.arrives
+      expect model.may_stay(rules, trips, wanted.legs, stop, min(told, stay.arrives + 100))
+    }
+
+    if told < free_until {
+      expect not model.may_stay(rules, trips, wanted.legs, stop, told + 1)
+    }
+  }
+}
+
+test "each stop's earliest return is the first free date with a day to spare" (
+  limits: Limits,
+  booked: Tours,
+  asked: Tour,
+  is_taken: Bool,
+) {
+  rules = limits.map(limit => limit.rule())
+  var trips = booked.map(tour => tour.itinerary())
+  wanted = asked.itinerary()
+  stays = advise(calendar_of(rules, trips), wanted, is_taken).stays
+  if is_taken { trips.push(wanted) }
+
+  for stop, stay in stays {
+    arrival = wanted.legs[stop].arrival
+    expect stay.earliest_return.map(day => Int(day))
+      == model.first_free_day(rules, trips, arrival.country, model.day_of(arrival))
+  }
 }

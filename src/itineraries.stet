@@ -237,6 +237,22 @@ pub fn Itinerary.visits(self, countries: [Country]) -> List<Visit> {
   visits
 }
 
+// The visit that a stop is part of, as it stands when the client arrives there.
+pub fn Itinerary.visit_so_far(self, countries: [Country], stop: Size) -> Visit {
+  require stop < @legs.size - 1
+  claim result.first_stop <= stop and not @stops_in(countries, result.first_stop - 1)
+  claim every earlier in result.first_stop..stop { @stops_in(countries, earlier) }
+  claim result.has_dates_of(@waypoints(result.first_stop, stop))
+
+  outside = @legs[..stop].find_last_where(leg => not countries.has(leg.arrival.country))
+  @visit_on_arrival(if outside is some(at) { at + 1 } else { 0 }, stop)
+}
+
+// The same visit, if the client stays until that date.
+pub fn Visit.until(self, day: TravelDay) -> Visit {
+  Visit { ..self, last_day: max(@last_day, day) }
+}
+
 fn Itinerary.whole_visit(self, first_stop: Size, last_stop: Size) -> Visit {
   require first_stop <= last_stop < @legs.size - 1
   claim result.first_stop == first_stop and result.last_stop == last_stop

@@ -113,6 +113,18 @@ pub fn Rule.spans(self, itinerary: Itinerary) -> List<Span> {
   visits.filter_map(visit => @span(visit))
 }
 
+// The days that this rule counts of the visits that are over before a stop.
+pub fn Rule.spans_before(self, itinerary: Itinerary, stop: Size) -> List<Span> {
+  claim every day: Int {
+    is_counted(result, day) == any visit in itinerary.visits(@countries) {
+      visit.last_stop < stop and not @lets_off(visit) and @counts.counts(visit, day)
+    }
+  }
+
+  itinerary.visits(@countries)
+    .filter_map(visit => if visit.last_stop < stop { @span(visit) } else { none })
+}
+
 // Whether a day counts for someone who stays from `arrival` until `departure`.
 spec fn Counting.spends(self, arrival: Waypoint, departure: Waypoint, day: Int) -> Bool {
   match self {

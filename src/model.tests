@@ -1,7 +1,9 @@
 // A slow, plain account of how days are counted, written from README.md and NOTES.md. Tests compare
 // the real code with it, so it mustn't call any of that code.
 import time { Date }
-import ./itineraries { Leg }
+import tzdata
+import zone { LocalTime }
+import ./itineraries { Itinerary, Leg }
 import ./limits { Rule }
 import ./periods { Period }
 import ./places { Waypoint }
@@ -64,4 +66,69 @@ pub fn is_in_window(period: Period, day: Int, last: Int) -> Bool {
       years[0] == years[1]
     }
   }
+}
+
+// Whether the booked and wanted days together are within the limit, in each window that holds a
+// wanted day. Tests that call this use no period of over a year.
+pub fn is_within_limit(rule: Rule, booked: [Int], wanted: [Int]) -> Bool {
+  all = Set.of(booked + wanted).keys()
+  for last in (wanted.min() else return true)..(wanted.max() else return true) + 366 {
+    if wanted.any(day => is_in_window(rule.period, day, last))
+        and all.count(day => is_in_window(rule.period, day, last)) > rule.max_days {
+      return false
+    }
+  }
+
+  true
+}
+
+pub fn booked_days(rule: Rule, trips: [Itinerary]) -> List<Int> {
+  trips.flat_map(trip => counted_days(rule, trip.legs))
+}
+
+// Whether the rules for a stop's country let the client stay there until a date, and then go home.
+pub fn may_stay(rules: [Rule], trips: [Itinerary], legs: [Leg], stop: Size, until: Int) -> Bool {
+  arrival = legs[stop].arrival
+  local = LocalTime { ..arrival.local, date: Date.from_day_number(until) }
+  departure = Waypoint { ..arrival, local, starts_day: false }
+  cut_short = legs[..stop]
+    + [Leg { ..legs[stop], is_transit: false }, Leg { ..legs[legs.size - 1], departure }]
+  rules.filter(rule => rule.countries.has(arrival.country)).all(rule => {
+    stay = stays(rule, cut_short).last() else panic("the stop is in the rule's countries")
+    is_within_limit(
+      rule,
+      booked_days(rule, trips) + counted_days(rule, cut_short),
+      days_of_stay(rule, stay),
+    )
+  })
+}
+
+// The date at `arrival` on which the next of the trips leaves, or none if one is under way.
+pub fn last_free_day(trips: [Itinerary], arrival: Waypoint) -> Int? {
+  ahead = trips.filter(trip => trip.end().at > arrival.at).map(trip => trip.start().at)
+  next = ahead.min() else return Date { year: 2099, month: 12, day: 31 }.day_number()
+  clock = tzdata.load(arrival.zone) else panic("not a zone")
+  if next > arrival.at { clock.to_local(next).date.day_number() } else { none }
+}
+
+// Whether the trip is on that date, by any of its clocks.
+pub fn is_on(trip: Itinerary, day: Int) -> Bool {
+  dates = trip.legs.flat_map(leg => [day_of(leg.departure), day_of(leg.arrival)])
+  dates.any(date => date <= day) and dates.any(date => date >= day)
+}
+
+// The first date that no trip is on, and on which every rule for the country has a day to spare. It
+// gives up after three years.
+pub fn first_free_day(rules: [Rule], trips: [Itinerary], country: Str, from: Int) -> Int? {
+  counted = rules
+    .filter(rule => rule.countries.any(each => each == country))
+    .map(rule => (copy rule, booked_days(rule, trips)))
+  for day in from..from + 1_100 {
+    if not trips.any(trip => is_on(trip, day))
+        and counted.all(((rule, booked)) => is_within_limit(rule, booked, [day])) {
+      return day
+    }
+  }
+
+  none
 }
