@@ -135,7 +135,7 @@ pub fn Calendar.check(self, wanted: Itinerary) -> Verdict {
 }
 
 // No window that holds a wanted day is over the limit.
-spec fn is_within_limit(rule: Rule, booked: [Span], wanted: [Span]) -> Bool {
+pub spec fn is_within_limit(rule: Rule, booked: [Span], wanted: [Span]) -> Bool {
   every last: Day {
     if days_in_window(rule.period, wanted, last) > 0 {
       days_in_window(rule.period, booked + wanted, last) <= rule.max_days

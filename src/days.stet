@@ -101,3 +101,27 @@ pub proof fn days_in_both(left: [Span], right: [Span], from: Int, until: Int) {
 
   if from < until { days_in_both(left, right, from, until - 1) }
 }
+
+// A span adds just those of its days that weren't counted already.
+pub proof fn days_in_with(spans: [Span], added: Span, from: Int, until: Int) {
+  spec low = max(from, added.from)
+  spec high = min(until, added.until)
+  claim days_in([added], from, until) == max(high - low, 0)
+  claim days_in(spans + [added], from, until)
+    == days_in(spans, from, until) + max(high - low, 0) - days_in(spans, low, high)
+
+  decreases max(until - from, 0)
+
+  if from < until { days_in_with(spans, added, from, until - 1) }
+}
+
+pub proof fn days_in_fewer(fewer: [Span], more: [Span], from: Int, until: Int) {
+  require every day in from..until {
+    if is_counted(fewer, day) { is_counted(more, day) }
+  }
+
+  claim days_in(fewer, from, until) <= days_in(more, from, until)
+  decreases max(until - from, 0)
+
+  if from < until { days_in_fewer(fewer, more, from, until - 1) }
+}

@@ -250,6 +250,12 @@ pub fn Itinerary.visit_so_far(self, countries: [Country], stop: Size) -> Visit {
 
 // The same visit, if the client stays until that date.
 pub fn Visit.until(self, day: TravelDay) -> Visit {
+  claim every departure: Waypoint {
+    if departure.day() == day and day >= @first_day and not departure.starts_day {
+      result == @including(departure)
+    }
+  }
+
   Visit { ..self, last_day: max(@last_day, day) }
 }
 
