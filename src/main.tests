@@ -2,7 +2,8 @@
 import tasks
 import server/access_test { Customer }
 import server/request_search
-import server/scenarios { Reply, kill, start }
+import server/scenarios { Reply, anonymous, kill, start }
+import server/two_worlds
 import ./limits { Rule }
 import ./samples { europe }
 import ./scenes { File, open_file, to_france }
@@ -86,4 +87,38 @@ test "each route keeps clients apart" with scenarios {
 test "no sequence of requests breaks a rule" (seed: request_search.Seed) with scenarios {
   set_time_limit(5m)
   request_search.run(with_server, seed, set_up_customer)
+}
+
+// The outsiders are a stranger, someone who has left Ann's file, and the people on Bo's.
+test "an outsider is told the same with and without a client's travel and rules" with scenarios {
+  set_time_limit(5m)
+  two_worlds.run(with_server, worlds => {
+    (ann, bo) = (open_file("ann"), open_file("bo"))
+    for file in [ann, bo] { _ = file.add_rule(europe(10)) }
+    leaver = ann.add_person("sam", "spouse")
+    expect ann.adviser.delete("{ann.path}/people/{leaver.id}").status() == 204
+
+    outsiders = [bo.adviser, bo.assistant, leaver.api, anonymous()]
+    secret = worlds.secretly(owner: ann.assistant, outsiders: outsiders, () => {
+      _ = ann.add_rule(europe(6, :days(30)))
+      ann.request("2027-06-01", "2027-06-06")
+    })
+
+    // These would overlap Ann's trip and break her rules. The worlds' replies are compared.
+    id = secret.text_at("id")
+    same_dates = to_france("2027-06-01", "2027-06-08")
+    naming_it = to_france("2027-06-01", "2027-06-12", Override { trips_at_risk: [id] })
+    for outsider in outsiders {
+      for path in [ann.path, bo.path] {
+        _ = outsider.post("{path}/checks", same_dates)
+        _ = outsider.put("{path}/trips/{id}", same_dates)
+        _ = outsider.delete("{path}/trips/{id}")
+      }
+
+      _ = outsider.post("{ann.path}/trips", same_dates)
+    }
+
+    own = bo.assistant.post("{bo.path}/trips", same_dates).text_at("id")
+    expect bo.adviser.put("{bo.path}/trips/{own}", naming_it).status() == 200
+  })
 }
