@@ -14,6 +14,11 @@ pub check Viewer { reader: Reader, member: Text, role: Role }
 // Anyone who isn't on the file gets 404, as if it didn't exist.
 pub fn viewer_for(state: State, caller: http.SignedIn<Text>, client: Str) -> Viewer {
   claim if succeeds { state.role(result.reader.owner, caller.id) == result.role }
+  claim if state.people.has((client, caller.id)) {
+    succeeds and result.client_id() == client
+  } else {
+    fails error.Error { status: 404, .. }
+  }
 
   role = error.found(state.role(client, caller.id))
   Viewer { reader: private_rows.read_as(client), member: caller.id, role }
@@ -22,6 +27,11 @@ pub fn viewer_for(state: State, caller: http.SignedIn<Text>, client: Str) -> Vie
 // The same, for the member whom a change is made for.
 pub fn writer_for(state: State, tx: Tx, client: Str) -> Viewer {
   claim if succeeds { state.role(result.reader.owner, tx.user_id) == result.role }
+  claim if state.people.has((client, tx.user_id)) {
+    succeeds and result.client_id() == client
+  } else {
+    fails error.Error { status: 404, .. }
+  }
 
   role = error.found(state.role(client, tx.user_id))
   Viewer { reader: private_rows.read_as(client), member: tx.user_id, role }
@@ -58,6 +68,10 @@ pub fn Viewer.calendar(self, state: State, without: Str? = none) -> Calendar {
 // Days that were spent can't be won back, so only the adviser corrects the past. A canceled trip
 // has no `new_legs`.
 pub fn Viewer.permit_changing(self, state: State, trip_id: Str, new_legs: [Leg], now: Moment) {
+  spec saved = state.trips.row((@client_id(), trip_id))?.read(@reader)
+  claim succeeds
+    == (saved is some(was) and (@is_adviser() or was.itinerary.past_is_kept_by(new_legs, now)))
+
   trip = open(error.found(state.trips.get((@client_id(), trip_id))), @reader)
   if not trip.itinerary.past_is_kept_by(new_legs, now) { @require_adviser() }
 }

@@ -6,7 +6,7 @@ import server/private_rows { Private }
 import server/verbs { Verbs }
 import ./access
 import ./places { Country }
-import ./state { database, Client, Name, Role }
+import ./state { database, Client, Name, Role, State }
 
 const max_clients = 1_000  // of one adviser
 const max_people = 100     // on one file
@@ -59,15 +59,17 @@ fn delete(caller: SignedIn<Text>, request: Request, client: Str) -> Response {
 }
 
 data NewRole is Json { role: Role }
-data PersonReply is Json { id: Text, role: Role }
-data PeopleReply is Json { people: List<PersonReply> }
+pub data PersonReply is Json { id: Text, role: Role }
+pub data PeopleReply is Json { people: List<PersonReply> }
 
 fn list_people(caller: SignedIn<Text>, request: Request, client: Str) -> PeopleReply {
-  database.read(request, state => {
-    _ = access.viewer_for(state, caller, client)
-    rows = state.people.all().under(client).to_list()
-    PeopleReply { people: rows.map((((_, id), role)) => PersonReply { id, role }) }
-  })
+  database.read(request, state => people_reply(state, caller, client))
+}
+
+pub fn people_reply(state: State, caller: SignedIn<Text>, client: Str) -> PeopleReply {
+  _ = access.viewer_for(state, caller, client)
+  rows = state.people.all().under(client).to_list()
+  PeopleReply { people: rows.map((((_, id), role)) => PersonReply { id, role }) }
 }
 
 fn adviser_is_fixed() -> error.Error {

@@ -13,6 +13,7 @@ import server/saved_state
 import ./access
 import ./accounts
 import ./client_routes
+import ./privacy
 import ./rule_routes
 import ./state { database }
 import ./trip_routes

@@ -24,15 +24,17 @@ pub fn add_routes(edit router: http.Router<Text>) {
   router.write("DELETE /clients/:client/rules/:id", delete)
 }
 
-data RuleReply is Json { id: Text, rule: Flat<Rule> }
+pub data RuleReply is Json { id: Text, rule: Flat<Rule> }
 data SavedReply is Json { id: Text, rule: Flat<Rule>, trips_at_risk: List<RiskReply> }
-data RulesReply is Json { rules: List<RuleReply> }
+pub data RulesReply is Json { rules: List<RuleReply> }
 
 fn list(caller: SignedIn<Text>, request: Request, client: Str) -> RulesReply {
-  database.read(request, state => {
-    rules = access.viewer_for(state, caller, client).rules(state)
-    RulesReply { rules: rules.map(((id, rule)) => RuleReply { id, rule: Flat(rule) }) }
-  })
+  database.read(request, state => rules_reply(state, caller, client))
+}
+
+pub fn rules_reply(state: State, caller: SignedIn<Text>, client: Str) -> RulesReply {
+  rules = access.viewer_for(state, caller, client).rules(state)
+  RulesReply { rules: rules.map(((id, rule)) => RuleReply { id, rule: Flat(rule) }) }
 }
 
 fn create(caller: SignedIn<Text>, request: Request, client: Str, rule: Rule) -> Response {

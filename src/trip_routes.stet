@@ -23,15 +23,17 @@ pub fn add_routes(edit router: http.Router<Text>) {
   router.write("DELETE /clients/:client/trips/:id", cancel)
 }
 
-data TripsReply is Json { trips: List<TripReply> }
+pub data TripsReply is Json { trips: List<TripReply> }
 
 fn list(caller: SignedIn<Text>, request: Request, client: Str) -> TripsReply {
-  database.read(request, state => {
-    var calendar = access.viewer_for(state, caller, client).calendar(state)
-    calendar.trips.sort_by(((_, trip)) => trip.itinerary.start().at)
-    findings = calendar.review()
-    TripsReply { trips: calendar.trips.map(((id, trip)) => trip_reply(id, trip, findings)) }
-  })
+  database.read(request, state => trips_reply(state, caller, client))
+}
+
+pub fn trips_reply(state: State, caller: SignedIn<Text>, client: Str) -> TripsReply {
+  var calendar = access.viewer_for(state, caller, client).calendar(state)
+  calendar.trips.sort_by(((_, trip)) => trip.itinerary.start().at)
+  findings = calendar.review()
+  TripsReply { trips: calendar.trips.map(((id, trip)) => trip_reply(id, trip, findings)) }
 }
 
 fn check_only(
@@ -40,13 +42,20 @@ fn check_only(
   client: Str,
   asked: TripRequest,
 ) -> DecisionReply {
-  database.read(request, state => {
-    viewer = access.viewer_for(state, caller, client)
-    wanted = asked.itinerary(viewer.client(state).home)
-    calendar = viewer.calendar(state)
-    verdict = calendar.check(wanted)
-    decision_reply(none, verdict, advise(calendar, wanted, verdict.fits()))
-  })
+  database.read(request, state => check_reply(state, caller, client, asked))
+}
+
+pub fn check_reply(
+  state: State,
+  caller: SignedIn<Text>,
+  client: Str,
+  asked: TripRequest,
+) -> DecisionReply {
+  viewer = access.viewer_for(state, caller, client)
+  wanted = asked.itinerary(viewer.client(state).home)
+  calendar = viewer.calendar(state)
+  verdict = calendar.check(wanted)
+  decision_reply(none, verdict, advise(calendar, wanted, verdict.fits()))
 }
 
 fn create(caller: SignedIn<Text>, request: Request, client: Str, asked: TripRequest) -> Response {
