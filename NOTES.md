@@ -40,5 +40,7 @@ None.
 - An earliest return or departure shares no date with another trip.
 - A person is put on a file by their member id, without being asked, and may take themselves off.
   A file's adviser can't be changed, and an account can't be deleted.
+- Once someone is taken off a file, or their adviser deletes it, a repeat of any of their earlier
+  writes gets 409 `already_done`, and not its first reply.
 - Travel is in the years 2000 to 2099, and a period is at most 3,660 days or 120 months. A trip has
   at most 50 legs, a file 5,000 legs, 20 rules and 100 people, and an adviser 1,000 clients.

@@ -53,6 +53,10 @@ fn create(caller: SignedIn<Text>, request: Request, new: NewClient) -> Response 
 fn delete(caller: SignedIn<Text>, request: Request, client: Str) -> Response {
   database.write(request, caller, (state, tx) => {
     access.writer_for(state, tx, client).require_adviser()
+    for ((_, member), role) in state.people.all().under(client).to_list() {
+      if role is not :adviser { tx.withhold_stored_responses(member) }
+    }
+
     state.remove_client(client)
     http.empty(204)
   })

@@ -67,5 +67,6 @@ test "a file has at most 100 people, whose roles can still change" with scenario
 
     expect file.adviser.delete("{people}/{others[0].id}").status() == 204
     expect file.adviser.put("{people}/{late.id}", spouse).status() == 200
+    expect file.adviser.delete(file.path).status() == 204
   })
 }

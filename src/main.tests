@@ -54,6 +54,22 @@ test "whatever fails, a confirmed trip is kept and a retry doesn't book it twice
   })
 }
 
+test "someone who loses a file can't read a decision again by repeating a request" with scenarios {
+  with_server(() => {
+    file = open_file()
+    spouse = file.add_person("sam", "spouse")
+    (keyed, trip) =
+      (spouse.api.with_header("idempotency-key", "june"), to_france("2027-06-01", "2027-06-06"))
+    first = keyed.post("{file.path}/trips", trip)
+    expect first.status() == 201 and keyed.post("{file.path}/trips", trip).body == first.body
+
+    expect file.adviser.delete(each("{file.path}/people/{spouse.id}", copy file.path)).status()
+      == 204
+    repeated = keyed.post("{file.path}/trips", trip)
+    expect repeated.status() == 409 and repeated.text_at("error") == "already_done"
+  })
+}
+
 // The next two tests find each route by themselves. If they can't make a request work, send that
 // route one here.
 fn set_up_customer(name: Str) -> Customer {
