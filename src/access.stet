@@ -3,7 +3,7 @@ import error
 import server/http
 import server/private_rows { Private, Reader }
 import server/saved_state { Tx }
-import ./booking { Calendar }
+import ./booking { Calendar, Trip }
 import ./itineraries { Leg }
 import ./limits { Rule }
 import ./state { Client, Role, State, open }
@@ -65,10 +65,14 @@ pub fn Viewer.calendar(self, state: State, without: Str? = none) -> Calendar {
   state.calendar(@reader, without)
 }
 
+pub spec fn Viewer.saved_trip(self, state: State, trip_id: Str) -> Trip? {
+  state.trips.row((@client_id(), trip_id))?.read(@reader)
+}
+
 // Days that were spent can't be won back, so only the adviser corrects the past. A canceled trip
 // has no `new_legs`.
 pub fn Viewer.permit_changing(self, state: State, trip_id: Str, new_legs: [Leg], now: Moment) {
-  spec saved = state.trips.row((@client_id(), trip_id))?.read(@reader)
+  spec saved = @saved_trip(state, trip_id)
   claim succeeds
     == (saved is some(was) and (@is_adviser() or was.itinerary.past_is_kept_by(new_legs, now)))
 

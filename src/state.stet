@@ -94,25 +94,29 @@ pub State is saved_state.Stored {
     is_filed = clients.all_changes(before.clients, (id, _, row) => row is none or row?.owner == id)
       and trips.all_changes(before.trips, ((id, _), _, row) => row is none or row?.owner == id)
       and limits.all_changes(before.limits, ((id, _), _, row) => row is none or row?.owner == id)
-    tx.guard_rule("a row belongs to the file that it's in", is_filed)
+    kept_is_filed = tx.keeps_rule("a row belongs to the file that it's in", is_filed)
+    proved require kept_is_filed
 
     by_adviser = clients.all_changes(before.clients, (id, was, _) => {
       was is none or before.role(id, tx.user_id) == :adviser
     })
 
-    tx.guard_rule("only the adviser changes a file", by_adviser)
+    kept_by_adviser = tx.keeps_rule("only the adviser changes a file", by_adviser)
+    proved require kept_by_adviser
 
     set_by_adviser = limits.all_changes(before.limits, ((client, _), _, _) => {
       before.role(client, tx.user_id) == :adviser
     })
 
-    tx.guard_rule("only the adviser sets limits", set_by_adviser)
+    kept_set_by_adviser = tx.keeps_rule("only the adviser sets limits", set_by_adviser)
+    proved require kept_set_by_adviser
 
     by_insider = trips.all_changes(before.trips, ((client, _), _, _) => {
       before.role(client, tx.user_id) is not none
     })
 
-    tx.guard_rule("only the people on a file change its trips", by_insider)
+    kept_by_insider = tx.keeps_rule("only the people on a file change its trips", by_insider)
+    proved require kept_by_insider
 
     past_is_kept = trips.all_changes(before.trips, ((client, _), was, row) => {
       if before.role(client, tx.user_id) == :adviser { return true }
@@ -123,7 +127,9 @@ pub State is saved_state.Stored {
       saved.itinerary.past_is_kept_by(changed.itinerary.legs, tx.now)
     })
 
-    tx.guard_rule("only the adviser changes the past of a trip that has begun", past_is_kept)
+    kept_past_is_kept =
+      tx.keeps_rule("only the adviser changes the past of a trip that has begun", past_is_kept)
+    proved require kept_past_is_kept
 
     all_fit = trips.all_changes(before.trips, ((client, id), _, row) => {
       reader = private_rows.read_as(client)
@@ -142,6 +148,7 @@ pub State is saved_state.Stored {
       is_opening_or_leaving or before.role(client, tx.user_id) == :adviser
     })
 
-    tx.guard_rule("only the adviser chooses who is on a file", is_admitted)
+    kept_is_admitted = tx.keeps_rule("only the adviser chooses who is on a file", is_admitted)
+    proved require kept_is_admitted
   }
 }

@@ -62,6 +62,8 @@ fn create(caller: SignedIn<Text>, request: Request, client: Str, asked: TripRequ
   database.write(request, caller, (state, tx) => {
     viewer = access.writer_for(state, tx, client)
     id = tx.new_id()
+    if state.trips.has((client, id)) { panic("a new id isn't in use") }
+
     book(edit state, tx, viewer, id, asked)
   })
 }
@@ -98,6 +100,14 @@ fn book(edit state: State, tx: Tx, viewer: Viewer, id: Str, asked: TripRequest) 
       or (viewer.is_adviser()
         and asked.override is some(accepted)
         and checked.yields_to(accepted.trips_at_risk))
+  }
+
+  // What's saved is the trip that was asked for, and no other trip is touched.
+  spec row_key = (viewer.client_id(), id)
+  claim if succeeds and not identical(state, old state) {
+    state.trips.differs_only_at(old state.trips, row_key)
+      and viewer.saved_trip(state, id) is some(saved)
+      and saved.itinerary == asked.itinerary(viewer.client(old state).home)
   }
 
   if asked.override is not none { viewer.require_adviser() }
