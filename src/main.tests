@@ -34,6 +34,24 @@ test "when several people ask for the last days at once, only one gets them" wit
   })
 }
 
+test "when a change and a new trip want the same dates at once, only one gets them" with scenarios {
+  with_server(() => {
+    file = open_file()
+    may = file.request("2027-05-01", "2027-05-06").text_at("id")
+    june = to_france("2027-06-01", "2027-06-06")
+    statuses = simulate(only: [], () => tasks.map_index(2, at => {
+      if at == 0 {
+        file.adviser.put("{file.path}/trips/{may}", june).status()
+      } else {
+        file.assistant.post("{file.path}/trips", june).status()
+      }
+    }))
+
+    expect statuses == [200, 409] or statuses == [409, 201]
+    expect file.trips().int_at("trips.size") == if statuses[0] == 200 { 1 } else { 2 }
+  })
+}
+
 fn book_with_key(file: File, at: Int) -> Reply {
   trip = to_france("2027-0{at + 5}-01", "2027-0{at + 5}-06")
   file.assistant.with_header("idempotency-key", "key-{at}").post("{file.path}/trips", trip)

@@ -132,3 +132,30 @@ pub fn first_free_day(rules: [Rule], trips: [Itinerary], country: Str, from: Int
 
   none
 }
+
+pub fn overlap(one: Itinerary, other: Itinerary) -> Bool {
+  max(one.start().at, other.start().at) < min(one.end().at, other.end().at)
+}
+
+pub fn breaks_a_limit(rules: [Rule], trips: [Itinerary], wanted: Itinerary) -> Bool {
+  rules.any(
+    rule => not is_within_limit(rule, booked_days(rule, trips), counted_days(rule, wanted.legs))
+  )
+}
+
+// Whether one of a confirmed trip's days ends a window that's over a limit and holds a wanted day.
+pub fn is_at_risk(
+  rules: [Rule],
+  trips: [Itinerary],
+  wanted: Itinerary,
+  confirmed: Itinerary,
+) -> Bool {
+  rules.any(rule => {
+    added = counted_days(rule, wanted.legs)
+    all = Set.of(booked_days(rule, trips) + added).keys()
+    counted_days(rule, confirmed.legs).any(last => {
+      added.any(day => is_in_window(rule.period, day, last))
+        and all.count(day => is_in_window(rule.period, day, last)) > rule.max_days
+    })
+  })
+}

@@ -2,6 +2,7 @@
 import json
 import server/scenarios { Reply, TestClient, anonymous, as_user }
 import ./booking { Purpose }
+import ./itineraries { Itinerary }
 import ./limits { Rule }
 import ./samples { itinerary, out_and_back, trip_of }
 import ./trip_replies { trip_reply }
@@ -46,6 +47,10 @@ pub fn File.add_rule(self, rule: Rule) -> Text {
 // The body of a request for a trip, whose legs are written as in samples.tests.
 pub fn trip_body(legs: [Str], purpose: Purpose = :family, override: Override? = none) -> Text {
   wanted = itinerary(legs) catch _ { panic("not a valid trip") }
+  body_of(wanted, purpose, override)
+}
+
+pub fn body_of(wanted: Itinerary, purpose: Purpose = :family, override: Override? = none) -> Text {
   json.encode(TripRequest { purpose, legs: trip_reply("", trip_of(wanted), []).legs, override })
 }
 

@@ -1,8 +1,12 @@
 import time
-import server/scenarios { Reply, move_clock }
+import server/scenarios { Reply, kill, move_clock, start }
+import ./drawn { Few, Limit, Tour }
+import ./itineraries { Itinerary }
+import ./limits { Rule }
 import ./main
+import ./model
 import ./samples { europe }
-import ./scenes { File, is_over_quota, open_file, to_france, trip_body }
+import ./scenes { File, body_of, is_over_quota, open_file, to_france, trip_body }
 import ./trip_requests { Override }
 
 // Runs a scene on a file that allows 10 days in Europe in any 180.
@@ -296,5 +300,124 @@ test "a file has at most 5,000 legs, and a changed trip's old ones don't count" 
     expect is_over_quota(file.assistant.post(trips, trip_with(3, 100)))
     expect file.assistant.post(trips, trip_with(2, 100)).status() == 201
     expect is_over_quota(file.assistant.put(first, trip_with(49, 0)))
+  })
+}
+
+// Who asks for a trip. An override names every trip at risk, or all but the first of them.
+type Asker = assistant | adviser | full_override | partial_override
+type Action = book(Tour, Asker) | change(Few, Tour, Asker) | cancel(Few) | crash
+type Actions = List<Action> where it.size <= 10
+data Confirmed { id: Text, trip: Itinerary }
+
+// Asks for a trip, as a new one or in place of `changed`, and checks the decision against the plain
+// model. Returns the trip's id if it was saved.
+fn ask(
+  file: File,
+  rules: [Rule],
+  confirmed: [Confirmed],
+  changed: Text?,
+  wanted: Itinerary,
+  asker: Asker,
+) -> Text? {
+  others = confirmed.filter(each => changed != each.id)
+  trips = others.map(each => copy each.trip)
+  overlaps = others.filter(each => model.overlap(each.trip, wanted)).map(each => copy each.id)
+  at_risk = others
+    .filter(each => model.is_at_risk(rules, trips, wanted, each.trip))
+    .map(each => copy each.id)
+  fits = overlaps.is_empty() and not model.breaks_a_limit(rules, trips, wanted)
+
+  override: Override? = match asker {
+    :assistant | :adviser => none
+    :full_override => Override { trips_at_risk: at_risk }
+    :partial_override => Override { trips_at_risk: at_risk.filter(id => id != at_risk[0]) }
+  }
+
+  (person, body) = (
+    if asker is :assistant { file.assistant } else { file.adviser },
+    body_of(wanted, override: override),
+  )
+  reply = if changed is some(id) {
+    person.put("{file.path}/trips/{id}", body)
+  } else {
+    person.post("{file.path}/trips", body)
+  }
+
+  is_saved = fits or (overlaps.is_empty() and override?.trips_at_risk == at_risk)
+  expect reply.status() == if not is_saved { 409 } else if changed is none { 201 } else { 200 }
+  expect reply.json_at("fits") == "{fits}" and reply.json_at("overlaps") == json.encode(overlaps)
+  named = List.filled_by(
+    reply.int_at("trips_at_risk.size"),
+    at => reply.text_at("trips_at_risk.{at}.trip"),
+  )
+  expect Set.of(named) == Set.of(at_risk)
+
+  for stop in 0..wanted.legs.size - 1 {
+    arrival = wanted.legs[stop].arrival
+    (arrives, length) = (model.day_of(arrival), reply.int_at("stays.{stop}.longest_stay_days"))
+    expect reply.json_at("stays.{stop}.leave_by")
+      == date_json(if length > 0 { arrives + length - 1 } else { none })
+    if length > 0 {
+      expect model.may_stay(rules, trips, wanted.legs, stop, arrives + min(length, 100) - 1)
+    }
+
+    if model.last_free_day(trips, arrival) is some(free) and arrives + length <= free {
+      expect not model.may_stay(rules, trips, wanted.legs, stop, arrives + length)
+    }
+
+    taken = if is_saved { trips + [copy wanted] } else { trips }
+    expect reply.json_at("stays.{stop}.earliest_return")
+      == date_json(model.first_free_day(rules, taken, arrival.country, arrives))
+  }
+
+  if is_saved { reply.text_at("id") } else { none }
+}
+
+fn date_json(day: Int?) -> Text {
+  if day is some(known) { json.encode(time.Date.from_day_number(known)) } else { "null" }
+}
+
+test "the server books, refuses and advises as the plain model does" (
+  limits: [Limit; 2],
+  actions: Actions,
+) with scenarios {
+  set_time_limit(120s)
+  scenarios.run(main.main, () => {
+    (file, rules) = (open_file(), limits.map(limit => limit.rule()))
+    for rule in rules { _ = file.add_rule(rule) }
+
+    var confirmed = List<Confirmed>()
+    for action in actions {
+      match action {
+        :book(tour, asker) => {
+          trip = tour.itinerary()
+          if ask(file, rules, confirmed, none, trip, asker) is some(id) {
+            confirmed.push(Confirmed { id, trip })
+          }
+        }
+        :change(number, tour, asker) => if not confirmed.is_empty() {
+          (at, trip) = (number % confirmed.size, tour.itinerary())
+          if ask(file, rules, confirmed, copy confirmed[at].id, trip, asker) is some(id) {
+            expect id == confirmed[at].id
+            confirmed[at].trip = trip
+          }
+        }
+        :cancel(number) => if not confirmed.is_empty() {
+          canceled = confirmed.remove(number % confirmed.size)
+          expect file.assistant.delete("{file.path}/trips/{canceled.id}").status() == 204
+        }
+        :crash => {
+          kill()
+          start([])
+        }
+      }
+
+      listed = file.trips()
+      expect listed.int_at("trips.size") == confirmed.size
+      for at, each in confirmed.sorted_by(other => other.trip.start().at) {
+        expect listed.text_at("trips.{at}.id") == each.id
+        expect body_of(each.trip).contains(listed.json_at("trips.{at}.legs"))
+      }
+    }
   })
 }
