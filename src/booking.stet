@@ -92,6 +92,14 @@ pub fn Calendar.admits(self, trip: Trip, by_adviser: Bool) -> Bool {
 
 // How the confirmed trips stand with each rule. An override or a new rule can put them over.
 pub fn Calendar.review(self) -> List<Finding> {
+  claim every (rule_id, rule) in @rules, (id, trip) in @trips, day: Day {
+    if is_over(rule, rule.spans(trip.itinerary), @spans(rule), day) {
+      any finding in result {
+        finding.rule_id == rule_id and finding.risks.any(risk => risk.trip_id == id)
+      }
+    }
+  }
+
   @rules.map(((rule_id, rule)) => {
     travel = Tally.of(@spans(rule))
     risks = @risks(rule, travel, travel)

@@ -36,6 +36,8 @@ pub type PlaceError = zone_needed | foreign_zone | skipped_time | out_of_range
 
 // `zone_name` may be left out if the country has only one.
 pub fn Waypoint.new(country: Country, zone_name: Str?, local: LocalTime) -> Waypoint {
+  claim if succeeds { result.country == country and result.local == local }
+
   if not (first_year <= local.date.year <= last_year) { fail PlaceError.out_of_range }
 
   name = choose_zone(country, zone_name)
