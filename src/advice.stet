@@ -110,7 +110,6 @@ pub proof fn spare_day_fits(rule: Rule, used: [Span], day: TravelDay) {
   spec one_day = Span { from: day, until: day + 1 }
   claim has_day_to_spare(rule, used, day) == is_within_limit(rule, used, [one_day])
 
-  prove days_in(used, day, day + 1) == 0
   prove every last: Day {
     added = Int(rule.period.window_start(last) <= day <= last)
     days_in_window(rule.period, [one_day], last) == added
@@ -312,8 +311,6 @@ fn shorten_to_fit(rule: Rule, used: Tally, longest: Span) -> Span {
 
   var stay = longest, last = stay.from
   while stay.from < stay.until and last < stay.until + rule.period.longest() {
-    invariant stay.from == longest.from
-      and min(longest.from, longest.until) <= stay.until <= longest.until
     invariant every earlier: Day {
       if earlier < last { not overfills(rule, used.spans, stay, earlier) }
     }
@@ -327,7 +324,6 @@ fn shorten_to_fit(rule: Rule, used: Tally, longest: Span) -> Span {
     proof days.days_in_with(used.spans, stay, window.first, last + 1)
     if from < until and window.days + until - from - used.count(from, until) > rule.max_days {
       proof days.days_in_with(used.spans, Span { ..stay, until }, window.first, last + 1)
-      prove overfills(rule, used.spans, Span { ..stay, until }, last)
       prove every earlier: Day {
         if overfills(rule, used.spans, Span { ..stay, until: until - 1 }, earlier) {
           overfills(rule, used.spans, stay, earlier)
@@ -346,19 +342,12 @@ fn shorten_to_fit(rule: Rule, used: Tally, longest: Span) -> Span {
     days.days_in_with(used.spans, stay, rule.period.window_start(day), day + 1)
   }
 
-  prove is_within_limit(rule, used.spans, [stay])
   prove every other: Span {
     if other.from == longest.from and other.until <= longest.until {
       is_within_limit(rule, used.spans, [other]) == (other.until <= stay.until)
     }
   } by {
     shorter_fits(rule, used.spans, other, stay)
-    shorter_fits(
-      rule,
-      used.spans,
-      Span { ..stay, until: min(stay.until + 1, longest.until) },
-      other,
-    )
   }
 
   stay
@@ -373,9 +362,6 @@ spec fn overfills(rule: Rule, used: [Span], stay: Span, last: Day) -> Bool {
 proof fn longer_overfills(rule: Rule, used: [Span], shorter: Span, longer: Span, last: Day) {
   require shorter.from == longer.from and shorter.until <= longer.until
   claim if overfills(rule, used, shorter, last) { overfills(rule, used, longer, last) }
-
-  days.days_in_fewer([shorter], [longer], rule.period.window_start(last), last + 1)
-  days.days_in_fewer(used + [shorter], used + [longer], rule.period.window_start(last), last + 1)
 }
 
 proof fn shorter_fits(rule: Rule, used: [Span], shorter: Span, longer: Span) {
@@ -383,14 +369,6 @@ proof fn shorter_fits(rule: Rule, used: [Span], shorter: Span, longer: Span) {
       and shorter.until <= longer.until
       and is_within_limit(rule, used, [longer]) {
     is_within_limit(rule, used, [shorter])
-  }
-
-  if shorter.from == longer.from and shorter.until <= longer.until {
-    prove every last: Day {
-      if overfills(rule, used, shorter, last) { overfills(rule, used, longer, last) }
-    } by {
-      longer_overfills(rule, used, shorter, longer, last)
-    }
   }
 }
 
@@ -444,10 +422,6 @@ proof fn one_day_fits(budget: Budget, wanted: [Span], dates: Span, day: Day) {
   } by {
     days.days_in_with([], dates, budget.rule.period.window_start(last) - delay, last + 1 - delay)
   }
-
-  prove every last: Day { budget.days_added([], delay, last) == 0 } by {
-    days.no_days_in([], budget.rule.period.window_start(last) - delay, last + 1 - delay)
-  }
 }
 
 fn delayed(day: Day, delay: Int?) -> Day? { day + (try delay) }
@@ -482,8 +456,8 @@ fn least_delay(budgets: [Budget], busy: Tally, dates: Span, wanted: [Tally]) -> 
   max_delay = places.last_day + 1 - dates.until
   var delay = 0
   while delay <= max_delay {
-    invariant delay >= 0
-      and every fewer in 0..delay { not is_clear(budgets, busy.spans, dates, wanted, fewer) }
+    // No delay that would have done is ever skipped.
+    invariant every fewer in 0..delay { not is_clear(budgets, busy.spans, dates, wanted, fewer) }
 
     tried = delay
     if busy.count(dates.from + delay, dates.until + delay) > 0 { delay += 1 }
@@ -526,22 +500,10 @@ fn Budget.skip_breaches(self, wanted: Tally, from: Int, max_delay: Int) -> Int {
   claim result >= from and if result == from { @allows_delay(wanted.spans, from) }
   claim every skipped in from..result { not @allows_delay(wanted.spans, skipped) }
 
-  prove every day: Day {
-    if wanted.extent.from == wanted.extent.until
-        or day < wanted.extent.from + from
-        or day >= wanted.extent.until + from + @rule.period.longest() {
-      @days_added(wanted.spans, from, day) == 0
-    }
-  } by {
-    days.no_days_in(wanted.spans, @rule.period.window_start(day) - from, day + 1 - from)
-  }
-
   if wanted.extent.from == wanted.extent.until { return from }
 
   var delay = from, last = wanted.extent.from + from
   while delay <= max_delay and last < wanted.extent.until + delay + @rule.period.longest() {
-    invariant delay >= from
-      and every skipped in from..delay { not @allows_delay(wanted.spans, skipped) }
     invariant if delay == from {
       every earlier: Day {
         if earlier < last { not @is_overdrawn(wanted.spans, from, earlier) }
@@ -550,8 +512,6 @@ fn Budget.skip_breaches(self, wanted: Tally, from: Int, max_delay: Int) -> Int {
 
     window = window_ending(last, @rule.period, @used)
     added = wanted.count(window.first - delay, last + 1 - delay)
-    prove @is_overdrawn(wanted.spans, delay, last)
-      == (added > 0 and window.days + added > @rule.max_days)
     if added > 0 and window.days + added > @rule.max_days { delay += 1 } else { last += 1 }
   }
 

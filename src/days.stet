@@ -114,14 +114,3 @@ pub proof fn days_in_with(spans: [Span], added: Span, from: Int, until: Int) {
 
   if from < until { days_in_with(spans, added, from, until - 1) }
 }
-
-pub proof fn days_in_fewer(fewer: [Span], more: [Span], from: Int, until: Int) {
-  require every day in from..until {
-    if is_counted(fewer, day) { is_counted(more, day) }
-  }
-
-  claim days_in(fewer, from, until) <= days_in(more, from, until)
-  decreases max(until - from, 0)
-
-  if from < until { days_in_fewer(fewer, more, from, until - 1) }
-}

@@ -219,9 +219,9 @@ pub fn Itinerary.visits(self, countries: [Country]) -> List<Visit> {
 
   var visits = List<Visit>(), first_stop = 0
   for stop, leg in @legs {
+    // The stops since `first_stop` are a visit that's still open, and earlier ones are done.
     invariant 0 <= first_stop <= stop and not @stops_in(countries, first_stop - 1)
     invariant every at in first_stop..stop { @stops_in(countries, at) }
-    invariant every visit in visits { @is_visit(countries, visit) }
     invariant every at in 0..first_stop {
       if @stops_in(countries, at) {
         any visit in visits { visit.first_stop <= at <= visit.last_stop }

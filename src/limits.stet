@@ -139,8 +139,6 @@ proof fn visit_is_on_trip(trip: Itinerary, countries: [Country], visit: Visit) {
   require trip.is_visit(countries, visit)
   claim trip.dates().from <= visit.first_day and visit.last_day < trip.dates().until
   claim any leg in trip.legs { countries.has(leg.arrival.country) }
-
-  prove trip.stops_in(countries, visit.first_stop)
 }
 
 proof fn visit_has_stop(trip: Itinerary, countries: [Country], visit: Visit, stop: Int) {
