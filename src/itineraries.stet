@@ -137,6 +137,11 @@ pub fn Itinerary.overlaps(self, other: Itinerary) -> Bool {
     if @is_away(moment) and other.is_away(moment) { result }
   }
 
+  // They're only found to overlap if one leaves while the client is away on the other.
+  claim if result {
+    @is_away(other.legs[0].departure.at) or other.is_away(@legs[0].departure.at)
+  }
+
   @start().at < other.end().at and other.start().at < @end().at
 }
 
