@@ -37,6 +37,10 @@ None.
 - A longest stay counts the dates of arrival and departure, and treats a connection as a stay. It
   ends by the date that the next trip leaves, and doesn't allow for the time to get home. If nothing
   limits it, it runs to 2099-12-31.
+- A longest stay goes by the rules for its own country, in the windows that it touches. So a stop
+  has one even if an earlier stop is over a limit elsewhere.
+- A confirmed trip is at risk if a window that ends on one of its own days is over a limit. So a
+  trip that ends before the new one isn't named.
 - An earliest return or departure shares no date with another trip.
 - A person is put on a file by their member id, without being asked, and may take themselves off.
   A file's adviser can't be changed, and an account can't be deleted.

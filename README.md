@@ -76,23 +76,46 @@ anything, subject to the limits.
 | `earliest_departure` | The first date to which a refused trip could be moved, or null |
 
 ## What's proved, and what's tested
-**Proved,** for calls that return:
-- A window's count is exactly the counted days in it, with none counted twice.
-- Given a visit's local dates, each rule counts the days that its definition says.
-- Given those days, a trip is found to fit exactly when it overlaps no other trip, and no window
-  that it touches is over a limit, including those that end after it.
-- A rule's check names every confirmed trip that the new one would put over the limit, and the test
-  of an override passes only if it lists them all and nothing overlaps.
-- Given each departure's and arrival's moment, a change to a trip that has begun is found to keep
-  its past exactly when those that have happened are the same before and after, with the arrivals'
-  transit marks. The client is then in the same country as before at every moment until now.
-- A client's name, rules and trips are read only for someone on the file, or by the store's checks.
+**Proved,** for calls that return, and trusting the store to keep its rows:
+- *Counting.* Given the local date of each arrival and departure, a rule counts exactly the days
+  that its definition gives for each unbroken time in its countries. No stop is dropped, except a
+  short connection that the rule lets off, and a window counts no day twice. A check is given all of
+  the file's rules and other trips, and none of another file's.
+- *Limits.* A trip is found to fit exactly when it overlaps no other trip, and no window that it
+  touches is over a limit, including those that end after it. Two trips that would have the client
+  away at the same moment are always found to overlap.
+- *Trips at risk.* A check names every confirmed trip that the new one would put over a limit on one
+  of that trip's own days, and names only trips that would be over. A review of a file finds every
+  trip that's over on one of its days.
+- *Booking.* Booking or changing a trip saves the legs that were asked for, and touches no other
+  trip. It saves nothing unless the trip fits, or else nothing overlaps and the adviser's request
+  lists every trip at risk.
+- *The longest stay.* The client could stay at a stop until each date through `leave_by`, and no
+  later one. That goes by the date that the next trip leaves, and by the rules for that country, in
+  the windows that the stay touches. An earlier stop may still be over a limit of its own.
+- *The earliest return* is the first date with no trip on it on which each rule for that country has
+  a day to spare, in every window that holds it.
+- *The past.* Given each departure's and arrival's moment, a change to a trip that has begun is
+  found to keep its past exactly when those that have happened are the same before and after, with
+  the arrivals' transit marks. The client is then in the same country as before at every moment
+  until now. That's all that the test of who may change a trip asks of the others on a file.
+- *Every route.* Only people on a file change its trips. Only the adviser changes its rules, adds
+  people, or changes the past of a trip that has begun. The store also checks these on every change.
+- *Privacy.* A client's name, rules and trips are read only for someone on the file, or by the
+  store's checks. An outsider who asks for a file's people, rules or trips, or for a check, gets the
+  same refusal whatever is stored, even if there's no such file. That trusts sign-in, and each of
+  those four handlers to pass on its caller. It says nothing of timing.
 
-**Checked on every change:** a saved trip fits or has the adviser's override, only people on a file
-change its trips, and only the adviser changes its rules, adds people, or changes the past of a trip
-that has begun.
+**Checked on every change,** whichever route makes it: a saved trip fits, or has the adviser's
+override with each trip at risk named. The check itself is proved to let nothing else through.
 
-**Only tested:** turning local times and legs into visits, where a window of months starts, the
-longest stay and earliest departure (against trying each date), the earliest return (by one
-example), that the others on a file can still change what's ahead, the routes and their replies,
-races, crashes and retries.
+**Only tested:**
+- Against a slow, plain model (src/model.tests): where a window of months or a fixed year starts,
+  the local date on which the next trip leaves, and what the server replies to drawn bookings,
+  changes and overrides across time zones. That includes that a trip which fits is really saved.
+- The earliest departure, against trying each date for a trip with one stop.
+- That an outsider's writes, and the replies about their own files, are the same with and without a
+  client's trip and rule.
+- By examples: turning a request's local times into moments, the replies to a change of what's
+  ahead, the other routes, and the four quotas, each at its limit.
+- By simulation: races, crashes and retries.
