@@ -87,9 +87,9 @@ anything, subject to the limits.
 - *Trips at risk.* A check names every confirmed trip that the new one would put over a limit on one
   of that trip's own days, and names only trips that would be over. A review of a file finds every
   trip that's over on one of its days.
-- *Booking.* Booking or changing a trip saves the legs that were asked for, and touches no other
-  trip. It saves nothing unless the trip fits, or else nothing overlaps and the adviser's request
-  lists every trip at risk.
+- *Booking.* A request saves nothing unless its trip fits, or else nothing overlaps and it comes from
+  the adviser and lists every trip at risk. What it saves has the legs that were checked, and no
+  other trip is touched.
 - *The longest stay.* The client could stay at a stop until each date through `leave_by`, and no
   later one. That goes by the date that the next trip leaves, and by the rules for that country, in
   the windows that the stay touches. An earlier stop may still be over a limit of its own.
@@ -107,7 +107,8 @@ anything, subject to the limits.
   those four handlers to pass on its caller. It says nothing of timing.
 
 **Checked on every change,** whichever route makes it: a saved trip fits, or has the adviser's
-override with each trip at risk named. The check itself is proved to let nothing else through.
+override with each trip at risk named. That check is proved to refuse an overlap, a broken limit
+that the adviser hasn't overridden, and putting another trip over a limit without naming it.
 
 **Only tested:**
 - Against a slow, plain model (src/model.tests): where a window of months or a fixed year starts,
