@@ -85,6 +85,52 @@ test "a longest stay doesn't depend on the legs that it would replace" {
   expect shown(advise(calendar_of([three_days], []), trip, false).stays[0].leave_by) == "2027-06-04"
 }
 
+fn departure_told(rules: [Rule], trips: [Itinerary], wanted: Itinerary) -> Text {
+  shown(advise(calendar_of(rules, trips), wanted, false).earliest_departure)
+}
+
+// Paris is left on the next date, at half an hour short of a day by its clocks. They go back on
+// 2027-10-31, which makes that 24.5 hours.
+fn by_way_of_paris(date: Str, next_date: Str) -> Itinerary {
+  itinerary([
+    "AE {date}T08:00 > FR {date}T12:00 transit",
+    "FR {next_date}T11:30 > GB {next_date}T12:00",
+    "GB {next_date}T14:00 > AE {next_date}T23:50",
+  ])
+}
+
+test "an earliest departure isn't a date on which the clocks make a connection too long" {
+  in_the_way = round_trip("GB", "2027-10-20", "2027-10-29")
+  wanted = by_way_of_paris("2027-10-25", "2027-10-26")
+  expect departure_told([europe(0)], [in_the_way], wanted) == "2027-10-31"
+}
+
+test "a trip that's refused only for a clock change can leave the next day" {
+  wanted = by_way_of_paris("2027-10-30", "2027-10-31")
+  expect departure_told([europe(0)], [], wanted) == "2027-10-31"
+}
+
+test "an earliest departure doesn't land at a time that the clocks skip" {
+  wanted = itinerary([
+    "AE 2027-03-25T00:10 > FR 2027-03-25T02:30",
+    "FR 2027-03-25T12:00 > AE 2027-03-25T23:00",
+  ])
+  expect departure_told([], [round_trip("GB", "2027-03-20", "2027-03-27")], wanted) == "2027-03-29"
+}
+
+test "an earliest departure waits for a trip that gets home in another time zone" {
+  first = [
+    "CA 2027-05-25T08:00 America/Vancouver > FR 2027-05-26T08:00",
+    "FR 2027-06-01T20:00 > CA 2027-06-01T23:00 America/Vancouver",
+  ]
+  second = [
+    "CA 2027-06-02T01:00 America/Toronto > FR 2027-06-02T14:00",
+    "FR 2027-06-05T10:00 > CA 2027-06-05T13:00 America/Toronto",
+  ]
+  trips = [first, second].map(legs => Itinerary(legs.map(text => samples.leg(text)), "CA"))
+  expect departure_told([], trips[..1], trips[1]) == "2027-06-03"
+}
+
 type Limits = List<Limit> where it.size <= 3
 type Tours = List<Tour> where it.size <= 3
 

@@ -97,6 +97,17 @@ test "an override doesn't cover a trip that was booked after the refusal" with s
   })
 }
 
+test "an override doesn't make a trip's own date its earliest departure" with scenarios {
+  with_file(file => {
+    expect file.request("2027-06-01", "2027-06-08").status() == 201
+    expect file.request("2027-07-01", "2027-07-05").text_at("earliest_departure") == "2027-11-26"
+
+    overridden = to_france("2027-07-01", "2027-07-05", Override { trips_at_risk: [] })
+    booked = file.adviser.post("{file.path}/trips", overridden)
+    expect booked.status() == 201 and booked.text_at("earliest_departure") == "2027-11-26"
+  })
+}
+
 test "a new rule names the confirmed trips that break it" with scenarios {
   with_file(file => {
     id = file.request("2027-06-01", "2027-06-08").text_at("id")
