@@ -33,6 +33,10 @@ pub fn advise(calendar: Calendar, wanted: Itinerary, is_taken: Bool) -> Advice {
     is_earliest_return(calendar, wanted, is_taken, stay.country, from, stay.earliest_return)
   }
 
+  claim if result.earliest_departure is some(day) {
+    day >= wanted.start().day() and fits_after(calendar, wanted, day - wanted.start().day())
+  }
+
   busy = busy_days(calendar, wanted, is_taken)
   budgets = budgets_of(calendar, wanted, is_taken)
   prove every country: Country, day: Day {

@@ -182,3 +182,34 @@ test "each stop's earliest return is the first free date with a day to spare" (
       == model.first_free_day(rules, trips, arrival.country, model.day_of(arrival))
   }
 }
+
+test "the earliest departure is the first free date on which the trip fits" (
+  limits: Limits,
+  booked: Tours,
+  asked: Tour,
+  is_overridden: Bool,
+) {
+  (rules, trips) = (limits.map(limit => limit.rule()), booked.map(tour => tour.itinerary()))
+  wanted = asked.itinerary()
+  fits = model.fits(rules, trips, wanted)
+  told = advise(calendar_of(rules, trips), wanted, fits or is_overridden).earliest_departure
+  delay = told.map(day => day - model.day_of(wanted.start()))
+  if fits {
+    expect delay == 0
+    return
+  }
+
+  if delay is some(days) {
+    expect model.moved(wanted, days) is some(later)
+      and model.fits(rules, trips, later)
+      and not trips.any(trip => model.share_a_date(trip, later))
+  }
+
+  // A date that fits may be passed over only if the clocks could be what makes a connection short.
+  for fewer in 0..min(delay else 100, 100) {
+    sooner = model.moved(wanted, fewer) else continue
+    expect trips.any(trip => model.share_a_date(trip, sooner))
+      or model.connects_across_clocks(sooner)
+      or not model.fits(rules, trips, sooner)
+  }
+}

@@ -128,6 +128,11 @@ proof fn one_day_fits(budget: Budget, wanted: [Span], dates: Span, day: Day) {
   }
 }
 
+// Whether the trip would be confirmed, if it were asked for with each of its dates that much later.
+fn fits_after(calendar: Calendar, wanted: Itinerary, delay: Int) -> Bool {
+  wanted.delayed(delay) is some(later) and calendar.check(later).fits()
+}
+
 fn delayed(day: Day, delay: Int?) -> Day? { day + (try delay) }
 
 // After this delay, travel on `dates` shares no date with another trip, and keeps every rule.

@@ -77,6 +77,26 @@ pub fn Itinerary.dates(self) -> Span {
   Span { from: first, until: last + 1 }
 }
 
+// The trip with the same local times, some days later. It's none if a clock change leaves no such
+// time, or puts two of them out of order.
+pub fn Itinerary.delayed(self, delay: Int) -> Itinerary? {
+  claim if result is some(later) {
+    later.legs.size == @legs.size and every at, leg in @legs {
+      leg.departure.delayed(delay) == later.legs[at].departure
+        and leg.arrival.delayed(delay) == later.legs[at].arrival
+        and leg.is_transit == later.legs[at].is_transit
+    }
+  }
+
+  var legs = List<Leg>()
+  for leg in @legs {
+    (departure, arrival) = (try leg.departure.delayed(delay), try leg.arrival.delayed(delay))
+    legs.push(Leg { ..leg, departure, arrival })
+  }
+
+  Itinerary(legs, @start().country) catch _ { none }
+}
+
 // Whether changing this trip to `legs` leaves what has happened on it just as it is. A trip that
 // hasn't begun has no past to keep.
 pub fn Itinerary.past_is_kept_by(self, legs: [Leg], now: Moment) -> Bool {

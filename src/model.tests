@@ -159,3 +159,43 @@ pub fn is_at_risk(
     })
   })
 }
+
+// The trip with the same local times some days later, if someone could ask for that.
+pub fn moved(trip: Itinerary, delay: Int) -> Itinerary? {
+  legs = trip.legs.map(leg => Leg {
+    ..leg,
+    departure: moved_waypoint(leg.departure, delay),
+    arrival: moved_waypoint(leg.arrival, delay),
+  }) catch _ {
+    return none
+  }
+
+  Itinerary(legs, trip.start().country) catch _ { none }
+}
+
+fn moved_waypoint(waypoint: Waypoint, delay: Int) -> Waypoint {
+  date = Date.from_day_number(day_of(waypoint) + delay)
+  Waypoint(waypoint.country, waypoint.zone, LocalTime { ..waypoint.local, date })
+}
+
+pub fn fits(rules: [Rule], trips: [Itinerary], wanted: Itinerary) -> Bool {
+  not trips.any(trip => overlap(trip, wanted)) and not breaks_a_limit(rules, trips, wanted)
+}
+
+pub fn share_a_date(one: Itinerary, other: Itinerary) -> Bool {
+  [(one, other), (other, one)].any(((left, right)) => left.legs.any(leg => {
+    is_on(right, day_of(leg.departure)) or is_on(right, day_of(leg.arrival))
+  }))
+}
+
+// Whether the clocks at the end of a connection differ from those at its start.
+pub fn connects_across_clocks(trip: Itinerary) -> Bool {
+  List.filled_by(trip.legs.size - 1, stop => stop).any(stop => {
+    (leg, departure) = (trip.legs[stop], trip.legs[stop + 1].departure)
+    leg.is_transit and offset_of(leg.arrival) != offset_of(departure)
+  })
+}
+
+fn offset_of(waypoint: Waypoint) -> Duration {
+  waypoint.local.date.at(waypoint.local.time) - waypoint.at
+}

@@ -71,6 +71,20 @@ pub fn Waypoint.day(self) -> TravelDay {
   @local.date.day_number()
 }
 
+// The same time of day in the same place, some days later. It's none if the clocks skip that time,
+// or it's past the last year.
+pub fn Waypoint.delayed(self, delay: Int) -> Waypoint? {
+  claim if result is some(later) {
+    later.country == @country
+      and later.zone == @zone
+      and later.local.time == @local.time
+      and later.day() == @day() + delay
+  }
+
+  local = LocalTime { ..@local, date: try @local.date.plus_days(delay) }
+  Waypoint(@country, @zone, local) catch _ { none }
+}
+
 // The date at this place at another moment.
 pub fn Waypoint.day_at(self, moment: Moment) -> Day {
   load_zone(@zone).to_local(moment).date.day_number()
