@@ -41,7 +41,10 @@ None.
   has one even if an earlier stop is over a limit elsewhere.
 - A confirmed trip is at risk if a window that ends on one of its own days is over a limit. So a
   trip that ends before the new one isn't named.
-- An earliest return or departure shares no date with another trip.
+- An earliest return, or a date to which a trip could be moved, shares no date with another trip.
+- An earliest departure keeps the trip's local times. It may pass over a date on which the trip fits
+  only because a change of the clocks shortens a connection, and it's null if the clocks spoil a
+  year's worth of dates that would otherwise do.
 - A person is put on a file by their member id, without being asked, and may take themselves off.
   A file's adviser can't be changed, and an account can't be deleted.
 - Once someone is taken off a file, or their adviser deletes it, a repeat of any of their earlier

@@ -73,7 +73,7 @@ anything, subject to the limits.
 | `trips_at_risk` | Confirmed trips that would be over a limit, from the last day of the `window` |
 | `stays[].longest_stay_days`, `leave_by` | How long that stop could last, if the client then went home |
 | `stays[].earliest_return` | The first free date with a day to spare there, after the trip, or in place of a refused one |
-| `earliest_departure` | The first date to which a refused trip could be moved, or null |
+| `earliest_departure` | The first date, from the one asked for, on which the trip would fit with the same local times, or null |
 
 ## What's proved, and what's tested
 **Proved,** for calls that return, and trusting the store to keep its rows:
@@ -110,11 +110,14 @@ anything, subject to the limits.
 override with each trip at risk named. That check is proved to refuse an overlap, a broken limit
 that the adviser hasn't overridden, and putting another trip over a limit without naming it.
 
+**Checked on every decision:** the trip would be confirmed on its earliest departure. No date is
+given until the moved trip has passed the same check as a booking.
+
 **Only tested:**
 - Against a slow, plain model (src/model.tests): where a window of months or a fixed year starts,
   the local date on which the next trip leaves, and what the server replies to drawn bookings,
   changes and overrides across time zones. That includes that a trip which fits is really saved.
-- The earliest departure, against trying each date for a trip with one stop.
+- That no date before the earliest departure would do, against trying each date for drawn trips.
 - That an outsider's writes, and the replies about their own files, are the same with and without a
   client's trip and rule.
 - By examples: turning a request's local times into moments, the replies to a change of what's

@@ -55,14 +55,10 @@ pub fn advise(calendar: Calendar, wanted: Itinerary, is_taken: Bool) -> Advice {
     }
   })
 
-  delay = if is_taken {
-    some(0)
-  } else {
-    counted = budgets.map(budget => Tally.of(budget.rule.spans(wanted)))
-    least_delay(budgets, busy, wanted.dates(), counted)
+  Advice {
+    stays,
+    earliest_departure: delayed(wanted.start().day(), delay_to_fit(calendar, wanted)),
   }
-
-  Advice { stays, earliest_departure: delayed(wanted.start().day(), delay) }
 }
 
 fn budgets_of(calendar: Calendar, wanted: Itinerary, is_taken: Bool) -> List<Budget> {

@@ -118,6 +118,26 @@ test "an earliest departure doesn't land at a time that the clocks skip" {
   expect departure_told([], [round_trip("GB", "2027-03-20", "2027-03-27")], wanted) == "2027-03-29"
 }
 
+test "an earliest departure waits for the season in which a connection is short enough" {
+  // Arizona has no summer time, so this is 23.5 hours in summer and 24.5 in winter.
+  wanted = itinerary([
+    "AE 2027-10-05T10:00 > US 2027-10-05T15:00 America/Phoenix transit",
+    "US 2027-10-06T17:30 America/New_York > AE 2027-10-07T15:00",
+  ])
+  (no_days, in_the_way) =
+    (Rule { ..europe(0), countries: ["US"] }, round_trip("GB", "2027-10-01", "2027-11-10"))
+  expect departure_told([no_days], [in_the_way], wanted) == "2028-03-11"
+}
+
+test "there's no earliest departure once a zone's change has spoiled the trip for good" {
+  // Moscow's clocks fell an hour behind Dubai's on 2014-10-26, and have stayed there.
+  wanted = itinerary([
+    "AE 2014-01-05T10:00 > RU 2014-01-05T15:00 Europe/Moscow",
+    "RU 2014-01-06T15:00 Europe/Moscow > AE 2014-01-06T15:30",
+  ])
+  expect departure_told([], [round_trip("GB", "2014-01-01", "2014-10-30")], wanted) == "never"
+}
+
 test "an earliest departure waits for a trip that gets home in another time zone" {
   first = [
     "CA 2027-05-25T08:00 America/Vancouver > FR 2027-05-26T08:00",

@@ -108,7 +108,7 @@ fn earliest_day(budgets: [Budget], busy: Tally, country: Country, from: Day) -> 
       == is_open(budgets, busy.spans, country, day)
   }
 
-  delayed(from, least_delay(budgets, busy, dates, wanted))
+  delayed(from, least_delay(budgets, busy, dates, wanted, at_least: 0))
 }
 
 proof fn one_day_fits(budget: Budget, wanted: [Span], dates: Span, day: Day) {
@@ -126,6 +126,28 @@ proof fn one_day_fits(budget: Budget, wanted: [Span], dates: Span, day: Day) {
   } by {
     days.days_in_with([], dates, budget.rule.period.window_start(last) - delay, last + 1 - delay)
   }
+}
+
+// Clocks repeat each year. If they spoil this many dates, a zone has changed for good.
+const max_proposals = 366
+
+// The search moves the trip's counted days, which is quick but doesn't see the clocks change. So it
+// only proposes a date, and the check that a booking gets decides.
+fn delay_to_fit(calendar: Calendar, wanted: Itinerary) -> Int? {
+  claim if result is some(delay) { delay >= 0 and fits_after(calendar, wanted, delay) }
+
+  if fits_after(calendar, wanted, 0) { return 0 }
+
+  (budgets, busy) = (budgets_of(calendar, wanted, false), busy_days(calendar, wanted, false))
+  steady = wanted.on_steady_clocks()
+  counted = budgets.map(budget => Tally.of(budget.rule.spans(steady)))
+  var delay = 0
+  for _ in 0..max_proposals {
+    delay = try least_delay(budgets, busy, wanted.dates(), counted, at_least: delay + 1)
+    if fits_after(calendar, wanted, delay) { return delay }
+  }
+
+  none
 }
 
 // Whether the trip would be confirmed, if it were asked for with each of its dates that much later.
@@ -151,28 +173,38 @@ spec fn is_clear(
 // The fewest days by which travel on `dates` has to move to keep every rule and share no date with
 // another trip. Returns none if that's past the end of the calendar. `wanted` has the days of it
 // that each budget counts.
-fn least_delay(budgets: [Budget], busy: Tally, dates: Span, wanted: [Tally]) -> Int? {
+fn least_delay(
+  budgets: [Budget],
+  busy: Tally,
+  dates: Span,
+  wanted: [Tally],
+  at_least: Size,
+) -> Int? {
   require wanted.size == budgets.size
   spec too_late = places.last_day + 2 - dates.until
   claim if result is some(days) {
-    0 <= days < too_late and is_clear(budgets, busy.spans, dates, wanted, days)
+    at_least <= days < too_late and is_clear(budgets, busy.spans, dates, wanted, days)
   }
 
-  claim every fewer in 0..(result else too_late) {
+  claim every fewer in at_least..(result else too_late) {
     not is_clear(budgets, busy.spans, dates, wanted, fewer)
   }
 
   max_delay = places.last_day + 1 - dates.until
-  var delay = 0
+  var delay: Int = at_least
   while delay <= max_delay {
     // No delay that would have done is ever skipped.
-    invariant every fewer in 0..delay { not is_clear(budgets, busy.spans, dates, wanted, fewer) }
+    invariant every fewer in at_least..delay {
+      not is_clear(budgets, busy.spans, dates, wanted, fewer)
+    }
 
     tried = delay
     if busy.count(dates.from + delay, dates.until + delay) > 0 { delay += 1 }
     for at, budget in budgets {
-      invariant delay >= tried
-        and every fewer in 0..delay { not is_clear(budgets, busy.spans, dates, wanted, fewer) }
+      invariant delay >= tried and every fewer in at_least..delay {
+        not is_clear(budgets, busy.spans, dates, wanted, fewer)
+      }
+
       invariant if delay == tried {
         days_in(busy.spans, dates.from + delay, dates.until + delay) == 0
           and every done in 0..at { budgets[done].allows_delay(wanted[done].spans, delay) }

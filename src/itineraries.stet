@@ -97,6 +97,18 @@ pub fn Itinerary.delayed(self, delay: Int) -> Itinerary? {
   Itinerary(legs, @start().country) catch _ { none }
 }
 
+// The trip as it's counted on most dates, when no clocks change during a stop.
+pub fn Itinerary.on_steady_clocks(self) -> Itinerary {
+  var legs = copy @legs
+  for at in 1..legs.size {
+    landed = legs[at - 1].arrival.at
+    legs[at - 1].arrival = legs[at - 1].arrival.on_clocks_of(landed)
+    legs[at].departure = legs[at].departure.on_clocks_of(landed)
+  }
+
+  Itinerary { legs }
+}
+
 // Whether changing this trip to `legs` leaves what has happened on it just as it is. A trip that
 // hasn't begun has no past to keep.
 pub fn Itinerary.past_is_kept_by(self, legs: [Leg], now: Moment) -> Bool {

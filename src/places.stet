@@ -85,6 +85,14 @@ pub fn Waypoint.delayed(self, delay: Int) -> Waypoint? {
   Waypoint(@country, @zone, local) catch _ { none }
 }
 
+// This waypoint as it would be if its clocks hadn't changed since `moment`.
+pub fn Waypoint.on_clocks_of(self, moment: Moment) -> Waypoint {
+  clock = load_zone(@zone)
+  change = clock.offset_at(@at).seconds - clock.offset_at(moment).seconds
+  is_midnight = @local.date.at(@local.time) == @local.date.start_of_day()
+  Waypoint { ..self, at: @at + 1s * change, starts_day: is_midnight }
+}
+
 // The date at this place at another moment.
 pub fn Waypoint.day_at(self, moment: Moment) -> Day {
   load_zone(@zone).to_local(moment).date.day_number()
