@@ -12,8 +12,27 @@ data Saved is Json { id: Text }
 
 data Trips is Json { trips: List<Saved> }
 
-const longest_rule = `{"name":"A decade","countries":["FR","IT"],"max_days":3000,`
-  + `"period":{"months":120},"counts":"partial_days","counts_transit":true}`
+data MonthAndDay { month: Int, day: Int }
+type Period = days(Int) | months(Int) | year_from(MonthAndDay)
+
+data Rule is Json {
+  name: Text = "Europe",
+  countries: List<Text> = ["FR", "IT"],
+  max_days: Int,
+  period: Period,
+  counts: Text = "partial_days",
+  counts_transit: Bool = true,
+}
+
+// Opens a file with as many rules as it may have, and returns its id.
+fn open_file(api: web.Client, max_days: Int, period: Period) -> Text {
+  client = api.post_json<Saved>("/clients", `{"name":"Ann","home":"BE"}`).id
+  for _ in 0..20 {
+    _ = api.post_json<Saved>("/clients/{client}/rules", json.encode(Rule { max_days, period }))
+  }
+
+  client
+}
 
 data Place { country: Text, time: Text }
 data Leg { departure: Place, arrival: Place }
@@ -54,12 +73,11 @@ fn main() {
   login = Login { name: "ann", password: "a long password" }
   token = api.post_json<Joined>("/join", json.encode(login)).token
   api.auth = web.bearer_from_secret(copy token, url)
-  client = api.post_json<Saved>("/clients", `{"name":"Ann","home":"BE"}`).id
-  for _ in 0..20 {
-    _ = api.post_json<Saved>("/clients/{client}/rules", longest_rule)
-  }
 
-  count = 20
+  // No stay reaches this limit, so each one could last for a century.
+  _ = api.post_json<Saved>("/clients/{open_file(api, 3_660, :months(120))}/trips", longest_trip(0))
+
+  (client, count) = (open_file(api, 3_000, :months(120)), 20)
   ids = List.filled_by(count, number => {
     api.post_json<Saved>("/clients/{client}/trips", longest_trip(number)).id
   })
