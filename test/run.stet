@@ -51,6 +51,26 @@ fn longest_trip(number: Int) -> Text {
   json.encode(Trip { purpose: "work", legs })
 }
 
+// The longest trip gets its decision, with a century ahead of it, under each kind of period. The
+// limits allow none of a window's days, half of them, all but one, all of them, and more.
+fn decide_under_every_limit(api: web.Client) {
+  periods: List<(Period, Int)> = [
+    (:days(3_660), 3_660),
+    (:months(1), 31),
+    (:months(120), 3_653),
+    (:year_from(MonthAndDay { month: 4, day: 6 }), 366),
+  ]
+  for (period, length) in periods {
+    for max_days in [0, length / 2, length - 1, length, 3_660] {
+      client = open_file(api, max_days, period)
+      status = send(api, "POST", "/clients/{client}/trips", longest_trip(0))
+      if status != if max_days == 0 { 409 } else { 201 } {
+        panic("a trip got {status} under a limit of {max_days} days in {length}")
+      }
+    }
+  }
+}
+
 // Starts the server, and waits until it says that it's ready.
 fn start() -> exec.Child {
   program = settings.program("PROGRAM") else panic("PROGRAM isn't set")
@@ -61,8 +81,8 @@ fn start() -> exec.Child {
 }
 
 // Returns the reply's status.
-fn put(api: web.Client, path: Url, body: Str) -> Int {
-  request = web.Request { method: "PUT", body: :bytes("application/json", body) }
+fn send(api: web.Client, method: Literal, path: Url, body: Str) -> Int {
+  request = web.Request { method, body: :bytes("application/json", body) }
   :response(reply) = api.send(path, request) else panic("the server didn't answer")
   reply.status
 }
@@ -73,9 +93,7 @@ fn main() {
   login = Login { name: "ann", password: "a long password" }
   token = api.post_json<Joined>("/join", json.encode(login)).token
   api.auth = web.bearer_from_secret(copy token, url)
-
-  // No stay reaches this limit, so each one could last for a century.
-  _ = api.post_json<Saved>("/clients/{open_file(api, 3_660, :months(120))}/trips", longest_trip(0))
+  decide_under_every_limit(api)
 
   (client, count) = (open_file(api, 3_000, :months(120)), 20)
   ids = List.filled_by(count, number => {
@@ -84,11 +102,14 @@ fn main() {
 
   // The first trip is over, so an assistant may save it as it is, but can't move it.
   helper = api.post_json<Joined>("/join", json.encode(Login { ..login, name: "sam" }))
-  _ = put(api, "/clients/{client}/people/{helper.id}", `{"role":"assistant"}`)
+  _ = send(api, "PUT", "/clients/{client}/people/{helper.id}", `{"role":"assistant"}`)
   assistant = web.Client { site: web.site(url), auth: web.bearer_from_secret(helper.token, url) }
   trip: Url = "/clients/{client}/trips/{ids[0]}"
-  if put(assistant, trip, longest_trip(0)) != 200 { panic("a past that's kept was refused") }
-  if put(assistant, trip, longest_trip(1)) != 403 { panic("a changed past wasn't refused") }
+  if send(assistant, "PUT", trip, longest_trip(0)) != 200 {
+    panic("a past that's kept was refused")
+  }
+
+  if send(assistant, "PUT", trip, longest_trip(1)) != 403 { panic("a changed past wasn't refused") }
 
   _ = exec.stop(server, :kill, 0s)
   server = start()
