@@ -15,8 +15,8 @@ pub data StayAdvice { country: Country, arrives: Day, leave_by: Day?, earliest_r
 // `earliest_departure` is the first date, from the one asked for, on which the whole trip fits.
 pub data Advice { stays: List<StayAdvice>, earliest_departure: Day? }
 
-// A rule, and the days that it counts already.
-data Budget { rule: Rule, booked: List<Span>, used: Tally }
+// A rule, and the days that it counts already. It can't run out if it allows all of every window.
+data Budget { rule: Rule, booked: List<Span>, used: Tally, can_run_out: Bool }
 
 // If the trip `is_taken`, a return comes after it. Otherwise a return is in place of it.
 pub fn advise(calendar: Calendar, wanted: Itinerary, is_taken: Bool) -> Advice {
@@ -71,7 +71,7 @@ fn budgets_of(calendar: Calendar, wanted: Itinerary, is_taken: Bool) -> List<Bud
   budgets = calendar.rules.map(((_, rule)) => {
     booked = calendar.spans(rule)
     used = if is_taken { Tally.of(booked + rule.spans(wanted)) } else { Tally.of(booked) }
-    Budget { rule, booked, used }
+    Budget { rule, booked, used, can_run_out: rule.period.can_exceed(rule.max_days) }
   })
 
   budgets.sorted_by(budget => budget.rule.period.longest())  // Short periods are cheaper to search.
@@ -84,5 +84,8 @@ spec fn are_budgets_of(calendar: Calendar, budgets: [Budget]) -> Bool {
     and (every budget in budgets {
       any (_, rule) in calendar.rules { budget.rule == rule }
     })
-    and every budget in budgets { budget.booked == calendar.spans(budget.rule) }
+    and every budget in budgets {
+      budget.booked == calendar.spans(budget.rule)
+        and budget.can_run_out == budget.rule.period.can_exceed(budget.rule.max_days)
+    }
 }

@@ -2,7 +2,8 @@
 import time { Date }
 
 // A date, as a count from 1970-01-01. The range ends in 2243, long after any trip's last window.
-pub type Day = Int where 0 <= it <= 100_000
+pub type Day = Int where 0 <= it <= max_day
+pub const max_day = 100_000
 
 pub fn date_of(day: time.DayNumber) -> Date { Date.from_day_number(day) }
 
@@ -15,7 +16,7 @@ pub spec fn is_counted(spans: [Span], day: Int) -> Bool {
 
 // How many of the days in `from..until` are in at least one of the spans.
 pub spec fn days_in(spans: [Span], from: Int, until: Int) -> Int {
-  claim result >= 0
+  claim 0 <= result <= max(until - from, 0)
   decreases max(until - from, 0)
 
   if until <= from {

@@ -65,7 +65,8 @@ fn leave_by(calendar: Calendar, budgets: [Budget], wanted: Itinerary, stop: Size
         })
     }
 
-    if budget.rule.countries.has(arrival.country) {
+    // A rule that can't run out would be searched to the end of the century, for every stop.
+    if budget.can_run_out and budget.rule.countries.has(arrival.country) {
       latest = try budget.leave_by(wanted, stop, latest)
     }
   }
