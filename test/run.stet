@@ -36,19 +36,23 @@ fn open_file(api: web.Client, max_days: Int, period: Period) -> Text {
 
 data Place { country: Text, time: Text }
 data Leg { departure: Place, arrival: Place }
-data Trip is Json { purpose: Text, legs: List<Leg> }
+data Override { trips_at_risk: List<Text> }
+data Trip is Json { purpose: Text, legs: List<Leg>, override: Override? }
 
 // A trip of 50 legs in five days. Twenty of these are spread over the century.
-fn longest_trip(number: Int) -> Text {
-  legs = List.filled_by(50, at => {
-    hour = "{Date.from_day_number(10_960 + number * 1_800 + at / 10)}T{10 + at % 10}"
+fn longest_trip(number: Int) -> Text { trip_with(50, number * 1_800) }
+
+// A trip to France with ten legs a day, which leaves that many days after 2000-01-04.
+fn trip_with(count: Int, day: Int, override: Override? = none) -> Text {
+  legs = List.filled_by(count, at => {
+    hour = "{Date.from_day_number(10_960 + day + at / 10)}T{10 + at % 10}"
     Leg {
       departure: Place { country: if at == 0 { "BE" } else { "FR" }, time: "{hour}:00" },
-      arrival: Place { country: if at == 49 { "BE" } else { "FR" }, time: "{hour}:30" },
+      arrival: Place { country: if at == count - 1 { "BE" } else { "FR" }, time: "{hour}:30" },
     }
   })
 
-  json.encode(Trip { purpose: "work", legs })
+  json.encode(Trip { purpose: "work", legs, override })
 }
 
 // The longest trip gets its decision, with a century ahead of it, under each kind of period. The
@@ -68,6 +72,21 @@ fn decide_under_every_limit(api: web.Client) {
         panic("a trip got {status} under a limit of {max_days} days in {length}")
       }
     }
+  }
+}
+
+// A commuter's day trips fill a file, and the longest trip puts every one of them at risk.
+fn override_on_a_full_file(api: web.Client) {
+  client = api.post_json<Saved>("/clients", `{"name":"Bo","home":"BE"}`).id
+  trips: Url = "/clients/{client}/trips"
+  ids = List.filled_by(2_475, day => api.post_json<Saved>(trips, trip_with(2, 5 + day)).id)
+  rule = Rule { max_days: 5, period: :months(120) }
+  _ = api.post_json<Saved>("/clients/{client}/rules", json.encode(rule))
+
+  for (named, expected) in [(ids[1..], 409), (ids[..], 201)] {
+    body = json.pretty(trip_with(50, 0, Override { trips_at_risk: named }))
+    status = send(api, "POST", trips, body)
+    if status != expected { panic("an override of {named.size} trips got {status}") }
   }
 }
 
@@ -94,6 +113,7 @@ fn main() {
   token = api.post_json<Joined>("/join", json.encode(login)).token
   api.auth = web.bearer_from_secret(copy token, url)
   decide_under_every_limit(api)
+  override_on_a_full_file(api)
 
   (client, count) = (open_file(api, 3_000, :months(120)), 20)
   ids = List.filled_by(count, number => {
