@@ -15,12 +15,17 @@ import ./trip_requests { TripRequest }
 // On one file. This keeps a booking well inside the store's time limit for a change.
 const max_legs = 5_000
 
+// Room for a trip's legs, and for an override to name every other trip on an indented line.
+const max_trip_bytes = 65_536 + max_legs / 2 * 64
+
 pub fn add_routes(edit router: http.Router<Text>) {
   router.read("GET /clients/:client/trips", list)
-  router.read("POST /clients/:client/checks", check_only)
-  router.write("POST /clients/:client/trips", create)
-  router.write("PUT /clients/:client/trips/:id", change)
   router.write("DELETE /clients/:client/trips/:id", cancel)
+  router.with(http.Options { max_body: max_trip_bytes }, group => {
+    group.read("POST /clients/:client/checks", check_only)
+    group.write("POST /clients/:client/trips", create)
+    group.write("PUT /clients/:client/trips/:id", change)
+  })
 }
 
 pub data TripsReply is Json { trips: List<TripReply> }
