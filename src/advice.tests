@@ -225,11 +225,11 @@ test "the earliest departure is the first free date on which the trip fits" (
       and not trips.any(trip => model.share_a_date(trip, later))
   }
 
-  // A date that fits may be passed over only if the clocks could be what makes a connection short.
+  // A date that fits may be passed over only if a change of the clocks shortens a connection.
   for fewer in 0..min(delay else 100, 100) {
     sooner = model.moved(wanted, fewer) else continue
     expect trips.any(trip => model.share_a_date(trip, sooner))
-      or model.connects_across_clocks(sooner)
+      or model.has_shortened_connection(wanted, sooner)
       or not model.fits(rules, trips, sooner)
   }
 }

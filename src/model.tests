@@ -188,14 +188,13 @@ pub fn share_a_date(one: Itinerary, other: Itinerary) -> Bool {
   }))
 }
 
-// Whether the clocks at the end of a connection differ from those at its start.
-pub fn connects_across_clocks(trip: Itinerary) -> Bool {
-  List.filled_by(trip.legs.size - 1, stop => stop).any(stop => {
-    (leg, departure) = (trip.legs[stop], trip.legs[stop + 1].departure)
-    leg.is_transit and offset_of(leg.arrival) != offset_of(departure)
+// Whether one of the moved trip's connections is shorter than it would be, had the clocks stayed as
+// they were when the trip that was asked for landed there.
+pub fn has_shortened_connection(asked: Itinerary, later: Itinerary) -> Bool {
+  List.filled_by(asked.legs.size - 1, stop => stop).any(stop => {
+    (leg, leaves) = (asked.legs[stop], asked.legs[stop + 1].departure)
+    lands = (tzdata.load(leaves.zone) else panic("not a zone")).to_local(leg.arrival.at)
+    usual = leaves.local.date.at(leaves.local.time) - lands.date.at(lands.time)
+    leg.is_transit and later.legs[stop + 1].departure.at - later.legs[stop].arrival.at < usual
   })
-}
-
-fn offset_of(waypoint: Waypoint) -> Duration {
-  waypoint.local.date.at(waypoint.local.time) - waypoint.at
 }
