@@ -1,7 +1,30 @@
 # Notes
 
 ## Open questions
-None.
+Each of these says what happens today. The examples allow 10 days in France in any 180.
+- **Should anyone on the file be able to shorten a trip that's over a limit?** Ann overstayed in
+  France, and is now in Britain, which has no limit. Her assistant can't bring her flight home
+  forward, or change the trip's purpose: it's 409 until the adviser overrides again. That sits badly
+  with rule 9. The alternative is to accept any change that adds no day to a window that's over.
+- **Should an override have to name an earlier trip?** June 1 to 8 is confirmed, and the adviser
+  overrides July 1 to 5 without naming it. June's `over_limit` stays empty, yet it now touches a
+  window of 13 days, so a change to it can be refused. SPEC.md speaks of later trips, but rule 2 of
+  all of them. The alternative is to name every trip with a day in a window that's over.
+- **Should a longest stay leave time to get home?** If the next trip leaves home at 04:00 on June
+  10, `leave_by` is June 10, and a flight home on that date is refused as an overlap. The
+  alternative is to allow for the trip's own journey home.
+- **What's the earliest return after a refused change?** It ignores the version of the trip that's
+  still confirmed. So a client who is refused a longer stay is told the date on which they arrived,
+  even if that's past. The alternative is the first date after the trip as it stands.
+- **Should an earliest return allow for days that a rule doesn't count?** Under `whole_days` a
+  client can land a day sooner than they're told, despite rule 5. Under a limit of 0 midnights it's
+  null, though a day trip fits. The alternative is the first date on which they could land.
+- **Should a person agree to be put on a file?** Anyone who knows a member's id can put them on a
+  file and take them off. That member's retries on every other file then get 409 `already_done` in
+  place of their decisions, though nothing is booked twice. The alternative is an invitation.
+- **Should a doubtful local time be refused?** A bare date means 00:00, and a time that the clocks
+  repeat means the first. Either can make a connection of over 24 hours look short, so that its days
+  aren't counted. The alternative is to ask for the time, or for which of the two is meant.
 
 ## What must always hold
 1. A trip that's confirmed for me breaks no limit in any window that it touches, even one that ends
@@ -29,7 +52,8 @@ None.
 - A midnight belongs to the day that it ends, and the time 00:00 to the date that it begins.
 - A stay that crosses time zones runs from the earliest local date of its arrivals and departures to
   the latest. Its first date is whole if one of those is at that date's first instant.
-- A local time that the clocks skip is refused, and one that they repeat means the first.
+- A local time that the clocks skip is refused, and one that they repeat means the first. A date
+  with no time means 00:00.
 - Travel between two of a rule's countries is time in them, so a chain of connections isn't transit.
 - Past travel is checked like any trip, so only the adviser can record an overstay.
 - A changed trip is checked like a new one. If it's still over a limit, it needs an override again.

@@ -61,7 +61,8 @@ the event.
 
 Anyone on the file may change what's ahead to other times that are ahead, change a trip's purpose,
 change or cancel a trip that hasn't begun, and record a separate past trip. The adviser may correct
-anything, subject to the limits.
+anything. Every change is subject to the limits, so one that leaves a trip over a limit needs the
+adviser's override, even if it shortens the trip.
 
 **A decision** comes with 201 or 200, or with 409 if a booking is refused.
 
@@ -92,9 +93,11 @@ anything, subject to the limits.
   other trip is touched.
 - *The longest stay.* The client could stay at a stop until each date through `leave_by`, and no
   later one. That goes by the date that the next trip leaves, and by the rules for that country, in
-  the windows that the stay touches. An earlier stop may still be over a limit of its own.
+  the windows that the stay touches. It leaves no time to get home, and an earlier stop may still be
+  over a limit of its own, so a booking until that date can be refused.
 - *The earliest return* is the first date with no trip on it on which each rule for that country has
-  a day to spare, in every window that holds it.
+  a day to spare, in every window that holds it. If a change is refused, that leaves out the version
+  of the trip that's still confirmed.
 - *The past.* Given each departure's and arrival's moment, a change to a trip that has begun is
   found to keep its past exactly when those that have happened are the same before and after, with
   the arrivals' transit marks. The client is then in the same country as before at every moment
@@ -110,7 +113,7 @@ anything, subject to the limits.
 override with each trip at risk named. That check is proved to refuse an overlap, a broken limit
 that the adviser hasn't overridden, and putting another trip over a limit without naming it.
 
-**Checked on every decision:** the trip would be confirmed on its earliest departure. No date is
+**Checked on every decision:** the trip fits on its earliest departure. No date is
 given until the moved trip has passed the same check as a booking.
 
 **Only tested:**
@@ -118,8 +121,11 @@ given until the moved trip has passed the same check as a booking.
   the local date on which the next trip leaves, and what the server replies to drawn bookings,
   changes and overrides across time zones. That includes that a trip which fits is really saved.
 - That no date before the earliest departure would do, against trying each date for drawn trips.
+  NOTES.md says which dates a clock change can hide.
 - That an outsider's writes, and the replies about their own files, are the same with and without a
   client's trip and rule.
 - By examples: turning a request's local times into moments, the replies to a change of what's
   ahead, the other routes, and the four quotas, each at its limit.
+- On the built server: that the longest trip gets its decision in time under each kind of rule, and
+  that an override can name every trip on a full file.
 - By simulation: races, crashes and retries.
