@@ -1,5 +1,6 @@
 import time
 import server/scenarios { Reply, kill, move_clock, start }
+import ./booking { Purpose }
 import ./drawn { Few, Limit, Tour }
 import ./itineraries { Itinerary }
 import ./limits { Rule }
@@ -78,8 +79,9 @@ test "a refused change needs an override that names each trip at risk, every tim
     expect file.trips().json_at("trips.0.overridden") == "true"
     expect file.trips().text_at("trips.1.over_limit.0.through") == "2027-06-06"
 
-    // What was accepted for one version of a trip doesn't carry over to the next.
-    expect file.adviser.put(trip, to_france("2027-04-01", "2027-04-04")).status() == 409
+    // What was accepted for one version of a trip doesn't cover the days that the next one adds.
+    expect file.adviser.put(trip, to_france("2027-04-03", "2027-04-06")).status() == 409
+    expect file.adviser.put(trip, to_france("2027-04-01", "2027-04-04")).status() == 200
     expect file.assistant.put(trip, to_france("2027-04-01", "2027-04-02")).status() == 200
     expect file.trips().body == before
   })
@@ -160,13 +162,19 @@ const flight_out = "AE 2026-11-01T02:00 > FR 2026-11-01T13:00"
 const flight_home = "FR 2027-01-20T10:00 > AE 2027-01-20T23:00"
 const early_flight_home = "FR 2026-11-02T10:00 > AE 2026-11-02T23:00"
 
-// Runs a scene at 13:00 in Paris on 2027-01-09, on a file that allows 90 days in any 180 and has
-// one trip. The scene is given that trip's path.
-fn with_trip(legs: [Str], scene: fn(File, Str)) {
+// Runs a scene at 13:00 in Paris on 2027-01-09, on a file that has one rule.
+fn in_january(rule: Rule, scene: fn(File)) {
   scenarios.run(main.main, () => {
     move_clock((time.parse("2027-01-09T12:00:00Z") else panic("not a time")) - Clock.now())
     file = open_file()
-    _ = file.add_rule(europe())
+    _ = file.add_rule(rule)
+    scene(file)
+  })
+}
+
+// The same, with 90 days allowed in any 180, and one trip. The scene is given that trip's path.
+fn with_trip(legs: [Str], scene: fn(File, Str)) {
+  in_january(europe(), file => {
     id = file.assistant.post("{file.path}/trips", trip_body(legs)).text_at("id")
     scene(file, "{file.path}/trips/{id}")
   })
@@ -280,6 +288,130 @@ test "an assistant can change a begun trip's purpose, but not call its stay a co
 
     as_connection = trip_body(["{flight_out} transit", flight_home])
     expect is_left_to_adviser(file.assistant.put(trip, as_connection))
+  })
+}
+
+const no_risks = Override { trips_at_risk: [] }
+
+// Has the adviser book a trip that's over a limit, and returns its path.
+fn File.overridden_trip(self, body: Str) -> Text {
+  booked = @adviser.post("{@path}/trips", body)
+  expect booked.status() == 201 and booked.json_at("fits") == "false"
+  "{@path}/trips/{booked.text_at("id")}"
+}
+
+// Ann spent 15 days in France, and is now in Britain. `rest` is how she gets home.
+fn overstay(rest: [Str], purpose: Purpose = :family, override: Override? = none) -> Text {
+  so_far: List<Str> = [
+    "AE 2026-12-20T02:00 > FR 2026-12-20T13:00",
+    "FR 2027-01-03T10:00 > GB 2027-01-03T11:00",
+  ]
+  trip_body(so_far + rest, purpose, override)
+}
+
+fn from_britain(date: Str) -> Text { "GB {date}T10:00 > AE {date}T23:00" }
+
+// Runs a scene in which 10 days were allowed, and Ann is booked to fly home on January 20.
+fn with_overstay(scene: fn(File, Str)) {
+  in_january(europe(10), file => {
+    scene(file, file.overridden_trip(overstay([from_britain("2027-01-20")], override: no_risks)))
+  })
+}
+
+// The change was saved, though the trip touches a window that's over, with this many days.
+fn is_saved_over(reply: Reply, days: Int) -> Bool {
+  status_and_days(reply) == (200, days) and reply.json_at("fits") == "false"
+}
+
+test "an assistant can bring a client home sooner after an overstay" with scenarios {
+  with_overstay((file, trip) => {
+    over_limit = file.trips().json_at("trips.0.over_limit")
+    expect is_saved_over(file.assistant.put(trip, overstay([from_britain("2027-01-12")])), 15)
+
+    listed = file.trips()
+    expect listed.text_at("trips.0.legs.2.departure.time") == "2027-01-12T10:00:00"
+    expect listed.json_at("trips.0.overridden") == "true"
+    expect listed.json_at("trips.0.over_limit") == over_limit
+  })
+}
+
+test "an assistant can change the purpose of a trip that's over a limit" with scenarios {
+  with_overstay((file, trip) => {
+    for_work = overstay([from_britain("2027-01-20")], :work)
+    expect is_saved_over(file.assistant.put(trip, for_work), 15)
+    expect file.trips().text_at("trips.0.purpose") == "work"
+  })
+}
+
+fn home_through_france(date: Str) -> Text {
+  overstay(["GB {date}T08:00 > FR {date}T10:00", "FR {date}T14:00 > AE {date}T23:00"])
+}
+
+test "a day can be added to an overstay once each window that holds it has room" with scenarios {
+  with_overstay((file, trip) => {
+    expect file.assistant.put(trip, home_through_france("2027-06-22")).status() == 409
+    expect is_saved_over(file.assistant.put(trip, home_through_france("2027-06-23")), 15)
+  })
+}
+
+test "a trip that's over one limit is still held to the others" with scenarios {
+  with_overstay((file, trip) => {
+    _ = file.add_rule(Rule { ..europe(20), name: "Britain", countries: ["GB"] })
+    for (date, status, days) in [("2027-01-23", 409, 21), ("2027-01-22", 200, 20)] {
+      reply = file.assistant.put(trip, overstay([from_britain(date)]))
+      expect reply.status() == status and reply.int_at("fullest_windows.1.days") == days
+    }
+  })
+}
+
+test "a change that adds no day still can't overlap another trip" with scenarios {
+  with_overstay((file, trip) => {
+    to_japan = trip_body([
+      "AE 2027-01-21T02:00 > JP 2027-01-21T17:00",
+      "JP 2027-01-25T10:00 > AE 2027-01-25T23:00",
+    ])
+    japan = file.assistant.post("{file.path}/trips", to_japan).text_at("id")
+    refused = file.assistant.put(trip, overstay([from_britain("2027-01-22")]))
+    expect refused.status() == 409 and refused.json_at("overlaps") == json.encode([japan])
+  })
+}
+
+test "an overridden trip can be shortened, but not moved or lengthened again" with scenarios {
+  in_january(europe(10), file => {
+    trip = file.overridden_trip(to_france("2027-06-01", "2027-06-15", no_risks))
+    moved = to_france("2027-06-05", "2027-06-16")
+    expect status_and_days(file.assistant.put(trip, moved)) == (409, 12)
+    expect is_saved_over(file.assistant.put(trip, to_france("2027-06-01", "2027-06-12")), 12)
+
+    longer = to_france("2027-06-01", "2027-06-13")
+    expect status_and_days(file.assistant.put(trip, longer)) == (409, 13)
+    expect status_and_days(file.assistant.put(trip, moved)) == (409, 12)
+
+    within = file.assistant.put(trip, to_france("2027-06-01", "2027-06-10"))
+    expect within.status() == 200 and within.json_at("fits") == "true"
+    expect file.trips().json_at("trips.0.overridden") == "false"
+  })
+}
+
+test "a trip can be shortened after a later one was overridden" with scenarios {
+  in_january(europe(10), file => {
+    june = "{file.path}/trips/{file.request("2027-06-01", "2027-06-08").text_at("id")}"
+    july = file.overridden_trip(to_france("2027-07-01", "2027-07-05", no_risks))
+    moved = to_france("2027-06-02", "2027-06-09")
+    expect status_and_days(file.assistant.put(june, moved)) == (409, 13)
+
+    shorter = file.assistant.put(june, to_france("2027-06-02", "2027-06-08"))
+    at_risk = shorter.text_at("trips_at_risk.0.trip")
+    expect is_saved_over(shorter, 12) and july.ends_with(at_risk)
+    expect file.trips().json_at("trips.0.overridden") == "false"
+    expect status_and_days(file.assistant.put(june, moved)) == (409, 13)
+
+    // An override that isn't needed marks the trip only if it names each trip at risk.
+    for (named, is_marked) in [("another", false), (at_risk[..], true)] {
+      body = to_france("2027-06-02", "2027-06-08", Override { trips_at_risk: [named] })
+      expect is_saved_over(file.adviser.put(june, body), 12)
+      expect file.trips().json_at("trips.0.overridden") == "{is_marked}"
+    }
   })
 }
 
