@@ -151,6 +151,14 @@ pub spec fn is_within_limit(rule: Rule, booked: [Span], wanted: [Span]) -> Bool 
   }
 }
 
+// The changed trip overlaps no other, and no rule counts a day of it that `saved` didn't have.
+pub spec fn Calendar.is_harmless(self, saved: Itinerary, wanted: Itinerary) -> Bool {
+  (every (_, trip) in @trips { not trip.itinerary.overlaps(wanted) })
+    and every (_, rule) in @rules, day: Day {
+      if is_counted(rule.spans(wanted), day) { is_counted(rule.spans(saved), day) }
+    }
+}
+
 // One of the trip's days was within the limit, and with the wanted days it no longer is.
 spec fn is_pushed_over(rule: Rule, trip: [Span], booked: [Span], wanted: [Span]) -> Bool {
   any day: Day {

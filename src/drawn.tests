@@ -72,6 +72,22 @@ pub fn Tour.itinerary(self) -> Itinerary {
   Itinerary(legs, "AE")
 }
 
+// A change that leaves most of a tour as it is. A number picks one of its stops.
+pub type Tweak = same | skip_last_stop | add_stop(Stop) | stay(Few, Wait) | leave_a_day_later
+
+pub fn Tour.tweaked(self, tweak: Tweak) -> Tour {
+  var offset: Int = @offset, stops: List<Stop> = copy @stops
+  match tweak {
+    :same => {}
+    :skip_last_stop => if stops.size > 1 { _ = stops.pop() }
+    :add_stop(stop) => if stops.size < 5 { stops.push(stop) }
+    :stay(number, wait) => stops[number % stops.size].stay = wait
+    :leave_a_day_later => offset = min(offset + 1, 40)
+  }
+
+  Tour { offset, stops }
+}
+
 pub type Group = everywhere | europe | pacific | portugal | america
 
 fn Group.countries(self) -> List<Country> {

@@ -143,6 +143,19 @@ pub fn breaks_a_limit(rules: [Rule], trips: [Itinerary], wanted: Itinerary) -> B
   )
 }
 
+// Whether changing `saved` to `wanted` adds a day to a window that's then over a limit.
+pub fn adds_a_day_too_many(
+  rules: [Rule],
+  trips: [Itinerary],
+  saved: Itinerary,
+  wanted: Itinerary,
+) -> Bool {
+  rules.any(rule => {
+    (had, has) = (counted_days(rule, saved.legs), counted_days(rule, wanted.legs))
+    not is_within_limit(rule, booked_days(rule, trips) + has, has.filter(day => not had.has(day)))
+  })
+}
+
 // Whether one of a confirmed trip's days ends a window that's over a limit and holds a wanted day.
 pub fn is_at_risk(
   rules: [Rule],

@@ -115,6 +115,14 @@ fn book(edit state: State, tx: Tx, viewer: Viewer, id: Str, asked: TripRequest) 
       and saved.itinerary == asked.itinerary(viewer.client(old state).home)
   }
 
+  // A change that adds no day and overlaps nothing is saved, even if the client is over a limit.
+  claim if succeeds and viewer.saved_trip(old state, id) is some(was) {
+    changed = asked.itinerary(viewer.client(old state).home)
+    if viewer.calendar(old state, without: id).is_harmless(was.itinerary, changed) {
+      viewer.saved_trip(state, id)?.itinerary == changed
+    }
+  }
+
   if asked.override is not none { viewer.require_adviser() }
 
   wanted = asked.itinerary(viewer.client(state).home)

@@ -1,7 +1,7 @@
 import time
 import server/scenarios { Reply, kill, move_clock, start }
 import ./booking { Purpose }
-import ./drawn { Few, Limit, Tour }
+import ./drawn { Few, Limit, Tour, Tweak }
 import ./itineraries { Itinerary }
 import ./limits { Rule }
 import ./main
@@ -448,21 +448,23 @@ test "a file has at most 5,000 legs, and a changed trip's old ones don't count" 
 
 // Who asks for a trip. An override names every trip at risk, or all but the first of them.
 type Asker = assistant | adviser | full_override | partial_override
-type Action = book(Tour, Asker) | change(Few, Tour, Asker) | cancel(Few) | crash
+type Change = replace(Tour) | tweak(Tweak)
+type Action = book(Tour, Asker) | change(Few, Change, Asker) | cancel(Few) | crash
 type Actions = List<Action> where it.size <= 10
-data Confirmed { id: Text, trip: Itinerary }
+data Confirmed { id: Text, tour: Tour, trip: Itinerary, is_overridden: Bool }
 
 // Asks for a trip, as a new one or in place of `changed`, and checks the decision against the plain
-// model. Returns the trip's id if it was saved.
+// model. Returns the trip if it was saved.
 fn ask(
   file: File,
   rules: [Rule],
   confirmed: [Confirmed],
-  changed: Text?,
-  wanted: Itinerary,
+  changed: Confirmed?,
+  tour: Tour,
   asker: Asker,
-) -> Text? {
-  others = confirmed.filter(each => changed != each.id)
+) -> Confirmed? {
+  wanted = tour.itinerary()
+  others = confirmed.filter(each => changed?.id != each.id)
   trips = others.map(each => copy each.trip)
   overlaps = others.filter(each => model.overlap(each.trip, wanted)).map(each => copy each.id)
   at_risk = others
@@ -480,13 +482,16 @@ fn ask(
     if asker is :assistant { file.assistant } else { file.adviser },
     body_of(wanted, override: override),
   )
-  reply = if changed is some(id) {
-    person.put("{file.path}/trips/{id}", body)
+  reply = if changed is some(was) {
+    person.put("{file.path}/trips/{was.id}", body)
   } else {
     person.post("{file.path}/trips", body)
   }
 
-  is_saved = fits or (overlaps.is_empty() and override?.trips_at_risk == at_risk)
+  is_accepted = override?.trips_at_risk == at_risk
+  is_no_worse =
+    changed is some(was) and not model.adds_a_day_too_many(rules, trips, was.trip, wanted)
+  is_saved = fits or (overlaps.is_empty() and (is_accepted or is_no_worse))
   expect reply.status() == if not is_saved { 409 } else if changed is none { 201 } else { 200 }
   expect reply.json_at("fits") == "{fits}" and reply.json_at("overlaps") == json.encode(overlaps)
   named = List.filled_by(
@@ -513,7 +518,10 @@ fn ask(
       == date_json(model.first_free_day(rules, taken, arrival.country, arrives))
   }
 
-  if is_saved { reply.text_at("id") } else { none }
+  if not is_saved { return none }
+
+  is_overridden = not fits and (is_accepted or changed?.is_overridden == true)
+  Confirmed { id: reply.text_at("id"), tour, trip: wanted, is_overridden }
 }
 
 fn date_json(day: Int?) -> Text {
@@ -525,6 +533,30 @@ test "the server books, refuses and advises as the plain model does" (
   actions: Actions,
 ) with scenarios {
   set_time_limit(120s)
+  compare_with_model(limits, actions)
+}
+
+test "small changes to trips that are over a limit go as the plain model says" (
+  limits: [Limit; 2],
+  tours: [Tour; 3],
+  tweaks: [(Few, Tweak, Asker); 4],
+) with scenarios {
+  set_time_limit(120s)
+  bookings = tours.map(tour => Action.book(tour, :full_override))
+  changes = tweaks.map(((number, tweak, asker)) => Action.change(number, :tweak(tweak), asker))
+
+  // Few drawn limits are ever reached, so one of them is made tight.
+  tight = Limit {
+    ..limits[0],
+    group: :everywhere,
+    max_days: limits[0].max_days % 4,
+    period: :month,
+  }
+
+  compare_with_model([tight, limits[1]], bookings + changes)
+}
+
+fn compare_with_model(limits: [Limit], actions: [Action]) {
   scenarios.run(main.main, () => {
     (file, rules) = (open_file(), limits.map(limit => limit.rule()))
     for rule in rules { _ = file.add_rule(rule) }
@@ -533,16 +565,18 @@ test "the server books, refuses and advises as the plain model does" (
     for action in actions {
       match action {
         :book(tour, asker) => {
-          trip = tour.itinerary()
-          if ask(file, rules, confirmed, none, trip, asker) is some(id) {
-            confirmed.push(Confirmed { id, trip })
-          }
+          if ask(file, rules, confirmed, none, tour, asker) is some(saved) { confirmed.push(saved) }
         }
-        :change(number, tour, asker) => if not confirmed.is_empty() {
-          (at, trip) = (number % confirmed.size, tour.itinerary())
-          if ask(file, rules, confirmed, copy confirmed[at].id, trip, asker) is some(id) {
-            expect id == confirmed[at].id
-            confirmed[at].trip = trip
+        :change(number, change, asker) => if not confirmed.is_empty() {
+          at = number % confirmed.size
+          tour = match change {
+            :replace(another) => copy another
+            :tweak(tweak) => confirmed[at].tour.tweaked(tweak)
+          }
+
+          if ask(file, rules, confirmed, confirmed[at], tour, asker) is some(saved) {
+            expect saved.id == confirmed[at].id
+            confirmed[at] = saved
           }
         }
         :cancel(number) => if not confirmed.is_empty() {
@@ -559,6 +593,7 @@ test "the server books, refuses and advises as the plain model does" (
       expect listed.int_at("trips.size") == confirmed.size
       for at, each in confirmed.sorted_by(other => other.trip.start().at) {
         expect listed.text_at("trips.{at}.id") == each.id
+        expect listed.json_at("trips.{at}.overridden") == "{each.is_overridden}"
         expect body_of(each.trip).contains(listed.json_at("trips.{at}.legs"))
       }
     }
