@@ -2,10 +2,6 @@
 
 ## Open questions
 Each of these says what happens today. The examples allow 10 days in France in any 180.
-- **Should anyone on the file be able to shorten a trip that's over a limit?** Ann overstayed in
-  France, and is now in Britain, which has no limit. Her assistant can't bring her flight home
-  forward, or change the trip's purpose: it's 409 until the adviser overrides again. That sits badly
-  with rule 9. The alternative is to accept any change that adds no day to a window that's over.
 - **Should an override have to name an earlier trip?** June 1 to 8 is confirmed, and the adviser
   overrides July 1 to 5 without naming it. June's `over_limit` stays empty, yet it now touches a
   window of 13 days, so a change to it can be refused. SPEC.md speaks of later trips, but rule 2 of
@@ -27,8 +23,8 @@ Each of these says what happens today. The examples allow 10 days in France in a
   aren't counted. The alternative is to ask for the time, or for which of the two is meant.
 
 ## What must always hold
-1. A trip that's confirmed for me breaks no limit in any window that it touches, even one that ends
-   after I'm back, unless my adviser overrides the refusal.
+1. Without my adviser's override, no booking or change adds a day to a window that's then over a
+   limit, even one that ends after I'm back.
 2. A new trip never makes one of my confirmed trips break a limit, unless my adviser has named that
    trip and accepted the risk.
 3. Each rule counts my days by its own definition and the country's own clock, and no day twice.
@@ -40,6 +36,8 @@ Each of these says what happens today. The examples allow 10 days in France in a
 8. Only my adviser can change where I've already been on a trip that has begun.
 9. While I'm away, anyone on my file can still shorten or lengthen the rest of my trip, within my
    limits.
+10. Anyone on my file can make a change that adds no counted day, leaves my past alone and overlaps
+    nothing, even if I'm over a limit.
 
 ## Other rules
 - No rule names the client's home country, since its count would be too low. A client who moves
@@ -56,7 +54,9 @@ Each of these says what happens today. The examples allow 10 days in France in a
   with no time means 00:00.
 - Travel between two of a rule's countries is time in them, so a chain of connections isn't transit.
 - Past travel is checked like any trip, so only the adviser can record an overstay.
-- A changed trip is checked like a new one. If it's still over a limit, it needs an override again.
+- A day that a change adds is judged as added even if another trip already counts it.
+- If the adviser sends an override with a change that needs none, the change is saved. The override
+  marks the trip only if the trip doesn't fit, and each trip at risk is named.
 - A leg's transit mark is part of its arrival, so only the adviser changes it after that.
 - A longest stay counts the dates of arrival and departure, and treats a connection as a stay. It
   ends by the date that the next trip leaves, and doesn't allow for the time to get home. If nothing

@@ -61,14 +61,19 @@ the event.
 
 Anyone on the file may change what's ahead to other times that are ahead, change a trip's purpose,
 change or cancel a trip that hasn't begun, and record a separate past trip. The adviser may correct
-anything. Every change is subject to the limits, so one that leaves a trip over a limit needs the
-adviser's override, even if it shortens the trip.
+anything.
+
+**A change** *adds* a day if a rule counts it for the changed trip, and not for the trip as saved.
+It needs no override if it overlaps no other trip, and every window that holds an added day is then
+within its limit. So a trip that's over a limit can be shortened, but moving it may be refused. If
+the changed trip still touches a window that's over, the answer is 200 with `fits` false. Its
+`overridden` stays as it was, until the adviser overrides again or a change makes it fit.
 
 **A decision** comes with 201 or 200, or with 409 if a booking is refused.
 
 | Field | Meaning |
 |-|-|
-| `id`, `fits` | The trip's id if it was saved, and whether it needed no override |
+| `id`, `fits` | The trip's id if it was saved, and whether it overlaps nothing and touches no window that's over |
 | `overlaps` | Confirmed trips at the same time |
 | `fullest_windows` | For each rule, the fullest window that the trip touches |
 | `trips_at_risk` | Confirmed trips that would be over a limit, from the last day of the `window` |
@@ -88,9 +93,12 @@ adviser's override, even if it shortens the trip.
 - *Trips at risk.* A check names every confirmed trip that the new one would put over a limit on one
   of that trip's own days, and names only trips that would be over. A review of a file finds every
   trip that's over on one of its days.
-- *Booking.* A request saves nothing unless its trip fits, or else nothing overlaps and it comes from
-  the adviser and lists every trip at risk. What it saves has the legs that were checked, and no
-  other trip is touched.
+- *Changes.* A change is found to need no override exactly when it overlaps no other trip, and no
+  window that holds an added day is over a limit. It then puts no window over a limit, or further
+  over one. A change that adds no day and overlaps nothing never gets a refusal as its decision.
+- *Booking.* A request saves nothing unless its trip fits, or it's a change that needs no override,
+  or else nothing overlaps and it comes from the adviser and lists every trip at risk. What it saves
+  has the legs that were checked, and no other trip is touched.
 - *The longest stay.* The client could stay at a stop until each date through `leave_by`, and no
   later one. That goes by the date that the next trip leaves, and by the rules for that country, in
   the windows that the stay touches. It leaves no time to get home, and an earlier stop may still be
@@ -109,9 +117,10 @@ adviser's override, even if it shortens the trip.
   same refusal whatever is stored, even if there's no such file. That trusts sign-in, and each of
   those four handlers to pass on its caller. It says nothing of timing.
 
-**Checked on every change,** whichever route makes it: a saved trip fits, or has the adviser's
-override with each trip at risk named. That check is proved to refuse an overlap, a broken limit
-that the adviser hasn't overridden, and putting another trip over a limit without naming it.
+**Checked on every change,** whichever route makes it: a saved trip fits, or is a change that needs
+no override, or is saved by the adviser with an override that names each trip at risk. That check is
+proved to refuse an overlap. Unless the change needs no override, it's also proved to refuse a broken
+limit that the adviser hasn't overridden, and putting another trip over a limit without naming it.
 
 **Checked on every decision:** the trip fits on its earliest departure. No date is
 given until the moved trip has passed the same check as a booking.
@@ -119,7 +128,8 @@ given until the moved trip has passed the same check as a booking.
 **Only tested:**
 - Against a slow, plain model (src/model.tests): where a window of months or a fixed year starts,
   the local date on which the next trip leaves, and what the server replies to drawn bookings,
-  changes and overrides across time zones. That includes that a trip which fits is really saved.
+  changes and overrides across time zones. That includes that a trip which fits is really saved,
+  and when it's marked as `overridden`.
 - That no date before the earliest departure would do, against trying each date for drawn trips.
   NOTES.md says which dates a clock change can hide.
 - That an outsider's writes, and the replies about their own files, are the same with and without a

@@ -69,6 +69,12 @@ pub spec fn Viewer.saved_trip(self, state: State, trip_id: Str) -> Trip? {
   state.trips.row((@client_id(), trip_id))?.read(@reader)
 }
 
+pub fn Viewer.trip(self, state: State, trip_id: Str) -> Trip? {
+  claim result == @saved_trip(state, trip_id)
+
+  open(try state.trips.get((@client_id(), trip_id)), @reader)
+}
+
 // Days that were spent can't be won back, so only the adviser corrects the past. A canceled trip
 // has no `new_legs`.
 pub fn Viewer.permit_changing(self, state: State, trip_id: Str, new_legs: [Leg], now: Moment) {
@@ -76,6 +82,6 @@ pub fn Viewer.permit_changing(self, state: State, trip_id: Str, new_legs: [Leg],
   claim succeeds
     == (saved is some(was) and (@is_adviser() or was.itinerary.past_is_kept_by(new_legs, now)))
 
-  trip = open(error.found(state.trips.get((@client_id(), trip_id))), @reader)
+  trip = error.found(@trip(state, trip_id))
   if not trip.itinerary.past_is_kept_by(new_legs, now) { @require_adviser() }
 }

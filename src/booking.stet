@@ -10,7 +10,7 @@ pub data Trip {
   itinerary: Itinerary,
   purpose: Purpose,
   requested_by: Text,
-  is_overridden: Bool = false,      // It broke a limit, and the adviser booked it anyway.
+  is_overridden: Bool = false,      // The adviser let it break a limit. A change may clear this.
   accepted_risks: List<Text> = [],  // The trips that it put at risk, which the adviser named.
 }
 
@@ -64,11 +64,13 @@ pub fn Verdict.risks_among(self, accepted: [Text]) -> List<Text> {
   Set.of(at_risk).keys().filter(id => accepted.has(id))
 }
 
-// Whether a trip may be saved beside these. The store asks this of every trip that changes.
-pub fn Calendar.admits(self, trip: Trip, by_adviser: Bool) -> Bool {
+// Whether a trip may be saved beside these, in place of `saved` if it's a change. The store asks
+// this of every trip that changes.
+pub fn Calendar.admits(self, trip: Trip, saved: Trip?, by_adviser: Bool) -> Bool {
   spec wanted = trip.itinerary
   spec is_excused = trip.is_overridden and by_adviser
-  claim if @check(wanted).fits() { result }
+  spec is_allowed_change = saved is some(was) and @allows_change(was.itinerary, wanted)
+  claim if @check(wanted).fits() or is_allowed_change { result }
 
   // The client is never on two trips at once.
   claim every (_, other) in @trips, moment: Moment {
@@ -77,17 +79,77 @@ pub fn Calendar.admits(self, trip: Trip, by_adviser: Bool) -> Bool {
     }
   }
 
-  // Only the adviser lets a trip break a limit, or put another over one, which they have to name.
+  // Otherwise only the adviser lets a trip break a limit, or put another over one, which they have
+  // to name.
   claim every (_, rule) in @rules {
-    if result and not is_excused { is_within_limit(rule, @spans(rule), rule.spans(wanted)) }
+    if result and not is_allowed_change and not is_excused {
+      is_within_limit(rule, @spans(rule), rule.spans(wanted))
+    }
   }
 
   claim every (id, other) in @trips {
-    if result and @is_pushed_over(other, wanted) { is_excused and trip.accepted_risks.has(id) }
+    if result and not is_allowed_change and @is_pushed_over(other, wanted) {
+      is_excused and trip.accepted_risks.has(id)
+    }
   }
 
   verdict = @check(trip.itinerary)
-  verdict.fits() or (trip.is_overridden and by_adviser and verdict.yields_to(trip.accepted_risks))
+  verdict.fits()
+    or (trip.is_overridden and by_adviser and verdict.yields_to(trip.accepted_risks))
+    or (saved is some(was) and @allows_change(was.itinerary, trip.itinerary))
+}
+
+// Whether a trip may be changed with no override, though it may still be over a limit.
+pub fn Calendar.allows_change(self, saved: Itinerary, wanted: Itinerary) -> Bool {
+  claim result
+    == ((every (_, trip) in @trips { not trip.itinerary.overlaps(wanted) })
+      and every (_, rule) in @rules {
+        adds_within_limit(rule, @spans(rule), rule.spans(saved), rule.spans(wanted))
+      })
+
+  // No window is put over a limit, or further over one.
+  claim every (_, rule) in @rules, last: Day {
+    had = days_in_window(rule.period, @spans(rule) + rule.spans(saved), last)
+    has = days_in_window(rule.period, @spans(rule) + rule.spans(wanted), last)
+    if result { has <= max(had, rule.max_days) }
+  } by {
+    days.no_more_days_in(
+      @spans(rule) + rule.spans(wanted),
+      @spans(rule) + rule.spans(saved),
+      rule.period.window_start(last),
+      last + 1,
+    )
+  }
+
+  not @trips.any(((_, trip)) => trip.itinerary.overlaps(wanted)) and @rules.all(((_, rule)) => {
+    has_room_for_change(rule, @spans(rule), rule.spans(saved), rule.spans(wanted))
+  })
+}
+
+fn has_room_for_change(rule: Rule, booked: [Span], saved: [Span], wanted: [Span]) -> Bool {
+  claim result == adds_within_limit(rule, booked, saved, wanted)
+
+  added = Tally.of(Tally.of(saved).missing(wanted))
+  prove every last: Day, day: Int {
+    if is_counted(added.spans, day) and rule.period.window_start(last) <= day <= last {
+      days_in_window(rule.period, added.spans, last) > 0
+    }
+  } by {
+    days.some_day_in(added.spans, day, rule.period.window_start(last), last + 1)
+  }
+
+  fullest = windows.fullest(rule.period, added, Tally.of(booked + wanted))
+  not (fullest is some(window) and window.days > rule.max_days)
+}
+
+// No window is over the limit if it holds a day that's wanted and wasn't saved.
+spec fn adds_within_limit(rule: Rule, booked: [Span], saved: [Span], wanted: [Span]) -> Bool {
+  every last: Day, day: Int {
+    is_added = is_counted(wanted, day) and not is_counted(saved, day)
+    if is_added and rule.period.window_start(last) <= day <= last {
+      days_in_window(rule.period, booked + wanted, last) <= rule.max_days
+    }
+  }
 }
 
 // How the confirmed trips stand with each rule. An override or a new rule can put them over.

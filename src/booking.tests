@@ -1,3 +1,5 @@
+import ./drawn { Limit, Tour, Tweak }
+import ./model
 import ./periods { MonthAndDay }
 import ./samples { calendar_of, europe, itinerary, round_trip }
 
@@ -52,4 +54,17 @@ test "nobody is on two trips at once" {
   calendar = calendar_of([], [round_trip("IT", "2027-06-01", "2027-06-10")])
   verdict = calendar.check(round_trip("GB", "2027-06-04", "2027-06-05"))
   expect not verdict.fits() and verdict.overlaps == ["2027-06-01"]
+}
+
+test "a change is allowed just when the plain model finds no day too many" (
+  limit: Limit,
+  booked: Tour,
+  before: Tour,
+  tweak: Tweak,
+) {
+  (rules, trips) = ([limit.tightened().rule()], [booked.itinerary()])
+  (saved, wanted) = (before.itinerary(), before.tweaked(tweak).itinerary())
+  expect calendar_of(rules, trips).allows_change(saved, wanted)
+    == not (model.overlap(trips[0], wanted)
+      or model.adds_a_day_too_many(rules, trips, saved, wanted))
 }

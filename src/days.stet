@@ -87,12 +87,47 @@ pub fn Tally.count(self, from: Int, until: Int) -> Int {
   @totals[high - @extent.from] - @totals[low - @extent.from]
 }
 
+// The days of `spans` that aren't counted here, each as a span of its own.
+pub fn Tally.missing(self, spans: [Span]) -> List<Span> {
+  claim every day: Int {
+    is_counted(result, day) == (is_counted(spans, day) and not is_counted(@spans, day))
+  }
+
+  var found = List<Span>()
+  for span in spans {
+    for day in span.from..span.until {
+      if @count(day, day + 1) == 0 { found.push(Span { from: day, until: day + 1 }) }
+    }
+  }
+
+  found
+}
+
 pub proof fn no_days_in(spans: [Span], from: Int, until: Int) {
   require every day in from..until { not is_counted(spans, day) }
   claim days_in(spans, from, until) == 0
   decreases max(until - from, 0)
 
   if from < until { no_days_in(spans, from, until - 1) }
+}
+
+pub proof fn some_day_in(spans: [Span], day: Int, from: Int, until: Int) {
+  claim if from <= day < until and is_counted(spans, day) { days_in(spans, from, until) > 0 }
+  decreases max(until - from, 0)
+
+  if from < until { some_day_in(spans, day, from, until - 1) }
+}
+
+pub proof fn no_more_days_in(some_spans: [Span], all_spans: [Span], from: Int, until: Int) {
+  claim if every day in from..until {
+    if is_counted(some_spans, day) { is_counted(all_spans, day) }
+  } {
+    days_in(some_spans, from, until) <= days_in(all_spans, from, until)
+  }
+
+  decreases max(until - from, 0)
+
+  if from < until { no_more_days_in(some_spans, all_spans, from, until - 1) }
 }
 
 pub proof fn days_in_both(left: [Span], right: [Span], from: Int, until: Int) {

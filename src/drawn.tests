@@ -111,6 +111,11 @@ pub data Limit {
   counts_transit: Bool,
 }
 
+// A limit that most tours break by themselves.
+pub fn Limit.tightened(self) -> Limit {
+  Limit { ..self, group: :everywhere, max_days: @max_days % 4 }
+}
+
 pub fn Limit.rule(self) -> Rule {
   period: Period = match @period {
     :days(count) => :days(count + 1)

@@ -131,14 +131,15 @@ pub State is saved_state.Stored {
       tx.keeps_rule("only the adviser changes the past of a trip that has begun", past_is_kept)
     proved require kept_past_is_kept
 
-    all_fit = trips.all_changes(before.trips, ((client, id), _, row) => {
+    all_fit = trips.all_changes(before.trips, ((client, id), was, row) => {
       reader = private_rows.read_as(client)
       trip = row?.read(reader) else return row is none
-      after.calendar(reader, without: id).admits(trip, before.role(client, tx.user_id) == :adviser)
+      is_adviser = before.role(client, tx.user_id) == :adviser
+      after.calendar(reader, without: id).admits(trip, was?.read(reader), is_adviser)
     })
 
     tx.guard_rule(
-      "a trip fits, unless the adviser overrides it and names each trip at risk",
+      "no day is added over a limit, unless the adviser overrides it and names each trip at risk",
       all_fit,
     )
 

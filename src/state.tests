@@ -111,6 +111,24 @@ fn save_trip(edit state: State, itinerary: Itinerary) {
   state.trips.put(("ann", "june"), Private("ann", trip_of(itinerary)))
 }
 
+test "a trip that's over a limit may be changed, but no day may be added to it" {
+  var file = anns_file()
+  save_trip(edit file, round_trip("FR", "2027-06-01", "2027-06-15"))
+  for (first, last, adds_day) in [
+    ("2027-06-02", "2027-06-14", false),
+    ("2027-06-01", "2027-06-16", true),
+    ("2027-06-05", "2027-06-16", true),
+  ] {
+    changed = round_trip("FR", first, last)
+    expect is_allowed_at(
+      Moment.epoch(),
+      file,
+      each("sam", "ada"),
+      state => save_trip(edit state, changed),
+    ) == not adds_day
+  }
+}
+
 test "only the adviser changes the past of a trip that has begun" {
   booked = round_trip("FR", "2027-06-01", "2027-06-10")
   shorter = round_trip("FR", "2027-06-01", "2027-06-05")

@@ -97,11 +97,15 @@ fn cancel(caller: SignedIn<Text>, request: Request, client: Str, id: Str) -> Res
 
 // Checks and saves in one change, so that two requests can't both take the last days.
 fn book(edit state: State, tx: Tx, viewer: Viewer, id: Str, asked: TripRequest) -> Response {
-  // Nothing is saved unless it fits, or this request has the adviser accept each trip at risk.
+  // Nothing is saved unless it fits, or it's a change that adds no day over a limit, or this
+  // request has the adviser accept each trip at risk.
   claim if succeeds and not identical(state, old state) {
-    checked =
-      viewer.calendar(old state, without: id).check(asked.itinerary(viewer.client(old state).home))
+    others = viewer.calendar(old state, without: id)
+    changed = asked.itinerary(viewer.client(old state).home)
+    checked = others.check(changed)
     checked.fits()
+      or (viewer.saved_trip(old state, id) is some(was)
+        and others.allows_change(was.itinerary, changed))
       or (viewer.is_adviser()
         and asked.override is some(accepted)
         and checked.yields_to(accepted.trips_at_risk))
@@ -131,34 +135,26 @@ fn book(edit state: State, tx: Tx, viewer: Viewer, id: Str, asked: TripRequest) 
     fail error.conflict("a file has at most {max_legs} legs", code: "over_quota")
   }
 
-  verdict = calendar.check(wanted)
-  is_overridden = not verdict.fits()
-    and asked.override is some(accepted)
-    and verdict.yields_to(accepted.trips_at_risk)
-  if not verdict.fits() and not is_overridden {
-    return http.json(
-      409,
-      json.encode(decision_reply(none, verdict, advise(calendar, wanted, is_taken: false))),
-    )
-  }
-
-  trip = Trip {
-    itinerary: wanted,
-    purpose: asked.purpose,
-    requested_by: tx.user_id,
-    is_overridden,
-    accepted_risks: if asked.override is some(accepted) {
-      verdict.risks_among(accepted.trips_at_risk)
+  (saved, verdict) = (viewer.trip(state, id), calendar.check(wanted))
+  var trip = Trip { itinerary: wanted, purpose: asked.purpose, requested_by: tx.user_id }
+  if not verdict.fits() {
+    if asked.override is some(accepted) and verdict.yields_to(accepted.trips_at_risk) {
+      trip.is_overridden = true
+      trip.accepted_risks = verdict.risks_among(accepted.trips_at_risk)
+    } else if saved is some(was) and calendar.allows_change(was.itinerary, wanted) {
+      trip.is_overridden = was.is_overridden
+      trip.accepted_risks = was.accepted_risks
     } else {
-      []
-    },
+      return http.json(
+        409,
+        json.encode(decision_reply(none, verdict, advise(calendar, wanted, is_taken: false))),
+      )
+    }
   }
 
-  key = (viewer.client_id(), id)
-  is_new = not state.trips.has(key)
-  state.trips.put(key, Private(viewer.client_id(), trip))
+  state.trips.put((viewer.client_id(), id), Private(viewer.client_id(), trip))
   http.json_of(
-    if is_new { 201 } else { 200 },
+    if saved is none { 201 } else { 200 },
     decision_reply(copy id, verdict, advise(calendar, wanted, is_taken: true)),
   )
 }

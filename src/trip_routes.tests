@@ -544,16 +544,7 @@ test "small changes to trips that are over a limit go as the plain model says" (
   set_time_limit(120s)
   bookings = tours.map(tour => Action.book(tour, :full_override))
   changes = tweaks.map(((number, tweak, asker)) => Action.change(number, :tweak(tweak), asker))
-
-  // Few drawn limits are ever reached, so one of them is made tight.
-  tight = Limit {
-    ..limits[0],
-    group: :everywhere,
-    max_days: limits[0].max_days % 4,
-    period: :month,
-  }
-
-  compare_with_model([tight, limits[1]], bookings + changes)
+  compare_with_model([limits[0].tightened(), limits[1]], bookings + changes)
 }
 
 fn compare_with_model(limits: [Limit], actions: [Action]) {
