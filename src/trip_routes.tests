@@ -415,6 +415,31 @@ test "a trip can be shortened after a later one was overridden" with scenarios {
   })
 }
 
+// The earliest return that's told when a trip to France can't be changed to these dates.
+fn File.return_after_refusal(self, saved: (Str, Str), asked: (Str, Str)) -> Text {
+  trip = "{@path}/trips/{@request(saved.0, saved.1).text_at("id")}"
+  refused = @assistant.put(trip, to_france(asked.0, asked.1))
+  expect refused.status() == 409
+  refused.text_at("stays.0.earliest_return")
+}
+
+test "if a trip that has begun can't be changed, the earliest return comes after it"
+    with scenarios {
+  (leaves, returns) = each(("2027-01-14", "2027-07-04"), ("2027-01-12", "2027-01-13"))
+  in_january(europe(10), file => {
+    expect file.return_after_refusal(("2027-01-05", leaves), ("2027-01-05", "2027-01-15"))
+      == returns
+  })
+}
+
+test "if a trip that hasn't begun can't be changed, the earliest return is in place of it"
+    with scenarios {
+  in_january(europe(10), file => {
+    expect file.return_after_refusal(("2027-06-01", "2027-06-10"), ("2027-03-01", "2027-03-12"))
+      == "2027-03-01"
+  })
+}
+
 // A day in France with a flight every 10 minutes. Each `number` has its own date.
 fn trip_with(legs: Int, number: Int) -> Text {
   date = time.Date.from_day_number(21_000 + number)
