@@ -19,6 +19,17 @@ spec fn is_earliest_return(
     }
 }
 
+// Each earliest return is after the trip, and has a day to spare with the trip's days counted.
+pub spec fn Advice.allows_for(self, calendar: Calendar, trip: Itinerary) -> Bool {
+  (every stay in @stays, (_, rule) in calendar.rules {
+    if stay.earliest_return is some(day) and rule.countries.has(stay.country) {
+      has_day_to_spare(rule, calendar.spans(rule) + rule.spans(trip), day)
+    }
+  }) and every stay in @stays {
+    if stay.earliest_return is some(day) { day >= trip.dates().until }
+  }
+}
+
 // No trip is on that date, and every rule for the country has a day to spare.
 spec fn may_return(
   calendar: Calendar,

@@ -195,6 +195,19 @@ pub fn fits(rules: [Rule], trips: [Itinerary], wanted: Itinerary) -> Bool {
   not trips.any(trip => overlap(trip, wanted)) and not breaks_a_limit(rules, trips, wanted)
 }
 
+// The departures and arrivals that have happened, with the transit mark of each arrival.
+pub fn past_of(trip: Itinerary, now: Moment) -> List<(Waypoint, Bool)> {
+  trip.legs
+    .flat_map(leg => [(copy leg.departure, false), (copy leg.arrival, leg.is_transit)])
+    .filter(((waypoint, _)) => waypoint.at <= now)
+}
+
+pub fn day_after(trip: Itinerary) -> Int {
+  var day = day_of(trip.start())
+  while is_on(trip, day) { day += 1 }
+  day
+}
+
 pub fn share_a_date(one: Itinerary, other: Itinerary) -> Bool {
   [(one, other), (other, one)].any(((left, right)) => left.legs.any(leg => {
     is_on(right, day_of(leg.departure)) or is_on(right, day_of(leg.arrival))

@@ -127,6 +127,16 @@ fn book(edit state: State, tx: Tx, viewer: Viewer, id: Str, asked: TripRequest) 
     }
   }
 
+  // If a change to a trip that has begun is refused, the client isn't told to return in place of
+  // it.
+  claim before decision_reply(saved_as, _, told) {
+    if saved_as is none
+        and viewer.saved_trip(old state, id) is some(was)
+        and was.itinerary.start().at <= tx.now {
+      told.allows_for(viewer.calendar(old state, without: id), was.itinerary)
+    }
+  }
+
   if asked.override is not none { viewer.require_adviser() }
 
   wanted = asked.itinerary(viewer.client(state).home)

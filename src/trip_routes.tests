@@ -488,7 +488,7 @@ fn ask(
   tour: Tour,
   asker: Asker,
 ) -> Confirmed? {
-  wanted = tour.itinerary()
+  (wanted, now) = (tour.itinerary(), Clock.now())
   others = confirmed.filter(each => changed?.id != each.id)
   trips = others.map(each => copy each.trip)
   overlaps = others.filter(each => model.overlap(each.trip, wanted)).map(each => copy each.id)
@@ -511,6 +511,19 @@ fn ask(
     person.put("{file.path}/trips/{was.id}", body)
   } else {
     person.post("{file.path}/trips", body)
+  }
+
+  begun = if changed is some(was) and was.trip.start().at <= now {
+    some(copy was.trip)
+  } else {
+    none
+  }
+
+  if asker is :assistant
+      and begun is some(trip)
+      and model.past_of(trip, now) != model.past_of(wanted, now) {
+    expect is_left_to_adviser(reply)
+    return none
   }
 
   is_accepted = override?.trips_at_risk == at_risk
@@ -538,9 +551,16 @@ fn ask(
       expect not model.may_stay(rules, trips, wanted.legs, stop, arrives + length)
     }
 
-    taken = if is_saved { trips + [copy wanted] } else { trips }
+    (taken, from) = if is_saved {
+      (trips + [copy wanted], arrives)
+    } else if begun is some(trip) {
+      (trips + [copy trip], model.day_after(trip))
+    } else {
+      (trips, arrives)
+    }
+
     expect reply.json_at("stays.{stop}.earliest_return")
-      == date_json(model.first_free_day(rules, taken, arrival.country, arrives))
+      == date_json(model.first_free_day(rules, taken, arrival.country, from))
   }
 
   if not is_saved { return none }
@@ -572,8 +592,22 @@ test "small changes to trips that are over a limit go as the plain model says" (
   compare_with_model([limits[0].tightened(), limits[1]], bookings + changes)
 }
 
-fn compare_with_model(limits: [Limit], actions: [Action]) {
+test "changes to a trip that has begun go as the plain model says" (
+  limit: Limit,
+  tour: Tour,
+  days_gone: Few,
+  changes: [(Change, Asker); 4],
+) with scenarios {
+  set_time_limit(120s)
+  actions = [Action.book(tour, :full_override)]
+    + changes.map(((change, asker)) => Action.change(0, change, asker))
+  compare_with_model([limit.tightened()], actions, tour.itinerary().start().at + 24h * days_gone)
+}
+
+// Unless it's given a `today`, the scene is over before any drawn trip begins.
+fn compare_with_model(limits: [Limit], actions: [Action], today: Moment? = none) {
   scenarios.run(main.main, () => {
+    if today is some(moment) { move_clock(moment - Clock.now()) }
     (file, rules) = (open_file(), limits.map(limit => limit.rule()))
     for rule in rules { _ = file.add_rule(rule) }
 
