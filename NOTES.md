@@ -9,9 +9,6 @@ Each of these says what happens today. The examples allow 10 days in France in a
 - **Should a longest stay leave time to get home?** If the next trip leaves home at 04:00 on June
   10, `leave_by` is June 10, and a flight home on that date is refused as an overlap. The
   alternative is to allow for the trip's own journey home.
-- **What's the earliest return after a refused change?** It ignores the version of the trip that's
-  still confirmed. So a client who is refused a longer stay is told the date on which they arrived,
-  even if that's past. The alternative is the first date after the trip as it stands.
 - **Should an earliest return allow for days that a rule doesn't count?** Under `whole_days` a
   client can land a day sooner than they're told, despite rule 5. Under a limit of 0 midnights it's
   null, though a day trip fits. The alternative is the first date on which they could land.
@@ -38,6 +35,8 @@ Each of these says what happens today. The examples allow 10 days in France in a
    limits.
 10. Anyone on my file can make a change that adds no counted day, leaves my past alone and overlaps
     nothing, even if I'm over a limit.
+11. If a change to a trip that has begun is refused, the earliest return that I'm told is after that
+    trip, and allows for its days.
 
 ## Other rules
 - No rule names the client's home country, since its count would be too low. A client who moves

@@ -78,7 +78,7 @@ the changed trip still touches a window that's over, the answer is 200 with `fit
 | `fullest_windows` | For each rule, the fullest window that the trip touches |
 | `trips_at_risk` | Confirmed trips that would be over a limit, from the last day of the `window` |
 | `stays[].longest_stay_days`, `leave_by` | How long that stop could last, if the client then went home |
-| `stays[].earliest_return` | The first free date with a day to spare there, after the trip, or in place of a refused one |
+| `stays[].earliest_return` | The first free date with a day to spare there, after the trip, or in place of a refused one. If a change to a trip that has begun is refused, it's after that trip as saved |
 | `earliest_departure` | The first date, from the one asked for, on which the trip would fit with the same local times, or null |
 
 ## What's proved, and what's tested
@@ -104,8 +104,9 @@ the changed trip still touches a window that's over, the answer is 200 with `fit
   the windows that the stay touches. It leaves no time to get home, and an earlier stop may still be
   over a limit of its own, so a booking until that date can be refused.
 - *The earliest return* is the first date with no trip on it on which each rule for that country has
-  a day to spare, in every window that holds it. If a change is refused, that leaves out the version
-  of the trip that's still confirmed.
+  a day to spare, in every window that holds it. If a change to a trip that has begun is refused,
+  it's after that trip as saved, and counts its days. If the trip hasn't begun, its saved version is
+  left out.
 - *The past.* Given each departure's and arrival's moment, a change to a trip that has begun is
   found to keep its past exactly when those that have happened are the same before and after, with
   the arrivals' transit marks. The client is then in the same country as before at every moment

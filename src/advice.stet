@@ -18,8 +18,9 @@ pub data Advice { stays: List<StayAdvice>, earliest_departure: Day? }
 // A rule, and the days that it counts already. It can't run out if it allows all of every window.
 data Budget { rule: Rule, booked: List<Span>, used: Tally, can_run_out: Bool }
 
-// If the trip `is_taken`, a return comes after it. Otherwise a return is in place of it.
-pub fn advise(calendar: Calendar, wanted: Itinerary, is_taken: Bool) -> Advice {
+// `taken` is the version of the trip that the client goes on, which a return comes after. If
+// there's none, a return is in place of the wanted trip.
+pub fn advise(calendar: Calendar, wanted: Itinerary, taken: Itinerary?) -> Advice {
   claim result.stays.size == wanted.legs.size - 1
   claim every stop, stay in result.stays {
     arrival = wanted.legs[stop].arrival
@@ -29,24 +30,23 @@ pub fn advise(calendar: Calendar, wanted: Itinerary, is_taken: Bool) -> Advice {
   claim every stop, stay in result.stays { is_longest_stay(calendar, wanted, stop, stay.leave_by) }
 
   claim every stay in result.stays {
-    from = if is_taken { wanted.dates().until } else { stay.arrives }
-    is_earliest_return(calendar, wanted, is_taken, stay.country, from, stay.earliest_return)
+    from = if taken is some(trip) { trip.dates().until } else { stay.arrives }
+    is_earliest_return(calendar, taken, stay.country, from, stay.earliest_return)
   }
 
   claim if result.earliest_departure is some(day) {
     day >= wanted.start().day() and fits_after(calendar, wanted, day - wanted.start().day())
   }
 
-  busy = busy_days(calendar, wanted, is_taken)
-  budgets = budgets_of(calendar, wanted, is_taken)
+  busy = busy_days(calendar, taken)
+  budgets = budgets_of(calendar, taken)
   prove every country: Country, day: Day {
-    may_return(calendar, wanted, is_taken, country, day)
-      == is_open(budgets, busy.spans, country, day)
+    may_return(calendar, taken, country, day) == is_open(budgets, busy.spans, country, day)
   }
 
   stays = List.filled_by(wanted.legs.size - 1, stop => {
     arrival = wanted.legs[stop].arrival
-    from = if is_taken { wanted.dates().until } else { arrival.day() }
+    from = if taken is some(trip) { trip.dates().until } else { arrival.day() }
     StayAdvice {
       country: arrival.country,
       arrives: arrival.day(),
@@ -61,16 +61,16 @@ pub fn advise(calendar: Calendar, wanted: Itinerary, is_taken: Bool) -> Advice {
   }
 }
 
-fn budgets_of(calendar: Calendar, wanted: Itinerary, is_taken: Bool) -> List<Budget> {
+fn budgets_of(calendar: Calendar, taken: Itinerary?) -> List<Budget> {
   claim are_budgets_of(calendar, result)
   claim every budget in result {
     budget.used.spans
-      == if is_taken { budget.booked + budget.rule.spans(wanted) } else { budget.booked }
+      == if taken is some(trip) { budget.booked + budget.rule.spans(trip) } else { budget.booked }
   }
 
   budgets = calendar.rules.map(((_, rule)) => {
     booked = calendar.spans(rule)
-    used = if is_taken { Tally.of(booked + rule.spans(wanted)) } else { Tally.of(booked) }
+    used = if taken is some(trip) { Tally.of(booked + rule.spans(trip)) } else { Tally.of(booked) }
     Budget { rule, booked, used, can_run_out: rule.period.can_exceed(rule.max_days) }
   })
 

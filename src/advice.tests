@@ -8,8 +8,13 @@ fn shown(day: Day?) -> Text {
   if day is some(known) { "{date_of(known)}" } else { "never" }
 }
 
+fn Itinerary.taken_if(self, is_taken: Bool) -> Itinerary? {
+  if is_taken { self } else { none }
+}
+
 test "90 days in Europe are followed by 90 days out" {
-  advice = advise(calendar_of([europe()], []), round_trip("FR", "2027-01-01", "2027-03-31"), true)
+  trip = round_trip("FR", "2027-01-01", "2027-03-31")
+  advice = advise(calendar_of([europe()], []), trip, trip)
   expect shown(advice.stays[0].leave_by) == "2027-03-31"
   expect shown(advice.stays[0].earliest_return) == "2027-06-30"
 }
@@ -21,7 +26,7 @@ test "a stop's longest stay allows for the stops before it" {
     "GB 2027-06-10T08:00 > IT 2027-06-10T11:00",
     "IT 2027-06-20T08:00 > AE 2027-06-20T17:00",
   ])
-  advice = advise(calendar_of([europe(10)], []), tour, false)
+  advice = advise(calendar_of([europe(10)], []), tour, none)
   expect advice.stays.map(stay => shown(stay.leave_by))
     == ["2027-06-10", "2099-12-31", "2027-06-15"]
   expect advice.earliest_departure is none
@@ -50,7 +55,7 @@ test "advice is what trying each date in turn finds" (
   first = base + offset
   wanted = in_france(first, first + nights)
   fits = calendar.check(wanted).fits()
-  advice = advise(calendar, wanted, fits)
+  advice = advise(calendar, wanted, wanted.taken_if(fits))
 
   // The flight home is late in the day, so it clashes with a trip that leaves on the same date.
   var last = first
@@ -72,7 +77,7 @@ test "a longest stay allows for a date that was already reached further east" {
     "PT 2027-06-05T08:00 Europe/Lisbon > AE 2027-06-05T19:00",
   ])
   two_days = Rule { ..europe(2), countries: ["FR", "PT"] }
-  expect advise(calendar_of([two_days], []), trip, false).stays[1].leave_by is none
+  expect advise(calendar_of([two_days], []), trip, none).stays[1].leave_by is none
 }
 
 test "a longest stay doesn't depend on the legs that it would replace" {
@@ -82,11 +87,11 @@ test "a longest stay doesn't depend on the legs that it would replace" {
     "PT 2027-06-05T08:00 Europe/Lisbon > AE 2027-06-05T19:00",
   ])
   three_days = Rule { ..europe(3), countries: ["FR", "PT"] }
-  expect shown(advise(calendar_of([three_days], []), trip, false).stays[0].leave_by) == "2027-06-04"
+  expect shown(advise(calendar_of([three_days], []), trip, none).stays[0].leave_by) == "2027-06-04"
 }
 
 fn departure_told(rules: [Rule], trips: [Itinerary], wanted: Itinerary) -> Text {
-  shown(advise(calendar_of(rules, trips), wanted, false).earliest_departure)
+  shown(advise(calendar_of(rules, trips), wanted, none).earliest_departure)
 }
 
 // Paris is left on the next date, at half an hour short of a day by its clocks. They go back on
@@ -162,7 +167,7 @@ test "each stop's longest stay is within the limits, and a day more isn't" (
 ) {
   (rules, trips) = (limits.map(limit => limit.rule()), booked.map(tour => tour.itinerary()))
   wanted = asked.itinerary()
-  stays = advise(calendar_of(rules, trips), wanted, is_taken).stays
+  stays = advise(calendar_of(rules, trips), wanted, wanted.taken_if(is_taken)).stays
   expect stays.size == asked.stops.size
   for stop, stay in stays {
     arrival = wanted.legs[stop].arrival
@@ -184,22 +189,32 @@ test "each stop's longest stay is within the limits, and a day more isn't" (
   }
 }
 
+// Which version of a trip the client goes on, if any.
+type Taken = neither | as_asked | as_saved(Tour)
+
 test "each stop's earliest return is the first free date with a day to spare" (
   limits: Limits,
   booked: Tours,
   asked: Tour,
-  is_taken: Bool,
+  version: Taken,
 ) {
   rules = limits.map(limit => limit.rule())
   var trips = booked.map(tour => tour.itinerary())
   wanted = asked.itinerary()
-  stays = advise(calendar_of(rules, trips), wanted, is_taken).stays
-  if is_taken { trips.push(wanted) }
+  taken: Itinerary? = match version {
+    :neither => none
+    :as_asked => copy wanted
+    :as_saved(tour) => tour.itinerary()
+  }
+
+  stays = advise(calendar_of(rules, trips), wanted, taken).stays
+  if taken is some(trip) { trips.push(trip) }
 
   for stop, stay in stays {
     arrival = wanted.legs[stop].arrival
+    from = if taken is some(trip) { model.day_after(trip) } else { model.day_of(arrival) }
     expect stay.earliest_return.map(day => Int(day))
-      == model.first_free_day(rules, trips, arrival.country, model.day_of(arrival))
+      == model.first_free_day(rules, trips, arrival.country, from)
   }
 }
 
@@ -212,7 +227,11 @@ test "the earliest departure is the first free date on which the trip fits" (
   (rules, trips) = (limits.map(limit => limit.rule()), booked.map(tour => tour.itinerary()))
   wanted = asked.itinerary()
   fits = model.fits(rules, trips, wanted)
-  told = advise(calendar_of(rules, trips), wanted, fits or is_overridden).earliest_departure
+  told = advise(
+    calendar_of(rules, trips),
+    wanted,
+    wanted.taken_if(fits or is_overridden),
+  ).earliest_departure
   delay = told.map(day => day - model.day_of(wanted.start()))
   if fits {
     expect delay == 0

@@ -5,17 +5,16 @@ part of advice
 // can't return in this century.
 spec fn is_earliest_return(
   calendar: Calendar,
-  wanted: Itinerary,
-  is_taken: Bool,
+  taken: Itinerary?,
   country: Country,
   from: Day,
   first_day: Day?,
 ) -> Bool {
   (if first_day is some(day) {
-    from <= day <= places.last_day and may_return(calendar, wanted, is_taken, country, day)
+    from <= day <= places.last_day and may_return(calendar, taken, country, day)
   })
     and every day in from..(first_day else places.last_day + 1) {
-      not may_return(calendar, wanted, is_taken, country, day)
+      not may_return(calendar, taken, country, day)
     }
 }
 
@@ -25,21 +24,21 @@ pub spec fn Advice.allows_for(self, calendar: Calendar, trip: Itinerary) -> Bool
     if stay.earliest_return is some(day) and rule.countries.has(stay.country) {
       has_day_to_spare(rule, calendar.spans(rule) + rule.spans(trip), day)
     }
-  }) and every stay in @stays {
-    if stay.earliest_return is some(day) { day >= trip.dates().until }
-  }
+  })
+    and every stay in @stays {
+      if stay.earliest_return is some(day) { day >= trip.dates().until }
+    }
 }
 
 // No trip is on that date, and every rule for the country has a day to spare.
-spec fn may_return(
-  calendar: Calendar,
-  wanted: Itinerary,
-  is_taken: Bool,
-  country: Country,
-  day: Day,
-) -> Bool {
-  not is_away_on(calendar, wanted, is_taken, day) and every (_, rule) in calendar.rules {
-    used = if is_taken { calendar.spans(rule) + rule.spans(wanted) } else { calendar.spans(rule) }
+spec fn may_return(calendar: Calendar, taken: Itinerary?, country: Country, day: Day) -> Bool {
+  not is_away_on(calendar, taken, day) and every (_, rule) in calendar.rules {
+    used = if taken is some(trip) {
+      calendar.spans(rule) + rule.spans(trip)
+    } else {
+      calendar.spans(rule)
+    }
+
     if rule.countries.has(country) { has_day_to_spare(rule, used, day) }
   }
 }
@@ -70,18 +69,18 @@ pub proof fn spare_day_fits(rule: Rule, used: [Span], day: TravelDay) {
   }
 }
 
-fn busy_days(calendar: Calendar, wanted: Itinerary, is_taken: Bool) -> Tally {
+fn busy_days(calendar: Calendar, taken: Itinerary?) -> Tally {
   claim every day: Int {
-    is_counted(result.spans, day) == is_away_on(calendar, wanted, is_taken, day)
+    is_counted(result.spans, day) == is_away_on(calendar, taken, day)
   }
 
   var dates = calendar.trips.map(((_, trip)) => trip.itinerary.dates())
-  if is_taken { dates.push(wanted.dates()) }
+  if taken is some(trip) { dates.push(trip.dates()) }
   Tally.of(dates)
 }
 
-spec fn is_away_on(calendar: Calendar, wanted: Itinerary, is_taken: Bool, day: Int) -> Bool {
-  (is_taken and wanted.dates().from <= day < wanted.dates().until)
+spec fn is_away_on(calendar: Calendar, taken: Itinerary?, day: Int) -> Bool {
+  (taken is some(own) and own.dates().from <= day < own.dates().until)
     or any (_, trip) in calendar.trips {
       trip.itinerary.dates().from <= day < trip.itinerary.dates().until
     }
@@ -149,7 +148,7 @@ fn delay_to_fit(calendar: Calendar, wanted: Itinerary) -> Int? {
 
   if fits_after(calendar, wanted, 0) { return 0 }
 
-  (budgets, busy) = (budgets_of(calendar, wanted, false), busy_days(calendar, wanted, false))
+  (budgets, busy) = (budgets_of(calendar, none), busy_days(calendar, none))
   steady = wanted.on_steady_clocks()
   counted = budgets.map(budget => Tally.of(budget.rule.spans(steady)))
   var delay = 0

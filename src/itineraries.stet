@@ -52,6 +52,8 @@ spec fn is_round_trip(legs: [Leg], home: Country) -> Bool {
 pub fn Itinerary.start(self) -> read Waypoint { @legs[0].departure }
 pub fn Itinerary.end(self) -> read Waypoint { @legs[@legs.size - 1].arrival }
 
+pub fn Itinerary.has_begun(self, now: Moment) -> Bool { @start().at <= now }
+
 // Every date that the trip is on, by any of its clocks.
 pub fn Itinerary.dates(self) -> Span {
   claim every leg in @legs {
@@ -126,7 +128,7 @@ pub fn Itinerary.past_is_kept_by(self, legs: [Leg], now: Moment) -> Bool {
     }
   }
 
-  now < @start().at or (has_past_of(legs, @legs, now) and has_past_of(@legs, legs, now))
+  not @has_begun(now) or (has_past_of(legs, @legs, now) and has_past_of(@legs, legs, now))
 }
 
 // Whether `legs` has each of the departures and arrivals in `others` that has happened. The transit

@@ -60,7 +60,8 @@ pub fn check_reply(
   wanted = asked.itinerary(viewer.client(state).home)
   calendar = viewer.calendar(state)
   verdict = calendar.check(wanted)
-  decision_reply(none, verdict, advise(calendar, wanted, verdict.fits()))
+  taken = if verdict.fits() { some(copy wanted) } else { none }
+  decision_reply(none, verdict, advise(calendar, wanted, taken))
 }
 
 fn create(caller: SignedIn<Text>, request: Request, client: Str, asked: TripRequest) -> Response {
@@ -155,9 +156,16 @@ fn book(edit state: State, tx: Tx, viewer: Viewer, id: Str, asked: TripRequest) 
       trip.is_overridden = was.is_overridden
       trip.accepted_risks = was.accepted_risks
     } else {
+      // It's too late to go on another date in place of a trip that has begun.
+      taken = if saved is some(was) and was.itinerary.has_begun(tx.now) {
+        some(copy was.itinerary)
+      } else {
+        none
+      }
+
       return http.json(
         409,
-        json.encode(decision_reply(none, verdict, advise(calendar, wanted, is_taken: false))),
+        json.encode(decision_reply(none, verdict, advise(calendar, wanted, taken))),
       )
     }
   }
@@ -165,6 +173,6 @@ fn book(edit state: State, tx: Tx, viewer: Viewer, id: Str, asked: TripRequest) 
   state.trips.put((viewer.client_id(), id), Private(viewer.client_id(), trip))
   http.json_of(
     if saved is none { 201 } else { 200 },
-    decision_reply(copy id, verdict, advise(calendar, wanted, is_taken: true)),
+    decision_reply(copy id, verdict, advise(calendar, wanted, taken: wanted)),
   )
 }
