@@ -133,6 +133,55 @@ test "a mistake in a trip is told by its field" with scenarios {
   })
 }
 
+// A trip to Britain that connects in France, with those two times just as they're written here.
+fn connecting(lands: Str, leaves: Str, is_transit: Bool = true) -> Text {
+  body = trip_body([
+    "AE 2027-06-01T01:00 > FR 2027-06-01T06:01{if is_transit { " transit" } else { "" }}",
+    "FR 2027-06-02T20:01 > GB 2027-06-02T23:00",
+    "GB 2027-06-05T10:00 > AE 2027-06-05T23:00",
+  ])
+  body.replace("2027-06-01T06:01:00", lands).replace("2027-06-02T20:01:00", leaves)
+}
+
+test "a connection needs a time of day at both ends, to be booked, changed or checked"
+    with scenarios {
+  with_file(file => {
+    trip = "{file.path}/trips/{file.request("2027-09-01", "2027-09-02").text_at("id")}"
+    before = file.trips().body
+    for (lands, leaves, field) in [
+      ("2027-06-01T06:00", "2027-06-02", "legs[1].departure.time"),
+      ("2027-06-02", "2027-06-02T20:00", "legs[0].arrival.time"),
+      ("2027-06-02", "2027-06-02", "legs[0].arrival.time"),
+    ] {
+      body = connecting(lands, leaves)
+      for reply in [
+        file.assistant.post("{file.path}/trips", body),
+        file.assistant.put(trip, body),
+        file.assistant.post("{file.path}/checks", body),
+      ] {
+        expect reply.status() == 400 and reply.text_at("field") == field
+      }
+    }
+
+    expect file.trips().body == before
+  })
+}
+
+test "a written midnight is a time, and so is a bare date at an ordinary stop" with scenarios {
+  (leaves, is_transit, days) =
+    each(("2027-06-02T20:00", true, 2), ("2027-06-02T00:00", true, 0), ("2027-06-02", false, 2))
+  with_file(file => {
+    booked =
+      file.assistant.post("{file.path}/trips", connecting("2027-06-01T06:00", leaves, is_transit))
+    expect booked.status() == 201
+    if days == 0 {
+      expect booked.int_at("fullest_windows.size") == 0
+    } else {
+      expect booked.int_at("fullest_windows.0.days") == days
+    }
+  })
+}
+
 test "a changed trip is checked in place of its old self, and a canceled one frees its days"
     with scenarios {
   with_file(file => {
