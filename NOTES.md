@@ -49,8 +49,8 @@ Each of these says what happens today. The examples allow 10 days in France in a
 - A midnight belongs to the day that it ends, and the time 00:00 to the date that it begins.
 - A stay that crosses time zones runs from the earliest local date of its arrivals and departures to
   the latest. Its first date is whole if one of those is at that date's first instant.
-- A local time that the clocks skip is refused, and one that they repeat means the first. A date
-  with no time means 00:00.
+- A local time that the clocks skip is refused, and one that they repeat means the first.
+- A transit mark on the last leg marks no stop, so its arrival may be a bare date.
 - Travel between two of a rule's countries is time in them, so a chain of connections isn't transit.
 - Past travel is checked like any trip, so only the adviser can record an overstay.
 - A day that a change adds is judged as added even if another trip already counts it.

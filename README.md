@@ -49,7 +49,9 @@ repeats an `Idempotency-Key` header isn't done twice.
 
 **A trip** has a `purpose`, `work` or `family`, and `legs` from home and back, in local times. Where
 a country has several time zones, add a `zone` from src/country_zones.txt. `"transit": true` on a
-leg marks the stop after it as a connection. To book a trip that breaks a limit, the adviser adds
+leg marks the stop after it as a connection, which needs a time of day on its arrival and on its
+departure. Otherwise the answer is 400, and `field` names the first that's missing. Anywhere else, a
+bare date means 00:00. To book a trip that breaks a limit, the adviser adds
 `"override": {"trips_at_risk": […]}`, with the id of each trip that the refusal named.
 
 **The past.** A departure or arrival has happened if its moment is now or earlier, and a trip has
@@ -133,6 +135,7 @@ given until the moved trip has passed the same check as a booking.
   and when it's marked as `overridden`.
 - That no date before the earliest departure would do, against trying each date for drawn trips.
   NOTES.md says which dates a clock change can hide.
+- That a connection is refused without its times of day, on drawn requests in several spellings.
 - That an outsider's writes, and the replies about their own files, are the same with and without a
   client's trip and rule.
 - By examples: turning a request's local times into moments, the replies to a change of what's

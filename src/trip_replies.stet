@@ -5,7 +5,7 @@ import ./advice { Advice, StayAdvice }
 import ./booking { Finding, Purpose, Trip, Verdict }
 import ./days { date_of }
 import ./places { Waypoint }
-import ./trip_requests { LegJson, WaypointJson }
+import ./trip_requests { LegJson, WaypointJson, WrittenTime }
 import ./windows { Window }
 
 // The days that a rule counts in one of its windows.
@@ -90,7 +90,11 @@ pub fn decision_reply(id: Text?, verdict: Verdict, advice: Advice) -> DecisionRe
 }
 
 fn waypoint_json(waypoint: Waypoint) -> WaypointJson {
-  WaypointJson { country: waypoint.country, zone: waypoint.zone, time: waypoint.local }
+  WaypointJson {
+    country: waypoint.country,
+    zone: waypoint.zone,
+    time: WrittenTime { local: waypoint.local },
+  }
 }
 
 // `findings` is a review of the whole calendar.

@@ -6,7 +6,24 @@ import ./booking { Purpose }
 import ./itineraries { Itinerary, Leg }
 import ./places { Country, Waypoint }
 
-pub data WaypointJson { country: Country, zone: Text?, time: LocalTime }
+// A local time as the caller wrote it. A bare date means 00:00.
+pub data WrittenTime { local: LocalTime, is_bare_date: Bool = false }
+
+pub WrittenTime is Shown, FromText {
+  misfit = LocalTime.misfit
+
+  fn text(self) -> Text {
+    if @is_bare_date { "{@local.date}" } else { "{@local}" }
+  }
+
+  // However ISO 8601 spells a date, a time of day follows it after a T or a space.
+  fn read(text: Str) -> WrittenTime? {
+    is_bare_date = not text.bytes.any(byte => byte is 'T' | 't' | ' ')
+    WrittenTime { local: try LocalTime.read(text), is_bare_date }
+  }
+}
+
+pub data WaypointJson { country: Country, zone: Text?, time: WrittenTime }
 pub data LegJson { departure: WaypointJson, arrival: WaypointJson, transit: Bool = false }
 pub type Legs = List<LegJson> where 2 <= it.size <= 50
 
@@ -17,6 +34,8 @@ pub data TripRequest { purpose: Purpose, legs: Legs, override: Override? }
 pub TripRequest is Json
 
 pub fn TripRequest.itinerary(self, home: Country) -> Itinerary {
+  @require_connection_times()
+
   var legs = List<Leg>()
   for at, leg in @legs {
     departure = leg.departure.resolve("legs[{at}].departure")
@@ -34,8 +53,25 @@ pub fn TripRequest.itinerary(self, home: Country) -> Itinerary {
   }
 }
 
+// A connection's length decides whether its days count, so neither end of it may be guessed.
+fn TripRequest.require_connection_times(self) {
+  for at in 1..@legs.size {
+    (landed, leaves) = (@legs[at - 1], @legs[at])
+    if landed.transit {
+      landed.arrival.require_time("legs[{at - 1}].arrival")
+      leaves.departure.require_time("legs[{at}].departure")
+    }
+  }
+}
+
+fn WaypointJson.require_time(self, field: Str) {
+  if @time.is_bare_date {
+    fail invalid("{field}.time", "needs a time of day, since it's a connection")
+  }
+}
+
 fn WaypointJson.resolve(self, field: Str) -> Waypoint {
-  Waypoint(@country, @zone, @time) catch problem {
+  Waypoint(@country, @zone, @time.local) catch problem {
     fail match problem {
       :zone_needed => invalid("{field}.zone", "is needed, since the country has several")
       :foreign_zone => invalid("{field}.zone", "must be the IANA name of a zone in that country")
