@@ -1,23 +1,12 @@
 # Notes
 
 ## Open questions
-Each of these says what happens today. The examples allow 10 days in France in any 180.
-- **Should an override have to name an earlier trip?** June 1 to 8 is confirmed, and the adviser
-  overrides July 1 to 5 without naming it. June's `over_limit` stays empty, yet it now touches a
-  window of 13 days, so a change to it can be refused. SPEC.md speaks of later trips, but rule 2 of
-  all of them. The alternative is to name every trip with a day in a window that's over.
-- **Should a longest stay leave time to get home?** If the next trip leaves home at 04:00 on June
-  10, `leave_by` is June 10, and a flight home on that date is refused as an overlap. The
-  alternative is to allow for the trip's own journey home.
-- **Should an earliest return allow for days that a rule doesn't count?** Under `whole_days` a
-  client can land a day sooner than they're told, despite rule 5. Under a limit of 0 midnights it's
-  null, though a day trip fits. The alternative is the first date on which they could land.
-- **Should a person agree to be put on a file?** Anyone who knows a member's id can put them on a
-  file and take them off. That member's retries on every other file then get 409 `already_done` in
-  place of their decisions, though nothing is booked twice. The alternative is an invitation.
-- **Should a doubtful local time be refused?** A bare date means 00:00, and a time that the clocks
-  repeat means the first. Either can make a connection of over 24 hours look short, so that its days
-  aren't counted. The alternative is to ask for the time, or for which of the two is meant.
+Each of these says what happens today.
+- **Should an earliest return ever be before today?** It's counted from the trip's dates. So if the
+  adviser is refused a change to a trip that ended last year, it can be in the past, as it can for
+  past travel that's recorded. The alternative is to start from today.
+- **Should rule 10 outrank the quota on legs?** A change that takes a file over 5,000 legs gets 409
+  `over_quota`, even if it adds no counted day. The alternative is a file of any size.
 
 ## What must always hold
 1. Without my adviser's override, no booking or change adds a day to a window that's then over a
@@ -26,8 +15,9 @@ Each of these says what happens today. The examples allow 10 days in France in a
    trip and accepted the risk.
 3. Each rule counts my days by its own definition and the country's own clock, and no day twice.
 4. I'm never booked on two trips at once.
-5. The longest stay and the earliest return that I'm told are within my limits, and a day more or a
-   day sooner isn't.
+5. The longest stay that I'm told is within my limits, and a day more isn't. The earliest return
+   that I'm told is the first free date with a day to spare, even if the day of landing wouldn't
+   count.
 6. Only the people on my file see or book my travel, and only my adviser changes my rules.
 7. A trip that was confirmed isn't lost, and a retry doesn't book it twice.
 8. Only my adviser can change where I've already been on a trip that has begun.
@@ -41,7 +31,6 @@ Each of these says what happens today. The examples allow 10 days in France in a
 ## Other rules
 - No rule names the client's home country, since its count would be too low. A client who moves
   needs a new file.
-- The earliest return is the first date with a day to spare.
 - Only the adviser overrides a refusal, and only by naming each confirmed trip that's put at risk.
 - A file counts one person's days. A spouse requests trips for the client, and needs a file of their
   own for their own days.
@@ -62,8 +51,8 @@ Each of these says what happens today. The examples allow 10 days in France in a
   limits it, it runs to 2099-12-31.
 - A longest stay goes by the rules for its own country, in the windows that it touches. So a stop
   has one even if an earlier stop is over a limit elsewhere.
-- A confirmed trip is at risk if a window that ends on one of its own days is over a limit. So a
-  trip that ends before the new one isn't named.
+- A confirmed trip is at risk if a window that ends on one of its own days is over a limit. So an
+  override needn't name an earlier trip that's over on none of its own days.
 - An earliest return, or a date to which a trip could be moved, shares no date with another trip.
 - An earliest departure keeps the trip's local times. It may pass over a date on which the trip fits
   only because a change of the clocks shortens a connection, and it's null if the clocks spoil a

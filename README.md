@@ -83,6 +83,19 @@ the changed trip still touches a window that's over, the answer is 200 with `fit
 | `stays[].earliest_return` | The first free date with a day to spare there, after the trip, or in place of a refused one. If a change to a trip that has begun is refused, it's after that trip as saved |
 | `earliest_departure` | The first date, from the one asked for, on which the trip would fit with the same local times, or null |
 
+## Limits to know of
+- An override needn't name an earlier trip that's over on none of its own days. That trip's
+  `over_limit` stays empty, but a change that adds a day to it can be refused.
+- `leave_by` doesn't allow for the journey home. If the next trip leaves on that date, a flight home
+  on it may be refused as an overlap.
+- The earliest return is the first date with a day to spare, even if the day of landing wouldn't
+  count. So under `whole_days` a client can land a day sooner, and under a limit of 0 midnights it's
+  null, though a day trip fits.
+- A person is put on a file without being asked, by any adviser who knows their id. Once they're
+  taken off, a retry of one of their earlier writes, on any file, gets 409 `already_done`.
+- A time that the clocks repeat means the first, so a connection that leaves at the second looks
+  shorter than it is.
+
 ## What's proved, and what's tested
 **Proved,** for calls that return, and trusting the store to keep its rows:
 - *Counting.* Given the local date of each arrival and departure, a rule counts exactly the days
