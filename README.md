@@ -153,6 +153,6 @@ given until the moved trip has passed the same check as a booking.
   client's trip and rule.
 - By examples: turning a request's local times into moments, the replies to a change of what's
   ahead, the other routes, and the four quotas, each at its limit.
-- On the built server: that the longest trip gets its decision in time under each kind of rule, and
-  that an override can name every trip on a full file.
+- On the built server: that the longest trip gets its decision in time under each kind of rule, that
+  an override can name every trip on a full file, and that such a trip can then be shortened.
 - By simulation: races, crashes and retries.

@@ -88,6 +88,13 @@ fn override_on_a_full_file(api: web.Client) {
     status = send(api, "POST", trips, body)
     if status != expected { panic("an override of {named.size} trips got {status}") }
   }
+
+  // With every trip over the limit, that one can lose a day with no override, but not get it back.
+  longest = api.get_json<Trips>(trips).trips[0].id
+  for (legs, expected) in [(40, 200), (50, 409)] {
+    status = send(api, "PUT", "/clients/{client}/trips/{longest}", trip_with(legs, 0))
+    if status != expected { panic("a change to {legs} legs got {status}") }
+  }
 }
 
 // Starts the server, and waits until it says that it's ready.
