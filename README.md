@@ -110,7 +110,8 @@ the changed trip still touches a window that's over, the answer is 200 with `fit
   trip that's over on one of its days.
 - *Changes.* A change is found to need no override exactly when it overlaps no other trip, and no
   window that holds an added day is over a limit. It then puts no window over a limit, or further
-  over one. A change that adds no day and overlaps nothing never gets a refusal as its decision.
+  over one. A change that adds no day and overlaps nothing is saved, unless the request gets an
+  error, such as for changing the past or for a quota.
 - *Booking.* A request saves nothing unless its trip fits, or it's a change that needs no override,
   or else nothing overlaps and it comes from the adviser and lists every trip at risk. What it saves
   has the legs that were checked, and no other trip is touched.
@@ -120,8 +121,7 @@ the changed trip still touches a window that's over, the answer is 200 with `fit
   over a limit of its own, so a booking until that date can be refused.
 - *The earliest return* is the first date with no trip on it on which each rule for that country has
   a day to spare, in every window that holds it. If a change to a trip that has begun is refused,
-  it's after that trip as saved, and counts its days. If the trip hasn't begun, its saved version is
-  left out.
+  it's after that trip as saved, and counts its days.
 - *The past.* Given each departure's and arrival's moment, a change to a trip that has begun is
   found to keep its past exactly when those that have happened are the same before and after, with
   the arrivals' transit marks. The client is then in the same country as before at every moment

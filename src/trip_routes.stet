@@ -124,7 +124,9 @@ fn book(edit state: State, tx: Tx, viewer: Viewer, id: Str, asked: TripRequest) 
   claim if succeeds and viewer.saved_trip(old state, id) is some(was) {
     changed = asked.itinerary(viewer.client(old state).home)
     if viewer.calendar(old state, without: id).is_harmless(was.itinerary, changed) {
-      viewer.saved_trip(state, id)?.itinerary == changed
+      viewer.saved_trip(state, id) is some(kept)
+        and kept.itinerary == changed
+        and kept.purpose == asked.purpose
     }
   }
 
