@@ -134,8 +134,6 @@ fn has_room_for_change(rule: Rule, booked: [Span], saved: [Span], wanted: [Span]
     if is_counted(added.spans, day) and rule.period.window_start(last) <= day <= last {
       days_in_window(rule.period, added.spans, last) > 0
     }
-  } by {
-    days.some_day_in(added.spans, day, rule.period.window_start(last), last + 1)
   }
 
   fullest = windows.fullest(rule.period, added, Tally.of(booked + wanted))

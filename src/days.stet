@@ -111,13 +111,6 @@ pub proof fn no_days_in(spans: [Span], from: Int, until: Int) {
   if from < until { no_days_in(spans, from, until - 1) }
 }
 
-pub proof fn some_day_in(spans: [Span], day: Int, from: Int, until: Int) {
-  claim if from <= day < until and is_counted(spans, day) { days_in(spans, from, until) > 0 }
-  decreases max(until - from, 0)
-
-  if from < until { some_day_in(spans, day, from, until - 1) }
-}
-
 pub proof fn no_more_days_in(some_spans: [Span], all_spans: [Span], from: Int, until: Int) {
   claim if every day in from..until {
     if is_counted(some_spans, day) { is_counted(all_spans, day) }
