@@ -2,11 +2,11 @@
 
 ## Open questions
 Each of these says what happens today.
-- **Should an earliest return ever be before today?** It's counted from the trip's dates. So if the
-  adviser is refused a change to a trip that ended last year, it can be in the past, as it can for
-  past travel that's recorded. The alternative is to start from today.
-- **Should rule 10 outrank the quota on legs?** A change that takes a file over 5,000 legs gets 409
-  `over_quota`, even if it adds no counted day. The alternative is a file of any size.
+- **Should a trip be at risk if a minimum is only missed after it ends?** Windows of months differ
+  in length. So 36 dates lost in the summer of 2028 leave 330 full days until February 29 drops out
+  of the window, in March 2029. Such a booking is refused, and `days_left` shows the shortfall. But
+  no window that ends on a trip's own day is over, so an override or a new rule names no trip, and
+  `over_limit` stays empty. The alternative is to name the last trip in the window that's short.
 
 ## What must always hold
 1. Without my adviser's override, no booking or change adds a day to a window that's then over a
@@ -27,6 +27,11 @@ Each of these says what happens today.
     nothing, even if I'm over a limit.
 11. If a change to a trip that has begun is refused, the earliest return that I'm told is after that
     trip, and allows for its days.
+12. Without my adviser's override, no booking or change loses me a further date in a window that's
+    then short of my minimum.
+13. A date that I spend partly in a minimum's countries, or traveling to or from them, is never a
+    full day outside, apart from a short connection that the rule lets off.
+14. The days that I'm shown are exactly those that my bookings are checked against.
 
 ## Other rules
 - No rule names the client's home country, since its count would be too low. A client who moves
@@ -34,7 +39,11 @@ Each of these says what happens today.
 - Only the adviser overrides a refusal, and only by naming each confirmed trip that's put at risk.
 - A file counts one person's days. A spouse requests trips for the client, and needs a file of their
   own for their own days.
-- Every limit is "at most N days", so weighted years and minimums can't be entered.
+- Every limit is "at most N days" or "at least N full days outside", so weighted years can't be
+  entered.
+- A minimum has to fit the shortest window that could be checked. Some of those take in February
+  2100, which has no leap day, so the most for 48 months is 1,460.
+- A rule never limits a date outside its chosen dates, so a change may add such a date freely.
 - A midnight belongs to the day that it ends, and the time 00:00 to the date that it begins.
 - A stay that crosses time zones runs from the earliest local date of its arrivals and departures to
   the latest. Its first date is whole if one of those is at that date's first instant.
@@ -47,19 +56,22 @@ Each of these says what happens today.
   marks the trip only if the trip doesn't fit, and each trip at risk is named.
 - A leg's transit mark is part of its arrival, so only the adviser changes it after that.
 - A longest stay counts the dates of arrival and departure, and treats a connection as a stay. It
-  ends by the date that the next trip leaves, and doesn't allow for the time to get home. If nothing
-  limits it, it runs to 2099-12-31.
+  ends by the date that the next trip leaves, with no time to get home for that trip. A minimum
+  does count the dates lost on the way in and out. If nothing limits it, it runs to 2099-12-31.
 - A longest stay goes by the rules for its own country, in the windows that it touches. So a stop
   has one even if an earlier stop is over a limit elsewhere.
 - A confirmed trip is at risk if a window that ends on one of its own days is over a limit. So an
   override needn't name an earlier trip that's over on none of its own days.
 - An earliest return, or a date to which a trip could be moved, shares no date with another trip.
+- An earliest return is counted from the trip's dates, so it can be before today.
 - An earliest departure keeps the trip's local times. It may pass over a date on which the trip fits
   only because a change of the clocks shortens a connection, and it's null if the clocks spoil a
-  year's worth of dates that would otherwise do.
+  year's worth of dates that would otherwise do. Under a minimum, a connection includes its flights.
 - A person is put on a file by their member id, without being asked, and may take themselves off.
   A file's adviser can't be changed, and an account can't be deleted.
 - Once someone is taken off a file, or their adviser deletes it, a repeat of any of their earlier
   writes gets 409 `already_done`, and not its first reply.
 - Travel is in the years 2000 to 2099, and a period is at most 3,660 days or 120 months. A trip has
   at most 50 legs, a file 5,000 legs, 20 rules and 100 people, and an adviser 1,000 clients.
+- The quota on legs outranks rule 10. A change that takes a file over it gets 409 `over_quota`, even
+  if it adds no counted day.
