@@ -215,7 +215,9 @@ pub spec fn is_within_limit(rule: Rule, booked: [Span], wanted: [Span]) -> Bool 
 pub spec fn Calendar.is_harmless(self, saved: Itinerary, wanted: Itinerary) -> Bool {
   (every (_, trip) in @trips { not trip.itinerary.overlaps(wanted) })
     and every (_, rule) in @rules, day: Day {
-      if is_counted(rule.spans(wanted), day) { is_counted(rule.spans(saved), day) }
+      if rule.period.covers(day) and is_counted(rule.spans(wanted), day) {
+        is_counted(rule.spans(saved), day)
+      }
     }
 }
 

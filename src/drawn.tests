@@ -5,7 +5,7 @@ import tzdata
 import zone { Zone }
 import ./itineraries { Itinerary, Leg }
 import ./limits { Counting, Rule }
-import ./periods { MonthAndDay, Period }
+import ./periods { ChosenDates, MonthAndDay, Period }
 import ./places { Country, Waypoint }
 
 pub table Place | country: Str | zone: Str {
@@ -55,11 +55,13 @@ pub data Stop { place: Place, flight: Wait, stay: Wait, crosses: Bool, is_transi
 pub type Stops = List<Stop> where 1 <= it.size <= 5
 pub type Offset = Int where 0 <= it <= 40
 
-// A trip from Dubai and back, which leaves `offset` days after 2027-03-10.
+const first_date = Date { year: 2027, month: 3, day: 10 }
+
+// A trip from Dubai and back, which leaves `offset` days after `first_date`.
 pub data Tour { offset: Offset, stops: Stops }
 
 pub fn Tour.itinerary(self) -> Itinerary {
-  start = Date { year: 2027, month: 3, day: 10 }.start_of_day() + 24h * @offset
+  start = first_date.start_of_day() + 24h * @offset
   var legs = List<Leg>(), departure = Place.dubai.after(start, :half_hour)
   for stop in @stops {
     arrival = stop.place.after(departure.at, stop.flight)
@@ -100,7 +102,7 @@ fn Group.countries(self) -> List<Country> {
   }
 }
 
-pub type ShortPeriod = days(Offset) | month | tax_year
+pub type ShortPeriod = days(Offset) | month | tax_year | dates(from: Offset, more_days: Offset)
 
 // A rule that's tight enough for a few tours to reach.
 pub data Limit {
@@ -121,6 +123,13 @@ pub fn Limit.rule(self) -> Rule {
     :days(count) => :days(count + 1)
     :month => :months(1)
     :tax_year => :year_from(MonthAndDay { month: 4, day: 6 })
+    :dates(offset, more_days) => {
+      from = first_date.day_number() + offset
+      :dates(ChosenDates {
+        from: Date.from_day_number(from),
+        through: Date.from_day_number(from + more_days),
+      })
+    }
   }
 
   Rule {

@@ -147,8 +147,10 @@ fn shorten_to_fit(rule: Rule, used: Tally, longest: Span) -> Span {
     }
   }
 
-  var stay = longest, last = stay.from
-  while stay.from < stay.until and last < stay.until + rule.period.longest() {
+  // Chosen dates may let a stay run to the end of the century, so only their windows are searched.
+  (reach, final) = (rule.period.longest(), rule.period.last_day())
+  var stay = longest, last = max(stay.from, rule.period.first_day())
+  while stay.from < stay.until and last < stay.until + reach and last <= final {
     invariant every earlier: Day {
       if earlier < last { not overfills(rule, used.spans, stay, earlier) }
     }

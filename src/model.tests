@@ -65,6 +65,8 @@ pub fn is_in_window(period: Period, day: Int, last: Int) -> Bool {
 
       years[0] == years[1]
     }
+    :dates(chosen) =>
+      [day, last].all(each => { chosen.from <= Date.from_day_number(each) <= chosen.through })
   }
 }
 

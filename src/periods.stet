@@ -1,7 +1,9 @@
-// The period of a rule. Every day is the last day of exactly one of its windows.
+// The period of a rule. Every day is the last day of exactly one of its windows. That window is
+// empty if the day is outside the period's chosen dates.
 import json { Json }
 import time { Date }
 import ./days { Day, date_of }
+import ./places { TravelDate }
 
 pub type DayCount = Int where 1 <= it <= 3_660
 pub type MonthCount = Int where 1 <= it <= 120
@@ -11,8 +13,22 @@ const common_year = 2001
 pub data MonthAndDay { month: time.Month, day: time.Day }
   where day <= time.days_in_month(common_year, month), "must be a date that every year has"
 
-pub type Period = days(DayCount) | months(MonthCount) | year_from(MonthAndDay)
+pub data ChosenDates { from: TravelDate, through: TravelDate }
+  where 0 <= through.day_number() - from.day_number() < 3_660, "must have 1 to 3,660 days"
+
+pub type Period = days(DayCount) | months(MonthCount) | year_from(MonthAndDay) | dates(ChosenDates)
 pub Period is Json
+
+// The first and last days that the period counts.
+pub fn Period.first_day(self) -> Day {
+  if self is :dates(chosen) { chosen.from.day_number() } else { 0 }
+}
+
+pub fn Period.last_day(self) -> Day {
+  if self is :dates(chosen) { chosen.through.day_number() } else { days.max_day }
+}
+
+pub fn Period.covers(self, day: Day) -> Bool { @first_day() <= day <= @last_day() }
 
 // No window has more days than this.
 pub fn Period.longest(self) -> Int {
@@ -20,18 +36,21 @@ pub fn Period.longest(self) -> Int {
     :days(count) => count
     :months(count) => count * 31
     :year_from(_) => 366
+    :dates(_) => @last_day() - @first_day() + 1
   }
 }
 
-// The first day of the window that ends on `last`. For a fixed year, that's the year to date.
+// The first day of the window that ends on `last`. A fixed year, or chosen dates, is taken to date.
 pub fn Period.window_start(self, last: Day) -> time.DayNumber {
-  claim last - @longest() < result <= last
+  claim if @covers(last) { last - @longest() < result <= last } else { result == last + 1 }
   claim if self is :days(count) { last - result + 1 == count }
+  claim if self is :dates(chosen) and @covers(last) { result == time.epoch_day(chosen.from) }
 
   match self {
     :days(count) => last - count + 1
     :months(count) => months_before(date_of(last), count).day_number() + 1
     :year_from(first) => latest_anniversary(date_of(last), first).day_number()
+    :dates(_) => if @covers(last) { @first_day() } else { last + 1 }
   }
 }
 

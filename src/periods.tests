@@ -1,4 +1,5 @@
 import ./model
+import ./samples { chosen_dates }
 
 fn start(period: Period, last: Str) -> Text {
   date = Date.parse(last) else panic("not a date")
@@ -27,6 +28,29 @@ test "a tax year starts again on its first day" {
 test "a year can't start on a leap day" {
   expect json.try_decode<Period>(`{"year_from":{"month":2,"day":28}}`) is not none
   expect json.try_decode<Period>(`{"year_from":{"month":2,"day":29}}`) is none
+}
+
+test "chosen dates are counted to date, and a window that ends outside them is empty" {
+  june = chosen_dates("2029-06-01", "2029-06-30")
+  expect start(june, each("2029-06-01", "2029-06-30")) == "2029-06-01"
+  expect start(june, "2029-05-30") == "2029-05-31" and start(june, "2029-07-01") == "2029-07-02"
+}
+
+test "chosen dates have 1 to 3,660 days, within 2000 to 2099" {
+  for (from, through, is_valid) in [
+    ("2029-07-01", "2029-07-01", true),
+    ("2029-07-01", "2029-06-30", false),
+    ("2000-01-01", "2010-01-07", true),
+    ("2000-01-01", "2010-01-08", false),
+    ("1999-12-31", "2000-01-01", false),
+    ("2099-12-31", "2099-12-31", true),
+    ("2099-12-31", "2100-01-01", false),
+    ("2029-02-29", "2029-03-01", false),
+  ] {
+    dates = json.object().put("from", from).put("through", through)
+    period = json.try_decode<Period>(json.object().object("dates", dates).finish())
+    expect (period is not none) == is_valid
+  }
 }
 
 test "through four years, each window starts where the plain model says" {

@@ -28,6 +28,9 @@ const last_year = 2099
 pub const last_day: Day = Date { year: last_year, month: 12, day: 31 }.day_number()
 pub type TravelDay = Int where 0 <= it <= last_day
 
+pub type TravelDate = Date
+  where first_year <= it.year <= last_year, "must be in the years 2000 to 2099"
+
 // A departure or an arrival. Days are counted by `local`, and `at` puts waypoints in order.
 pub data Waypoint { country: Country, zone: Text, local: LocalTime, at: Moment, starts_day: Bool }
   where first_year <= local.date.year <= last_year

@@ -1,9 +1,10 @@
 // Short ways to write travel in tests.
+import time { Date }
 import zone { LocalTime }
 import ./booking { Calendar, Trip }
 import ./itineraries { Itinerary, Leg }
 import ./limits { Counting, MaxDays, Rule }
-import ./periods { Period }
+import ./periods { ChosenDates, Period }
 import ./places { Waypoint }
 
 // Reads "FR 2027-06-01T09:00", which may have a zone's name after it.
@@ -32,6 +33,12 @@ pub fn out_and_back(country: Str, first: Str, last: Str) -> List<Text> {
 
 pub fn round_trip(country: Str, first: Str, last: Str) -> Itinerary {
   itinerary(out_and_back(country, first, last).map(text => text[..]))
+}
+
+pub fn date(text: Str) -> Date { Date.parse(text) else panic("not a date") }
+
+pub fn chosen_dates(from: Str, through: Str) -> Period {
+  :dates(ChosenDates { from: date(from), through: date(through) })
 }
 
 // A rule for France and Italy together, which doesn't count transit.

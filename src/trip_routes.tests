@@ -6,7 +6,7 @@ import ./itineraries { Itinerary }
 import ./limits { Rule }
 import ./main
 import ./model
-import ./samples { europe }
+import ./samples { chosen_dates, europe }
 import ./scenes { File, body_of, is_over_quota, open_file, to_france, trip_body }
 import ./trip_requests { Override }
 
@@ -486,6 +486,29 @@ test "if a trip that hasn't begun can't be changed, the earliest return is in pl
   in_january(europe(10), file => {
     expect file.return_after_refusal(("2027-06-01", "2027-06-10"), ("2027-03-01", "2027-03-12"))
       == "2027-03-01"
+  })
+}
+
+test "a rule doesn't limit the days outside its chosen dates" with scenarios {
+  june = Rule { ..europe(10, chosen_dates("2029-06-01", "2029-06-30")), countries: ["FR"] }
+  (leaves, status, days, leave_by) =
+    each(("2029-06-21", 201, 10, "2099-12-31"), ("2029-06-20", 409, 11, "2029-06-29"))
+  in_january(june, file => {
+    body = trip_body([
+      "AE {leaves}T02:00 > FR {leaves}T13:00",
+      "FR 2029-07-20T10:00 > AE 2029-07-20T23:00",
+    ])
+    reply = file.assistant.post("{file.path}/trips", body)
+    expect status_and_days(reply) == (status, days)
+    expect reply.text_at("stays.0.leave_by") == leave_by
+  })
+}
+
+test "a trip that's over a limit can be lengthened outside the chosen dates" with scenarios {
+  in_january(europe(10, chosen_dates("2029-06-01", "2029-06-30")), file => {
+    trip = file.overridden_trip(to_france("2029-06-15", "2029-06-30", no_risks))
+    expect is_saved_over(file.assistant.put(trip, to_france("2029-06-15", "2029-08-01")), 16)
+    expect file.assistant.put(trip, to_france("2029-06-14", "2029-08-01")).status() == 409
   })
 }
 
