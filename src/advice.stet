@@ -71,7 +71,7 @@ fn budgets_of(calendar: Calendar, taken: Itinerary?) -> List<Budget> {
   budgets = calendar.rules.map(((_, rule)) => {
     booked = calendar.spans(rule)
     used = if taken is some(trip) { Tally.of(booked + rule.spans(trip)) } else { Tally.of(booked) }
-    Budget { rule, booked, used, can_run_out: rule.period.can_exceed(rule.max_days) }
+    Budget { rule, booked, used, can_run_out: rule.can_run_out() }
   })
 
   budgets.sorted_by(budget => budget.rule.period.longest())  // Short periods are cheaper to search.
@@ -86,6 +86,6 @@ spec fn are_budgets_of(calendar: Calendar, budgets: [Budget]) -> Bool {
     })
     and every budget in budgets {
       budget.booked == calendar.spans(budget.rule)
-        and budget.can_run_out == budget.rule.period.can_exceed(budget.rule.max_days)
+        and budget.can_run_out == budget.rule.can_run_out()
     }
 }

@@ -111,7 +111,7 @@ pub fn Calendar.allows_change(self, saved: Itinerary, wanted: Itinerary) -> Bool
   claim every (_, rule) in @rules, last: Day {
     had = days_in_window(rule.period, @spans(rule) + rule.spans(saved), last)
     has = days_in_window(rule.period, @spans(rule) + rule.spans(wanted), last)
-    if result { has <= max(had, rule.max_days) }
+    if result { has <= max(had, rule.max_days(last)) }
   } by {
     days.no_more_days_in(
       @spans(rule) + rule.spans(wanted),
@@ -136,8 +136,8 @@ fn has_room_for_change(rule: Rule, booked: [Span], saved: [Span], wanted: [Span]
     }
   }
 
-  fullest = windows.fullest(rule.period, added, Tally.of(booked + wanted))
-  not (fullest is some(window) and window.days > rule.max_days)
+  fullest = windows.fullest(rule, added, Tally.of(booked + wanted))
+  not (fullest is some(window) and window.days > window.max_days)
 }
 
 // No window is over the limit if it holds a day that's wanted and wasn't saved.
@@ -145,7 +145,7 @@ spec fn adds_within_limit(rule: Rule, booked: [Span], saved: [Span], wanted: [Sp
   every last: Day, day: Int {
     is_added = is_counted(wanted, day) and not is_counted(saved, day)
     if is_added and rule.period.window_start(last) <= day <= last {
-      days_in_window(rule.period, booked + wanted, last) <= rule.max_days
+      days_in_window(rule.period, booked + wanted, last) <= rule.max_days(last)
     }
   }
 }
@@ -163,7 +163,7 @@ pub fn Calendar.review(self) -> List<Finding> {
   @rules.map(((rule_id, rule)) => {
     travel = Tally.of(@spans(rule))
     risks = @risks(rule, travel, travel)
-    fullest = windows.fullest(rule.period, travel, travel)
+    fullest = windows.fullest(rule, travel, travel)
     Finding { rule_id, rule, fullest, is_broken: not risks.is_empty(), risks }
   })
 }
@@ -206,7 +206,7 @@ pub fn Calendar.check(self, wanted: Itinerary) -> Verdict {
 pub spec fn is_within_limit(rule: Rule, booked: [Span], wanted: [Span]) -> Bool {
   every last: Day {
     if days_in_window(rule.period, wanted, last) > 0 {
-      days_in_window(rule.period, booked + wanted, last) <= rule.max_days
+      days_in_window(rule.period, booked + wanted, last) <= rule.max_days(last)
     }
   }
 }
@@ -225,8 +225,8 @@ pub spec fn Calendar.is_harmless(self, saved: Itinerary, wanted: Itinerary) -> B
 spec fn is_pushed_over(rule: Rule, trip: [Span], booked: [Span], wanted: [Span]) -> Bool {
   any day: Day {
     is_counted(trip, day)
-      and days_in_window(rule.period, booked, day) <= rule.max_days
-      and days_in_window(rule.period, booked + wanted, day) > rule.max_days
+      and days_in_window(rule.period, booked, day) <= rule.max_days(day)
+      and days_in_window(rule.period, booked + wanted, day) > rule.max_days(day)
   }
 }
 
@@ -238,7 +238,7 @@ spec fn Calendar.is_pushed_over(self, trip: Trip, wanted: Itinerary) -> Bool {
 
 // The day is one of the trip's, and the window that ends on it is over the limit.
 spec fn is_over(rule: Rule, trip: [Span], travel: [Span], day: Day) -> Bool {
-  is_counted(trip, day) and days_in_window(rule.period, travel, day) > rule.max_days
+  is_counted(trip, day) and days_in_window(rule.period, travel, day) > rule.max_days(day)
 }
 
 fn Calendar.check_rule(self, rule_id: Str, rule: Rule, wanted: Itinerary) -> Finding {
@@ -270,8 +270,8 @@ fn Calendar.check_rule(self, rule_id: Str, rule: Rule, wanted: Itinerary) -> Fin
   }
 
   (added, travel) = (Tally.of(asked), Tally.of(booked + asked))
-  fullest = windows.fullest(rule.period, added, travel)
-  is_broken = fullest is some(window) and window.days > rule.max_days
+  fullest = windows.fullest(rule, added, travel)
+  is_broken = fullest is some(window) and window.days > window.max_days
   risks = if is_broken { @risks(rule, travel, added) } else { List<Risk>() }
   Finding { rule_id, rule, fullest, is_broken, risks }
 }
@@ -280,9 +280,6 @@ fn Calendar.check_rule(self, rule_id: Str, rule: Rule, wanted: Itinerary) -> Fin
 fn Calendar.risks(self, rule: Rule, travel: Tally, cause: Tally) -> List<Risk> {
   @trips.filter_map(((trip_id, trip)) => {
     spans = rule.spans(trip.itinerary)
-    Risk {
-      trip_id,
-      window: try windows.first_breach(rule.period, rule.max_days, spans, travel, cause),
-    }
+    Risk { trip_id, window: try windows.first_breach(rule, spans, travel, cause) }
   })
 }

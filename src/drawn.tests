@@ -135,9 +135,8 @@ pub fn Limit.rule(self) -> Rule {
   Rule {
     name: @group.name,
     countries: @group.countries(),
-    max_days: @max_days,
+    bound: :maximum(@max_days, @counts),
     period,
-    counts: @counts,
     counts_transit: @counts_transit,
   }
 }

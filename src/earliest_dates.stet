@@ -47,7 +47,7 @@ spec fn may_return(calendar: Calendar, taken: Itinerary?, country: Country, day:
 spec fn has_day_to_spare(rule: Rule, used: [Span], day: Day) -> Bool {
   every last: Day {
     if rule.period.window_start(last) <= day <= last {
-      days_in_window(rule.period, used, last) < rule.max_days
+      days_in_window(rule.period, used, last) < rule.max_days(last)
     }
   }
 }
@@ -237,7 +237,7 @@ spec fn Budget.days_added(self, wanted: [Span], delay: Int, last: Day) -> Int {
 
 spec fn Budget.is_overdrawn(self, wanted: [Span], delay: Int, last: Day) -> Bool {
   added = @days_added(wanted, delay, last)
-  added > 0 and days_in_window(@rule.period, @used.spans, last) + added > @rule.max_days
+  added > 0 and days_in_window(@rule.period, @used.spans, last) + added > @rule.max_days(last)
 }
 
 spec fn Budget.allows_delay(self, wanted: [Span], delay: Int) -> Bool {
@@ -261,9 +261,9 @@ fn Budget.skip_breaches(self, wanted: Tally, from: Int, max_delay: Int) -> Int {
       }
     }
 
-    window = window_ending(last, @rule.period, @used)
+    window = window_ending(last, @rule, @used)
     added = wanted.count(window.first - delay, last + 1 - delay)
-    if added > 0 and window.days + added > @rule.max_days { delay += 1 } else { last += 1 }
+    if added > 0 and window.days + added > window.max_days { delay += 1 } else { last += 1 }
   }
 
   delay

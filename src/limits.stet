@@ -1,5 +1,5 @@
 // A rule that limits the days in some countries, and which days of a trip it counts.
-import json { Json }
+import server/store
 import ./days { Day, Span, is_counted }
 import ./itineraries { Itinerary, Visit }
 import ./periods { Period }
@@ -40,18 +40,68 @@ pub type Countries = List<Country> where 1 <= it.size <= 250
 pub type MaxDays = Int where 0 <= it <= 3_660
 pub type TransitHours = Int where 1 <= it <= 240
 
-// At most `max_days` in all of `countries` together, in each window of `period`.
+pub type Bound = maximum(max_days: MaxDays, counts: Counting)
+
+// A bound on the days in all of `countries` together, in each window of `period`.
 pub data Rule {
+  name: RuleName,
+  countries: Countries,
+  bound: Bound,
+  period: Period,
+  counts_transit: Bool,
+  transit_hours: TransitHours = 24,  // A connection this long is an ordinary stay.
+}
+
+pub Rule is store.Row {
+  version = 2
+  fn upgrade(take saved: RuleV1) -> Rule {
+    Rule {
+      name: saved.name,
+      countries: saved.countries,
+      bound: :maximum(saved.max_days, saved.counts),
+      period: saved.period,
+      counts_transit: saved.counts_transit,
+      transit_hours: saved.transit_hours,
+    }
+  }
+}
+
+// A rule as it was saved when every rule was a maximum.
+data RuleV1 {
   name: RuleName,
   countries: Countries,
   max_days: MaxDays,
   period: Period,
   counts: Counting,
   counts_transit: Bool,
-  transit_hours: TransitHours = 24,  // A connection this long is an ordinary stay.
+  transit_hours: TransitHours = 24,
 }
 
-pub Rule is Json
+pub RuleV1 is store.Row
+
+// How many days may count in the window that ends on `last`.
+pub fn Rule.max_days(self, _last: Day) -> Int {
+  match @bound {
+    :maximum(max_days, _) => max_days
+  }
+}
+
+// Whether any window has more days than may count.
+pub fn Rule.can_run_out(self) -> Bool {
+  claim result == any last: Day { last - @period.window_start(last) + 1 > @max_days(last) }
+
+  for last in 0..days.max_day + 1 {
+    if last - @period.window_start(last) + 1 > @max_days(last) { return true }
+  }
+
+  false
+}
+
+pub fn Rule.counting(self) -> Counting {
+  match @bound {
+    :maximum(_, counts) => counts
+  }
+}
 
 spec fn Rule.lets_off(self, visit: Visit) -> Bool {
   not @counts_transit and visit.connection is some(length) and length < 1h * @transit_hours
@@ -60,17 +110,17 @@ spec fn Rule.lets_off(self, visit: Visit) -> Bool {
 // The days of a visit that this rule counts.
 pub fn Rule.span(self, visit: Visit) -> Span? {
   claim (result is none) == @lets_off(visit)
-  claim if result is some(span) { span == @counts.span(visit) }
+  claim if result is some(span) { span == @counting().span(visit) }
 
   is_transit = visit.connection is some(length) and length < 1h * @transit_hours
-  if is_transit and not @counts_transit { none } else { @counts.span(visit) }
+  if is_transit and not @counts_transit { none } else { @counting().span(visit) }
 }
 
 // The days of a trip that this rule counts.
 pub fn Rule.spans(self, itinerary: Itinerary) -> List<Span> {
   claim every day: Int {
     is_counted(result, day) == any visit in itinerary.visits(@countries) {
-      not @lets_off(visit) and @counts.counts(visit, day)
+      not @lets_off(visit) and @counting().counts(visit, day)
     }
   }
 
@@ -80,7 +130,7 @@ pub fn Rule.spans(self, itinerary: Itinerary) -> List<Span> {
     is_short_connection = leg.is_transit and departure.at - leg.arrival.at < 1h * @transit_hours
     if @countries.has(leg.arrival.country)
         and (@counts_transit or not is_short_connection)
-        and @counts.spends(leg.arrival, departure, day) {
+        and @counting().spends(leg.arrival, departure, day) {
       is_counted(result, day)
     }
   }
@@ -103,8 +153,8 @@ pub fn Rule.spans(self, itinerary: Itinerary) -> List<Span> {
   }
 
   prove every visit in visits, stop in visit.first_stop..visit.last_stop + 1, day: Int {
-    if @counts.spends(itinerary.legs[stop].arrival, itinerary.legs[stop + 1].departure, day) {
-      @counts.counts(visit, day)
+    if @counting().spends(itinerary.legs[stop].arrival, itinerary.legs[stop + 1].departure, day) {
+      @counting().counts(visit, day)
     }
   } by {
     visit_has_stop(itinerary, @countries, visit, stop)
@@ -117,7 +167,7 @@ pub fn Rule.spans(self, itinerary: Itinerary) -> List<Span> {
 pub fn Rule.spans_before(self, itinerary: Itinerary, stop: Size) -> List<Span> {
   claim every day: Int {
     is_counted(result, day) == any visit in itinerary.visits(@countries) {
-      visit.last_stop < stop and not @lets_off(visit) and @counts.counts(visit, day)
+      visit.last_stop < stop and not @lets_off(visit) and @counting().counts(visit, day)
     }
   }
 

@@ -34,7 +34,7 @@ spec fn allows_stay(
   stop: Size,
   day: TravelDay,
 ) -> Bool {
-  stay = rule.counts.span(wanted.visit_so_far(rule.countries, stop).until(day))
+  stay = rule.counting().span(wanted.visit_so_far(rule.countries, stop).until(day))
   is_within_limit(rule, booked + rule.spans_before(wanted, stop), [stay])
 }
 
@@ -89,12 +89,12 @@ fn Budget.leave_by(self, wanted: Itinerary, stop: Size, latest: TravelDay) -> Tr
 
   visit = wanted.visit_so_far(@rule.countries, stop)
   used = Tally.of(@booked + @rule.spans_before(wanted, stop))
-  longest = @rule.counts.span(visit.until(latest))
+  longest = @rule.counting().span(visit.until(latest))
   allowed = shorten_to_fit(@rule, used, longest)
   if allowed == longest { return latest }
 
   // An earlier stop, further east, may have reached a later date than this one has.
-  last_day = allowed.until - 1 + @rule.counts.free_days_to_leave()
+  last_day = allowed.until - 1 + @rule.counting().free_days_to_leave()
   if last_day < visit.last_day { none } else { last_day }
 }
 
@@ -159,10 +159,10 @@ fn shorten_to_fit(rule: Rule, used: Tally, longest: Span) -> Span {
       Span { ..stay, until: min(stay.until + 1, longest.until) },
     ])
 
-    window = window_ending(last, rule.period, used)
+    window = window_ending(last, rule, used)
     (from, until) = (max(window.first, stay.from), min(last + 1, stay.until))
     proof days.days_in_with(used.spans, stay, window.first, last + 1)
-    if from < until and window.days + until - from - used.count(from, until) > rule.max_days {
+    if from < until and window.days + until - from - used.count(from, until) > window.max_days {
       proof days.days_in_with(used.spans, Span { ..stay, until }, window.first, last + 1)
       prove every earlier: Day {
         if overfills(rule, used.spans, Span { ..stay, until: until - 1 }, earlier) {
@@ -196,7 +196,7 @@ fn shorten_to_fit(rule: Rule, used: Tally, longest: Span) -> Span {
 // The window that ends on `last` holds a day of the stay, and is over the limit.
 spec fn overfills(rule: Rule, used: [Span], stay: Span, last: Day) -> Bool {
   days_in_window(rule.period, [stay], last) > 0
-    and days_in_window(rule.period, used + [stay], last) > rule.max_days
+    and days_in_window(rule.period, used + [stay], last) > rule.max_days(last)
 }
 
 proof fn longer_overfills(rule: Rule, used: [Span], shorter: Span, longer: Span, last: Day) {

@@ -35,10 +35,10 @@ pub fn days_of_stay(rule: Rule, stay: [Waypoint]) -> List<Int> {
   List.filled_by(dates[dates.size - 1] - dates[0] + 1, at => dates[0] + at).filter(day => {
     saw_start = stay.any(each => day_of(each) < day or (day_of(each) == day and each.starts_day))
     saw_end = stay.any(each => day_of(each) > day)
-    match rule.counts {
-      :partial_days => true
-      :midnights => saw_end
-      :whole_days => saw_start and saw_end
+    match rule.bound {
+      :maximum(_, :partial_days) => true
+      :maximum(_, :midnights) => saw_end
+      :maximum(_, :whole_days) => saw_start and saw_end
     }
   })
 }
@@ -70,13 +70,20 @@ pub fn is_in_window(period: Period, day: Int, last: Int) -> Bool {
   }
 }
 
+// How many days may count in the window that ends on `last`.
+pub fn most_days(rule: Rule, _last: Int) -> Int {
+  match rule.bound {
+    :maximum(max_days, _) => max_days
+  }
+}
+
 // Whether the booked and wanted days together are within the limit, in each window that holds a
 // wanted day. Tests that call this use no period of over a year.
 pub fn is_within_limit(rule: Rule, booked: [Int], wanted: [Int]) -> Bool {
   all = Set.of(booked + wanted).keys()
   for last in (wanted.min() else return true)..(wanted.max() else return true) + 366 {
     if wanted.any(day => is_in_window(rule.period, day, last))
-        and all.count(day => is_in_window(rule.period, day, last)) > rule.max_days {
+        and all.count(day => is_in_window(rule.period, day, last)) > most_days(rule, last) {
       return false
     }
   }
@@ -170,7 +177,7 @@ pub fn is_at_risk(
     all = Set.of(booked_days(rule, trips) + added).keys()
     counted_days(rule, confirmed.legs).any(last => {
       added.any(day => is_in_window(rule.period, day, last))
-        and all.count(day => is_in_window(rule.period, day, last)) > rule.max_days
+        and all.count(day => is_in_window(rule.period, day, last)) > most_days(rule, last)
     })
   })
 }

@@ -54,17 +54,6 @@ pub fn Period.window_start(self, last: Day) -> time.DayNumber {
   }
 }
 
-// Whether any window has more than this many days.
-pub fn Period.can_exceed(self, count: Int) -> Bool {
-  claim result == any last: Day { last - @window_start(last) + 1 > count }
-
-  for last in 0..days.max_day + 1 {
-    if last - @window_start(last) + 1 > count { return true }
-  }
-
-  false
-}
-
 fn months_before(date: Date, count: MonthCount) -> Date {
   claim 1 <= time.epoch_day(date) - time.epoch_day(result) <= count * 31
 

@@ -8,6 +8,7 @@ import server/verbs { Verbs }
 import ./access { Viewer }
 import ./booking { Calendar }
 import ./limits { Rule }
+import ./rule_requests { RuleJson }
 import ./state { database, State }
 import ./trip_replies { RiskReply, risk_replies }
 
@@ -24,8 +25,8 @@ pub fn add_routes(edit router: http.Router<Text>) {
   router.write("DELETE /clients/:client/rules/:id", delete)
 }
 
-pub data RuleReply is Json { id: Text, rule: Flat<Rule> }
-data SavedReply is Json { id: Text, rule: Flat<Rule>, trips_at_risk: List<RiskReply> }
+pub data RuleReply is Json { id: Text, rule: Flat<RuleJson> }
+data SavedReply is Json { id: Text, rule: Flat<RuleJson>, trips_at_risk: List<RiskReply> }
 pub data RulesReply is Json { rules: List<RuleReply> }
 
 fn list(caller: SignedIn<Text>, request: Request, client: Str) -> RulesReply {
@@ -34,10 +35,11 @@ fn list(caller: SignedIn<Text>, request: Request, client: Str) -> RulesReply {
 
 pub fn rules_reply(state: State, caller: SignedIn<Text>, client: Str) -> RulesReply {
   rules = access.viewer_for(state, caller, client).rules(state)
-  RulesReply { rules: rules.map(((id, rule)) => RuleReply { id, rule: Flat(rule) }) }
+  RulesReply { rules: rules.map(((id, rule)) => RuleReply { id, rule: Flat(RuleJson.of(rule)) }) }
 }
 
-fn create(caller: SignedIn<Text>, request: Request, client: Str, rule: Rule) -> Response {
+fn create(caller: SignedIn<Text>, request: Request, client: Str, entered: RuleJson) -> Response {
+  rule = entered.rule()
   database.write(request, caller, (state, tx) => {
     viewer = access.writer_for(state, tx, client)
     viewer.require_adviser()
@@ -49,7 +51,14 @@ fn create(caller: SignedIn<Text>, request: Request, client: Str, rule: Rule) -> 
   })
 }
 
-fn change(caller: SignedIn<Text>, request: Request, client: Str, id: Str, rule: Rule) -> Response {
+fn change(
+  caller: SignedIn<Text>,
+  request: Request,
+  client: Str,
+  id: Str,
+  entered: RuleJson,
+) -> Response {
+  rule = entered.rule()
   database.write(request, caller, (state, tx) => {
     viewer = access.writer_for(state, tx, client)
     viewer.require_adviser()
@@ -71,7 +80,7 @@ fn save(edit state: State, viewer: Viewer, id: Str, rule: Rule) -> SavedReply {
 
   state.limits.put((viewer.client_id(), id), Private(viewer.client_id(), rule))
   calendar = Calendar { ..viewer.calendar(state), rules: [(id, rule)] }
-  SavedReply { id, rule: Flat(rule), trips_at_risk: risk_replies(calendar.review()) }
+  SavedReply { id, rule: Flat(RuleJson.of(rule)), trips_at_risk: risk_replies(calendar.review()) }
 }
 
 fn delete(caller: SignedIn<Text>, request: Request, client: Str, id: Str) -> Response {

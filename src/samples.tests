@@ -47,7 +47,13 @@ pub fn europe(
   period: Period = :days(180),
   counts: Counting = :partial_days,
 ) -> Rule {
-  Rule { name: "Europe", countries: ["FR", "IT"], max_days, period, counts, counts_transit: false }
+  Rule {
+    name: "Europe",
+    countries: ["FR", "IT"],
+    bound: :maximum(max_days, counts),
+    period,
+    counts_transit: false,
+  }
 }
 
 pub fn trip_of(itinerary: Itinerary) -> Trip {

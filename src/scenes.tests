@@ -4,6 +4,7 @@ import server/scenarios { Reply, TestClient, anonymous, as_user }
 import ./booking { Purpose }
 import ./itineraries { Itinerary }
 import ./limits { Rule }
+import ./rule_requests { RuleJson }
 import ./samples { itinerary, out_and_back, trip_of }
 import ./trip_replies { trip_reply }
 import ./trip_requests { Override, TripRequest }
@@ -39,9 +40,11 @@ pub fn File.add_person(self, name: Str, role: Str) -> Person {
   person
 }
 
+pub fn rule_body(rule: Rule) -> Text { json.encode(RuleJson.of(rule)) }
+
 // Returns the new rule's path.
 pub fn File.add_rule(self, rule: Rule) -> Text {
-  "{@path}/rules/{@adviser.post("{@path}/rules", json.encode(rule)).text_at("id")}"
+  "{@path}/rules/{@adviser.post("{@path}/rules", rule_body(rule)).text_at("id")}"
 }
 
 // The body of a request for a trip, whose legs are written as in samples.tests.

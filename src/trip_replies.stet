@@ -53,7 +53,7 @@ fn window_reply(finding: Finding, window: Window) -> WindowReply {
     from: date_of(window.first),
     through: date_of(window.last),
     days: window.days,
-    max_days: finding.rule.max_days,
+    max_days: window.max_days,
   }
 }
 

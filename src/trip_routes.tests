@@ -7,7 +7,7 @@ import ./limits { Rule }
 import ./main
 import ./model
 import ./samples { chosen_dates, europe }
-import ./scenes { File, body_of, is_over_quota, open_file, to_france, trip_body }
+import ./scenes { File, body_of, is_over_quota, open_file, rule_body, to_france, trip_body }
 import ./trip_requests { Override }
 
 // Runs a scene on a file that allows 10 days in Europe in any 180.
@@ -113,7 +113,7 @@ test "an override doesn't make a trip's own date its earliest departure" with sc
 test "a new rule names the confirmed trips that break it" with scenarios {
   with_file(file => {
     id = file.request("2027-06-01", "2027-06-08").text_at("id")
-    saved = file.adviser.post("{file.path}/rules", json.encode(europe(5)))
+    saved = file.adviser.post("{file.path}/rules", rule_body(europe(5)))
     expect saved.status() == 201 and saved.text_at("trips_at_risk.0.trip") == id
     expect file.trips().text_at("trips.0.over_limit.0.through") == "2027-06-06"
   })
