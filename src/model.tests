@@ -70,6 +70,27 @@ pub fn is_in_window(period: Period, day: Int, last: Int) -> Bool {
   }
 }
 
+// How many dates the window that ends on `last` has, with the rest of its year or its chosen dates.
+pub fn window_length(period: Period, last: Int) -> Int {
+  match period {
+    :days(count) => count
+    :months(_) => {
+      var count = 1
+      while is_in_window(period, last - count, last) { count += 1 }
+      count
+    }
+    :year_from(first) => {
+      year = Date.from_day_number(last).year
+      starts = [year - 1, year, year + 1].map(each => {
+        Date { year: each, month: first.month, day: first.day }.day_number()
+      })
+
+      if starts[1] <= last { starts[2] - starts[1] } else { starts[1] - starts[0] }
+    }
+    :dates(chosen) => chosen.from.through(chosen.through).size
+  }
+}
+
 // How many days may count in the window that ends on `last`.
 pub fn most_days(rule: Rule, _last: Int) -> Int {
   match rule.bound {

@@ -54,6 +54,36 @@ pub fn Period.window_start(self, last: Day) -> time.DayNumber {
   }
 }
 
+// How many days the window that ends on `last` has. A fixed year, or chosen dates, is taken whole.
+pub fn Period.length(self, last: Day) -> Int {
+  claim 1 <= result <= @longest()
+  claim if self is :days(_) | :months(_) { result == last - @window_start(last) + 1 }
+  claim if self is :dates(chosen) {
+    result == time.epoch_day(chosen.through) - time.epoch_day(chosen.from) + 1
+  }
+
+  match self {
+    :days(_) | :months(_) => last - @window_start(last) + 1
+    :year_from(first) => days_in_year_from(latest_anniversary(date_of(last), first))
+    :dates(_) => @longest()
+  }
+}
+
+// The length of the shortest window.
+pub fn Period.shortest(self) -> Int {
+  claim every last: Day { result <= @length(last) }
+  claim any last: Day { result == @length(last) }
+
+  var fewest = @length(0)
+  for last in 1..days.max_day + 1 { fewest = min(fewest, @length(last)) }
+  fewest
+}
+
+fn days_in_year_from(first: Date) -> Int {
+  year_of_february = if first.month <= 2 { first.year } else { first.year + 1 }
+  if time.days_in_month(year_of_february, 2) == 29 { 366 } else { 365 }
+}
+
 fn months_before(date: Date, count: MonthCount) -> Date {
   claim 1 <= time.epoch_day(date) - time.epoch_day(result) <= count * 31
 

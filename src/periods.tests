@@ -53,7 +53,15 @@ test "chosen dates have 1 to 3,660 days, within 2000 to 2099" {
   }
 }
 
-test "through four years, each window starts where the plain model says" {
+test "the shortest window takes a fixed year, or chosen dates, whole" {
+  expect Period.days(180).shortest() == 180
+  expect Period.months(1).shortest() == 28 and Period.months(12).shortest() == 365
+  expect Period.months(48).shortest() == 1_460  // 2100 has no leap day.
+  expect Period.year_from(MonthAndDay { month: 4, day: 6 }).shortest() == 365
+  expect chosen_dates("2027-07-01", "2028-06-30").shortest() == 366
+}
+
+test "through four years, each window starts where the plain model says, and is as long" {
   period: Period = each(
     :days(180),
     :months(1),
@@ -61,6 +69,7 @@ test "through four years, each window starts where the plain model says" {
     :months(12),
     :months(120),
     :year_from(MonthAndDay { month: 1, day: 1 }),
+    :year_from(MonthAndDay { month: 2, day: 28 }),
     :year_from(MonthAndDay { month: 3, day: 1 }),
     :year_from(MonthAndDay { month: 12, day: 31 }),
   )
@@ -71,5 +80,6 @@ test "through four years, each window starts where the plain model says" {
     first = period.window_start(last)
     expect model.is_in_window(period, first, last)
     expect not model.is_in_window(period, first - 1, last)
+    expect period.length(last) == model.window_length(period, last)
   }
 }
