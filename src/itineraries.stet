@@ -6,6 +6,10 @@ import ./places { Country, TravelDay, Waypoint }
 // `is_transit` says that the stop after this leg is only a connection.
 pub data Leg { departure: Waypoint, arrival: Waypoint, is_transit: Bool = false }
 
+// A leg that goes west may land on an earlier date than it leaves.
+pub fn Leg.first_day(self) -> TravelDay { min(@departure.day(), @arrival.day()) }
+pub fn Leg.last_day(self) -> TravelDay { max(@departure.day(), @arrival.day()) }
+
 // A round trip from home, with no gap in it, so the client's whereabouts are known throughout.
 pub type Itinerary { pub readonly legs: List<Leg> } where legs.size >= 2
 pub Itinerary is store.Row
@@ -66,14 +70,26 @@ pub fn Itinerary.dates(self) -> Span {
     result.until == max(leg.departure.day(), leg.arrival.day()) + 1
   }
 
-  var first = @start().day(), last = @start().day()
-  for leg in @legs {
-    invariant any each in @legs { first == each.departure.day() or first == each.arrival.day() }
-    invariant any each in @legs { last == each.departure.day() or last == each.arrival.day() }
+  @dates_of_legs(0, @legs.size - 1)
+}
 
-    (leaves, arrives) = (leg.departure.day(), leg.arrival.day())
-    first = min(first, min(leaves, arrives))
-    last = max(last, max(leaves, arrives))
+// From the earliest local date of these legs' departures and arrivals to the latest.
+pub fn Itinerary.dates_of_legs(self, first_leg: Size, last_leg: Size) -> Span {
+  require first_leg <= last_leg < @legs.size
+  claim every at in first_leg..last_leg + 1 {
+    result.from <= @legs[at].first_day() and @legs[at].last_day() < result.until
+  }
+
+  claim any at in first_leg..last_leg + 1 { result.from == @legs[at].first_day() }
+  claim any at in first_leg..last_leg + 1 { result.until == @legs[at].last_day() + 1 }
+
+  var first = @legs[first_leg].first_day(), last = @legs[first_leg].last_day()
+  for next in first_leg + 1..last_leg + 1 {
+    invariant any at in first_leg..next { first == @legs[at].first_day() }
+    invariant any at in first_leg..next { last == @legs[at].last_day() }
+
+    first = min(first, @legs[next].first_day())
+    last = max(last, @legs[next].last_day())
   }
 
   Span { from: first, until: last + 1 }
@@ -198,13 +214,17 @@ pub spec fn Itinerary.stops_in(self, countries: [Country], stop: Int) -> Bool {
   0 <= stop < @legs.size - 1 and countries.has(@legs[stop].arrival.country)
 }
 
-// The visit is a run of stops in the countries, with no other such stop on either side.
-pub spec fn Itinerary.is_visit(self, countries: [Country], visit: Visit) -> Bool {
-  (first, last) = (visit.first_stop, visit.last_stop)
-  first <= last < @legs.size - 1
+// These stops are all in the countries, with no other such stop on either side.
+pub spec fn Itinerary.is_run(self, countries: [Country], first: Int, last: Int) -> Bool {
+  0 <= first <= last < @legs.size - 1
     and (every stop in first..last + 1 { @stops_in(countries, stop) })
     and not @stops_in(countries, first - 1)
     and not @stops_in(countries, last + 1)
+}
+
+pub spec fn Itinerary.is_visit(self, countries: [Country], visit: Visit) -> Bool {
+  (first, last) = (visit.first_stop, visit.last_stop)
+  @is_run(countries, first, last)
     and visit.has_dates_of(@waypoints(first, last) + [@legs[last + 1].departure])
     and @has_connection(visit)
 }
@@ -351,5 +371,19 @@ fn Visit.including(self, waypoint: Waypoint) -> Visit {
     last_day: max(@last_day, day),
     starts_day: (@starts_day and @first_day == first_day)
       or (waypoint.starts_day and day == first_day),
+  }
+}
+
+// A visit with its legs in and out. `connection` is the length of all that, if it has a single stop
+// that's marked as transit.
+pub data Passage { dates: Span, connection: Duration? }
+
+pub fn Itinerary.passage(self, visit: Visit) -> Passage {
+  require visit.first_stop <= visit.last_stop < @legs.size - 1
+
+  (way_in, way_out) = (visit.first_stop, visit.last_stop + 1)
+  Passage {
+    dates: @dates_of_legs(way_in, way_out),
+    connection: visit.connection.map(_ => @legs[way_out].arrival.at - @legs[way_in].departure.at),
   }
 }

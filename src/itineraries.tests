@@ -44,6 +44,30 @@ test "stops in a row make one visit to a group of countries" {
     == [(0, 5), (3, 1)]
 }
 
+test "a passage has the dates of its legs in and out, whichever end of them is earlier" {
+  trip = itinerary([
+    "AE 2027-06-01T03:00 > JP 2027-06-01T18:00",
+    "JP 2027-06-03T00:30 > US 2027-06-02T13:00 Pacific/Honolulu",
+    "US 2027-06-05T22:00 America/New_York > AE 2027-06-06T19:00",
+  ])
+  for (country, first, last) in [("JP", "06-01", "06-03"), ("US", "06-02", "06-06")] {
+    passage = trip.passage(trip.visits([country])[0])
+    expect "{days.date_of(passage.dates.from)}" == "2027-{first}"
+    expect "{days.date_of(passage.dates.until - 1)}" == "2027-{last}"
+    expect passage.connection is none
+  }
+}
+
+test "a passage's connection includes its flights" {
+  trip = itinerary([
+    "{to_paris} transit",
+    "FR 2027-06-01T15:00 > GB 2027-06-01T15:30",
+    "GB 2027-06-03T08:00 > AE 2027-06-03T19:00",
+  ])
+  [visit] = trip.visits(["FR"]) else panic("one visit")
+  expect visit.connection == 2h and trip.passage(visit).connection == 10h + 30m
+}
+
 test "two trips may share a date, but not a moment" {
   first = round_trip("FR", "2027-06-01", "2027-06-03")
   back = "GB 2027-06-05T08:00 > AE 2027-06-05T19:00"
