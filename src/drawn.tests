@@ -104,13 +104,15 @@ fn Group.countries(self) -> List<Country> {
 
 pub type ShortPeriod = days(Offset) | month | tax_year | dates(from: Offset, more_days: Offset)
 
-// A rule that's tight enough for a few tours to reach.
+// A rule that's tight enough for a few tours to reach. A minimum allows at most `max_days` in its
+// shortest window.
 pub data Limit {
   group: Group,
   max_days: Int where 0 <= it <= 12,
   period: ShortPeriod,
   counts: Counting,
   counts_transit: Bool,
+  is_minimum: Bool,
 }
 
 // A limit that most tours break by themselves.
@@ -132,10 +134,20 @@ pub fn Limit.rule(self) -> Rule {
     }
   }
 
+  shortest = match @period {
+    :days(more_days) | :dates(_, more_days) => more_days + 1
+    :month => 28
+    :tax_year => 365
+  }
+
   Rule {
     name: @group.name,
     countries: @group.countries(),
-    bound: :maximum(@max_days, @counts),
+    bound: if @is_minimum {
+      :minimum(max(shortest - @max_days, 1))
+    } else {
+      :maximum(@max_days, @counts)
+    },
     period,
     counts_transit: @counts_transit,
   }

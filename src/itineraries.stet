@@ -307,6 +307,17 @@ pub fn Itinerary.visit_so_far(self, countries: [Country], stop: Size) -> Visit {
   @visit_on_arrival(if outside is some(at) { at + 1 } else { 0 }, stop)
 }
 
+// The leg that ends the visit that a stop is part of.
+pub fn Itinerary.way_out(self, countries: [Country], stop: Size) -> Size {
+  require stop < @legs.size - 1
+  claim stop < result < @legs.size and not @stops_in(countries, result)
+  claim every later in stop + 1..result { @stops_in(countries, later) }
+
+  var at = stop + 1
+  while at < @legs.size - 1 and countries.has(@legs[at].arrival.country) { at += 1 }
+  at
+}
+
 // The same visit, if the client stays until that date.
 pub fn Visit.until(self, day: TravelDay) -> Visit {
   claim every departure: Waypoint {

@@ -1,9 +1,9 @@
 // A rule that limits the days in some countries, and which days of a trip it counts.
 import server/store
 import ./days { Day, Span, is_counted }
-import ./itineraries { Itinerary, Visit }
+import ./itineraries { Itinerary, Leg, Visit }
 import ./periods { Period }
-import ./places { Country, Waypoint }
+import ./places { Country, TravelDay, Waypoint }
 
 pub type Counting = partial_days | midnights | whole_days
 
@@ -38,9 +38,11 @@ spec fn Counting.counts(self, visit: Visit, day: Int) -> Bool {
 pub type RuleName = Text where 1 <= it.size <= 200
 pub type Countries = List<Country> where 1 <= it.size <= 250
 pub type MaxDays = Int where 0 <= it <= 3_660
+pub type MinDays = Int where 1 <= it <= 3_660
 pub type TransitHours = Int where 1 <= it <= 240
 
-pub type Bound = maximum(max_days: MaxDays, counts: Counting)
+// The days that a minimum counts are the dates that its passages lose.
+pub type Bound = maximum(max_days: MaxDays, counts: Counting) | minimum(days_outside: MinDays)
 
 // A bound on the days in all of `countries` together, in each window of `period`.
 pub data Rule {
@@ -80,9 +82,10 @@ data RuleV1 {
 pub RuleV1 is store.Row
 
 // How many days may count in the window that ends on `last`.
-pub fn Rule.max_days(self, _last: Day) -> Int {
+pub fn Rule.max_days(self, last: Day) -> Int {
   match @bound {
     :maximum(max_days, _) => max_days
+    :minimum(days_outside) => @period.length(last) - days_outside
   }
 }
 
@@ -97,40 +100,81 @@ pub fn Rule.can_run_out(self) -> Bool {
   false
 }
 
-pub fn Rule.counting(self) -> Counting {
+// Whether this rule counts a day for one of a trip's visits.
+spec fn Rule.counts(self, trip: Itinerary, visit: Visit, day: Int) -> Bool {
   match @bound {
-    :maximum(_, counts) => counts
+    :maximum(_, counts) => {
+      is_short = visit.connection is some(length) and length < 1h * @transit_hours
+      (@counts_transit or not is_short) and counts.counts(visit, day)
+    }
+    :minimum(_) => @loses(trip, visit.first_stop, visit.last_stop + 1, day)
   }
 }
 
-spec fn Rule.lets_off(self, visit: Visit) -> Bool {
-  not @counts_transit and visit.connection is some(length) and length < 1h * @transit_hours
+// Whether a passage loses a day, given its first leg and its last.
+spec fn Rule.loses(self, trip: Itinerary, way_in: Int, way_out: Int, day: Int) -> Bool {
+  0 <= way_in < way_out < trip.legs.size
+    and not (way_out == way_in + 1 and @lets_off_passage(trip.legs[way_in], trip.legs[way_out]))
+    and (any at in way_in..way_out + 1 {
+      trip.legs[at].departure.day() <= day or trip.legs[at].arrival.day() <= day
+    })
+    and any at in way_in..way_out + 1 {
+      day <= trip.legs[at].departure.day() or day <= trip.legs[at].arrival.day()
+    }
+}
+
+spec fn Rule.lets_off_passage(self, way_in: Leg, way_out: Leg) -> Bool {
+  not @counts_transit
+    and way_in.is_transit
+    and way_out.arrival.at - way_in.departure.at < 1h * @transit_hours
 }
 
 // The days of a visit that this rule counts.
-pub fn Rule.span(self, visit: Visit) -> Span? {
-  claim (result is none) == @lets_off(visit)
-  claim if result is some(span) { span == @counting().span(visit) }
+fn Rule.span(self, trip: Itinerary, visit: Visit) -> Span? {
+  proved require trip.is_visit(@countries, visit)
+  claim every day: Int {
+    (result is some(span) and span.from <= day < span.until) == @counts(trip, visit, day)
+  }
 
-  is_transit = visit.connection is some(length) and length < 1h * @transit_hours
-  if is_transit and not @counts_transit { none } else { @counting().span(visit) }
+  (counted, connection) = match @bound {
+    :maximum(_, counts) => (counts.span(visit), visit.connection)
+    :minimum(_) => {
+      passage = trip.passage(visit)
+      (passage.dates, passage.connection)
+    }
+  }
+
+  is_transit = connection is some(length) and length < 1h * @transit_hours
+  if is_transit and not @counts_transit { none } else { counted }
 }
 
 // The days of a trip that this rule counts.
 pub fn Rule.spans(self, itinerary: Itinerary) -> List<Span> {
   claim every day: Int {
-    is_counted(result, day) == any visit in itinerary.visits(@countries) {
-      not @lets_off(visit) and @counting().counts(visit, day)
-    }
+    is_counted(result, day)
+      == any visit in itinerary.visits(@countries) { @counts(itinerary, visit, day) }
   }
 
   // No day of a stop goes uncounted, whatever comes before or after it.
   claim every stop in 0..itinerary.legs.size - 1, day: Int {
     (leg, departure) = (itinerary.legs[stop], itinerary.legs[stop + 1].departure)
     is_short_connection = leg.is_transit and departure.at - leg.arrival.at < 1h * @transit_hours
-    if @countries.has(leg.arrival.country)
+    if @bound is :maximum(_, counts)
+        and @countries.has(leg.arrival.country)
         and (@counts_transit or not is_short_connection)
-        and @counting().spends(leg.arrival, departure, day) {
+        and counts.spends(leg.arrival, departure, day) {
+      is_counted(result, day)
+    }
+  }
+
+  // A date that's spent partly at a stop, or on the way to or from it, isn't a full day outside.
+  claim every stop in 0..itinerary.legs.size - 1, day: Int {
+    (way_in, way_out) = (itinerary.legs[stop], itinerary.legs[stop + 1])
+    if @bound is :minimum(_)
+        and @countries.has(way_in.arrival.country)
+        and not @lets_off_passage(way_in, way_out)
+        and min(way_in.first_day(), way_out.first_day()) <= day
+        and day <= max(way_in.last_day(), way_out.last_day()) {
       is_counted(result, day)
     }
   }
@@ -153,26 +197,55 @@ pub fn Rule.spans(self, itinerary: Itinerary) -> List<Span> {
   }
 
   prove every visit in visits, stop in visit.first_stop..visit.last_stop + 1, day: Int {
-    if @counting().spends(itinerary.legs[stop].arrival, itinerary.legs[stop + 1].departure, day) {
-      @counting().counts(visit, day)
+    if @bound is :maximum(_, counts)
+        and counts.spends(itinerary.legs[stop].arrival, itinerary.legs[stop + 1].departure, day) {
+      counts.counts(visit, day)
     }
   } by {
     visit_has_stop(itinerary, @countries, visit, stop)
   }
 
-  visits.filter_map(visit => @span(visit))
+  visits.filter_map(visit => @span(itinerary, visit))
 }
 
 // The days that this rule counts of the visits that are over before a stop.
 pub fn Rule.spans_before(self, itinerary: Itinerary, stop: Size) -> List<Span> {
   claim every day: Int {
     is_counted(result, day) == any visit in itinerary.visits(@countries) {
-      visit.last_stop < stop and not @lets_off(visit) and @counting().counts(visit, day)
+      visit.last_stop < stop and @counts(itinerary, visit, day)
     }
   }
 
   itinerary.visits(@countries)
-    .filter_map(visit => if visit.last_stop < stop { @span(visit) } else { none })
+    .filter_map(visit => if visit.last_stop < stop { @span(itinerary, visit) } else { none })
+}
+
+// The days that this rule would count of the visit that a stop is part of, if the client left that
+// stop for home on a date. A connection is taken as a stay.
+pub fn Rule.stay(self, trip: Itinerary, stop: Size, leaves: TravelDay) -> Span {
+  require stop < trip.legs.size - 1
+
+  visit = trip.visit_so_far(@countries, stop)
+  match @bound {
+    :maximum(_, counts) => counts.span(visit.until(leaves))
+    :minimum(_) => {
+      so_far = trip.dates_of_legs(visit.first_stop, stop)
+      Span { ..so_far, until: max(so_far.until, leaves + @days_past_leaving(trip, stop) + 1) }
+    }
+  }
+}
+
+// How long after the date of leaving a stop the last day that counts is. It may be the day before.
+pub fn Rule.days_past_leaving(self, trip: Itinerary, stop: Size) -> Int {
+  require stop < trip.legs.size - 1
+
+  match @bound {
+    :maximum(_, counts) => -counts.free_days_to_leave()
+    :minimum(_) => {
+      way_out = trip.legs[trip.way_out(@countries, stop)]
+      max(way_out.arrival.day() - way_out.departure.day(), 0)
+    }
+  }
 }
 
 // Whether a day counts for someone who stays from `arrival` until `departure`.

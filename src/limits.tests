@@ -82,8 +82,8 @@ test "every kind of rule counts the same days as the plain model" (
 ) {
   trip = tour.itinerary()
   for group in Group.all {
-    for counts in Counting.all {
-      rule = Limit { group, max_days: 0, period: :month, counts, counts_transit }.rule()
+    for (counts, is_minimum) in Counting.all.map(counts => (counts, false)) + [(:midnights, true)] {
+      rule = Limit { group, max_days: 0, period: :month, counts, counts_transit, is_minimum }.rule()
       (tally, expected) = (Tally.of(rule.spans(trip)), model.counted_days(rule, trip.legs))
       expect tally.count(0, 100_000) == expected.size
       expect expected.all(day => tally.count(day, day + 1) == 1)

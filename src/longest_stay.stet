@@ -34,8 +34,7 @@ spec fn allows_stay(
   stop: Size,
   day: TravelDay,
 ) -> Bool {
-  stay = rule.counting().span(wanted.visit_so_far(rule.countries, stop).until(day))
-  is_within_limit(rule, booked + rule.spans_before(wanted, stop), [stay])
+  is_within_limit(rule, booked + rule.spans_before(wanted, stop), [rule.stay(wanted, stop, day)])
 }
 
 fn leave_by(calendar: Calendar, budgets: [Budget], wanted: Itinerary, stop: Size) -> Day? {
@@ -77,25 +76,24 @@ fn leave_by(calendar: Calendar, budgets: [Budget], wanted: Itinerary, stop: Size
 // The last date, up to `latest`, until which this rule lets the client stay at a stop.
 fn Budget.leave_by(self, wanted: Itinerary, stop: Size, latest: TravelDay) -> TravelDay? {
   require stop < wanted.legs.size - 1
-  claim if result is some(last) {
-    last <= latest and (last == latest or last >= wanted.legs[stop].arrival.day())
-  }
-
+  spec arrives = wanted.legs[stop].arrival.day()
+  claim if result is some(last) { last <= latest and (last == latest or last >= arrives) }
   claim every day: TravelDay {
-    if day <= latest {
+    if arrives <= day <= latest {
       allows_stay(@rule, @booked, wanted, stop, day) == (result is some(last) and day <= last)
     }
   }
 
-  visit = wanted.visit_so_far(@rule.countries, stop)
   used = Tally.of(@booked + @rule.spans_before(wanted, stop))
-  longest = @rule.counting().span(visit.until(latest))
+  longest = @rule.stay(wanted, stop, latest)
   allowed = shorten_to_fit(@rule, used, longest)
   if allowed == longest { return latest }
 
   // An earlier stop, further east, may have reached a later date than this one has.
-  last_day = allowed.until - 1 + @rule.counting().free_days_to_leave()
-  if last_day < visit.last_day { none } else { last_day }
+  shortest = @rule.stay(wanted, stop, wanted.legs[stop].arrival.day())
+  if allowed.until < shortest.until { return none }
+
+  allowed.until - 1 - @rule.days_past_leaving(wanted, stop)
 }
 
 // The date here on which the next confirmed trip leaves, or none if one is under way.

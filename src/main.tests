@@ -5,8 +5,8 @@ import server/request_search
 import server/scenarios { Reply, anonymous, kill, start }
 import server/two_worlds
 import ./limits { Rule }
-import ./samples { europe }
-import ./scenes { File, open_file, to_france }
+import ./samples { europe, presence }
+import ./scenes { File, open_file, rule_body, to_france }
 import ./trip_requests { Override }
 
 fn with_server(scene: fn()) { scenarios.run(main, scene) }
@@ -92,7 +92,13 @@ test "someone who loses a file can't read a decision again by repeating a reques
 // route one here.
 fn set_up_customer(name: Str) -> Customer {
   file = open_file(name)
-  _ = file.add_rule(Rule { ..europe(10), name: "{name} in Europe" })
+  for rule in [
+    Rule { ..europe(10), name: "{name} in Europe" },
+    Rule { ..presence(), name: "{name} abroad" },
+  ] {
+    expect file.adviser.put(file.add_rule(rule), rule_body(rule)).status() == 200
+  }
+
   (trips, june) = ("{file.path}/trips", file.request("2027-06-01", "2027-06-05").text_at("id"))
   july = file.request("2027-07-01", "2027-07-02").text_at("id")
   expect file.adviser.put("{trips}/{june}", to_france("2027-06-01", "2027-06-06")).status() == 200
@@ -128,7 +134,7 @@ test "an outsider is told the same with and without a client's travel and rules"
   set_time_limit(5m)
   two_worlds.run(with_server, worlds => {
     (ann, bo) = (open_file("ann"), open_file("bo"))
-    for file in [ann, bo] { _ = file.add_rule(europe(10)) }
+    rules = [ann, bo].map(file => file.add_rule(europe(10)))
     leaver = ann.add_person("sam", "spouse")
     expect ann.adviser.delete("{ann.path}/people/{leaver.id}").status() == 204
 
@@ -150,6 +156,7 @@ test "an outsider is told the same with and without a client's travel and rules"
       }
 
       _ = outsider.post("{ann.path}/trips", same_dates)
+      for rule in rules { _ = outsider.put(rule, rule_body(europe(10))) }
     }
 
     own = bo.assistant.post("{bo.path}/trips", same_dates).text_at("id")

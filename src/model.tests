@@ -10,21 +10,27 @@ import ./places { Waypoint }
 
 pub fn day_of(waypoint: Waypoint) -> Int { waypoint.local.date.day_number() }
 
-// Each unbroken time in a rule's countries, as its arrivals and departures. A connection that the
-// rule lets off is left out.
+// Each unbroken time in a rule's countries, as its arrivals and departures in order. For a minimum,
+// that's the whole passage. A connection that the rule lets off is left out.
 pub fn stays(rule: Rule, legs: [Leg]) -> List<List<Waypoint>> {
   runs = List
     .filled_by(legs.size - 1, stop => stop)
     .split_where(stop => not rule.countries.has(legs[stop].arrival.country))
   var found = List<List<Waypoint>>()
   for stops in runs {
-    if stops is [only] and legs[only].is_transit and not rule.counts_transit {
-      if legs[only + 1].departure.at < legs[only].arrival.at + 1h * rule.transit_hours { continue }
+    if stops.is_empty() { continue }
+
+    var stay = stops.flat_map(stop => [copy legs[stop].arrival, copy legs[stop + 1].departure])
+    if rule.bound is :minimum(_) {
+      stay.insert(0, legs[stops[0]].departure)
+      stay.push(legs[stops[stops.size - 1] + 1].arrival)
     }
 
-    if not stops.is_empty() {
-      found.push(stops.flat_map(stop => [copy legs[stop].arrival, copy legs[stop + 1].departure]))
+    if stops is [only] and legs[only].is_transit and not rule.counts_transit {
+      if stay[stay.size - 1].at < stay[0].at + 1h * rule.transit_hours { continue }
     }
+
+    found.push(stay)
   }
 
   found
@@ -36,7 +42,7 @@ pub fn days_of_stay(rule: Rule, stay: [Waypoint]) -> List<Int> {
     saw_start = stay.any(each => day_of(each) < day or (day_of(each) == day and each.starts_day))
     saw_end = stay.any(each => day_of(each) > day)
     match rule.bound {
-      :maximum(_, :partial_days) => true
+      :minimum(_) | :maximum(_, :partial_days) => true
       :maximum(_, :midnights) => saw_end
       :maximum(_, :whole_days) => saw_start and saw_end
     }
@@ -92,9 +98,10 @@ pub fn window_length(period: Period, last: Int) -> Int {
 }
 
 // How many days may count in the window that ends on `last`.
-pub fn most_days(rule: Rule, _last: Int) -> Int {
+pub fn most_days(rule: Rule, last: Int) -> Int {
   match rule.bound {
     :maximum(max_days, _) => max_days
+    :minimum(days_outside) => window_length(rule.period, last) - days_outside
   }
 }
 
@@ -119,11 +126,12 @@ pub fn booked_days(rule: Rule, trips: [Itinerary]) -> List<Int> {
 // Whether the rules for a stop's country let the client stay there until a date, and then go home.
 pub fn may_stay(rules: [Rule], trips: [Itinerary], legs: [Leg], stop: Size, until: Int) -> Bool {
   arrival = legs[stop].arrival
-  local = LocalTime { ..arrival.local, date: Date.from_day_number(until) }
-  departure = Waypoint { ..arrival, local, starts_day: false }
-  cut_short = legs[..stop]
-    + [Leg { ..legs[stop], is_transit: false }, Leg { ..legs[legs.size - 1], departure }]
   rules.filter(rule => rule.countries.has(arrival.country)).all(rule => {
+    out = legs[stop..].first_where(leg => not rule.countries.has(leg.arrival.country))
+      else panic("no rule names the home country")
+    lands = max(until, until + day_of(out.arrival) - day_of(out.departure))
+    home = Leg { departure: on_day(arrival, until), arrival: on_day(out.arrival, lands) }
+    cut_short = legs[..stop] + [Leg { ..legs[stop], is_transit: false }, home]
     stay = stays(rule, cut_short).last() else panic("the stop is in the rule's countries")
     is_within_limit(
       rule,
@@ -131,6 +139,12 @@ pub fn may_stay(rules: [Rule], trips: [Itinerary], legs: [Leg], stop: Size, unti
       days_of_stay(rule, stay),
     )
   })
+}
+
+// The same place on another date, at some time after that date's first instant.
+fn on_day(waypoint: Waypoint, day: Int) -> Waypoint {
+  local = LocalTime { ..waypoint.local, date: Date.from_day_number(day) }
+  Waypoint { ..waypoint, local, starts_day: false }
 }
 
 // The date at `arrival` on which the next of the trips leaves, or none if one is under way.
@@ -148,12 +162,12 @@ pub fn is_on(trip: Itinerary, day: Int) -> Bool {
 }
 
 // The first date that no trip is on, and on which every rule for the country has a day to spare. It
-// gives up after three years.
+// gives up after five years, since a minimum may have to wait for a leap day.
 pub fn first_free_day(rules: [Rule], trips: [Itinerary], country: Str, from: Int) -> Int? {
   counted = rules
     .filter(rule => rule.countries.any(each => each == country))
     .map(rule => (copy rule, booked_days(rule, trips)))
-  for day in from..from + 1_100 {
+  for day in from..from + 1_830 {
     if not trips.any(trip => is_on(trip, day))
         and counted.all(((rule, booked)) => is_within_limit(rule, booked, [day])) {
       return day

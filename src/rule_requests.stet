@@ -1,30 +1,35 @@
 // A rule as the adviser enters it, and as it's listed.
+import error
 import json { Json }
-import ./limits { Counting, Countries, MaxDays, Rule, RuleName, TransitHours }
+import ./limits { Bound, Counting, Countries, MaxDays, MinDays, Rule, RuleName, TransitHours }
 import ./periods { Period }
 
+// It has either `max_days` and `counts`, or `min_days_outside`.
 pub data RuleJson {
   name: RuleName,
   countries: Countries,
-  max_days: MaxDays,
+  max_days: MaxDays? = none,
+  min_days_outside: MinDays? = none,
   period: Period,
-  counts: Counting,
+  counts: Counting? = none,
   counts_transit: Bool,
   transit_hours: TransitHours = 24,
 }
 
-pub RuleJson is Json
+pub RuleJson is Json { null_is_none = false }
 
 pub fn RuleJson.of(rule: Rule) -> RuleJson {
-  :maximum(max_days, counts) = rule.bound
-  RuleJson {
+  shared_fields = RuleJson {
     name: rule.name,
     countries: rule.countries,
-    max_days,
     period: rule.period,
-    counts,
     counts_transit: rule.counts_transit,
     transit_hours: rule.transit_hours,
+  }
+
+  match rule.bound {
+    :maximum(max_days, counts) => RuleJson { ..shared_fields, max_days, counts }
+    :minimum(min_days_outside) => RuleJson { ..shared_fields, min_days_outside }
   }
 }
 
@@ -32,9 +37,30 @@ pub fn RuleJson.rule(self) -> Rule {
   Rule {
     name: @name,
     countries: @countries,
-    bound: :maximum(@max_days, @counts),
+    bound: @bound(),
     period: @period,
     counts_transit: @counts_transit,
     transit_hours: @transit_hours,
   }
+}
+
+fn RuleJson.bound(self) -> Bound {
+  days_outside = @min_days_outside else {
+    max_days = error.check_field("max_days", @max_days, "is needed")
+    return :maximum(max_days, error.check_field("counts", @counts, "is needed"))
+  }
+
+  if @max_days is not none or @counts is not none {
+    fail invalid_minimum("can't be given with max_days or counts")
+  }
+
+  if days_outside > @period.shortest() {
+    fail invalid_minimum("must be at most the length of the period's shortest window")
+  }
+
+  :minimum(days_outside)
+}
+
+fn invalid_minimum(take reason: error.Sentence) -> error.Error {
+  error.with_field(error.bad_request(reason), "min_days_outside")
 }

@@ -46,3 +46,45 @@ test "a file has at most 20 rules, which can still change" with scenarios {
     expect file.adviser.post(rules, british).status() == 201
   })
 }
+
+const presence = `{"name":"Presence","countries":["US"],"min_days_outside":330,`
+  + `"period":{"months":12},"counts_transit":false}`
+
+test "each form of rule is listed as it was entered" with scenarios {
+  on_dates = presence.replace(`"months":12`, `"dates":{"from":"2029-07-01","through":"2030-06-30"}`)
+  maximum =
+    presence.replace("min_days_outside", "max_days").replace("12},", `12},"counts":"midnights",`)
+  entered = each(copy presence, on_dates, maximum)
+  scenarios.run(main.main, () => {
+    file = open_file()
+    rules = "{file.path}/rules"
+    id = file.adviser.post(rules, entered).text_at("id")
+    expect file.assistant.get(rules).json_at("rules.0")
+      == "\{\"id\":\"{id}\",{entered[1..entered.size - 1]},\"transit_hours\":24}"
+  })
+}
+
+test "a minimum fits its shortest window, and isn't mixed with a maximum" with scenarios {
+  scenarios.run(main.main, () => {
+    file = open_file()
+    for (written, instead, status) in [
+      ("330", `330,"max_days":35`, 400),
+      ("330", `330,"counts":"partial_days"`, 400),
+      ("330", `330,"max_days":null`, 400),
+      (`"min_days_outside":330,`, "", 400),
+      ("min_days_outside", "max_days", 400),
+      ("330", "0", 400),
+      ("330", "1", 201),
+      ("330", "365", 201),
+      ("330", "366", 400),
+      (`"months":12`, `"year_from":{"month":1,"day":1}`, 201),
+      (`"months":12`, `"dates":{"from":"2029-07-01","through":"2029-06-30"}`, 400),
+      (`"months":12`, `"dates":{"from":"2029-01-01","through":"2029-11-25"}`, 400),
+      (`"months":12`, `"dates":{"from":"2029-01-01","through":"2029-11-26"}`, 201),
+      ("US", "AE", 422),
+    ] {
+      reply = file.adviser.post("{file.path}/rules", presence.replace(written, instead))
+      expect reply.status() == status
+    }
+  })
+}

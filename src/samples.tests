@@ -56,6 +56,11 @@ pub fn europe(
   }
 }
 
+// 330 full days outside the US.
+pub fn presence(period: Period = :months(12)) -> Rule {
+  Rule { name: "Presence", countries: ["US"], bound: :minimum(330), period, counts_transit: false }
+}
+
 pub fn trip_of(itinerary: Itinerary) -> Trip {
   Trip { itinerary, purpose: :work, requested_by: "sam" }
 }
