@@ -5,7 +5,7 @@ import ./booking { Purpose }
 import ./itineraries { Itinerary }
 import ./limits { Rule }
 import ./rule_requests { RuleJson }
-import ./samples { itinerary, out_and_back, trip_of }
+import ./samples { date, itinerary, out_and_back, trip_of }
 import ./trip_replies { trip_reply }
 import ./trip_requests { Override, TripRequest }
 
@@ -62,9 +62,25 @@ pub fn to_france(first: Str, last: Str, override: Override? = none) -> Text {
   trip_body(out_and_back("FR", first, last).map(text => text[..]), override: override)
 }
 
-// The assistant asks for a trip to France.
-pub fn File.request(self, first: Str, last: Str) -> Reply {
-  @assistant.post("{@path}/trips", to_france(first, last))
+// The body of a request for a stay in New York. Both flights are overnight, unless the one home is
+// `by_day`.
+pub fn to_america(first: Str, last: Str, by_day: Bool = false, override: Override? = none) -> Text {
+  day_before = date(first).plus_days(-1) else panic("not a date")
+  day_after = date(last).plus_days(1) else panic("not a date")
+  (leaves, lands) = if by_day { ("01:00", "{last}T22:00") } else { ("22:00", "{day_after}T19:00") }
+  trip_body(
+    [
+      "AE {day_before}T23:00 > US {first}T06:00 America/New_York",
+      "US {last}T{leaves} America/New_York > AE {lands}",
+    ],
+    override: override,
+  )
 }
+
+// The assistant asks for a trip.
+pub fn File.book(self, body: Str) -> Reply { @assistant.post("{@path}/trips", body) }
+
+// The assistant asks for a trip to France.
+pub fn File.request(self, first: Str, last: Str) -> Reply { @book(to_france(first, last)) }
 
 pub fn File.trips(self) -> Reply { @assistant.get("{@path}/trips") }

@@ -1,0 +1,141 @@
+// A minimum of full days outside the US, through the server's routes.
+import server/scenarios { Reply }
+import ./limits { Rule }
+import ./main
+import ./periods { MonthAndDay }
+import ./samples { chosen_dates, presence }
+import ./scenes { File, open_file, rule_body, to_america, trip_body }
+import ./trip_requests { Override }
+
+fn under(rule: Rule, scene: fn(File)) {
+  scenarios.run(main.main, () => {
+    file = open_file()
+    _ = file.add_rule(rule)
+    scene(file)
+  })
+}
+
+// A decision's status, with the days and the limit of its fullest window.
+fn outcome(reply: Reply) -> (Int, Int, Int) {
+  (
+    reply.status(),
+    reply.int_at("fullest_windows.0.days"),
+    reply.int_at("fullest_windows.0.max_days"),
+  )
+}
+
+test "the dates of overnight flights are lost, and the longest stay allows for them"
+    with scenarios {
+  (last, by_day, status, days, leave_by) = each(
+    ("2029-07-04", false, 201, 35, "2029-07-04"),
+    ("2029-07-05", false, 409, 36, "2029-07-04"),
+    ("2029-07-05", true, 201, 35, "2029-07-05"),
+  )
+  under(presence(), file => {
+    reply = file.book(to_america("2029-06-02", last, by_day))
+    expect outcome(reply) == (status, days, 35) and reply.text_at("stays.0.leave_by") == leave_by
+    if status == 201 {
+      expect reply.text_at("stays.0.earliest_return") == "2030-06-01"
+    }
+  })
+}
+
+test "a leap day allows one more lost date" with scenarios {
+  (first, last, status, max_days, through) = each(
+    ("2028-02-02", "2028-03-06", 201, 36, "2029-01-31"),
+    ("2029-02-02", "2029-03-07", 409, 35, "2030-01-31"),
+  )
+  under(presence(), file => {
+    reply = file.book(to_america(first, last))
+    expect outcome(reply) == (status, 36, max_days)
+    expect reply.text_at("fullest_windows.0.through") == through
+  })
+}
+
+test "the fullest window may be a shorter one, once a leap day has dropped out" with scenarios {
+  under(presence(), file => {
+    reply = file.book(to_america("2028-06-02", "2028-07-05"))
+    expect outcome(reply) == (409, 36, 35) and reply.text_at("stays.0.leave_by") == "2028-07-04"
+    expect reply.text_at("fullest_windows.0.through") == "2029-05-31"
+    expect reply.text_at("earliest_departure") == "2032-01-25"
+  })
+}
+
+test "a fixed year's limit goes by the whole year, even before its leap day" with scenarios {
+  (year, status, max_days) = each((2028, 201, 36), (2029, 409, 35))
+  under(presence(:year_from(MonthAndDay { month: 1, day: 1 })), file => {
+    reply = file.book(to_america("{year}-01-02", "{year}-02-04"))
+    expect outcome(reply) == (status, 36, max_days)
+  })
+}
+
+test "a connection loses nothing only if it's short with its flights" with scenarios {
+  (lands, counts_transit, days) = each(("14:59", false, 0), ("15:00", false, 2), ("14:59", true, 2))
+  under(Rule { ..presence(), counts_transit }, file => {
+    reply = file.book(trip_body([
+      "AE 2029-06-01T23:00 > US 2029-06-02T06:00 America/New_York transit",
+      "US 2029-06-02T09:00 America/New_York > BS 2029-06-02T{lands}",
+      "BS 2029-06-10T10:00 > AE 2029-06-11T09:00",
+    ]))
+    if days == 0 {
+      expect reply.status() == 201 and reply.int_at("fullest_windows.size") == 0
+    } else {
+      expect outcome(reply) == (201, days, 35)
+    }
+  })
+}
+
+test "a trip that's short of a minimum needs an override, and may then lose no further date"
+    with scenarios {
+  (last, by_day, status, days) = each(
+    ("2029-06-16", true, 200, 36),
+    ("2029-06-17", true, 200, 37),
+    ("2029-06-17", false, 409, 38),
+  )
+  under(presence(), file => {
+    december = file.book(to_america("2029-12-12", "2029-12-29")).text_at("id")
+    refused = file.book(to_america("2029-06-02", "2029-06-16"))
+    expect outcome(refused) == (409, 37, 35) and refused.text_at("stays.0.leave_by") == "2029-06-14"
+    expect refused.text_at("trips_at_risk.0.trip") == december
+    expect refused.text_at("trips_at_risk.0.window.through") == "2029-12-29"
+
+    override = Override { trips_at_risk: [december] }
+    june = file.adviser.post(
+      "{file.path}/trips",
+      to_america("2029-06-02", "2029-06-16", override: override),
+    )
+    expect june.status() == 201
+    expect file.trips().text_at("trips.1.over_limit.0.through") == "2029-12-29"
+
+    changed = file.assistant.put(
+      "{file.path}/trips/{june.text_at("id")}",
+      to_america("2029-06-02", last, by_day),
+    )
+    expect outcome(changed) == (status, days, 35) and changed.json_at("fits") == "false"
+  })
+}
+
+test "a minimum on chosen dates counts just those" with scenarios {
+  under(presence(chosen_dates("2029-07-01", "2030-06-30")), file => {
+    refused = file.book(to_america("2029-05-02", "2029-08-04"))
+    expect outcome(refused) == (409, 36, 35)
+    expect refused.text_at("earliest_departure") == "2030-05-27"
+
+    booked = file.book(to_america("2029-05-02", "2029-08-03"))
+    expect outcome(booked) == (201, 35, 35)
+    expect booked.text_at("fullest_windows.0.from") == "2029-07-01"
+    expect booked.text_at("fullest_windows.0.through") == "2030-06-30"
+    expect booked.text_at("stays.0.leave_by") == "2029-08-03"
+    expect booked.text_at("stays.0.earliest_return") == "2030-07-01"
+  })
+}
+
+test "a new minimum names the confirmed trip that's short of it" with scenarios {
+  scenarios.run(main.main, () => {
+    file = open_file()
+    id = file.book(to_america("2029-06-02", "2029-07-05")).text_at("id")
+    saved = file.adviser.post("{file.path}/rules", rule_body(presence()))
+    expect saved.status() == 201 and saved.text_at("trips_at_risk.0.trip") == id
+    expect saved.text_at("trips_at_risk.0.window.through") == "2029-07-06"
+  })
+}
