@@ -115,6 +115,39 @@ test "a trip that's refused only for a clock change can leave the next day" {
   expect departure_told([europe(0)], [], wanted) == "2027-10-31"
 }
 
+const never_in_france = Rule { ..europe(), bound: :minimum(180) }
+
+// With its flights, the connection in Paris is 23.5 hours, unless the clocks change during it.
+fn from_london_to_zurich(home: Str, date: Str, next_date: Str) -> Itinerary {
+  itinerary([
+    "AE {home}T04:00 > GB {home}T09:00",
+    "GB {date}T12:00 > FR {date}T14:00 transit",
+    "FR {next_date}T11:30 > CH {next_date}T12:30",
+    "CH {next_date}T14:00 > AE {next_date}T23:50",
+  ])
+}
+
+test "a passage that's too long only for a clock change can leave the next day" {
+  wanted = from_london_to_zurich("2027-10-30", "2027-10-30", "2027-10-31")
+  expect departure_told([never_in_france], [], wanted) == "2027-10-31"
+}
+
+test "a clock change at the stop before a passage doesn't hide the earliest departure" {
+  wanted = from_london_to_zurich("2027-10-29", "2027-11-02", "2027-11-03")
+  in_the_way = round_trip("GB", "2027-10-20", "2027-11-10")
+  expect departure_told([never_in_france], [in_the_way], wanted) == "2027-11-11"
+}
+
+test "an earliest departure goes by the season in which a passage is shorter" {
+  // With its flights this is 31 hours in Britain's summer time, and 32 in winter.
+  rule = Rule { ..never_in_france, transit_hours: 32 }
+  expect departure_told([rule], [], by_way_of_paris("2027-10-30", "2027-10-31")) == "2028-03-25"
+
+  in_the_way = round_trip("GB", "2027-03-20", "2027-03-30")
+  wanted = by_way_of_paris("2027-03-27", "2027-03-28")
+  expect departure_told([rule], [in_the_way], wanted) == "2027-03-31"
+}
+
 test "an earliest departure doesn't land at a time that the clocks skip" {
   wanted = itinerary([
     "AE 2027-03-25T00:10 > FR 2027-03-25T02:30",
@@ -249,6 +282,7 @@ test "the earliest departure is the first free date on which the trip fits" (
     sooner = model.moved(wanted, fewer) else continue
     expect trips.any(trip => model.share_a_date(trip, sooner))
       or model.has_shortened_connection(wanted, sooner)
+      or (limits.any(limit => limit.is_minimum) and model.has_shortened_passage(wanted, sooner))
       or not model.fits(rules, trips, sooner)
   }
 }

@@ -149,8 +149,12 @@ fn delay_to_fit(calendar: Calendar, wanted: Itinerary) -> Int? {
   if fits_after(calendar, wanted, 0) { return 0 }
 
   (budgets, busy) = (budgets_of(calendar, none), busy_days(calendar, none))
-  steady = wanted.on_steady_clocks()
-  counted = budgets.map(budget => Tally.of(budget.rule.spans(steady)))
+  (steady_stops, steady_passages) = (wanted.on_steady_clocks(), wanted.with_steady_passages())
+  counted = budgets.map(budget => match budget.rule.bound {
+    :maximum(_, _) => Tally.of(budget.rule.spans(steady_stops))
+    :minimum(_) => Tally.of(budget.rule.spans(steady_passages))
+  })
+
   var delay = 0
   for _ in 0..max_proposals {
     delay = try least_delay(budgets, busy, wanted.dates(), counted, at_least: delay + 1)

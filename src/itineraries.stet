@@ -127,6 +127,20 @@ pub fn Itinerary.on_steady_clocks(self) -> Itinerary {
   Itinerary { legs }
 }
 
+// The same for passages, when no clocks change during a stop or its flights. The two ends may
+// change on different dates, so a passage takes the shorter of its lengths before and after.
+pub fn Itinerary.with_steady_passages(self) -> Itinerary {
+  var legs = copy @legs
+  for at in 1..legs.size {
+    (leaves, lands) = (@legs[at - 1].departure, @legs[at].arrival)
+    before = lands.on_clocks_of(leaves.at).at - leaves.at
+    after = lands.at - leaves.on_clocks_of(lands.at).at
+    legs[at].arrival.at = leaves.at + min(before, after)
+  }
+
+  Itinerary { legs }
+}
+
 // Whether changing this trip to `legs` leaves what has happened on it just as it is. A trip that
 // hasn't begun has no past to keep.
 pub fn Itinerary.past_is_kept_by(self, legs: [Leg], now: Moment) -> Bool {

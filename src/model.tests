@@ -268,3 +268,21 @@ pub fn has_shortened_connection(asked: Itinerary, later: Itinerary) -> Bool {
     leg.is_transit and later.legs[stop + 1].departure.at - later.legs[stop].arrival.at < usual
   })
 }
+
+// Whether one of the moved trip's connections, with its flights, is shorter than it would be on the
+// clocks of the moment when it was asked to begin, and on those of the moment when it was to end.
+pub fn has_shortened_passage(asked: Itinerary, later: Itinerary) -> Bool {
+  List.filled_by(asked.legs.size - 1, stop => stop).any(stop => {
+    (leaves, lands) = (asked.legs[stop].departure, asked.legs[stop + 1].arrival)
+    length = later.legs[stop + 1].arrival.at - later.legs[stop].departure.at
+    asked.legs[stop].is_transit and [leaves.at, lands.at].all(moment => {
+      length < time_until(lands, moment) - time_until(leaves, moment)
+    })
+  })
+}
+
+// How far a waypoint's clocks have to go from `moment`, if they don't change.
+fn time_until(waypoint: Waypoint, moment: Moment) -> Duration {
+  shown = (tzdata.load(waypoint.zone) else panic("not a zone")).to_local(moment)
+  waypoint.local.date.at(waypoint.local.time) - shown.date.at(shown.time)
+}
