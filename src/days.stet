@@ -103,6 +103,34 @@ pub fn Tally.missing(self, spans: [Span]) -> List<Span> {
   found
 }
 
+// The counted days in `from..until`, in order, with those that touch joined.
+pub fn Tally.runs(self, from: Int, until: Int) -> List<Span> {
+  claim are_runs_of(result, @spans, from, until)
+
+  var runs = List<Span>()
+  for day in from..until {
+    invariant are_runs_of(runs, @spans, from, day)
+
+    if @count(day, day + 1) == 0 { continue }
+
+    if runs.last()?.until == day {
+      runs[runs.size - 1].until = day + 1
+    } else {
+      runs.push(Span { from: day, until: day + 1 })
+    }
+  }
+
+  runs
+}
+
+pub spec fn are_runs_of(runs: [Span], spans: [Span], from: Int, until: Int) -> Bool {
+  (every day: Int {
+    is_counted(runs, day) == (from <= day < until and is_counted(spans, day))
+  })
+    and (every run in runs { from <= run.from < run.until <= until })
+    and every at in 1..runs.size { runs[at - 1].until < runs[at].from }
+}
+
 pub proof fn no_days_in(spans: [Span], from: Int, until: Int) {
   require every day in from..until { not is_counted(spans, day) }
   claim days_in(spans, from, until) == 0
