@@ -13,6 +13,7 @@ import server/saved_state
 import ./access
 import ./accounts
 import ./client_routes
+import ./count_routes
 import ./privacy
 import ./rule_routes
 import ./state { database }
@@ -30,6 +31,7 @@ fn add_routes(edit router: http.Router<Text>) {
   client_routes.add_routes(edit router)
   rule_routes.add_routes(edit router)
   trip_routes.add_routes(edit router)
+  count_routes.add_routes(edit router)
   router.health("/healthz", () => true)
 }
 

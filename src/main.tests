@@ -110,6 +110,8 @@ fn set_up_customer(name: Str) -> Customer {
   expect file.adviser.put("{trips}/{may}", to_france("2027-05-01", "2027-05-06", override)).status()
     == 200
 
+  expect file.assistant.get("{file.path}/days?on=2027-06-06").status() == 200
+
   spouse = file.add_person("{name}spouse", "spouse")
   removal = file.adviser.new_request("DELETE", "{file.path}/people/{spouse.id}", "")
   Customer { people: [file.adviser, file.assistant], leavers: [(spouse.api, removal)] }
@@ -150,6 +152,7 @@ test "an outsider is told the same with and without a client's travel and rules"
     naming_it = to_france("2027-06-01", "2027-06-12", Override { trips_at_risk: [id] })
     for outsider in outsiders {
       for path in [ann.path, bo.path] {
+        _ = outsider.get("{path}/days?on=2027-06-06")
         _ = outsider.post("{path}/checks", same_dates)
         _ = outsider.put("{path}/trips/{id}", same_dates)
         _ = outsider.delete("{path}/trips/{id}")

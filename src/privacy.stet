@@ -2,13 +2,15 @@
 import error
 import server/http { SignedIn }
 import ./client_routes { people_reply }
+import ./count_routes { days_reply }
+import ./places { TravelDate }
 import ./rule_routes { rules_reply }
 import ./state { State }
 import ./trip_requests { TripRequest }
 import ./trip_routes { check_reply, trips_reply }
 
 // Every route that reads one client's file. Add a case for each new one.
-pub type Read = people | rules | trips | decision(TripRequest)
+pub type Read = people | rules | trips | decision(TripRequest) | days(TravelDate)
 
 fn refusal_of(state: State, caller: SignedIn<Text>, client: Str, wanted: Read) -> error.Error? {
   match wanted {
@@ -16,6 +18,7 @@ fn refusal_of(state: State, caller: SignedIn<Text>, client: Str, wanted: Read) -
     :rules => _ = rules_reply(state, caller, client)
     :trips => _ = trips_reply(state, caller, client)
     :decision(asked) => _ = check_reply(state, caller, client, asked)
+    :days(on) => _ = days_reply(state, caller, client, on)
   } catch refusal {
     return refusal
   }

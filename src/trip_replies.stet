@@ -4,6 +4,7 @@ import time { Date }
 import ./advice { Advice, StayAdvice }
 import ./booking { Finding, Purpose, Trip, Verdict }
 import ./days { date_of }
+import ./limits { Rule }
 import ./places { Waypoint }
 import ./trip_requests { LegJson, WaypointJson, WrittenTime }
 import ./windows { Window }
@@ -46,10 +47,10 @@ pub data TripReply {
 
 pub TripReply is Json
 
-fn window_reply(finding: Finding, window: Window) -> WindowReply {
+pub fn window_reply(rule_id: Str, rule: Rule, window: Window) -> WindowReply {
   WindowReply {
-    rule: finding.rule_id,
-    name: finding.rule.name,
+    rule: rule_id,
+    name: rule.name,
     from: date_of(window.first),
     through: date_of(window.last),
     days: window.days,
@@ -61,7 +62,7 @@ pub fn risk_replies(findings: [Finding]) -> List<RiskReply> {
   findings.flat_map(finding => {
     finding.risks.map(risk => RiskReply {
       trip: risk.trip_id,
-      window: window_reply(finding, risk.window),
+      window: window_reply(finding.rule_id, finding.rule, risk.window),
     })
   })
 }
@@ -82,7 +83,9 @@ pub fn decision_reply(id: Text?, verdict: Verdict, advice: Advice) -> DecisionRe
     id,
     fits: verdict.fits(),
     overlaps: verdict.overlaps,
-    fullest_windows: verdict.findings.filter_map(each => window_reply(each, try each.fullest)),
+    fullest_windows: verdict.findings.filter_map(
+      each => window_reply(each.rule_id, each.rule, try each.fullest)
+    ),
     trips_at_risk: risk_replies(verdict.findings),
     stays: advice.stays.map(stay => stay_reply(stay)),
     earliest_departure: advice.earliest_departure.map(day => date_of(day)),
@@ -107,7 +110,7 @@ pub fn trip_reply(id: Str, trip: Trip, findings: [Finding]) -> TripReply {
 
   over_limit = findings.filter_map(finding => {
     risk = try finding.risks.first_where(each => each.trip_id == id)
-    window_reply(finding, risk.window)
+    window_reply(finding.rule_id, finding.rule, risk.window)
   })
 
   TripReply {
