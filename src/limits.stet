@@ -1,4 +1,5 @@
 // A rule that limits the days in some countries, and which days of a trip it counts.
+import time
 import server/store
 import ./days { Day, Span, is_counted }
 import ./itineraries { Itinerary, Leg, Visit }
@@ -83,9 +84,19 @@ pub RuleV1 is store.Row
 
 // How many days may count in the window that ends on `last`.
 pub fn Rule.max_days(self, last: Day) -> Int {
+  claim if @bound is :maximum(most, _) { result == most }
+  claim if @bound is :minimum(days_outside) { @period.length(last) - result == days_outside }
+
+  @max_days_from(@period.window_start(last), last)
+}
+
+// The same, for a caller who knows where that window starts.
+pub fn Rule.max_days_from(self, first: time.DayNumber, last: Day) -> Int {
+  proved require first == @period.window_start(last)
+
   match @bound {
     :maximum(max_days, _) => max_days
-    :minimum(days_outside) => @period.length(last) - days_outside
+    :minimum(days_outside) => @period.length_from(first, last) - days_outside
   }
 }
 
@@ -94,7 +105,8 @@ pub fn Rule.can_run_out(self) -> Bool {
   claim result == any last: Day { last - @period.window_start(last) + 1 > @max_days(last) }
 
   for last in 0..days.max_day + 1 {
-    if last - @period.window_start(last) + 1 > @max_days(last) { return true }
+    first = @period.window_start(last)
+    if last - first + 1 > @max_days_from(first, last) { return true }
   }
 
   false

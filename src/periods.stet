@@ -62,9 +62,16 @@ pub fn Period.length(self, last: Day) -> Int {
     result == time.epoch_day(chosen.through) - time.epoch_day(chosen.from) + 1
   }
 
+  @length_from(@window_start(last), last)
+}
+
+// The same, for a caller who knows where that window starts, which is slow to work out.
+pub fn Period.length_from(self, first: time.DayNumber, last: Day) -> Int {
+  proved require first == @window_start(last)
+
   match self {
-    :days(_) | :months(_) => last - @window_start(last) + 1
-    :year_from(first) => days_in_year_from(latest_anniversary(date_of(last), first))
+    :days(_) | :months(_) => last - first + 1
+    :year_from(_) => days_in_year_from(date_of(first))
     :dates(_) => @longest()
   }
 }

@@ -25,7 +25,12 @@ pub fn window_ending(last: Day, rule: Rule, travel: Tally) -> Window {
   claim result.max_days == rule.max_days(last)
 
   first = rule.period.window_start(last)
-  Window { first, last, days: travel.count(first, last + 1), max_days: rule.max_days(last) }
+  Window {
+    first,
+    last,
+    days: travel.count(first, last + 1),
+    max_days: rule.max_days_from(first, last),
+  }
 }
 
 // Of the windows that hold a day of `trip`, returns the one in which `travel` leaves the fewest
