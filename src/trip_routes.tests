@@ -6,7 +6,7 @@ import ./itineraries { Itinerary }
 import ./limits { Rule }
 import ./main
 import ./model
-import ./samples { chosen_dates, europe }
+import ./samples { chosen_dates, date, europe }
 import ./scenes { File, body_of, is_over_quota, open_file, rule_body, to_france, trip_body }
 import ./trip_requests { Override }
 
@@ -719,5 +719,25 @@ fn compare_with_model(limits: [Limit], actions: [Action], today: Moment? = none)
         expect body_of(each.trip).contains(listed.json_at("trips.{at}.legs"))
       }
     }
+
+    trips = confirmed.map(each => copy each.trip)
+    for trip in trips { check_count(file, rules, trips, model.day_of(trip.end())) }
   })
+}
+
+// The days that are shown are those that the plain model checked each booking against.
+fn check_count(file: File, rules: [Rule], trips: [Itinerary], on: Int) {
+  reply = file.assistant.get("{file.path}/days?on={time.Date.from_day_number(on)}")
+  shown = rules.filter(rule => model.is_in_window(rule.period, on, on))
+  expect reply.int_at("rules.size") == shown.size
+  for at, rule in shown {
+    dates = List.filled_by(reply.int_at("rules.{at}.runs.size"), run => {
+      from = date(reply.text_at("rules.{at}.runs.{run}.from"))
+      from.through(date(reply.text_at("rules.{at}.runs.{run}.through")))
+    })
+
+    counted = Set.of(model.booked_days(rule, trips)).keys().sorted()
+    expect dates.flat_map(run => run.map(day => Int(day.day_number())))
+      == counted.filter(day => model.is_in_window(rule.period, day, on))
+  }
 }

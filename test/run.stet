@@ -12,23 +12,32 @@ data Saved is Json { id: Text }
 
 data Trips is Json { trips: List<Saved> }
 
+data Count { days: Int, runs: List<Dates> }
+data Counts is Json { rules: List<Count> }
+
 data MonthAndDay { month: Int, day: Int }
-type Period = days(Int) | months(Int) | year_from(MonthAndDay)
+data Dates { from: Text, through: Text }
+type Period = days(Int) | months(Int) | year_from(MonthAndDay) | dates(Dates)
 
 data Rule is Json {
   name: Text = "Europe",
   countries: List<Text> = ["FR", "IT"],
-  max_days: Int,
+  max_days: Int? = none,
+  min_days_outside: Int? = none,
   period: Period,
-  counts: Text = "partial_days",
+  counts: Text? = none,
   counts_transit: Bool = true,
 }
 
-// Opens a file with as many rules as it may have, and returns its id.
-fn open_file(api: web.Client, max_days: Int, period: Period) -> Text {
+fn at_most(max_days: Int, period: Period) -> Rule {
+  Rule { max_days, period, counts: "partial_days" }
+}
+
+// Opens a file with as many copies of a rule as it may have, and returns its id.
+fn open_file(api: web.Client, rule: Rule) -> Text {
   client = api.post_json<Saved>("/clients", `{"name":"Ann","home":"BE"}`).id
   for _ in 0..20 {
-    _ = api.post_json<Saved>("/clients/{client}/rules", json.encode(Rule { max_days, period }))
+    _ = api.post_json<Saved>("/clients/{client}/rules", json.encode(rule))
   }
 
   client
@@ -55,6 +64,8 @@ fn trip_with(count: Int, day: Int, override: Override? = none) -> Text {
   json.encode(Trip { purpose: "work", legs, override })
 }
 
+const first_decade = Dates { from: "2000-01-01", through: "2010-01-07" }
+
 // The longest trip gets its decision, with a century ahead of it, under each kind of period. The
 // limits allow none of a window's days, half of them, all but one, all of them, and more.
 fn decide_under_every_limit(api: web.Client) {
@@ -63,13 +74,34 @@ fn decide_under_every_limit(api: web.Client) {
     (:months(1), 31),
     (:months(120), 3_653),
     (:year_from(MonthAndDay { month: 4, day: 6 }), 366),
+    (:dates(first_decade), 3_660),
   ]
   for (period, length) in periods {
     for max_days in [0, length / 2, length - 1, length, 3_660] {
-      client = open_file(api, max_days, period)
+      client = open_file(api, at_most(max_days, period))
       status = send(api, "POST", "/clients/{client}/trips", longest_trip(0))
       if status != if max_days == 0 { 409 } else { 201 } {
         panic("a trip got {status} under a limit of {max_days} days in {length}")
+      }
+    }
+  }
+}
+
+// The same under a minimum of one day, half of the shortest window, and all of it.
+fn decide_under_every_minimum(api: web.Client) {
+  periods: List<(Period, Int)> = [
+    (:days(3_660), 3_660),
+    (:months(1), 28),
+    (:months(120), 3_651),
+    (:year_from(MonthAndDay { month: 4, day: 6 }), 365),
+    (:dates(first_decade), 3_660),
+  ]
+  for (period, shortest) in periods {
+    for least in [1, shortest / 2, shortest] {
+      client = open_file(api, Rule { min_days_outside: least, period })
+      status = send(api, "POST", "/clients/{client}/trips", longest_trip(0))
+      if status != if least == shortest { 409 } else { 201 } {
+        panic("a trip got {status} under a minimum of {least} days in {shortest}")
       }
     }
   }
@@ -80,7 +112,7 @@ fn override_on_a_full_file(api: web.Client) {
   client = api.post_json<Saved>("/clients", `{"name":"Bo","home":"BE"}`).id
   trips: Url = "/clients/{client}/trips"
   ids = List.filled_by(2_475, day => api.post_json<Saved>(trips, trip_with(2, 5 + day)).id)
-  rule = Rule { max_days: 5, period: :months(120) }
+  rule = at_most(5, :months(120))
   _ = api.post_json<Saved>("/clients/{client}/rules", json.encode(rule))
 
   for (named, expected) in [(ids[1..], 409), (ids[..], 201)] {
@@ -94,6 +126,14 @@ fn override_on_a_full_file(api: web.Client) {
   for (legs, expected) in [(40, 200), (50, 409)] {
     status = send(api, "PUT", "/clients/{client}/trips/{longest}", trip_with(legs, 0))
     if status != expected { panic("a change to {legs} legs got {status}") }
+  }
+
+  // The count has every trip's days under each of 20 rules, with a gap where that day was lost.
+  minimum = json.encode(Rule { min_days_outside: 330, period: :months(120) })
+  for _ in 1..20 { _ = api.post_json<Saved>("/clients/{client}/rules", minimum) }
+  counts = api.get_json<Counts>("/clients/{client}/days?on=2009-12-31").rules
+  if counts.size != 20 or counts.any(count => count.days != 2_479 or count.runs.size != 2) {
+    panic("a full file's count is wrong")
   }
 }
 
@@ -120,9 +160,10 @@ fn main() {
   token = api.post_json<Joined>("/join", json.encode(login)).token
   api.auth = web.bearer_from_secret(copy token, url)
   decide_under_every_limit(api)
+  decide_under_every_minimum(api)
   override_on_a_full_file(api)
 
-  (client, count) = (open_file(api, 3_000, :months(120)), 20)
+  (client, count) = (open_file(api, at_most(3_000, :months(120))), 20)
   ids = List.filled_by(count, number => {
     api.post_json<Saved>("/clients/{client}/trips", longest_trip(number)).id
   })
