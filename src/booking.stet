@@ -93,6 +93,22 @@ pub fn Calendar.admits(self, trip: Trip, saved: Trip?, by_adviser: Bool) -> Bool
     }
   }
 
+  // With no override, no further date is lost in a window that's then short of a minimum.
+  claim every (_, rule) in @rules, last: Day, day: Int {
+    was_lost = saved is some(was) and is_counted(rule.spans(was.itinerary), day)
+    if result
+        and not is_excused
+        and rule.bound is :minimum(days_outside)
+        and is_counted(rule.spans(wanted), day)
+        and not was_lost
+        and rule.period.window_start(last) <= day <= last {
+      lost = days_in_window(rule.period, @spans(rule) + rule.spans(wanted), last)
+      rule.period.length(last) - lost >= days_outside
+    }
+  } by {
+    days.some_day_in(rule.spans(wanted), rule.period.window_start(last), last + 1, day)
+  }
+
   verdict = @check(trip.itinerary)
   verdict.fits()
     or (trip.is_overridden and by_adviser and verdict.yields_to(trip.accepted_risks))
@@ -160,12 +176,23 @@ pub fn Calendar.review(self) -> List<Finding> {
     }
   }
 
-  @rules.map(((rule_id, rule)) => {
-    travel = Tally.of(@spans(rule))
-    risks = @risks(rule, travel, travel)
-    fullest = windows.fullest(rule, travel, travel)
-    Finding { rule_id, rule, fullest, is_broken: not risks.is_empty(), risks }
-  })
+  @rules.map(((id, rule)) => @review_rule(id, rule))
+}
+
+fn Calendar.review_rule(self, rule_id: Str, rule: Rule) -> Finding {
+  claim result.rule_id == rule_id
+  claim every (id, trip) in @trips, day: Day {
+    if is_over(rule, rule.spans(trip.itinerary), @spans(rule), day) {
+      result.risks.any(risk => risk.trip_id == id)
+    }
+  } by {
+    days.some_day_in(@spans(rule), rule.period.window_start(day), day + 1, day)
+  }
+
+  travel = Tally.of(@spans(rule))
+  risks = @risks(rule, travel, travel)
+  fullest = windows.fullest(rule, travel, travel)
+  Finding { rule_id, rule, fullest, is_broken: not risks.is_empty(), risks }
 }
 
 pub fn Calendar.check(self, wanted: Itinerary) -> Verdict {
@@ -236,9 +263,12 @@ spec fn Calendar.is_pushed_over(self, trip: Trip, wanted: Itinerary) -> Bool {
   }
 }
 
-// The day is one of the trip's, and the window that ends on it is over the limit.
+// The day is one of the trip's that the rule limits, and the window that ends on it is over the
+// limit.
 spec fn is_over(rule: Rule, trip: [Span], travel: [Span], day: Day) -> Bool {
-  is_counted(trip, day) and days_in_window(rule.period, travel, day) > rule.max_days(day)
+  is_counted(trip, day)
+    and rule.period.covers(day)
+    and days_in_window(rule.period, travel, day) > rule.max_days(day)
 }
 
 fn Calendar.check_rule(self, rule_id: Str, rule: Rule, wanted: Itinerary) -> Finding {

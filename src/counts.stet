@@ -1,6 +1,6 @@
 // The days that each of a client's rules has counted, as of one date.
 import ./booking { Calendar }
-import ./days { Span, Tally, is_counted }
+import ./days { Day, Span, Tally, is_counted }
 import ./limits { Rule }
 import ./places { TravelDay }
 import ./windows { Window, days_in_window, days_to_spare }
@@ -33,10 +33,10 @@ spec fn Count.is_of(self, booked: [Span], day: TravelDay) -> Bool {
 }
 
 spec fn is_fewest_to_spare(fewest: Int, rule: Rule, booked: [Span], day: TravelDay) -> Bool {
-  (every last: days.Day {
+  (every last: Day {
     if rule.period.window_start(last) <= day <= last { fewest <= days_to_spare(rule, booked, last) }
   })
-    and any last: days.Day {
+    and any last: Day {
       rule.period.window_start(last) <= day <= last and fewest == days_to_spare(rule, booked, last)
     }
 }
@@ -47,7 +47,15 @@ fn count_on(rule_id: Str, rule: Rule, booked: [Span], day: TravelDay) -> Count {
 
   travel = Tally.of(booked)
   window = windows.window_ending(day, rule, travel)
-  fullest = windows.fullest(rule, Tally.of([Span { from: day, until: day + 1 }]), travel)
+  one_day = Span { from: day, until: day + 1 }
+  prove every last: Day {
+    (days_in_window(rule.period, [one_day], last) > 0)
+      == (rule.period.window_start(last) <= day <= last)
+  } by {
+    days.days_in_with([], one_day, rule.period.window_start(last), last + 1)
+  }
+
+  fullest = windows.fullest(rule, Tally.of([one_day]), travel)
     else panic("the window that ends on a day holds it")
   runs = travel.runs(window.first, day + 1)
   Count { rule_id, rule, window, runs, days_left: fullest.days_to_spare() }

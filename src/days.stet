@@ -139,6 +139,13 @@ pub proof fn no_days_in(spans: [Span], from: Int, until: Int) {
   if from < until { no_days_in(spans, from, until - 1) }
 }
 
+pub proof fn some_day_in(spans: [Span], from: Int, until: Int, day: Int) {
+  claim if is_counted(spans, day) and from <= day < until { days_in(spans, from, until) > 0 }
+  decreases max(until - from, 0)
+
+  if from < until { some_day_in(spans, from, until - 1, day) }
+}
+
 pub proof fn no_more_days_in(some_spans: [Span], all_spans: [Span], from: Int, until: Int) {
   claim if every day in from..until {
     if is_counted(some_spans, day) { is_counted(all_spans, day) }

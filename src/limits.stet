@@ -237,6 +237,15 @@ pub fn Rule.spans_before(self, itinerary: Itinerary, stop: Size) -> List<Span> {
 pub fn Rule.stay(self, trip: Itinerary, stop: Size, leaves: TravelDay) -> Span {
   require stop < trip.legs.size - 1
 
+  // A passage has lost its dates so far, and lands as long after it leaves as its last leg does.
+  claim every first in 0..stop + 1, last in stop..trip.legs.size - 1 {
+    if @bound is :minimum(_) and trip.is_run(@countries, first, last) {
+      (so_far, way_out) = (trip.dates_of_legs(first, stop), trip.legs[last + 1])
+      lands = leaves + way_out.arrival.day() - way_out.departure.day()
+      result.from == so_far.from and result.until == max(so_far.until, max(leaves, lands) + 1)
+    }
+  }
+
   visit = trip.visit_so_far(@countries, stop)
   match @bound {
     :maximum(_, counts) => counts.span(visit.until(leaves))

@@ -38,8 +38,10 @@ pub fn window_ending(last: Day, rule: Rule, travel: Tally) -> Window {
 pub fn fullest(rule: Rule, trip: Tally, travel: Tally) -> Window? {
   claim every last: Day {
     if days_in_window(rule.period, trip.spans, last) > 0 {
+      spare = days_to_spare(rule, travel.spans, last)
       result is some(window)
-        and days_to_spare(rule, travel.spans, last) >= window.max_days - window.days
+        and spare >= window.max_days - window.days
+        and (spare > window.max_days - window.days or last <= window.last)
     }
   }
 
