@@ -5,7 +5,8 @@ country. SPEC.md is the brief.
 
     stet build && tmp/main
 
-It listens on `HOST` and `PORT` (127.0.0.1:8080), and keeps its data in the folder `DATA` (data).
+It listens on `HOST` and `PORT` (127.0.0.1:8080), and keeps its data in the folder `DATA` (data). It
+upgrades data from before minimums, so going back to such a release needs a backup.
 
 ## Try it
 ```sh
@@ -40,12 +41,28 @@ repeats an `Idempotency-Key` header isn't done twice.
 | `POST …/rules`; `PUT`, `DELETE …/rules/:id` | adviser | Rules. Saving one names the trips that break it |
 | `POST …/trips`; `PUT`, `DELETE …/trips/:id` | on the file | Booking, changing and canceling |
 | `POST …/checks` | on the file | The decision on a trip, with nothing booked |
+| `GET …/days?on=DATE` | on the file | The count under each rule, on a date in 2000 to 2099 |
 
 **A rule** allows `max_days` in all of its `countries` together.
 - `period` is `{"days": 180}` or `{"months": 12}`, which roll, or a fixed year such as
   `{"year_from": {"month": 4, "day": 6}}`.
+- Or it's *chosen dates*, such as `{"dates": {"from": "2029-07-01", "through": "2030-06-30"}}`, with
+  1 to 3,660 days in 2000 to 2099. They work like a fixed year that comes once, so the rule neither
+  counts nor limits any other date.
 - `counts` is `partial_days`, `midnights` or `whole_days`.
 - If `counts_transit` is false, a connection shorter than `transit_hours` (24) isn't counted.
+
+**A minimum** is a rule that gives `min_days_outside` in place of `max_days` and `counts`. It's from
+1 to the length of the period's shortest window, taking a fixed year or chosen dates whole.
+- A *passage* runs from the departure of a leg into the rule's countries to the arrival of the next
+  leg out of them. It *loses* every date from the earliest local date of its departures and arrivals
+  to the latest. Every other date is a full day outside.
+- If `counts_transit` is false, a passage loses nothing when its only stop is marked as transit and
+  all of it, flights included, is shorter than `transit_hours`.
+- Lost dates are the rule's counted days. A window's `max_days` is its length less the minimum, so a
+  leap day allows one more. For a fixed year or chosen dates, that's the whole length.
+- `leave_by` allows for the dates lost on the way in and out. The way out is taken to land as many
+  dates after it leaves as the passage's own last leg does, and never on an earlier date.
 
 **A trip** has a `purpose`, `work` or `family`, and `legs` from home and back, in local times. Where
 a country has several time zones, add a `zone` from src/country_zones.txt. `"transit": true` on a
@@ -77,17 +94,34 @@ the changed trip still touches a window that's over, the answer is 200 with `fit
 |-|-|
 | `id`, `fits` | The trip's id if it was saved, and whether it overlaps nothing and touches no window that's over |
 | `overlaps` | Confirmed trips at the same time |
-| `fullest_windows` | For each rule, the fullest window that the trip touches |
+| `fullest_windows` | For each rule, the window with the fewest days to spare that the trip touches, and the latest on a tie |
 | `trips_at_risk` | Confirmed trips that would be over a limit, from the last day of the `window` |
 | `stays[].longest_stay_days`, `leave_by` | How long that stop could last, if the client then went home |
 | `stays[].earliest_return` | The first free date with a day to spare there, after the trip, or in place of a refused one. If a change to a trip that has begun is refused, it's after that trip as saved |
 | `earliest_departure` | The first date, from the one asked for, on which the trip would fit with the same local times, or null |
 
+**The count** is `{"rules": […]}`, in the order of the list of rules. It leaves out any whose chosen
+dates don't hold the date.
+
+| Field | Meaning |
+|-|-|
+| `rule`, `name`, `from`, `through`, `days`, `max_days` | The window that ends on the date. A fixed year, or chosen dates, is counted to date |
+| `runs` | That window's counted dates in order, as `{"from", "through"}`. Runs that touch are joined |
+| `days_outside` | For a minimum, that window's dates that aren't lost. Otherwise null |
+| `days_left` | The fewest days to spare in any window that holds the date, with later trips counted. It's negative if one is over |
+
 ## Limits to know of
+- A minimum takes a date on no trip as a full day outside, so travel that isn't entered is missed.
+- A sea voyage between two other countries loses nothing under a minimum.
+- A bare date at a passage's end is taken as 00:00, so a connection with its flights may look shorter
+  or longer than it is.
+- A minimum over months may be missed only in a shorter window that ends after a trip, as when a leap
+  day drops out. The booking is refused and `days_left` is negative, but no trip is named as at risk
+  or shown as `over_limit`.
 - An override needn't name an earlier trip that's over on none of its own days. That trip's
   `over_limit` stays empty, but a change that adds a day to it can be refused.
-- `leave_by` doesn't allow for the journey home. If the next trip leaves on that date, a flight home
-  on it may be refused as an overlap.
+- `leave_by` leaves no time to get home for the next trip. If that leaves on the same date, a flight
+  home on it may be refused as an overlap.
 - The earliest return is the first date with a day to spare, even if the day of landing wouldn't
   count. So under `whole_days` a client can land a day sooner, and under a limit of 0 midnights it's
   null, though a day trip fits.
@@ -102,6 +136,12 @@ the changed trip still touches a window that's over, the answer is 200 with `fit
   that its definition gives for each unbroken time in its countries. No stop is dropped, except a
   short connection that the rule lets off, and a window counts no day twice. A check is given all of
   the file's rules and other trips, and none of another file's.
+- *A minimum* loses exactly the dates of each passage, so no date at a stop in its countries, or on
+  the legs in and out, is a full day outside, except on a short connection that it lets off. Given a
+  window's length, its limit is that less the minimum.
+- *The count.* Each rule's window, runs and days left are worked out from the same days that a check
+  goes by, and are as described above. Every rule is there in order, unless its chosen dates don't
+  hold the date. `days_outside`, and writing the reply, are only tested.
 - *Limits.* A trip is found to fit exactly when it overlaps no other trip, and no window that it
   touches is over a limit, including those that end after it. Two trips that would have the client
   away at the same moment are always found to overlap.
@@ -117,8 +157,9 @@ the changed trip still touches a window that's over, the answer is 200 with `fit
   has the legs that were checked, and no other trip is touched.
 - *The longest stay.* The client could stay at a stop until each date through `leave_by`, and no
   later one. That goes by the date that the next trip leaves, and by the rules for that country, in
-  the windows that the stay touches. It leaves no time to get home, and an earlier stop may still be
-  over a limit of its own, so a booking until that date can be refused.
+  the windows that the stay touches, with a minimum's way in and out taken as above. It leaves no
+  time to get home for the next trip, and an earlier stop may still be over a limit of its own, so a
+  booking until that date can be refused.
 - *The earliest return* is the first date with no trip on it on which each rule for that country has
   a day to spare, in every window that holds it. If a change to a trip that has begun is refused,
   it's after that trip as saved, and counts its days.
@@ -129,30 +170,33 @@ the changed trip still touches a window that's over, the answer is 200 with `fit
 - *Every route.* Only people on a file change its trips. Only the adviser changes its rules, adds
   people, or changes the past of a trip that has begun. The store also checks these on every change.
 - *Privacy.* A client's name, rules and trips are read only for someone on the file, or by the
-  store's checks. An outsider who asks for a file's people, rules or trips, or for a check, gets the
-  same refusal whatever is stored, even if there's no such file. That trusts sign-in, and each of
-  those four handlers to pass on its caller. It says nothing of timing.
+  store's checks. An outsider who asks for a file's people, rules, trips or count, or for a check,
+  gets the same refusal whatever is stored, even if there's no such file. That trusts sign-in, and
+  each of those five handlers to pass on its caller. It says nothing of timing.
 
 **Checked on every change,** whichever route makes it: a saved trip fits, or is a change that needs
 no override, or is saved by the adviser with an override that names each trip at risk. That check is
 proved to refuse an overlap. Unless the change needs no override, it's also proved to refuse a broken
 limit that the adviser hasn't overridden, and putting another trip over a limit without naming it.
+With no override, it's proved to refuse losing a further date in a window that's then short of a
+minimum.
 
 **Checked on every decision:** the trip fits on its earliest departure. No date is
 given until the moved trip has passed the same check as a booking.
 
 **Only tested:**
-- Against a slow, plain model (src/model.tests): where a window of months or a fixed year starts,
-  the local date on which the next trip leaves, and what the server replies to drawn bookings,
-  changes and overrides across time zones. That includes that a trip which fits is really saved,
-  and when it's marked as `overridden`.
+- Against a slow, plain model (src/model.tests): where a window of months or a fixed year starts
+  and how long it is, the local date on which the next trip leaves, and what the server replies to
+  drawn bookings, changes, overrides and counts across time zones. That includes that a trip which
+  fits is really saved, and when it's marked as `overridden`.
 - That no date before the earliest departure would do, against trying each date for drawn trips.
   NOTES.md says which dates a clock change can hide.
 - That a connection is refused without its times of day, on drawn requests in several spellings.
 - That an outsider's writes, and the replies about their own files, are the same with and without a
   client's trip and rule.
 - By examples: turning a request's local times into moments, the replies to a change of what's
-  ahead, the other routes, and the four quotas, each at its limit.
+  ahead, which rules are refused, the other routes, and the four quotas, each at its limit.
 - On the built server: that the longest trip gets its decision in time under each kind of rule, that
-  an override can name every trip on a full file, and that such a trip can then be shortened.
+  an override can name every trip on a full file, and that such a trip can then be shortened. That
+  file's count is read under 20 rules.
 - By simulation: races, crashes and retries.
