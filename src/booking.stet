@@ -185,8 +185,6 @@ fn Calendar.review_rule(self, rule_id: Str, rule: Rule) -> Finding {
     if is_over(rule, rule.spans(trip.itinerary), @spans(rule), day) {
       result.risks.any(risk => risk.trip_id == id)
     }
-  } by {
-    days.some_day_in(@spans(rule), rule.period.window_start(day), day + 1, day)
   }
 
   travel = Tally.of(@spans(rule))

@@ -51,8 +51,6 @@ fn count_on(rule_id: Str, rule: Rule, booked: [Span], day: TravelDay) -> Count {
   prove every last: Day {
     (days_in_window(rule.period, [one_day], last) > 0)
       == (rule.period.window_start(last) <= day <= last)
-  } by {
-    days.days_in_with([], one_day, rule.period.window_start(last), last + 1)
   }
 
   fullest = windows.fullest(rule, Tally.of([one_day]), travel)

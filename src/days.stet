@@ -109,8 +109,6 @@ pub fn Tally.runs(self, from: Int, until: Int) -> List<Span> {
 
   var runs = List<Span>()
   for day in from..until {
-    invariant are_runs_of(runs, @spans, from, day)
-
     if @count(day, day + 1) == 0 { continue }
 
     if runs.last()?.until == day {

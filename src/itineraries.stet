@@ -85,9 +85,6 @@ pub fn Itinerary.dates_of_legs(self, first_leg: Size, last_leg: Size) -> Span {
 
   var first = @legs[first_leg].first_day(), last = @legs[first_leg].last_day()
   for next in first_leg + 1..last_leg + 1 {
-    invariant any at in first_leg..next { first == @legs[at].first_day() }
-    invariant any at in first_leg..next { last == @legs[at].last_day() }
-
     first = min(first, @legs[next].first_day())
     last = max(last, @legs[next].last_day())
   }

@@ -213,8 +213,6 @@ pub fn Rule.spans(self, itinerary: Itinerary) -> List<Span> {
         and counts.spends(itinerary.legs[stop].arrival, itinerary.legs[stop + 1].departure, day) {
       counts.counts(visit, day)
     }
-  } by {
-    visit_has_stop(itinerary, @countries, visit, stop)
   }
 
   visits.filter_map(visit => @span(itinerary, visit))
@@ -283,12 +281,4 @@ proof fn visit_is_on_trip(trip: Itinerary, countries: [Country], visit: Visit) {
   require trip.is_visit(countries, visit)
   claim trip.dates().from <= visit.first_day and visit.last_day < trip.dates().until
   claim any leg in trip.legs { countries.has(leg.arrival.country) }
-}
-
-proof fn visit_has_stop(trip: Itinerary, countries: [Country], visit: Visit, stop: Int) {
-  require trip.is_visit(countries, visit) and visit.first_stop <= stop <= visit.last_stop
-
-  spec arrival = trip.legs[stop].arrival
-  claim visit.first_day <= arrival.day() and trip.legs[stop + 1].departure.day() <= visit.last_day
-  claim if arrival.day() == visit.first_day and arrival.starts_day { visit.starts_day }
 }
