@@ -113,11 +113,11 @@ dates don't hold the date.
 ## Limits to know of
 - A minimum takes a date on no trip as a full day outside, so travel that isn't entered is missed.
 - A sea voyage between two other countries loses nothing under a minimum.
-- A bare date at a passage's end is taken as 00:00, so a connection with its flights may look shorter
-  or longer than it is.
-- A minimum over months may be missed only in a shorter window that ends after a trip, as when a leap
-  day drops out. The booking is refused and `days_left` is negative, but no trip is named as at risk
-  or shown as `over_limit`.
+- A bare date at a passage's end is taken as 00:00, so a connection with its flights may look
+  shorter or longer than it is.
+- A minimum over months may be missed only in a shorter window that ends after a trip, as when a
+  leap day drops out. The booking is refused, and `days_left` shows the shortfall if it's saved, but
+  no trip is named as at risk or shown as `over_limit`.
 - An override needn't name an earlier trip that's over on none of its own days. That trip's
   `over_limit` stays empty, but a change that adds a day to it can be refused.
 - `leave_by` leaves no time to get home for the next trip. If that leaves on the same date, a flight
@@ -197,6 +197,6 @@ given until the moved trip has passed the same check as a booking.
 - By examples: turning a request's local times into moments, the replies to a change of what's
   ahead, which rules are refused, the other routes, and the four quotas, each at its limit.
 - On the built server: that the longest trip gets its decision in time under each kind of rule, that
-  an override can name every trip on a full file, and that such a trip can then be shortened. That
-  file's count is read under 20 rules.
+  an override can name every trip on a full file, and that such a trip can then be shortened.
+  That file's count is read under 20 rules.
 - By simulation: races, crashes and retries.

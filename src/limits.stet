@@ -234,6 +234,12 @@ pub fn Rule.spans_before(self, itinerary: Itinerary, stop: Size) -> List<Span> {
 // stop for home on a date. A connection is taken as a stay.
 pub fn Rule.stay(self, trip: Itinerary, stop: Size, leaves: TravelDay) -> Span {
   require stop < trip.legs.size - 1
+  claim every day: Int {
+    if @bound is :maximum(_, counts) {
+      (result.from <= day < result.until)
+        == counts.counts(trip.visit_so_far(@countries, stop).until(leaves), day)
+    }
+  }
 
   // A passage has lost its dates so far, and lands as long after it leaves as its last leg does.
   claim every first in 0..stop + 1, last in stop..trip.legs.size - 1 {

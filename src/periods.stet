@@ -28,7 +28,15 @@ pub fn Period.last_day(self) -> Day {
   if self is :dates(chosen) { chosen.through.day_number() } else { days.max_day }
 }
 
-pub fn Period.covers(self, day: Day) -> Bool { @first_day() <= day <= @last_day() }
+pub fn Period.covers(self, day: Day) -> Bool {
+  claim if self is :dates(chosen) {
+    result == (time.epoch_day(chosen.from) <= day <= time.epoch_day(chosen.through))
+  } else {
+    result
+  }
+
+  @first_day() <= day <= @last_day()
+}
 
 // No window has more days than this.
 pub fn Period.longest(self) -> Int {
