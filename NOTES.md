@@ -2,11 +2,10 @@
 
 ## Open questions
 Each of these says what happens today.
-- **Should a trip be at risk if a minimum is only missed after it ends?** Windows of months differ
-  in length. So 36 dates lost in the summer of 2028 leave 330 full days until February 29 drops out
-  of the window, in March 2029. Such a booking is refused, and `days_left` shows the shortfall. But
-  no window that ends on a trip's own day is over, so an override or a new rule names no trip, and
-  `over_limit` stays empty. The alternative is to name the last trip in the window that's short.
+- **Should only the adviser change the purpose of a trip that has begun?** Anyone on the file may,
+  since it doesn't change where the client has been. But the counts follow, so an assistant who
+  calls last month's work trip a family visit frees work days that were spent, and the adviser isn't
+  told. The alternative is 403 `adviser_only` when that takes a past day out of a rule's count.
 
 ## What must always hold
 1. Without my adviser's override, no booking or change adds a day to a window that's then over a
@@ -32,6 +31,8 @@ Each of these says what happens today.
 13. A date that I spend partly in a minimum's countries, or traveling to or from them, is never a
     full day outside, apart from a short connection that the rule lets off.
 14. The days that I'm shown are exactly those that my bookings are checked against.
+15. A rule for one purpose counts my trips of that purpose just as it would without one, and my
+    other trips not at all.
 
 ## Other rules
 - No rule names the client's home country, since its count would be too low. A client who moves
@@ -44,6 +45,10 @@ Each of these says what happens today.
 - A minimum has to fit the shortest window that could be checked. Some of those take in February
   2100, which has no leap day, so the most for 48 months is 1,460.
 - A rule never limits a date outside its chosen dates, so a change may add such a date freely.
+- A rule for one purpose has no say in a trip with the other: it doesn't refuse it, name it as at
+  risk, or limit its longest stay or its earliest departure. A minimum can't have a purpose.
+- A corrected purpose adds the trip's days to each rule for the new purpose. So by rule 1 it needs
+  an override if a window that holds one of them is then over, even though the legs are the same.
 - A midnight belongs to the day that it ends, and the time 00:00 to the date that it begins.
 - A stay that crosses time zones runs from the earliest local date of its arrivals and departures to
   the latest. Its first date is whole if one of those is at that date's first instant.
@@ -58,11 +63,15 @@ Each of these says what happens today.
 - A longest stay counts the dates of arrival and departure, and treats a connection as a stay. It
   ends by the date that the next trip leaves, with no time to get home for that trip. A minimum
   does count the dates lost on the way in and out. If nothing limits it, it runs to 2099-12-31.
-- A longest stay goes by the rules for its own country, in the windows that it touches. So a stop
-  has one even if an earlier stop is over a limit elsewhere.
+- A longest stay goes by the rules for its own country and purpose, in the windows that it touches.
+  So a stop has one even if an earlier stop is over a limit elsewhere.
 - A confirmed trip is at risk if a window that ends on one of its own days is over a limit. So an
   override needn't name an earlier trip that's over on none of its own days.
+- A minimum that's only missed after a trip ends, as when a leap day drops out of the window,
+  refuses the booking and shows in `days_left`, but puts no trip at risk or `over_limit`.
 - An earliest return, or a date to which a trip could be moved, shares no date with another trip.
+- An earliest return is for another trip with the purpose that was asked for. If a change to a trip
+  that has begun is refused, that trip's days count under the purpose that it's saved with.
 - An earliest return is counted from the trip's dates, so it can be before today.
 - An earliest departure keeps the trip's local times. It may pass over a date on which the trip fits
   only because a change of the clocks shortens a connection, and it's null if the clocks spoil a
