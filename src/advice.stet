@@ -1,7 +1,7 @@
 // What else the limits allow: how long each stay could last, and how soon the client could go.
 part longest_stay, earliest_dates
 
-import ./booking { Calendar, is_within_limit }
+import ./booking { Calendar, Trip, is_within_limit }
 import ./days { Day, Span, Tally, days_in, is_counted }
 import ./itineraries { Itinerary }
 import ./limits { Rule }
@@ -20,22 +20,25 @@ data Budget { rule: Rule, booked: List<Span>, used: Tally, can_run_out: Bool }
 
 // `taken` is the version of the trip that the client goes on, which a return comes after. If
 // there's none, a return is in place of the wanted trip.
-pub fn advise(calendar: Calendar, wanted: Itinerary, taken: Itinerary?) -> Advice {
-  claim result.stays.size == wanted.legs.size - 1
+pub fn advise(calendar: Calendar, wanted: Trip, taken: Trip?) -> Advice {
+  claim result.stays.size == wanted.itinerary.legs.size - 1
   claim every stop, stay in result.stays {
-    arrival = wanted.legs[stop].arrival
+    arrival = wanted.itinerary.legs[stop].arrival
     stay.country == arrival.country and stay.arrives == arrival.day()
   }
 
-  claim every stop, stay in result.stays { is_longest_stay(calendar, wanted, stop, stay.leave_by) }
+  claim every stop, stay in result.stays {
+    is_longest_stay(calendar, wanted.itinerary, stop, stay.leave_by)
+  }
 
   claim every stay in result.stays {
-    from = if taken is some(trip) { trip.dates().until } else { stay.arrives }
+    from = if taken is some(trip) { trip.itinerary.dates().until } else { stay.arrives }
     is_earliest_return(calendar, taken, stay.country, from, stay.earliest_return)
   }
 
   claim if result.earliest_departure is some(day) {
-    day >= wanted.start().day() and fits_after(calendar, wanted, day - wanted.start().day())
+    day >= wanted.itinerary.start().day()
+      and fits_after(calendar, wanted, day - wanted.itinerary.start().day())
   }
 
   busy = busy_days(calendar, taken)
@@ -44,33 +47,33 @@ pub fn advise(calendar: Calendar, wanted: Itinerary, taken: Itinerary?) -> Advic
     may_return(calendar, taken, country, day) == is_open(budgets, busy.spans, country, day)
   }
 
-  stays = List.filled_by(wanted.legs.size - 1, stop => {
-    arrival = wanted.legs[stop].arrival
-    from = if taken is some(trip) { trip.dates().until } else { arrival.day() }
+  stays = List.filled_by(wanted.itinerary.legs.size - 1, stop => {
+    arrival = wanted.itinerary.legs[stop].arrival
+    from = if taken is some(trip) { trip.itinerary.dates().until } else { arrival.day() }
     StayAdvice {
       country: arrival.country,
       arrives: arrival.day(),
-      leave_by: leave_by(calendar, budgets, wanted, stop),
+      leave_by: leave_by(calendar, budgets, wanted.itinerary, stop),
       earliest_return: earliest_day(budgets, busy, arrival.country, from),
     }
   })
 
   Advice {
     stays,
-    earliest_departure: delayed(wanted.start().day(), delay_to_fit(calendar, wanted)),
+    earliest_departure: delayed(wanted.itinerary.start().day(), delay_to_fit(calendar, wanted)),
   }
 }
 
-fn budgets_of(calendar: Calendar, taken: Itinerary?) -> List<Budget> {
+fn budgets_of(calendar: Calendar, taken: Trip?) -> List<Budget> {
   claim are_budgets_of(calendar, result)
   claim every budget in result {
     budget.used.spans
-      == if taken is some(trip) { budget.booked + budget.rule.spans(trip) } else { budget.booked }
+      == if taken is some(trip) { budget.booked + trip.spans(budget.rule) } else { budget.booked }
   }
 
   budgets = calendar.rules.map(((_, rule)) => {
     booked = calendar.spans(rule)
-    used = if taken is some(trip) { Tally.of(booked + rule.spans(trip)) } else { Tally.of(booked) }
+    used = if taken is some(trip) { Tally.of(booked + trip.spans(rule)) } else { Tally.of(booked) }
     Budget { rule, booked, used, can_run_out: rule.can_run_out() }
   })
 

@@ -2,25 +2,27 @@ import ./days { date_of }
 import ./drawn { Limit, Tour }
 import ./model
 import ./limits { Counting }
-import ./samples { calendar_of, europe, itinerary, round_trip }
+import ./samples { calendar_of, europe, itinerary, trip_of, trip_to }
 
 fn shown(day: Day?) -> Text {
   if day is some(known) { "{date_of(known)}" } else { "never" }
 }
 
-fn Itinerary.taken_if(self, is_taken: Bool) -> Itinerary? {
+fn trip_with(legs: [Str]) -> Trip { trip_of(itinerary(legs)) }
+
+fn Trip.taken_if(self, is_taken: Bool) -> Trip? {
   if is_taken { self } else { none }
 }
 
 test "90 days in Europe are followed by 90 days out" {
-  trip = round_trip("FR", "2027-01-01", "2027-03-31")
+  trip = trip_to("FR", "2027-01-01", "2027-03-31")
   advice = advise(calendar_of([europe()], []), trip, trip)
   expect shown(advice.stays[0].leave_by) == "2027-03-31"
   expect shown(advice.stays[0].earliest_return) == "2027-06-30"
 }
 
 test "a stop's longest stay allows for the stops before it" {
-  tour = itinerary([
+  tour = trip_with([
     "AE 2027-06-01T08:00 > FR 2027-06-01T13:00",
     "FR 2027-06-04T08:00 > GB 2027-06-04T10:00",
     "GB 2027-06-10T08:00 > IT 2027-06-10T11:00",
@@ -37,7 +39,7 @@ type Offset = Int where 0 <= it <= 40
 
 const base = 21_000
 
-fn in_france(first: Day, last: Day) -> Itinerary { round_trip("FR", shown(first), shown(last)) }
+fn in_france(first: Day, last: Day) -> Trip { trip_to("FR", shown(first), shown(last)) }
 
 test "advice is what trying each date in turn finds" (
   booked: [(Offset, Few); 3],
@@ -71,7 +73,7 @@ test "advice is what trying each date in turn finds" (
 }
 
 test "a longest stay allows for a date that was already reached further east" {
-  trip = itinerary([
+  trip = trip_with([
     "AE 2027-06-01T08:00 > FR 2027-06-01T13:00",
     "FR 2027-06-03T00:10 > PT 2027-06-02T23:50 Europe/Lisbon",
     "PT 2027-06-05T08:00 Europe/Lisbon > AE 2027-06-05T19:00",
@@ -81,7 +83,7 @@ test "a longest stay allows for a date that was already reached further east" {
 }
 
 test "a longest stay doesn't depend on the legs that it would replace" {
-  trip = itinerary([
+  trip = trip_with([
     "AE 2027-06-01T19:00 > FR 2027-06-02T00:05",
     "FR 2027-06-02T00:20 > PT 2027-06-01T23:50 Europe/Lisbon",
     "PT 2027-06-05T08:00 Europe/Lisbon > AE 2027-06-05T19:00",
@@ -90,14 +92,14 @@ test "a longest stay doesn't depend on the legs that it would replace" {
   expect shown(advise(calendar_of([three_days], []), trip, none).stays[0].leave_by) == "2027-06-04"
 }
 
-fn departure_told(rules: [Rule], trips: [Itinerary], wanted: Itinerary) -> Text {
+fn departure_told(rules: [Rule], trips: [Trip], wanted: Trip) -> Text {
   shown(advise(calendar_of(rules, trips), wanted, none).earliest_departure)
 }
 
 // Paris is left on the next date, at half an hour short of a day by its clocks. They go back on
 // 2027-10-31, which makes that 24.5 hours.
-fn by_way_of_paris(date: Str, next_date: Str) -> Itinerary {
-  itinerary([
+fn by_way_of_paris(date: Str, next_date: Str) -> Trip {
+  trip_with([
     "AE {date}T08:00 > FR {date}T12:00 transit",
     "FR {next_date}T11:30 > GB {next_date}T12:00",
     "GB {next_date}T14:00 > AE {next_date}T23:50",
@@ -105,7 +107,7 @@ fn by_way_of_paris(date: Str, next_date: Str) -> Itinerary {
 }
 
 test "an earliest departure isn't a date on which the clocks make a connection too long" {
-  in_the_way = round_trip("GB", "2027-10-20", "2027-10-29")
+  in_the_way = trip_to("GB", "2027-10-20", "2027-10-29")
   wanted = by_way_of_paris("2027-10-25", "2027-10-26")
   expect departure_told([europe(0)], [in_the_way], wanted) == "2027-10-31"
 }
@@ -118,8 +120,8 @@ test "a trip that's refused only for a clock change can leave the next day" {
 const never_in_france = Rule { ..europe(), bound: :minimum(180) }
 
 // With its flights, the connection in Paris is 23.5 hours, unless the clocks change during it.
-fn from_london_to_zurich(home: Str, date: Str, next_date: Str) -> Itinerary {
-  itinerary([
+fn from_london_to_zurich(home: Str, date: Str, next_date: Str) -> Trip {
+  trip_with([
     "AE {home}T04:00 > GB {home}T09:00",
     "GB {date}T12:00 > FR {date}T14:00 transit",
     "FR {next_date}T11:30 > CH {next_date}T12:30",
@@ -134,7 +136,7 @@ test "a passage that's too long only for a clock change can leave the next day" 
 
 test "a clock change at the stop before a passage doesn't hide the earliest departure" {
   wanted = from_london_to_zurich("2027-10-29", "2027-11-02", "2027-11-03")
-  in_the_way = round_trip("GB", "2027-10-20", "2027-11-10")
+  in_the_way = trip_to("GB", "2027-10-20", "2027-11-10")
   expect departure_told([never_in_france], [in_the_way], wanted) == "2027-11-11"
 }
 
@@ -143,37 +145,37 @@ test "an earliest departure goes by the season in which a passage is shorter" {
   rule = Rule { ..never_in_france, transit_hours: 32 }
   expect departure_told([rule], [], by_way_of_paris("2027-10-30", "2027-10-31")) == "2028-03-25"
 
-  in_the_way = round_trip("GB", "2027-03-20", "2027-03-30")
+  in_the_way = trip_to("GB", "2027-03-20", "2027-03-30")
   wanted = by_way_of_paris("2027-03-27", "2027-03-28")
   expect departure_told([rule], [in_the_way], wanted) == "2027-03-31"
 }
 
 test "an earliest departure doesn't land at a time that the clocks skip" {
-  wanted = itinerary([
+  wanted = trip_with([
     "AE 2027-03-25T00:10 > FR 2027-03-25T02:30",
     "FR 2027-03-25T12:00 > AE 2027-03-25T23:00",
   ])
-  expect departure_told([], [round_trip("GB", "2027-03-20", "2027-03-27")], wanted) == "2027-03-29"
+  expect departure_told([], [trip_to("GB", "2027-03-20", "2027-03-27")], wanted) == "2027-03-29"
 }
 
 test "an earliest departure waits for the season in which a connection is short enough" {
   // Arizona has no summer time, so this is 23.5 hours in summer and 24.5 in winter.
-  wanted = itinerary([
+  wanted = trip_with([
     "AE 2027-10-05T10:00 > US 2027-10-05T15:00 America/Phoenix transit",
     "US 2027-10-06T17:30 America/New_York > AE 2027-10-07T15:00",
   ])
   (no_days, in_the_way) =
-    (Rule { ..europe(0), countries: ["US"] }, round_trip("GB", "2027-10-01", "2027-11-10"))
+    (Rule { ..europe(0), countries: ["US"] }, trip_to("GB", "2027-10-01", "2027-11-10"))
   expect departure_told([no_days], [in_the_way], wanted) == "2028-03-11"
 }
 
 test "there's no earliest departure once a zone's change has spoiled the trip for good" {
   // Moscow's clocks fell an hour behind Dubai's on 2014-10-26, and have stayed there.
-  wanted = itinerary([
+  wanted = trip_with([
     "AE 2014-01-05T10:00 > RU 2014-01-05T15:00 Europe/Moscow",
     "RU 2014-01-06T15:00 Europe/Moscow > AE 2014-01-06T15:30",
   ])
-  expect departure_told([], [round_trip("GB", "2014-01-01", "2014-10-30")], wanted) == "never"
+  expect departure_told([], [trip_to("GB", "2014-01-01", "2014-10-30")], wanted) == "never"
 }
 
 test "an earliest departure waits for a trip that gets home in another time zone" {
@@ -185,7 +187,7 @@ test "an earliest departure waits for a trip that gets home in another time zone
     "CA 2027-06-02T01:00 America/Toronto > FR 2027-06-02T14:00",
     "FR 2027-06-05T10:00 > CA 2027-06-05T13:00 America/Toronto",
   ]
-  trips = [first, second].map(legs => Itinerary(legs.map(text => samples.leg(text)), "CA"))
+  trips = [first, second].map(legs => trip_of(Itinerary(legs.map(text => samples.leg(text)), "CA")))
   expect departure_told([], trips[..1], trips[1]) == "2027-06-03"
 }
 
@@ -198,12 +200,12 @@ test "each stop's longest stay is within the limits, and a day more isn't" (
   asked: Tour,
   is_taken: Bool,
 ) {
-  (rules, trips) = (limits.map(limit => limit.rule()), booked.map(tour => tour.itinerary()))
-  wanted = asked.itinerary()
+  (rules, trips) = (limits.map(limit => limit.rule()), booked.map(tour => tour.trip()))
+  wanted = asked.trip()
   stays = advise(calendar_of(rules, trips), wanted, wanted.taken_if(is_taken)).stays
   expect stays.size == asked.stops.size
   for stop, stay in stays {
-    arrival = wanted.legs[stop].arrival
+    arrival = wanted.itinerary.legs[stop].arrival
     expect stay.country == arrival.country and stay.arrives == model.day_of(arrival)
 
     free_until = model.last_free_day(trips, arrival) else stay.arrives - 1
@@ -213,11 +215,17 @@ test "each stop's longest stay is within the limits, and a day more isn't" (
     // A drawn rule that allows 100 days in a row allows any number.
     if stay.leave_by is not none {
       expect told >= stay.arrives
-      expect model.may_stay(rules, trips, wanted.legs, stop, min(told, stay.arrives + 100))
+      expect model.may_stay(
+        rules,
+        trips,
+        wanted.itinerary.legs,
+        stop,
+        min(told, stay.arrives + 100),
+      )
     }
 
     if told < free_until {
-      expect not model.may_stay(rules, trips, wanted.legs, stop, told + 1)
+      expect not model.may_stay(rules, trips, wanted.itinerary.legs, stop, told + 1)
     }
   }
 }
@@ -232,20 +240,20 @@ test "each stop's earliest return is the first free date with a day to spare" (
   version: Taken,
 ) {
   rules = limits.map(limit => limit.rule())
-  var trips = booked.map(tour => tour.itinerary())
-  wanted = asked.itinerary()
-  taken: Itinerary? = match version {
+  var trips = booked.map(tour => tour.trip())
+  wanted = asked.trip()
+  taken: Trip? = match version {
     :neither => none
     :as_asked => copy wanted
-    :as_saved(tour) => tour.itinerary()
+    :as_saved(tour) => tour.trip()
   }
 
   stays = advise(calendar_of(rules, trips), wanted, taken).stays
   if taken is some(trip) { trips.push(trip) }
 
   for stop, stay in stays {
-    arrival = wanted.legs[stop].arrival
-    from = if taken is some(trip) { model.day_after(trip) } else { model.day_of(arrival) }
+    arrival = wanted.itinerary.legs[stop].arrival
+    from = if taken is some(trip) { model.day_after(trip.itinerary) } else { model.day_of(arrival) }
     expect stay.earliest_return.map(day => Int(day))
       == model.first_free_day(rules, trips, arrival.country, from)
   }
@@ -257,15 +265,15 @@ test "the earliest departure is the first free date on which the trip fits" (
   asked: Tour,
   is_overridden: Bool,
 ) {
-  (rules, trips) = (limits.map(limit => limit.rule()), booked.map(tour => tour.itinerary()))
-  wanted = asked.itinerary()
+  (rules, trips) = (limits.map(limit => limit.rule()), booked.map(tour => tour.trip()))
+  wanted = asked.trip()
   fits = model.fits(rules, trips, wanted)
   told = advise(
     calendar_of(rules, trips),
     wanted,
     wanted.taken_if(fits or is_overridden),
   ).earliest_departure
-  delay = told.map(day => day - model.day_of(wanted.start()))
+  delay = told.map(day => day - model.day_of(wanted.itinerary.start()))
   if fits {
     expect delay == 0
     return
@@ -274,15 +282,16 @@ test "the earliest departure is the first free date on which the trip fits" (
   if delay is some(days) {
     expect model.moved(wanted, days) is some(later)
       and model.fits(rules, trips, later)
-      and not trips.any(trip => model.share_a_date(trip, later))
+      and not trips.any(trip => model.share_a_date(trip.itinerary, later.itinerary))
   }
 
   // A date that fits may be passed over only if a change of the clocks shortens a connection.
   for fewer in 0..min(delay else 100, 100) {
     sooner = model.moved(wanted, fewer) else continue
-    expect trips.any(trip => model.share_a_date(trip, sooner))
-      or model.has_shortened_connection(wanted, sooner)
-      or (limits.any(limit => limit.is_minimum) and model.has_shortened_passage(wanted, sooner))
+    expect trips.any(trip => model.share_a_date(trip.itinerary, sooner.itinerary))
+      or model.has_shortened_connection(wanted.itinerary, sooner.itinerary)
+      or (limits.any(limit => limit.is_minimum)
+        and model.has_shortened_passage(wanted.itinerary, sooner.itinerary))
       or not model.fits(rules, trips, sooner)
   }
 }

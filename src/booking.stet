@@ -14,17 +14,19 @@ pub data Trip {
   accepted_risks: List<Text> = [],  // The trips that it put at risk, which the adviser named.
 }
 
+// The days of this trip that a rule counts.
+pub fn Trip.spans(self, rule: Rule) -> List<Span> { rule.spans(@itinerary) }
+
 // What a request is checked against: one client's rules and confirmed trips, each with its id.
 pub data Calendar { rules: List<(Text, Rule)>, trips: List<(Text, Trip)> }
 
 // The days of the confirmed trips that a rule counts.
 pub fn Calendar.spans(self, rule: Rule) -> List<Span> {
   claim every day: Int {
-    is_counted(result, day)
-      == any (_, trip) in @trips { is_counted(rule.spans(trip.itinerary), day) }
+    is_counted(result, day) == any (_, trip) in @trips { is_counted(trip.spans(rule), day) }
   }
 
-  @trips.flat_map(((_, trip)) => rule.spans(trip.itinerary))
+  @trips.flat_map(((_, trip)) => trip.spans(rule))
 }
 
 // A confirmed trip that would be over a limit on the last day of `window`.
@@ -66,16 +68,15 @@ pub fn Verdict.risks_among(self, accepted: [Text]) -> List<Text> {
 
 // Whether a trip may be saved beside these, in place of `saved` if it's a change. The store asks
 // this of every trip that changes.
-pub fn Calendar.admits(self, trip: Trip, saved: Trip?, by_adviser: Bool) -> Bool {
-  spec wanted = trip.itinerary
-  spec is_excused = trip.is_overridden and by_adviser
-  spec is_allowed_change = saved is some(was) and @allows_change(was.itinerary, wanted)
+pub fn Calendar.admits(self, wanted: Trip, saved: Trip?, by_adviser: Bool) -> Bool {
+  spec is_excused = wanted.is_overridden and by_adviser
+  spec is_allowed_change = saved is some(was) and @allows_change(was, wanted)
   claim if @check(wanted).fits() or is_allowed_change { result }
 
   // The client is never on two trips at once.
   claim every (_, other) in @trips, moment: Moment {
     if result {
-      not (wanted.is_away(moment) and other.itinerary.is_away(moment))
+      not (wanted.itinerary.is_away(moment) and other.itinerary.is_away(moment))
     }
   }
 
@@ -83,63 +84,64 @@ pub fn Calendar.admits(self, trip: Trip, saved: Trip?, by_adviser: Bool) -> Bool
   // to name.
   claim every (_, rule) in @rules {
     if result and not is_allowed_change and not is_excused {
-      is_within_limit(rule, @spans(rule), rule.spans(wanted))
+      is_within_limit(rule, @spans(rule), wanted.spans(rule))
     }
   }
 
   claim every (id, other) in @trips {
     if result and not is_allowed_change and @is_pushed_over(other, wanted) {
-      is_excused and trip.accepted_risks.has(id)
+      is_excused and wanted.accepted_risks.has(id)
     }
   }
 
   // With no override, no further date is lost in a window that's then short of a minimum.
   claim every (_, rule) in @rules, last: Day, day: Int {
-    was_lost = saved is some(was) and is_counted(rule.spans(was.itinerary), day)
+    was_lost = saved is some(was) and is_counted(was.spans(rule), day)
     if result
         and not is_excused
         and rule.bound is :minimum(days_outside)
-        and is_counted(rule.spans(wanted), day)
+        and is_counted(wanted.spans(rule), day)
         and not was_lost
         and rule.period.window_start(last) <= day <= last {
-      lost = days_in_window(rule.period, @spans(rule) + rule.spans(wanted), last)
+      lost = days_in_window(rule.period, @spans(rule) + wanted.spans(rule), last)
       rule.period.length(last) - lost >= days_outside
     }
   } by {
-    days.some_day_in(rule.spans(wanted), rule.period.window_start(last), last + 1, day)
+    days.some_day_in(wanted.spans(rule), rule.period.window_start(last), last + 1, day)
   }
 
-  verdict = @check(trip.itinerary)
+  verdict = @check(wanted)
   verdict.fits()
-    or (trip.is_overridden and by_adviser and verdict.yields_to(trip.accepted_risks))
-    or (saved is some(was) and @allows_change(was.itinerary, trip.itinerary))
+    or (wanted.is_overridden and by_adviser and verdict.yields_to(wanted.accepted_risks))
+    or (saved is some(was) and @allows_change(was, wanted))
 }
 
 // Whether a trip may be changed with no override, though it may still be over a limit.
-pub fn Calendar.allows_change(self, saved: Itinerary, wanted: Itinerary) -> Bool {
+pub fn Calendar.allows_change(self, saved: Trip, wanted: Trip) -> Bool {
   claim result
-    == ((every (_, trip) in @trips { not trip.itinerary.overlaps(wanted) })
+    == ((every (_, trip) in @trips { not trip.itinerary.overlaps(wanted.itinerary) })
       and every (_, rule) in @rules {
-        adds_within_limit(rule, @spans(rule), rule.spans(saved), rule.spans(wanted))
+        adds_within_limit(rule, @spans(rule), saved.spans(rule), wanted.spans(rule))
       })
 
   // No window is put over a limit, or further over one.
   claim every (_, rule) in @rules, last: Day {
-    had = days_in_window(rule.period, @spans(rule) + rule.spans(saved), last)
-    has = days_in_window(rule.period, @spans(rule) + rule.spans(wanted), last)
+    had = days_in_window(rule.period, @spans(rule) + saved.spans(rule), last)
+    has = days_in_window(rule.period, @spans(rule) + wanted.spans(rule), last)
     if result { has <= max(had, rule.max_days(last)) }
   } by {
     days.no_more_days_in(
-      @spans(rule) + rule.spans(wanted),
-      @spans(rule) + rule.spans(saved),
+      @spans(rule) + wanted.spans(rule),
+      @spans(rule) + saved.spans(rule),
       rule.period.window_start(last),
       last + 1,
     )
   }
 
-  not @trips.any(((_, trip)) => trip.itinerary.overlaps(wanted)) and @rules.all(((_, rule)) => {
-    has_room_for_change(rule, @spans(rule), rule.spans(saved), rule.spans(wanted))
-  })
+  not @trips.any(((_, trip)) => trip.itinerary.overlaps(wanted.itinerary))
+    and @rules.all(((_, rule)) => {
+      has_room_for_change(rule, @spans(rule), saved.spans(rule), wanted.spans(rule))
+    })
 }
 
 fn has_room_for_change(rule: Rule, booked: [Span], saved: [Span], wanted: [Span]) -> Bool {
@@ -169,7 +171,7 @@ spec fn adds_within_limit(rule: Rule, booked: [Span], saved: [Span], wanted: [Sp
 // How the confirmed trips stand with each rule. An override or a new rule can put them over.
 pub fn Calendar.review(self) -> List<Finding> {
   claim every (rule_id, rule) in @rules, (id, trip) in @trips, day: Day {
-    if is_over(rule, rule.spans(trip.itinerary), @spans(rule), day) {
+    if is_over(rule, trip.spans(rule), @spans(rule), day) {
       any finding in result {
         finding.rule_id == rule_id and finding.risks.any(risk => risk.trip_id == id)
       }
@@ -182,7 +184,7 @@ pub fn Calendar.review(self) -> List<Finding> {
 fn Calendar.review_rule(self, rule_id: Str, rule: Rule) -> Finding {
   claim result.rule_id == rule_id
   claim every (id, trip) in @trips, day: Day {
-    if is_over(rule, rule.spans(trip.itinerary), @spans(rule), day) {
+    if is_over(rule, trip.spans(rule), @spans(rule), day) {
       result.risks.any(risk => risk.trip_id == id)
     }
   }
@@ -193,12 +195,12 @@ fn Calendar.review_rule(self, rule_id: Str, rule: Rule) -> Finding {
   Finding { rule_id, rule, fullest, is_broken: not risks.is_empty(), risks }
 }
 
-pub fn Calendar.check(self, wanted: Itinerary) -> Verdict {
+pub fn Calendar.check(self, wanted: Trip) -> Verdict {
   claim result.overlaps.is_empty()
-    == every (_, trip) in @trips { not trip.itinerary.overlaps(wanted) }
+    == every (_, trip) in @trips { not trip.itinerary.overlaps(wanted.itinerary) }
   claim result.fits()
     == (result.overlaps.is_empty()
-      and every (_, rule) in @rules { is_within_limit(rule, @spans(rule), rule.spans(wanted)) })
+      and every (_, rule) in @rules { is_within_limit(rule, @spans(rule), wanted.spans(rule)) })
 
   // No confirmed trip is put over a limit without being named, and only one that's over is named.
   claim every (id, trip) in @trips {
@@ -208,17 +210,12 @@ pub fn Calendar.check(self, wanted: Itinerary) -> Verdict {
   claim every finding in result.findings, risk in finding.risks {
     any (id, trip) in @trips, (_, rule) in @rules {
       id == risk.trip_id
-        and is_over(
-          rule,
-          rule.spans(trip.itinerary),
-          @spans(rule) + rule.spans(wanted),
-          risk.window.last,
-        )
+        and is_over(rule, trip.spans(rule), @spans(rule) + wanted.spans(rule), risk.window.last)
     }
   }
 
   Verdict {
-    overlaps: @trips.filter_map(((id, trip)) => if trip.itinerary.overlaps(wanted) {
+    overlaps: @trips.filter_map(((id, trip)) => if trip.itinerary.overlaps(wanted.itinerary) {
       some(copy id)
     } else {
       none
@@ -237,11 +234,11 @@ pub spec fn is_within_limit(rule: Rule, booked: [Span], wanted: [Span]) -> Bool 
 }
 
 // The changed trip overlaps no other, and no rule counts a day of it that `saved` didn't have.
-pub spec fn Calendar.is_harmless(self, saved: Itinerary, wanted: Itinerary) -> Bool {
-  (every (_, trip) in @trips { not trip.itinerary.overlaps(wanted) })
+pub spec fn Calendar.is_harmless(self, saved: Trip, wanted: Trip) -> Bool {
+  (every (_, trip) in @trips { not trip.itinerary.overlaps(wanted.itinerary) })
     and every (_, rule) in @rules, day: Day {
-      if rule.period.covers(day) and is_counted(rule.spans(wanted), day) {
-        is_counted(rule.spans(saved), day)
+      if rule.period.covers(day) and is_counted(wanted.spans(rule), day) {
+        is_counted(saved.spans(rule), day)
       }
     }
 }
@@ -255,9 +252,9 @@ spec fn is_pushed_over(rule: Rule, trip: [Span], booked: [Span], wanted: [Span])
   }
 }
 
-spec fn Calendar.is_pushed_over(self, trip: Trip, wanted: Itinerary) -> Bool {
+spec fn Calendar.is_pushed_over(self, trip: Trip, wanted: Trip) -> Bool {
   any (_, rule) in @rules {
-    is_pushed_over(rule, rule.spans(trip.itinerary), @spans(rule), rule.spans(wanted))
+    is_pushed_over(rule, trip.spans(rule), @spans(rule), wanted.spans(rule))
   }
 }
 
@@ -269,12 +266,12 @@ spec fn is_over(rule: Rule, trip: [Span], travel: [Span], day: Day) -> Bool {
     and days_in_window(rule.period, travel, day) > rule.max_days(day)
 }
 
-fn Calendar.check_rule(self, rule_id: Str, rule: Rule, wanted: Itinerary) -> Finding {
-  claim result.is_broken == not is_within_limit(rule, @spans(rule), rule.spans(wanted))
+fn Calendar.check_rule(self, rule_id: Str, rule: Rule, wanted: Trip) -> Finding {
+  claim result.is_broken == not is_within_limit(rule, @spans(rule), wanted.spans(rule))
 
   // No confirmed trip is put over the limit without being named.
   claim every (id, trip) in @trips {
-    if is_pushed_over(rule, rule.spans(trip.itinerary), @spans(rule), rule.spans(wanted)) {
+    if is_pushed_over(rule, trip.spans(rule), @spans(rule), wanted.spans(rule)) {
       result.is_broken and result.risks.any(risk => risk.trip_id == id)
     }
   }
@@ -282,16 +279,11 @@ fn Calendar.check_rule(self, rule_id: Str, rule: Rule, wanted: Itinerary) -> Fin
   claim every risk in result.risks {
     any (id, trip) in @trips {
       id == risk.trip_id
-        and is_over(
-          rule,
-          rule.spans(trip.itinerary),
-          @spans(rule) + rule.spans(wanted),
-          risk.window.last,
-        )
+        and is_over(rule, trip.spans(rule), @spans(rule) + wanted.spans(rule), risk.window.last)
     }
   }
 
-  (booked, asked) = (@spans(rule), rule.spans(wanted))
+  (booked, asked) = (@spans(rule), wanted.spans(rule))
   prove every day: Day {
     days_in_window(rule.period, booked + asked, day)
       <= days_in_window(rule.period, booked, day) + days_in_window(rule.period, asked, day)
@@ -307,7 +299,7 @@ fn Calendar.check_rule(self, rule_id: Str, rule: Rule, wanted: Itinerary) -> Fin
 // The confirmed trips that are over the limit in a window that holds a day of `cause`.
 fn Calendar.risks(self, rule: Rule, travel: Tally, cause: Tally) -> List<Risk> {
   @trips.filter_map(((trip_id, trip)) => {
-    spans = rule.spans(trip.itinerary)
+    spans = trip.spans(rule)
     Risk { trip_id, window: try windows.first_breach(rule, spans, travel, cause) }
   })
 }

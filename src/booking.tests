@@ -1,24 +1,24 @@
 import ./drawn { Limit, Tour, Tweak }
 import ./model
 import ./periods { MonthAndDay }
-import ./samples { calendar_of, europe, itinerary, round_trip }
+import ./samples { calendar_of, europe, itinerary, trip_of, trip_to }
 
 test "the last day that's allowed fits, and one more doesn't" {
-  calendar = calendar_of([europe()], [round_trip("IT", "2027-01-01", "2027-03-01")])
-  expect calendar.check(round_trip("FR", "2027-04-01", "2027-04-30")).fits()
-  expect not calendar.check(round_trip("FR", "2027-04-01", "2027-05-01")).fits()
+  calendar = calendar_of([europe()], [trip_to("IT", "2027-01-01", "2027-03-01")])
+  expect calendar.check(trip_to("FR", "2027-04-01", "2027-04-30")).fits()
+  expect not calendar.check(trip_to("FR", "2027-04-01", "2027-05-01")).fits()
 }
 
 test "a trip that's within the limit itself is refused if it puts a later one over" {
   calendar = calendar_of(
     [europe()],
     [
-      round_trip("IT", "2027-03-01", "2027-03-02"),
-      round_trip("IT", "2027-06-01", "2027-08-19"),
-      round_trip("IT", "2028-06-01", "2028-06-05"),
+      trip_to("IT", "2027-03-01", "2027-03-02"),
+      trip_to("IT", "2027-06-01", "2027-08-19"),
+      trip_to("IT", "2028-06-01", "2028-06-05"),
     ],
   )
-  verdict = calendar.check(round_trip("FR", "2027-04-01", "2027-04-10"))
+  verdict = calendar.check(trip_to("FR", "2027-04-01", "2027-04-10"))
   expect not verdict.fits()
   [risk] = verdict.findings[0].risks else panic("one trip is at risk")
   expect risk.trip_id == "2027-06-01" and "{days.date_of(risk.window.last)}" == "2027-08-18"
@@ -27,8 +27,8 @@ test "a trip that's within the limit itself is refused if it puts a later one ov
 test "a trip has to fit every rule" {
   tax_year = europe(5, :year_from(MonthAndDay { month: 4, day: 6 }), :midnights)
   calendar = calendar_of([europe(), tax_year], [])
-  expect calendar.check(round_trip("FR", "2027-04-01", "2027-04-11")).fits()
-  expect not calendar.check(round_trip("FR", "2027-04-02", "2027-04-12")).fits()
+  expect calendar.check(trip_to("FR", "2027-04-01", "2027-04-11")).fits()
+  expect not calendar.check(trip_to("FR", "2027-04-02", "2027-04-12")).fits()
 }
 
 test "a date that two trips share counts once" {
@@ -40,19 +40,19 @@ test "a date that two trips share counts once" {
     "AE 2027-06-02T15:00 > FR 2027-06-02T20:00",
     "FR 2027-06-03T09:00 > AE 2027-06-03T18:00",
   ])
-  expect calendar_of([europe(3)], [morning]).check(evening).fits()
+  expect calendar_of([europe(3)], [trip_of(morning)]).check(trip_of(evening)).fits()
 }
 
 test "an overstay stops only the trips whose windows it's in" {
-  calendar = calendar_of([europe()], [round_trip("IT", "2026-01-01", "2026-05-01")])
-  expect not calendar.check(round_trip("FR", "2026-06-01", "2026-06-01")).fits()
-  expect calendar.check(round_trip("GB", "2026-06-01", "2026-06-01")).fits()
-  expect calendar.check(round_trip("FR", "2027-06-01", "2027-06-01")).fits()
+  calendar = calendar_of([europe()], [trip_to("IT", "2026-01-01", "2026-05-01")])
+  expect not calendar.check(trip_to("FR", "2026-06-01", "2026-06-01")).fits()
+  expect calendar.check(trip_to("GB", "2026-06-01", "2026-06-01")).fits()
+  expect calendar.check(trip_to("FR", "2027-06-01", "2027-06-01")).fits()
 }
 
 test "nobody is on two trips at once" {
-  calendar = calendar_of([], [round_trip("IT", "2027-06-01", "2027-06-10")])
-  verdict = calendar.check(round_trip("GB", "2027-06-04", "2027-06-05"))
+  calendar = calendar_of([], [trip_to("IT", "2027-06-01", "2027-06-10")])
+  verdict = calendar.check(trip_to("GB", "2027-06-04", "2027-06-05"))
   expect not verdict.fits() and verdict.overlaps == ["2027-06-01"]
 }
 
@@ -62,9 +62,9 @@ test "a change is allowed just when the plain model finds no day too many" (
   before: Tour,
   tweak: Tweak,
 ) {
-  (rules, trips) = ([limit.tightened().rule()], [booked.itinerary()])
-  (saved, wanted) = (before.itinerary(), before.tweaked(tweak).itinerary())
+  (rules, trips) = ([limit.tightened().rule()], [booked.trip()])
+  (saved, wanted) = (before.trip(), before.tweaked(tweak).trip())
   expect calendar_of(rules, trips).allows_change(saved, wanted)
-    == not (model.overlap(trips[0], wanted)
+    == not (model.overlap(trips[0].itinerary, wanted.itinerary)
       or model.adds_a_day_too_many(rules, trips, saved, wanted))
 }

@@ -7,8 +7,8 @@ test "a count has the days that the plain model counts" (
   tours: [Tour; 3],
   offset: Offset,
 ) {
-  (rules, trips) = (limits.map(limit => limit.rule()), tours.map(tour => tour.itinerary()))
-  on = model.day_of(trips[0].start()) + offset - 5
+  (rules, trips) = (limits.map(limit => limit.rule()), tours.map(tour => tour.trip()))
+  on = model.day_of(trips[0].itinerary.start()) + offset - 5
   counts = counts_on(calendar_of(rules, trips), on)
   expect counts.map(count => copy count.rule)
     == rules.filter(rule => model.is_in_window(rule.period, on, on))

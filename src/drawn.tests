@@ -3,10 +3,12 @@
 import time { Date }
 import tzdata
 import zone { Zone }
+import ./booking { Trip }
 import ./itineraries { Itinerary, Leg }
 import ./limits { Counting, Rule }
 import ./periods { ChosenDates, MonthAndDay, Period }
 import ./places { Country, Waypoint }
+import ./samples { trip_of }
 
 pub table Place | country: Str | zone: Str {
   paris         | "FR"         | "Europe/Paris"
@@ -73,6 +75,8 @@ pub fn Tour.itinerary(self) -> Itinerary {
   legs.push(Leg { departure, arrival: Place.dubai.after(departure.at, :half_hour) })
   Itinerary(legs, "AE")
 }
+
+pub fn Tour.trip(self) -> Trip { trip_of(@itinerary()) }
 
 // A change that leaves most of a tour as it is. A number picks one of its stops.
 pub type Tweak = same | skip_last_stop | add_stop(Stop) | stay(Few, Wait) | leave_a_day_later

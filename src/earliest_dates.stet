@@ -5,7 +5,7 @@ part of advice
 // can't return in this century.
 spec fn is_earliest_return(
   calendar: Calendar,
-  taken: Itinerary?,
+  taken: Trip?,
   country: Country,
   from: Day,
   first_day: Day?,
@@ -19,22 +19,22 @@ spec fn is_earliest_return(
 }
 
 // Each earliest return is after the trip, and has a day to spare with the trip's days counted.
-pub spec fn Advice.allows_for(self, calendar: Calendar, trip: Itinerary) -> Bool {
+pub spec fn Advice.allows_for(self, calendar: Calendar, trip: Trip) -> Bool {
   (every stay in @stays, (_, rule) in calendar.rules {
     if stay.earliest_return is some(day) and rule.countries.has(stay.country) {
-      has_day_to_spare(rule, calendar.spans(rule) + rule.spans(trip), day)
+      has_day_to_spare(rule, calendar.spans(rule) + trip.spans(rule), day)
     }
   })
     and every stay in @stays {
-      if stay.earliest_return is some(day) { day >= trip.dates().until }
+      if stay.earliest_return is some(day) { day >= trip.itinerary.dates().until }
     }
 }
 
 // No trip is on that date, and every rule for the country has a day to spare.
-spec fn may_return(calendar: Calendar, taken: Itinerary?, country: Country, day: Day) -> Bool {
+spec fn may_return(calendar: Calendar, taken: Trip?, country: Country, day: Day) -> Bool {
   not is_away_on(calendar, taken, day) and every (_, rule) in calendar.rules {
     used = if taken is some(trip) {
-      calendar.spans(rule) + rule.spans(trip)
+      calendar.spans(rule) + trip.spans(rule)
     } else {
       calendar.spans(rule)
     }
@@ -69,18 +69,18 @@ pub proof fn spare_day_fits(rule: Rule, used: [Span], day: TravelDay) {
   }
 }
 
-fn busy_days(calendar: Calendar, taken: Itinerary?) -> Tally {
+fn busy_days(calendar: Calendar, taken: Trip?) -> Tally {
   claim every day: Int {
     is_counted(result.spans, day) == is_away_on(calendar, taken, day)
   }
 
   var dates = calendar.trips.map(((_, trip)) => trip.itinerary.dates())
-  if taken is some(trip) { dates.push(trip.dates()) }
+  if taken is some(trip) { dates.push(trip.itinerary.dates()) }
   Tally.of(dates)
 }
 
-spec fn is_away_on(calendar: Calendar, taken: Itinerary?, day: Int) -> Bool {
-  (taken is some(own) and own.dates().from <= day < own.dates().until)
+spec fn is_away_on(calendar: Calendar, taken: Trip?, day: Int) -> Bool {
+  (taken is some(own) and own.itinerary.dates().from <= day < own.itinerary.dates().until)
     or any (_, trip) in calendar.trips {
       trip.itinerary.dates().from <= day < trip.itinerary.dates().until
     }
@@ -143,13 +143,14 @@ const max_proposals = 366
 
 // The search moves the trip's counted days, which is quick but doesn't see the clocks change. So it
 // only proposes a date, and the check that a booking gets decides.
-fn delay_to_fit(calendar: Calendar, wanted: Itinerary) -> Int? {
+fn delay_to_fit(calendar: Calendar, wanted: Trip) -> Int? {
   claim if result is some(delay) { delay >= 0 and fits_after(calendar, wanted, delay) }
 
   if fits_after(calendar, wanted, 0) { return 0 }
 
   (budgets, busy) = (budgets_of(calendar, none), busy_days(calendar, none))
-  (steady_stops, steady_passages) = (wanted.on_steady_clocks(), wanted.with_steady_passages())
+  (steady_stops, steady_passages) =
+    (wanted.itinerary.on_steady_clocks(), wanted.itinerary.with_steady_passages())
   counted = budgets.map(budget => match budget.rule.bound {
     :maximum(_, _) => Tally.of(budget.rule.spans(steady_stops))
     :minimum(_) => Tally.of(budget.rule.spans(steady_passages))
@@ -157,7 +158,7 @@ fn delay_to_fit(calendar: Calendar, wanted: Itinerary) -> Int? {
 
   var delay = 0
   for _ in 0..max_proposals {
-    delay = try least_delay(budgets, busy, wanted.dates(), counted, at_least: delay + 1)
+    delay = try least_delay(budgets, busy, wanted.itinerary.dates(), counted, at_least: delay + 1)
     if fits_after(calendar, wanted, delay) { return delay }
   }
 
@@ -165,8 +166,9 @@ fn delay_to_fit(calendar: Calendar, wanted: Itinerary) -> Int? {
 }
 
 // Whether the trip would be confirmed, if it were asked for with each of its dates that much later.
-fn fits_after(calendar: Calendar, wanted: Itinerary, delay: Int) -> Bool {
-  wanted.delayed(delay) is some(later) and calendar.check(later).fits()
+fn fits_after(calendar: Calendar, wanted: Trip, delay: Int) -> Bool {
+  wanted.itinerary.delayed(delay) is some(later)
+    and calendar.check(Trip { ..wanted, itinerary: later }).fits()
 }
 
 fn delayed(day: Day, delay: Int?) -> Day? { day + (try delay) }

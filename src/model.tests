@@ -3,6 +3,7 @@
 import time { Date }
 import tzdata
 import zone { LocalTime }
+import ./booking { Trip }
 import ./itineraries { Itinerary, Leg }
 import ./limits { Rule }
 import ./periods { Period }
@@ -49,10 +50,12 @@ pub fn days_of_stay(rule: Rule, stay: [Waypoint]) -> List<Int> {
   })
 }
 
-// The days of a trip that a rule counts, in order and with none twice.
+// The days of some legs that a rule counts, in order and with none twice.
 pub fn counted_days(rule: Rule, legs: [Leg]) -> List<Int> {
   Set.of(stays(rule, legs).flat_map(stay => days_of_stay(rule, stay))).keys().sorted()
 }
+
+pub fn days_of_trip(rule: Rule, trip: Trip) -> List<Int> { counted_days(rule, trip.itinerary.legs) }
 
 pub fn is_in_window(period: Period, day: Int, last: Int) -> Bool {
   if day > last { return false }
@@ -119,12 +122,12 @@ pub fn is_within_limit(rule: Rule, booked: [Int], wanted: [Int]) -> Bool {
   true
 }
 
-pub fn booked_days(rule: Rule, trips: [Itinerary]) -> List<Int> {
-  trips.flat_map(trip => counted_days(rule, trip.legs))
+pub fn booked_days(rule: Rule, trips: [Trip]) -> List<Int> {
+  trips.flat_map(trip => days_of_trip(rule, trip))
 }
 
 // Whether the rules for a stop's country let the client stay there until a date, and then go home.
-pub fn may_stay(rules: [Rule], trips: [Itinerary], legs: [Leg], stop: Size, until: Int) -> Bool {
+pub fn may_stay(rules: [Rule], trips: [Trip], legs: [Leg], stop: Size, until: Int) -> Bool {
   arrival = legs[stop].arrival
   rules.filter(rule => rule.countries.has(arrival.country)).all(rule => {
     out = legs[stop..].first_where(leg => not rule.countries.has(leg.arrival.country))
@@ -148,8 +151,10 @@ fn on_day(waypoint: Waypoint, day: Int) -> Waypoint {
 }
 
 // The date at `arrival` on which the next of the trips leaves, or none if one is under way.
-pub fn last_free_day(trips: [Itinerary], arrival: Waypoint) -> Int? {
-  ahead = trips.filter(trip => trip.end().at > arrival.at).map(trip => trip.start().at)
+pub fn last_free_day(trips: [Trip], arrival: Waypoint) -> Int? {
+  ahead = trips
+    .filter(trip => trip.itinerary.end().at > arrival.at)
+    .map(trip => trip.itinerary.start().at)
   next = ahead.min() else return Date { year: 2099, month: 12, day: 31 }.day_number()
   clock = tzdata.load(arrival.zone) else panic("not a zone")
   if next > arrival.at { clock.to_local(next).date.day_number() } else { none }
@@ -163,12 +168,12 @@ pub fn is_on(trip: Itinerary, day: Int) -> Bool {
 
 // The first date that no trip is on, and on which every rule for the country has a day to spare. It
 // gives up after five years, since a minimum may have to wait for a leap day.
-pub fn first_free_day(rules: [Rule], trips: [Itinerary], country: Str, from: Int) -> Int? {
+pub fn first_free_day(rules: [Rule], trips: [Trip], country: Str, from: Int) -> Int? {
   counted = rules
     .filter(rule => rule.countries.any(each => each == country))
     .map(rule => (copy rule, booked_days(rule, trips)))
   for day in from..from + 1_830 {
-    if not trips.any(trip => is_on(trip, day))
+    if not trips.any(trip => is_on(trip.itinerary, day))
         and counted.all(((rule, booked)) => is_within_limit(rule, booked, [day])) {
       return day
     }
@@ -181,36 +186,24 @@ pub fn overlap(one: Itinerary, other: Itinerary) -> Bool {
   max(one.start().at, other.start().at) < min(one.end().at, other.end().at)
 }
 
-pub fn breaks_a_limit(rules: [Rule], trips: [Itinerary], wanted: Itinerary) -> Bool {
-  rules.any(
-    rule => not is_within_limit(rule, booked_days(rule, trips), counted_days(rule, wanted.legs))
-  )
+pub fn breaks_a_limit(rules: [Rule], trips: [Trip], wanted: Trip) -> Bool {
+  rules.any(rule => not is_within_limit(rule, booked_days(rule, trips), days_of_trip(rule, wanted)))
 }
 
 // Whether changing `saved` to `wanted` adds a day to a window that's then over a limit.
-pub fn adds_a_day_too_many(
-  rules: [Rule],
-  trips: [Itinerary],
-  saved: Itinerary,
-  wanted: Itinerary,
-) -> Bool {
+pub fn adds_a_day_too_many(rules: [Rule], trips: [Trip], saved: Trip, wanted: Trip) -> Bool {
   rules.any(rule => {
-    (had, has) = (counted_days(rule, saved.legs), counted_days(rule, wanted.legs))
+    (had, has) = (days_of_trip(rule, saved), days_of_trip(rule, wanted))
     not is_within_limit(rule, booked_days(rule, trips) + has, has.filter(day => not had.has(day)))
   })
 }
 
 // Whether one of a confirmed trip's days ends a window that's over a limit and holds a wanted day.
-pub fn is_at_risk(
-  rules: [Rule],
-  trips: [Itinerary],
-  wanted: Itinerary,
-  confirmed: Itinerary,
-) -> Bool {
+pub fn is_at_risk(rules: [Rule], trips: [Trip], wanted: Trip, confirmed: Trip) -> Bool {
   rules.any(rule => {
-    added = counted_days(rule, wanted.legs)
+    added = days_of_trip(rule, wanted)
     all = Set.of(booked_days(rule, trips) + added).keys()
-    counted_days(rule, confirmed.legs).any(last => {
+    days_of_trip(rule, confirmed).any(last => {
       added.any(day => is_in_window(rule.period, day, last))
         and all.count(day => is_in_window(rule.period, day, last)) > most_days(rule, last)
     })
@@ -218,8 +211,8 @@ pub fn is_at_risk(
 }
 
 // The trip with the same local times some days later, if someone could ask for that.
-pub fn moved(trip: Itinerary, delay: Int) -> Itinerary? {
-  legs = trip.legs.map(leg => Leg {
+pub fn moved(trip: Trip, delay: Int) -> Trip? {
+  legs = trip.itinerary.legs.map(leg => Leg {
     ..leg,
     departure: moved_waypoint(leg.departure, delay),
     arrival: moved_waypoint(leg.arrival, delay),
@@ -227,7 +220,8 @@ pub fn moved(trip: Itinerary, delay: Int) -> Itinerary? {
     return none
   }
 
-  Itinerary(legs, trip.start().country) catch _ { none }
+  itinerary = Itinerary(legs, trip.itinerary.start().country) catch _ { return none }
+  Trip { ..trip, itinerary }
 }
 
 fn moved_waypoint(waypoint: Waypoint, delay: Int) -> Waypoint {
@@ -235,8 +229,9 @@ fn moved_waypoint(waypoint: Waypoint, delay: Int) -> Waypoint {
   Waypoint(waypoint.country, waypoint.zone, LocalTime { ..waypoint.local, date })
 }
 
-pub fn fits(rules: [Rule], trips: [Itinerary], wanted: Itinerary) -> Bool {
-  not trips.any(trip => overlap(trip, wanted)) and not breaks_a_limit(rules, trips, wanted)
+pub fn fits(rules: [Rule], trips: [Trip], wanted: Trip) -> Bool {
+  not trips.any(trip => overlap(trip.itinerary, wanted.itinerary))
+    and not breaks_a_limit(rules, trips, wanted)
 }
 
 // The departures and arrivals that have happened, with the transit mark of each arrival.

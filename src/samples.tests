@@ -65,10 +65,14 @@ pub fn trip_of(itinerary: Itinerary) -> Trip {
   Trip { itinerary, purpose: :work, requested_by: "sam" }
 }
 
+pub fn trip_to(country: Str, first: Str, last: Str) -> Trip {
+  trip_of(round_trip(country, first, last))
+}
+
 // A rule's id is its name, and a trip's is the date that it leaves.
-pub fn calendar_of(rules: [Rule], trips: [Itinerary]) -> Calendar {
+pub fn calendar_of(rules: [Rule], trips: [Trip]) -> Calendar {
   Calendar {
     rules: rules.map(rule => (copy rule.name, copy rule)),
-    trips: trips.map(trip => ("{trip.start().local.date}", trip_of(trip))),
+    trips: trips.map(trip => ("{trip.itinerary.start().local.date}", copy trip)),
   }
 }

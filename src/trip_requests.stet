@@ -2,7 +2,7 @@
 import error
 import json { Json }
 import zone { LocalTime }
-import ./booking { Purpose }
+import ./booking { Purpose, Trip }
 import ./itineraries { Itinerary, Leg }
 import ./places { Country, Waypoint }
 
@@ -32,6 +32,10 @@ pub data Override { trips_at_risk: List<Text> }
 
 pub data TripRequest { purpose: Purpose, legs: Legs, override: Override? }
 pub TripRequest is Json
+
+pub fn TripRequest.trip(self, home: Country, requested_by: Str) -> Trip {
+  Trip { itinerary: @itinerary(home), purpose: @purpose, requested_by }
+}
 
 pub fn TripRequest.itinerary(self, home: Country) -> Itinerary {
   @require_connection_times()

@@ -7,7 +7,6 @@ import server/saved_state { Tx }
 import server/verbs { Verbs }
 import ./access { Viewer }
 import ./advice { advise }
-import ./booking { Trip }
 import ./state { database, State }
 import ./trip_replies { DecisionReply, TripReply, decision_reply, trip_reply }
 import ./trip_requests { TripRequest }
@@ -57,7 +56,7 @@ pub fn check_reply(
   asked: TripRequest,
 ) -> DecisionReply {
   viewer = access.viewer_for(state, caller, client)
-  wanted = asked.itinerary(viewer.client(state).home)
+  wanted = asked.trip(viewer.client(state).home, caller.id)
   calendar = viewer.calendar(state)
   verdict = calendar.check(wanted)
   taken = if verdict.fits() { some(copy wanted) } else { none }
@@ -102,11 +101,10 @@ fn book(edit state: State, tx: Tx, viewer: Viewer, id: Str, asked: TripRequest) 
   // request has the adviser accept each trip at risk.
   claim if succeeds and not identical(state, old state) {
     others = viewer.calendar(old state, without: id)
-    changed = asked.itinerary(viewer.client(old state).home)
+    changed = asked.trip(viewer.client(old state).home, tx.user_id)
     checked = others.check(changed)
     checked.fits()
-      or (viewer.saved_trip(old state, id) is some(was)
-        and others.allows_change(was.itinerary, changed))
+      or (viewer.saved_trip(old state, id) is some(was) and others.allows_change(was, changed))
       or (viewer.is_adviser()
         and asked.override is some(accepted)
         and checked.yields_to(accepted.trips_at_risk))
@@ -118,14 +116,15 @@ fn book(edit state: State, tx: Tx, viewer: Viewer, id: Str, asked: TripRequest) 
     state.trips.differs_only_at(old state.trips, row_key)
       and viewer.saved_trip(state, id) is some(saved)
       and saved.itinerary == asked.itinerary(viewer.client(old state).home)
+      and saved.purpose == asked.purpose
   }
 
   // A change that adds no day and overlaps nothing is saved, even if the client is over a limit.
   claim if succeeds and viewer.saved_trip(old state, id) is some(was) {
-    changed = asked.itinerary(viewer.client(old state).home)
-    if viewer.calendar(old state, without: id).is_harmless(was.itinerary, changed) {
+    changed = asked.trip(viewer.client(old state).home, tx.user_id)
+    if viewer.calendar(old state, without: id).is_harmless(was, changed) {
       viewer.saved_trip(state, id) is some(kept)
-        and kept.itinerary == changed
+        and kept.itinerary == changed.itinerary
         and kept.purpose == asked.purpose
     }
   }
@@ -136,31 +135,32 @@ fn book(edit state: State, tx: Tx, viewer: Viewer, id: Str, asked: TripRequest) 
     if saved_as is none
         and viewer.saved_trip(old state, id) is some(was)
         and was.itinerary.start().at <= tx.now {
-      told.allows_for(viewer.calendar(old state, without: id), was.itinerary)
+      told.allows_for(viewer.calendar(old state, without: id), was)
     }
   }
 
   if asked.override is not none { viewer.require_adviser() }
 
-  wanted = asked.itinerary(viewer.client(state).home)
+  wanted = asked.trip(viewer.client(state).home, tx.user_id)
   calendar = viewer.calendar(state, without: id)
-  if calendar.trips.sum(((_, other)) => other.itinerary.legs.size) + wanted.legs.size > max_legs {
+  other_legs = calendar.trips.sum(((_, other)) => other.itinerary.legs.size)
+  if other_legs + wanted.itinerary.legs.size > max_legs {
     fail error.conflict("a file has at most {max_legs} legs", code: "over_quota")
   }
 
   (saved, verdict) = (viewer.trip(state, id), calendar.check(wanted))
-  var trip = Trip { itinerary: wanted, purpose: asked.purpose, requested_by: tx.user_id }
+  var trip = copy wanted
   if not verdict.fits() {
     if asked.override is some(accepted) and verdict.yields_to(accepted.trips_at_risk) {
       trip.is_overridden = true
       trip.accepted_risks = verdict.risks_among(accepted.trips_at_risk)
-    } else if saved is some(was) and calendar.allows_change(was.itinerary, wanted) {
+    } else if saved is some(was) and calendar.allows_change(was, wanted) {
       trip.is_overridden = was.is_overridden
       trip.accepted_risks = was.accepted_risks
     } else {
       // It's too late to go on another date in place of a trip that has begun.
       taken = if saved is some(was) and was.itinerary.has_begun(tx.now) {
-        some(copy was.itinerary)
+        some(copy was)
       } else {
         none
       }

@@ -1,8 +1,7 @@
 import time
 import server/scenarios { Reply, kill, move_clock, start }
-import ./booking { Purpose }
+import ./booking { Purpose, Trip }
 import ./drawn { Few, Limit, Tour, Tweak }
-import ./itineraries { Itinerary }
 import ./limits { Rule }
 import ./main
 import ./model
@@ -548,7 +547,7 @@ type Asker = assistant | adviser | full_override | partial_override
 type Change = replace(Tour) | tweak(Tweak)
 type Action = book(Tour, Asker) | change(Few, Change, Asker) | cancel(Few) | crash
 type Actions = List<Action> where it.size <= 10
-data Confirmed { id: Text, tour: Tour, trip: Itinerary, is_overridden: Bool }
+data Confirmed { id: Text, tour: Tour, trip: Trip, is_overridden: Bool }
 
 // Asks for a trip, as a new one or in place of `changed`, and checks the decision against the plain
 // model. Returns the trip if it was saved.
@@ -560,10 +559,12 @@ fn ask(
   tour: Tour,
   asker: Asker,
 ) -> Confirmed? {
-  (wanted, now) = (tour.itinerary(), Clock.now())
+  (wanted, now) = (tour.trip(), Clock.now())
   others = confirmed.filter(each => changed?.id != each.id)
   trips = others.map(each => copy each.trip)
-  overlaps = others.filter(each => model.overlap(each.trip, wanted)).map(each => copy each.id)
+  overlaps = others
+    .filter(each => model.overlap(each.trip.itinerary, wanted.itinerary))
+    .map(each => copy each.id)
   at_risk = others
     .filter(each => model.is_at_risk(rules, trips, wanted, each.trip))
     .map(each => copy each.id)
@@ -577,7 +578,7 @@ fn ask(
 
   (person, body) = (
     if asker is :assistant { file.assistant } else { file.adviser },
-    body_of(wanted, override: override),
+    body_of(wanted.itinerary, wanted.purpose, override),
   )
   reply = if changed is some(was) {
     person.put("{file.path}/trips/{was.id}", body)
@@ -585,7 +586,7 @@ fn ask(
     person.post("{file.path}/trips", body)
   }
 
-  begun = if changed is some(was) and was.trip.start().at <= now {
+  begun = if changed is some(was) and was.trip.itinerary.start().at <= now {
     some(copy was.trip)
   } else {
     none
@@ -593,7 +594,7 @@ fn ask(
 
   if asker is :assistant
       and begun is some(trip)
-      and model.past_of(trip, now) != model.past_of(wanted, now) {
+      and model.past_of(trip.itinerary, now) != model.past_of(wanted.itinerary, now) {
     expect is_left_to_adviser(reply)
     return none
   }
@@ -610,23 +611,29 @@ fn ask(
   )
   expect Set.of(named) == Set.of(at_risk)
 
-  for stop in 0..wanted.legs.size - 1 {
-    arrival = wanted.legs[stop].arrival
+  for stop in 0..wanted.itinerary.legs.size - 1 {
+    arrival = wanted.itinerary.legs[stop].arrival
     (arrives, length) = (model.day_of(arrival), reply.int_at("stays.{stop}.longest_stay_days"))
     expect reply.json_at("stays.{stop}.leave_by")
       == date_json(if length > 0 { arrives + length - 1 } else { none })
     if length > 0 {
-      expect model.may_stay(rules, trips, wanted.legs, stop, arrives + min(length, 100) - 1)
+      expect model.may_stay(
+        rules,
+        trips,
+        wanted.itinerary.legs,
+        stop,
+        arrives + min(length, 100) - 1,
+      )
     }
 
     if model.last_free_day(trips, arrival) is some(free) and arrives + length <= free {
-      expect not model.may_stay(rules, trips, wanted.legs, stop, arrives + length)
+      expect not model.may_stay(rules, trips, wanted.itinerary.legs, stop, arrives + length)
     }
 
     (taken, from) = if is_saved {
       (trips + [copy wanted], arrives)
     } else if begun is some(trip) {
-      (trips + [copy trip], model.day_after(trip))
+      (trips + [copy trip], model.day_after(trip.itinerary))
     } else {
       (trips, arrives)
     }
@@ -713,20 +720,22 @@ fn compare_with_model(limits: [Limit], actions: [Action], today: Moment? = none)
 
       listed = file.trips()
       expect listed.int_at("trips.size") == confirmed.size
-      for at, each in confirmed.sorted_by(other => other.trip.start().at) {
+      for at, each in confirmed.sorted_by(other => other.trip.itinerary.start().at) {
         expect listed.text_at("trips.{at}.id") == each.id
         expect listed.json_at("trips.{at}.overridden") == "{each.is_overridden}"
-        expect body_of(each.trip).contains(listed.json_at("trips.{at}.legs"))
+        expect body_of(each.trip.itinerary).contains(listed.json_at("trips.{at}.legs"))
       }
     }
 
     trips = confirmed.map(each => copy each.trip)
-    for trip in trips { check_count(file, rules, trips, model.day_of(trip.end())) }
+    for trip in trips {
+      check_count(file, rules, trips, model.day_of(trip.itinerary.end()))
+    }
   })
 }
 
 // The days that are shown are those that the plain model checked each booking against.
-fn check_count(file: File, rules: [Rule], trips: [Itinerary], on: Int) {
+fn check_count(file: File, rules: [Rule], trips: [Trip], on: Int) {
   reply = file.assistant.get("{file.path}/days?on={time.Date.from_day_number(on)}")
   shown = rules.filter(rule => model.is_in_window(rule.period, on, on))
   expect reply.int_at("rules.size") == shown.size
