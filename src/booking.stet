@@ -1,10 +1,8 @@
 // Decides whether a trip may be booked. Past and planned travel are treated alike.
 import ./days { Day, Span, Tally, is_counted }
 import ./itineraries { Itinerary }
-import ./limits { Rule }
+import ./limits { Purpose, Rule }
 import ./windows { Window, days_in_window }
-
-pub type Purpose = work | family
 
 pub data Trip {
   itinerary: Itinerary,
@@ -15,7 +13,9 @@ pub data Trip {
 }
 
 // The days of this trip that a rule counts.
-pub fn Trip.spans(self, rule: Rule) -> List<Span> { rule.spans(@itinerary) }
+pub fn Trip.spans(self, rule: Rule) -> List<Span> {
+  if rule.applies_to(@purpose) { rule.spans(@itinerary) } else { List<Span>() }
+}
 
 // What a request is checked against: one client's rules and confirmed trips, each with its id.
 pub data Calendar { rules: List<(Text, Rule)>, trips: List<(Text, Trip)> }

@@ -1,7 +1,7 @@
 import ./drawn { Limit, Tour, Tweak }
 import ./model
 import ./periods { MonthAndDay }
-import ./samples { calendar_of, europe, itinerary, trip_of, trip_to }
+import ./samples { calendar_of, europe, itinerary, trip_of, trip_to, work_in_europe }
 
 test "the last day that's allowed fits, and one more doesn't" {
   calendar = calendar_of([europe()], [trip_to("IT", "2027-01-01", "2027-03-01")])
@@ -54,6 +54,43 @@ test "nobody is on two trips at once" {
   calendar = calendar_of([], [trip_to("IT", "2027-06-01", "2027-06-10")])
   verdict = calendar.check(trip_to("GB", "2027-06-04", "2027-06-05"))
   expect not verdict.fits() and verdict.overlaps == ["2027-06-01"]
+}
+
+test "a rule for one purpose counts and limits only the trips with that purpose" {
+  calendar = calendar_of(
+    [work_in_europe()],
+    [trip_to("IT", "2027-05-01", "2027-05-06"), trip_to("IT", "2027-07-01", "2027-07-26", :family)],
+  )
+  expect calendar.check(trip_to("FR", "2027-06-01", "2027-06-04")).fits()
+
+  too_long = calendar.check(trip_to("FR", "2027-06-01", "2027-06-05"))
+  expect not too_long.fits() and too_long.findings[0].risks.is_empty()
+
+  visit = calendar.check(trip_to("FR", "2027-06-01", "2027-06-30", :family))
+  expect visit.fits() and visit.findings[0].fullest is none
+}
+
+test "a date that a family trip shares with a work trip is a work day, and only that one is over" {
+  morning = itinerary([
+    "AE 2027-06-01T01:00 > FR 2027-06-01T06:00",
+    "FR 2027-06-11T01:00 > AE 2027-06-11T10:00",
+  ])
+  evening = itinerary([
+    "AE 2027-06-11T15:00 > FR 2027-06-11T20:00",
+    "FR 2027-06-13T09:00 > AE 2027-06-13T18:00",
+  ])
+  [finding] = calendar_of([work_in_europe()], [trip_of(morning), trip_of(evening, :family)])
+      .review()
+    else panic("one rule")
+  expect finding.fullest?.days == 11
+  expect finding.risks.map(risk => copy risk.trip_id) == ["2027-06-01"]
+}
+
+test "a corrected purpose adds the trip's days to the rule for that purpose" {
+  work = trip_to("FR", "2027-06-01", "2027-06-11")
+  (family, calendar) = (Trip { ..work, purpose: :family }, calendar_of([work_in_europe()], []))
+  expect calendar.allows_change(work, work) and calendar.allows_change(work, family)
+  expect not calendar.allows_change(family, work)
 }
 
 test "a change is allowed just when the plain model finds no day too many" (

@@ -6,6 +6,8 @@ import ./itineraries { Itinerary, Leg, Visit }
 import ./periods { Period }
 import ./places { Country, TravelDay, Waypoint }
 
+pub type Purpose = work | family
+
 pub type Counting = partial_days | midnights | whole_days
 
 // How many days after the last one that counts the client may still leave.
@@ -53,7 +55,8 @@ pub data Rule {
   period: Period,
   counts_transit: Bool,
   transit_hours: TransitHours = 24,  // A connection this long is an ordinary stay.
-}
+  purpose: Purpose? = none,  // If it has one, it neither counts nor limits a trip with the other.
+} where purpose is none or bound is :maximum(_, _)
 
 pub Rule is store.Row {
   version = 2
@@ -81,6 +84,9 @@ data RuleV1 {
 }
 
 pub RuleV1 is store.Row
+
+// Whether this rule counts and limits a trip with that purpose.
+pub fn Rule.applies_to(self, purpose: Purpose) -> Bool { @purpose is none or @purpose == purpose }
 
 // How many days may count in the window that ends on `last`.
 pub fn Rule.max_days(self, last: Day) -> Int {
@@ -160,7 +166,7 @@ fn Rule.span(self, trip: Itinerary, visit: Visit) -> Span? {
   if is_transit and not @counts_transit { none } else { counted }
 }
 
-// The days of a trip that this rule counts.
+// The days of a trip's legs that this rule counts, if it applies to that trip.
 pub fn Rule.spans(self, itinerary: Itinerary) -> List<Span> {
   claim every day: Int {
     is_counted(result, day)

@@ -3,7 +3,7 @@ import time { Date }
 import zone { LocalTime }
 import ./booking { Calendar, Trip }
 import ./itineraries { Itinerary, Leg }
-import ./limits { Counting, MaxDays, Rule }
+import ./limits { Counting, MaxDays, Purpose, Rule }
 import ./periods { ChosenDates, Period }
 import ./places { Waypoint }
 
@@ -56,17 +56,20 @@ pub fn europe(
   }
 }
 
+// 10 days of work in Europe in any 180.
+pub fn work_in_europe() -> Rule { Rule { ..europe(10), name: "Work", purpose: :work } }
+
 // 330 full days outside the US.
 pub fn presence(period: Period = :months(12)) -> Rule {
   Rule { name: "Presence", countries: ["US"], bound: :minimum(330), period, counts_transit: false }
 }
 
-pub fn trip_of(itinerary: Itinerary) -> Trip {
-  Trip { itinerary, purpose: :work, requested_by: "sam" }
+pub fn trip_of(itinerary: Itinerary, purpose: Purpose = :work) -> Trip {
+  Trip { itinerary, purpose, requested_by: "sam" }
 }
 
-pub fn trip_to(country: Str, first: Str, last: Str) -> Trip {
-  trip_of(round_trip(country, first, last))
+pub fn trip_to(country: Str, first: Str, last: Str, purpose: Purpose = :work) -> Trip {
+  trip_of(round_trip(country, first, last), purpose)
 }
 
 // A rule's id is its name, and a trip's is the date that it leaves.

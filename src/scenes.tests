@@ -1,9 +1,8 @@
 // Steps that the tests of the routes share. A scene begins on 2027-03-01.
 import json
 import server/scenarios { Reply, TestClient, anonymous, as_user }
-import ./booking { Purpose }
 import ./itineraries { Itinerary }
-import ./limits { Rule }
+import ./limits { Purpose, Rule }
 import ./rule_requests { RuleJson }
 import ./samples { date, itinerary, out_and_back, trip_of }
 import ./trip_replies { trip_reply }

@@ -1,6 +1,6 @@
 // These break each rule in `State.rules` on purpose, which the routes never do.
 import ./itineraries { Itinerary }
-import ./samples { europe, round_trip, trip_of }
+import ./samples { europe, round_trip, trip_of, trip_to, work_in_europe }
 
 // Ann's file, with Ada as its adviser and Sam as her spouse.
 fn anns_file() -> State {
@@ -127,6 +127,21 @@ test "a trip that's over a limit may be changed, but no day may be added to it" 
       state => save_trip(edit state, changed),
     ) == not adds_day
   }
+}
+
+test "a change of purpose may add no day over a limit" {
+  var file = anns_file()
+  file.limits.put(("ann", "europe"), Private("ann", work_in_europe()))
+  (last, fits) = each(("2027-06-10", true), ("2027-06-11", false))
+  file.trips.put(("ann", "june"), Private("ann", trip_to("FR", "2027-06-01", last, :family)))
+
+  for_work = Private("ann", trip_to("FR", "2027-06-01", last, :work))
+  expect is_allowed_at(
+    Moment.epoch(),
+    file,
+    each("sam", "ada"),
+    state => state.trips.put(("ann", "june"), for_work),
+  ) == fits
 }
 
 test "only the adviser changes the past of a trip that has begun" {

@@ -2,9 +2,9 @@
 import json { Json }
 import time { Date }
 import ./advice { Advice, StayAdvice }
-import ./booking { Finding, Purpose, Trip, Verdict }
+import ./booking { Finding, Trip, Verdict }
 import ./days { date_of }
-import ./limits { Rule }
+import ./limits { Purpose, Rule }
 import ./places { Waypoint }
 import ./trip_requests { LegJson, WaypointJson, WrittenTime }
 import ./windows { Window }

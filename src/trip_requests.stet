@@ -2,8 +2,9 @@
 import error
 import json { Json }
 import zone { LocalTime }
-import ./booking { Purpose, Trip }
+import ./booking { Trip }
 import ./itineraries { Itinerary, Leg }
+import ./limits { Purpose }
 import ./places { Country, Waypoint }
 
 // A local time as the caller wrote it. A bare date means 00:00.

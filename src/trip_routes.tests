@@ -1,8 +1,8 @@
 import time
 import server/scenarios { Reply, kill, move_clock, start }
-import ./booking { Purpose, Trip }
+import ./booking { Trip }
 import ./drawn { Few, Limit, Tour, Tweak }
-import ./limits { Rule }
+import ./limits { Purpose, Rule }
 import ./main
 import ./model
 import ./samples { chosen_dates, date, europe }
