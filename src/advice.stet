@@ -4,7 +4,7 @@ part longest_stay, earliest_dates
 import ./booking { Calendar, Trip, is_within_limit }
 import ./days { Day, Span, Tally, days_in, is_counted }
 import ./itineraries { Itinerary }
-import ./limits { Rule }
+import ./limits { Purpose, Rule }
 import ./places { Country, TravelDay, Waypoint }
 import ./windows { days_in_window, window_ending }
 
@@ -19,7 +19,7 @@ pub data Advice { stays: List<StayAdvice>, earliest_departure: Day? }
 data Budget { rule: Rule, booked: List<Span>, used: Tally, can_run_out: Bool }
 
 // `taken` is the version of the trip that the client goes on, which a return comes after. If
-// there's none, a return is in place of the wanted trip.
+// there's none, a return is in place of the wanted trip. Either way it has the wanted purpose.
 pub fn advise(calendar: Calendar, wanted: Trip, taken: Trip?) -> Advice {
   claim result.stays.size == wanted.itinerary.legs.size - 1
   claim every stop, stay in result.stays {
@@ -27,13 +27,11 @@ pub fn advise(calendar: Calendar, wanted: Trip, taken: Trip?) -> Advice {
     stay.country == arrival.country and stay.arrives == arrival.day()
   }
 
-  claim every stop, stay in result.stays {
-    is_longest_stay(calendar, wanted.itinerary, stop, stay.leave_by)
-  }
+  claim every stop, stay in result.stays { is_longest_stay(calendar, wanted, stop, stay.leave_by) }
 
   claim every stay in result.stays {
     from = if taken is some(trip) { trip.itinerary.dates().until } else { stay.arrives }
-    is_earliest_return(calendar, taken, stay.country, from, stay.earliest_return)
+    is_earliest_return(calendar, taken, wanted.purpose, stay.country, from, stay.earliest_return)
   }
 
   claim if result.earliest_departure is some(day) {
@@ -42,9 +40,10 @@ pub fn advise(calendar: Calendar, wanted: Trip, taken: Trip?) -> Advice {
   }
 
   busy = busy_days(calendar, taken)
-  budgets = budgets_of(calendar, taken)
+  budgets = budgets_of(calendar, wanted.purpose, taken)
   prove every country: Country, day: Day {
-    may_return(calendar, taken, country, day) == is_open(budgets, busy.spans, country, day)
+    may_return(calendar, taken, wanted.purpose, country, day)
+      == is_open(budgets, busy.spans, country, day)
   }
 
   stays = List.filled_by(wanted.itinerary.legs.size - 1, stop => {
@@ -53,7 +52,7 @@ pub fn advise(calendar: Calendar, wanted: Trip, taken: Trip?) -> Advice {
     StayAdvice {
       country: arrival.country,
       arrives: arrival.day(),
-      leave_by: leave_by(calendar, budgets, wanted.itinerary, stop),
+      leave_by: leave_by(calendar, budgets, wanted, stop),
       earliest_return: earliest_day(budgets, busy, arrival.country, from),
     }
   })
@@ -64,14 +63,15 @@ pub fn advise(calendar: Calendar, wanted: Trip, taken: Trip?) -> Advice {
   }
 }
 
-fn budgets_of(calendar: Calendar, taken: Trip?) -> List<Budget> {
-  claim are_budgets_of(calendar, result)
+// A budget for each rule that applies to a trip with this purpose.
+fn budgets_of(calendar: Calendar, purpose: Purpose, taken: Trip?) -> List<Budget> {
+  claim are_budgets_of(calendar, purpose, result)
   claim every budget in result {
     budget.used.spans
       == if taken is some(trip) { budget.booked + trip.spans(budget.rule) } else { budget.booked }
   }
 
-  budgets = calendar.rules.map(((_, rule)) => {
+  budgets = calendar.rules.filter(((_, rule)) => rule.applies_to(purpose)).map(((_, rule)) => {
     booked = calendar.spans(rule)
     used = if taken is some(trip) { Tally.of(booked + trip.spans(rule)) } else { Tally.of(booked) }
     Budget { rule, booked, used, can_run_out: rule.can_run_out() }
@@ -80,12 +80,14 @@ fn budgets_of(calendar: Calendar, taken: Trip?) -> List<Budget> {
   budgets.sorted_by(budget => budget.rule.period.longest())  // Short periods are cheaper to search.
 }
 
-spec fn are_budgets_of(calendar: Calendar, budgets: [Budget]) -> Bool {
+spec fn are_budgets_of(calendar: Calendar, purpose: Purpose, budgets: [Budget]) -> Bool {
   (every (_, rule) in calendar.rules {
-    any budget in budgets { budget.rule == rule }
+    if rule.applies_to(purpose) {
+      any budget in budgets { budget.rule == rule }
+    }
   })
     and (every budget in budgets {
-      any (_, rule) in calendar.rules { budget.rule == rule }
+      budget.rule.applies_to(purpose) and any (_, rule) in calendar.rules { budget.rule == rule }
     })
     and every budget in budgets {
       budget.booked == calendar.spans(budget.rule)

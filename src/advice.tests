@@ -2,7 +2,7 @@ import ./days { date_of }
 import ./drawn { Limit, Tour }
 import ./model
 import ./limits { Counting }
-import ./samples { calendar_of, europe, itinerary, trip_of, trip_to }
+import ./samples { calendar_of, europe, itinerary, trip_of, trip_to, work_in_europe }
 
 fn shown(day: Day?) -> Text {
   if day is some(known) { "{date_of(known)}" } else { "never" }
@@ -32,6 +32,31 @@ test "a stop's longest stay allows for the stops before it" {
   expect advice.stays.map(stay => shown(stay.leave_by))
     == ["2027-06-10", "2099-12-31", "2027-06-15"]
   expect advice.earliest_departure is none
+}
+
+test "a rule for one purpose has no say in the advice on a trip with the other" {
+  (purpose, leave_by, returns, departs) = each(
+    (Purpose.work, "never", "2027-11-28", "2027-11-28"),
+    (Purpose.family, "2099-12-31", "2027-06-11", "2027-06-11"),
+  )
+  calendar = calendar_of([work_in_europe()], [trip_to("FR", "2027-06-01", "2027-06-10")])
+  overlapping = advise(calendar, trip_to("FR", "2027-06-08", "2027-06-09", purpose), none)
+  expect shown(overlapping.stays[0].earliest_return) == returns
+  expect shown(overlapping.earliest_departure) == departs
+
+  later = advise(calendar, trip_to("FR", "2027-07-01", "2027-07-02", purpose), none)
+  expect shown(later.stays[0].leave_by) == leave_by
+}
+
+test "a return has the purpose that was asked for, and the trip that's taken keeps its own" {
+  (saved, asked) = (each(Purpose.all), each(Purpose.all))
+  advice = advise(
+    calendar_of([work_in_europe()], []),
+    trip_to("FR", "2027-06-01", "2027-06-11", asked),
+    trip_to("FR", "2027-06-01", "2027-06-10", saved),
+  )
+  expect shown(advice.stays[0].earliest_return)
+    == if saved is :work and asked is :work { "2027-11-28" } else { "2027-06-11" }
 }
 
 type Few = Int where 0 <= it <= 6

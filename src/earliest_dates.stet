@@ -6,22 +6,26 @@ part of advice
 spec fn is_earliest_return(
   calendar: Calendar,
   taken: Trip?,
+  purpose: Purpose,
   country: Country,
   from: Day,
   first_day: Day?,
 ) -> Bool {
   (if first_day is some(day) {
-    from <= day <= places.last_day and may_return(calendar, taken, country, day)
+    from <= day <= places.last_day and may_return(calendar, taken, purpose, country, day)
   })
     and every day in from..(first_day else places.last_day + 1) {
-      not may_return(calendar, taken, country, day)
+      not may_return(calendar, taken, purpose, country, day)
     }
 }
 
 // Each earliest return is after the trip, and has a day to spare with the trip's days counted.
-pub spec fn Advice.allows_for(self, calendar: Calendar, trip: Trip) -> Bool {
+// `purpose` is that of the return, which may not be the trip's.
+pub spec fn Advice.allows_for(self, calendar: Calendar, trip: Trip, purpose: Purpose) -> Bool {
   (every stay in @stays, (_, rule) in calendar.rules {
-    if stay.earliest_return is some(day) and rule.countries.has(stay.country) {
+    if stay.earliest_return is some(day)
+        and rule.applies_to(purpose)
+        and rule.countries.has(stay.country) {
       has_day_to_spare(rule, calendar.spans(rule) + trip.spans(rule), day)
     }
   })
@@ -30,8 +34,14 @@ pub spec fn Advice.allows_for(self, calendar: Calendar, trip: Trip) -> Bool {
     }
 }
 
-// No trip is on that date, and every rule for the country has a day to spare.
-spec fn may_return(calendar: Calendar, taken: Trip?, country: Country, day: Day) -> Bool {
+// No trip is on that date, and every rule for the purpose and the country has a day to spare.
+spec fn may_return(
+  calendar: Calendar,
+  taken: Trip?,
+  purpose: Purpose,
+  country: Country,
+  day: Day,
+) -> Bool {
   not is_away_on(calendar, taken, day) and every (_, rule) in calendar.rules {
     used = if taken is some(trip) {
       calendar.spans(rule) + trip.spans(rule)
@@ -39,7 +49,9 @@ spec fn may_return(calendar: Calendar, taken: Trip?, country: Country, day: Day)
       calendar.spans(rule)
     }
 
-    if rule.countries.has(country) { has_day_to_spare(rule, used, day) }
+    if rule.applies_to(purpose) and rule.countries.has(country) {
+      has_day_to_spare(rule, used, day)
+    }
   }
 }
 
@@ -148,7 +160,7 @@ fn delay_to_fit(calendar: Calendar, wanted: Trip) -> Int? {
 
   if fits_after(calendar, wanted, 0) { return 0 }
 
-  (budgets, busy) = (budgets_of(calendar, none), busy_days(calendar, none))
+  (budgets, busy) = (budgets_of(calendar, wanted.purpose, none), busy_days(calendar, none))
   (steady_stops, steady_passages) =
     (wanted.itinerary.on_steady_clocks(), wanted.itinerary.with_steady_passages())
   counted = budgets.map(budget => match budget.rule.bound {

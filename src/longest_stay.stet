@@ -2,8 +2,8 @@
 part of advice
 
 // The client may stay until each date from their arrival through `last_day`, and until no other.
-spec fn is_longest_stay(calendar: Calendar, wanted: Itinerary, stop: Size, last_day: Day?) -> Bool {
-  arrives = wanted.legs[stop].arrival.day()
+spec fn is_longest_stay(calendar: Calendar, wanted: Trip, stop: Size, last_day: Day?) -> Bool {
+  arrives = wanted.itinerary.legs[stop].arrival.day()
   (if last_day is some(last) { arrives <= last <= places.last_day }) and every day: TravelDay {
     if arrives <= day {
       may_stay(calendar, wanted, stop, day) == (last_day is some(last) and day <= last)
@@ -11,12 +11,13 @@ spec fn is_longest_stay(calendar: Calendar, wanted: Itinerary, stop: Size, last_
   }
 }
 
-// The next trip doesn't leave before `day`, and each rule for the stop's country allows the stay.
-spec fn may_stay(calendar: Calendar, wanted: Itinerary, stop: Size, day: TravelDay) -> Bool {
-  arrival = wanted.legs[stop].arrival
+// The next trip doesn't leave before `day`, and each rule for the trip's purpose and the stop's
+// country allows the stay.
+spec fn may_stay(calendar: Calendar, wanted: Trip, stop: Size, day: TravelDay) -> Bool {
+  arrival = wanted.itinerary.legs[stop].arrival
   is_free_until(calendar, arrival, day) and every (_, rule) in calendar.rules {
-    if rule.countries.has(arrival.country) {
-      allows_stay(rule, calendar.spans(rule), wanted, stop, day)
+    if rule.applies_to(wanted.purpose) and rule.countries.has(arrival.country) {
+      allows_stay(rule, calendar.spans(rule), wanted.itinerary, stop, day)
     }
   }
 }
@@ -37,17 +38,17 @@ spec fn allows_stay(
   is_within_limit(rule, booked + rule.spans_before(wanted, stop), [rule.stay(wanted, stop, day)])
 }
 
-fn leave_by(calendar: Calendar, budgets: [Budget], wanted: Itinerary, stop: Size) -> Day? {
-  require stop < wanted.legs.size - 1
-  proved require are_budgets_of(calendar, budgets)
+fn leave_by(calendar: Calendar, budgets: [Budget], wanted: Trip, stop: Size) -> Day? {
+  require stop < wanted.itinerary.legs.size - 1
+  proved require are_budgets_of(calendar, wanted.purpose, budgets)
   claim is_longest_stay(calendar, wanted, stop, result)
 
-  arrival = wanted.legs[stop].arrival
+  arrival = wanted.itinerary.legs[stop].arrival
   prove every day: TravelDay {
     may_stay(calendar, wanted, stop, day)
       == (is_free_until(calendar, arrival, day) and every each in budgets {
         if each.rule.countries.has(arrival.country) {
-          allows_stay(each.rule, each.booked, wanted, stop, day)
+          allows_stay(each.rule, each.booked, wanted.itinerary, stop, day)
         }
       })
   }
@@ -59,14 +60,14 @@ fn leave_by(calendar: Calendar, budgets: [Budget], wanted: Itinerary, stop: Size
       (day <= latest)
         == (is_free_until(calendar, arrival, day) and every each in budgets[..done] {
           if each.rule.countries.has(arrival.country) {
-            allows_stay(each.rule, each.booked, wanted, stop, day)
+            allows_stay(each.rule, each.booked, wanted.itinerary, stop, day)
           }
         })
     }
 
     // A rule that can't run out would be searched to the end of the century, for every stop.
     if budget.can_run_out and budget.rule.countries.has(arrival.country) {
-      latest = try budget.leave_by(wanted, stop, latest)
+      latest = try budget.leave_by(wanted.itinerary, stop, latest)
     }
   }
 

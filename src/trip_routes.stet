@@ -135,7 +135,7 @@ fn book(edit state: State, tx: Tx, viewer: Viewer, id: Str, asked: TripRequest) 
     if saved_as is none
         and viewer.saved_trip(old state, id) is some(was)
         and was.itinerary.start().at <= tx.now {
-      told.allows_for(viewer.calendar(old state, without: id), was)
+      told.allows_for(viewer.calendar(old state, without: id), was, asked.purpose)
     }
   }
 
