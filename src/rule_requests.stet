@@ -1,10 +1,12 @@
 // A rule as the adviser enters it, and as it's listed.
 import error
 import json { Json }
-import ./limits { Bound, Counting, Countries, MaxDays, MinDays, Rule, RuleName, TransitHours }
+import ./limits {
+  Bound, Counting, Countries, MaxDays, MinDays, Purpose, Rule, RuleName, TransitHours,
+}
 import ./periods { Period }
 
-// It has either `max_days` and `counts`, or `min_days_outside`.
+// It has either `max_days`, `counts` and perhaps a `purpose`, or `min_days_outside`.
 pub data RuleJson {
   name: RuleName,
   countries: Countries,
@@ -14,6 +16,7 @@ pub data RuleJson {
   counts: Counting? = none,
   counts_transit: Bool,
   transit_hours: TransitHours = 24,
+  purpose: Purpose? = none,
 }
 
 pub RuleJson is Json { null_is_none = false }
@@ -25,6 +28,7 @@ pub fn RuleJson.of(rule: Rule) -> RuleJson {
     period: rule.period,
     counts_transit: rule.counts_transit,
     transit_hours: rule.transit_hours,
+    purpose: rule.purpose,
   }
 
   match rule.bound {
@@ -41,6 +45,7 @@ pub fn RuleJson.rule(self) -> Rule {
     period: @period,
     counts_transit: @counts_transit,
     transit_hours: @transit_hours,
+    purpose: @purpose,
   }
 }
 
@@ -50,17 +55,21 @@ fn RuleJson.bound(self) -> Bound {
     return :maximum(max_days, error.check_field("counts", @counts, "is needed"))
   }
 
+  if @purpose is not none {
+    fail invalid("purpose", "can't be given with min_days_outside")
+  }
+
   if @max_days is not none or @counts is not none {
-    fail invalid_minimum("can't be given with max_days or counts")
+    fail invalid("min_days_outside", "can't be given with max_days or counts")
   }
 
   if days_outside > @period.shortest() {
-    fail invalid_minimum("must be at most the length of the period's shortest window")
+    fail invalid("min_days_outside", "must be at most the length of the period's shortest window")
   }
 
   :minimum(days_outside)
 }
 
-fn invalid_minimum(take reason: error.Sentence) -> error.Error {
-  error.with_field(error.bad_request(reason), "min_days_outside")
+fn invalid(field: Str, take reason: error.Sentence) -> error.Error {
+  error.with_field(error.bad_request(reason), field)
 }

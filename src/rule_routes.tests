@@ -88,3 +88,43 @@ test "a minimum fits its shortest window, and isn't mixed with a maximum" with s
     }
   })
 }
+
+fn with_purpose(rule: Str, purpose: Str) -> Text {
+  "{rule.trim_suffix("}")},\"purpose\":{purpose}}"
+}
+
+test "a rule is listed with a purpose only if it was given one" with scenarios {
+  purpose = each(`"work"`, `"family"`)
+  scenarios.run(main.main, () => {
+    file = open_file()
+    rules = "{file.path}/rules"
+    saved = file.adviser.post(rules, with_purpose(british, purpose))
+    expect saved.status() == 201 and saved.json_at("purpose") == purpose
+    expect file.adviser.post(rules, british).status() == 201
+
+    listed = file.assistant.get(rules)
+    expect listed.json_at("rules.0.purpose") == purpose
+    expect not listed.json_at("rules.1").contains("purpose")
+
+    expect file.adviser.put("{rules}/{saved.text_at("id")}", british).status() == 200
+    expect not file.assistant.get(rules).contains("purpose")
+  })
+}
+
+test "a purpose is work or family, and a minimum has none" with scenarios {
+  others = [`"holiday"`, "null", `""`, `"Work"`, "0", `["work"]`, `{"work":null}`, `{"work":[]}`]
+  bodies = others.map(purpose => with_purpose(british, purpose))
+    + [`"work"`, `"family"`, "null"].map(purpose => with_purpose(presence, purpose))
+  scenarios.run(main.main, () => {
+    file = open_file()
+    (rules, rule) = ("{file.path}/rules", file.add_rule(europe()))
+    before = file.adviser.get(rules).body
+    for body in bodies {
+      for reply in [file.adviser.post(rules, body), file.adviser.put(rule, body)] {
+        expect reply.status() == 400 and reply.text_at("field") == "purpose"
+      }
+    }
+
+    expect file.adviser.get(rules).body == before
+  })
+}

@@ -1,0 +1,179 @@
+// Rules that count only the trips with one purpose, through the server's routes.
+import time
+import server/scenarios { Reply, move_clock }
+import ./limits { Purpose, Rule }
+import ./main
+import ./periods { MonthAndDay }
+import ./scenes { File, open_file, rule_body, trip_body }
+import ./trip_requests { Override }
+
+const work_rule = Rule {
+  name: "UK work",
+  countries: ["GB"],
+  bound: :maximum(10, :partial_days),
+  period: :year_from(MonthAndDay { month: 4, day: 6 }),
+  counts_transit: false,
+  purpose: :work,
+}
+
+const nights_rule = Rule {
+  ..work_rule,
+  name: "UK nights",
+  bound: :maximum(30, :midnights),
+  purpose: none,
+}
+
+fn under(rules: [Rule], scene: fn(File)) {
+  scenarios.run(main.main, () => {
+    file = open_file()
+    for rule in rules { _ = file.add_rule(rule) }
+    scene(file)
+  })
+}
+
+// The body of a request for a trip to Britain in 2029.
+fn to_britain(purpose: Purpose, first: Str, last: Str, override: Override? = none) -> Text {
+  trip_body(
+    [
+      "AE 2029-{first}T02:00 > GB 2029-{first}T13:00",
+      "GB 2029-{last}T10:00 > AE 2029-{last}T23:00",
+    ],
+    purpose,
+    override,
+  )
+}
+
+// Returns the trip's id.
+fn File.confirm(self, purpose: Purpose, first: Str, last: Str) -> Text {
+  booked = @book(to_britain(purpose, first, last))
+  expect booked.status() == 201
+  booked.text_at("id")
+}
+
+fn File.change(self, id: Str, body: Str) -> Reply { @assistant.put("{@path}/trips/{id}", body) }
+
+// Whether a decision has this status, and these days in its fullest windows.
+fn is_decided(reply: Reply, status: Int, days: [Int]) -> Bool {
+  found = List.filled_by(reply.int_at("fullest_windows.size"), at => {
+    reply.int_at("fullest_windows.{at}.days")
+  })
+
+  reply.status() == status and found == days
+}
+
+// Each trip at risk, with the name of the rule and the last day of the window.
+fn risks(reply: Reply) -> List<Text> {
+  List.filled_by(reply.int_at("trips_at_risk.size"), at => {
+    ["trip", "window.name", "window.through"]
+      .map(field => reply.text_at("trips_at_risk.{at}.{field}"))
+      .join(" ")
+  })
+}
+
+test "a work trip is held to the work rule" with scenarios {
+  under([work_rule], file => {
+    refused = file.book(to_britain(:work, "06-01", "06-11"))
+    expect is_decided(refused, 409, [11]) and refused.text_at("earliest_departure") == "2030-03-27"
+
+    booked = file.book(to_britain(:work, "06-01", "06-10"))
+    expect is_decided(booked, 201, [10]) and booked.text_at("stays.0.leave_by") == "2029-06-10"
+    expect booked.text_at("stays.0.earliest_return") == "2030-04-06"
+  })
+}
+
+test "once the work days are used up, only a family visit can be checked and booked"
+    with scenarios {
+  (route, if_it_fits, if_not) = each(("trips", 201, 409), ("checks", 200, 200))
+  under([work_rule], file => {
+    _ = file.confirm(:work, "06-01", "06-10")
+    work = file.assistant.post("{file.path}/{route}", to_britain(:work, "07-01", "07-02"))
+    expect is_decided(work, if_not, [12]) and work.json_at("stays.0.leave_by") == "null"
+    expect work.text_at("stays.0.earliest_return") == "2030-04-06"
+
+    visit = file.assistant.post("{file.path}/{route}", to_britain(:family, "07-01", "07-26"))
+    expect is_decided(visit, if_it_fits, []) and visit.text_at("stays.0.leave_by") == "2099-12-31"
+    expect visit.text_at("stays.0.earliest_return") == "2029-07-27"
+  })
+}
+
+test "a rule with no purpose still counts both kinds of trip" with scenarios {
+  under([work_rule, nights_rule], file => {
+    july = file.confirm(:family, "07-01", "07-26")
+    refused = file.book(to_britain(:work, "06-01", "06-07"))
+    expect is_decided(refused, 409, [7, 31]) and risks(refused) == ["{july} UK nights 2029-07-25"]
+
+    booked = file.book(to_britain(:work, "06-01", "06-06"))
+    expect is_decided(booked, 201, [6, 30]) and booked.text_at("stays.0.leave_by") == "2029-06-06"
+  })
+}
+
+test "the count has just the days that each rule counts" with scenarios {
+  under([work_rule, nights_rule], file => {
+    _ = file.confirm(:family, "07-01", "07-26")
+    _ = file.confirm(:work, "06-01", "06-06")
+    count = file.assistant.get("{file.path}/days?on=2029-12-31")
+    expect count.int_at("rules.0.days") == 6 and count.int_at("rules.0.days_left") == 4
+    expect count.json_at("rules.0.runs") == `[{"from":"2029-06-01","through":"2029-06-06"}]`
+    expect count.int_at("rules.1.days") == 30 and count.int_at("rules.1.days_left") == 0
+    expect count.json_at("rules.1.runs")
+      == `[{"from":"2029-06-01","through":"2029-06-05"},`
+        + `{"from":"2029-07-01","through":"2029-07-25"}]`
+  })
+}
+
+test "a new rule names only the trips with its purpose" with scenarios {
+  purpose = each(Purpose.all)
+  under([], file => {
+    june = file.confirm(:work, "06-01", "06-12")
+    _ = file.confirm(:family, "07-01", "07-05")
+    saved = file.adviser.post("{file.path}/rules", rule_body(Rule { ..work_rule, purpose }))
+    expect saved.status() == 201 and file.trips().int_at("trips.1.over_limit.size") == 0
+    if purpose is :work {
+      expect risks(saved) == ["{june} UK work 2029-06-11"]
+    } else {
+      expect risks(saved).is_empty()
+    }
+  })
+}
+
+test "a work trip that's corrected to family frees its days at once" with scenarios {
+  under([work_rule], file => {
+    june = file.confirm(:work, "06-01", "06-10")
+    expect is_decided(file.change(june, to_britain(:family, "06-01", "06-10")), 200, [])
+    expect is_decided(file.book(to_britain(:work, "09-01", "09-10")), 201, [10])
+  })
+}
+
+test "a family trip that's corrected to work needs an override if it's then over the limit"
+    with scenarios {
+  under([work_rule], file => {
+    june = file.confirm(:family, "06-01", "06-06")
+    september = file.confirm(:work, "09-01", "09-05")
+    before = file.trips().body
+    refused = file.change(june, to_britain(:work, "06-01", "06-06"))
+    expect is_decided(refused, 409, [11]) and risks(refused) == ["{september} UK work 2029-09-05"]
+    expect file.trips().body == before
+
+    knowing = to_britain(:work, "06-01", "06-06", Override { trips_at_risk: [september] })
+    expect is_decided(file.adviser.put("{file.path}/trips/{june}", knowing), 200, [11])
+    expect file.trips().json_at("trips.0.overridden") == "true"
+
+    // The override doesn't outlast a correction back to family.
+    expect is_decided(file.change(june, to_britain(:family, "06-01", "06-06")), 200, [])
+    expect file.trips().body == before
+    expect file.change(june, to_britain(:work, "06-01", "06-06")).status() == 409
+  })
+}
+
+test "if a begun trip can't be changed to work, the earliest return counts it as family"
+    with scenarios {
+  scenarios.run(main.main, () => {
+    move_clock((time.parse("2029-06-05T12:00:00Z") else panic("not a time")) - Clock.now())
+    file = open_file()
+    _ = file.add_rule(work_rule)
+    june = file.confirm(:family, "06-01", "06-12")
+    refused = file.change(june, to_britain(:work, "06-01", "06-12"))
+    expect is_decided(refused, 409, [12])
+    expect refused.text_at("stays.0.earliest_return") == "2029-06-13"
+  })
+}
