@@ -240,17 +240,11 @@ test "each stop's longest stay is within the limits, and a day more isn't" (
     // A drawn rule that allows 100 days in a row allows any number.
     if stay.leave_by is not none {
       expect told >= stay.arrives
-      expect model.may_stay(
-        rules,
-        trips,
-        wanted.itinerary.legs,
-        stop,
-        min(told, stay.arrives + 100),
-      )
+      expect model.may_stay(rules, trips, wanted, stop, min(told, stay.arrives + 100))
     }
 
     if told < free_until {
-      expect not model.may_stay(rules, trips, wanted.itinerary.legs, stop, told + 1)
+      expect not model.may_stay(rules, trips, wanted, stop, told + 1)
     }
   }
 }
@@ -280,7 +274,7 @@ test "each stop's earliest return is the first free date with a day to spare" (
     arrival = wanted.itinerary.legs[stop].arrival
     from = if taken is some(trip) { model.day_after(trip.itinerary) } else { model.day_of(arrival) }
     expect stay.earliest_return.map(day => Int(day))
-      == model.first_free_day(rules, trips, arrival.country, from)
+      == model.first_free_day(rules, trips, wanted.purpose, arrival.country, from)
   }
 }
 

@@ -5,7 +5,7 @@ import tzdata
 import zone { Zone }
 import ./booking { Trip }
 import ./itineraries { Itinerary, Leg }
-import ./limits { Counting, Rule }
+import ./limits { Counting, Purpose, Rule }
 import ./periods { ChosenDates, MonthAndDay, Period }
 import ./places { Country, Waypoint }
 import ./samples { trip_of }
@@ -60,7 +60,7 @@ pub type Offset = Int where 0 <= it <= 40
 const first_date = Date { year: 2027, month: 3, day: 10 }
 
 // A trip from Dubai and back, which leaves `offset` days after `first_date`.
-pub data Tour { offset: Offset, stops: Stops }
+pub data Tour { offset: Offset, stops: Stops, purpose: Purpose }
 
 pub fn Tour.itinerary(self) -> Itinerary {
   start = first_date.start_of_day() + 24h * @offset
@@ -76,22 +76,29 @@ pub fn Tour.itinerary(self) -> Itinerary {
   Itinerary(legs, "AE")
 }
 
-pub fn Tour.trip(self) -> Trip { trip_of(@itinerary()) }
+pub fn Tour.trip(self) -> Trip { trip_of(@itinerary(), @purpose) }
 
 // A change that leaves most of a tour as it is. A number picks one of its stops.
-pub type Tweak = same | skip_last_stop | add_stop(Stop) | stay(Few, Wait) | leave_a_day_later
+pub type Tweak =
+  | same
+  | skip_last_stop
+  | add_stop(Stop)
+  | stay(Few, Wait)
+  | leave_a_day_later
+  | other_purpose
 
 pub fn Tour.tweaked(self, tweak: Tweak) -> Tour {
-  var offset: Int = @offset, stops: List<Stop> = copy @stops
+  var offset: Int = @offset, stops: List<Stop> = copy @stops, purpose = @purpose
   match tweak {
     :same => {}
     :skip_last_stop => if stops.size > 1 { _ = stops.pop() }
     :add_stop(stop) => if stops.size < 5 { stops.push(stop) }
     :stay(number, wait) => stops[number % stops.size].stay = wait
     :leave_a_day_later => offset = min(offset + 1, 40)
+    :other_purpose => purpose = if purpose is :work { :family } else { :work }
   }
 
-  Tour { offset, stops }
+  Tour { offset, stops, purpose }
 }
 
 pub type Group = everywhere | europe | pacific | portugal | america
@@ -109,7 +116,7 @@ fn Group.countries(self) -> List<Country> {
 pub type ShortPeriod = days(Offset) | month | tax_year | dates(from: Offset, more_days: Offset)
 
 // A rule that's tight enough for a few tours to reach. A minimum allows at most `max_days` in its
-// shortest window.
+// shortest window, and has no purpose.
 pub data Limit {
   group: Group,
   max_days: Int where 0 <= it <= 12,
@@ -117,9 +124,10 @@ pub data Limit {
   counts: Counting,
   counts_transit: Bool,
   is_minimum: Bool,
+  purpose: Purpose? = none,
 }
 
-// A limit that most tours break by themselves.
+// A limit that most tours break by themselves, if it's for their purpose.
 pub fn Limit.tightened(self) -> Limit {
   Limit { ..self, group: :everywhere, max_days: @max_days % 4 }
 }
@@ -154,5 +162,6 @@ pub fn Limit.rule(self) -> Rule {
     },
     period,
     counts_transit: @counts_transit,
+    purpose: if @is_minimum { none } else { @purpose },
   }
 }

@@ -5,7 +5,7 @@ import tzdata
 import zone { LocalTime }
 import ./booking { Trip }
 import ./itineraries { Itinerary, Leg }
-import ./limits { Rule }
+import ./limits { Purpose, Rule }
 import ./periods { Period }
 import ./places { Waypoint }
 
@@ -55,7 +55,22 @@ pub fn counted_days(rule: Rule, legs: [Leg]) -> List<Int> {
   Set.of(stays(rule, legs).flat_map(stay => days_of_stay(rule, stay))).keys().sorted()
 }
 
-pub fn days_of_trip(rule: Rule, trip: Trip) -> List<Int> { counted_days(rule, trip.itinerary.legs) }
+fn is_for_the_other_purpose(rule: Rule, purpose: Purpose) -> Bool {
+  (rule.purpose, purpose) is (some(:work), :family) | (some(:family), :work)
+}
+
+pub fn days_of_trip(rule: Rule, trip: Trip) -> List<Int> {
+  if is_for_the_other_purpose(rule, trip.purpose) { return [] }
+
+  counted_days(rule, trip.itinerary.legs)
+}
+
+// The rules that have a say in a stay in this country, on a trip with this purpose.
+fn rules_for(rules: [Rule], purpose: Purpose, country: Str) -> List<Rule> {
+  rules.filter(rule => {
+    rule.countries.any(each => each == country) and not is_for_the_other_purpose(rule, purpose)
+  })
+}
 
 pub fn is_in_window(period: Period, day: Int, last: Int) -> Bool {
   if day > last { return false }
@@ -126,10 +141,11 @@ pub fn booked_days(rule: Rule, trips: [Trip]) -> List<Int> {
   trips.flat_map(trip => days_of_trip(rule, trip))
 }
 
-// Whether the rules for a stop's country let the client stay there until a date, and then go home.
-pub fn may_stay(rules: [Rule], trips: [Trip], legs: [Leg], stop: Size, until: Int) -> Bool {
+// Whether the rules for a stop let the client stay there until a date, and then go home.
+pub fn may_stay(rules: [Rule], trips: [Trip], wanted: Trip, stop: Size, until: Int) -> Bool {
+  legs = wanted.itinerary.legs
   arrival = legs[stop].arrival
-  rules.filter(rule => rule.countries.has(arrival.country)).all(rule => {
+  rules_for(rules, wanted.purpose, arrival.country).all(rule => {
     out = legs[stop..].first_where(leg => not rule.countries.has(leg.arrival.country))
       else panic("no rule names the home country")
     lands = max(until, until + day_of(out.arrival) - day_of(out.departure))
@@ -166,12 +182,16 @@ pub fn is_on(trip: Itinerary, day: Int) -> Bool {
   dates.any(date => date <= day) and dates.any(date => date >= day)
 }
 
-// The first date that no trip is on, and on which every rule for the country has a day to spare. It
+// The first date that no trip is on, and on which every rule for such a stay has a day to spare. It
 // gives up after five years, since a minimum may have to wait for a leap day.
-pub fn first_free_day(rules: [Rule], trips: [Trip], country: Str, from: Int) -> Int? {
-  counted = rules
-    .filter(rule => rule.countries.any(each => each == country))
-    .map(rule => (copy rule, booked_days(rule, trips)))
+pub fn first_free_day(
+  rules: [Rule],
+  trips: [Trip],
+  purpose: Purpose,
+  country: Str,
+  from: Int,
+) -> Int? {
+  counted = rules_for(rules, purpose, country).map(rule => (copy rule, booked_days(rule, trips)))
   for day in from..from + 1_830 {
     if not trips.any(trip => is_on(trip.itinerary, day))
         and counted.all(((rule, booked)) => is_within_limit(rule, booked, [day])) {

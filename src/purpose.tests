@@ -1,4 +1,5 @@
 // Rules that count only the trips with one purpose, through the server's routes.
+import tasks
 import time
 import server/scenarios { Reply, move_clock }
 import ./limits { Purpose, Rule }
@@ -162,6 +163,18 @@ test "a family trip that's corrected to work needs an override if it's then over
     expect is_decided(file.change(june, to_britain(:family, "06-01", "06-06")), 200, [])
     expect file.trips().body == before
     expect file.change(june, to_britain(:work, "06-01", "06-06")).status() == 409
+  })
+}
+
+test "when two trips are corrected to work at once, only one gets the last days" with scenarios {
+  under([work_rule], file => {
+    dates = [("06-01", "06-06"), ("07-01", "07-06")]
+    ids = dates.map(((first, last)) => file.confirm(:family, first, last))
+    statuses = simulate(only: [], () => tasks.map_index(2, at => {
+      file.change(ids[at], to_britain(:work, dates[at].0, dates[at].1)).status()
+    }))
+
+    expect statuses.sorted() == [200, 409]
   })
 }
 

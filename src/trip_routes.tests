@@ -617,17 +617,11 @@ fn ask(
     expect reply.json_at("stays.{stop}.leave_by")
       == date_json(if length > 0 { arrives + length - 1 } else { none })
     if length > 0 {
-      expect model.may_stay(
-        rules,
-        trips,
-        wanted.itinerary.legs,
-        stop,
-        arrives + min(length, 100) - 1,
-      )
+      expect model.may_stay(rules, trips, wanted, stop, arrives + min(length, 100) - 1)
     }
 
     if model.last_free_day(trips, arrival) is some(free) and arrives + length <= free {
-      expect not model.may_stay(rules, trips, wanted.itinerary.legs, stop, arrives + length)
+      expect not model.may_stay(rules, trips, wanted, stop, arrives + length)
     }
 
     (taken, from) = if is_saved {
@@ -639,7 +633,7 @@ fn ask(
     }
 
     expect reply.json_at("stays.{stop}.earliest_return")
-      == date_json(model.first_free_day(rules, taken, arrival.country, from))
+      == date_json(model.first_free_day(rules, taken, wanted.purpose, arrival.country, from))
   }
 
   if not is_saved { return none }
@@ -669,6 +663,19 @@ test "small changes to trips that are over a limit go as the plain model says" (
   bookings = tours.map(tour => Action.book(tour, :full_override))
   changes = tweaks.map(((number, tweak, asker)) => Action.change(number, :tweak(tweak), asker))
   compare_with_model([limits[0].tightened(), limits[1]], bookings + changes)
+}
+
+test "corrected purposes go as the plain model says, under a rule for each" (
+  limits: [Limit; 2],
+  tours: [Tour; 3],
+  corrections: [(Few, Asker); 4],
+) with scenarios {
+  set_time_limit(120s)
+  bookings = tours.map(tour => Action.book(tour, :full_override))
+  changes = corrections.map(((at, asker)) => Action.change(at, :tweak(:other_purpose), asker))
+  for_work = Limit { ..limits[0].tightened(), is_minimum: false, purpose: :work }
+  for_family = Limit { ..limits[1], is_minimum: false, purpose: :family }
+  compare_with_model([for_work, for_family], bookings + changes)
 }
 
 test "changes to a trip that has begun go as the plain model says" (
@@ -723,6 +730,7 @@ fn compare_with_model(limits: [Limit], actions: [Action], today: Moment? = none)
       for at, each in confirmed.sorted_by(other => other.trip.itinerary.start().at) {
         expect listed.text_at("trips.{at}.id") == each.id
         expect listed.json_at("trips.{at}.overridden") == "{each.is_overridden}"
+        expect listed.text_at("trips.{at}.purpose") == each.trip.purpose.name
         expect body_of(each.trip.itinerary).contains(listed.json_at("trips.{at}.legs"))
       }
     }
