@@ -14,6 +14,16 @@ pub data Trip {
 
 // The days of this trip that a rule counts.
 pub fn Trip.spans(self, rule: Rule) -> List<Span> {
+  claim if rule.purpose is none { result == rule.spans(@itinerary) }
+
+  // A rule for one purpose counts a trip with it just as it would without one, and no other trip.
+  claim every day: Int {
+    if rule.purpose is some(only) {
+      is_counted(result, day)
+        == (@purpose == only and is_counted(Rule { ..rule, purpose: none }.spans(@itinerary), day))
+    }
+  }
+
   if rule.applies_to(@purpose) { rule.spans(@itinerary) } else { List<Span>() }
 }
 
@@ -34,6 +44,13 @@ pub data Risk { trip_id: Text, window: Window }
 
 // How a trip stands with one rule. `fullest` is none if the rule counts none of its days.
 pub data Finding { rule_id: Text, rule: Rule, fullest: Window?, is_broken: Bool, risks: List<Risk> }
+
+// Each trip that the finding names as at risk has a purpose that its rule applies to.
+spec fn Calendar.spares_other_purpose(self, finding: Finding) -> Bool {
+  every risk in finding.risks {
+    any (id, trip) in @trips { id == risk.trip_id and finding.rule.applies_to(trip.purpose) }
+  }
+}
 
 pub data Verdict { overlaps: List<Text>, findings: List<Finding> }
 
@@ -130,12 +147,7 @@ pub fn Calendar.allows_change(self, saved: Trip, wanted: Trip) -> Bool {
     has = days_in_window(rule.period, @spans(rule) + wanted.spans(rule), last)
     if result { has <= max(had, rule.max_days(last)) }
   } by {
-    days.no_more_days_in(
-      @spans(rule) + wanted.spans(rule),
-      @spans(rule) + saved.spans(rule),
-      rule.period.window_start(last),
-      last + 1,
-    )
+    change_is_no_worse(rule, @spans(rule), saved.spans(rule), wanted.spans(rule), last)
   }
 
   not @trips.any(((_, trip)) => trip.itinerary.overlaps(wanted.itinerary))
@@ -168,6 +180,15 @@ spec fn adds_within_limit(rule: Rule, booked: [Span], saved: [Span], wanted: [Sp
   }
 }
 
+proof fn change_is_no_worse(rule: Rule, booked: [Span], saved: [Span], wanted: [Span], last: Day) {
+  claim if adds_within_limit(rule, booked, saved, wanted) {
+    days_in_window(rule.period, booked + wanted, last)
+      <= max(days_in_window(rule.period, booked + saved, last), rule.max_days(last))
+  }
+
+  days.no_more_days_in(booked + wanted, booked + saved, rule.period.window_start(last), last + 1)
+}
+
 // How the confirmed trips stand with each rule. An override or a new rule can put them over.
 pub fn Calendar.review(self) -> List<Finding> {
   claim every (rule_id, rule) in @rules, (id, trip) in @trips, day: Day {
@@ -178,11 +199,13 @@ pub fn Calendar.review(self) -> List<Finding> {
     }
   }
 
+  claim every finding in result { @spares_other_purpose(finding) }
+
   @rules.map(((id, rule)) => @review_rule(id, rule))
 }
 
 fn Calendar.review_rule(self, rule_id: Str, rule: Rule) -> Finding {
-  claim result.rule_id == rule_id
+  claim result.rule_id == rule_id and @spares_other_purpose(result)
   claim every (id, trip) in @trips, day: Day {
     if is_over(rule, trip.spans(rule), @spans(rule), day) {
       result.risks.any(risk => risk.trip_id == id)
@@ -214,6 +237,8 @@ pub fn Calendar.check(self, wanted: Trip) -> Verdict {
     }
   }
 
+  claim every finding in result.findings { @keeps_to_purpose(finding, wanted) }
+
   Verdict {
     overlaps: @trips.filter_map(((id, trip)) => if trip.itinerary.overlaps(wanted.itinerary) {
       some(copy id)
@@ -222,6 +247,13 @@ pub fn Calendar.check(self, wanted: Trip) -> Verdict {
     }),
     findings: @rules.map(((id, rule)) => @check_rule(id, rule, wanted)),
   }
+}
+
+// A rule for one purpose finds nothing about a wanted or a confirmed trip with the other.
+spec fn Calendar.keeps_to_purpose(self, finding: Finding, wanted: Trip) -> Bool {
+  @spares_other_purpose(finding)
+    and (finding.rule.applies_to(wanted.purpose)
+      or (finding.fullest is none and not finding.is_broken and finding.risks.is_empty()))
 }
 
 // No window that holds a wanted day is over the limit.
@@ -268,6 +300,7 @@ spec fn is_over(rule: Rule, trip: [Span], travel: [Span], day: Day) -> Bool {
 
 fn Calendar.check_rule(self, rule_id: Str, rule: Rule, wanted: Trip) -> Finding {
   claim result.is_broken == not is_within_limit(rule, @spans(rule), wanted.spans(rule))
+  claim @keeps_to_purpose(result, wanted)
 
   // No confirmed trip is put over the limit without being named.
   claim every (id, trip) in @trips {

@@ -86,7 +86,12 @@ data RuleV1 {
 pub RuleV1 is store.Row
 
 // Whether this rule counts and limits a trip with that purpose.
-pub fn Rule.applies_to(self, purpose: Purpose) -> Bool { @purpose is none or @purpose == purpose }
+pub fn Rule.applies_to(self, purpose: Purpose) -> Bool {
+  claim if @purpose is some(only) { result == (purpose == only) } else { result }
+  claim if @bound is :minimum(_) { result }
+
+  @purpose is none or @purpose == purpose
+}
 
 // How many days may count in the window that ends on `last`.
 pub fn Rule.max_days(self, last: Day) -> Int {
