@@ -12,6 +12,8 @@ data Saved is Json { id: Text }
 
 data Trips is Json { trips: List<Saved> }
 
+data Rules is Json { rules: List<Saved> }
+
 data Count { days: Int, runs: List<Dates> }
 data Counts is Json { rules: List<Count> }
 
@@ -27,6 +29,7 @@ data Rule is Json {
   period: Period,
   counts: Text? = none,
   counts_transit: Bool = true,
+  purpose: Text? = none,
 }
 
 fn at_most(max_days: Int, period: Period) -> Rule {
@@ -52,7 +55,7 @@ data Trip is Json { purpose: Text, legs: List<Leg>, override: Override? }
 fn longest_trip(number: Int) -> Text { trip_with(50, number * 1_800) }
 
 // A trip to France with ten legs a day, which leaves that many days after 2000-01-04.
-fn trip_with(count: Int, day: Int, override: Override? = none) -> Text {
+fn trip_with(count: Int, day: Int, override: Override? = none, purpose: Str = "work") -> Text {
   legs = List.filled_by(count, at => {
     hour = "{Date.from_day_number(10_960 + day + at / 10)}T{10 + at % 10}"
     Leg {
@@ -61,7 +64,7 @@ fn trip_with(count: Int, day: Int, override: Override? = none) -> Text {
     }
   })
 
-  json.encode(Trip { purpose: "work", legs, override })
+  json.encode(Trip { purpose, legs, override })
 }
 
 const first_decade = Dates { from: "2000-01-01", through: "2010-01-07" }
@@ -134,6 +137,29 @@ fn override_on_a_full_file(api: web.Client) {
   counts = api.get_json<Counts>("/clients/{client}/days?on=2009-12-31").rules
   if counts.size != 20 or counts.any(count => count.days != 2_479 or count.runs.size != 2) {
     panic("a full file's count is wrong")
+  }
+
+  correct_a_purpose(api, client, longest)
+}
+
+// Each of a full file's rules becomes one for work. Its longest trip can then be corrected to
+// family, which frees four days, but not back again.
+fn correct_a_purpose(api: web.Client, client: Str, longest: Str) {
+  for_work = json.encode(Rule { ..at_most(5, :months(120)), purpose: "work" })
+  for rule in api.get_json<Rules>("/clients/{client}/rules").rules {
+    status = send(api, "PUT", "/clients/{client}/rules/{rule.id}", for_work)
+    if status != 200 { panic("a rule for work got {status}") }
+  }
+
+  trip: Url = "/clients/{client}/trips/{longest}"
+  for (purpose, expected) in [("family", 200), ("work", 409)] {
+    status = send(api, "PUT", trip, trip_with(40, 0, purpose: purpose))
+    if status != expected { panic("a change to {purpose} got {status}") }
+  }
+
+  counts = api.get_json<Counts>("/clients/{client}/days?on=2009-12-31").rules
+  if counts.size != 20 or counts.any(count => count.days != 2_475) {
+    panic("a full file's count of work days is wrong")
   }
 }
 
