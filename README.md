@@ -6,7 +6,8 @@ country. SPEC.md is the brief.
     stet build && tmp/main
 
 It listens on `HOST` and `PORT` (127.0.0.1:8080), and keeps its data in the folder `DATA` (data). It
-upgrades data from before minimums, so going back to such a release needs a backup.
+upgrades data from before minimums, so going back to such a release needs a backup. A release from
+before rules had a purpose won't start once a rule has been given one.
 
 ## Try it
 ```sh
@@ -51,6 +52,9 @@ repeats an `Idempotency-Key` header isn't done twice.
   counts nor limits any other date.
 - `counts` is `partial_days`, `midnights` or `whole_days`.
 - If `counts_transit` is false, a connection shorter than `transit_hours` (24) isn't counted.
+- With a `purpose`, `work` or `family`, it counts only the trips with that purpose. For any other
+  trip it has no entry in `fullest_windows`, `trips_at_risk` or `over_limit`, and no say in
+  `leave_by` or the earliest dates. Any other value, null, or a purpose on a minimum gets 400.
 
 **A minimum** is a rule that gives `min_days_outside` in place of `max_days` and `counts`. It's from
 1 to the length of the period's shortest window, taking a fixed year or chosen dates whole.
@@ -88,6 +92,9 @@ within its limit. So a trip that's over a limit can be shortened, but moving it 
 the changed trip still touches a window that's over, the answer is 200 with `fits` false. Its
 `overridden` stays as it was, until the adviser overrides again or a change makes it fit.
 
+A corrected purpose is a change like any other. The trip's days leave the rules for its old purpose
+at once, and are added to those for the new one, so the correction may need an override.
+
 **A decision** comes with 201 or 200, or with 409 if a booking is refused.
 
 | Field | Meaning |
@@ -97,7 +104,7 @@ the changed trip still touches a window that's over, the answer is 200 with `fit
 | `fullest_windows` | For each rule, the window with the fewest days to spare that the trip touches, and the latest on a tie |
 | `trips_at_risk` | Confirmed trips that would be over a limit, from the last day of the `window` |
 | `stays[].longest_stay_days`, `leave_by` | How long that stop could last, if the client then went home |
-| `stays[].earliest_return` | The first free date with a day to spare there, after the trip, or in place of a refused one. If a change to a trip that has begun is refused, it's after that trip as saved |
+| `stays[].earliest_return` | The first free date with a day to spare there for the purpose that was asked for, after the trip, or in place of a refused one. If a change to a trip that has begun is refused, it's after that trip as saved |
 | `earliest_departure` | The first date, from the one asked for, on which the trip would fit with the same local times, or null |
 
 **The count** is `{"rules": […]}`, in the order of the list of rules. It leaves out any whose chosen
@@ -111,6 +118,9 @@ dates don't hold the date.
 | `days_left` | The fewest days to spare in any window that holds the date, with later trips counted. It's negative if one is over |
 
 ## Limits to know of
+- A trip has one purpose, so each counted day of a work trip is a work day, even a Sunday.
+- Anyone on the file may correct a trip's purpose, even once it's over, and so free days that a rule
+  for one purpose had counted.
 - A minimum takes a date on no trip as a full day outside, so travel that isn't entered is missed.
 - A sea voyage between two other countries loses nothing under a minimum.
 - A bare date at a passage's end is taken as 00:00, so a connection with its flights may look
@@ -136,6 +146,9 @@ dates don't hold the date.
   that its definition gives for each unbroken time in its countries. No stop is dropped, except a
   short connection that the rule lets off, and a window counts no day twice. A check is given all of
   the file's rules and other trips, and none of another file's.
+- *A rule for one purpose* counts a trip with that purpose just as it would without one, and no day
+  of any other trip. A check finds no window or breach under it for such a trip, and neither a check
+  nor a review names one as at risk. Below, a rule's days are those that it counts in this way.
 - *A minimum* loses exactly the dates of each passage, so no date at a stop in its countries, or on
   the legs in and out, is a full day outside, except on a short connection that it lets off. Given a
   window's length, its limit is that less the minimum.
@@ -154,15 +167,16 @@ dates don't hold the date.
   error, such as for changing the past or for a quota.
 - *Booking.* A request saves nothing unless its trip fits, or it's a change that needs no override,
   or else nothing overlaps and it comes from the adviser and lists every trip at risk. What it saves
-  has the legs that were checked, and no other trip is touched.
+  has the legs and purpose that were checked, and no other trip is touched.
 - *The longest stay.* The client could stay at a stop until each date through `leave_by`, and no
-  later one. That goes by the date that the next trip leaves, and by the rules for that country, in
-  the windows that the stay touches, with a minimum's way in and out taken as above. It leaves no
-  time to get home for the next trip, and an earlier stop may still be over a limit of its own, so a
-  booking until that date can be refused.
-- *The earliest return* is the first date with no trip on it on which each rule for that country has
-  a day to spare, in every window that holds it. If a change to a trip that has begun is refused,
-  it's after that trip as saved, and counts its days.
+  later one. That goes by the date that the next trip leaves, and by the rules for that country and
+  the trip's purpose, in the windows that the stay touches, with a minimum's way in and out taken as
+  above. It leaves no time to get home for the next trip, and an earlier stop may still be over a
+  limit of its own, so a booking until that date can be refused.
+- *The earliest return* is the first date with no trip on it on which each rule for that country and
+  the purpose that was asked for has a day to spare, in every window that holds it. If a change to a
+  trip that has begun is refused, it's after that trip as saved, and counts its days under its saved
+  purpose.
 - *The past.* Given each departure's and arrival's moment, a change to a trip that has begun is
   found to keep its past exactly when those that have happened are the same before and after, with
   the arrivals' transit marks. The client is then in the same country as before at every moment
@@ -187,16 +201,18 @@ given until the moved trip has passed the same check as a booking.
 **Only tested:**
 - Against a slow, plain model (src/model.tests): where a window of months or a fixed year starts
   and how long it is, the local date on which the next trip leaves, and what the server replies to
-  drawn bookings, changes, overrides and counts across time zones. That includes that a trip which
-  fits is really saved, and when it's marked as `overridden`.
+  drawn bookings, changes, corrected purposes, overrides and counts across time zones. That includes
+  that a trip which fits is really saved, and when it's marked as `overridden`.
 - That no date before the earliest departure would do, against trying each date for drawn trips.
-  NOTES.md says which dates a clock change can hide.
+  That includes that a rule for the other purpose doesn't delay it. NOTES.md says which dates a
+  clock change can hide.
 - That a connection is refused without its times of day, on drawn requests in several spellings.
 - That an outsider's writes, and the replies about their own files, are the same with and without a
   client's trip and rule.
 - By examples: turning a request's local times into moments, the replies to a change of what's
-  ahead, which rules are refused, the other routes, and the four quotas, each at its limit.
+  ahead, which rules are refused and how they're listed, the other routes, and the four quotas, each
+  at its limit.
 - On the built server: that the longest trip gets its decision in time under each kind of rule, that
   an override can name every trip on a full file, and that such a trip can then be shortened.
-  That file's count is read under 20 rules.
+  That file's count is read under 20 rules, and the trip's purpose is corrected under 20 for work.
 - By simulation: races, crashes and retries.
