@@ -147,8 +147,8 @@ dates don't hold the date.
   short connection that the rule lets off, and a window counts no day twice. A check is given all of
   the file's rules and other trips, and none of another file's.
 - *A rule for one purpose* counts a trip with that purpose just as it would without one, and no day
-  of any other trip. A check finds no window or breach under it for such a trip, and neither a check
-  nor a review names one as at risk. Below, a rule's days are those that it counts in this way.
+  of a trip with the other. It gives that other trip no fullest window, never refuses it, and never
+  names it as at risk or over the limit. Writing those into a reply is only tested.
 - *A minimum* loses exactly the dates of each passage, so no date at a stop in its countries, or on
   the legs in and out, is a full day outside, except on a short connection that it lets off. Given a
   window's length, its limit is that less the minimum.
