@@ -141,62 +141,73 @@ dates don't hold the date.
   shorter than it is.
 
 ## What's proved, and what's tested
-**Proved,** for calls that return, and trusting the store to keep its rows:
-- *Counting.* Given the local date of each arrival and departure, a rule counts exactly the days
-  that its definition gives for each unbroken time in its countries. No stop is dropped, except a
-  short connection that the rule lets off, and a window counts no day twice. A check is given all of
-  the file's rules and other trips, and none of another file's.
+The proofs have three gaps in common:
+- **They start from a saved rule and a parsed trip.** Reading a request into those, which includes
+  turning its local times into moments, is only tested. So is where a window of months or a fixed
+  year starts, and how long it is.
+- **They stop short of the reply.** Apart from *Booking*, *Every route* and *Privacy*, it's only
+  tested that a route hands the right file and trip to the proved code, and writes out its answer.
+- **They're about requests that finish,** and trust the store to keep its rows. On a large file, a
+  booking or a change can run out of time, and get 422 with nothing saved (see REVIEWS.md).
+
+**Proved:**
+- *Counting.* A rule counts exactly the days that its definition gives for each unbroken time in its
+  countries. No stop is dropped, except a short connection that the rule lets off, and a window
+  counts no day twice. Reading a file gives all of its rules and trips, and none of another file's.
 - *A rule for one purpose* counts a trip with that purpose just as it would without one, and no day
   of a trip with the other. It gives that other trip no fullest window, never refuses it, and never
-  names it as at risk or over the limit. Writing those into a reply is only tested.
-- *A minimum* loses exactly the dates of each passage, so no date at a stop in its countries, or on
-  the legs in and out, is a full day outside, except on a short connection that it lets off. Given a
-  window's length, its limit is that less the minimum.
-- *The count.* Each rule's window, runs and days left are worked out from the same days that a check
-  goes by, and are as described above. Every rule is there in order, unless its chosen dates don't
-  hold the date. `days_outside`, and writing the reply, are only tested.
+  names it as at risk or over the limit.
+- *A minimum* loses exactly the dates of each passage. So no date at a stop in its countries, or on
+  the legs in and out, is a full day outside, except on a short connection that it lets off. A
+  window's limit is its length less the minimum.
+- *The count.* Each rule's window, runs and days left are as described above, and come from the same
+  days that a check goes by. Every rule is there in order, unless its chosen dates don't hold the
+  date. `days_outside` is only tested.
 - *Limits.* A trip is found to fit exactly when it overlaps no other trip, and no window that it
   touches is over a limit, including those that end after it. Two trips that would have the client
   away at the same moment are always found to overlap.
 - *Trips at risk.* A check names every confirmed trip that the new one would put over a limit on one
-  of that trip's own days, and names only trips that would be over. A review of a file finds every
-  trip that's over on one of its days.
+  of that trip's own days, and names only trips that would be over. Saving a rule, or listing the
+  trips, finds every trip that's over on one of its days.
 - *Changes.* A change is found to need no override exactly when it overlaps no other trip, and no
   window that holds an added day is over a limit. It then puts no window over a limit, or further
   over one. A change that adds no day and overlaps nothing is saved, unless the request gets an
   error, such as for changing the past or for a quota.
-- *Booking.* A request saves nothing unless its trip fits, or it's a change that needs no override,
-  or else nothing overlaps and it comes from the adviser and lists every trip at risk. What it saves
-  has the legs and purpose that were checked, and no other trip is touched.
-- *The longest stay.* The client could stay at a stop until each date through `leave_by`, and no
-  later one. That goes by the date that the next trip leaves, and by the rules for that country and
-  the trip's purpose, in the windows that the stay touches, with a minimum's way in and out taken as
-  above. It leaves no time to get home for the next trip, and an earlier stop may still be over a
-  limit of its own, so a booking until that date can be refused.
-- *The earliest return* is the first date with no trip on it on which each rule for that country and
-  the purpose that was asked for has a day to spare, in every window that holds it. If a change to a
-  trip that has begun is refused, it's after that trip as saved, and counts its days under its saved
-  purpose.
-- *The past.* Given each departure's and arrival's moment, a change to a trip that has begun is
-  found to keep its past exactly when those that have happened are the same before and after, with
-  the arrivals' transit marks. The client is then in the same country as before at every moment
-  until now. That's all that the test of who may change a trip asks of the others on a file.
+- *Booking.* A trip is saved only if it fits, or it's a change that needs no override, or the
+  adviser overrides it. An override has to list every trip at risk, and can't allow an overlap.
+  What's saved has the legs and purpose that were checked, and no other trip is touched.
+- *The longest stay.* `leave_by` is the last date to which a stop could run, going by the rules for
+  its country and the trip's purpose, and by the date that the next trip leaves. Every earlier date
+  from the arrival would do too. It takes a connection as an ordinary stay, and a minimum's way in
+  and out as described above. A booking until that date can still be refused, since it leaves no
+  time to get home for the next trip, and an earlier stop may be over a limit of its own.
+- *The earliest return* is the first date with no trip on it that has a day to spare, in every
+  window of each rule for that country and the purpose that was asked for. If a change to a trip
+  that has begun is refused, the return is after that trip as saved, and counts its days under its
+  saved purpose. In other cases it's only tested that the return comes after a trip that's accepted
+  and counts its days, or takes the place of one that's refused.
+- *The past.* A client, spouse or assistant is found to leave a begun trip's past alone exactly when
+  its departures and arrivals that have happened stay the same, with the arrivals' transit marks.
+  The client is then in the same country as before at every moment until now.
 - *Every route.* Only people on a file change its trips. Only the adviser changes its rules, adds
   people, or changes the past of a trip that has begun. The store also checks these on every change.
+  A trip's purpose isn't part of its past.
 - *Privacy.* A client's name, rules and trips are read only for someone on the file, or by the
   store's checks. An outsider who asks for a file's people, rules, trips or count, or for a check,
   gets the same refusal whatever is stored, even if there's no such file. That trusts sign-in, and
-  each of those five handlers to pass on its caller. It says nothing of timing.
+  each of those five routes to pass on its caller. It says nothing of timing.
 
-**Checked on every change,** whichever route makes it: a saved trip fits, or is a change that needs
-no override, or is saved by the adviser with an override that names each trip at risk. That check is
-proved to refuse an overlap. Unless the change needs no override, it's also proved to refuse a broken
-limit that the adviser hasn't overridden, and putting another trip over a limit without naming it.
-With no override, it's proved to refuse losing a further date in a window that's then short of a
-minimum.
+**Checked on every change,** whichever route makes it: the store saves a trip only if it fits, or
+it's a change that needs no override, or the adviser overrides it. That check is proved to refuse:
+- an overlap;
+- a broken limit that the adviser hasn't overridden, or another trip put over a limit without being
+  named, unless it's a change that needs no override;
+- with no override, a further lost date in a window that's then short of a minimum.
 
-**Checked on every decision:** the trip fits on its earliest departure. No date is
-given until the moved trip has passed the same check as a booking.
+**Checked on every decision:** no earliest departure is given until the trip, moved to that date,
+has passed the same check as a booking. For a change, that check leaves out the trip as saved, even
+if it has begun. The date then doesn't allow for the days already spent on that trip, so go by the
+earliest return.
 
 **Only tested:**
 - Against a slow, plain model (src/model.tests): where a window of months or a fixed year starts
@@ -204,8 +215,9 @@ given until the moved trip has passed the same check as a booking.
   drawn bookings, changes, corrected purposes, overrides and counts across time zones. That includes
   that a trip which fits is really saved, and when it's marked as `overridden`.
 - That no date before the earliest departure would do, against trying each date for drawn trips.
-  That includes that a rule for the other purpose doesn't delay it. NOTES.md says which dates a
-  clock change can hide.
+  That includes that a rule for the other purpose doesn't delay it. It does pass over a date that
+  would fit if the trip would then share a date with another, and NOTES.md says which dates a clock
+  change can hide.
 - That a connection is refused without its times of day, on drawn requests in several spellings.
 - That an outsider's writes, and the replies about their own files, are the same with and without a
   client's trip and rule.
