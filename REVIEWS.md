@@ -91,3 +91,72 @@ These are documented, and give a date or a reply that the caller can't rely on:
 - On a file of 2,400 trips and 20 rules: a tour of 50 legs (0.6 s), and a year mistyped by 60. An
   override that names 1,200 trips was saved, and its repeat got 409 `already_done`, since the 4 MB
   reply isn't kept.
+
+## 2027-01-09, a second review, at 6344a83
+No new bug was found. This review looked where the one above didn't, and uses its conventions. The
+code hasn't changed since, so that review's bug is still open. On a file of just two trips and 20
+rules, a like booking took 0.8 s, but did get its 409.
+
+### For the owner to decide
+Each of these was tried. The numbers go on from the list above. The first three aren't settled
+anywhere.
+
+11. **Is a stop a connection if the client flies straight back home?** Under 10 work days a year in
+    GB, with `counts_transit` false, the assistant booked 20 weekly work trips: AE 02:00 to GB
+    07:00, transit, and GB 22:00 to AE 08:00 the next day. Each got 201, and the count showed 0
+    days, with 10 left. So one mark on a leg hides a day's work, with no override.
+12. **Should an override hold only for the overstay that the adviser saw?** Under 10 days in 180,
+    France from 2029-06-01 to 06-11 got 409, with 11 days. The assistant then booked France from
+    05-01 to 05-10. The adviser's override, with no trip at risk as the refusal had said, got 201
+    with 21 days. Its reply shows that, but the trip is saved by then.
+13. **Should `requested_by` be whoever last changed the trip?** The adviser booked a trip by an
+    override, and the assistant corrected its purpose. It's now listed as `overridden` and requested
+    by the assistant. Neither README.md nor NOTES.md describes that field.
+
+These follow from what's documented:
+
+14. **Under a minimum, `leave_by` can be a day too late for a flight home.** Ann has 330 days
+    outside the US in 12 months. She lands there on 2029-06-01, goes on to Toronto on 06-10, and
+    flies home from there. Her `leave_by` for the US was 07-05, since the hop to Toronto lands on the
+    date that it leaves. Changing the trip to US 07-05T11:00 to AE 07-06T08:00 got 409, with 36 dates
+    lost of 35. Rule 5 in NOTES.md promises more than this, though README.md gives the method.
+15. **A bare date is taken to have happened at 00:00.** On 2027-01-09, Ann is in France and due to
+    leave on "2027-01-09". Her assistant's change to 01-11 got 403, though it got 200 when the
+    flight was saved as 22:00. A trip that leaves on 2029-06-10 at 02:00 was confirmed beside one
+    that gets home on "2029-06-10", at whatever hour that really is. And a landing in EG on
+    "2029-04-27" got 400, as a time that the clocks skip, though the caller gave no time.
+16. **The earliest departure can pass over a whole season.** Under the same minimum, Ann has lost
+    2029-01-01 to 02-04. The trip is AE 02:00 to FR 13:00; the next day FR 08:00 to US 11:00,
+    transit; and US 13:00 to AE 10:30 the day after. Asked for 06-01, it was told 12-31. But it fits
+    on 10-28, since the connection is under 24 hours in winter. This is item 8, for months and not a
+    day.
+
+This one is the store's way of starting:
+
+17. **After a crash, a data file that's been cut short is taken as it is.** The server was killed
+    with 100 confirmed trips, and its journal was cut in half, as by a copy that didn't finish. It
+    started with 43 trips, and the only sign was a log line about 237 bytes. After a clean stop, the
+    same cut was refused.
+
+### What else was tried
+- **Upgrades.** Data from three older releases (99aeadb, 6964101 and 58303fe) gave the same lists,
+  decision, sessions and retry. Each of them refused to start once a rule had had a purpose, and
+  going forward again lost nothing.
+- **The data folder.** Each file cut, emptied, removed or with a bit flipped, which lost trips only
+  in item 17. A second server on it, a link to it, and the folder replaced in use, which got 503.
+  Eight kills while eight callers were booking lost none of 1,986 confirmed trips.
+- **`leave_by`, by asking for it.** For about 18,000 drawn stops on 900 files, a flight home on that
+  date and on the next was checked. The next date never fitted, and for a trip's first stop the date
+  itself broke none of that country's rules, except where a minimum's way out differed as in item 14.
+- **All 418 time zones,** with connections of 24 hours and a minute less across each clock change in
+  eight years from 2000 to 2099, against Python. Seven zones differed, in Canada, Cuba, Morocco and
+  Western Sahara, and only from late 2026 on. The program's tz database (2026f) is newer than the
+  one compared with (2025b), so that's taken to be the cause.
+- **The past, on the real clock:** an assistant's changes just before a trip left, in the air, and
+  just after it landed.
+- **A file of 2,470 trips** under five sets of 20 rules, four of them broken. Listing the trips,
+  saving a rule, the count, a refused tour, shortening a trip and deleting the file each took 0.3 s
+  or less.
+- Sending a listed trip back as it is, leap seconds and fractions, ill-formed rules and queries, the
+  order of rules that are saved quickly, a key reused for another trip or file, and a token after
+  logging out.
