@@ -4,18 +4,9 @@ import time
 import server/scenarios { Reply, move_clock }
 import ./limits { Purpose, Rule }
 import ./main
-import ./periods { MonthAndDay }
-import ./scenes { File, open_file, rule_body, trip_body }
+import ./samples { chosen_dates, work_rule }
+import ./scenes { File, is_left_to_adviser, open_file, rule_body, stay_in }
 import ./trip_requests { Override }
-
-const work_rule = Rule {
-  name: "UK work",
-  countries: ["GB"],
-  bound: :maximum(10, :partial_days),
-  period: :year_from(MonthAndDay { month: 4, day: 6 }),
-  counts_transit: false,
-  purpose: :work,
-}
 
 const nights_rule = Rule {
   ..work_rule,
@@ -24,8 +15,10 @@ const nights_rule = Rule {
   purpose: none,
 }
 
+// Runs a scene on 2027-01-09.
 fn under(rules: [Rule], scene: fn(File)) {
   scenarios.run(main.main, () => {
+    move_clock((time.parse("2027-01-09T12:00:00Z") else panic("not a time")) - Clock.now())
     file = open_file()
     for rule in rules { _ = file.add_rule(rule) }
     scene(file)
@@ -34,14 +27,7 @@ fn under(rules: [Rule], scene: fn(File)) {
 
 // The body of a request for a trip to Britain in 2029.
 fn to_britain(purpose: Purpose, first: Str, last: Str, override: Override? = none) -> Text {
-  trip_body(
-    [
-      "AE 2029-{first}T02:00 > GB 2029-{first}T13:00",
-      "GB 2029-{last}T10:00 > AE 2029-{last}T23:00",
-    ],
-    purpose,
-    override,
-  )
+  stay_in("GB", "2029-{first}", "2029-{last}", purpose, override)
 }
 
 // Returns the trip's id.
@@ -188,5 +174,67 @@ test "if a begun trip can't be changed to work, the earliest return counts it as
     refused = file.change(june, to_britain(:work, "06-01", "06-12"))
     expect is_decided(refused, 409, [12])
     expect refused.text_at("stays.0.earliest_return") == "2029-06-13"
+  })
+}
+
+fn last_june(purpose: Purpose) -> Text { stay_in("GB", "2026-06-01", "2026-06-10", purpose) }
+
+test "only the adviser wins back work days that were spent" with scenarios {
+  under([work_rule], file => {
+    june = file.book(last_june(:work)).text_at("id")
+    (trip, before) = ("{file.path}/trips/{june}", file.trips().body)
+    (client, spouse) = (file.add_person("ann", "client").api, file.add_person("sam", "spouse").api)
+    for person in [file.assistant, client, spouse] {
+      expect is_left_to_adviser(person.put(trip, last_june(:family)))
+      expect file.trips().body == before
+    }
+
+    february = stay_in("GB", "2027-02-01", "2027-02-10")
+    expect is_decided(file.book(february), 409, [20])
+    expect file.adviser.put(trip, last_june(:family)).status() == 200
+    expect is_decided(file.book(february), 201, [10])
+  })
+}
+
+test "an assistant can shorten a work trip that's under way, but not call it family"
+    with scenarios {
+  under([work_rule], file => {
+    id = file.book(stay_in("GB", "2027-01-05", "2027-01-12")).text_at("id")
+    expect is_left_to_adviser(file.change(id, stay_in("GB", "2027-01-05", "2027-01-12", :family)))
+    expect is_decided(file.change(id, stay_in("GB", "2027-01-05", "2027-01-11")), 200, [7])
+  })
+}
+
+test "an assistant can correct a past trip to work, unless a rule for family counts it"
+    with scenarios {
+  (last, status, days) = each(("2026-06-10", 200, 10), ("2026-06-11", 409, 11))
+  has_family_rule = each(false, true)
+  under([work_rule], file => {
+    id = file.book(stay_in("GB", "2026-06-01", last, :family)).text_at("id")
+    if has_family_rule { _ = file.add_rule(Rule { ..work_rule, purpose: :family }) }
+
+    reply = file.change(id, stay_in("GB", "2026-06-01", last, :work))
+    expect if has_family_rule {
+      is_left_to_adviser(reply)
+    } else {
+      is_decided(reply, status, [days])
+    }
+  })
+}
+
+test "an assistant can correct a trip that hasn't begun, or that no rule for work counts"
+    with scenarios {
+  in_2027 = Rule { ..work_rule, period: chosen_dates("2027-01-01", "2027-12-31") }
+  cases: List<(List<Rule>, Str, Str)> = [
+    ([work_rule], "FR", "2026-06"),
+    ([work_rule], "GB", "2027-02"),
+    ([], "GB", "2026-06"),
+    ([Rule { ..work_rule, purpose: none }], "GB", "2026-06"),
+    ([in_2027], "GB", "2026-06"),
+  ]
+  (rules, country, month) = each(cases)
+  under(rules, file => {
+    id = file.book(stay_in(country, "{month}-01", "{month}-10")).text_at("id")
+    expect file.change(id, stay_in(country, "{month}-01", "{month}-10", :family)).status() == 200
   })
 }

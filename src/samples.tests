@@ -4,7 +4,7 @@ import zone { LocalTime }
 import ./booking { Calendar, Trip }
 import ./itineraries { Itinerary, Leg }
 import ./limits { Counting, MaxDays, Purpose, Rule }
-import ./periods { ChosenDates, Period }
+import ./periods { ChosenDates, MonthAndDay, Period }
 import ./places { Waypoint }
 
 // Reads "FR 2027-06-01T09:00", which may have a zone's name after it.
@@ -58,6 +58,16 @@ pub fn europe(
 
 // 10 days of work in Europe in any 180.
 pub fn work_in_europe() -> Rule { Rule { ..europe(10), name: "Work", purpose: :work } }
+
+// 10 days of work in Britain in a tax year.
+pub const work_rule = Rule {
+  name: "UK work",
+  countries: ["GB"],
+  bound: :maximum(10, :partial_days),
+  period: :year_from(MonthAndDay { month: 4, day: 6 }),
+  counts_transit: false,
+  purpose: :work,
+}
 
 // 330 full days outside the US.
 pub fn presence(period: Period = :months(12)) -> Rule {

@@ -12,6 +12,10 @@ pub fn is_over_quota(reply: Reply) -> Bool {
   reply.status() == 409 and reply.text_at("error") == "over_quota"
 }
 
+pub fn is_left_to_adviser(reply: Reply) -> Bool {
+  reply.status() == 403 and reply.text_at("error") == "adviser_only"
+}
+
 pub data Person { id: Text, api: TestClient }
 
 pub fn sign_up(name: Str) -> Person {
@@ -59,6 +63,21 @@ pub fn body_of(wanted: Itinerary, purpose: Purpose = :family, override: Override
 // The body of a request for a trip to France.
 pub fn to_france(first: Str, last: Str, override: Override? = none) -> Text {
   trip_body(out_and_back("FR", first, last).map(text => text[..]), override: override)
+}
+
+// The body of a request for a stay in a country that has one time zone.
+pub fn stay_in(
+  country: Str,
+  first: Str,
+  last: Str,
+  purpose: Purpose = :work,
+  override: Override? = none,
+) -> Text {
+  trip_body(
+    ["AE {first}T02:00 > {country} {first}T13:00", "{country} {last}T10:00 > AE {last}T23:00"],
+    purpose,
+    override,
+  )
 }
 
 // The body of a request for a stay in New York. Both flights are overnight, unless the one home is

@@ -6,7 +6,9 @@ import ./limits { Purpose, Rule }
 import ./main
 import ./model
 import ./samples { chosen_dates, date, europe }
-import ./scenes { File, body_of, is_over_quota, open_file, rule_body, to_france, trip_body }
+import ./scenes {
+  File, body_of, is_left_to_adviser, is_over_quota, open_file, rule_body, to_france, trip_body,
+}
 import ./trip_requests { Override }
 
 // Runs a scene on a file that allows 10 days in Europe in any 180.
@@ -231,10 +233,6 @@ fn with_trip(legs: [Str], scene: fn(File, Str)) {
 // A decision's status, and the days in its fullest window.
 fn status_and_days(reply: Reply) -> (Int, Int) {
   (reply.status(), reply.int_at("fullest_windows.0.days"))
-}
-
-fn is_left_to_adviser(reply: Reply) -> Bool {
-  reply.status() == 403 and reply.text_at("error") == "adviser_only"
 }
 
 test "only the adviser records an early return after the event" with scenarios {
