@@ -27,6 +27,26 @@ pub fn Trip.spans(self, rule: Rule) -> List<Span> {
   if rule.applies_to(@purpose) { rule.spans(@itinerary) } else { List<Span>() }
 }
 
+// Whether the trip has begun, and another purpose would take a day of it out of a rule's count.
+pub fn Trip.has_fixed_purpose(self, rules: [(Text, Rule)], now: Moment) -> Bool {
+  spec has_begun = @itinerary.legs[0].departure.at <= now
+  claim result
+    == (has_begun and any (_, rule) in rules, day: Day {
+      rule.purpose == @purpose and rule.period.covers(day) and is_counted(@spans(rule), day)
+    })
+
+  // Otherwise a trip that has begun keeps all of its counted days, whatever it's said to be for.
+  claim every (_, rule) in rules, purpose: Purpose, day: Day {
+    if has_begun and not result and rule.period.covers(day) and is_counted(@spans(rule), day) {
+      is_counted(Trip { ..self, purpose }.spans(rule), day)
+    }
+  }
+
+  @itinerary.has_begun(now) and rules.any(((_, rule)) => {
+    rule.purpose == @purpose and @spans(rule).any(span => rule.period.covers_part_of(span))
+  })
+}
+
 // What a request is checked against: one client's rules and confirmed trips, each with its id.
 pub data Calendar { rules: List<(Text, Rule)>, trips: List<(Text, Trip)> }
 

@@ -261,6 +261,14 @@ pub fn past_of(trip: Itinerary, now: Moment) -> List<(Waypoint, Bool)> {
     .filter(((waypoint, _)) => waypoint.at <= now)
 }
 
+// Whether a rule counts one of the trip's days that it wouldn't count under that purpose.
+pub fn frees_a_day(rules: [Rule], trip: Trip, purpose: Purpose) -> Bool {
+  rules.any(rule => {
+    kept = days_of_trip(rule, Trip { ..trip, purpose })
+    days_of_trip(rule, trip).any(day => is_in_window(rule.period, day, day) and not kept.has(day))
+  })
+}
+
 pub fn day_after(trip: Itinerary) -> Int {
   var day = day_of(trip.start())
   while is_on(trip, day) { day += 1 }

@@ -2,7 +2,7 @@
 // empty if the day is outside the period's chosen dates.
 import json { Json }
 import time { Date }
-import ./days { Day, date_of }
+import ./days { Day, Span, date_of }
 import ./places { TravelDate }
 
 pub type DayCount = Int where 1 <= it <= 3_660
@@ -36,6 +36,13 @@ pub fn Period.covers(self, day: Day) -> Bool {
   }
 
   @first_day() <= day <= @last_day()
+}
+
+pub fn Period.covers_part_of(self, span: Span) -> Bool {
+  claim result == any day: Day { span.from <= day < span.until and @covers(day) }
+
+  first = max(span.from, @first_day())
+  first < span.until and @covers(first)
 }
 
 // No window has more days than this.

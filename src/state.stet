@@ -131,6 +131,22 @@ pub State is saved_state.Stored {
       tx.keeps_rule("only the adviser changes the past of a trip that has begun", past_is_kept)
     proved require kept_past_is_kept
 
+    purpose_is_kept = trips.all_changes(before.trips, ((client, _), was, row) => {
+      if before.role(client, tx.user_id) == :adviser { return true }
+
+      reader = private_rows.read_as(client)
+      saved = was?.read(reader) else return was is none
+      changed = row?.read(reader) else return row is none
+      changed.purpose == saved.purpose
+        or not saved.has_fixed_purpose(before.rules_of(reader), tx.now)
+    })
+
+    kept_purpose_is_kept = tx.keeps_rule(
+      "only the adviser takes a begun trip's days out of a count by changing its purpose",
+      purpose_is_kept,
+    )
+    proved require kept_purpose_is_kept
+
     all_fit = trips.all_changes(before.trips, ((client, id), was, row) => {
       reader = private_rows.read_as(client)
       trip = row?.read(reader) else return row is none

@@ -160,3 +160,21 @@ test "only the adviser changes the past of a trip that has begun" {
   expect not is_allowed_at(begins, file, "sam", state => state.trips.remove(("ann", "june")))
   expect is_allowed_at(begins, file, "ada", state => state.trips.remove(("ann", "june")))
 }
+
+test "only the adviser takes a begun trip's days out of a count by changing its purpose" {
+  work = trip_to("FR", "2027-06-01", "2027-06-10")
+  var file = anns_file()
+  file.trips.put(("ann", "june"), Private("ann", work))
+
+  (begins, for_family) =
+    (work.itinerary.start().at, Private("ann", Trip { ..work, purpose: :family }))
+  (now, member, rule, may_change) = each(
+    (begins, "sam", work_in_europe(), false),
+    (begins, "ada", work_in_europe(), true),
+    (begins - 1ms, "sam", work_in_europe(), true),
+    (begins, "sam", europe(10), true),
+  )
+  file.limits.put(("ann", "europe"), Private("ann", rule))
+  expect is_allowed_at(now, file, member, state => state.trips.put(("ann", "june"), for_family))
+    == may_change
+}

@@ -592,7 +592,8 @@ fn ask(
 
   if asker is :assistant
       and begun is some(trip)
-      and model.past_of(trip.itinerary, now) != model.past_of(wanted.itinerary, now) {
+      and (model.past_of(trip.itinerary, now) != model.past_of(wanted.itinerary, now)
+        or model.frees_a_day(rules, trip, wanted.purpose)) {
     expect is_left_to_adviser(reply)
     return none
   }
@@ -686,6 +687,19 @@ test "changes to a trip that has begun go as the plain model says" (
   actions = [Action.book(tour, :full_override)]
     + changes.map(((change, asker)) => Action.change(0, change, asker))
   compare_with_model([limit.tightened()], actions, tour.itinerary().start().at + 24h * days_gone)
+}
+
+test "corrected purposes of a trip that has begun go as the plain model says" (
+  limit: Limit,
+  tour: Tour,
+  days_gone: Few,
+  askers: [Asker; 3],
+) with scenarios {
+  set_time_limit(120s)
+  actions = [Action.book(tour, :full_override)]
+    + askers.map(asker => Action.change(0, :tweak(:other_purpose), asker))
+  for_its_purpose = Limit { ..limit, is_minimum: false, purpose: tour.purpose }
+  compare_with_model([for_its_purpose], actions, tour.itinerary().start().at + 24h * days_gone)
 }
 
 // Unless it's given a `today`, the scene is over before any drawn trip begins.
