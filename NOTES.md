@@ -1,11 +1,7 @@
 # Notes
 
 ## Open questions
-Each of these says what happens today.
-- **Should only the adviser change the purpose of a trip that has begun?** Anyone on the file may,
-  since it doesn't change where the client has been. But the counts follow, so an assistant who
-  calls last month's work trip a family visit frees work days that were spent, and the adviser isn't
-  told. The alternative is 403 `adviser_only` when that takes a past day out of a rule's count.
+There are none.
 
 ## What must always hold
 1. Without my adviser's override, no booking or change adds a day to a window that's then over a
@@ -23,7 +19,7 @@ Each of these says what happens today.
 9. While I'm away, anyone on my file can still shorten or lengthen the rest of my trip, within my
    limits.
 10. Anyone on my file can make a change that adds no counted day, leaves my past alone and overlaps
-    nothing, even if I'm over a limit.
+    nothing, even if I'm over a limit. Rule 16 outranks this.
 11. If a change to a trip that has begun is refused, the earliest return that I'm told is after that
     trip, and allows for its days.
 12. Without my adviser's override, no booking or change loses me a further date in a window that's
@@ -33,6 +29,7 @@ Each of these says what happens today.
 14. The days that I'm shown are exactly those that my bookings are checked against.
 15. A rule for one purpose counts my trips of that purpose just as it would without one, and my
     other trips not at all.
+16. Once a trip has begun, only my adviser can take its days out of a count by changing its purpose.
 
 ## Other rules
 - No rule names the client's home country, since its count would be too low. A client who moves

@@ -82,9 +82,12 @@ altered, removed or added. Otherwise, or if they cancel it, the answer is 403 `a
 whether or not it would fit, and nothing is saved. So only the adviser records an early return after
 the event.
 
-Anyone on the file may change what's ahead to other times that are ahead, change a trip's purpose,
-change or cancel a trip that hasn't begun, and record a separate past trip. The adviser may correct
-anything.
+They get the same answer if they change the purpose of a trip that has begun, and a rule that gives
+its saved purpose counts any day of it as saved, even one that's still ahead.
+
+Anyone on the file may change what's ahead to other times that are ahead, change any other trip's
+purpose, change or cancel a trip that hasn't begun, and record a separate past trip. The adviser may
+correct anything.
 
 **A change** *adds* a day if a rule counts it for the changed trip, and not for the trip as saved.
 It needs no override if it overlaps no other trip, and every window that holds an added day is then
@@ -92,8 +95,8 @@ within its limit. So a trip that's over a limit can be shortened, but moving it 
 the changed trip still touches a window that's over, the answer is 200 with `fits` false. Its
 `overridden` stays as it was, until the adviser overrides again or a change makes it fit.
 
-A corrected purpose is a change like any other. The trip's days leave the rules for its old purpose
-at once, and are added to those for the new one, so the correction may need an override.
+When a purpose is corrected, the trip's days leave the rules for its old purpose at once, and are
+added to those for the new one, so the correction may need an override.
 
 **A decision** comes with 201 or 200, or with 409 if a booking is refused.
 
@@ -119,8 +122,8 @@ dates don't hold the date.
 
 ## Limits to know of
 - A trip has one purpose, so each counted day of a work trip is a work day, even a Sunday.
-- Anyone on the file may correct a trip's purpose, even once it's over, and so free days that a rule
-  for one purpose had counted.
+- Anyone on the file may correct the purpose of a begun trip that no rule for that purpose counts,
+  even if a rule that's added later would have counted it.
 - A minimum takes a date on no trip as a full day outside, so travel that isn't entered is missed.
 - A sea voyage between two other countries loses nothing under a minimum.
 - A bare date at a passage's end is taken as 00:00, so a connection with its flights may look
@@ -190,8 +193,8 @@ The proofs have three gaps in common:
   its departures and arrivals that have happened stay the same, with the arrivals' transit marks.
   The client is then in the same country as before at every moment until now.
 - *Every route.* Only people on a file change its trips. Only the adviser changes its rules, adds
-  people, or changes the past of a trip that has begun. The store also checks these on every change.
-  A trip's purpose isn't part of its past.
+  people, changes the past of a trip that has begun, or takes such a trip's days out of a count by
+  changing its purpose. The store also checks these on every change.
 - *Privacy.* A client's name, rules and trips are read only for someone on the file, or by the
   store's checks. An outsider who asks for a file's people, rules, trips or count, or for a check,
   gets the same refusal whatever is stored, even if there's no such file. That trusts sign-in, and

@@ -5,7 +5,7 @@ import server/private_rows { Private, Reader }
 import server/saved_state { Tx }
 import ./booking { Calendar, Trip }
 import ./itineraries { Leg }
-import ./limits { Rule }
+import ./limits { Purpose, Rule }
 import ./state { Client, Role, State, open }
 
 // Someone who is on one client's file.
@@ -84,4 +84,17 @@ pub fn Viewer.permit_changing(self, state: State, trip_id: Str, new_legs: [Leg],
 
   trip = error.found(@trip(state, trip_id))
   if not trip.itinerary.past_is_kept_by(new_legs, now) { @require_adviser() }
+}
+
+// Nor can they be won back by giving the trip a purpose that their rule doesn't count.
+pub fn Viewer.permit_purpose(self, state: State, trip_id: Str, purpose: Purpose, now: Moment) {
+  spec saved = @saved_trip(state, trip_id)
+  claim succeeds
+    == (saved is some(was)
+      and (@is_adviser()
+        or purpose == was.purpose
+        or not was.has_fixed_purpose(@rules(state), now)))
+
+  trip = error.found(@trip(state, trip_id))
+  if purpose != trip.purpose and trip.has_fixed_purpose(@rules(state), now) { @require_adviser() }
 }

@@ -83,6 +83,7 @@ fn change(
   database.write(request, caller, (state, tx) => {
     viewer = access.writer_for(state, tx, client)
     viewer.permit_changing(state, id, asked.itinerary(viewer.client(state).home).legs, tx.now)
+    viewer.permit_purpose(state, id, asked.purpose, tx.now)
     book(edit state, tx, viewer, id, asked)
   })
 }
