@@ -225,6 +225,14 @@ pub spec fn Itinerary.stops_in(self, countries: [Country], stop: Int) -> Bool {
   0 <= stop < @legs.size - 1 and countries.has(@legs[stop].arrival.country)
 }
 
+// A marked stop is a connection, unless the client comes to it from home and goes straight back.
+pub spec fn Itinerary.connects_at(self, stop: Int) -> Bool {
+  home = @legs[0].departure.country
+  0 <= stop < @legs.size - 1
+    and @legs[stop].is_transit
+    and not (@legs[stop].departure.country == home and @legs[stop + 1].arrival.country == home)
+}
+
 // These stops are all in the countries, with no other such stop on either side.
 pub spec fn Itinerary.is_run(self, countries: [Country], first: Int, last: Int) -> Bool {
   0 <= first <= last < @legs.size - 1
@@ -269,7 +277,7 @@ pub spec fn Visit.has_dates_of(self, waypoints: [Waypoint]) -> Bool {
 
 spec fn Itinerary.has_connection(self, visit: Visit) -> Bool {
   stop = visit.first_stop
-  if stop == visit.last_stop and stop < @legs.size - 1 and @legs[stop].is_transit {
+  if stop == visit.last_stop and @connects_at(stop) {
     visit.connection == @legs[stop + 1].departure.at - @legs[stop].arrival.at
   } else {
     visit.connection is none

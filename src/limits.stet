@@ -2,7 +2,7 @@
 import time
 import server/store
 import ./days { Day, Span, is_counted }
-import ./itineraries { Itinerary, Leg, Visit }
+import ./itineraries { Itinerary, Visit }
 import ./periods { Period }
 import ./places { Country, TravelDay, Waypoint }
 
@@ -137,7 +137,7 @@ spec fn Rule.counts(self, trip: Itinerary, visit: Visit, day: Int) -> Bool {
 // Whether a passage loses a day, given its first leg and its last.
 spec fn Rule.loses(self, trip: Itinerary, way_in: Int, way_out: Int, day: Int) -> Bool {
   0 <= way_in < way_out < trip.legs.size
-    and not (way_out == way_in + 1 and @lets_off_passage(trip.legs[way_in], trip.legs[way_out]))
+    and not (way_out == way_in + 1 and @lets_off_passage(trip, way_in))
     and (any at in way_in..way_out + 1 {
       trip.legs[at].departure.day() <= day or trip.legs[at].arrival.day() <= day
     })
@@ -146,10 +146,10 @@ spec fn Rule.loses(self, trip: Itinerary, way_in: Int, way_out: Int, day: Int) -
     }
 }
 
-spec fn Rule.lets_off_passage(self, way_in: Leg, way_out: Leg) -> Bool {
+spec fn Rule.lets_off_passage(self, trip: Itinerary, stop: Int) -> Bool {
   not @counts_transit
-    and way_in.is_transit
-    and way_out.arrival.at - way_in.departure.at < 1h * @transit_hours
+    and trip.connects_at(stop)
+    and trip.legs[stop + 1].arrival.at - trip.legs[stop].departure.at < 1h * @transit_hours
 }
 
 // The days of a visit that this rule counts.
@@ -181,7 +181,8 @@ pub fn Rule.spans(self, itinerary: Itinerary) -> List<Span> {
   // No day of a stop goes uncounted, whatever comes before or after it.
   claim every stop in 0..itinerary.legs.size - 1, day: Int {
     (leg, departure) = (itinerary.legs[stop], itinerary.legs[stop + 1].departure)
-    is_short_connection = leg.is_transit and departure.at - leg.arrival.at < 1h * @transit_hours
+    is_short_connection =
+      itinerary.connects_at(stop) and departure.at - leg.arrival.at < 1h * @transit_hours
     if @bound is :maximum(_, counts)
         and @countries.has(leg.arrival.country)
         and (@counts_transit or not is_short_connection)
@@ -195,7 +196,7 @@ pub fn Rule.spans(self, itinerary: Itinerary) -> List<Span> {
     (way_in, way_out) = (itinerary.legs[stop], itinerary.legs[stop + 1])
     if @bound is :minimum(_)
         and @countries.has(way_in.arrival.country)
-        and not @lets_off_passage(way_in, way_out)
+        and not @lets_off_passage(itinerary, stop)
         and min(way_in.first_day(), way_out.first_day()) <= day
         and day <= max(way_in.last_day(), way_out.last_day()) {
       is_counted(result, day)

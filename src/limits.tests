@@ -1,5 +1,5 @@
 import ./days { Tally }
-import ./drawn { Group, Limit, Tour }
+import ./drawn { Group, Limit, Stop, Stops, Tour }
 import ./model
 import ./samples { europe, itinerary, round_trip }
 
@@ -89,4 +89,20 @@ test "every kind of rule counts the same days as the plain model" (
       expect expected.all(day => tally.count(day, day + 1) == 1)
     }
   }
+}
+
+test "a visit from home and straight back is counted the same with or without a mark" (
+  tour: Tour,
+  visit: Stop,
+  limit: Limit,
+) {
+  (rest, at_home) = (tour.stops.first_items(3), Stop { ..visit, place: :dubai })
+  rule = Limit { ..limit, group: :everywhere }.rule()
+  counted = [true, false].map(is_transit => {
+    stop = Stop { ..visit, is_transit }
+    tours: List<Stops> = [[stop], [stop, at_home] + rest, rest + [at_home, stop]]
+    tours.map(stops => rule.spans(Tour { ..tour, stops }.itinerary()))
+  })
+
+  expect counted[0] == counted[1]
 }

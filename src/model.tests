@@ -11,6 +11,11 @@ import ./places { Waypoint }
 
 pub fn day_of(waypoint: Waypoint) -> Int { waypoint.local.date.day_number() }
 
+fn is_connection(legs: [Leg], stop: Size) -> Bool {
+  far_ends = [legs[stop].departure.country[..], legs[stop + 1].arrival.country[..]]
+  legs[stop].is_transit and far_ends.any(country => country != legs[0].departure.country)
+}
+
 // Each unbroken time in a rule's countries, as its arrivals and departures in order. For a minimum,
 // that's the whole passage. A connection that the rule lets off is left out.
 pub fn stays(rule: Rule, legs: [Leg]) -> List<List<Waypoint>> {
@@ -27,7 +32,7 @@ pub fn stays(rule: Rule, legs: [Leg]) -> List<List<Waypoint>> {
       stay.push(legs[stops[stops.size - 1] + 1].arrival)
     }
 
-    if stops is [only] and legs[only].is_transit and not rule.counts_transit {
+    if stops is [only] and is_connection(legs, only) and not rule.counts_transit {
       if stay[stay.size - 1].at < stay[0].at + 1h * rule.transit_hours { continue }
     }
 
@@ -288,7 +293,8 @@ pub fn has_shortened_connection(asked: Itinerary, later: Itinerary) -> Bool {
     (leg, leaves) = (asked.legs[stop], asked.legs[stop + 1].departure)
     lands = (tzdata.load(leaves.zone) else panic("not a zone")).to_local(leg.arrival.at)
     usual = leaves.local.date.at(leaves.local.time) - lands.date.at(lands.time)
-    leg.is_transit and later.legs[stop + 1].departure.at - later.legs[stop].arrival.at < usual
+    is_connection(asked.legs, stop)
+      and later.legs[stop + 1].departure.at - later.legs[stop].arrival.at < usual
   })
 }
 
@@ -298,7 +304,7 @@ pub fn has_shortened_passage(asked: Itinerary, later: Itinerary) -> Bool {
   List.filled_by(asked.legs.size - 1, stop => stop).any(stop => {
     (leaves, lands) = (asked.legs[stop].departure, asked.legs[stop + 1].arrival)
     length = later.legs[stop + 1].arrival.at - later.legs[stop].departure.at
-    asked.legs[stop].is_transit and [leaves.at, lands.at].all(moment => {
+    is_connection(asked.legs, stop) and [leaves.at, lands.at].all(moment => {
       length < time_until(lands, moment) - time_until(leaves, moment)
     })
   })
