@@ -30,6 +30,7 @@ There are none.
 15. A rule for one purpose counts my trips of that purpose just as it would without one, and my
     other trips not at all.
 16. Once a trip has begun, only my adviser can take its days out of a count by changing its purpose.
+17. A visit from home and straight back is counted the same with or without a transit mark.
 
 ## Other rules
 - No rule names the client's home country, since its count would be too low. A client who moves

@@ -61,7 +61,7 @@ repeats an `Idempotency-Key` header isn't done twice.
 - A *passage* runs from the departure of a leg into the rule's countries to the arrival of the next
   leg out of them. It *loses* every date from the earliest local date of its departures and arrivals
   to the latest. Every other date is a full day outside.
-- If `counts_transit` is false, a passage loses nothing when its only stop is marked as transit and
+- If `counts_transit` is false, a passage loses nothing when its only stop is a connection and
   all of it, flights included, is shorter than `transit_hours`.
 - Lost dates are the rule's counted days. A window's `max_days` is its length less the minimum, so a
   leap day allows one more. For a fixed year or chosen dates, that's the whole length.
@@ -74,6 +74,9 @@ leg marks the stop after it as a connection, which needs a time of day on its ar
 departure. Otherwise the answer is 400, and `field` names the first that's missing. Anywhere else, a
 bare date means 00:00. To book a trip that breaks a limit, the adviser adds
 `"override": {"trips_at_risk": […]}`, with the id of each trip that the refusal named.
+
+A stop isn't a connection if the leg in leaves the home country and the leg out lands in it. Every
+rule counts it as if it had no mark, though the mark is listed, and still needs its times of day.
 
 **The past.** A departure or arrival has happened if its moment is now or earlier, and a trip has
 begun if its first departure, as saved, has happened. When a client, spouse or assistant changes a
@@ -124,6 +127,7 @@ dates don't hold the date.
 - A trip has one purpose, so each counted day of a work trip is a work day, even a Sunday.
 - Anyone on the file may correct the purpose of a begun trip that no rule for that purpose counts,
   even if a rule that's added later would have counted it.
+- A transit mark is taken on trust, except on a visit from home and straight back.
 - A minimum takes a date on no trip as a full day outside, so travel that isn't entered is missed.
 - A sea voyage between two other countries loses nothing under a minimum.
 - A bare date at a passage's end is taken as 00:00, so a connection with its flights may look
@@ -156,7 +160,8 @@ The proofs have three gaps in common:
 **Proved:**
 - *Counting.* A rule counts exactly the days that its definition gives for each unbroken time in its
   countries. No stop is dropped, except a short connection that the rule lets off, and a window
-  counts no day twice. Reading a file gives all of its rules and trips, and none of another file's.
+  counts no day twice. A visit from home and straight back is never let off, whatever its mark.
+  Reading a file gives all of its rules and trips, and none of another file's.
 - *A rule for one purpose* counts a trip with that purpose just as it would without one, and no day
   of a trip with the other. It gives that other trip no fullest window, never refuses it, and never
   names it as at risk or over the limit.

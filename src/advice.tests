@@ -187,7 +187,8 @@ test "an earliest departure waits for the season in which a connection is short 
   // Arizona has no summer time, so this is 23.5 hours in summer and 24.5 in winter.
   wanted = trip_with([
     "AE 2027-10-05T10:00 > US 2027-10-05T15:00 America/Phoenix transit",
-    "US 2027-10-06T17:30 America/New_York > AE 2027-10-07T15:00",
+    "US 2027-10-06T17:30 America/New_York > OM 2027-10-07T15:00",
+    "OM 2027-10-07T18:00 > AE 2027-10-07T19:00",
   ])
   (no_days, in_the_way) =
     (Rule { ..europe(0), countries: ["US"] }, trip_to("GB", "2027-10-01", "2027-11-10"))

@@ -3,7 +3,7 @@ import server/store
 import ./days { Day, Span }
 import ./places { Country, TravelDay, Waypoint }
 
-// `is_transit` says that the stop after this leg is only a connection.
+// `is_transit` marks the stop after this leg as only a connection. See `Itinerary.connects_at`.
 pub data Leg { departure: Waypoint, arrival: Waypoint, is_transit: Bool = false }
 
 // A leg that goes west may land on an earlier date than it leaves.
@@ -217,7 +217,7 @@ pub data Visit {
   first_day: TravelDay,
   last_day: TravelDay,
   starts_day: Bool,       // The client was there at the first instant of `first_day`.
-  connection: Duration?,  // Its length, if it's a single stop that's marked as transit.
+  connection: Duration?,  // Its length, if it's a single stop that's a connection.
 }
 
 // The trip has such a stop, and it's in one of the countries.
@@ -356,11 +356,19 @@ fn Itinerary.whole_visit(self, first_stop: Size, last_stop: Size) -> Visit {
 
   (last_leg, departure) = (@legs[last_stop], @legs[last_stop + 1].departure)
   var visit = @visit_on_arrival(first_stop, last_stop).including(departure)
-  if first_stop == last_stop and last_leg.is_transit {
+  if first_stop == last_stop and last_leg.is_transit and not @is_there_and_back(last_stop) {
     visit.connection = departure.at - last_leg.arrival.at
   }
 
   visit
+}
+
+// The client comes to this stop from home, and goes straight back.
+fn Itinerary.is_there_and_back(self, stop: Size) -> Bool {
+  require stop < @legs.size - 1
+
+  home = @start().country
+  @legs[stop].departure.country == home and @legs[stop + 1].arrival.country == home
 }
 
 // A visit as it stands when the client arrives at `last_stop`.
@@ -405,7 +413,7 @@ fn Visit.including(self, waypoint: Waypoint) -> Visit {
 }
 
 // A visit with its legs in and out. `connection` is the length of all that, if it has a single stop
-// that's marked as transit.
+// that's a connection.
 pub data Passage { dates: Span, connection: Duration? }
 
 pub fn Itinerary.passage(self, visit: Visit) -> Passage {
