@@ -7,7 +7,8 @@ import ./main
 import ./model
 import ./samples { chosen_dates, date, europe }
 import ./scenes {
-  File, body_of, is_left_to_adviser, is_over_quota, open_file, rule_body, to_france, trip_body,
+  File, body_of, is_left_to_adviser, is_over_quota, open_file, rule_body, stay_in, to_france,
+  trip_body,
 }
 import ./trip_requests { Override }
 
@@ -483,6 +484,40 @@ test "if a trip that hasn't begun can't be changed, the earliest return is in pl
   in_january(europe(10), file => {
     expect file.return_after_refusal(("2027-06-01", "2027-06-10"), ("2027-03-01", "2027-03-12"))
       == "2027-03-01"
+  })
+}
+
+test "a trip that has begun isn't told to leave on another date" with scenarios {
+  in_january(europe(10), file => {
+    trip = "{file.path}/trips/{file.book(stay_in("FR", "2027-01-05", "2027-01-10")).text_at("id")}"
+    next = file.book(stay_in("GB", "2027-01-12", "2027-01-13")).text_at("id")
+    for person in [file.assistant, file.adviser] {
+      refused = person.put(trip, stay_in("FR", "2027-01-05", "2027-01-13"))
+      expect refused.status() == 409 and refused.json_at("overlaps") == json.encode([next])
+      expect refused.text_at("stays.0.earliest_return") == "2027-01-11"
+      expect refused.json_at("earliest_departure") == "null"
+    }
+
+    changed = file.assistant.put(trip, stay_in("FR", "2027-01-05", "2027-01-11"))
+    expect changed.status() == 200 and changed.text_at("earliest_departure") == "2027-01-05"
+  })
+}
+
+test "a begun trip that's saved over a limit has no earliest departure" with scenarios {
+  in_january(europe(10), file => {
+    expect file.book(stay_in("FR", "2026-12-20", "2026-12-25")).status() == 201
+    trip = file.overridden_trip(stay_in("FR", "2027-01-05", "2027-01-14", override: no_risks))
+    changed = file.assistant.put(trip, stay_in("FR", "2027-01-05", "2027-01-12"))
+    expect is_saved_over(changed, 14) and changed.json_at("earliest_departure") == "null"
+  })
+}
+
+test "a trip that hasn't begun is told when it could leave, if it can't be changed" with scenarios {
+  in_january(europe(10), file => {
+    trip = "{file.path}/trips/{file.book(stay_in("FR", "2027-06-01", "2027-06-06")).text_at("id")}"
+    expect file.book(stay_in("GB", "2027-06-08", "2027-06-09")).status() == 201
+    refused = file.assistant.put(trip, stay_in("FR", "2027-06-01", "2027-06-09"))
+    expect refused.status() == 409 and refused.text_at("earliest_departure") == "2027-06-10"
   })
 }
 
