@@ -140,6 +140,15 @@ fn book(edit state: State, tx: Tx, viewer: Viewer, id: Str, asked: TripRequest) 
     }
   }
 
+  // A trip that has begun can't leave on another date, so if it doesn't fit, none is offered.
+  claim before decision_reply(_, found, told) {
+    if viewer.saved_trip(old state, id) is some(was)
+        and was.itinerary.start().at <= tx.now
+        and not found.fits() {
+      told.earliest_departure is none
+    }
+  }
+
   if asked.override is not none { viewer.require_adviser() }
 
   wanted = asked.trip(viewer.client(state).home, tx.user_id)

@@ -644,6 +644,10 @@ fn ask(
     at => reply.text_at("trips_at_risk.{at}.trip"),
   )
   expect Set.of(named) == Set.of(at_risk)
+  if fits or begun is not none {
+    expect reply.json_at("earliest_departure")
+      == date_json(if fits { model.day_of(wanted.itinerary.start()) } else { none })
+  }
 
   for stop in 0..wanted.itinerary.legs.size - 1 {
     arrival = wanted.itinerary.legs[stop].arrival
