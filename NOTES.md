@@ -21,7 +21,8 @@ There are none.
 10. Anyone on my file can make a change that adds no counted day, leaves my past alone and overlaps
     nothing, even if I'm over a limit. Rule 16 outranks this.
 11. If a change to a trip that has begun is refused, the earliest return that I'm told is after that
-    trip, and allows for its days.
+    trip, and allows for its days. If such a change doesn't fit, whether or not it's saved, I'm
+    told no earliest departure.
 12. Without my adviser's override, no booking or change loses me a further date in a window that's
     then short of my minimum.
 13. A date that I spend partly in a minimum's countries, or traveling to or from them, is never a

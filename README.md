@@ -111,7 +111,7 @@ added to those for the new one, so the correction may need an override.
 | `trips_at_risk` | Confirmed trips that would be over a limit, from the last day of the `window` |
 | `stays[].longest_stay_days`, `leave_by` | How long that stop could last, if the client then went home |
 | `stays[].earliest_return` | The first free date with a day to spare there for the purpose that was asked for, after the trip, or in place of a refused one. If a change to a trip that has begun is refused, it's after that trip as saved |
-| `earliest_departure` | The first date, from the one asked for, on which the trip would fit with the same local times, or null |
+| `earliest_departure` | The first date, from the one asked for, on which the trip would fit with the same local times, or null. It's always null if a change to a trip that has begun doesn't fit, even one that's saved |
 
 **The count** is `{"rules": […]}`, in the order of the list of rules. It leaves out any whose chosen
 dates don't hold the date.
@@ -194,6 +194,7 @@ The proofs have three gaps in common:
   that has begun is refused, the return is after that trip as saved, and counts its days under its
   saved purpose. In other cases it's only tested that the return comes after a trip that's accepted
   and counts its days, or takes the place of one that's refused.
+- *The earliest departure* isn't given for a change to a trip that has begun, unless that fits.
 - *The past.* A client, spouse or assistant is found to leave a begun trip's past alone exactly when
   its departures and arrivals that have happened stay the same, with the arrivals' transit marks.
   The client is then in the same country as before at every moment until now.
@@ -213,9 +214,7 @@ it's a change that needs no override, or the adviser overrides it. That check is
 - with no override, a further lost date in a window that's then short of a minimum.
 
 **Checked on every decision:** no earliest departure is given until the trip, moved to that date,
-has passed the same check as a booking. For a change, that check leaves out the trip as saved, even
-if it has begun. The date then doesn't allow for the days already spent on that trip, so go by the
-earliest return.
+has passed the same check as a booking. For a change, that check leaves out the trip as saved.
 
 **Only tested:**
 - Against a slow, plain model (src/model.tests): where a window of months or a fixed year starts

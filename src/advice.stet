@@ -20,7 +20,13 @@ data Budget { rule: Rule, booked: List<Span>, used: Tally, can_run_out: Bool }
 
 // `taken` is the version of the trip that the client goes on, which a return comes after. If
 // there's none, a return is in place of the wanted trip. Either way it has the wanted purpose.
-pub fn advise(calendar: Calendar, wanted: Trip, taken: Trip?) -> Advice {
+// An earliest departure is only looked for if `seeks_departure` is true.
+pub fn advise(
+  calendar: Calendar,
+  wanted: Trip,
+  taken: Trip?,
+  seeks_departure: Bool = true,
+) -> Advice {
   claim result.stays.size == wanted.itinerary.legs.size - 1
   claim every stop, stay in result.stays {
     arrival = wanted.itinerary.legs[stop].arrival
@@ -35,7 +41,8 @@ pub fn advise(calendar: Calendar, wanted: Trip, taken: Trip?) -> Advice {
   }
 
   claim if result.earliest_departure is some(day) {
-    day >= wanted.itinerary.start().day()
+    seeks_departure
+      and day >= wanted.itinerary.start().day()
       and fits_after(calendar, wanted, day - wanted.itinerary.start().day())
   }
 
@@ -57,10 +64,8 @@ pub fn advise(calendar: Calendar, wanted: Trip, taken: Trip?) -> Advice {
     }
   })
 
-  Advice {
-    stays,
-    earliest_departure: delayed(wanted.itinerary.start().day(), delay_to_fit(calendar, wanted)),
-  }
+  delay = if seeks_departure { delay_to_fit(calendar, wanted) } else { none }
+  Advice { stays, earliest_departure: delayed(wanted.itinerary.start().day(), delay) }
 }
 
 // A budget for each rule that applies to a trip with this purpose.

@@ -159,6 +159,11 @@ fn book(edit state: State, tx: Tx, viewer: Viewer, id: Str, asked: TripRequest) 
   }
 
   (saved, verdict) = (viewer.trip(state, id), calendar.check(wanted))
+
+  // It's too late to go on another date in place of a trip that has begun.
+  begun = if saved is some(was) and was.itinerary.has_begun(tx.now) { some(copy was) } else { none }
+  seeks_departure = begun is none or verdict.fits()
+
   var trip = copy wanted
   if not verdict.fits() {
     if asked.override is some(accepted) and verdict.yields_to(accepted.trips_at_risk) {
@@ -168,23 +173,15 @@ fn book(edit state: State, tx: Tx, viewer: Viewer, id: Str, asked: TripRequest) 
       trip.is_overridden = was.is_overridden
       trip.accepted_risks = was.accepted_risks
     } else {
-      // It's too late to go on another date in place of a trip that has begun.
-      taken = if saved is some(was) and was.itinerary.has_begun(tx.now) {
-        some(copy was)
-      } else {
-        none
-      }
-
-      return http.json(
-        409,
-        json.encode(decision_reply(none, verdict, advise(calendar, wanted, taken))),
-      )
+      refusal =
+        decision_reply(none, verdict, advise(calendar, wanted, taken: begun, seeks_departure))
+      return http.json(409, json.encode(refusal))
     }
   }
 
   state.trips.put((viewer.client_id(), id), Private(viewer.client_id(), trip))
   http.json_of(
     if saved is none { 201 } else { 200 },
-    decision_reply(copy id, verdict, advise(calendar, wanted, taken: wanted)),
+    decision_reply(copy id, verdict, advise(calendar, wanted, taken: wanted, seeks_departure)),
   )
 }
