@@ -184,6 +184,33 @@ test "a written midnight is a time, and so is a bare date at an ordinary stop" w
   })
 }
 
+// A trip to Egypt, with its landing just as it's written here. The clocks there skip 00:00 on
+// 2029-04-27.
+fn to_egypt(lands: Str) -> Text {
+  trip_body([
+    "AE 2029-04-26T20:00 > EG 2029-04-27T06:01",
+    "EG 2029-05-01T10:00 > AE 2029-05-01T15:00",
+  ]).replace("2029-04-27T06:01:00", lands)
+}
+
+test "a bare date is its first instant if the clocks skip 00:00, unless they skip all of it"
+    with scenarios {
+  in_january(Rule { ..europe(10, counts: :whole_days), countries: ["EG"] }, file => {
+    to_samoa = trip_body([
+      "AE 2011-12-27T20:00 > WS 2011-12-31T06:01",
+      "WS 2012-01-05T10:00 > AE 2012-01-06T15:00",
+    ]).replace("2011-12-31T06:01:00", "2011-12-30")
+    for body in [to_egypt("2029-04-27T00:00"), to_samoa] {
+      refused = file.book(body)
+      expect refused.status() == 400 and refused.text_at("field") == "legs[0].arrival.time"
+    }
+
+    booked = file.book(to_egypt("2029-04-27"))
+    expect booked.status() == 201 and booked.int_at("fullest_windows.0.days") == 4
+    expect file.trips().text_at("trips.0.legs.0.arrival.time") == "2029-04-27T01:00:00"
+  })
+}
+
 test "a changed trip is checked in place of its old self, and a canceled one frees its days"
     with scenarios {
   with_file(file => {
