@@ -51,7 +51,9 @@ There are none.
 - A midnight belongs to the day that it ends, and the time 00:00 to the date that it begins.
 - A stay that crosses time zones runs from the earliest local date of its arrivals and departures to
   the latest. Its first date is whole if one of those is at that date's first instant.
-- A local time that the clocks skip is refused, and one that they repeat means the first.
+- A written time that the clocks skip is refused, and one that they repeat means the first.
+- A bare date stands for the time that it's listed with, and an earliest departure keeps that time.
+  So one that's listed at 01:00 is moved at 01:00, and one at 00:00 passes over a date that has none.
 - A transit mark on the last leg marks no stop, so its arrival may be a bare date.
 - Travel between two of a rule's countries is time in them, so a chain of connections isn't transit.
 - Past travel is checked like any trip, so only the adviser can record an overstay.

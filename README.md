@@ -72,8 +72,10 @@ repeats an `Idempotency-Key` header isn't done twice.
 a country has several time zones, add a `zone` from src/country_zones.txt. `"transit": true` on a
 leg marks the stop after it as a connection, which needs a time of day on its arrival and on its
 departure. Otherwise the answer is 400, and `field` names the first that's missing. Anywhere else, a
-bare date means 00:00. To book a trip that breaks a limit, the adviser adds
-`"override": {"trips_at_risk": […]}`, with the id of each trip that the refusal named.
+bare date means 00:00, or that date's first instant if the clocks skip 00:00, and is listed with
+that time. A written time that they skip gets 400, and so does a date that they skip whole. To book
+a trip that breaks a limit, the adviser adds `"override": {"trips_at_risk": […]}`, with the id of
+each trip that the refusal named.
 
 A stop isn't a connection if the leg in leaves the home country and the leg out lands in it. Every
 rule counts it as if it had no mark, though the mark is listed, and still needs its times of day.
@@ -130,8 +132,8 @@ dates don't hold the date.
 - A transit mark is taken on trust, except on a visit from home and straight back.
 - A minimum takes a date on no trip as a full day outside, so travel that isn't entered is missed.
 - A sea voyage between two other countries loses nothing under a minimum.
-- A bare date at a passage's end is taken as 00:00, so a connection with its flights may look
-  shorter or longer than it is.
+- A bare date at a passage's end is taken as its first instant, so a connection with its flights may
+  look shorter or longer than it is.
 - A minimum over months may be missed only in a shorter window that ends after a trip, as when a
   leap day drops out. The booking is refused, and `days_left` shows the shortfall if it's saved, but
   no trip is named as at risk or shown as `over_limit`.
@@ -226,6 +228,7 @@ has passed the same check as a booking. For a change, that check leaves out the 
   would fit if the trip would then share a date with another, and NOTES.md says which dates a clock
   change can hide.
 - That a connection is refused without its times of day, on drawn requests in several spellings.
+- That a bare date is its first instant, wherever any zone's clocks skip or repeat 00:00.
 - That an outsider's writes, and the replies about their own files, are the same with and without a
   client's trip and rule.
 - By examples: turning a request's local times into moments, the replies to a change of what's

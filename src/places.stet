@@ -53,6 +53,19 @@ pub fn Waypoint.new(country: Country, zone_name: Str?, local: LocalTime) -> Wayp
   Waypoint { country, zone: name, local, at, starts_day: at == clock.start_of_day(local.date) }
 }
 
+// The same at a date's first instant, which is later than 00:00 if the clocks skip that.
+pub fn Waypoint.at_start_of(country: Country, zone_name: Str?, date: Date) -> Waypoint {
+  claim if succeeds { result.country == country and result.local.date == date }
+
+  if not (first_year <= date.year <= last_year) { fail PlaceError.out_of_range }
+
+  clock = load_zone(choose_zone(country, zone_name))
+  local = clock.to_local(clock.start_of_day(date))
+  if local.date != date { fail PlaceError.skipped_time }
+
+  Waypoint(country, zone_name, local)
+}
+
 fn choose_zone(country: Country, zone_name: Str?) -> Text {
   names = country_zones.get(country) else panic("a Country is in the table")
   if zone_name is some(name) {

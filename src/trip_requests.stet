@@ -7,7 +7,7 @@ import ./itineraries { Itinerary, Leg }
 import ./limits { Purpose }
 import ./places { Country, Waypoint }
 
-// A local time as the caller wrote it. A bare date means 00:00.
+// A local time as the caller wrote it. A bare date means that date's first instant.
 pub data WrittenTime { local: LocalTime, is_bare_date: Bool = false }
 
 pub WrittenTime is Shown, FromText {
@@ -76,7 +76,11 @@ fn WaypointJson.require_time(self, field: Str) {
 }
 
 fn WaypointJson.resolve(self, field: Str) -> Waypoint {
-  Waypoint(@country, @zone, @time.local) catch problem {
+  (if @time.is_bare_date {
+    Waypoint.at_start_of(@country, @zone, @time.local.date)
+  } else {
+    Waypoint(@country, @zone, @time.local)
+  }) catch problem {
     fail match problem {
       :zone_needed => invalid("{field}.zone", "is needed, since the country has several")
       :foreign_zone => invalid("{field}.zone", "must be the IANA name of a zone in that country")
