@@ -5,10 +5,10 @@ import settings
 import time { Date }
 import unix
 import web
-
-data Login is Json { name: Text, password: Text }
-data Joined is Json { id: Text, token: Text }
-data Saved is Json { id: Text }
+import ./served {
+  Dates, Joined, Leg, Login, MonthAndDay, Override, Period, Place, Rule, Saved, Trip, at_most, send,
+  start,
+}
 
 data Trips is Json { trips: List<Saved> }
 
@@ -16,25 +16,6 @@ data Rules is Json { rules: List<Saved> }
 
 data Count { days: Int, runs: List<Dates> }
 data Counts is Json { rules: List<Count> }
-
-data MonthAndDay { month: Int, day: Int }
-data Dates { from: Text, through: Text }
-type Period = days(Int) | months(Int) | year_from(MonthAndDay) | dates(Dates)
-
-data Rule is Json {
-  name: Text = "Europe",
-  countries: List<Text> = ["FR", "IT"],
-  max_days: Int? = none,
-  min_days_outside: Int? = none,
-  period: Period,
-  counts: Text? = none,
-  counts_transit: Bool = true,
-  purpose: Text? = none,
-}
-
-fn at_most(max_days: Int, period: Period) -> Rule {
-  Rule { max_days, period, counts: "partial_days" }
-}
 
 // Opens a file with as many copies of a rule as it may have, and returns its id.
 fn open_file(api: web.Client, rule: Rule) -> Text {
@@ -45,11 +26,6 @@ fn open_file(api: web.Client, rule: Rule) -> Text {
 
   client
 }
-
-data Place { country: Text, time: Text }
-data Leg { departure: Place, arrival: Place }
-data Override { trips_at_risk: List<Text> }
-data Trip is Json { purpose: Text, legs: List<Leg>, override: Override? }
 
 // A trip of 50 legs in five days. Twenty of these are spread over the century.
 fn longest_trip(number: Int) -> Text { trip_with(50, number * 1_800) }
@@ -161,22 +137,6 @@ fn correct_a_purpose(api: web.Client, client: Str, longest: Str) {
   if counts.size != 20 or counts.any(count => count.days != 2_475) {
     panic("a full file's count of work days is wrong")
   }
-}
-
-// Starts the server, and waits until it says that it's ready.
-fn start() -> exec.Child {
-  program = settings.program("PROGRAM") else panic("PROGRAM isn't set")
-  options = exec.Start { output: :pipe, error: :inherit, overrides: exec.any_environment() }
-  :started(server) = exec.start(program, options) else panic("the server didn't start")
-  if Exec.stream(server, :output)?.next() is none { panic("the server didn't start") }
-  server
-}
-
-// Returns the reply's status.
-fn send(api: web.Client, method: Literal, path: Url, body: Str) -> Int {
-  request = web.Request { method, body: :bytes("application/json", body) }
-  :response(reply) = api.send(path, request) else panic("the server didn't answer")
-  reply.status
 }
 
 fn main() {

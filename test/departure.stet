@@ -1,0 +1,123 @@
+// On the built server and a large file, the search for an earliest departure costs no booking.
+import exec
+import json { Json }
+import settings
+import time { Date }
+import web
+import ./served { Joined, Leg, Login, Override, Place, Rule, Saved, Trip, at_most, start }
+
+data Window { days: Int }
+
+data Decision is Json {
+  id: Text?,
+  fits: Bool,
+  fullest_windows: List<Window>,
+  earliest_departure: Text?,
+}
+
+// Reads "FR 2027-06-01T09:00", which may have a zone's name after it.
+fn place(text: Str) -> Place {
+  words = text.words().list()
+  Place { country: words[0], time: words[1], zone: words.get(2) }
+}
+
+// Each leg is two places with " > " between them, and perhaps " transit" at the end.
+fn trip(legs: [Text], is_overridden: Bool = false) -> Text {
+  json.encode(Trip {
+    purpose: "work",
+    legs: legs.map(text => {
+      ends = text.trim_suffix(" transit").split('>').list()
+      Leg { departure: place(ends[0]), arrival: place(ends[1]), transit: text.ends_with("transit") }
+    }),
+    override: if is_overridden { Override { trips_at_risk: [] } } else { none },
+  })
+}
+
+fn days_after(date: Str, days: Int) -> Date {
+  Date.parse(date)?.plus_days(days) else panic("not a date")
+}
+
+fn decide(api: web.Client, method: Literal, path: Url, body: Str, status: Int) -> Decision {
+  request = web.Request { method, body: :bytes("application/json", body) }
+  :response(reply) = api.send(path, request) else panic("the server didn't answer")
+  if reply.status != status { panic("a trip got {reply.status}, and not {status}") }
+
+  json.decode<Decision>(reply.body)
+}
+
+// Opens a file with 2,400 day trips, on 2027-01-01 and every fourth day before it.
+fn commuters_file(api: web.Client) -> Text {
+  client = api.post_json<Saved>("/clients", `{"name":"Ann","home":"AE"}`).id
+  for number in 0..2_400 {
+    day = days_after("2027-01-01", -4 * number)
+    legs: List<Text> = ["AE {day}T02:00 > FR {day}T13:00", "FR {day}T14:00 > AE {day}T23:00"]
+    _ = api.post_json<Saved>("/clients/{client}/trips", trip(legs))
+  }
+
+  client
+}
+
+const schengen =
+  "AT BE BG CH CZ DE DK EE ES FI FR GR HR HU IS IT LI LT LU LV MT NL NO PL PT RO SE SI SK"
+
+// With its flights, the connection takes 23.5 hours in summer and 24.5 in winter, if it lands at
+// 05:30.
+fn by_way_of_new_york(lands: Str, leaves: Str) -> List<Text> {
+  [
+    "AE 2029-09-10T08:00 > US 2029-09-10T14:00 America/New_York transit",
+    "US 2029-09-10T16:30 America/New_York > FR 2029-09-11T{lands}",
+    "FR 2029-{leaves}T10:00 > AE 2029-{leaves}T23:00",
+  ]
+}
+
+// Two rules are used up, and the clocks spoil each date in the winter that follows.
+fn wait_for_summer(api: web.Client, assistant: web.Client, client: Str) {
+  countries = schengen.words().map(code => copy code)
+  presence = Rule { countries: ["US"], min_days_outside: 330, period: :months(12) }
+  rules = [presence, Rule { ..at_most(90, :days(180)), countries }]
+    + List.filled(18, Rule { ..at_most(3_000, :months(120)), countries })
+  for rule in rules {
+    body = json.encode(Rule { ..rule, counts_transit: false })
+    _ = api.post_json<Saved>("/clients/{client}/rules", body)
+  }
+
+  trips: Url = "/clients/{client}/trips"
+  america: List<Text> = [
+    "AE 2029-04-01T23:00 > US 2029-04-02T06:00 America/New_York",
+    "US 2029-05-04T22:00 America/New_York > AE 2029-05-05T19:00",
+  ]
+  france: List<Text> = [
+    "AE 2029-05-06T02:00 > FR 2029-05-06T13:00",
+    "FR 2029-08-03T10:00 > AE 2029-08-03T23:00",
+  ]
+  for legs in [america, france] { _ = decide(assistant, "POST", trips, trip(legs), 201) }
+
+  wanted = by_way_of_new_york("05:30", "09-14")
+  refused = decide(assistant, "POST", trips, trip(wanted), 409)
+  if refused.fullest_windows[0].days != 94 or refused.earliest_departure != "2030-03-30" {
+    panic("the refusal is wrong")
+  }
+
+  id = decide(api, "POST", trips, trip(wanted, is_overridden: true), 201).id else panic("no id")
+  path: Url = "/clients/{client}/trips/{id}"
+  sooner = by_way_of_new_york("04:30", "09-14")
+  _ = decide(api, "PUT", path, trip(sooner, is_overridden: true), 200)
+  changed = decide(assistant, "PUT", path, trip(by_way_of_new_york("05:30", "09-13")), 200)
+  if changed.fits or changed.fullest_windows[0].days != 93 { panic("the change is wrong") }
+}
+
+fn join(url: Url, name: Str) -> (Text, web.Client) {
+  login = Login { name, password: "a long password" }
+  joined = web.Client { site: web.site(url) }.post_json<Joined>("/join", json.encode(login))
+  (joined.id, web.Client { site: web.site(url), auth: web.bearer_from_secret(joined.token, url) })
+}
+
+fn main() {
+  url = settings.url("URL") else panic("URL isn't set")
+  server = start()
+  ((_, api), (helper, assistant)) = (join(url, "ada"), join(url, "sam"))
+  client = commuters_file(api)
+  _ = served.send(api, "PUT", "/clients/{client}/people/{helper}", `{"role":"assistant"}`)
+  wait_for_summer(api, assistant, client)
+  _ = exec.stop(server, :term, 10s)
+}
