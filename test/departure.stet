@@ -4,7 +4,10 @@ import json { Json }
 import settings
 import time { Date }
 import web
-import ./served { Joined, Leg, Login, Override, Place, Rule, Saved, Trip, at_most, start }
+import ./served {
+  Joined, Leg, Login, MonthAndDay, Override, Period, Place, Rule, Rules, Saved, Trip, at_most, send,
+  start,
+}
 
 data Window { days: Int }
 
@@ -106,6 +109,62 @@ fn wait_for_summer(api: web.Client, assistant: web.Client, client: Str) {
   if changed.fits or changed.fullest_windows[0].days != 93 { panic("the change is wrong") }
 }
 
+// A trip of 50 legs, which goes on to cross the Channel every `stride` days. Arizona has no summer
+// time, so its three connections are 23.5 hours in summer and 24.5 in winter. If it leaves a little
+// later, it's a year until all of them are in summer again.
+fn longest_trip(stride: Int) -> List<Text> {
+  var legs = List<Text>(), country = "AE"
+  for day in ["2031-03-10", "2031-06-25", "2031-10-30"] {
+    legs.push("{country} {day}T10:00 > US {day}T15:00 America/Phoenix transit")
+    legs.push("US {days_after(day, 1)}T17:30 America/New_York > GB {days_after(day, 2)}T07:00")
+    country = "GB"
+  }
+
+  for number in 1..=44 {
+    day = days_after("2031-11-01", number * stride)
+    next = if number == 44 { "AE" } else if country == "GB" { "FR" } else { "GB" }
+    legs.push("{country} {day}T10:00 > {next} {day}T22:00")
+    country = next
+  }
+
+  legs
+}
+
+// The search has the most to do if each rule has a say on each date, and the clocks spoil as many
+// dates as they can. So that's tried for trips of a year and of 66 years, under each kind of
+// period, with the rule that spoils them first and last.
+fn wait_for_a_year(api: web.Client, client: Str) {
+  trips: Url = "/clients/{client}/trips"
+  in_the_way: List<Text> = [
+    "AE 2031-03-01T02:00 > OM 2031-03-01T04:00",
+    "OM 2031-03-20T10:00 > AE 2031-03-20T12:00",
+  ]
+  _ = decide(api, "POST", trips, trip(in_the_way), 201)
+
+  ids = api.get_json<Rules>("/clients/{client}/rules").rules.map(rule => copy rule.id)
+  countries = List.filled(248, Text("IT")) + ["US", "FR"]
+  periods: List<Period> = [:days(3_660), :months(120), :year_from(MonthAndDay { month: 4, day: 6 })]
+  for period in periods {
+    for (stride, max_days) in [(1, 600), (550, 2_400)] {
+      for spoiler in [0, ids.size - 1] {
+        for at, id in ids {
+          rule = if at == spoiler {
+            Rule { ..at_most(0, period), countries: ["US"], counts_transit: false }
+          } else {
+            Rule { ..at_most(max_days, period), countries: copy countries, counts_transit: false }
+          }
+
+          status = send(api, "PUT", "/clients/{client}/rules/{id}", json.encode(rule))
+          if status != 200 { panic("a rule got {status}") }
+        }
+
+        told = decide(api, "POST", trips, trip(longest_trip(stride)), 409).earliest_departure
+        if told != "2032-03-13" { panic("the earliest departure is wrong") }
+      }
+    }
+  }
+}
+
 fn join(url: Url, name: Str) -> (Text, web.Client) {
   login = Login { name, password: "a long password" }
   joined = web.Client { site: web.site(url) }.post_json<Joined>("/join", json.encode(login))
@@ -117,7 +176,8 @@ fn main() {
   server = start()
   ((_, api), (helper, assistant)) = (join(url, "ada"), join(url, "sam"))
   client = commuters_file(api)
-  _ = served.send(api, "PUT", "/clients/{client}/people/{helper}", `{"role":"assistant"}`)
+  _ = send(api, "PUT", "/clients/{client}/people/{helper}", `{"role":"assistant"}`)
   wait_for_summer(api, assistant, client)
+  wait_for_a_year(api, client)
   _ = exec.stop(server, :term, 10s)
 }

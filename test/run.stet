@@ -6,13 +6,11 @@ import time { Date }
 import unix
 import web
 import ./served {
-  Dates, Joined, Leg, Login, MonthAndDay, Override, Period, Place, Rule, Saved, Trip, at_most, send,
-  start,
+  Dates, Joined, Leg, Login, MonthAndDay, Override, Period, Place, Rule, Rules, Saved, Trip,
+  at_most, send, start,
 }
 
 data Trips is Json { trips: List<Saved> }
-
-data Rules is Json { rules: List<Saved> }
 
 data Count { days: Int, runs: List<Dates> }
 data Counts is Json { rules: List<Count> }

@@ -7,6 +7,7 @@ import web
 pub data Login is Json { name: Text, password: Text }
 pub data Joined is Json { id: Text, token: Text }
 pub data Saved is Json { id: Text }
+pub data Rules is Json { rules: List<Saved> }
 
 pub data MonthAndDay { month: Int, day: Int }
 pub data Dates { from: Text, through: Text }
