@@ -1,12 +1,12 @@
 // What else the limits allow: how long each stay could last, and how soon the client could go.
-part longest_stay, earliest_dates
+part longest_stay, earliest_dates, earliest_departure
 
 import ./booking { Calendar, Trip, is_within_limit }
 import ./days { Day, Span, Tally, days_in, is_counted }
 import ./itineraries { Itinerary }
 import ./limits { Purpose, Rule }
 import ./places { Country, TravelDay, Waypoint }
-import ./windows { days_in_window, window_ending }
+import ./windows { Window, days_in_window, window_ending }
 
 // `leave_by` is the last date on which the client could go straight home from this stop, or none
 // if they can't be there at all.
@@ -64,7 +64,7 @@ pub fn advise(
     }
   })
 
-  delay = if seeks_departure { delay_to_fit(calendar, wanted) } else { none }
+  delay = if seeks_departure { delay_to_fit(calendar, budgets, wanted) } else { none }
   Advice { stays, earliest_departure: delayed(wanted.itinerary.start().day(), delay) }
 }
 

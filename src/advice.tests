@@ -315,3 +315,23 @@ test "the earliest departure is the first free date on which the trip fits" (
       or not model.fits(rules, trips, sooner)
   }
 }
+
+test "the dates that are proposed for a departure are just those that break no rule" (
+  limit: Limit,
+  booked: Tours,
+  asked: Tour,
+) {
+  (rule, trips) = (Limit { ..limit, purpose: none }.rule(), booked.map(tour => tour.trip()))
+  (calendar, trip) = (calendar_of([rule], trips), asked.itinerary())
+  hurdles = budgets_of(calendar, asked.purpose, none).map(each => Hurdle.of(each, trip.dates()))
+  proposed = steady_delays(hurdles, busy_days(calendar, none), trip)
+
+  steady = if limit.is_minimum { trip.with_steady_passages() } else { trip.on_steady_clocks() }
+  (counted, used) = (model.counted_days(rule, steady.legs), model.booked_days(rule, trips))
+  dates = List.filled_by(trip.dates().until - trip.dates().from, at => trip.dates().from + at)
+  for delay in 1..80 {
+    is_busy = trips.any(other => dates.any(day => model.is_on(other.itinerary, day + delay)))
+    expect proposed.has(delay)
+      == (not is_busy and model.is_within_limit(rule, used, counted.map(day => day + delay)))
+  }
+}

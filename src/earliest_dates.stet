@@ -150,39 +150,6 @@ proof fn one_day_fits(budget: Budget, wanted: [Span], dates: Span, day: Day) {
   }
 }
 
-// Clocks repeat each year. If they spoil this many dates, a zone has changed for good.
-const max_proposals = 366
-
-// The search moves the trip's counted days, which is quick but doesn't see the clocks change. So it
-// only proposes a date, and the check that a booking gets decides.
-fn delay_to_fit(calendar: Calendar, wanted: Trip) -> Int? {
-  claim if result is some(delay) { delay >= 0 and fits_after(calendar, wanted, delay) }
-
-  if fits_after(calendar, wanted, 0) { return 0 }
-
-  (budgets, busy) = (budgets_of(calendar, wanted.purpose, none), busy_days(calendar, none))
-  (steady_stops, steady_passages) =
-    (wanted.itinerary.on_steady_clocks(), wanted.itinerary.with_steady_passages())
-  counted = budgets.map(budget => match budget.rule.bound {
-    :maximum(_, _) => Tally.of(budget.rule.spans(steady_stops))
-    :minimum(_) => Tally.of(budget.rule.spans(steady_passages))
-  })
-
-  var delay = 0
-  for _ in 0..max_proposals {
-    delay = try least_delay(budgets, busy, wanted.itinerary.dates(), counted, at_least: delay + 1)
-    if fits_after(calendar, wanted, delay) { return delay }
-  }
-
-  none
-}
-
-// Whether the trip would be confirmed, if it were asked for with each of its dates that much later.
-fn fits_after(calendar: Calendar, wanted: Trip, delay: Int) -> Bool {
-  wanted.itinerary.delayed(delay) is some(later)
-    and calendar.check(Trip { ..wanted, itinerary: later }).fits()
-}
-
 fn delayed(day: Day, delay: Int?) -> Day? { day + (try delay) }
 
 // After this delay, travel on `dates` shares no date with another trip, and keeps every rule.

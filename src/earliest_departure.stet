@@ -1,0 +1,116 @@
+// How soon a trip that doesn't fit could leave. This runs inside a change to the store, which has
+// about a second. So each rule's windows are worked out once, and no date is tried on the whole
+// file unless it's going to fit.
+part of advice
+
+// Clocks repeat each year. If they spoil this many dates, a zone has changed for good.
+const max_proposals = 366
+
+// The search only proposes a date, and the check that a booking gets decides.
+fn delay_to_fit(calendar: Calendar, budgets: [Budget], wanted: Trip) -> Int? {
+  claim if result is some(delay) { delay >= 0 and fits_after(calendar, wanted, delay) }
+
+  if fits_after(calendar, wanted, 0) { return 0 }
+
+  trip = wanted.itinerary
+  var hurdles = budgets
+    .filter(budget => trip.legs.any(leg => budget.rule.countries.has(leg.arrival.country)))
+    .map(budget => Hurdle.of(budget, trip.dates()))
+  for delay in steady_delays(hurdles, busy_days(calendar, none), trip).first_items(max_proposals) {
+    later = trip.delayed(delay) else continue
+    if hurdles.find_where(hurdle => hurdle.stops(later)) is some(at) {
+      // The rule that spoils one date is likely to spoil the next.
+      hurdles[..at + 1].rotate_right(1)
+    } else if not calendar.trips.any(((_, other)) => other.itinerary.overlaps(later))
+        and fits_after(calendar, wanted, delay) {
+      return delay
+    }
+  }
+
+  none
+}
+
+// Whether the trip would be confirmed, if it were asked for with each of its dates that much later.
+fn fits_after(calendar: Calendar, wanted: Trip, delay: Int) -> Bool {
+  wanted.itinerary.delayed(delay) is some(later)
+    and calendar.check(Trip { ..wanted, itinerary: later }).fits()
+}
+
+// A rule, and those of its windows that a trip could put over the limit if it left later, in order.
+data Hurdle { rule: Rule, windows: List<Window> }
+
+fn Hurdle.of(budget: Budget, dates: Span) -> Hurdle {
+  booked = Tally.of(budget.booked)
+  var tight = List<Window>()
+  for last in dates.from..places.last_day + budget.rule.period.longest() {
+    window = window_ending(last, budget.rule, booked)
+    if window.days_to_spare() < dates.until - dates.from { tight.push(window) }
+  }
+
+  Hurdle { rule: budget.rule, windows: tight }
+}
+
+// Whether the trip breaks this rule, given that it shares no date with another.
+fn Hurdle.stops(self, trip: Itinerary) -> Bool {
+  counted = Tally.of(@rule.spans(trip))
+  from = @windows.partition_point(window => window.last < counted.extent.from)
+  for window in @windows[from..] {
+    if window.first >= counted.extent.until { break }
+    if counted.count(window.first, window.last + 1) > max(window.days_to_spare(), 0) { return true }
+  }
+
+  false
+}
+
+// Each delay after which the trip shares no date with another, and would keep every rule if the
+// clocks didn't change, in order.
+fn steady_delays(hurdles: [Hurdle], busy: Tally, trip: Itinerary) -> List<Size> {
+  dates = trip.dates()
+  (steady_stops, steady_passages) = (trip.on_steady_clocks(), trip.with_steady_passages())
+
+  // The delays from each index up to, but not including, its item break a rule.
+  var barred_until = List.filled(places.last_day + 2 - dates.until, 0)
+  for hurdle in hurdles {
+    steady = if hurdle.rule.bound is :minimum(_) { steady_passages } else { steady_stops }
+    hurdle.bar_delays(Tally.of(hurdle.rule.spans(steady)), edit barred_until)
+  }
+
+  var delays = List<Size>(), soonest = 1
+  for delay, until in barred_until {
+    soonest = max(soonest, until)
+    if delay >= soonest and busy.count(dates.from + delay, dates.until + delay) == 0 {
+      delays.push(delay)
+    }
+  }
+
+  delays
+}
+
+// One of a trip's counted days, and how many there are in a row from it on.
+data CountedDay { day: Day, in_a_row: Int }
+
+// A window with n days to spare is broken by each delay that moves n + 1 counted days into it.
+// Those are a day, the one that comes n after it, and all between. Moving both along their runs
+// gives delays that touch, so a window takes a step for each run, and not for each day.
+fn Hurdle.bar_delays(self, counted: Tally, edit barred_until: [Int]) {
+  days = counted.runs(counted.extent.from, counted.extent.until).flat_map(run => {
+    List.filled_by(run.until - run.from, at => {
+      CountedDay { day: run.from + at, in_a_row: run.until - run.from - at }
+    })
+  })
+
+  for window in @windows {
+    spare = max(window.days_to_spare(), 0)
+    var at = 0
+    while at + spare < days.size {
+      (first, last) = (days[at], days[at + spare])
+      step = min(first.in_a_row, last.in_a_row)
+      from = max(window.first - (first.day + step - 1), 0)
+      if last.day - first.day <= window.last - window.first and from < barred_until.size {
+        barred_until[from] = max(barred_until[from], window.last - last.day + 1)
+      }
+
+      at += step
+    }
+  }
+}
