@@ -44,7 +44,7 @@ pub fn Waypoint.new(country: Country, zone_name: Str?, local: LocalTime) -> Wayp
   if not (first_year <= local.date.year <= last_year) { fail PlaceError.out_of_range }
 
   name = choose_zone(country, zone_name)
-  clock = load_zone(name)
+  clock = clock_of(name)
   at = match clock.to_moment(local) {
     :unique(moment) | :ambiguous(moment, _) => moment
     :skipped(_, _) => fail PlaceError.skipped_time
@@ -59,7 +59,7 @@ pub fn Waypoint.at_start_of(country: Country, zone_name: Str?, date: Date) -> Wa
 
   if not (first_year <= date.year <= last_year) { fail PlaceError.out_of_range }
 
-  clock = load_zone(choose_zone(country, zone_name))
+  clock = clock_of(choose_zone(country, zone_name))
   local = clock.to_local(clock.start_of_day(date))
   if local.date != date { fail PlaceError.skipped_time }
 
@@ -76,8 +76,29 @@ fn choose_zone(country: Country, zone_name: Str?) -> Text {
   only
 }
 
-fn load_zone(name: Str) -> Zone {
-  tzdata.load(name) else panic("tzdata has every zone in the table")
+// Each zone is loaded as the program is built, with its changes listed, since the search for an
+// earliest departure asks for tens of thousands of local times.
+const clocks: Map<Text, Zone> = Map.of(
+  country_zones.values().flat_map(names => copy names),
+  name => (copy name, listed_zone(name)),
+)
+
+// The zone from a year before any travel until a year after it.
+fn listed_zone(name: Str) -> Zone {
+  clock = tzdata.load(name) else panic("tzdata has every zone in the table")
+  from = Date { year: first_year - 1, month: 1, day: 1 }.start_of_day()
+  until = Date { year: last_year + 2, month: 1, day: 1 }.start_of_day()
+  var changes = List<(Moment, zone.Offset)>(), moment = from
+  while clock.next_change(moment) is some(change) and change < until {
+    changes.push((change, clock.offset_at(change)))
+    moment = change
+  }
+
+  Zone.from_changes(clock.offset_at(from), changes)
+}
+
+fn clock_of(name: Str) -> read Zone {
+  clocks.get(name) else panic("a waypoint's zone is in the table")
 }
 
 // The local date.
@@ -103,7 +124,7 @@ pub fn Waypoint.delayed(self, delay: Int) -> Waypoint? {
 
 // This waypoint as it would be if its clocks hadn't changed since `moment`.
 pub fn Waypoint.on_clocks_of(self, moment: Moment) -> Waypoint {
-  clock = load_zone(@zone)
+  clock = clock_of(@zone)
   change = clock.offset_at(@at).seconds - clock.offset_at(moment).seconds
   is_midnight = @local.date.at(@local.time) == @local.date.start_of_day()
   Waypoint { ..self, at: @at + 1s * change, starts_day: is_midnight }
@@ -111,5 +132,5 @@ pub fn Waypoint.on_clocks_of(self, moment: Moment) -> Waypoint {
 
 // The date at this place at another moment.
 pub fn Waypoint.day_at(self, moment: Moment) -> Day {
-  load_zone(@zone).to_local(moment).date.day_number()
+  clock_of(@zone).to_local(moment).date.day_number()
 }

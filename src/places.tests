@@ -2,9 +2,19 @@ import error
 import ./samples { waypoint }
 import ./trip_requests { LegJson, TripRequest, WaypointJson, WrittenTime }
 
-test "every zone in the table can be loaded" {
+test "every zone in the table has the clocks that tzdata gives it, all through the century" {
   expect country_zones.size > 240
-  expect country_zones.all((_, names) => names.all(name => tzdata.load(name) is not none))
+  for name in country_zones.values().flat_map(names => copy names) {
+    loaded = tzdata.load(name) else panic("not a zone")
+    var moment = Date { year: 1999, month: 12, day: 30 }.start_of_day()
+    while moment < Date { year: 2100, month: 1, day: 3 }.start_of_day() {
+      for each in [moment - 1ms, moment] {
+        expect clock_of(name).to_local(each) == loaded.to_local(each)
+      }
+
+      moment = loaded.next_change(moment) else break
+    }
+  }
 }
 
 test "a waypoint's day is the local date, and not the one in UTC" {
@@ -73,7 +83,7 @@ test "in every zone, a bare date is its first instant, and is refused only if it
   var refused = List<Text>()
   for country, names in country_zones {
     for name in names {
-      clock = load_zone(name)
+      clock = clock_of(name)
       for date in odd_dates(clock) {
         if start_on(copy country, name, date) is some(start) {
           expect start.local.date == date and start.starts_day
