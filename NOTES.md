@@ -32,6 +32,8 @@ There are none.
     other trips not at all.
 16. Once a trip has begun, only my adviser can take its days out of a count by changing its purpose.
 17. A visit from home and straight back is counted the same with or without a transit mark.
+18. Within the quotas, the search for my earliest departure never costs me a booking, a change or
+    its decision.
 
 ## Other rules
 - No rule names the client's home country, since its count would be too low. A client who moves
@@ -77,6 +79,8 @@ There are none.
 - An earliest departure keeps the trip's local times. It may pass over a date on which the trip fits
   only because a change of the clocks shortens a connection, and it's null if the clocks spoil a
   year's worth of dates that would otherwise do. Under a minimum, a connection includes its flights.
+- For the sake of rule 18, the search may give up sooner, with null, on a trip of over a year whose
+  dates are spoiled by three or more rules in turn.
 - A person is put on a file by their member id, without being asked, and may take themselves off.
   A file's adviser can't be changed, and an account can't be deleted.
 - Once someone is taken off a file, or their adviser deletes it, a repeat of any of their earlier

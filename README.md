@@ -156,8 +156,8 @@ The proofs have three gaps in common:
   year starts, and how long it is.
 - **They stop short of the reply.** Apart from *Booking*, *Every route* and *Privacy*, it's only
   tested that a route hands the right file and trip to the proved code, and writes out its answer.
-- **They're about requests that finish,** and trust the store to keep its rows. On a large file, a
-  booking or a change can run out of time, and get 422 with nothing saved (see REVIEWS.md).
+- **They're about requests that finish,** and trust the store to keep its rows. That a decision
+  comes in time on a large file is only tested.
 
 **Proved:**
 - *Counting.* A rule counts exactly the days that its definition gives for each unbroken time in its
@@ -237,4 +237,6 @@ has passed the same check as a booking. For a change, that check leaves out the 
 - On the built server: that the longest trip gets its decision in time under each kind of rule, that
   an override can name every trip on a full file, and that such a trip can then be shortened.
   That file's count is read under 20 rules, and the trip's purpose is corrected under 20 for work.
+  On a file of 2,400 trips and 20 rules, a decision comes in time even if the clocks spoil a year's
+  worth of departures for a trip of 50 legs.
 - By simulation: races, crashes and retries.

@@ -6,23 +6,31 @@ part of advice
 // Clocks repeat each year. If they spoil this many dates, a zone has changed for good.
 const max_proposals = 366
 
+// Trying a rule on a spoiled date takes a step for each date of the trip and of the rule's period.
+// This is enough to try 20 rules on each of them for a trip of a year, or two for any trip.
+const max_steps = 30_000_000
+
 // The search only proposes a date, and the check that a booking gets decides.
 fn delay_to_fit(calendar: Calendar, budgets: [Budget], wanted: Trip) -> Int? {
   claim if result is some(delay) { delay >= 0 and fits_after(calendar, wanted, delay) }
 
   if fits_after(calendar, wanted, 0) { return 0 }
 
-  trip = wanted.itinerary
+  (trip, dates) = (wanted.itinerary, wanted.itinerary.dates())
   var hurdles = budgets
     .filter(budget => trip.legs.any(leg => budget.rule.countries.has(leg.arrival.country)))
-    .map(budget => Hurdle.of(budget, trip.dates()))
+    .map(budget => Hurdle.of(budget, dates))
+  var steps = 0
   for delay in steady_delays(hurdles, busy_days(calendar, none), trip).first_items(max_proposals) {
     later = trip.delayed(delay) else continue
+    if calendar.trips.any(((_, other)) => other.itinerary.overlaps(later)) { continue }
+
     if hurdles.find_where(hurdle => hurdle.stops(later)) is some(at) {
-      // The rule that spoils one date is likely to spoil the next.
-      hurdles[..at + 1].rotate_right(1)
-    } else if not calendar.trips.any(((_, other)) => other.itinerary.overlaps(later))
-        and fits_after(calendar, wanted, delay) {
+      steps += hurdles[..at + 1].sum(each => dates.until - dates.from + each.rule.period.longest())
+      if steps > max_steps { break }
+
+      hurdles[..at + 1].rotate_right(1)  // The rule that spoils one date may well spoil the next.
+    } else if fits_after(calendar, wanted, delay) {
       return delay
     }
   }

@@ -130,6 +130,15 @@ fn longest_trip(stride: Int) -> List<Text> {
   legs
 }
 
+// Puts these in place of a file's rules, with transit not counted.
+fn replace_rules(api: web.Client, client: Str, rules: [Rule]) {
+  bodies = rules.map(rule => json.encode(Rule { ..copy rule, counts_transit: false }))
+  for at, saved in api.get_json<Rules>("/clients/{client}/rules").rules {
+    status = send(api, "PUT", "/clients/{client}/rules/{saved.id}", bodies[at])
+    if status != 200 { panic("a rule got {status}") }
+  }
+}
+
 // The search has the most to do if each rule has a say on each date, and the clocks spoil as many
 // dates as they can. So that's tried for trips of a year and of 66 years, under each kind of
 // period, with the rule that spoils them first and last.
@@ -141,27 +150,53 @@ fn wait_for_a_year(api: web.Client, client: Str) {
   ]
   _ = decide(api, "POST", trips, trip(in_the_way), 201)
 
-  ids = api.get_json<Rules>("/clients/{client}/rules").rules.map(rule => copy rule.id)
   countries = List.filled(248, Text("IT")) + ["US", "FR"]
   periods: List<Period> = [:days(3_660), :months(120), :year_from(MonthAndDay { month: 4, day: 6 })]
   for period in periods {
     for (stride, max_days) in [(1, 600), (550, 2_400)] {
-      for spoiler in [0, ids.size - 1] {
-        for at, id in ids {
-          rule = if at == spoiler {
-            Rule { ..at_most(0, period), countries: ["US"], counts_transit: false }
-          } else {
-            Rule { ..at_most(max_days, period), countries: copy countries, counts_transit: false }
-          }
-
-          status = send(api, "PUT", "/clients/{client}/rules/{id}", json.encode(rule))
-          if status != 200 { panic("a rule got {status}") }
-        }
-
+      for spoiler in [0, 19] {
+        var rules = List.filled(20, Rule { ..at_most(max_days, period), countries: copy countries })
+        rules[spoiler] = Rule { ..at_most(0, period), countries: ["US"] }
+        replace_rules(api, client, rules)
         told = decide(api, "POST", trips, trip(longest_trip(stride)), 409).earliest_departure
         if told != "2032-03-13" { panic("the earliest departure is wrong") }
       }
     }
+  }
+}
+
+const on_paris_time = "AT BE CH CZ DK FR HR HU IT LI LU MT NL NO PL SE SI SK AD"
+
+// The worst that's known is a trip of 48 years on which another rule spoils each date. It begins
+// with 38 connections of 23.5 hours, in 19 countries that each have a rule, and the clocks go back
+// during one of them. Its two days in Korea have to be in different years, which holds it to that
+// season.
+fn spoil_dates_in_turn(api: web.Client, client: Str) {
+  countries = on_paris_time.words().map(code => copy code)
+  korea = Rule { ..at_most(1, :year_from(MonthAndDay { month: 1, day: 1 })), countries: ["KR"] }
+  rules = countries.map(each => Rule { ..at_most(1, :months(120)), countries: [each, "JP"] })
+  replace_rules(api, client, rules + [korea])
+
+  var legs: List<Text> = [
+    "AE 2032-10-01T02:00 > JP 2032-10-01T17:00",
+    "JP 2032-10-01T18:00 > IE 2032-10-01T19:00",
+  ]
+  var leaves = "IE 2032-10-02T10:00"
+  for at, country in countries + countries {
+    legs.push("{leaves} > {country} {days_after("2032-10-02", at)}T12:00 transit")
+    leaves = "{country} {days_after("2032-10-03", at)}T11:30"
+  }
+
+  legs.push("{leaves} > OM 2032-11-09T22:00")
+  for (country, day) in [("JP", "2080-12-01"), ("KR", "2080-12-22"), ("KR", "2081-01-10")] {
+    legs.push("OM {day}T02:00 > {country} {day}T13:00")
+    legs.push("{country} {day}T14:00 > OM {day}T23:00")
+  }
+
+  legs.push("OM 2081-01-11T02:00 > AE 2081-01-11T03:00")
+  if decide(api, "POST", "/clients/{client}/trips", trip(legs), 409).earliest_departure
+      is not none {
+    panic("a trip that fits on no date has an earliest departure")
   }
 }
 
@@ -179,5 +214,6 @@ fn main() {
   _ = send(api, "PUT", "/clients/{client}/people/{helper}", `{"role":"assistant"}`)
   wait_for_summer(api, assistant, client)
   wait_for_a_year(api, client)
+  spoil_dates_in_turn(api, client)
   _ = exec.stop(server, :term, 10s)
 }
