@@ -1,5 +1,5 @@
 // What else the limits allow: how long each stay could last, and how soon the client could go.
-part longest_stay, earliest_dates, earliest_departure
+part longest_stay, earliest_return, earliest_departure
 
 import ./booking { Calendar, Trip, is_within_limit }
 import ./days { Day, Span, Tally, days_in, is_counted }
@@ -67,6 +67,8 @@ pub fn advise(
   delay = if seeks_departure { delay_to_fit(calendar, budgets, wanted) } else { none }
   Advice { stays, earliest_departure: delayed(wanted.itinerary.start().day(), delay) }
 }
+
+fn delayed(day: Day, delay: Int?) -> Day? { day + (try delay) }
 
 // A budget for each rule that applies to a trip with this purpose.
 fn budgets_of(calendar: Calendar, purpose: Purpose, taken: Trip?) -> List<Budget> {
