@@ -10,9 +10,10 @@ There are none.
    trip and accepted the risk.
 3. Each rule counts my days by its own definition and the country's own clock, and no day twice.
 4. I'm never booked on two trips at once.
-5. The longest stay that I'm told is within my limits, and a day more isn't. The earliest return
-   that I'm told is the first free date with a day to spare, even if the day of landing wouldn't
-   count.
+5. The longest stay that I'm told is within my limits, and a day more isn't. Under a minimum, that
+   holds for the way out that was entered, and a longer flight may have to leave sooner. The
+   earliest return that I'm told is the first free date with a day to spare, even if the day of
+   landing wouldn't count.
 6. Only the people on my file see or book my travel, and only my adviser changes my rules.
 7. A trip that was confirmed isn't lost, and a retry doesn't book it twice.
 8. Only my adviser can change where I've already been on a trip that has begun.

@@ -139,8 +139,12 @@ dates don't hold the date.
   no trip is named as at risk or shown as `over_limit`.
 - An override needn't name an earlier trip that's over on none of its own days. That trip's
   `over_limit` stays empty, but a change that adds a day to it can be refused.
+- An override accepts the count as it stands when it's sent, which may have grown since the refusal.
+- A listed trip's `requested_by` is whoever last saved it.
 - `leave_by` leaves no time to get home for the next trip. If that leaves on the same date, a flight
   home on it may be refused as an overlap.
+- Under a minimum, `leave_by` holds for the way out that was entered, and a longer flight may have
+  to leave sooner.
 - The earliest return is the first date with a day to spare, even if the day of landing wouldn't
   count. So under `whole_days` a client can land a day sooner, and under a limit of 0 midnights it's
   null, though a day trip fits.
@@ -148,6 +152,7 @@ dates don't hold the date.
   taken off, a retry of one of their earlier writes, on any file, gets 409 `already_done`.
 - A time that the clocks repeat means the first, so a connection that leaves at the second looks
   shorter than it is.
+- After a crash, a data file that's been cut short may be taken as it is.
 
 ## What's proved, and what's tested
 The proofs have three gaps in common:
@@ -197,6 +202,7 @@ The proofs have three gaps in common:
   saved purpose. In other cases it's only tested that the return comes after a trip that's accepted
   and counts its days, or takes the place of one that's refused.
 - *The earliest departure* isn't given for a change to a trip that has begun, unless that fits.
+  That it's then the trip's own date is only tested.
 - *The past.* A client, spouse or assistant is found to leave a begun trip's past alone exactly when
   its departures and arrivals that have happened stay the same, with the arrivals' transit marks.
   The client is then in the same country as before at every moment until now.
@@ -226,7 +232,7 @@ has passed the same check as a booking. For a change, that check leaves out the 
 - That no date before the earliest departure would do, against trying each date for drawn trips.
   That includes that a rule for the other purpose doesn't delay it. It does pass over a date that
   would fit if the trip would then share a date with another, and NOTES.md says which dates a clock
-  change can hide.
+  change can hide, and when the search gives up.
 - That a connection is refused without its times of day, on drawn requests in several spellings.
 - That a bare date is its first instant, wherever any zone's clocks skip or repeat 00:00.
 - That an outsider's writes, and the replies about their own files, are the same with and without a
