@@ -56,7 +56,7 @@ There are none.
   the latest. Its first date is whole if one of those is at that date's first instant.
 - A written time that the clocks skip is refused, and one that they repeat means the first.
 - A bare date stands for the time that it's listed with, and an earliest departure keeps that time.
-  So one that's listed at 01:00 is moved at 01:00, and one at 00:00 passes over a date that has none.
+  So one that's listed at 01:00 stays at 01:00, and one at 00:00 passes over a date that has none.
 - A transit mark on the last leg marks no stop, so its arrival may be a bare date.
 - Travel between two of a rule's countries is time in them, so a chain of connections isn't transit.
 - Past travel is checked like any trip, so only the adviser can record an overstay.
