@@ -6,8 +6,8 @@ part of advice
 // Clocks repeat each year. If they spoil this many dates, a zone has changed for good.
 const max_proposals = 366
 
-// Trying a rule on a spoiled date takes a step for each date of the trip and of the rule's period.
-// This is enough to try 20 rules on each of them for a trip of a year, or two for any trip.
+// Trying a rule on a spoiled date takes up to a step for each date of the trip and of its period.
+// This is enough to try 20 rules on every proposal for a trip of a year, or two for any trip.
 const max_steps = 30_000_000
 
 // The search only proposes a date, and the check that a booking gets decides.
@@ -19,13 +19,13 @@ fn delay_to_fit(calendar: Calendar, budgets: [Budget], wanted: Trip) -> Int? {
   (trip, dates) = (wanted.itinerary, wanted.itinerary.dates())
   var hurdles = budgets
     .filter(budget => trip.legs.any(leg => budget.rule.countries.has(leg.arrival.country)))
-    .map(budget => Hurdle.of(budget, dates))
+    .map(budget => Hurdle.of(budget, trip))
   var steps = 0
-  for delay in steady_delays(hurdles, busy_days(calendar, none), trip).first_items(max_proposals) {
+  for delay in steady_delays(hurdles, busy_days(calendar, none), dates).first_items(max_proposals) {
     later = trip.delayed(delay) else continue
     if calendar.trips.any(((_, other)) => other.itinerary.overlaps(later)) { continue }
 
-    if hurdles.find_where(hurdle => hurdle.stops(later)) is some(at) {
+    if hurdles.find_where(hurdle => hurdle.is_spoiled(later, delay)) is some(at) {
       steps += hurdles[..at + 1].sum(each => dates.until - dates.from + each.rule.period.longest())
       if steps > max_steps { break }
 
@@ -44,26 +44,39 @@ fn fits_after(calendar: Calendar, wanted: Trip, delay: Int) -> Bool {
     and calendar.check(Trip { ..wanted, itinerary: later }).fits()
 }
 
-// A rule, and those of its windows that a trip could put over the limit if it left later, in order.
-data Hurdle { rule: Rule, windows: List<Window> }
+// A rule, the days of a trip that it counts on steady clocks, and those of its windows that the
+// trip could put over the limit if it left later, in order.
+data Hurdle { rule: Rule, steady: List<Span>, windows: List<Window> }
 
-fn Hurdle.of(budget: Budget, dates: Span) -> Hurdle {
-  booked = Tally.of(budget.booked)
+fn Hurdle.of(budget: Budget, trip: Itinerary) -> Hurdle {
+  (rule, booked, dates) = (budget.rule, Tally.of(budget.booked), trip.dates())
   var tight = List<Window>()
-  for last in dates.from..places.last_day + budget.rule.period.longest() {
-    window = window_ending(last, budget.rule, booked)
+  for last in dates.from..places.last_day + rule.period.longest() {
+    window = window_ending(last, rule, booked)
     if window.days_to_spare() < dates.until - dates.from { tight.push(window) }
   }
 
-  Hurdle { rule: budget.rule, windows: tight }
+  steady = match rule.bound {
+    :maximum(_, _) => trip.on_steady_clocks()
+    :minimum(_) => trip.with_steady_passages()
+  }
+
+  Hurdle { rule, steady: rule.spans(steady), windows: tight }
 }
 
-// Whether the trip breaks this rule, given that it shares no date with another.
-fn Hurdle.stops(self, trip: Itinerary) -> Bool {
-  counted = Tally.of(@rule.spans(trip))
-  from = @windows.partition_point(window => window.last < counted.extent.from)
-  for window in @windows[from..] {
-    if window.first >= counted.extent.until { break }
+// Whether the real clocks make the trip break this rule, after one of its steady delays. That can
+// only be in a window that holds a day which they add.
+fn Hurdle.is_spoiled(self, later: Itinerary, delay: Int) -> Bool {
+  spans = @rule.spans(later)
+  added = spans.filter(span => {
+    not @steady.any(usual => usual.from + delay <= span.from and span.until <= usual.until + delay)
+  })
+
+  first = added.map(span => span.from).min() else return false
+  until = added.map(span => span.until).max() else return false
+  counted = Tally.of(spans)
+  for window in @windows[@windows.partition_point(each => each.last < first)..] {
+    if window.first >= until { break }
     if counted.count(window.first, window.last + 1) > max(window.days_to_spare(), 0) { return true }
   }
 
@@ -72,16 +85,10 @@ fn Hurdle.stops(self, trip: Itinerary) -> Bool {
 
 // Each delay after which the trip shares no date with another, and would keep every rule if the
 // clocks didn't change, in order.
-fn steady_delays(hurdles: [Hurdle], busy: Tally, trip: Itinerary) -> List<Size> {
-  dates = trip.dates()
-  (steady_stops, steady_passages) = (trip.on_steady_clocks(), trip.with_steady_passages())
-
+fn steady_delays(hurdles: [Hurdle], busy: Tally, dates: Span) -> List<Size> {
   // The delays from each index up to, but not including, its item break a rule.
   var barred_until = List.filled(places.last_day + 2 - dates.until, 0)
-  for hurdle in hurdles {
-    steady = if hurdle.rule.bound is :minimum(_) { steady_passages } else { steady_stops }
-    hurdle.bar_delays(Tally.of(hurdle.rule.spans(steady)), edit barred_until)
-  }
+  for hurdle in hurdles { hurdle.bar_delays(edit barred_until) }
 
   var delays = List<Size>(), soonest = 1
   for delay, until in barred_until {
@@ -100,7 +107,8 @@ data CountedDay { day: Day, in_a_row: Int }
 // A window with n days to spare is broken by each delay that moves n + 1 counted days into it.
 // Those are a day, the one that comes n after it, and all between. Moving both along their runs
 // gives delays that touch, so a window takes a step for each run, and not for each day.
-fn Hurdle.bar_delays(self, counted: Tally, edit barred_until: [Int]) {
+fn Hurdle.bar_delays(self, edit barred_until: [Int]) {
+  counted = Tally.of(@steady)
   days = counted.runs(counted.extent.from, counted.extent.until).flat_map(run => {
     List.filled_by(run.until - run.from, at => {
       CountedDay { day: run.from + at, in_a_row: run.until - run.from - at }

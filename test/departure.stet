@@ -167,33 +167,35 @@ fn wait_for_a_year(api: web.Client, client: Str) {
 
 const on_paris_time = "AT BE CH CZ DK FR HR HU IT LI LU MT NL NO PL SE SI SK AD"
 
-// The worst that's known is a trip of 48 years on which another rule spoils each date. It begins
-// with 38 connections of 23.5 hours, in 19 countries that each have a rule, and the clocks go back
-// during one of them. Its two days in Korea have to be in different years, which holds it to that
-// season.
+// The worst that's known is a trip of 48 years on which another rule spoils each date. Its two days
+// in Korea have to be in different years, so it can only leave in about 150 days' time. The clocks
+// then go back during one of its 38 connections in 19 countries, which each have a rule. All of
+// those rules also count a connection in America at each end of the trip, since that's in winter.
 fn spoil_dates_in_turn(api: web.Client, client: Str) {
   countries = on_paris_time.words().map(code => copy code)
   korea = Rule { ..at_most(1, :year_from(MonthAndDay { month: 1, day: 1 })), countries: ["KR"] }
-  rules = countries.map(each => Rule { ..at_most(1, :months(120)), countries: [each, "JP"] })
+  rules = countries.map(each => Rule { ..at_most(3, :months(120)), countries: [each, "US"] })
   replace_rules(api, client, rules + [korea])
 
-  var legs: List<Text> = [
-    "AE 2032-10-01T02:00 > JP 2032-10-01T17:00",
-    "JP 2032-10-01T18:00 > IE 2032-10-01T19:00",
-  ]
-  var leaves = "IE 2032-10-02T10:00"
+  var legs: List<Text> = ["AE 2032-05-04T02:00 > IE 2032-05-04T09:00"]
+  var leaves = "IE 2032-05-05T10:00"
   for at, country in countries + countries {
-    legs.push("{leaves} > {country} {days_after("2032-10-02", at)}T12:00 transit")
-    leaves = "{country} {days_after("2032-10-03", at)}T11:30"
+    legs.push("{leaves} > {country} {days_after("2032-05-05", at)}T12:00 transit")
+    leaves = "{country} {days_after("2032-05-06", at)}T11:30"
   }
 
-  legs.push("{leaves} > OM 2032-11-09T22:00")
-  for (country, day) in [("JP", "2080-12-01"), ("KR", "2080-12-22"), ("KR", "2081-01-10")] {
-    legs.push("OM {day}T02:00 > {country} {day}T13:00")
-    legs.push("{country} {day}T14:00 > OM {day}T23:00")
+  legs.push("{leaves} > OM 2032-06-12T22:00")
+  for day in ["2032-07-01", "2080-07-01"] {
+    legs.push("OM {day}T10:00 > US {day}T15:00 America/Phoenix transit")
+    legs.push("US {days_after(day, 1)}T17:30 America/New_York > OM {days_after(day, 2)}T15:00")
   }
 
-  legs.push("OM 2081-01-11T02:00 > AE 2081-01-11T03:00")
+  for day in ["2080-07-25", "2080-08-13"] {
+    legs.push("OM {day}T02:00 > KR {day}T13:00")
+    legs.push("KR {day}T14:00 > OM {day}T23:00")
+  }
+
+  legs.push("OM 2080-08-14T02:00 > AE 2080-08-14T03:00")
   if decide(api, "POST", "/clients/{client}/trips", trip(legs), 409).earliest_departure
       is not none {
     panic("a trip that fits on no date has an earliest departure")
