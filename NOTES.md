@@ -81,7 +81,7 @@ There are none.
   only because a change of the clocks shortens a connection, and it's null if the clocks spoil a
   year's worth of dates that would otherwise do. Under a minimum, a connection includes its flights.
 - For the sake of rule 18, the search may give up sooner, with null, on a trip of over a year whose
-  dates are spoiled by three or more rules in turn.
+  dates are spoiled by several rules in turn.
 - A person is put on a file by their member id, without being asked, and may take themselves off.
   A file's adviser can't be changed, and an account can't be deleted.
 - Once someone is taken off a file, or their adviser deletes it, a repeat of any of their earlier

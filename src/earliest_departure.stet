@@ -6,9 +6,9 @@ part of advice
 // Clocks repeat each year. If they spoil this many dates, a zone has changed for good.
 const max_proposals = 366
 
-// Trying a rule on a spoiled date takes up to a step for each date of the trip and of its period.
-// This is enough to try 20 rules on every proposal for a trip of a year, or two for any trip.
-const max_steps = 30_000_000
+// Trying a rule on a date takes up to two steps for each date of the trip, and one for each of its
+// period. This is enough to try 20 rules on every proposal for a trip of a year, or one for any.
+const max_steps = 33_000_000
 
 // The search only proposes a date, and the check that a booking gets decides.
 fn delay_to_fit(calendar: Calendar, budgets: [Budget], wanted: Trip) -> Int? {
@@ -21,12 +21,13 @@ fn delay_to_fit(calendar: Calendar, budgets: [Budget], wanted: Trip) -> Int? {
     .filter(budget => trip.legs.any(leg => budget.rule.countries.has(leg.arrival.country)))
     .map(budget => Hurdle.of(budget, trip))
   var steps = 0
+  length = dates.until - dates.from
   for delay in steady_delays(hurdles, busy_days(calendar, none), dates).first_items(max_proposals) {
     later = trip.delayed(delay) else continue
     if calendar.trips.any(((_, other)) => other.itinerary.overlaps(later)) { continue }
 
     if hurdles.find_where(hurdle => hurdle.is_spoiled(later, delay)) is some(at) {
-      steps += hurdles[..at + 1].sum(each => dates.until - dates.from + each.rule.period.longest())
+      steps += hurdles[..at + 1].sum(each => 2 * length + each.rule.period.longest())
       if steps > max_steps { break }
 
       hurdles[..at + 1].rotate_right(1)  // The rule that spoils one date may well spoil the next.

@@ -140,7 +140,7 @@ fn replace_rules(api: web.Client, client: Str, rules: [Rule]) {
 }
 
 // The search has the most to do if each rule has a say on each date, and the clocks spoil as many
-// dates as they can. So that's tried for trips of a year and of 66 years, under each kind of
+// dates as they can. So that's tried for trips of a year and of 33 years, under each kind of
 // period, with the rule that spoils them first and last.
 fn wait_for_a_year(api: web.Client, client: Str) {
   trips: Url = "/clients/{client}/trips"
@@ -150,10 +150,10 @@ fn wait_for_a_year(api: web.Client, client: Str) {
   ]
   _ = decide(api, "POST", trips, trip(in_the_way), 201)
 
-  countries = List.filled(248, Text("IT")) + ["US", "FR"]
+  countries = [Text("FR")] + List.filled(248, Text("IT")) + ["US"]
   periods: List<Period> = [:days(3_660), :months(120), :year_from(MonthAndDay { month: 4, day: 6 })]
   for period in periods {
-    for (stride, max_days) in [(1, 600), (550, 2_400)] {
+    for (stride, max_days) in [(1, 600), (275, 2_400)] {
       for spoiler in [0, 19] {
         var rules = List.filled(20, Rule { ..at_most(max_days, period), countries: copy countries })
         rules[spoiler] = Rule { ..at_most(0, period), countries: ["US"] }
