@@ -23,10 +23,11 @@ fn written(waypoint: Waypoint, pattern: Str) -> Text {
 type Outcome = accepted(List<Leg>) | refused(Text)
 
 // Reads a request for the legs. `pattern` says how to write the time in each field.
-fn outcome(legs: [Leg], pattern: fn(Str) -> Text) -> Outcome {
+fn outcome(legs: [Leg], pattern: fn(Str, Waypoint) -> Text) -> Outcome {
   written_legs = List.filled_by(legs.size, at => {
-    departure = written(legs[at].departure, pattern("legs[{at}].departure.time"))
-    arrival = written(legs[at].arrival, pattern("legs[{at}].arrival.time"))
+    (leaves, lands) = (legs[at].departure, legs[at].arrival)
+    departure = written(leaves, pattern("legs[{at}].departure.time", leaves))
+    arrival = written(lands, pattern("legs[{at}].arrival.time", lands))
     "\{\"departure\":{departure},\"arrival\":{arrival},\"transit\":{legs[at].is_transit}}"
   })
 
@@ -34,9 +35,15 @@ fn outcome(legs: [Leg], pattern: fn(Str) -> Text) -> Outcome {
   Outcome.accepted(asked.itinerary("AE").legs) catch refusal { :refused(error.field_of(refusal)) }
 }
 
+// How to write the first instant of a drawn waypoint's date. Only one such date has no 00:00.
+fn first_instant(waypoint: Waypoint) -> Text {
+  skips_midnight = waypoint.zone == "Atlantic/Azores" and "{waypoint.local.date}" == "2027-03-28"
+  if skips_midnight { "%Y-%m-%dT01:00" } else { "%Y-%m-%dT00:00" }
+}
+
 type FieldNumber = Int where 0 <= it <= 11
 
-test "a bare date is refused at a connection, and anywhere else means 00:00" (
+test "a bare date is refused at a connection, and anywhere else means its first instant" (
   tour: Tour,
   spelling: Spelling,
   bare_fields: [FieldNumber; 2],
@@ -46,7 +53,7 @@ test "a bare date is refused at a connection, and anywhere else means 00:00" (
   legs[legs.size - 1].is_transit = ends_in_transit  // There's no stop for this to mark.
 
   in_full = "{spelling.date}{spelling.time}"
-  expect outcome(legs, _ => copy in_full) == :accepted(legs)
+  expect outcome(legs, (_, _) => copy in_full) == :accepted(legs)
 
   bare = bare_fields.map(number => {
     "legs[{number / 2 % legs.size}].{if number % 2 == 0 { "departure" } else { "arrival" }}.time"
@@ -59,9 +66,12 @@ test "a bare date is refused at a connection, and anywhere else means 00:00" (
   expected: Outcome = if needed.first_where(field => bare.has(field)) is some(first) {
     :refused(first)
   } else {
-    outcome(legs, field => if bare.has(field) { "%Y-%m-%dT00:00" } else { copy in_full })
+    outcome(legs, (field, at) => if bare.has(field) { first_instant(at) } else { copy in_full })
   }
 
-  expect outcome(legs, field => if bare.has(field) { copy spelling.date } else { copy in_full })
-    == expected
+  expect outcome(legs, (field, _) => if bare.has(field) {
+    copy spelling.date
+  } else {
+    copy in_full
+  }) == expected
 }
