@@ -83,16 +83,16 @@ rule counts it as if it had no mark, though the mark is listed, and still needs 
 **The past.** A departure or arrival has happened if its moment is now or earlier, and a trip has
 begun if its first departure, as saved, has happened. When a client, spouse or assistant changes a
 trip that has begun, the departures and arrivals that have happened must stay exactly the same: none
-altered, removed or added. Otherwise, or if they cancel it, the answer is 403 `adviser_only`,
-whether or not it would fit, and nothing is saved. So only the adviser records an early return after
-the event.
+altered, removed or added. A transit mark is part of its leg's arrival. Otherwise, or if they cancel
+it, the answer is 403 `adviser_only`, whether or not it would fit, and nothing is saved. So only the
+adviser records an early return after the event.
 
 They get the same answer if they change the purpose of a trip that has begun, and a rule that gives
 its saved purpose counts any day of it as saved, even one that's still ahead.
 
 Anyone on the file may change what's ahead to other times that are ahead, change any other trip's
-purpose, change or cancel a trip that hasn't begun, and record a separate past trip. The adviser may
-correct anything.
+purpose, change or cancel a trip that hasn't begun, and record a separate past trip, which is
+checked like any other. The adviser may correct anything.
 
 **A change** *adds* a day if a rule counts it for the changed trip, and not for the trip as saved.
 It needs no override if it overlaps no other trip, and every window that holds an added day is then
@@ -129,6 +129,10 @@ dates don't hold the date.
 - A trip has one purpose, so each counted day of a work trip is a work day, even a Sunday.
 - Anyone on the file may correct the purpose of a begun trip that no rule for that purpose counts,
   even if a rule that's added later would have counted it.
+- The 403 on a purpose goes by the trip as saved. So if a change to what's ahead leaves none of its
+  days counted, anyone on the file may then change its purpose.
+- Every limit is "at most N days" or "at least N full days outside", so weighted years can't be
+  entered.
 - A transit mark is taken on trust, except on a visit from home and straight back.
 - A minimum takes a date on no trip as a full day outside, so travel that isn't entered is missed.
 - A sea voyage between two other countries loses nothing under a minimum.
@@ -148,8 +152,15 @@ dates don't hold the date.
 - The earliest return is the first date with a day to spare, even if the day of landing wouldn't
   count. So under `whole_days` a client can land a day sooner, and under a limit of 0 midnights it's
   null, though a day trip fits.
+- An earliest departure passes over a date on which the trip would share a date with another, even
+  if it would fit.
+- It may pass over a date on which a connection is short enough only because of the clocks, and
+  that can be a whole season. Under a minimum, a connection includes its flights.
+- It's null if the clocks spoil a year's worth of dates that would otherwise do. On a trip of over a
+  year, the search may give up sooner, also with null.
 - A person is put on a file without being asked, by any adviser who knows their id. Once they're
-  taken off, a retry of one of their earlier writes, on any file, gets 409 `already_done`.
+  taken off, or the file is deleted, a retry of one of their earlier writes, on any file, gets 409
+  `already_done`.
 - A time that the clocks repeat means the first, so a connection that leaves at the second looks
   shorter than it is.
 - After a crash, a data file that's been cut short may be taken as it is.
@@ -230,9 +241,8 @@ has passed the same check as a booking. For a change, that check leaves out the 
   drawn bookings, changes, corrected purposes, overrides and counts across time zones. That includes
   that a trip which fits is really saved, and when it's marked as `overridden`.
 - That no date before the earliest departure would do, against trying each date for drawn trips.
-  That includes that a rule for the other purpose doesn't delay it. It does pass over a date that
-  would fit if the trip would then share a date with another, and NOTES.md says which dates a clock
-  change can hide, and when the search gives up.
+  That includes that a rule for the other purpose doesn't delay it. The limits above say which
+  dates it does pass over.
 - That a connection is refused without its times of day, on drawn requests in several spellings.
 - That a bare date is its first instant, wherever any zone's clocks skip or repeat 00:00.
 - That an outsider's writes, and the replies about their own files, are the same with and without a
