@@ -1,10 +1,8 @@
 import server/scenarios
-import ./main
-import ./scenes { is_over_quota, open_file, sign_up }
+import ./scenes { is_over_quota, sign_up, with_file }
 
 test "a member sees a file only while they're on it" with scenarios {
-  scenarios.run(main.main, () => {
-    file = open_file()
+  with_file([], file => {
     expect sign_up("eve").api.get("{file.path}/people").status() == 404
 
     spouse = file.add_person("sam", "spouse")
@@ -21,8 +19,8 @@ test "a member sees a file only while they're on it" with scenarios {
 }
 
 test "only the adviser adds people or deletes a file, and a file keeps its adviser" with scenarios {
-  scenarios.run(main.main, () => {
-    (file, eve) = (open_file(), sign_up("eve"))
+  with_file([], file => {
+    eve = sign_up("eve")
     people = "{file.path}/people"
     expect file.assistant.put("{people}/{eve.id}", `{"role":"spouse"}`).status() == 403
     expect file.adviser.put("{people}/nobody", `{"role":"spouse"}`).status() == 404
@@ -42,8 +40,8 @@ test "only the adviser adds people or deletes a file, and a file keeps its advis
 
 test "an adviser has at most 1,000 clients, whatever other files they're on" with scenarios {
   set_time_limit(120s)
-  scenarios.run(main.main, () => {
-    (file, new_client) = (open_file(), `{"name":"Bo","home":"AE"}`)
+  with_file([], file => {
+    new_client = `{"name":"Bo","home":"AE"}`
     ada = file.add_person("ada", "assistant").api
     ids = List.filled_by(1_000, _ => ada.post("/clients", new_client).text_at("id"))
     expect is_over_quota(ada.post("/clients", new_client))
@@ -56,8 +54,7 @@ test "an adviser has at most 1,000 clients, whatever other files they're on" wit
 
 test "a file has at most 100 people, whose roles can still change" with scenarios {
   set_time_limit(120s)
-  scenarios.run(main.main, () => {
-    file = open_file()
+  with_file([], file => {
     others = List.filled_by(98, at => file.add_person("helper{at}", "assistant"))
     (people, late, spouse) = ("{file.path}/people", sign_up("late"), `{"role":"spouse"}`)
     expect is_over_quota(file.adviser.put("{people}/{late.id}", spouse))

@@ -1,9 +1,8 @@
 import server/scenarios { Reply, anonymous }
 import ./limits { Rule }
-import ./main
 import ./periods { MonthAndDay }
 import ./samples { chosen_dates, europe, presence }
-import ./scenes { File, open_file, to_america }
+import ./scenes { File, open_file, to_america, with_file }
 
 fn File.count(self, on: Str) -> Reply { @assistant.get("{@path}/days?on={on}") }
 
@@ -16,8 +15,7 @@ fn rows(reply: Reply) -> List<Text> {
 }
 
 test "the count has each rule's window to date, and allows for later trips" with scenarios {
-  scenarios.run(main.main, () => {
-    file = open_file()
+  with_file([], file => {
     calendar_year = europe(30, :year_from(MonthAndDay { month: 1, day: 1 }), :midnights)
     in_june = europe(10, chosen_dates("2029-06-01", "2029-06-30"))
     rules = [
@@ -47,8 +45,7 @@ test "the count has each rule's window to date, and allows for later trips" with
 }
 
 test "the days left are negative once a window is over" with scenarios {
-  scenarios.run(main.main, () => {
-    file = open_file()
+  with_file([], file => {
     expect file.book(to_america("2029-06-02", "2029-07-05")).status() == 201
     expect file.count("2029-12-31").body == `{"rules":[]}`
 
@@ -58,9 +55,8 @@ test "the days left are negative once a window is over" with scenarios {
 }
 
 test "the count is for those on the file, on a date from 2000 to 2099" with scenarios {
-  scenarios.run(main.main, () => {
-    (file, other) = (open_file(), open_file("bo"))
-    _ = file.add_rule(presence(:months(120)))
+  with_file([presence(:months(120))], file => {
+    other = open_file("bo")
     path = "{file.path}/days?on=2029-06-05"
     for person in [file.adviser, file.add_person("sam", "spouse").api] {
       expect person.get(path).status() == 200

@@ -6,14 +6,11 @@ import server/scenarios { Reply, anonymous, kill, start }
 import server/two_worlds
 import ./limits { Rule }
 import ./samples { europe, presence }
-import ./scenes { File, open_file, rule_body, to_france }
+import ./scenes { File, open_file, rule_body, to_france, with_file }
 import ./trip_requests { Override }
 
-fn with_server(scene: fn()) { scenarios.run(main, scene) }
-
 test "a client's file survives a crash" with scenarios {
-  with_server(() => {
-    file = open_file()
+  with_file([], file => {
     kill()
     start([])
     expect file.assistant.get("/clients").int_at("clients.size") == 1
@@ -21,9 +18,7 @@ test "a client's file survives a crash" with scenarios {
 }
 
 test "when several people ask for the last days at once, only one gets them" with scenarios {
-  with_server(() => {
-    file = open_file()
-    _ = file.add_rule(europe(10))
+  with_file([europe(10)], file => {
     people = [file.adviser, file.assistant, file.add_person("sam", "spouse").api]
     statuses = simulate(only: [], () => tasks.map_index(3, at => {
       trip = to_france("2027-0{at + 5}-01", "2027-0{at + 5}-06")
@@ -35,8 +30,7 @@ test "when several people ask for the last days at once, only one gets them" wit
 }
 
 test "when a change and a new trip want the same dates at once, only one gets them" with scenarios {
-  with_server(() => {
-    file = open_file()
+  with_file([], file => {
     may = file.request("2027-05-01", "2027-05-06").text_at("id")
     june = to_france("2027-06-01", "2027-06-06")
     statuses = simulate(only: [], () => tasks.map_index(2, at => {
@@ -59,8 +53,7 @@ fn book_with_key(file: File, at: Int) -> Reply {
 
 test "whatever fails, a confirmed trip is kept and a retry doesn't book it twice" with scenarios {
   set_time_limit(120s)
-  with_server(() => {
-    file = open_file()
+  with_file([], file => {
     replies = simulate(() => tasks.map_index(2, at => book_with_key(file, at)))
     saved = file.trips()
     for reply in replies {
@@ -73,8 +66,7 @@ test "whatever fails, a confirmed trip is kept and a retry doesn't book it twice
 }
 
 test "someone who loses a file can't read a decision again by repeating a request" with scenarios {
-  with_server(() => {
-    file = open_file()
+  with_file([], file => {
     spouse = file.add_person("sam", "spouse")
     (keyed, trip) =
       (spouse.api.with_header("idempotency-key", "june"), to_france("2027-06-01", "2027-06-06"))
@@ -87,6 +79,9 @@ test "someone who loses a file can't read a decision again by repeating a reques
     expect repeated.status() == 409 and repeated.text_at("error") == "already_done"
   })
 }
+
+// The tests below open their own files.
+fn with_server(scene: fn()) { scenarios.run(main, scene) }
 
 // The next two tests find each route by themselves. If they can't make a request work, send that
 // route one here.

@@ -1,19 +1,10 @@
 // A minimum of full days outside the US, through the server's routes.
 import server/scenarios { Reply }
 import ./limits { Rule }
-import ./main
 import ./periods { MonthAndDay }
 import ./samples { chosen_dates, presence }
-import ./scenes { File, open_file, rule_body, to_america, trip_body }
+import ./scenes { rule_body, to_america, trip_body, with_file }
 import ./trip_requests { Override }
-
-fn under(rule: Rule, scene: fn(File)) {
-  scenarios.run(main.main, () => {
-    file = open_file()
-    _ = file.add_rule(rule)
-    scene(file)
-  })
-}
 
 // A decision's status, with the days and the limit of its fullest window.
 fn outcome(reply: Reply) -> (Int, Int, Int) {
@@ -31,7 +22,7 @@ test "the dates of overnight flights are lost, and the longest stay allows for t
     ("2029-07-05", false, 409, 36, "2029-07-04"),
     ("2029-07-05", true, 201, 35, "2029-07-05"),
   )
-  under(presence(), file => {
+  with_file([presence()], file => {
     reply = file.book(to_america("2029-06-02", last, by_day))
     expect outcome(reply) == (status, days, 35) and reply.text_at("stays.0.leave_by") == leave_by
     if status == 201 {
@@ -45,7 +36,7 @@ test "a leap day allows one more lost date" with scenarios {
     ("2028-02-02", "2028-03-06", 201, 36, "2029-01-31"),
     ("2029-02-02", "2029-03-07", 409, 35, "2030-01-31"),
   )
-  under(presence(), file => {
+  with_file([presence()], file => {
     reply = file.book(to_america(first, last))
     expect outcome(reply) == (status, 36, max_days)
     expect reply.text_at("fullest_windows.0.through") == through
@@ -53,7 +44,7 @@ test "a leap day allows one more lost date" with scenarios {
 }
 
 test "the fullest window may be a shorter one, once a leap day has dropped out" with scenarios {
-  under(presence(), file => {
+  with_file([presence()], file => {
     reply = file.book(to_america("2028-06-02", "2028-07-05"))
     expect outcome(reply) == (409, 36, 35) and reply.text_at("stays.0.leave_by") == "2028-07-04"
     expect reply.text_at("fullest_windows.0.through") == "2029-05-31"
@@ -63,7 +54,7 @@ test "the fullest window may be a shorter one, once a leap day has dropped out" 
 
 test "a fixed year's limit goes by the whole year, even before its leap day" with scenarios {
   (year, status, max_days) = each((2028, 201, 36), (2029, 409, 35))
-  under(presence(:year_from(MonthAndDay { month: 1, day: 1 })), file => {
+  with_file([presence(:year_from(MonthAndDay { month: 1, day: 1 }))], file => {
     reply = file.book(to_america("{year}-01-02", "{year}-02-04"))
     expect outcome(reply) == (status, 36, max_days)
   })
@@ -71,7 +62,7 @@ test "a fixed year's limit goes by the whole year, even before its leap day" wit
 
 test "a connection loses nothing only if it's short with its flights" with scenarios {
   (lands, counts_transit, days) = each(("14:59", false, 0), ("15:00", false, 2), ("14:59", true, 2))
-  under(Rule { ..presence(), counts_transit }, file => {
+  with_file([Rule { ..presence(), counts_transit }], file => {
     reply = file.book(trip_body([
       "AE 2029-06-01T23:00 > US 2029-06-02T06:00 America/New_York transit",
       "US 2029-06-02T09:00 America/New_York > BS 2029-06-02T{lands}",
@@ -92,7 +83,7 @@ test "a trip that's short of a minimum needs an override, and may then lose no f
     ("2029-06-17", true, 200, 37),
     ("2029-06-17", false, 409, 38),
   )
-  under(presence(), file => {
+  with_file([presence()], file => {
     december = file.book(to_america("2029-12-12", "2029-12-29")).text_at("id")
     refused = file.book(to_america("2029-06-02", "2029-06-16"))
     expect outcome(refused) == (409, 37, 35) and refused.text_at("stays.0.leave_by") == "2029-06-14"
@@ -116,7 +107,7 @@ test "a trip that's short of a minimum needs an override, and may then lose no f
 }
 
 test "a minimum on chosen dates counts just those" with scenarios {
-  under(presence(chosen_dates("2029-07-01", "2030-06-30")), file => {
+  with_file([presence(chosen_dates("2029-07-01", "2030-06-30"))], file => {
     refused = file.book(to_america("2029-05-02", "2029-08-04"))
     expect outcome(refused) == (409, 36, 35)
     expect refused.text_at("earliest_departure") == "2030-05-27"
@@ -131,8 +122,7 @@ test "a minimum on chosen dates counts just those" with scenarios {
 }
 
 test "a new minimum names the confirmed trip that's short of it" with scenarios {
-  scenarios.run(main.main, () => {
-    file = open_file()
+  with_file([], file => {
     id = file.book(to_america("2029-06-02", "2029-07-05")).text_at("id")
     saved = file.adviser.post("{file.path}/rules", rule_body(presence()))
     expect saved.status() == 201 and saved.text_at("trips_at_risk.0.trip") == id

@@ -1,11 +1,9 @@
 // Rules that count only the trips with one purpose, through the server's routes.
 import tasks
-import time
-import server/scenarios { Reply, move_clock }
+import server/scenarios { Reply }
 import ./limits { Purpose, Rule }
-import ./main
 import ./samples { chosen_dates, work_rule }
-import ./scenes { File, is_left_to_adviser, open_file, rule_body, stay_in }
+import ./scenes { File, is_left_to_adviser, january_9, moment, rule_body, stay_in, with_file }
 import ./trip_requests { Override }
 
 const nights_rule = Rule {
@@ -13,16 +11,6 @@ const nights_rule = Rule {
   name: "UK nights",
   bound: :maximum(30, :midnights),
   purpose: none,
-}
-
-// Runs a scene on 2027-01-09.
-fn under(rules: [Rule], scene: fn(File)) {
-  scenarios.run(main.main, () => {
-    move_clock((time.parse("2027-01-09T12:00:00Z") else panic("not a time")) - Clock.now())
-    file = open_file()
-    for rule in rules { _ = file.add_rule(rule) }
-    scene(file)
-  })
 }
 
 // The body of a request for a trip to Britain in 2029.
@@ -58,7 +46,7 @@ fn risks(reply: Reply) -> List<Text> {
 }
 
 test "a work trip is held to the work rule" with scenarios {
-  under([work_rule], file => {
+  with_file([work_rule], january_9, file => {
     refused = file.book(to_britain(:work, "06-01", "06-11"))
     expect is_decided(refused, 409, [11]) and refused.text_at("earliest_departure") == "2030-03-27"
 
@@ -71,7 +59,7 @@ test "a work trip is held to the work rule" with scenarios {
 test "once the work days are used up, only a family visit can be checked and booked"
     with scenarios {
   (route, if_it_fits, if_not) = each(("trips", 201, 409), ("checks", 200, 200))
-  under([work_rule], file => {
+  with_file([work_rule], january_9, file => {
     _ = file.confirm(:work, "06-01", "06-10")
     work = file.assistant.post("{file.path}/{route}", to_britain(:work, "07-01", "07-02"))
     expect is_decided(work, if_not, [12]) and work.json_at("stays.0.leave_by") == "null"
@@ -84,7 +72,7 @@ test "once the work days are used up, only a family visit can be checked and boo
 }
 
 test "a rule with no purpose still counts both kinds of trip" with scenarios {
-  under([work_rule, nights_rule], file => {
+  with_file([work_rule, nights_rule], january_9, file => {
     july = file.confirm(:family, "07-01", "07-26")
     refused = file.book(to_britain(:work, "06-01", "06-07"))
     expect is_decided(refused, 409, [7, 31]) and risks(refused) == ["{july} UK nights 2029-07-25"]
@@ -95,7 +83,7 @@ test "a rule with no purpose still counts both kinds of trip" with scenarios {
 }
 
 test "the count has just the days that each rule counts" with scenarios {
-  under([work_rule, nights_rule], file => {
+  with_file([work_rule, nights_rule], january_9, file => {
     _ = file.confirm(:family, "07-01", "07-26")
     _ = file.confirm(:work, "06-01", "06-06")
     count = file.assistant.get("{file.path}/days?on=2029-12-31")
@@ -110,7 +98,7 @@ test "the count has just the days that each rule counts" with scenarios {
 
 test "a new rule names only the trips with its purpose" with scenarios {
   purpose = each(Purpose.all)
-  under([], file => {
+  with_file([], january_9, file => {
     june = file.confirm(:work, "06-01", "06-12")
     _ = file.confirm(:family, "07-01", "07-05")
     saved = file.adviser.post("{file.path}/rules", rule_body(Rule { ..work_rule, purpose }))
@@ -124,7 +112,7 @@ test "a new rule names only the trips with its purpose" with scenarios {
 }
 
 test "a work trip that's corrected to family frees its days at once" with scenarios {
-  under([work_rule], file => {
+  with_file([work_rule], january_9, file => {
     june = file.confirm(:work, "06-01", "06-10")
     expect is_decided(file.change(june, to_britain(:family, "06-01", "06-10")), 200, [])
     expect is_decided(file.book(to_britain(:work, "09-01", "09-10")), 201, [10])
@@ -133,7 +121,7 @@ test "a work trip that's corrected to family frees its days at once" with scenar
 
 test "a family trip that's corrected to work needs an override if it's then over the limit"
     with scenarios {
-  under([work_rule], file => {
+  with_file([work_rule], january_9, file => {
     june = file.confirm(:family, "06-01", "06-06")
     september = file.confirm(:work, "09-01", "09-05")
     before = file.trips().body
@@ -153,7 +141,7 @@ test "a family trip that's corrected to work needs an override if it's then over
 }
 
 test "when two trips are corrected to work at once, only one gets the last days" with scenarios {
-  under([work_rule], file => {
+  with_file([work_rule], january_9, file => {
     dates = [("06-01", "06-06"), ("07-01", "07-06")]
     ids = dates.map(((first, last)) => file.confirm(:family, first, last))
     statuses = simulate(only: [], () => tasks.map_index(2, at => {
@@ -166,10 +154,7 @@ test "when two trips are corrected to work at once, only one gets the last days"
 
 test "if a begun trip can't be changed to work, the earliest return counts it as family"
     with scenarios {
-  scenarios.run(main.main, () => {
-    move_clock((time.parse("2029-06-05T12:00:00Z") else panic("not a time")) - Clock.now())
-    file = open_file()
-    _ = file.add_rule(work_rule)
+  with_file([work_rule], moment("2029-06-05T12:00:00Z"), file => {
     june = file.confirm(:family, "06-01", "06-12")
     refused = file.change(june, to_britain(:work, "06-01", "06-12"))
     expect is_decided(refused, 409, [12])
@@ -180,7 +165,7 @@ test "if a begun trip can't be changed to work, the earliest return counts it as
 fn last_june(purpose: Purpose) -> Text { stay_in("GB", "2026-06-01", "2026-06-10", purpose) }
 
 test "only the adviser wins back work days that were spent" with scenarios {
-  under([work_rule], file => {
+  with_file([work_rule], january_9, file => {
     june = file.book(last_june(:work)).text_at("id")
     (trip, before) = ("{file.path}/trips/{june}", file.trips().body)
     (client, spouse) = (file.add_person("ann", "client").api, file.add_person("sam", "spouse").api)
@@ -198,7 +183,7 @@ test "only the adviser wins back work days that were spent" with scenarios {
 
 test "an assistant can shorten a work trip that's under way, but not call it family"
     with scenarios {
-  under([work_rule], file => {
+  with_file([work_rule], january_9, file => {
     id = file.book(stay_in("GB", "2027-01-05", "2027-01-12")).text_at("id")
     expect is_left_to_adviser(file.change(id, stay_in("GB", "2027-01-05", "2027-01-12", :family)))
     expect is_decided(file.change(id, stay_in("GB", "2027-01-05", "2027-01-11")), 200, [7])
@@ -209,7 +194,7 @@ test "an assistant can correct a past trip to work, unless a rule for family cou
     with scenarios {
   (last, status, days) = each(("2026-06-10", 200, 10), ("2026-06-11", 409, 11))
   has_family_rule = each(false, true)
-  under([work_rule], file => {
+  with_file([work_rule], january_9, file => {
     id = file.book(stay_in("GB", "2026-06-01", last, :family)).text_at("id")
     if has_family_rule { _ = file.add_rule(Rule { ..work_rule, purpose: :family }) }
 
@@ -233,7 +218,7 @@ test "an assistant can correct a trip that hasn't begun, or that no rule for wor
     ([in_2027], "GB", "2026-06"),
   ]
   (rules, country, month) = each(cases)
-  under(rules, file => {
+  with_file(rules, january_9, file => {
     id = file.book(stay_in(country, "{month}-01", "{month}-10")).text_at("id")
     expect file.change(id, stay_in(country, "{month}-01", "{month}-10", :family)).status() == 200
   })

@@ -1,14 +1,12 @@
 import server/scenarios
-import ./main
 import ./samples { europe }
-import ./scenes { is_over_quota, open_file }
+import ./scenes { is_over_quota, open_file, with_file }
 
 const british = `{"name":"UK","countries":["GB"],"max_days":45,"counts":"midnights",`
   + `"counts_transit":false,"period":{"year_from":{"month":4,"day":6}}}`
 
 test "the adviser enters, changes and removes rules, and the others only read them" with scenarios {
-  scenarios.run(main.main, () => {
-    file = open_file()
+  with_file([], file => {
     (rules, rule) = ("{file.path}/rules", file.add_rule(europe()))
     expect file.assistant.get(rules).int_at("rules.0.period.days") == 180
     expect file.assistant.post(rules, british).status() == 403
@@ -24,8 +22,7 @@ test "the adviser enters, changes and removes rules, and the others only read th
 }
 
 test "a rule that couldn't be counted is refused" with scenarios {
-  scenarios.run(main.main, () => {
-    file = open_file()
+  with_file([], file => {
     rules = "{file.path}/rules"
     expect file.adviser.post(rules, british.replace("GB", "UK")).text_at("field") == "countries[0]"
     expect file.adviser.post(rules, british.replace("45", "-1")).text_at("field") == "max_days"
@@ -34,8 +31,8 @@ test "a rule that couldn't be counted is refused" with scenarios {
 }
 
 test "a file has at most 20 rules, which can still change" with scenarios {
-  scenarios.run(main.main, () => {
-    (file, other) = (open_file(), open_file("bo"))
+  with_file([], file => {
+    other = open_file("bo")
     (rules, saved) = ("{file.path}/rules", List.filled_by(20, _ => file.add_rule(europe())))
     expect is_over_quota(file.adviser.post(rules, british))
     expect file.adviser.get(rules).int_at("rules.size") == 20
@@ -55,8 +52,7 @@ test "each form of rule is listed as it was entered" with scenarios {
   maximum =
     presence.replace("min_days_outside", "max_days").replace("12},", `12},"counts":"midnights",`)
   entered = each(copy presence, on_dates, maximum)
-  scenarios.run(main.main, () => {
-    file = open_file()
+  with_file([], file => {
     rules = "{file.path}/rules"
     id = file.adviser.post(rules, entered).text_at("id")
     expect file.assistant.get(rules).json_at("rules.0")
@@ -65,8 +61,7 @@ test "each form of rule is listed as it was entered" with scenarios {
 }
 
 test "a minimum fits its shortest window, and isn't mixed with a maximum" with scenarios {
-  scenarios.run(main.main, () => {
-    file = open_file()
+  with_file([], file => {
     for (written, instead, status) in [
       ("330", `330,"max_days":35`, 400),
       ("330", `330,"counts":"partial_days"`, 400),
@@ -95,8 +90,7 @@ fn with_purpose(rule: Str, purpose: Str) -> Text {
 
 test "a rule is listed with a purpose only if it was given one" with scenarios {
   purpose = each(`"work"`, `"family"`)
-  scenarios.run(main.main, () => {
-    file = open_file()
+  with_file([], file => {
     rules = "{file.path}/rules"
     saved = file.adviser.post(rules, with_purpose(british, purpose))
     expect saved.status() == 201 and saved.json_at("purpose") == purpose
@@ -115,8 +109,7 @@ test "a purpose is work or family, and a minimum has none" with scenarios {
   others = [`"holiday"`, "null", `""`, `"Work"`, "0", `["work"]`, `{"work":null}`, `{"work":[]}`]
   bodies = others.map(purpose => with_purpose(british, purpose))
     + [`"work"`, `"family"`, "null"].map(purpose => with_purpose(presence, purpose))
-  scenarios.run(main.main, () => {
-    file = open_file()
+  with_file([], file => {
     (rules, rule) = ("{file.path}/rules", file.add_rule(europe()))
     before = file.adviser.get(rules).body
     for body in bodies {

@@ -1,8 +1,10 @@
-// Steps that the tests of the routes share. A scene begins on 2027-03-01.
+// Steps that the tests of the routes share.
 import json
-import server/scenarios { Reply, TestClient, anonymous, as_user }
+import time
+import server/scenarios { Reply, TestClient, anonymous, as_user, move_clock }
 import ./itineraries { Itinerary }
 import ./limits { Purpose, Rule }
+import ./main
 import ./rule_requests { RuleJson }
 import ./samples { date, itinerary, out_and_back, trip_of }
 import ./trip_replies { trip_reply }
@@ -33,6 +35,22 @@ pub fn open_file(name: Str = "ann") -> File {
     .text_at("id")
   expect adviser.put("/clients/{id}/people/{assistant.id}", `{"role":"assistant"}`).status() == 200
   File { path: "/clients/{id}", adviser, assistant: assistant.api }
+}
+
+pub fn moment(text: Str) -> Moment { time.parse(text) else panic("not a time") }
+
+// It's 13:00 in Paris.
+pub const january_9 = moment("2027-01-09T12:00:00Z")
+
+// Starts the server, and runs a scene on Ann's file, which has these rules. Unless `now` is given,
+// the scene begins on 2027-03-01.
+pub fn with_file(rules: [Rule], now: Moment? = none, scene: fn(File)) {
+  scenarios.run(main.main, () => {
+    if now is some(start) { move_clock(start - Clock.now()) }
+    file = open_file()
+    for rule in rules { _ = file.add_rule(rule) }
+    scene(file)
+  })
 }
 
 pub fn File.add_person(self, name: Str, role: Str) -> Person {

@@ -1,17 +1,8 @@
 // Which stops are connections, through the server's routes.
 import server/scenarios { Reply }
 import ./limits { Rule }
-import ./main
 import ./samples { date, presence, work_rule }
-import ./scenes { File, open_file, trip_body }
-
-fn under(rule: Rule, scene: fn(File)) {
-  scenarios.run(main.main, () => {
-    file = open_file()
-    _ = file.add_rule(rule)
-    scene(file)
-  })
-}
+import ./scenes { trip_body, with_file }
 
 // A day's work in Britain that's marked as transit, some weeks after 2029-06-04.
 fn day_trip(weeks: Int) -> Text {
@@ -28,7 +19,7 @@ fn is_decided(reply: Reply, status: Int, days: Int) -> Bool {
 }
 
 test "a day trip from home and straight back is counted, and keeps its mark" with scenarios {
-  under(work_rule, file => {
+  with_file([work_rule], file => {
     for week in 0..10 {
       expect is_decided(file.book(day_trip(week)), 201, week + 1)
       expect file.trips().json_at("trips.{week}.legs.0.transit") == "true"
@@ -42,8 +33,7 @@ test "a day trip from home and straight back is counted, and keeps its mark" wit
 }
 
 test "day trips that were saved with a mark are counted" with scenarios {
-  scenarios.run(main.main, () => {
-    file = open_file()
+  with_file([], file => {
     for week in 0..20 { expect file.book(day_trip(week)).status() == 201 }
     _ = file.add_rule(work_rule)
 
@@ -75,14 +65,14 @@ test "a stop is a connection if either of its legs has its other end abroad" wit
     "GB 2029-06-04T10:00 > AE 2029-06-04T23:00",
   ]
   legs = each(from_home, from_france_and_back, to_home)
-  under(work_rule, file => {
+  with_file([work_rule], file => {
     booked = file.book(trip_body(legs, :work))
     expect booked.status() == 201 and booked.int_at("fullest_windows.size") == 0
   })
 }
 
 test "a passage from home and straight back loses its dates" with scenarios {
-  under(Rule { ..presence(), transit_hours: 48 }, file => {
+  with_file([Rule { ..presence(), transit_hours: 48 }], file => {
     booked = file.book(trip_body([
       "AE 2029-06-01T23:00 > US 2029-06-02T06:00 America/New_York transit",
       "US 2029-06-02T09:00 America/New_York > AE 2029-06-03T06:00",

@@ -1,28 +1,18 @@
 import time
-import server/scenarios { Reply, kill, move_clock, start }
+import server/scenarios { Reply, kill, start }
 import ./booking { Trip }
 import ./drawn { Few, Limit, Tour, Tweak }
 import ./limits { Purpose, Rule }
-import ./main
 import ./model
 import ./samples { chosen_dates, date, europe }
 import ./scenes {
-  File, body_of, is_left_to_adviser, is_over_quota, open_file, rule_body, stay_in, to_france,
-  trip_body,
+  File, body_of, is_left_to_adviser, is_over_quota, january_9, rule_body, stay_in, to_france,
+  trip_body, with_file,
 }
 import ./trip_requests { Override }
 
-// Runs a scene on a file that allows 10 days in Europe in any 180.
-fn with_file(scene: fn(File)) {
-  scenarios.run(main.main, () => {
-    file = open_file()
-    _ = file.add_rule(europe(10))
-    scene(file)
-  })
-}
-
 test "past and planned travel are checked together" with scenarios {
-  with_file(file => {
+  with_file([europe(10)], file => {
     expect file.request("2027-06-01", "2027-06-04").status() == 201
     expect file.request("2027-02-01", "2027-02-04").status() == 201
     refused = file.request("2027-04-01", "2027-04-03")
@@ -36,14 +26,14 @@ test "past and planned travel are checked together" with scenarios {
 }
 
 test "a check books nothing" with scenarios {
-  with_file(file => {
+  with_file([europe(10)], file => {
     checked = file.assistant.post("{file.path}/checks", to_france("2027-06-01", "2027-06-04"))
     expect checked.json_at("fits") == "true" and file.trips().int_at("trips.size") == 0
   })
 }
 
 test "only the adviser overrides a limit, by naming each trip at risk" with scenarios {
-  with_file(file => {
+  with_file([europe(10)], file => {
     trips = "{file.path}/trips"
     later = file.request("2027-06-01", "2027-06-08").text_at("id")
     blind = to_france("2027-04-01", "2027-04-03", Override { trips_at_risk: [] })
@@ -60,7 +50,7 @@ test "only the adviser overrides a limit, by naming each trip at risk" with scen
 }
 
 test "a refused change needs an override that names each trip at risk, every time" with scenarios {
-  with_file(file => {
+  with_file([europe(10)], file => {
     trip = "{file.path}/trips/{file.request("2027-04-01", "2027-04-02").text_at("id")}"
     june = file.request("2027-06-01", "2027-06-06").text_at("id")
     july = file.request("2027-07-01", "2027-07-02").text_at("id")
@@ -90,7 +80,7 @@ test "a refused change needs an override that names each trip at risk, every tim
 }
 
 test "an override doesn't cover a trip that was booked after the refusal" with scenarios {
-  with_file(file => {
+  with_file([europe(10)], file => {
     june = file.request("2027-06-01", "2027-06-08").text_at("id")
     expect file.request("2027-04-01", "2027-04-03").int_at("trips_at_risk.size") == 1
     expect file.request("2027-07-01", "2027-07-01").status() == 201
@@ -102,7 +92,7 @@ test "an override doesn't cover a trip that was booked after the refusal" with s
 }
 
 test "an override doesn't make a trip's own date its earliest departure" with scenarios {
-  with_file(file => {
+  with_file([europe(10)], file => {
     expect file.request("2027-06-01", "2027-06-08").status() == 201
     expect file.request("2027-07-01", "2027-07-05").text_at("earliest_departure") == "2027-11-26"
 
@@ -113,7 +103,7 @@ test "an override doesn't make a trip's own date its earliest departure" with sc
 }
 
 test "a new rule names the confirmed trips that break it" with scenarios {
-  with_file(file => {
+  with_file([europe(10)], file => {
     id = file.request("2027-06-01", "2027-06-08").text_at("id")
     saved = file.adviser.post("{file.path}/rules", rule_body(europe(5)))
     expect saved.status() == 201 and saved.text_at("trips_at_risk.0.trip") == id
@@ -122,7 +112,7 @@ test "a new rule names the confirmed trips that break it" with scenarios {
 }
 
 test "a mistake in a trip is told by its field" with scenarios {
-  with_file(file => {
+  with_file([europe(10)], file => {
     (trips, body) = ("{file.path}/trips", to_france("2027-06-01", "2027-06-08"))
     foreign = file.assistant.post(trips, body.replace("Europe/Paris", "Asia/Tokyo"))
     expect foreign.status() == 400 and foreign.text_at("field") == "legs[0].arrival.zone"
@@ -147,7 +137,7 @@ fn connecting(lands: Str, leaves: Str, is_transit: Bool = true) -> Text {
 
 test "a connection needs a time of day at both ends, to be booked, changed or checked"
     with scenarios {
-  with_file(file => {
+  with_file([europe(10)], file => {
     trip = "{file.path}/trips/{file.request("2027-09-01", "2027-09-02").text_at("id")}"
     before = file.trips().body
     for (lands, leaves, field) in [
@@ -172,7 +162,7 @@ test "a connection needs a time of day at both ends, to be booked, changed or ch
 test "a written midnight is a time, and so is a bare date at an ordinary stop" with scenarios {
   (leaves, is_transit, days) =
     each(("2027-06-02T20:00", true, 2), ("2027-06-02T00:00", true, 0), ("2027-06-02", false, 2))
-  with_file(file => {
+  with_file([europe(10)], file => {
     booked =
       file.assistant.post("{file.path}/trips", connecting("2027-06-01T06:00", leaves, is_transit))
     expect booked.status() == 201
@@ -195,7 +185,7 @@ fn to_egypt(lands: Str) -> Text {
 
 test "a bare date is its first instant if the clocks skip 00:00, unless they skip all of it"
     with scenarios {
-  in_january(Rule { ..europe(10, counts: :whole_days), countries: ["EG"] }, file => {
+  with_file([Rule { ..europe(10, counts: :whole_days), countries: ["EG"] }], january_9, file => {
     to_samoa = trip_body([
       "AE 2011-12-27T20:00 > WS 2011-12-31T06:01",
       "WS 2012-01-05T10:00 > AE 2012-01-06T15:00",
@@ -213,7 +203,7 @@ test "a bare date is its first instant if the clocks skip 00:00, unless they ski
 
 test "a changed trip is checked in place of its old self, and a canceled one frees its days"
     with scenarios {
-  with_file(file => {
+  with_file([europe(10)], file => {
     trip = "{file.path}/trips/{file.request("2027-06-01", "2027-06-08").text_at("id")}"
     expect file.assistant.put(trip, to_france("2027-06-01", "2027-06-10")).status() == 200
     expect file.assistant.put(trip, to_france("2027-06-01", "2027-06-11")).status() == 409
@@ -225,7 +215,7 @@ test "a changed trip is checked in place of its old self, and a canceled one fre
 }
 
 test "only the adviser rewrites travel that has happened" with scenarios {
-  with_file(file => {
+  with_file([europe(10)], file => {
     trip = "{file.path}/trips/{file.request("2027-02-27", "2027-03-03").text_at("id")}"
     expect file.assistant.put(trip, to_france("2027-02-27", "2027-03-05")).status() == 200
     expect file.assistant.put(trip, to_france("2027-02-28", "2027-03-05")).status() == 403
@@ -240,19 +230,10 @@ const flight_out = "AE 2026-11-01T02:00 > FR 2026-11-01T13:00"
 const flight_home = "FR 2027-01-20T10:00 > AE 2027-01-20T23:00"
 const early_flight_home = "FR 2026-11-02T10:00 > AE 2026-11-02T23:00"
 
-// Runs a scene at 13:00 in Paris on 2027-01-09, on a file that has one rule.
-fn in_january(rule: Rule, scene: fn(File)) {
-  scenarios.run(main.main, () => {
-    move_clock((time.parse("2027-01-09T12:00:00Z") else panic("not a time")) - Clock.now())
-    file = open_file()
-    _ = file.add_rule(rule)
-    scene(file)
-  })
-}
-
-// The same, with 90 days allowed in any 180, and one trip. The scene is given that trip's path.
+// Runs a scene on January 9, with 90 days allowed in any 180, and one trip. The scene is given that
+// trip's path.
 fn with_trip(legs: [Str], scene: fn(File, Str)) {
-  in_january(europe(), file => {
+  with_file([europe()], january_9, file => {
     id = file.assistant.post("{file.path}/trips", trip_body(legs)).text_at("id")
     scene(file, "{file.path}/trips/{id}")
   })
@@ -387,7 +368,7 @@ fn from_britain(date: Str) -> Text { "GB {date}T10:00 > AE {date}T23:00" }
 
 // Runs a scene in which 10 days were allowed, and Ann is booked to fly home on January 20.
 fn with_overstay(scene: fn(File, Str)) {
-  in_january(europe(10), file => {
+  with_file([europe(10)], january_9, file => {
     scene(file, file.overridden_trip(overstay([from_britain("2027-01-20")], override: no_risks)))
   })
 }
@@ -451,7 +432,7 @@ test "a change that adds no day still can't overlap another trip" with scenarios
 }
 
 test "an overridden trip can be shortened, but not moved or lengthened again" with scenarios {
-  in_january(europe(10), file => {
+  with_file([europe(10)], january_9, file => {
     trip = file.overridden_trip(to_france("2027-06-01", "2027-06-15", no_risks))
     moved = to_france("2027-06-05", "2027-06-16")
     expect status_and_days(file.assistant.put(trip, moved)) == (409, 12)
@@ -468,7 +449,7 @@ test "an overridden trip can be shortened, but not moved or lengthened again" wi
 }
 
 test "a trip can be shortened after a later one was overridden" with scenarios {
-  in_january(europe(10), file => {
+  with_file([europe(10)], january_9, file => {
     june = "{file.path}/trips/{file.request("2027-06-01", "2027-06-08").text_at("id")}"
     july = file.overridden_trip(to_france("2027-07-01", "2027-07-05", no_risks))
     moved = to_france("2027-06-02", "2027-06-09")
@@ -500,7 +481,7 @@ fn File.return_after_refusal(self, saved: (Str, Str), asked: (Str, Str)) -> Text
 test "if a trip that has begun can't be changed, the earliest return comes after it"
     with scenarios {
   (leaves, returns) = each(("2027-01-14", "2027-07-04"), ("2027-01-12", "2027-01-13"))
-  in_january(europe(10), file => {
+  with_file([europe(10)], january_9, file => {
     expect file.return_after_refusal(("2027-01-05", leaves), ("2027-01-05", "2027-01-15"))
       == returns
   })
@@ -508,14 +489,14 @@ test "if a trip that has begun can't be changed, the earliest return comes after
 
 test "if a trip that hasn't begun can't be changed, the earliest return is in place of it"
     with scenarios {
-  in_january(europe(10), file => {
+  with_file([europe(10)], january_9, file => {
     expect file.return_after_refusal(("2027-06-01", "2027-06-10"), ("2027-03-01", "2027-03-12"))
       == "2027-03-01"
   })
 }
 
 test "a trip that has begun isn't told to leave on another date" with scenarios {
-  in_january(europe(10), file => {
+  with_file([europe(10)], january_9, file => {
     trip = "{file.path}/trips/{file.book(stay_in("FR", "2027-01-05", "2027-01-10")).text_at("id")}"
     next = file.book(stay_in("GB", "2027-01-12", "2027-01-13")).text_at("id")
     for person in [file.assistant, file.adviser] {
@@ -531,7 +512,7 @@ test "a trip that has begun isn't told to leave on another date" with scenarios 
 }
 
 test "a begun trip that's saved over a limit has no earliest departure" with scenarios {
-  in_january(europe(10), file => {
+  with_file([europe(10)], january_9, file => {
     expect file.book(stay_in("FR", "2026-12-20", "2026-12-25")).status() == 201
     trip = file.overridden_trip(stay_in("FR", "2027-01-05", "2027-01-14", override: no_risks))
     changed = file.assistant.put(trip, stay_in("FR", "2027-01-05", "2027-01-12"))
@@ -540,7 +521,7 @@ test "a begun trip that's saved over a limit has no earliest departure" with sce
 }
 
 test "a trip that hasn't begun is told when it could leave, if it can't be changed" with scenarios {
-  in_january(europe(10), file => {
+  with_file([europe(10)], january_9, file => {
     trip = "{file.path}/trips/{file.book(stay_in("FR", "2027-06-01", "2027-06-06")).text_at("id")}"
     expect file.book(stay_in("GB", "2027-06-08", "2027-06-09")).status() == 201
     refused = file.assistant.put(trip, stay_in("FR", "2027-06-01", "2027-06-09"))
@@ -552,7 +533,7 @@ test "a rule doesn't limit the days outside its chosen dates" with scenarios {
   june = Rule { ..europe(10, chosen_dates("2029-06-01", "2029-06-30")), countries: ["FR"] }
   (leaves, status, days, leave_by) =
     each(("2029-06-21", 201, 10, "2099-12-31"), ("2029-06-20", 409, 11, "2029-06-29"))
-  in_january(june, file => {
+  with_file([june], january_9, file => {
     body = trip_body([
       "AE {leaves}T02:00 > FR {leaves}T13:00",
       "FR 2029-07-20T10:00 > AE 2029-07-20T23:00",
@@ -564,7 +545,7 @@ test "a rule doesn't limit the days outside its chosen dates" with scenarios {
 }
 
 test "a trip that's over a limit can be lengthened outside the chosen dates" with scenarios {
-  in_january(europe(10, chosen_dates("2029-06-01", "2029-06-30")), file => {
+  with_file([europe(10, chosen_dates("2029-06-01", "2029-06-30"))], january_9, file => {
     trip = file.overridden_trip(to_france("2029-06-15", "2029-06-30", no_risks))
     expect is_saved_over(file.assistant.put(trip, to_france("2029-06-15", "2029-08-01")), 16)
     expect file.assistant.put(trip, to_france("2029-06-14", "2029-08-01")).status() == 409
@@ -588,8 +569,7 @@ fn trip_with(legs: Int, number: Int) -> Text {
 
 test "a file has at most 5,000 legs, and a changed trip's old ones don't count" with scenarios {
   set_time_limit(120s)
-  scenarios.run(main.main, () => {
-    file = open_file()
+  with_file([], file => {
     trips = "{file.path}/trips"
     ids = List.filled_by(100, at => file.assistant.post(trips, trip_with(50, at)).text_at("id"))
     first = "{trips}/{ids[0]}"
@@ -770,11 +750,8 @@ test "corrected purposes of a trip that has begun go as the plain model says" (
 
 // Unless it's given a `today`, the scene is over before any drawn trip begins.
 fn compare_with_model(limits: [Limit], actions: [Action], today: Moment? = none) {
-  scenarios.run(main.main, () => {
-    if today is some(moment) { move_clock(moment - Clock.now()) }
-    (file, rules) = (open_file(), limits.map(limit => limit.rule()))
-    for rule in rules { _ = file.add_rule(rule) }
-
+  rules = limits.map(limit => limit.rule())
+  with_file(rules, today, file => {
     var confirmed = List<Confirmed>()
     for action in actions {
       match action {
