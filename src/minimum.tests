@@ -1,19 +1,10 @@
 // A minimum of full days outside the US, through the server's routes.
-import server/scenarios { Reply }
+import server/scenarios
 import ./limits { Rule }
 import ./periods { MonthAndDay }
 import ./samples { chosen_dates, presence }
-import ./scenes { rule_body, to_america, trip_body, with_file }
+import ./scenes { in_fullest_windows, rule_body, status_and_days, to_america, trip_body, with_file }
 import ./trip_requests { Override }
-
-// A decision's status, with the days and the limit of its fullest window.
-fn outcome(reply: Reply) -> (Int, Int, Int) {
-  (
-    reply.status(),
-    reply.int_at("fullest_windows.0.days"),
-    reply.int_at("fullest_windows.0.max_days"),
-  )
-}
 
 test "the dates of overnight flights are lost, and the longest stay allows for them"
     with scenarios {
@@ -24,7 +15,9 @@ test "the dates of overnight flights are lost, and the longest stay allows for t
   )
   with_file([presence()], file => {
     reply = file.book(to_america("2029-06-02", last, by_day))
-    expect outcome(reply) == (status, days, 35) and reply.text_at("stays.0.leave_by") == leave_by
+    expect status_and_days(reply) == (status, [days])
+    expect in_fullest_windows(reply, "max_days") == [35]
+    expect reply.text_at("stays.0.leave_by") == leave_by
     if status == 201 {
       expect reply.text_at("stays.0.earliest_return") == "2030-06-01"
     }
@@ -38,7 +31,8 @@ test "a leap day allows one more lost date" with scenarios {
   )
   with_file([presence()], file => {
     reply = file.book(to_america(first, last))
-    expect outcome(reply) == (status, 36, max_days)
+    expect status_and_days(reply) == (status, [36])
+    expect in_fullest_windows(reply, "max_days") == [max_days]
     expect reply.text_at("fullest_windows.0.through") == through
   })
 }
@@ -46,7 +40,9 @@ test "a leap day allows one more lost date" with scenarios {
 test "the fullest window may be a shorter one, once a leap day has dropped out" with scenarios {
   with_file([presence()], file => {
     reply = file.book(to_america("2028-06-02", "2028-07-05"))
-    expect outcome(reply) == (409, 36, 35) and reply.text_at("stays.0.leave_by") == "2028-07-04"
+    expect status_and_days(reply) == (409, [36])
+    expect in_fullest_windows(reply, "max_days") == [35]
+    expect reply.text_at("stays.0.leave_by") == "2028-07-04"
     expect reply.text_at("fullest_windows.0.through") == "2029-05-31"
     expect reply.text_at("earliest_departure") == "2032-01-25"
   })
@@ -56,23 +52,26 @@ test "a fixed year's limit goes by the whole year, even before its leap day" wit
   (year, status, max_days) = each((2028, 201, 36), (2029, 409, 35))
   with_file([presence(:year_from(MonthAndDay { month: 1, day: 1 }))], file => {
     reply = file.book(to_america("{year}-01-02", "{year}-02-04"))
-    expect outcome(reply) == (status, 36, max_days)
+    expect status_and_days(reply) == (status, [36])
+    expect in_fullest_windows(reply, "max_days") == [max_days]
   })
 }
 
 test "a connection loses nothing only if it's short with its flights" with scenarios {
-  (lands, counts_transit, days) = each(("14:59", false, 0), ("15:00", false, 2), ("14:59", true, 2))
+  cases: List<(Str, Bool, List<Int>)> = [
+    ("14:59", false, []),
+    ("15:00", false, [2]),
+    ("14:59", true, [2]),
+  ]
+  (lands, counts_transit, days) = each(cases)
   with_file([Rule { ..presence(), counts_transit }], file => {
     reply = file.book(trip_body([
       "AE 2029-06-01T23:00 > US 2029-06-02T06:00 America/New_York transit",
       "US 2029-06-02T09:00 America/New_York > BS 2029-06-02T{lands}",
       "BS 2029-06-10T10:00 > AE 2029-06-11T09:00",
     ]))
-    if days == 0 {
-      expect reply.status() == 201 and reply.int_at("fullest_windows.size") == 0
-    } else {
-      expect outcome(reply) == (201, days, 35)
-    }
+    expect status_and_days(reply) == (201, days)
+    expect in_fullest_windows(reply, "max_days") == days.map(_ => 35)
   })
 }
 
@@ -86,7 +85,9 @@ test "a trip that's short of a minimum needs an override, and may then lose no f
   with_file([presence()], file => {
     december = file.book(to_america("2029-12-12", "2029-12-29")).text_at("id")
     refused = file.book(to_america("2029-06-02", "2029-06-16"))
-    expect outcome(refused) == (409, 37, 35) and refused.text_at("stays.0.leave_by") == "2029-06-14"
+    expect status_and_days(refused) == (409, [37])
+    expect in_fullest_windows(refused, "max_days") == [35]
+    expect refused.text_at("stays.0.leave_by") == "2029-06-14"
     expect refused.text_at("trips_at_risk.0.trip") == december
     expect refused.text_at("trips_at_risk.0.window.through") == "2029-12-29"
 
@@ -102,18 +103,22 @@ test "a trip that's short of a minimum needs an override, and may then lose no f
       "{file.path}/trips/{june.text_at("id")}",
       to_america("2029-06-02", last, by_day),
     )
-    expect outcome(changed) == (status, days, 35) and changed.json_at("fits") == "false"
+    expect status_and_days(changed) == (status, [days])
+    expect in_fullest_windows(changed, "max_days") == [35]
+    expect changed.json_at("fits") == "false"
   })
 }
 
 test "a minimum on chosen dates counts just those" with scenarios {
   with_file([presence(chosen_dates("2029-07-01", "2030-06-30"))], file => {
     refused = file.book(to_america("2029-05-02", "2029-08-04"))
-    expect outcome(refused) == (409, 36, 35)
+    expect status_and_days(refused) == (409, [36])
+    expect in_fullest_windows(refused, "max_days") == [35]
     expect refused.text_at("earliest_departure") == "2030-05-27"
 
     booked = file.book(to_america("2029-05-02", "2029-08-03"))
-    expect outcome(booked) == (201, 35, 35)
+    expect status_and_days(booked) == (201, [35])
+    expect in_fullest_windows(booked, "max_days") == [35]
     expect booked.text_at("fullest_windows.0.from") == "2029-07-01"
     expect booked.text_at("fullest_windows.0.through") == "2030-06-30"
     expect booked.text_at("stays.0.leave_by") == "2029-08-03"

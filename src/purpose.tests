@@ -3,7 +3,9 @@ import tasks
 import server/scenarios { Reply }
 import ./limits { Purpose, Rule }
 import ./samples { chosen_dates, work_rule }
-import ./scenes { File, is_left_to_adviser, january_9, moment, rule_body, stay_in, with_file }
+import ./scenes {
+  File, is_left_to_adviser, january_9, moment, rule_body, status_and_days, stay_in, with_file,
+}
 import ./trip_requests { Override }
 
 const nights_rule = Rule {
@@ -27,15 +29,6 @@ fn File.confirm(self, purpose: Purpose, first: Str, last: Str) -> Text {
 
 fn File.change(self, id: Str, body: Str) -> Reply { @assistant.put("{@path}/trips/{id}", body) }
 
-// Whether a decision has this status, and these days in its fullest windows.
-fn is_decided(reply: Reply, status: Int, days: [Int]) -> Bool {
-  found = List.filled_by(reply.int_at("fullest_windows.size"), at => {
-    reply.int_at("fullest_windows.{at}.days")
-  })
-
-  reply.status() == status and found == days
-}
-
 // Each trip at risk, with the name of the rule and the last day of the window.
 fn risks(reply: Reply) -> List<Text> {
   List.filled_by(reply.int_at("trips_at_risk.size"), at => {
@@ -48,10 +41,12 @@ fn risks(reply: Reply) -> List<Text> {
 test "a work trip is held to the work rule" with scenarios {
   with_file([work_rule], january_9, file => {
     refused = file.book(to_britain(:work, "06-01", "06-11"))
-    expect is_decided(refused, 409, [11]) and refused.text_at("earliest_departure") == "2030-03-27"
+    expect status_and_days(refused) == (409, [11])
+      and refused.text_at("earliest_departure") == "2030-03-27"
 
     booked = file.book(to_britain(:work, "06-01", "06-10"))
-    expect is_decided(booked, 201, [10]) and booked.text_at("stays.0.leave_by") == "2029-06-10"
+    expect status_and_days(booked) == (201, [10])
+      and booked.text_at("stays.0.leave_by") == "2029-06-10"
     expect booked.text_at("stays.0.earliest_return") == "2030-04-06"
   })
 }
@@ -62,11 +57,12 @@ test "once the work days are used up, only a family visit can be checked and boo
   with_file([work_rule], january_9, file => {
     _ = file.confirm(:work, "06-01", "06-10")
     work = file.assistant.post("{file.path}/{route}", to_britain(:work, "07-01", "07-02"))
-    expect is_decided(work, if_not, [12]) and work.json_at("stays.0.leave_by") == "null"
+    expect status_and_days(work) == (if_not, [12]) and work.json_at("stays.0.leave_by") == "null"
     expect work.text_at("stays.0.earliest_return") == "2030-04-06"
 
     visit = file.assistant.post("{file.path}/{route}", to_britain(:family, "07-01", "07-26"))
-    expect is_decided(visit, if_it_fits, []) and visit.text_at("stays.0.leave_by") == "2099-12-31"
+    expect status_and_days(visit) == (if_it_fits, [])
+      and visit.text_at("stays.0.leave_by") == "2099-12-31"
     expect visit.text_at("stays.0.earliest_return") == "2029-07-27"
   })
 }
@@ -75,10 +71,12 @@ test "a rule with no purpose still counts both kinds of trip" with scenarios {
   with_file([work_rule, nights_rule], january_9, file => {
     july = file.confirm(:family, "07-01", "07-26")
     refused = file.book(to_britain(:work, "06-01", "06-07"))
-    expect is_decided(refused, 409, [7, 31]) and risks(refused) == ["{july} UK nights 2029-07-25"]
+    expect status_and_days(refused) == (409, [7, 31])
+      and risks(refused) == ["{july} UK nights 2029-07-25"]
 
     booked = file.book(to_britain(:work, "06-01", "06-06"))
-    expect is_decided(booked, 201, [6, 30]) and booked.text_at("stays.0.leave_by") == "2029-06-06"
+    expect status_and_days(booked) == (201, [6, 30])
+      and booked.text_at("stays.0.leave_by") == "2029-06-06"
   })
 }
 
@@ -114,8 +112,8 @@ test "a new rule names only the trips with its purpose" with scenarios {
 test "a work trip that's corrected to family frees its days at once" with scenarios {
   with_file([work_rule], january_9, file => {
     june = file.confirm(:work, "06-01", "06-10")
-    expect is_decided(file.change(june, to_britain(:family, "06-01", "06-10")), 200, [])
-    expect is_decided(file.book(to_britain(:work, "09-01", "09-10")), 201, [10])
+    expect status_and_days(file.change(june, to_britain(:family, "06-01", "06-10"))) == (200, [])
+    expect status_and_days(file.book(to_britain(:work, "09-01", "09-10"))) == (201, [10])
   })
 }
 
@@ -126,15 +124,16 @@ test "a family trip that's corrected to work needs an override if it's then over
     september = file.confirm(:work, "09-01", "09-05")
     before = file.trips().body
     refused = file.change(june, to_britain(:work, "06-01", "06-06"))
-    expect is_decided(refused, 409, [11]) and risks(refused) == ["{september} UK work 2029-09-05"]
+    expect status_and_days(refused) == (409, [11])
+      and risks(refused) == ["{september} UK work 2029-09-05"]
     expect file.trips().body == before
 
     knowing = to_britain(:work, "06-01", "06-06", Override { trips_at_risk: [september] })
-    expect is_decided(file.adviser.put("{file.path}/trips/{june}", knowing), 200, [11])
+    expect status_and_days(file.adviser.put("{file.path}/trips/{june}", knowing)) == (200, [11])
     expect file.trips().json_at("trips.0.overridden") == "true"
 
     // The override doesn't outlast a correction back to family.
-    expect is_decided(file.change(june, to_britain(:family, "06-01", "06-06")), 200, [])
+    expect status_and_days(file.change(june, to_britain(:family, "06-01", "06-06"))) == (200, [])
     expect file.trips().body == before
     expect file.change(june, to_britain(:work, "06-01", "06-06")).status() == 409
   })
@@ -157,7 +156,7 @@ test "if a begun trip can't be changed to work, the earliest return counts it as
   with_file([work_rule], moment("2029-06-05T12:00:00Z"), file => {
     june = file.confirm(:family, "06-01", "06-12")
     refused = file.change(june, to_britain(:work, "06-01", "06-12"))
-    expect is_decided(refused, 409, [12])
+    expect status_and_days(refused) == (409, [12])
     expect refused.text_at("stays.0.earliest_return") == "2029-06-13"
   })
 }
@@ -175,9 +174,9 @@ test "only the adviser wins back work days that were spent" with scenarios {
     }
 
     february = stay_in("GB", "2027-02-01", "2027-02-10")
-    expect is_decided(file.book(february), 409, [20])
+    expect status_and_days(file.book(february)) == (409, [20])
     expect file.adviser.put(trip, last_june(:family)).status() == 200
-    expect is_decided(file.book(february), 201, [10])
+    expect status_and_days(file.book(february)) == (201, [10])
   })
 }
 
@@ -186,7 +185,7 @@ test "an assistant can shorten a work trip that's under way, but not call it fam
   with_file([work_rule], january_9, file => {
     id = file.book(stay_in("GB", "2027-01-05", "2027-01-12")).text_at("id")
     expect is_left_to_adviser(file.change(id, stay_in("GB", "2027-01-05", "2027-01-12", :family)))
-    expect is_decided(file.change(id, stay_in("GB", "2027-01-05", "2027-01-11")), 200, [7])
+    expect status_and_days(file.change(id, stay_in("GB", "2027-01-05", "2027-01-11"))) == (200, [7])
   })
 }
 
@@ -202,7 +201,7 @@ test "an assistant can correct a past trip to work, unless a rule for family cou
     expect if has_family_rule {
       is_left_to_adviser(reply)
     } else {
-      is_decided(reply, status, [days])
+      status_and_days(reply) == (status, [days])
     }
   })
 }

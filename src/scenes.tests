@@ -18,6 +18,18 @@ pub fn is_left_to_adviser(reply: Reply) -> Bool {
   reply.status() == 403 and reply.text_at("error") == "adviser_only"
 }
 
+// One field of each of a decision's fullest windows.
+pub fn in_fullest_windows(reply: Reply, field: Str) -> List<Int> {
+  List.filled_by(reply.int_at("fullest_windows.size"), at => {
+    reply.int_at("fullest_windows.{at}.{field}")
+  })
+}
+
+// A decision's status, and the days in each of its fullest windows.
+pub fn status_and_days(reply: Reply) -> (Int, List<Int>) {
+  (reply.status(), in_fullest_windows(reply, "days"))
+}
+
 pub data Person { id: Text, api: TestClient }
 
 pub fn sign_up(name: Str) -> Person {

@@ -1,8 +1,8 @@
 // Which stops are connections, through the server's routes.
-import server/scenarios { Reply }
+import server/scenarios
 import ./limits { Rule }
 import ./samples { date, presence, work_rule }
-import ./scenes { trip_body, with_file }
+import ./scenes { status_and_days, trip_body, with_file }
 
 // A day's work in Britain that's marked as transit, some weeks after 2029-06-04.
 fn day_trip(weeks: Int) -> Text {
@@ -14,18 +14,14 @@ fn day_trip(weeks: Int) -> Text {
   )
 }
 
-fn is_decided(reply: Reply, status: Int, days: Int) -> Bool {
-  reply.status() == status and reply.int_at("fullest_windows.0.days") == days
-}
-
 test "a day trip from home and straight back is counted, and keeps its mark" with scenarios {
   with_file([work_rule], file => {
     for week in 0..10 {
-      expect is_decided(file.book(day_trip(week)), 201, week + 1)
+      expect status_and_days(file.book(day_trip(week))) == (201, [week + 1])
       expect file.trips().json_at("trips.{week}.legs.0.transit") == "true"
     }
 
-    expect is_decided(file.book(day_trip(10)), 409, 11)
+    expect status_and_days(file.book(day_trip(10))) == (409, [11])
 
     bare = file.book(day_trip(10).replace("T22:00:00", ""))
     expect bare.status() == 400 and bare.text_at("field") == "legs[1].departure.time"
@@ -67,7 +63,7 @@ test "a stop is a connection if either of its legs has its other end abroad" wit
   legs = each(from_home, from_france_and_back, to_home)
   with_file([work_rule], file => {
     booked = file.book(trip_body(legs, :work))
-    expect booked.status() == 201 and booked.int_at("fullest_windows.size") == 0
+    expect status_and_days(booked) == (201, [])
   })
 }
 
@@ -77,6 +73,6 @@ test "a passage from home and straight back loses its dates" with scenarios {
       "AE 2029-06-01T23:00 > US 2029-06-02T06:00 America/New_York transit",
       "US 2029-06-02T09:00 America/New_York > AE 2029-06-03T06:00",
     ]))
-    expect is_decided(booked, 201, 3)
+    expect status_and_days(booked) == (201, [3])
   })
 }

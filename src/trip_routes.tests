@@ -6,8 +6,8 @@ import ./limits { Purpose, Rule }
 import ./model
 import ./samples { chosen_dates, date, europe }
 import ./scenes {
-  File, body_of, is_left_to_adviser, is_over_quota, january_9, rule_body, stay_in, to_france,
-  trip_body, with_file,
+  File, body_of, is_left_to_adviser, is_over_quota, january_9, rule_body, status_and_days, stay_in,
+  to_france, trip_body, with_file,
 }
 import ./trip_requests { Override }
 
@@ -16,7 +16,7 @@ test "past and planned travel are checked together" with scenarios {
     expect file.request("2027-06-01", "2027-06-04").status() == 201
     expect file.request("2027-02-01", "2027-02-04").status() == 201
     refused = file.request("2027-04-01", "2027-04-03")
-    expect refused.status() == 409 and refused.int_at("fullest_windows.0.days") == 11
+    expect status_and_days(refused) == (409, [11])
     expect refused.text_at("trips_at_risk.0.trip") == file.trips().text_at("trips.1.id")
     expect refused.text_at("trips_at_risk.0.window.through") == "2027-06-04"
     expect refused.int_at("stays.0.longest_stay_days") == 2
@@ -67,7 +67,7 @@ test "a refused change needs an override that names each trip at risk, every tim
     expect is_left_to_adviser(file.assistant.put(trip, knowing))
     expect file.trips().body == before
 
-    expect status_and_days(file.adviser.put(trip, knowing)) == (200, 13)
+    expect status_and_days(file.adviser.put(trip, knowing)) == (200, [13])
     expect file.trips().json_at("trips.0.overridden") == "true"
     expect file.trips().text_at("trips.1.over_limit.0.through") == "2027-06-06"
 
@@ -160,17 +160,16 @@ test "a connection needs a time of day at both ends, to be booked, changed or ch
 }
 
 test "a written midnight is a time, and so is a bare date at an ordinary stop" with scenarios {
-  (leaves, is_transit, days) =
-    each(("2027-06-02T20:00", true, 2), ("2027-06-02T00:00", true, 0), ("2027-06-02", false, 2))
+  cases: List<(Str, Bool, List<Int>)> = [
+    ("2027-06-02T20:00", true, [2]),
+    ("2027-06-02T00:00", true, []),
+    ("2027-06-02", false, [2]),
+  ]
+  (leaves, is_transit, days) = each(cases)
   with_file([europe(10)], file => {
     booked =
       file.assistant.post("{file.path}/trips", connecting("2027-06-01T06:00", leaves, is_transit))
-    expect booked.status() == 201
-    if days == 0 {
-      expect booked.int_at("fullest_windows.size") == 0
-    } else {
-      expect booked.int_at("fullest_windows.0.days") == days
-    }
+    expect status_and_days(booked) == (201, days)
   })
 }
 
@@ -196,7 +195,7 @@ test "a bare date is its first instant if the clocks skip 00:00, unless they ski
     }
 
     booked = file.book(to_egypt("2029-04-27"))
-    expect booked.status() == 201 and booked.int_at("fullest_windows.0.days") == 4
+    expect status_and_days(booked) == (201, [4])
     expect file.trips().text_at("trips.0.legs.0.arrival.time") == "2029-04-27T01:00:00"
   })
 }
@@ -239,11 +238,6 @@ fn with_trip(legs: [Str], scene: fn(File, Str)) {
   })
 }
 
-// A decision's status, and the days in its fullest window.
-fn status_and_days(reply: Reply) -> (Int, Int) {
-  (reply.status(), reply.int_at("fullest_windows.0.days"))
-}
-
 test "only the adviser records an early return after the event" with scenarios {
   with_trip([flight_out, flight_home], (file, trip) => {
     (before, early_return) = (file.trips().body, trip_body([flight_out, early_flight_home]))
@@ -254,8 +248,8 @@ test "only the adviser records an early return after the event" with scenarios {
       expect file.trips().body == before
     }
 
-    expect status_and_days(file.request("2027-02-01", "2027-03-15")) == (409, 124)
-    expect status_and_days(file.adviser.put(trip, early_return)) == (200, 2)
+    expect status_and_days(file.request("2027-02-01", "2027-03-15")) == (409, [124])
+    expect status_and_days(file.adviser.put(trip, early_return)) == (200, [2])
   })
 }
 
@@ -277,7 +271,7 @@ test "an assistant can bring a departure forward to the next minute, but not to 
     now = trip_body([flight_out, "FR 2027-01-09T13:00 > AE 2027-01-09T23:00"])
     next_minute = trip_body([flight_out, "FR 2027-01-09T13:01 > AE 2027-01-09T23:00"])
     expect is_left_to_adviser(file.assistant.put(trip, now))
-    expect status_and_days(file.assistant.put(trip, next_minute)) == (200, 70)
+    expect status_and_days(file.assistant.put(trip, next_minute)) == (200, [70])
   })
 }
 
@@ -285,8 +279,8 @@ test "an assistant can lengthen a trip that has begun, up to the limit" with sce
   with_trip([flight_out, flight_home], (file, trip) => {
     longest = trip_body([flight_out, "FR 2027-01-29T10:00 > AE 2027-01-29T23:00"])
     too_long = trip_body([flight_out, "FR 2027-01-30T10:00 > AE 2027-01-30T23:00"])
-    expect status_and_days(file.assistant.put(trip, longest)) == (200, 90)
-    expect status_and_days(file.assistant.put(trip, too_long)) == (409, 91)
+    expect status_and_days(file.assistant.put(trip, longest)) == (200, [90])
+    expect status_and_days(file.assistant.put(trip, too_long)) == (409, [91])
   })
 }
 
@@ -297,7 +291,7 @@ test "an assistant can delay a flight that's in the air, but not say that it has
     landed = trip_body(["AE 2027-01-09T14:00 > FR 2027-01-09T12:30", back])
     delayed = trip_body(["AE 2027-01-09T14:00 > FR 2027-01-09T19:00", back])
     expect is_left_to_adviser(file.assistant.put(trip, landed))
-    expect status_and_days(file.assistant.put(trip, delayed)) == (200, 6)
+    expect status_and_days(file.assistant.put(trip, delayed)) == (200, [6])
   })
 }
 
@@ -311,7 +305,7 @@ test "an assistant records more past travel as a new trip, and not on the end of
     joined = trip_body([out, back, out_again, back_again])
     separate = trip_body([out_again, back_again])
     expect is_left_to_adviser(file.assistant.put(trip, joined))
-    expect status_and_days(file.assistant.post("{file.path}/trips", separate)) == (201, 8)
+    expect status_and_days(file.assistant.post("{file.path}/trips", separate)) == (201, [8])
   })
 }
 
@@ -319,7 +313,7 @@ test "an assistant can move a trip that hasn't begun into the past" with scenari
   legs = ["AE 2027-05-01T02:00 > FR 2027-05-01T13:00", "FR 2027-05-20T10:00 > AE 2027-05-20T23:00"]
   with_trip(legs, (file, trip) => {
     moved = file.assistant.put(trip, to_france("2026-05-01", "2026-05-20"))
-    expect status_and_days(moved) == (200, 20)
+    expect status_and_days(moved) == (200, [20])
   })
 }
 
@@ -331,7 +325,7 @@ test "a change to the past is left to the adviser even if it wouldn't fit" with 
       "IT 2027-01-30T10:00 > AE 2027-01-30T23:00",
     ])
     expect is_left_to_adviser(file.assistant.put(trip, overstay))
-    expect status_and_days(file.adviser.put(trip, overstay)) == (409, 91)
+    expect status_and_days(file.adviser.put(trip, overstay)) == (409, [91])
   })
 }
 
@@ -375,7 +369,7 @@ fn with_overstay(scene: fn(File, Str)) {
 
 // The change was saved, though the trip touches a window that's over, with this many days.
 fn is_saved_over(reply: Reply, days: Int) -> Bool {
-  status_and_days(reply) == (200, days) and reply.json_at("fits") == "false"
+  status_and_days(reply) == (200, [days]) and reply.json_at("fits") == "false"
 }
 
 test "an assistant can bring a client home sooner after an overstay" with scenarios {
@@ -414,7 +408,7 @@ test "a trip that's over one limit is still held to the others" with scenarios {
     _ = file.add_rule(Rule { ..europe(20), name: "Britain", countries: ["GB"] })
     for (date, status, days) in [("2027-01-23", 409, 21), ("2027-01-22", 200, 20)] {
       reply = file.assistant.put(trip, overstay([from_britain(date)]))
-      expect reply.status() == status and reply.int_at("fullest_windows.1.days") == days
+      expect status_and_days(reply) == (status, [15, days])
     }
   })
 }
@@ -435,12 +429,12 @@ test "an overridden trip can be shortened, but not moved or lengthened again" wi
   with_file([europe(10)], january_9, file => {
     trip = file.overridden_trip(to_france("2027-06-01", "2027-06-15", no_risks))
     moved = to_france("2027-06-05", "2027-06-16")
-    expect status_and_days(file.assistant.put(trip, moved)) == (409, 12)
+    expect status_and_days(file.assistant.put(trip, moved)) == (409, [12])
     expect is_saved_over(file.assistant.put(trip, to_france("2027-06-01", "2027-06-12")), 12)
 
     longer = to_france("2027-06-01", "2027-06-13")
-    expect status_and_days(file.assistant.put(trip, longer)) == (409, 13)
-    expect status_and_days(file.assistant.put(trip, moved)) == (409, 12)
+    expect status_and_days(file.assistant.put(trip, longer)) == (409, [13])
+    expect status_and_days(file.assistant.put(trip, moved)) == (409, [12])
 
     within = file.assistant.put(trip, to_france("2027-06-01", "2027-06-10"))
     expect within.status() == 200 and within.json_at("fits") == "true"
@@ -453,13 +447,13 @@ test "a trip can be shortened after a later one was overridden" with scenarios {
     june = "{file.path}/trips/{file.request("2027-06-01", "2027-06-08").text_at("id")}"
     july = file.overridden_trip(to_france("2027-07-01", "2027-07-05", no_risks))
     moved = to_france("2027-06-02", "2027-06-09")
-    expect status_and_days(file.assistant.put(june, moved)) == (409, 13)
+    expect status_and_days(file.assistant.put(june, moved)) == (409, [13])
 
     shorter = file.assistant.put(june, to_france("2027-06-02", "2027-06-08"))
     at_risk = shorter.text_at("trips_at_risk.0.trip")
     expect is_saved_over(shorter, 12) and july.ends_with(at_risk)
     expect file.trips().json_at("trips.0.overridden") == "false"
-    expect status_and_days(file.assistant.put(june, moved)) == (409, 13)
+    expect status_and_days(file.assistant.put(june, moved)) == (409, [13])
 
     // An override that isn't needed marks the trip only if it names each trip at risk.
     for (named, is_marked) in [("another", false), (at_risk[..], true)] {
@@ -539,7 +533,7 @@ test "a rule doesn't limit the days outside its chosen dates" with scenarios {
       "FR 2029-07-20T10:00 > AE 2029-07-20T23:00",
     ])
     reply = file.assistant.post("{file.path}/trips", body)
-    expect status_and_days(reply) == (status, days)
+    expect status_and_days(reply) == (status, [days])
     expect reply.text_at("stays.0.leave_by") == leave_by
   })
 }
