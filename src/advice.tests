@@ -1,5 +1,5 @@
 import ./days { date_of }
-import ./drawn { Limit, Tour }
+import ./drawn { Few, Limit, Offset, Tour }
 import ./model
 import ./limits { Counting }
 import ./samples { calendar_of, europe, itinerary, trip_of, trip_to, work_in_europe }
@@ -58,9 +58,6 @@ test "a return has the purpose that was asked for, and the trip that's taken kee
   expect shown(advice.stays[0].earliest_return)
     == if saved is :work and asked is :work { "2027-11-28" } else { "2027-06-11" }
 }
-
-type Few = Int where 0 <= it <= 6
-type Offset = Int where 0 <= it <= 40
 
 const base = 21_000
 

@@ -6,7 +6,7 @@ import server/scenarios { Reply, anonymous, kill, start }
 import server/two_worlds
 import ./limits { Rule }
 import ./samples { europe, presence }
-import ./scenes { File, open_file, rule_body, to_france, with_file }
+import ./scenes { File, open_file, rule_body, stay_in, with_file }
 import ./trip_requests { Override }
 
 test "a client's file survives a crash" with scenarios {
@@ -21,7 +21,7 @@ test "when several people ask for the last days at once, only one gets them" wit
   with_file([europe(10)], file => {
     people = [file.adviser, file.assistant, file.add_person("sam", "spouse").api]
     statuses = simulate(only: [], () => tasks.map_index(3, at => {
-      trip = to_france("2027-0{at + 5}-01", "2027-0{at + 5}-06")
+      trip = stay_in("FR", "2027-0{at + 5}-01", "2027-0{at + 5}-06")
       people[at].post("{file.path}/trips", trip).status()
     }))
 
@@ -32,7 +32,7 @@ test "when several people ask for the last days at once, only one gets them" wit
 test "when a change and a new trip want the same dates at once, only one gets them" with scenarios {
   with_file([], file => {
     may = file.request("2027-05-01", "2027-05-06").text_at("id")
-    june = to_france("2027-06-01", "2027-06-06")
+    june = stay_in("FR", "2027-06-01", "2027-06-06")
     statuses = simulate(only: [], () => tasks.map_index(2, at => {
       if at == 0 {
         file.adviser.put("{file.path}/trips/{may}", june).status()
@@ -47,7 +47,7 @@ test "when a change and a new trip want the same dates at once, only one gets th
 }
 
 fn book_with_key(file: File, at: Int) -> Reply {
-  trip = to_france("2027-0{at + 5}-01", "2027-0{at + 5}-06")
+  trip = stay_in("FR", "2027-0{at + 5}-01", "2027-0{at + 5}-06")
   file.assistant.with_header("idempotency-key", "key-{at}").post("{file.path}/trips", trip)
 }
 
@@ -69,7 +69,7 @@ test "someone who loses a file can't read a decision again by repeating a reques
   with_file([], file => {
     spouse = file.add_person("sam", "spouse")
     (keyed, trip) =
-      (spouse.api.with_header("idempotency-key", "june"), to_france("2027-06-01", "2027-06-06"))
+      (spouse.api.with_header("idempotency-key", "june"), stay_in("FR", "2027-06-01", "2027-06-06"))
     first = keyed.post("{file.path}/trips", trip)
     expect first.status() == 201 and keyed.post("{file.path}/trips", trip).body == first.body
 
@@ -96,14 +96,15 @@ fn set_up_customer(name: Str) -> Customer {
 
   (trips, june) = ("{file.path}/trips", file.request("2027-06-01", "2027-06-05").text_at("id"))
   july = file.request("2027-07-01", "2027-07-02").text_at("id")
-  expect file.adviser.put("{trips}/{june}", to_france("2027-06-01", "2027-06-06")).status() == 200
+  expect file.adviser.put("{trips}/{june}", stay_in("FR", "2027-06-01", "2027-06-06")).status()
+    == 200
 
   override = Override { trips_at_risk: [june, july] }
-  too_long = to_france("2027-05-01", "2027-05-05", override)
+  too_long = stay_in("FR", "2027-05-01", "2027-05-05", :family, override)
   expect file.adviser.post("{file.path}/checks", too_long).status() == 200
   may = file.adviser.post(trips, too_long).text_at("id")
-  expect file.adviser.put("{trips}/{may}", to_france("2027-05-01", "2027-05-06", override)).status()
-    == 200
+  longer = stay_in("FR", "2027-05-01", "2027-05-06", :family, override)
+  expect file.adviser.put("{trips}/{may}", longer).status() == 200
 
   expect file.assistant.get("{file.path}/days?on=2027-06-06").status() == 200
 
@@ -143,8 +144,9 @@ test "an outsider is told the same with and without a client's travel and rules"
 
     // These would overlap Ann's trip and break her rules. The worlds' replies are compared.
     id = secret.text_at("id")
-    same_dates = to_france("2027-06-01", "2027-06-08")
-    naming_it = to_france("2027-06-01", "2027-06-12", Override { trips_at_risk: [id] })
+    same_dates = stay_in("FR", "2027-06-01", "2027-06-08")
+    naming_it =
+      stay_in("FR", "2027-06-01", "2027-06-12", override: Override { trips_at_risk: [id] })
     for outsider in outsiders {
       for path in [ann.path, bo.path] {
         _ = outsider.get("{path}/days?on=2027-06-06")

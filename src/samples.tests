@@ -26,13 +26,14 @@ pub fn leg(text: Str) -> Leg {
 // The client of the tests lives in the Emirates.
 pub fn itinerary(legs: [Str]) -> Itinerary { Itinerary(legs.map(text => leg(text)), "AE") }
 
-// The legs of a trip to one country, which arrives on `first` and leaves on `last`.
-pub fn out_and_back(country: Str, first: Str, last: Str) -> List<Text> {
-  ["AE {first}T04:00 > {country} {first}T10:00", "{country} {last}T12:00 > AE {last}T23:00"]
-}
-
+// A trip to a country that has one time zone. It arrives at 13:00 on `first`, and leaves at 10:00
+// on `last`, or at 14:00 if that's the same date.
 pub fn round_trip(country: Str, first: Str, last: Str) -> Itinerary {
-  itinerary(out_and_back(country, first, last).map(text => text[..]))
+  leaves = if first == last { "14:00" } else { "10:00" }
+  itinerary([
+    "AE {first}T02:00 > {country} {first}T13:00",
+    "{country} {last}T{leaves} > AE {last}T23:00",
+  ])
 }
 
 pub fn date(text: Str) -> Date { Date.parse(text) else panic("not a date") }

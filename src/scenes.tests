@@ -6,7 +6,7 @@ import ./itineraries { Itinerary }
 import ./limits { Purpose, Rule }
 import ./main
 import ./rule_requests { RuleJson }
-import ./samples { date, itinerary, out_and_back, trip_of }
+import ./samples { date, itinerary, round_trip, trip_of }
 import ./trip_replies { trip_reply }
 import ./trip_requests { Override, TripRequest }
 
@@ -81,18 +81,13 @@ pub fn File.add_rule(self, rule: Rule) -> Text {
 }
 
 // The body of a request for a trip, whose legs are written as in samples.tests.
-pub fn trip_body(legs: [Str], purpose: Purpose = :family, override: Override? = none) -> Text {
+pub fn trip_body(legs: [Str], purpose: Purpose = :work, override: Override? = none) -> Text {
   wanted = itinerary(legs) catch _ { panic("not a valid trip") }
   body_of(wanted, purpose, override)
 }
 
-pub fn body_of(wanted: Itinerary, purpose: Purpose = :family, override: Override? = none) -> Text {
+pub fn body_of(wanted: Itinerary, purpose: Purpose = :work, override: Override? = none) -> Text {
   json.encode(TripRequest { purpose, legs: trip_reply("", trip_of(wanted), []).legs, override })
-}
-
-// The body of a request for a trip to France.
-pub fn to_france(first: Str, last: Str, override: Override? = none) -> Text {
-  trip_body(out_and_back("FR", first, last).map(text => text[..]), override: override)
 }
 
 // The body of a request for a stay in a country that has one time zone.
@@ -103,11 +98,8 @@ pub fn stay_in(
   purpose: Purpose = :work,
   override: Override? = none,
 ) -> Text {
-  trip_body(
-    ["AE {first}T02:00 > {country} {first}T13:00", "{country} {last}T10:00 > AE {last}T23:00"],
-    purpose,
-    override,
-  )
+  wanted = round_trip(country, first, last) catch _ { panic("not a valid trip") }
+  body_of(wanted, purpose, override)
 }
 
 // The body of a request for a stay in New York. Both flights are overnight, unless the one home is
@@ -129,6 +121,6 @@ pub fn to_america(first: Str, last: Str, by_day: Bool = false, override: Overrid
 pub fn File.book(self, body: Str) -> Reply { @assistant.post("{@path}/trips", body) }
 
 // The assistant asks for a trip to France.
-pub fn File.request(self, first: Str, last: Str) -> Reply { @book(to_france(first, last)) }
+pub fn File.request(self, first: Str, last: Str) -> Reply { @book(stay_in("FR", first, last)) }
 
 pub fn File.trips(self) -> Reply { @assistant.get("{@path}/trips") }

@@ -8,10 +8,7 @@ import ./scenes { status_and_days, trip_body, with_file }
 fn day_trip(weeks: Int) -> Text {
   day = date("2029-06-04").plus_days(7 * weeks) else panic("not a date")
   next_day = day.plus_days(1) else panic("not a date")
-  trip_body(
-    ["AE {day}T02:00 > GB {day}T07:00 transit", "GB {day}T22:00 > AE {next_day}T08:00"],
-    :work,
-  )
+  trip_body(["AE {day}T02:00 > GB {day}T07:00 transit", "GB {day}T22:00 > AE {next_day}T08:00"])
 }
 
 test "a day trip from home and straight back is counted, and keeps its mark" with scenarios {
@@ -62,7 +59,7 @@ test "a stop is a connection if either of its legs has its other end abroad" wit
   ]
   legs = each(from_home, from_france_and_back, to_home)
   with_file([work_rule], file => {
-    booked = file.book(trip_body(legs, :work))
+    booked = file.book(trip_body(legs))
     expect status_and_days(booked) == (201, [])
   })
 }

@@ -7,7 +7,7 @@ import ./model
 import ./samples { chosen_dates, date, europe }
 import ./scenes {
   File, body_of, is_left_to_adviser, is_over_quota, january_9, rule_body, status_and_days, stay_in,
-  to_france, trip_body, with_file,
+  trip_body, with_file,
 }
 import ./trip_requests { Override }
 
@@ -27,7 +27,7 @@ test "past and planned travel are checked together" with scenarios {
 
 test "a check books nothing" with scenarios {
   with_file([europe(10)], file => {
-    checked = file.assistant.post("{file.path}/checks", to_france("2027-06-01", "2027-06-04"))
+    checked = file.assistant.post("{file.path}/checks", stay_in("FR", "2027-06-01", "2027-06-04"))
     expect checked.json_at("fits") == "true" and file.trips().int_at("trips.size") == 0
   })
 }
@@ -36,8 +36,9 @@ test "only the adviser overrides a limit, by naming each trip at risk" with scen
   with_file([europe(10)], file => {
     trips = "{file.path}/trips"
     later = file.request("2027-06-01", "2027-06-08").text_at("id")
-    blind = to_france("2027-04-01", "2027-04-03", Override { trips_at_risk: [] })
-    knowing = to_france("2027-04-01", "2027-04-03", Override { trips_at_risk: [later] })
+    blind = stay_in("FR", "2027-04-01", "2027-04-03", override: Override { trips_at_risk: [] })
+    knowing =
+      stay_in("FR", "2027-04-01", "2027-04-03", override: Override { trips_at_risk: [later] })
     expect file.assistant.post(trips, knowing).status() == 403
     expect file.adviser.post(trips, blind).status() == 409
     expect file.adviser.post(trips, knowing).status() == 201
@@ -56,14 +57,16 @@ test "a refused change needs an override that names each trip at risk, every tim
     july = file.request("2027-07-01", "2027-07-02").text_at("id")
     before = file.trips().body
 
-    refused = file.adviser.put(trip, to_france("2027-04-01", "2027-04-05"))
+    refused = file.adviser.put(trip, stay_in("FR", "2027-04-01", "2027-04-05"))
     expect refused.status() == 409 and refused.int_at("trips_at_risk.size") == 2
     for named in [[june, june], [july, "unknown"]] {
-      partial = to_france("2027-04-01", "2027-04-05", Override { trips_at_risk: named })
+      partial =
+        stay_in("FR", "2027-04-01", "2027-04-05", override: Override { trips_at_risk: named })
       expect file.adviser.put(trip, partial).status() == 409
     }
 
-    knowing = to_france("2027-04-01", "2027-04-05", Override { trips_at_risk: [july, june] })
+    knowing =
+      stay_in("FR", "2027-04-01", "2027-04-05", override: Override { trips_at_risk: [july, june] })
     expect is_left_to_adviser(file.assistant.put(trip, knowing))
     expect file.trips().body == before
 
@@ -72,9 +75,9 @@ test "a refused change needs an override that names each trip at risk, every tim
     expect file.trips().text_at("trips.1.over_limit.0.through") == "2027-06-06"
 
     // What was accepted for one version of a trip doesn't cover the days that the next one adds.
-    expect file.adviser.put(trip, to_france("2027-04-03", "2027-04-06")).status() == 409
-    expect file.adviser.put(trip, to_france("2027-04-01", "2027-04-04")).status() == 200
-    expect file.assistant.put(trip, to_france("2027-04-01", "2027-04-02")).status() == 200
+    expect file.adviser.put(trip, stay_in("FR", "2027-04-03", "2027-04-06")).status() == 409
+    expect file.adviser.put(trip, stay_in("FR", "2027-04-01", "2027-04-04")).status() == 200
+    expect file.assistant.put(trip, stay_in("FR", "2027-04-01", "2027-04-02")).status() == 200
     expect file.trips().body == before
   })
 }
@@ -85,7 +88,7 @@ test "an override doesn't cover a trip that was booked after the refusal" with s
     expect file.request("2027-04-01", "2027-04-03").int_at("trips_at_risk.size") == 1
     expect file.request("2027-07-01", "2027-07-01").status() == 201
 
-    stale = to_france("2027-04-01", "2027-04-03", Override { trips_at_risk: [june] })
+    stale = stay_in("FR", "2027-04-01", "2027-04-03", override: Override { trips_at_risk: [june] })
     refused = file.adviser.post("{file.path}/trips", stale)
     expect refused.status() == 409 and refused.int_at("trips_at_risk.size") == 2
   })
@@ -96,7 +99,7 @@ test "an override doesn't make a trip's own date its earliest departure" with sc
     expect file.request("2027-06-01", "2027-06-08").status() == 201
     expect file.request("2027-07-01", "2027-07-05").text_at("earliest_departure") == "2027-11-26"
 
-    overridden = to_france("2027-07-01", "2027-07-05", Override { trips_at_risk: [] })
+    overridden = stay_in("FR", "2027-07-01", "2027-07-05", override: Override { trips_at_risk: [] })
     booked = file.adviser.post("{file.path}/trips", overridden)
     expect booked.status() == 201 and booked.text_at("earliest_departure") == "2027-11-26"
   })
@@ -113,12 +116,12 @@ test "a new rule names the confirmed trips that break it" with scenarios {
 
 test "a mistake in a trip is told by its field" with scenarios {
   with_file([europe(10)], file => {
-    (trips, body) = ("{file.path}/trips", to_france("2027-06-01", "2027-06-08"))
+    (trips, body) = ("{file.path}/trips", stay_in("FR", "2027-06-01", "2027-06-08"))
     foreign = file.assistant.post(trips, body.replace("Europe/Paris", "Asia/Tokyo"))
     expect foreign.status() == 400 and foreign.text_at("field") == "legs[0].arrival.zone"
     backward = file.assistant.post(trips, body.replace("06-08", "05-08"))
     expect backward.text_at("field") == "legs[1].departure.time"
-    skipped = file.assistant.post(trips, body.replace("06-01T10:00", "03-28T02:30"))
+    skipped = file.assistant.post(trips, body.replace("06-01T13:00", "03-28T02:30"))
     expect skipped.text_at("field") == "legs[0].arrival.time"
     vague = file.assistant.post(trips, body.replace(`"FR","zone":"Europe/Paris"`, `"US"`))
     expect vague.text_at("field") == "legs[0].arrival.zone"
@@ -204,8 +207,8 @@ test "a changed trip is checked in place of its old self, and a canceled one fre
     with scenarios {
   with_file([europe(10)], file => {
     trip = "{file.path}/trips/{file.request("2027-06-01", "2027-06-08").text_at("id")}"
-    expect file.assistant.put(trip, to_france("2027-06-01", "2027-06-10")).status() == 200
-    expect file.assistant.put(trip, to_france("2027-06-01", "2027-06-11")).status() == 409
+    expect file.assistant.put(trip, stay_in("FR", "2027-06-01", "2027-06-10")).status() == 200
+    expect file.assistant.put(trip, stay_in("FR", "2027-06-01", "2027-06-11")).status() == 409
     expect file.request("2027-07-01", "2027-07-01").status() == 409
     expect file.assistant.delete(trip).status() == 204
     expect file.assistant.delete(trip).status() == 404
@@ -216,10 +219,10 @@ test "a changed trip is checked in place of its old self, and a canceled one fre
 test "only the adviser rewrites travel that has happened" with scenarios {
   with_file([europe(10)], file => {
     trip = "{file.path}/trips/{file.request("2027-02-27", "2027-03-03").text_at("id")}"
-    expect file.assistant.put(trip, to_france("2027-02-27", "2027-03-05")).status() == 200
-    expect file.assistant.put(trip, to_france("2027-02-28", "2027-03-05")).status() == 403
+    expect file.assistant.put(trip, stay_in("FR", "2027-02-27", "2027-03-05")).status() == 200
+    expect file.assistant.put(trip, stay_in("FR", "2027-02-28", "2027-03-05")).status() == 403
     expect file.assistant.delete(trip).status() == 403
-    expect file.adviser.put(trip, to_france("2027-02-28", "2027-03-05")).status() == 200
+    expect file.adviser.put(trip, stay_in("FR", "2027-02-28", "2027-03-05")).status() == 200
     expect file.adviser.delete(trip).status() == 204
   })
 }
@@ -312,7 +315,7 @@ test "an assistant records more past travel as a new trip, and not on the end of
 test "an assistant can move a trip that hasn't begun into the past" with scenarios {
   legs = ["AE 2027-05-01T02:00 > FR 2027-05-01T13:00", "FR 2027-05-20T10:00 > AE 2027-05-20T23:00"]
   with_trip(legs, (file, trip) => {
-    moved = file.assistant.put(trip, to_france("2026-05-01", "2026-05-20"))
+    moved = file.assistant.put(trip, stay_in("FR", "2026-05-01", "2026-05-20"))
     expect status_and_days(moved) == (200, [20])
   })
 }
@@ -332,8 +335,8 @@ test "a change to the past is left to the adviser even if it wouldn't fit" with 
 test "an assistant can change a begun trip's purpose, but not call its stay a connection"
     with scenarios {
   with_trip([flight_out, flight_home], (file, trip) => {
-    expect file.assistant.put(trip, trip_body([flight_out, flight_home], :work)).status() == 200
-    expect file.trips().text_at("trips.0.purpose") == "work"
+    expect file.assistant.put(trip, trip_body([flight_out, flight_home], :family)).status() == 200
+    expect file.trips().text_at("trips.0.purpose") == "family"
 
     as_connection = trip_body(["{flight_out} transit", flight_home])
     expect is_left_to_adviser(file.assistant.put(trip, as_connection))
@@ -350,7 +353,7 @@ fn File.overridden_trip(self, body: Str) -> Text {
 }
 
 // Ann spent 15 days in France, and is now in Britain. `rest` is how she gets home.
-fn overstay(rest: [Str], purpose: Purpose = :family, override: Override? = none) -> Text {
+fn overstay(rest: [Str], purpose: Purpose = :work, override: Override? = none) -> Text {
   so_far: List<Str> = [
     "AE 2026-12-20T02:00 > FR 2026-12-20T13:00",
     "FR 2027-01-03T10:00 > GB 2027-01-03T11:00",
@@ -386,9 +389,9 @@ test "an assistant can bring a client home sooner after an overstay" with scenar
 
 test "an assistant can change the purpose of a trip that's over a limit" with scenarios {
   with_overstay((file, trip) => {
-    for_work = overstay([from_britain("2027-01-20")], :work)
-    expect is_saved_over(file.assistant.put(trip, for_work), 15)
-    expect file.trips().text_at("trips.0.purpose") == "work"
+    for_family = overstay([from_britain("2027-01-20")], :family)
+    expect is_saved_over(file.assistant.put(trip, for_family), 15)
+    expect file.trips().text_at("trips.0.purpose") == "family"
   })
 }
 
@@ -427,16 +430,16 @@ test "a change that adds no day still can't overlap another trip" with scenarios
 
 test "an overridden trip can be shortened, but not moved or lengthened again" with scenarios {
   with_file([europe(10)], january_9, file => {
-    trip = file.overridden_trip(to_france("2027-06-01", "2027-06-15", no_risks))
-    moved = to_france("2027-06-05", "2027-06-16")
+    trip = file.overridden_trip(stay_in("FR", "2027-06-01", "2027-06-15", override: no_risks))
+    moved = stay_in("FR", "2027-06-05", "2027-06-16")
     expect status_and_days(file.assistant.put(trip, moved)) == (409, [12])
-    expect is_saved_over(file.assistant.put(trip, to_france("2027-06-01", "2027-06-12")), 12)
+    expect is_saved_over(file.assistant.put(trip, stay_in("FR", "2027-06-01", "2027-06-12")), 12)
 
-    longer = to_france("2027-06-01", "2027-06-13")
+    longer = stay_in("FR", "2027-06-01", "2027-06-13")
     expect status_and_days(file.assistant.put(trip, longer)) == (409, [13])
     expect status_and_days(file.assistant.put(trip, moved)) == (409, [12])
 
-    within = file.assistant.put(trip, to_france("2027-06-01", "2027-06-10"))
+    within = file.assistant.put(trip, stay_in("FR", "2027-06-01", "2027-06-10"))
     expect within.status() == 200 and within.json_at("fits") == "true"
     expect file.trips().json_at("trips.0.overridden") == "false"
   })
@@ -445,11 +448,11 @@ test "an overridden trip can be shortened, but not moved or lengthened again" wi
 test "a trip can be shortened after a later one was overridden" with scenarios {
   with_file([europe(10)], january_9, file => {
     june = "{file.path}/trips/{file.request("2027-06-01", "2027-06-08").text_at("id")}"
-    july = file.overridden_trip(to_france("2027-07-01", "2027-07-05", no_risks))
-    moved = to_france("2027-06-02", "2027-06-09")
+    july = file.overridden_trip(stay_in("FR", "2027-07-01", "2027-07-05", override: no_risks))
+    moved = stay_in("FR", "2027-06-02", "2027-06-09")
     expect status_and_days(file.assistant.put(june, moved)) == (409, [13])
 
-    shorter = file.assistant.put(june, to_france("2027-06-02", "2027-06-08"))
+    shorter = file.assistant.put(june, stay_in("FR", "2027-06-02", "2027-06-08"))
     at_risk = shorter.text_at("trips_at_risk.0.trip")
     expect is_saved_over(shorter, 12) and july.ends_with(at_risk)
     expect file.trips().json_at("trips.0.overridden") == "false"
@@ -457,7 +460,8 @@ test "a trip can be shortened after a later one was overridden" with scenarios {
 
     // An override that isn't needed marks the trip only if it names each trip at risk.
     for (named, is_marked) in [("another", false), (at_risk[..], true)] {
-      body = to_france("2027-06-02", "2027-06-08", Override { trips_at_risk: [named] })
+      body =
+        stay_in("FR", "2027-06-02", "2027-06-08", override: Override { trips_at_risk: [named] })
       expect is_saved_over(file.adviser.put(june, body), 12)
       expect file.trips().json_at("trips.0.overridden") == "{is_marked}"
     }
@@ -467,7 +471,7 @@ test "a trip can be shortened after a later one was overridden" with scenarios {
 // The earliest return that's told when a trip to France can't be changed to these dates.
 fn File.return_after_refusal(self, saved: (Str, Str), asked: (Str, Str)) -> Text {
   trip = "{@path}/trips/{@request(saved.0, saved.1).text_at("id")}"
-  refused = @assistant.put(trip, to_france(asked.0, asked.1))
+  refused = @assistant.put(trip, stay_in("FR", asked.0, asked.1))
   expect refused.status() == 409
   refused.text_at("stays.0.earliest_return")
 }
@@ -540,9 +544,9 @@ test "a rule doesn't limit the days outside its chosen dates" with scenarios {
 
 test "a trip that's over a limit can be lengthened outside the chosen dates" with scenarios {
   with_file([europe(10, chosen_dates("2029-06-01", "2029-06-30"))], january_9, file => {
-    trip = file.overridden_trip(to_france("2029-06-15", "2029-06-30", no_risks))
-    expect is_saved_over(file.assistant.put(trip, to_france("2029-06-15", "2029-08-01")), 16)
-    expect file.assistant.put(trip, to_france("2029-06-14", "2029-08-01")).status() == 409
+    trip = file.overridden_trip(stay_in("FR", "2029-06-15", "2029-06-30", override: no_risks))
+    expect is_saved_over(file.assistant.put(trip, stay_in("FR", "2029-06-15", "2029-08-01")), 16)
+    expect file.assistant.put(trip, stay_in("FR", "2029-06-14", "2029-08-01")).status() == 409
   })
 }
 
