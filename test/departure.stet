@@ -1,12 +1,11 @@
 // On the built server and a large file, the search for an earliest departure costs no booking.
 import exec
 import json { Json }
-import settings
 import time { Date }
 import web
 import ./served {
-  Joined, Leg, Login, MonthAndDay, Override, Period, Place, Rule, Rules, Saved, Trip, at_most, send,
-  start,
+  Leg, MonthAndDay, Override, Period, Place, Rule, Saved, Trip, add_assistant, add_rules, at_most,
+  join, replace_rules, start,
 }
 
 data Window { days: Int }
@@ -79,10 +78,7 @@ fn wait_for_summer(api: web.Client, assistant: web.Client, client: Str) {
   presence = Rule { countries: ["US"], min_days_outside: 330, period: :months(12) }
   rules = [presence, Rule { ..at_most(90, :days(180)), countries }]
     + List.filled(18, Rule { ..at_most(3_000, :months(120)), countries })
-  for rule in rules {
-    body = json.encode(Rule { ..rule, counts_transit: false })
-    _ = api.post_json<Saved>("/clients/{client}/rules", body)
-  }
+  add_rules(api, client, rules)
 
   trips: Url = "/clients/{client}/trips"
   america: List<Text> = [
@@ -128,15 +124,6 @@ fn longest_trip(stride: Int) -> List<Text> {
   }
 
   legs
-}
-
-// Puts these in place of a file's rules, with transit not counted.
-fn replace_rules(api: web.Client, client: Str, rules: [Rule]) {
-  bodies = rules.map(rule => json.encode(Rule { ..copy rule, counts_transit: false }))
-  for at, saved in api.get_json<Rules>("/clients/{client}/rules").rules {
-    status = send(api, "PUT", "/clients/{client}/rules/{saved.id}", bodies[at])
-    if status != 200 { panic("a rule got {status}") }
-  }
 }
 
 // The search has the most to do if each rule has a say on each date, and the clocks spoil as many
@@ -202,19 +189,11 @@ fn spoil_dates_in_turn(api: web.Client, client: Str) {
   }
 }
 
-fn join(url: Url, name: Str) -> (Text, web.Client) {
-  login = Login { name, password: "a long password" }
-  joined = web.Client { site: web.site(url) }.post_json<Joined>("/join", json.encode(login))
-  (joined.id, web.Client { site: web.site(url), auth: web.bearer_from_secret(joined.token, url) })
-}
-
 fn main() {
-  url = settings.url("URL") else panic("URL isn't set")
   server = start()
-  ((_, api), (helper, assistant)) = (join(url, "ada"), join(url, "sam"))
+  api = join("ada").api
   client = commuters_file(api)
-  _ = send(api, "PUT", "/clients/{client}/people/{helper}", `{"role":"assistant"}`)
-  wait_for_summer(api, assistant, client)
+  wait_for_summer(api, add_assistant(api, client), client)
   wait_for_a_year(api, client)
   spoil_dates_in_turn(api, client)
   _ = exec.stop(server, :term, 10s)

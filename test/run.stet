@@ -1,13 +1,12 @@
 // Runs the built server on real sockets and files, with the largest rules and trips.
 import exec
 import json { Json }
-import settings
 import time { Date }
 import unix
 import web
 import ./served {
-  Dates, Joined, Leg, Login, MonthAndDay, Override, Period, Place, Rule, Rules, Saved, Trip,
-  at_most, send, start,
+  Dates, Leg, MonthAndDay, Override, Period, Place, Rule, Saved, Trip, add_assistant, add_rules,
+  at_most, join, replace_rules, send, start,
 }
 
 data Trips is Json { trips: List<Saved> }
@@ -18,10 +17,7 @@ data Counts is Json { rules: List<Count> }
 // Opens a file with as many copies of a rule as it may have, and returns its id.
 fn open_file(api: web.Client, rule: Rule) -> Text {
   client = api.post_json<Saved>("/clients", `{"name":"Ann","home":"BE"}`).id
-  for _ in 0..20 {
-    _ = api.post_json<Saved>("/clients/{client}/rules", json.encode(rule))
-  }
-
+  add_rules(api, client, List.filled(20, copy rule))
   client
 }
 
@@ -89,8 +85,7 @@ fn override_on_a_full_file(api: web.Client) {
   client = api.post_json<Saved>("/clients", `{"name":"Bo","home":"BE"}`).id
   trips: Url = "/clients/{client}/trips"
   ids = List.filled_by(2_475, day => api.post_json<Saved>(trips, trip_with(2, 5 + day)).id)
-  rule = at_most(5, :months(120))
-  _ = api.post_json<Saved>("/clients/{client}/rules", json.encode(rule))
+  add_rules(api, client, [at_most(5, :months(120))])
 
   for (named, expected) in [(ids[1..], 409), (ids[..], 201)] {
     body = json.pretty(trip_with(50, 0, Override { trips_at_risk: named }))
@@ -106,8 +101,7 @@ fn override_on_a_full_file(api: web.Client) {
   }
 
   // The count has every trip's days under each of 20 rules, with a gap where that day was lost.
-  minimum = json.encode(Rule { min_days_outside: 330, period: :months(120) })
-  for _ in 1..20 { _ = api.post_json<Saved>("/clients/{client}/rules", minimum) }
+  add_rules(api, client, List.filled(19, Rule { min_days_outside: 330, period: :months(120) }))
   counts = api.get_json<Counts>("/clients/{client}/days?on=2009-12-31").rules
   if counts.size != 20 or counts.any(count => count.days != 2_479 or count.runs.size != 2) {
     panic("a full file's count is wrong")
@@ -119,11 +113,7 @@ fn override_on_a_full_file(api: web.Client) {
 // Each of a full file's rules becomes one for work. Its longest trip can then be corrected to
 // family, which frees four days, but not back again.
 fn correct_a_purpose(api: web.Client, client: Str, longest: Str) {
-  for_work = json.encode(Rule { ..at_most(5, :months(120)), purpose: "work" })
-  for rule in api.get_json<Rules>("/clients/{client}/rules").rules {
-    status = send(api, "PUT", "/clients/{client}/rules/{rule.id}", for_work)
-    if status != 200 { panic("a rule for work got {status}") }
-  }
+  replace_rules(api, client, List.filled(20, Rule { ..at_most(5, :months(120)), purpose: "work" }))
 
   trip: Url = "/clients/{client}/trips/{longest}"
   for (purpose, expected) in [("family", 200), ("work", 409)] {
@@ -138,11 +128,8 @@ fn correct_a_purpose(api: web.Client, client: Str, longest: Str) {
 }
 
 fn main() {
-  url = settings.url("URL") else panic("URL isn't set")
-  var api = web.Client { site: web.site(url) }, server = start()
-  login = Login { name: "ann", password: "a long password" }
-  token = api.post_json<Joined>("/join", json.encode(login)).token
-  api.auth = web.bearer_from_secret(copy token, url)
+  var server = start()
+  api = join("ada").api
   decide_under_every_limit(api)
   decide_under_every_minimum(api)
   override_on_a_full_file(api)
@@ -153,9 +140,7 @@ fn main() {
   })
 
   // The first trip is over, so an assistant may save it as it is, but can't move it.
-  helper = api.post_json<Joined>("/join", json.encode(Login { ..login, name: "sam" }))
-  _ = send(api, "PUT", "/clients/{client}/people/{helper.id}", `{"role":"assistant"}`)
-  assistant = web.Client { site: web.site(url), auth: web.bearer_from_secret(helper.token, url) }
+  assistant = add_assistant(api, client)
   trip: Url = "/clients/{client}/trips/{ids[0]}"
   if send(assistant, "PUT", trip, longest_trip(0)) != 200 {
     panic("a past that's kept was refused")
