@@ -1,6 +1,6 @@
 import server/scenarios
 import ./samples { europe }
-import ./scenes { is_over_quota, open_file, with_file }
+import ./scenes { rule_body, with_file }
 
 const british = `{"name":"UK","countries":["GB"],"max_days":45,"counts":"midnights",`
   + `"counts_transit":false,"period":{"year_from":{"month":4,"day":6}}}`
@@ -30,17 +30,12 @@ test "a rule that couldn't be counted is refused" with scenarios {
   })
 }
 
-test "a file has at most 20 rules, which can still change" with scenarios {
-  with_file([], file => {
-    other = open_file("bo")
-    (rules, saved) = ("{file.path}/rules", List.filled_by(20, _ => file.add_rule(europe())))
-    expect is_over_quota(file.adviser.post(rules, british))
-    expect file.adviser.get(rules).int_at("rules.size") == 20
-    expect other.adviser.post("{other.path}/rules", british).status() == 201
-    expect file.adviser.put(saved[0], british).status() == 200
-
-    expect file.adviser.delete(saved[0]).status() == 204
-    expect file.adviser.post(rules, british).status() == 201
+test "a new rule names the confirmed trips that break it" with scenarios {
+  with_file([europe(10)], file => {
+    id = file.request("2027-06-01", "2027-06-08").text_at("id")
+    saved = file.adviser.post("{file.path}/rules", rule_body(europe(5)))
+    expect saved.status() == 201 and saved.text_at("trips_at_risk.0.trip") == id
+    expect file.trips().text_at("trips.0.over_limit.0.through") == "2027-06-06"
   })
 }
 

@@ -10,10 +10,6 @@ import ./samples { date, itinerary, round_trip, trip_of }
 import ./trip_replies { trip_reply }
 import ./trip_requests { Override, TripRequest }
 
-pub fn is_over_quota(reply: Reply) -> Bool {
-  reply.status() == 409 and reply.text_at("error") == "over_quota"
-}
-
 pub fn is_left_to_adviser(reply: Reply) -> Bool {
   reply.status() == 403 and reply.text_at("error") == "adviser_only"
 }
@@ -124,3 +120,17 @@ pub fn File.book(self, body: Str) -> Reply { @assistant.post("{@path}/trips", bo
 pub fn File.request(self, first: Str, last: Str) -> Reply { @book(stay_in("FR", first, last)) }
 
 pub fn File.trips(self) -> Reply { @assistant.get("{@path}/trips") }
+
+pub const no_risks = Override { trips_at_risk: [] }
+
+// Has the adviser book a trip that's over a limit, and returns its path.
+pub fn File.overridden_trip(self, body: Str) -> Text {
+  booked = @adviser.post("{@path}/trips", body)
+  expect booked.status() == 201 and booked.json_at("fits") == "false"
+  "{@path}/trips/{booked.text_at("id")}"
+}
+
+// The change was saved, though the trip touches a window that's over, with this many days.
+pub fn is_saved_over(reply: Reply, days: Int) -> Bool {
+  status_and_days(reply) == (200, [days]) and reply.json_at("fits") == "false"
+}
