@@ -1,7 +1,7 @@
 // Compares the server's replies to drawn requests with the plain model in model.tests.
 import json
 import time
-import server/scenarios { kill, start }
+import server/scenarios { Reply, kill, start }
 import ./booking { Trip }
 import ./drawn { Few, Limit, Tour, Tweak }
 import ./limits { Rule }
@@ -17,8 +17,111 @@ type Action = book(Tour, Asker) | change(Few, Change, Asker) | cancel(Few) | cra
 type Actions = List<Action> where it.size <= 10
 data Confirmed { id: Text, tour: Tour, trip: Trip, is_overridden: Bool }
 
-// Asks for a trip, as a new one or in place of `changed`, and checks the decision against the plain
-// model. Returns the trip if it was saved.
+// A request for a trip, as a new one or in place of `changed`, and what the plain model makes of
+// it.
+data Request {
+  rules: List<Rule>,
+  others: List<Trip>,
+  changed: Confirmed?,
+  begun: Trip?,  // The changed trip as it's saved, if it has begun.
+  wanted: Trip,
+  overlaps: List<Text>,
+  at_risk: List<Text>,
+  fits: Bool,
+}
+
+fn Request.of(rules: [Rule], confirmed: [Confirmed], changed: Confirmed?, wanted: Trip) -> Request {
+  rest = confirmed.filter(each => changed?.id != each.id)
+  others = rest.map(each => copy each.trip)
+  overlaps = rest
+    .filter(each => model.overlap(each.trip.itinerary, wanted.itinerary))
+    .map(each => copy each.id)
+  at_risk = rest
+    .filter(each => model.is_at_risk(rules, others, wanted, each.trip))
+    .map(each => copy each.id)
+  fits = overlaps.is_empty() and not model.breaks_a_limit(rules, others, wanted)
+  has_begun = changed is some(was) and was.trip.itinerary.start().at <= Clock.now()
+  begun = if has_begun { changed?.trip } else { none }
+  Request { rules, others, changed, begun, wanted, overlaps, at_risk, fits }
+}
+
+fn Request.override_by(self, asker: Asker) -> Override? {
+  match asker {
+    :assistant | :adviser => none
+    :full_override => Override { trips_at_risk: @at_risk }
+    :partial_override => Override { trips_at_risk: @at_risk.filter(id => id != @at_risk[0]) }
+  }
+}
+
+fn Request.send(self, file: File, asker: Asker) -> Reply {
+  person = if asker is :assistant { file.assistant } else { file.adviser }
+  body = body_of(@wanted.itinerary, @wanted.purpose, @override_by(asker))
+  if @changed is some(was) {
+    person.put("{file.path}/trips/{was.id}", body)
+  } else {
+    person.post("{file.path}/trips", body)
+  }
+}
+
+fn Request.needs_adviser(self, now: Moment) -> Bool {
+  @begun is some(trip)
+    and (model.past_of(trip.itinerary, now) != model.past_of(@wanted.itinerary, now)
+      or model.frees_a_day(@rules, trip, @wanted.purpose))
+}
+
+fn Request.is_saved(self, is_accepted: Bool) -> Bool {
+  is_no_worse =
+    @changed is some(was) and not model.adds_a_day_too_many(@rules, @others, was.trip, @wanted)
+  @fits or (@overlaps.is_empty() and (is_accepted or is_no_worse))
+}
+
+fn Request.check_verdict(self, reply: Reply, is_saved: Bool) {
+  expect reply.status() == if not is_saved { 409 } else if @changed is none { 201 } else { 200 }
+  expect reply.json_at("fits") == "{@fits}" and reply.json_at("overlaps") == json.encode(@overlaps)
+  named = List.filled_by(
+    reply.int_at("trips_at_risk.size"),
+    at => reply.text_at("trips_at_risk.{at}.trip"),
+  )
+  expect Set.of(named) == Set.of(@at_risk)
+}
+
+// advice.tests checks the dates that have to be searched for.
+fn Request.check_earliest_departure(self, reply: Reply) {
+  if @fits or @begun is not none {
+    expect reply.json_at("earliest_departure")
+      == date_json(if @fits { model.day_of(@wanted.itinerary.start()) } else { none })
+  }
+}
+
+fn Request.check_longest_stay(self, reply: Reply, stop: Size) {
+  arrival = @wanted.itinerary.legs[stop].arrival
+  (arrives, length) = (model.day_of(arrival), reply.int_at("stays.{stop}.longest_stay_days"))
+  expect reply.json_at("stays.{stop}.leave_by")
+    == date_json(if length > 0 { arrives + length - 1 } else { none })
+  if length > 0 {
+    expect model.may_stay(@rules, @others, @wanted, stop, arrives + min(length, 100) - 1)
+  }
+
+  if model.last_free_day(@others, arrival) is some(free) and arrives + length <= free {
+    expect not model.may_stay(@rules, @others, @wanted, stop, arrives + length)
+  }
+}
+
+fn Request.check_earliest_return(self, reply: Reply, stop: Size, is_saved: Bool) {
+  arrival = @wanted.itinerary.legs[stop].arrival
+  (trips, from) = if is_saved {
+    (@others + [copy @wanted], model.day_of(arrival))
+  } else if @begun is some(trip) {
+    (@others + [copy trip], model.day_after(trip.itinerary))
+  } else {
+    (@others, model.day_of(arrival))
+  }
+
+  expect reply.json_at("stays.{stop}.earliest_return")
+    == date_json(model.first_free_day(@rules, trips, @wanted.purpose, arrival.country, from))
+}
+
+// Sends a request for a tour, and checks the reply. Returns the trip if it was saved.
 fn ask(
   file: File,
   rules: [Rule],
@@ -27,92 +130,26 @@ fn ask(
   tour: Tour,
   asker: Asker,
 ) -> Confirmed? {
-  (wanted, now) = (tour.trip(), Clock.now())
-  others = confirmed.filter(each => changed?.id != each.id)
-  trips = others.map(each => copy each.trip)
-  overlaps = others
-    .filter(each => model.overlap(each.trip.itinerary, wanted.itinerary))
-    .map(each => copy each.id)
-  at_risk = others
-    .filter(each => model.is_at_risk(rules, trips, wanted, each.trip))
-    .map(each => copy each.id)
-  fits = overlaps.is_empty() and not model.breaks_a_limit(rules, trips, wanted)
-
-  override: Override? = match asker {
-    :assistant | :adviser => none
-    :full_override => Override { trips_at_risk: at_risk }
-    :partial_override => Override { trips_at_risk: at_risk.filter(id => id != at_risk[0]) }
-  }
-
-  (person, body) = (
-    if asker is :assistant { file.assistant } else { file.adviser },
-    body_of(wanted.itinerary, wanted.purpose, override),
-  )
-  reply = if changed is some(was) {
-    person.put("{file.path}/trips/{was.id}", body)
-  } else {
-    person.post("{file.path}/trips", body)
-  }
-
-  begun = if changed is some(was) and was.trip.itinerary.start().at <= now {
-    some(copy was.trip)
-  } else {
-    none
-  }
-
-  if asker is :assistant
-      and begun is some(trip)
-      and (model.past_of(trip.itinerary, now) != model.past_of(wanted.itinerary, now)
-        or model.frees_a_day(rules, trip, wanted.purpose)) {
+  (request, now) = (Request.of(rules, confirmed, changed, tour.trip()), Clock.now())
+  reply = request.send(file, asker)
+  if asker is :assistant and request.needs_adviser(now) {
     expect is_left_to_adviser(reply)
     return none
   }
 
-  is_accepted = override?.trips_at_risk == at_risk
-  is_no_worse =
-    changed is some(was) and not model.adds_a_day_too_many(rules, trips, was.trip, wanted)
-  is_saved = fits or (overlaps.is_empty() and (is_accepted or is_no_worse))
-  expect reply.status() == if not is_saved { 409 } else if changed is none { 201 } else { 200 }
-  expect reply.json_at("fits") == "{fits}" and reply.json_at("overlaps") == json.encode(overlaps)
-  named = List.filled_by(
-    reply.int_at("trips_at_risk.size"),
-    at => reply.text_at("trips_at_risk.{at}.trip"),
-  )
-  expect Set.of(named) == Set.of(at_risk)
-  if fits or begun is not none {
-    expect reply.json_at("earliest_departure")
-      == date_json(if fits { model.day_of(wanted.itinerary.start()) } else { none })
-  }
-
-  for stop in 0..wanted.itinerary.legs.size - 1 {
-    arrival = wanted.itinerary.legs[stop].arrival
-    (arrives, length) = (model.day_of(arrival), reply.int_at("stays.{stop}.longest_stay_days"))
-    expect reply.json_at("stays.{stop}.leave_by")
-      == date_json(if length > 0 { arrives + length - 1 } else { none })
-    if length > 0 {
-      expect model.may_stay(rules, trips, wanted, stop, arrives + min(length, 100) - 1)
-    }
-
-    if model.last_free_day(trips, arrival) is some(free) and arrives + length <= free {
-      expect not model.may_stay(rules, trips, wanted, stop, arrives + length)
-    }
-
-    (taken, from) = if is_saved {
-      (trips + [copy wanted], arrives)
-    } else if begun is some(trip) {
-      (trips + [copy trip], model.day_after(trip.itinerary))
-    } else {
-      (trips, arrives)
-    }
-
-    expect reply.json_at("stays.{stop}.earliest_return")
-      == date_json(model.first_free_day(rules, taken, wanted.purpose, arrival.country, from))
+  is_accepted = request.override_by(asker)?.trips_at_risk == request.at_risk
+  is_saved = request.is_saved(is_accepted)
+  request.check_verdict(reply, is_saved)
+  request.check_earliest_departure(reply)
+  for stop in 0..tour.stops.size {
+    request.check_longest_stay(reply, stop)
+    request.check_earliest_return(reply, stop, is_saved)
   }
 
   if not is_saved { return none }
 
-  is_overridden = not fits and (is_accepted or changed?.is_overridden == true)
-  Confirmed { id: reply.text_at("id"), tour, trip: wanted, is_overridden }
+  is_overridden = not request.fits and (is_accepted or changed?.is_overridden == true)
+  Confirmed { id: reply.text_at("id"), tour, trip: request.wanted, is_overridden }
 }
 
 fn date_json(day: Int?) -> Text {
@@ -208,14 +245,7 @@ fn compare_with_model(limits: [Limit], actions: [Action], today: Moment? = none)
         }
       }
 
-      listed = file.trips()
-      expect listed.int_at("trips.size") == confirmed.size
-      for at, each in confirmed.sorted_by(other => other.trip.itinerary.start().at) {
-        expect listed.text_at("trips.{at}.id") == each.id
-        expect listed.json_at("trips.{at}.overridden") == "{each.is_overridden}"
-        expect listed.text_at("trips.{at}.purpose") == each.trip.purpose.name
-        expect body_of(each.trip.itinerary).contains(listed.json_at("trips.{at}.legs"))
-      }
+      check_list(file, confirmed)
     }
 
     trips = confirmed.map(each => copy each.trip)
@@ -223,6 +253,17 @@ fn compare_with_model(limits: [Limit], actions: [Action], today: Moment? = none)
       check_count(file, rules, trips, model.day_of(trip.itinerary.end()))
     }
   })
+}
+
+fn check_list(file: File, confirmed: [Confirmed]) {
+  listed = file.trips()
+  expect listed.int_at("trips.size") == confirmed.size
+  for at, each in confirmed.sorted_by(other => other.trip.itinerary.start().at) {
+    expect listed.text_at("trips.{at}.id") == each.id
+    expect listed.json_at("trips.{at}.overridden") == "{each.is_overridden}"
+    expect listed.text_at("trips.{at}.purpose") == each.trip.purpose.name
+    expect body_of(each.trip.itinerary).contains(listed.json_at("trips.{at}.legs"))
+  }
 }
 
 // The days that are shown are those that the plain model checked each booking against.
