@@ -61,7 +61,7 @@ test "a return has the purpose that was asked for, and the trip that's taken kee
 
 const base = 21_000
 
-fn in_france(first: Day, last: Day) -> Trip { trip_to("FR", shown(first), shown(last)) }
+fn france_between(first: Day, last: Day) -> Trip { trip_to("FR", shown(first), shown(last)) }
 
 test "advice is what trying each date in turn finds" (
   booked: [(Offset, Few); 3],
@@ -71,26 +71,26 @@ test "advice is what trying each date in turn finds" (
   length: Offset,
   counts: Counting,
 ) {
-  trips = booked.map(((at, stay)) => in_france(base + at, base + at + stay))
+  trips = booked.map(((at, stay)) => france_between(base + at, base + at + stay))
   calendar = calendar_of(
     [europe(nights + 1 + spare, :days(length + 1), counts), europe(12, :months(1))],
     trips,
   )
   first = base + offset
-  wanted = in_france(first, first + nights)
+  wanted = france_between(first, first + nights)
   fits = calendar.check(wanted).fits()
   advice = advise(calendar, wanted, wanted.taken_if(fits))
 
   // The flight home is late in the day, so it clashes with a trip that leaves on the same date.
   var last = first
-  while calendar.check(in_france(first, last)).fits() { last += 1 }
+  while calendar.check(france_between(first, last)).fits() { last += 1 }
   told = if advice.stays[0].leave_by is some(day) { Int(day) } else { first - 1 }
-  is_only_clash =
-    last > first and not calendar.check(in_france(first, last)).findings.any(each => each.is_broken)
+  is_only_clash = last > first
+    and not calendar.check(france_between(first, last)).findings.any(each => each.is_broken)
   expect told == last - 1 + Int(is_only_clash)
 
   var start = first
-  while not fits and not calendar.check(in_france(start, start + nights)).fits() { start += 1 }
+  while not fits and not calendar.check(france_between(start, start + nights)).fits() { start += 1 }
   expect advice.earliest_departure == start
 }
 

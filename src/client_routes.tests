@@ -1,5 +1,5 @@
 import server/scenarios
-import ./scenes { sign_up, with_file }
+import ./scenes { january_9, sign_up, with_file }
 
 test "a member sees a file only while they're on it" with scenarios {
   with_file([], file => {
@@ -35,5 +35,20 @@ test "only the adviser adds people or deletes a file, and a file keeps its advis
     expect file.assistant.delete(file.path).status() == 403
     expect file.adviser.delete(file.path).status() == 204
     expect file.assistant.get("/clients").int_at("clients.size") == 0
+  })
+}
+
+test "a member's files are listed 100 at a time" with scenarios {
+  with_file([], january_9, _ => {
+    ada = sign_up("ada").api
+    ids = List.filled_by(101, _ => ada.post("/clients", `{"name":"Bo","home":"AE"}`).text_at("id"))
+    first = ada.get("/clients")
+    expect first.int_at("clients.size") == 100
+
+    second = ada.get("/clients?from={first.text_at("next").percent_encode()}")
+    expect second.int_at("clients.size") == 1 and not second.body.contains(`"next"`)
+
+    listed = List.filled_by(100, at => first.text_at("clients.{at}.id"))
+    expect Set.of(listed + [second.text_at("clients.0.id")]) == Set.of(ids)
   })
 }

@@ -1,8 +1,8 @@
-// The earliest return and departure that a change is told, through the server's routes.
+// The earliest return and departure that a request is told, through the server's routes.
 import json
 import server/scenarios
-import ./samples { date, europe }
-import ./scenes { File, is_saved_over, january_9, no_risks, stay_in, with_file }
+import ./samples { date, europe, in_france }
+import ./scenes { File, is_saved_over, january_9, no_risks, status_and_days, stay_in, with_file }
 
 // The earliest return that's told when a trip to France can't be changed to these dates.
 fn File.return_after_refusal(self, saved: (Str, Str), asked: (Str, Str)) -> Text {
@@ -60,5 +60,21 @@ test "a trip that hasn't begun is told when it could leave, if it can't be chang
     expect file.book(stay_in("GB", "2027-06-08", "2027-06-09")).status() == 201
     refused = file.assistant.put(trip, stay_in("FR", "2027-06-01", "2027-06-09"))
     expect refused.status() == 409 and refused.text_at("earliest_departure") == "2027-06-10"
+  })
+}
+
+test "an earliest return can be before today" with scenarios {
+  with_file([in_france(10)], january_9, file => {
+    booked = file.request("2026-03-01", "2026-03-10")
+    expect booked.status() == 201 and booked.text_at("stays.0.earliest_return") == "2026-08-28"
+  })
+}
+
+test "under a limit of no midnights there's no earliest return, though a day trip fits"
+    with scenarios {
+  with_file([in_france(0, counts: :midnights)], january_9, file => {
+    booked = file.request("2029-06-01", "2029-06-01")
+    expect status_and_days(booked) == (201, [])
+    expect booked.json_at("stays.0.earliest_return") == "null"
   })
 }

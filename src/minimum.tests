@@ -3,7 +3,9 @@ import server/scenarios
 import ./limits { Rule }
 import ./periods { MonthAndDay }
 import ./samples { chosen_dates, presence }
-import ./scenes { in_fullest_windows, rule_body, status_and_days, to_america, trip_body, with_file }
+import ./scenes {
+  in_fullest_windows, january_9, rule_body, status_and_days, to_america, trip_body, with_file,
+}
 import ./trip_requests { Override }
 
 test "the dates of overnight flights are lost, and the longest stay allows for them"
@@ -132,5 +134,38 @@ test "a new minimum names the confirmed trip that's short of it" with scenarios 
     saved = file.adviser.post("{file.path}/rules", rule_body(presence()))
     expect saved.status() == 201 and saved.text_at("trips_at_risk.0.trip") == id
     expect saved.text_at("trips_at_risk.0.window.through") == "2029-07-06"
+  })
+}
+
+test "a minimum that's missed only after a trip shows in the count, and names no trip"
+    with scenarios {
+  with_file([], january_9, file => {
+    expect file.book(to_america("2028-06-02", "2028-07-05")).status() == 201
+    saved = file.adviser.post("{file.path}/rules", rule_body(presence()))
+    expect saved.status() == 201 and saved.json_at("trips_at_risk") == "[]"
+    expect file.trips().json_at("trips.0.over_limit") == "[]"
+
+    count = file.assistant.get("{file.path}/days?on=2028-07-06")
+    expect count.int_at("rules.0.days") == 36 and count.int_at("rules.0.max_days") == 36
+    expect count.int_at("rules.0.days_left") == -1
+  })
+}
+
+test "the longest stay holds for the way out that was entered" with scenarios {
+  with_file([presence()], january_9, file => {
+    way_in = "AE 2029-06-01T02:00 > US 2029-06-01T09:00 America/New_York"
+    booked = file.book(trip_body([
+      way_in,
+      "US 2029-06-10T10:00 America/New_York > BS 2029-06-10T13:00",
+      "BS 2029-06-12T10:00 > AE 2029-06-13T09:00",
+    ]))
+    expect status_and_days(booked) == (201, [10])
+    expect booked.text_at("stays.0.leave_by") == "2029-07-05"
+
+    straight_home =
+      trip_body([way_in, "US 2029-07-05T11:00 America/New_York > AE 2029-07-06T08:00"])
+    refused = file.assistant.put("{file.path}/trips/{booked.text_at("id")}", straight_home)
+    expect status_and_days(refused) == (409, [36])
+    expect refused.text_at("stays.0.leave_by") == "2029-07-04"
   })
 }

@@ -4,7 +4,8 @@ import server/scenarios { Reply }
 import ./limits { Purpose, Rule }
 import ./samples { chosen_dates, work_rule }
 import ./scenes {
-  File, is_left_to_adviser, january_9, moment, rule_body, status_and_days, stay_in, with_file,
+  File, is_left_to_adviser, january_9, moment, rule_body, status_and_days, stay_in, trip_body,
+  with_file,
 }
 import ./trip_requests { Override }
 
@@ -220,5 +221,32 @@ test "an assistant can correct a trip that hasn't begun, or that no rule for wor
   with_file(rules, january_9, file => {
     id = file.book(stay_in(country, "{month}-01", "{month}-10")).text_at("id")
     expect file.change(id, stay_in(country, "{month}-01", "{month}-10", :family)).status() == 200
+  })
+}
+
+// Ann landed in Britain yesterday, and goes on to France.
+fn by_way_of_britain(onward: Str, purpose: Purpose) -> Text {
+  trip_body(
+    [
+      "AE 2027-01-08T14:00 > GB 2027-01-08T18:00 transit",
+      onward,
+      "FR 2027-01-13T10:00 > AE 2027-01-13T23:00",
+    ],
+    purpose,
+  )
+}
+
+test "an assistant can correct a begun trip once a change leaves none of its days counted"
+    with scenarios {
+  tomorrow = "GB 2027-01-10T18:00 > FR 2027-01-10T21:00"
+  today = "GB 2027-01-09T14:00 > FR 2027-01-09T17:00"
+  with_file([work_rule], january_9, file => {
+    booked = file.book(by_way_of_britain(tomorrow, :work))
+    expect status_and_days(booked) == (201, [3])
+
+    id = booked.text_at("id")
+    expect is_left_to_adviser(file.change(id, by_way_of_britain(tomorrow, :family)))
+    expect status_and_days(file.change(id, by_way_of_britain(today, :work))) == (200, [])
+    expect file.change(id, by_way_of_britain(today, :family)).status() == 200
   })
 }

@@ -57,6 +57,14 @@ pub fn europe(
   }
 }
 
+pub fn in_france(
+  max_days: MaxDays,
+  period: Period = :days(180),
+  counts: Counting = :partial_days,
+) -> Rule {
+  Rule { ..europe(max_days, period, counts), name: "France", countries: ["FR"] }
+}
+
 // 10 days of work in Europe in any 180.
 pub fn work_in_europe() -> Rule { Rule { ..europe(10), name: "Work", purpose: :work } }
 

@@ -34,15 +34,28 @@ pub fn sign_up(name: Str) -> Person {
 }
 
 // A client's file, and two of the people on it.
-pub data File { path: Text, adviser: TestClient, assistant: TestClient }
+pub data File {
+  path: Text,
+  adviser: TestClient,
+  adviser_id: Text,
+  assistant: TestClient,
+  assistant_id: Text,
+}
 
 // Opens a file for a client of that name, with a new adviser and a new assistant.
 pub fn open_file(name: Str = "ann") -> File {
-  (adviser, assistant) = (sign_up("{name}adviser").api, sign_up("{name}assistant"))
-  id = adviser.post("/clients", json.object().put("name", name).put("home", "AE").finish())
+  (adviser, assistant) = (sign_up("{name}adviser"), sign_up("{name}assistant"))
+  id = adviser.api.post("/clients", json.object().put("name", name).put("home", "AE").finish())
     .text_at("id")
-  expect adviser.put("/clients/{id}/people/{assistant.id}", `{"role":"assistant"}`).status() == 200
-  File { path: "/clients/{id}", adviser, assistant: assistant.api }
+  expect adviser.api.put("/clients/{id}/people/{assistant.id}", `{"role":"assistant"}`).status()
+    == 200
+  File {
+    path: "/clients/{id}",
+    adviser: adviser.api,
+    adviser_id: adviser.id,
+    assistant: assistant.api,
+    assistant_id: assistant.id,
+  }
 }
 
 pub fn moment(text: Str) -> Moment { time.parse(text) else panic("not a time") }
