@@ -7,6 +7,7 @@ import ./booking { Calendar, Trip }
 import ./itineraries { Leg }
 import ./limits { Purpose, Rule }
 import ./state { Client, Role, State, open }
+import ./trip_requests { Override }
 
 // Someone who is on one client's file.
 pub check Viewer { reader: Reader, member: Text, role: Role }
@@ -47,6 +48,12 @@ pub fn Viewer.require_adviser(self) {
   if @role is not :adviser {
     fail error.forbidden("only the adviser may do that", code: "adviser_only")
   }
+}
+
+pub fn Viewer.permit_override(self, override: Override?) {
+  claim succeeds == (override is none or @is_adviser())
+
+  if override is not none { @require_adviser() }
 }
 
 // The adviser may take anyone off the file, and the others only themselves.

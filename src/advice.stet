@@ -18,15 +18,22 @@ pub data Advice { stays: List<StayAdvice>, earliest_departure: Day? }
 // A rule, and the days that it counts already. It can't run out if it allows all of every window.
 data Budget { rule: Rule, booked: List<Span>, used: Tally, can_run_out: Bool }
 
-// `taken` is the version of the trip that the client goes on, which a return comes after. If
-// there's none, a return is in place of the wanted trip. Either way it has the wanted purpose.
-// An earliest departure is only looked for if `seeks_departure` is true.
-pub fn advise(
-  calendar: Calendar,
-  wanted: Trip,
-  taken: Trip?,
-  seeks_departure: Bool = true,
-) -> Advice {
+// What came of the request for a trip. It's `too_late` if that was to change a trip that has begun,
+// and doesn't fit. The client is then on the version that's given, and can't leave on another date.
+pub type Outcome = refused | booked | too_late(Trip)
+
+// The version of the trip that the client goes on, if any.
+fn Outcome.taken(self, wanted: Trip) -> Trip? {
+  match self {
+    :refused => none
+    :booked => wanted
+    :too_late(trip) => trip
+  }
+}
+
+// A return comes after the trip that's taken. If there's none, it's in place of the wanted trip.
+// Either way it has the wanted purpose.
+pub fn advise(calendar: Calendar, wanted: Trip, outcome: Outcome) -> Advice {
   claim result.stays.size == wanted.itinerary.legs.size - 1
   claim every stop, stay in result.stays {
     arrival = wanted.itinerary.legs[stop].arrival
@@ -36,16 +43,18 @@ pub fn advise(
   claim every stop, stay in result.stays { is_longest_stay(calendar, wanted, stop, stay.leave_by) }
 
   claim every stay in result.stays {
+    taken = outcome.taken(wanted)
     from = if taken is some(trip) { trip.itinerary.dates().until } else { stay.arrives }
     is_earliest_return(calendar, taken, wanted.purpose, stay.country, from, stay.earliest_return)
   }
 
   claim if result.earliest_departure is some(day) {
-    seeks_departure
+    outcome is not :too_late(_)
       and day >= wanted.itinerary.start().day()
       and fits_after(calendar, wanted, day - wanted.itinerary.start().day())
   }
 
+  taken = outcome.taken(wanted)
   busy = busy_days(calendar, taken)
   budgets = budgets_of(calendar, wanted.purpose, taken)
   prove every country: Country, day: Day {
@@ -64,7 +73,7 @@ pub fn advise(
     }
   })
 
-  delay = if seeks_departure { delay_to_fit(calendar, budgets, wanted) } else { none }
+  delay = if outcome is :too_late(_) { none } else { delay_to_fit(calendar, budgets, wanted) }
   Advice { stays, earliest_departure: delayed(wanted.itinerary.start().day(), delay) }
 }
 

@@ -8,15 +8,15 @@ fn shown(day: Day?) -> Text {
   if day is some(known) { "{date_of(known)}" } else { "never" }
 }
 
-fn trip_with(legs: [Str]) -> Trip { trip_of(itinerary(legs)) }
-
-fn Trip.taken_if(self, is_taken: Bool) -> Trip? {
-  if is_taken { self } else { none }
+fn booked_if(is_booked: Bool) -> Outcome {
+  if is_booked { :booked } else { :refused }
 }
+
+fn trip_with(legs: [Str]) -> Trip { trip_of(itinerary(legs)) }
 
 test "90 days in Europe are followed by 90 days out" {
   trip = trip_to("FR", "2027-01-01", "2027-03-31")
-  advice = advise(calendar_of([europe()], []), trip, trip)
+  advice = advise(calendar_of([europe()], []), trip, :booked)
   expect shown(advice.stays[0].leave_by) == "2027-03-31"
   expect shown(advice.stays[0].earliest_return) == "2027-06-30"
 }
@@ -28,7 +28,7 @@ test "a stop's longest stay allows for the stops before it" {
     "GB 2027-06-10T08:00 > IT 2027-06-10T11:00",
     "IT 2027-06-20T08:00 > AE 2027-06-20T17:00",
   ])
-  advice = advise(calendar_of([europe(10)], []), tour, none)
+  advice = advise(calendar_of([europe(10)], []), tour, :refused)
   expect advice.stays.map(stay => shown(stay.leave_by))
     == ["2027-06-10", "2099-12-31", "2027-06-15"]
   expect advice.earliest_departure is none
@@ -40,11 +40,11 @@ test "a rule for one purpose has no say in the advice on a trip with the other" 
     (Purpose.family, "2099-12-31", "2027-06-11", "2027-06-11"),
   )
   calendar = calendar_of([work_in_europe()], [trip_to("FR", "2027-06-01", "2027-06-10")])
-  overlapping = advise(calendar, trip_to("FR", "2027-06-08", "2027-06-09", purpose), none)
+  overlapping = advise(calendar, trip_to("FR", "2027-06-08", "2027-06-09", purpose), :refused)
   expect shown(overlapping.stays[0].earliest_return) == returns
   expect shown(overlapping.earliest_departure) == departs
 
-  later = advise(calendar, trip_to("FR", "2027-07-01", "2027-07-02", purpose), none)
+  later = advise(calendar, trip_to("FR", "2027-07-01", "2027-07-02", purpose), :refused)
   expect shown(later.stays[0].leave_by) == leave_by
 }
 
@@ -53,7 +53,7 @@ test "a return has the purpose that was asked for, and the trip that's taken kee
   advice = advise(
     calendar_of([work_in_europe()], []),
     trip_to("FR", "2027-06-01", "2027-06-11", asked),
-    trip_to("FR", "2027-06-01", "2027-06-10", saved),
+    :too_late(trip_to("FR", "2027-06-01", "2027-06-10", saved)),
   )
   expect shown(advice.stays[0].earliest_return)
     == if saved is :work and asked is :work { "2027-11-28" } else { "2027-06-11" }
@@ -79,7 +79,7 @@ test "advice is what trying each date in turn finds" (
   first = base + offset
   wanted = france_between(first, first + nights)
   fits = calendar.check(wanted).fits()
-  advice = advise(calendar, wanted, wanted.taken_if(fits))
+  advice = advise(calendar, wanted, booked_if(fits))
 
   // The flight home is late in the day, so it clashes with a trip that leaves on the same date.
   var last = first
@@ -101,7 +101,7 @@ test "a longest stay allows for a date that was already reached further east" {
     "PT 2027-06-05T08:00 Europe/Lisbon > AE 2027-06-05T19:00",
   ])
   two_days = Rule { ..europe(2), countries: ["FR", "PT"] }
-  expect advise(calendar_of([two_days], []), trip, none).stays[1].leave_by is none
+  expect advise(calendar_of([two_days], []), trip, :refused).stays[1].leave_by is none
 }
 
 test "a longest stay doesn't depend on the legs that it would replace" {
@@ -111,11 +111,12 @@ test "a longest stay doesn't depend on the legs that it would replace" {
     "PT 2027-06-05T08:00 Europe/Lisbon > AE 2027-06-05T19:00",
   ])
   three_days = Rule { ..europe(3), countries: ["FR", "PT"] }
-  expect shown(advise(calendar_of([three_days], []), trip, none).stays[0].leave_by) == "2027-06-04"
+  expect shown(advise(calendar_of([three_days], []), trip, :refused).stays[0].leave_by)
+    == "2027-06-04"
 }
 
 fn departure_told(rules: [Rule], trips: [Trip], wanted: Trip) -> Text {
-  shown(advise(calendar_of(rules, trips), wanted, none).earliest_departure)
+  shown(advise(calendar_of(rules, trips), wanted, :refused).earliest_departure)
 }
 
 // Paris is left on the next date, at half an hour short of a day by its clocks. They go back on
@@ -225,7 +226,7 @@ test "each stop's longest stay is within the limits, and a day more isn't" (
 ) {
   (rules, trips) = (limits.map(limit => limit.rule()), booked.map(tour => tour.trip()))
   wanted = asked.trip()
-  stays = advise(calendar_of(rules, trips), wanted, wanted.taken_if(is_taken)).stays
+  stays = advise(calendar_of(rules, trips), wanted, booked_if(is_taken)).stays
   expect stays.size == asked.stops.size
   for stop, stay in stays {
     arrival = wanted.itinerary.legs[stop].arrival
@@ -259,13 +260,19 @@ test "each stop's earliest return is the first free date with a day to spare" (
   rules = limits.map(limit => limit.rule())
   var trips = booked.map(tour => tour.trip())
   wanted = asked.trip()
+  outcome: Outcome = match version {
+    :neither => :refused
+    :as_asked => :booked
+    :as_saved(tour) => :too_late(tour.trip())
+  }
+
   taken: Trip? = match version {
     :neither => none
     :as_asked => copy wanted
     :as_saved(tour) => tour.trip()
   }
 
-  stays = advise(calendar_of(rules, trips), wanted, taken).stays
+  stays = advise(calendar_of(rules, trips), wanted, outcome).stays
   if taken is some(trip) { trips.push(trip) }
 
   for stop, stay in stays {
@@ -285,11 +292,8 @@ test "the earliest departure is the first free date on which the trip fits" (
   (rules, trips) = (limits.map(limit => limit.rule()), booked.map(tour => tour.trip()))
   wanted = asked.trip()
   fits = model.fits(rules, trips, wanted)
-  told = advise(
-    calendar_of(rules, trips),
-    wanted,
-    wanted.taken_if(fits or is_overridden),
-  ).earliest_departure
+  told =
+    advise(calendar_of(rules, trips), wanted, booked_if(fits or is_overridden)).earliest_departure
   delay = told.map(day => day - model.day_of(wanted.itinerary.start()))
   if fits {
     expect delay == 0

@@ -1,9 +1,10 @@
 // How trips and decisions are shown to callers.
 import json { Json }
 import time { Date }
-import ./advice { Advice, StayAdvice }
-import ./booking { Finding, Trip, Verdict }
+import ./advice { StayAdvice }
+import ./booking { Finding, Trip }
 import ./days { date_of }
+import ./decisions { Decision }
 import ./limits { Purpose, Rule }
 import ./places { Waypoint }
 import ./trip_requests { LegJson, WaypointJson, WrittenTime }
@@ -78,7 +79,8 @@ fn stay_reply(stay: StayAdvice) -> StayReply {
 }
 
 // `id` is none unless the trip was saved.
-pub fn decision_reply(id: Text?, verdict: Verdict, advice: Advice) -> DecisionReply {
+pub fn decision_reply(id: Text?, decision: Decision) -> DecisionReply {
+  (verdict, advice) = (decision.verdict, decision.advice)
   DecisionReply {
     id,
     fits: verdict.fits(),

@@ -35,6 +35,10 @@ pub data TripRequest { purpose: Purpose, legs: Legs, override: Override? }
 pub TripRequest is Json
 
 pub fn TripRequest.trip(self, home: Country, requested_by: Str) -> Trip {
+  claim if succeeds {
+    result.itinerary == @itinerary(home) and result.purpose == @purpose
+  }
+
   Trip { itinerary: @itinerary(home), purpose: @purpose, requested_by }
 }
 

@@ -6,7 +6,8 @@ import server/private_rows { Private }
 import server/saved_state { Tx }
 import server/verbs { Verbs }
 import ./access { Viewer }
-import ./advice { advise }
+import ./booking { Calendar, Trip }
+import ./decisions { Change, Decision, decide }
 import ./state { database, State }
 import ./trip_replies { DecisionReply, TripReply, decision_reply, trip_reply }
 import ./trip_requests { TripRequest }
@@ -57,10 +58,7 @@ pub fn check_reply(
 ) -> DecisionReply {
   viewer = access.viewer_for(state, caller, client)
   wanted = asked.trip(viewer.client(state).home, caller.id)
-  calendar = viewer.calendar(state)
-  verdict = calendar.check(wanted)
-  taken = if verdict.fits() { some(copy wanted) } else { none }
-  decision_reply(none, verdict, advise(calendar, wanted, taken))
+  decision_reply(none, decide(viewer.calendar(state), wanted))
 }
 
 fn create(caller: SignedIn<Text>, request: Request, client: Str, asked: TripRequest) -> Response {
@@ -69,7 +67,8 @@ fn create(caller: SignedIn<Text>, request: Request, client: Str, asked: TripRequ
     id = tx.new_id()
     if state.trips.has((client, id)) { panic("a new id isn't in use") }
 
-    book(edit state, tx, viewer, id, asked)
+    viewer.permit_override(asked.override)
+    book(edit state, tx, viewer, id, asked, asked.trip(viewer.client(state).home, tx.user_id))
   })
 }
 
@@ -82,9 +81,11 @@ fn change(
 ) -> Response {
   database.write(request, caller, (state, tx) => {
     viewer = access.writer_for(state, tx, client)
-    viewer.permit_changing(state, id, asked.itinerary(viewer.client(state).home).legs, tx.now)
-    viewer.permit_purpose(state, id, asked.purpose, tx.now)
-    book(edit state, tx, viewer, id, asked)
+    wanted = asked.trip(viewer.client(state).home, tx.user_id)
+    viewer.permit_changing(state, id, wanted.itinerary.legs, tx.now)
+    viewer.permit_purpose(state, id, wanted.purpose, tx.now)
+    viewer.permit_override(asked.override)
+    book(edit state, tx, viewer, id, asked, wanted)
   })
 }
 
@@ -97,15 +98,24 @@ fn cancel(caller: SignedIn<Text>, request: Request, client: Str, id: Str) -> Res
 }
 
 // Checks and saves in one change, so that two requests can't both take the last days.
-fn book(edit state: State, tx: Tx, viewer: Viewer, id: Str, asked: TripRequest) -> Response {
+fn book(
+  edit state: State,
+  tx: Tx,
+  viewer: Viewer,
+  id: Str,
+  asked: TripRequest,
+  wanted: Trip,
+) -> Response {
+  proved require wanted == asked.trip(viewer.client(state).home, tx.user_id)
+  proved require asked.override is none or viewer.is_adviser()
+
   // Nothing is saved unless it fits, or it's a change that adds no day over a limit, or this
   // request has the adviser accept each trip at risk.
   claim if succeeds and not identical(state, old state) {
     others = viewer.calendar(old state, without: id)
-    changed = asked.trip(viewer.client(old state).home, tx.user_id)
-    checked = others.check(changed)
+    checked = others.check(wanted)
     checked.fits()
-      or (viewer.saved_trip(old state, id) is some(was) and others.allows_change(was, changed))
+      or (viewer.saved_trip(old state, id) is some(was) and others.allows_change(was, wanted))
       or (viewer.is_adviser()
         and asked.override is some(accepted)
         and checked.yields_to(accepted.trips_at_risk))
@@ -116,72 +126,62 @@ fn book(edit state: State, tx: Tx, viewer: Viewer, id: Str, asked: TripRequest) 
   claim if succeeds and not identical(state, old state) {
     state.trips.differs_only_at(old state.trips, row_key)
       and viewer.saved_trip(state, id) is some(saved)
-      and saved.itinerary == asked.itinerary(viewer.client(old state).home)
-      and saved.purpose == asked.purpose
+      and saved.itinerary == wanted.itinerary
+      and saved.purpose == wanted.purpose
   }
 
   // A change that adds no day and overlaps nothing is saved, even if the client is over a limit.
   claim if succeeds and viewer.saved_trip(old state, id) is some(was) {
-    changed = asked.trip(viewer.client(old state).home, tx.user_id)
-    if viewer.calendar(old state, without: id).is_harmless(was, changed) {
+    if viewer.calendar(old state, without: id).is_harmless(was, wanted) {
       viewer.saved_trip(state, id) is some(kept)
-        and kept.itinerary == changed.itinerary
-        and kept.purpose == asked.purpose
+        and kept.itinerary == wanted.itinerary
+        and kept.purpose == wanted.purpose
     }
   }
 
   // If a change to a trip that has begun is refused, the client isn't told to return in place of
   // it.
-  claim before decision_reply(saved_as, _, told) {
+  claim before decision_reply(saved_as, told) {
     if saved_as is none
         and viewer.saved_trip(old state, id) is some(was)
         and was.itinerary.start().at <= tx.now {
-      told.allows_for(viewer.calendar(old state, without: id), was, asked.purpose)
+      told.advice.allows_for(viewer.calendar(old state, without: id), was, wanted.purpose)
     }
   }
 
   // A trip that has begun can't leave on another date, so if it doesn't fit, none is offered.
-  claim before decision_reply(_, found, told) {
+  claim before decision_reply(_, told) {
     if viewer.saved_trip(old state, id) is some(was)
         and was.itinerary.start().at <= tx.now
-        and not found.fits() {
-      told.earliest_departure is none
+        and not told.verdict.fits() {
+      told.advice.earliest_departure is none
     }
   }
 
-  if asked.override is not none { viewer.require_adviser() }
-
-  wanted = asked.trip(viewer.client(state).home, tx.user_id)
   calendar = viewer.calendar(state, without: id)
-  other_legs = calendar.trips.sum(((_, other)) => other.itinerary.legs.size)
+  require_room(calendar, wanted)
+
+  replaced = viewer.trip(state, id).map(saved => Change { saved, now: tx.now })
+  decision = decide(calendar, wanted, replaced, asked.override?.trips_at_risk)
+  if decision.confirmed is some(trip) {
+    state.trips.put((viewer.client_id(), id), Private(viewer.client_id(), trip))
+  }
+
+  respond(id, decision, is_new: replaced is none)
+}
+
+// The quota on a file's legs.
+fn require_room(others: Calendar, wanted: Trip) {
+  other_legs = others.trips.sum(((_, other)) => other.itinerary.legs.size)
   if other_legs + wanted.itinerary.legs.size > max_legs {
     fail error.conflict("a file has at most {max_legs} legs", code: "over_quota")
   }
+}
 
-  (saved, verdict) = (viewer.trip(state, id), calendar.check(wanted))
-
-  // It's too late to go on another date in place of a trip that has begun.
-  begun = if saved is some(was) and was.itinerary.has_begun(tx.now) { some(copy was) } else { none }
-  seeks_departure = begun is none or verdict.fits()
-
-  var trip = copy wanted
-  if not verdict.fits() {
-    if asked.override is some(accepted) and verdict.yields_to(accepted.trips_at_risk) {
-      trip.is_overridden = true
-      trip.accepted_risks = verdict.risks_among(accepted.trips_at_risk)
-    } else if saved is some(was) and calendar.allows_change(was, wanted) {
-      trip.is_overridden = was.is_overridden
-      trip.accepted_risks = was.accepted_risks
-    } else {
-      refusal =
-        decision_reply(none, verdict, advise(calendar, wanted, taken: begun, seeks_departure))
-      return http.json(409, json.encode(refusal))
-    }
+fn respond(id: Str, decision: Decision, is_new: Bool) -> Response {
+  if decision.confirmed is none {
+    return http.json(409, json.encode(decision_reply(none, decision)))
   }
 
-  state.trips.put((viewer.client_id(), id), Private(viewer.client_id(), trip))
-  http.json_of(
-    if saved is none { 201 } else { 200 },
-    decision_reply(copy id, verdict, advise(calendar, wanted, taken: wanted, seeks_departure)),
-  )
+  http.json_of(if is_new { 201 } else { 200 }, decision_reply(copy id, decision))
 }
