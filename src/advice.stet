@@ -1,10 +1,11 @@
 // What else the limits allow: how long each stay could last, and how soon the client could go.
-part longest_stay, earliest_return, earliest_departure
+part longest_stay, earliest_return, earliest_departure, proposals
 
 import ./booking { Calendar, Trip, is_within_limit }
 import ./days { Day, Span, Tally, days_in, is_counted }
 import ./itineraries { Itinerary }
-import ./limits { Purpose, Rule }
+import ./limits { Purpose, Rule, max_rules }
+import ./periods { longest_period }
 import ./places { Country, TravelDay, Waypoint }
 import ./windows { Window, days_in_window, window_ending }
 

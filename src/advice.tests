@@ -325,7 +325,7 @@ test "the dates that are proposed for a departure are just those that break no r
   (rule, trips) = (Limit { ..limit, purpose: none }.rule(), booked.map(tour => tour.trip()))
   (calendar, trip) = (calendar_of([rule], trips), asked.itinerary())
   hurdles = budgets_of(calendar, asked.purpose, none).map(each => Hurdle.of(each, trip))
-  proposed = steady_delays(hurdles, busy_days(calendar, none), trip.dates())
+  proposed = propose(hurdles, busy_days(calendar, none), trip.dates())
 
   steady = if limit.is_minimum { trip.with_steady_passages() } else { trip.on_steady_clocks() }
   (counted, used) = (model.counted_days(rule, steady.legs), model.booked_days(rule, trips))
@@ -336,3 +336,5 @@ test "the dates that are proposed for a departure are just those that break no r
       == (not is_busy and model.is_within_limit(rule, used, counted.map(day => day + delay)))
   }
 }
+
+expect max_steps == 33_000_000

@@ -1,4 +1,6 @@
 // The legs of one trip, and the stops between them.
+part steady_clocks
+
 import server/store
 import ./days { Day, Span }
 import ./places { Country, TravelDay, Waypoint }
@@ -110,32 +112,6 @@ pub fn Itinerary.delayed(self, delay: Int) -> Itinerary? {
   }
 
   Itinerary(legs, @start().country) catch _ { none }
-}
-
-// The trip as it's counted on most dates, when no clocks change during a stop.
-pub fn Itinerary.on_steady_clocks(self) -> Itinerary {
-  var legs = copy @legs
-  for at in 1..legs.size {
-    landed = legs[at - 1].arrival.at
-    legs[at - 1].arrival = legs[at - 1].arrival.on_clocks_of(landed)
-    legs[at].departure = legs[at].departure.on_clocks_of(landed)
-  }
-
-  Itinerary { legs }
-}
-
-// The same for passages, when no clocks change during a stop or its flights. The two ends may
-// change on different dates, so a passage takes the shorter of its lengths before and after.
-pub fn Itinerary.with_steady_passages(self) -> Itinerary {
-  var legs = copy @legs
-  for at in 1..legs.size {
-    (leaves, lands) = (@legs[at - 1].departure, @legs[at].arrival)
-    before = lands.on_clocks_of(leaves.at).at - leaves.at
-    after = lands.at - leaves.on_clocks_of(lands.at).at
-    legs[at].arrival.at = leaves.at + min(before, after)
-  }
-
-  Itinerary { legs }
 }
 
 // Whether changing this trip to `legs` leaves what has happened on it just as it is. A trip that

@@ -6,6 +6,8 @@ import ./itineraries { Itinerary, Visit }
 import ./periods { Period }
 import ./places { Country, TravelDay, Waypoint }
 
+pub const max_rules = 20  // on one file
+
 pub type Purpose = work | family
 
 pub type Counting = partial_days | midnights | whole_days

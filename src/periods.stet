@@ -8,6 +8,9 @@ import ./places { TravelDate }
 pub type DayCount = Int where 1 <= it <= 3_660
 pub type MonthCount = Int where 1 <= it <= 120
 
+// No period has a longer window than one of 120 months.
+pub const longest_period: Int = Period.months(120).longest()
+
 const common_year = 2001
 
 pub data MonthAndDay { month: time.Month, day: time.Day }

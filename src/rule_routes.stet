@@ -7,12 +7,10 @@ import server/private_rows { Private }
 import server/verbs { Verbs }
 import ./access { Viewer }
 import ./booking { Calendar }
-import ./limits { Rule }
+import ./limits { Rule, max_rules }
 import ./rule_requests { RuleJson }
 import ./state { database, State }
 import ./trip_replies { RiskReply, risk_replies }
-
-const max_rules = 20  // on one file
 
 pub fn add_routes(edit router: http.Router<Text>) {
   router.read("GET /clients/:client/rules", list)
