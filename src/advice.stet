@@ -2,12 +2,12 @@
 part longest_stay, earliest_return, earliest_departure, proposals
 
 import ./booking { Calendar, Trip, is_within_limit }
-import ./days { Day, Span, Tally, days_in, is_counted }
+import ./days { Day, Span, Tally, days_before, days_in, is_counted }
 import ./itineraries { Itinerary }
 import ./limits { Purpose, Rule, max_rules }
 import ./periods { longest_period }
 import ./places { Country, TravelDay, Waypoint }
-import ./windows { Window, days_in_window, window_ending }
+import ./windows { Window, days_in_window, days_to_spare, window_ending }
 
 // `leave_by` is the last date on which the client could go straight home from this stop, or none
 // if they can't be there at all.

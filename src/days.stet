@@ -26,6 +26,19 @@ pub spec fn days_in(spans: [Span], from: Int, until: Int) -> Int {
   }
 }
 
+pub spec fn days_before(spans: [Span], day: Int) -> Int { days_in(spans, 0, day) }
+
+pub proof fn days_between(spans: [Span], from: Int, until: Int) {
+  about days_before(spans, from), days_before(spans, until)
+  claim if from <= until {
+    days_before(spans, until) - days_before(spans, from) == days_in(spans, from, until)
+  }
+
+  decreases max(until - from, 0)
+
+  if from < until { days_between(spans, from, until - 1) }
+}
+
 // Running totals of the days in some spans, so that any window is counted in constant time.
 pub type Tally {
   pub readonly spans: ProofOnly<List<Span>>,
@@ -135,6 +148,17 @@ pub proof fn no_days_in(spans: [Span], from: Int, until: Int) {
   decreases max(until - from, 0)
 
   if from < until { no_days_in(spans, from, until - 1) }
+}
+
+pub proof fn days_in_at_most(spans: [Span], within: Span, from: Int, until: Int) {
+  require every day: Int {
+    if is_counted(spans, day) { within.from <= day < within.until }
+  }
+
+  claim days_in(spans, from, until) <= max(min(until, within.until) - max(from, within.from), 0)
+  decreases max(until - from, 0)
+
+  if from < until { days_in_at_most(spans, within, from, until - 1) }
 }
 
 pub proof fn some_day_in(spans: [Span], from: Int, until: Int, day: Int) {

@@ -19,6 +19,13 @@ pub spec fn days_to_spare(rule: Rule, spans: [Span], last: Day) -> Int {
   rule.max_days(last) - days_in_window(rule.period, spans, last)
 }
 
+// It's one of the rule's windows, with these days counted in it.
+pub spec fn Window.is_of(self, rule: Rule, spans: [Span]) -> Bool {
+  @first == rule.period.window_start(@last)
+    and @days == days_in_window(rule.period, spans, @last)
+    and @max_days == rule.max_days(@last)
+}
+
 pub fn window_ending(last: Day, rule: Rule, travel: Tally) -> Window {
   claim result.first == rule.period.window_start(last) and result.last == last
   claim result.days == days_in_window(rule.period, travel.spans, last)
