@@ -55,6 +55,19 @@ pub fn advise(calendar: Calendar, wanted: Trip, outcome: Outcome) -> Advice {
       and fits_after(calendar, wanted, day - wanted.itinerary.start().day())
   }
 
+  // No clear date on which the trip fits is passed over, unless the search may give up before it.
+  claim every delay: Size {
+    if outcome is not :too_late(_)
+        and is_clear(calendar, wanted, delay)
+        and fits_after(calendar, wanted, delay) {
+      if result.earliest_departure is some(day) {
+        day <= wanted.itinerary.start().day() + delay
+      } else {
+        may_give_up_before(calendar, wanted, delay)
+      }
+    }
+  }
+
   taken = outcome.taken(wanted)
   busy = busy_days(calendar, taken)
   budgets = budgets_of(calendar, wanted.purpose, taken)
@@ -74,6 +87,7 @@ pub fn advise(calendar: Calendar, wanted: Trip, outcome: Outcome) -> Advice {
     }
   })
 
+  prove budgets.size <= calendar.rules.size
   delay = if outcome is :too_late(_) { none } else { delay_to_fit(calendar, budgets, wanted) }
   Advice { stays, earliest_departure: delayed(wanted.itinerary.start().day(), delay) }
 }
@@ -82,7 +96,7 @@ fn delayed(day: Day, delay: Int?) -> Day? { day + (try delay) }
 
 // A budget for each rule that applies to a trip with this purpose.
 fn budgets_of(calendar: Calendar, purpose: Purpose, taken: Trip?) -> List<Budget> {
-  claim are_budgets_of(calendar, purpose, result)
+  claim are_budgets_of(calendar, purpose, result) and result.size <= calendar.rules.size
   claim every budget in result {
     budget.used.spans
       == if taken is some(trip) { budget.booked + trip.spans(budget.rule) } else { budget.booked }

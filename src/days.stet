@@ -188,6 +188,16 @@ pub proof fn days_in_both(left: [Span], right: [Span], from: Int, until: Int) {
   if from < until { days_in_both(left, right, from, until - 1) }
 }
 
+// Spans that share no day add up.
+pub proof fn days_in_apart(left: [Span], right: [Span], from: Int, until: Int) {
+  require every day: Int { not (is_counted(left, day) and is_counted(right, day)) }
+  claim days_in(left + right, from, until)
+    == days_in(left, from, until) + days_in(right, from, until)
+  decreases max(until - from, 0)
+
+  if from < until { days_in_apart(left, right, from, until - 1) }
+}
+
 // A span adds just those of its days that weren't counted already.
 pub proof fn days_in_with(spans: [Span], added: Span, from: Int, until: Int) {
   spec low = max(from, added.from)

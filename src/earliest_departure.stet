@@ -29,14 +29,74 @@ fn steps_to_try(trip_days: Int, period_days: Int) -> Int { 2 * trip_days + perio
 const max_steps: Int =
   (max_proposals * max_rules * steps_to_try(days_in_a_year, longest_period)).round_up(1_000_000)
 
+// After this delay the trip is still in the century, shares no date with another, and keeps every
+// rule on steady clocks. These are the delays that should be proposed.
+spec fn is_clear(calendar: Calendar, wanted: Trip, delay: Int) -> Bool {
+  delay >= 1
+    and wanted.itinerary.dates().until + delay <= places.last_day + 1
+    and is_free_after(calendar, wanted, delay)
+    and every (_, rule) in calendar.rules {
+      if rule.applies_to(wanted.purpose) {
+        allows_delay(rule, calendar.spans(rule), steady_spans(rule, wanted.itinerary), delay)
+      }
+    }
+}
+
+spec fn is_free_after(calendar: Calendar, wanted: Trip, delay: Int) -> Bool {
+  dates = wanted.itinerary.dates()
+  every day in dates.from + delay..dates.until + delay { not is_away_on(calendar, none, day) }
+}
+
+// The trip is over a year long, the file is over its quota, or a year's worth of sooner delays are
+// clear.
+spec fn may_give_up_before(calendar: Calendar, wanted: Trip, delay: Int) -> Bool {
+  wanted.itinerary.dates().until - wanted.itinerary.dates().from > 366
+    or calendar.rules.size > 20
+    or any tried: List<Size> {
+      tried.size == 366 and are_clear_before(calendar, wanted, tried, delay)
+    }
+}
+
+spec fn are_clear_before(calendar: Calendar, wanted: Trip, tried: [Size], delay: Int) -> Bool {
+  is_rising(tried) and every each in tried { each < delay and is_clear(calendar, wanted, each) }
+}
+
 fn delay_to_fit(calendar: Calendar, budgets: [Budget], wanted: Trip) -> Int? {
-  claim if result is some(delay) { delay >= 0 and fits_after(calendar, wanted, delay) }
+  proved require are_budgets_of(calendar, wanted.purpose, budgets)
+  proved require budgets.size <= calendar.rules.size
+  claim if result is some(delay) {
+    (delay == 0 or is_clear(calendar, wanted, delay)) and fits_after(calendar, wanted, delay)
+  }
+
+  claim if fits_after(calendar, wanted, 0) { result == 0 }
+  claim every delay: Size {
+    if is_clear(calendar, wanted, delay) and fits_after(calendar, wanted, delay) {
+      if result is some(found) {
+        found <= delay
+      } else {
+        may_give_up_before(calendar, wanted, delay)
+      }
+    }
+  }
 
   if fits_after(calendar, wanted, 0) { return 0 }
 
   hurdles = hurdles_of(budgets, wanted.itinerary)
-  proposals = propose(hurdles, busy_days(calendar, none), wanted.itinerary.dates())
-  first_that_fits(calendar, wanted, hurdles, proposals.first_items(max_proposals))
+  (busy, dates) = (busy_days(calendar, none), wanted.itinerary.dates())
+  proposals = propose(hurdles, busy, dates)
+  prove every delay: Size {
+    is_free_after(calendar, wanted, delay)
+      == (days_in(busy.spans, dates.from + delay, dates.until + delay) == 0)
+  }
+
+  prove every delay: Size { proposals.has(delay) == is_clear(calendar, wanted, delay) }
+
+  tried = proposals.first_items(max_proposals)
+  prove every delay in proposals {
+    tried.has(delay) or (tried.size == 366 and are_clear_before(calendar, wanted, tried, delay))
+  }
+
+  first_that_fits(calendar, wanted, hurdles, tried)
 }
 
 // Whether the trip would be confirmed, if it were asked for with each of its dates that much later.
@@ -52,17 +112,38 @@ fn first_that_fits(
   take hurdles: List<Hurdle>,
   proposals: [Size],
 ) -> Int? {
+  proved require every hurdle in hurdles { hurdle.is_for(calendar, wanted) }
+  proved require is_rising(proposals)
+    and every delay in proposals { is_free_after(calendar, wanted, delay) }
+  claim if result is some(delay) { proposals.has(delay) and fits_after(calendar, wanted, delay) }
+
+  // Only a trip of over a year can run out of steps.
+  spec has_enough_steps = wanted.itinerary.dates().until - wanted.itinerary.dates().from
+      <= days_in_a_year
+    and (old hurdles).size <= max_rules
+    and proposals.size <= max_proposals
+  claim every delay in proposals {
+    if fits_after(calendar, wanted, delay) {
+      if result is some(found) { found <= delay } else { not has_enough_steps }
+    }
+  }
+
   dates = wanted.itinerary.dates()
   var steps = 0
-  for delay in proposals {
+  for done, delay in proposals {
+    invariant every hurdle in hurdles { hurdle.is_for(calendar, wanted) }
+    invariant hurdles.size == (old hurdles).size
+    invariant every at in 0..done { not fits_after(calendar, wanted, proposals[at]) }
+    invariant if has_enough_steps {
+      steps <= done * max_rules * steps_to_try(days_in_a_year, longest_period)
+    }
+
     later = wanted.itinerary.delayed(delay) else continue
     if calendar.trips.any(((_, other)) => other.itinerary.overlaps(later)) { continue }
 
     if hurdles.find_where(hurdle => hurdle.spoils(later, delay)) is some(at) {
-      steps += hurdles[..at + 1].sum(tried => {
-        steps_to_try(dates.until - dates.from, tried.rule.period.longest())
-      })
-
+      proof spoiled_does_not_fit(calendar, wanted, hurdles[at], later, delay)
+      steps += steps_to_try_all(hurdles[..at + 1], dates.until - dates.from)
       if steps > max_steps { break }
 
       // The rule that spoils one proposal may well spoil the next.
@@ -75,9 +156,21 @@ fn first_that_fits(
   none
 }
 
+fn steps_to_try_all(hurdles: [Hurdle], trip_days: Int) -> Int {
+  claim if trip_days <= days_in_a_year {
+    result <= hurdles.size * steps_to_try(days_in_a_year, longest_period)
+  }
+
+  hurdles.sum(hurdle => steps_to_try(trip_days, hurdle.rule.period.longest()))
+}
+
 // Whether the real clocks make the trip break this rule after a proposal. That can only be in a
 // window that holds a day which they add to the steady ones.
 fn Hurdle.spoils(self, later: Itinerary, delay: Int) -> Bool {
+  claim if result {
+    any window in @windows { is_overdrawn(window, @rule.spans(later), 0) }
+  }
+
   spans = @rule.spans(later)
   added = spans.filter(span => {
     not @steady.any(usual => usual.from + delay <= span.from and span.until <= usual.until + delay)
@@ -92,4 +185,47 @@ fn Hurdle.spoils(self, later: Itinerary, delay: Int) -> Bool {
   }
 
   false
+}
+
+spec fn Hurdle.is_for(self, calendar: Calendar, wanted: Trip) -> Bool {
+  @rule.applies_to(wanted.purpose)
+    and (any (_, rule) in calendar.rules { rule == @rule })
+    and @has_windows_of(calendar.spans(@rule))
+}
+
+// The trip shares no date with another, so each day of it that's counted adds to the booked ones.
+proof fn spoiled_does_not_fit(
+  calendar: Calendar,
+  wanted: Trip,
+  hurdle: Hurdle,
+  later: Itinerary,
+  delay: Int,
+) {
+  require hurdle.is_for(calendar, wanted) and is_free_after(calendar, wanted, delay)
+  require wanted.itinerary.delayed(delay) == later
+  require any window in hurdle.windows { is_overdrawn(window, hurdle.rule.spans(later), 0) }
+
+  spec booked = calendar.spans(hurdle.rule)
+  spec added = hurdle.rule.spans(later)
+  claim not fits_after(calendar, wanted, delay)
+
+  prove later.dates().from == wanted.itinerary.dates().from + delay
+  prove later.dates().until == wanted.itinerary.dates().until + delay
+  prove every day: Int {
+    if is_counted(booked, day) { is_away_on(calendar, none, day) }
+  }
+
+  prove every day: Int {
+    if is_counted(added, day) { not is_counted(booked, day) }
+  }
+
+  prove every window in hurdle.windows {
+    days_in_window(hurdle.rule.period, booked + added, window.last)
+      == window.days + days_in_window(hurdle.rule.period, added, window.last)
+  } by {
+    days.days_in_apart(booked, added, window.first, window.last + 1)
+  }
+
+  prove not is_within_limit(hurdle.rule, booked, added)
+  prove Trip { ..wanted, itinerary: later }.spans(hurdle.rule) == added
 }

@@ -50,6 +50,8 @@ pub fn Period.covers_part_of(self, span: Span) -> Bool {
 
 // No window has more days than this.
 pub fn Period.longest(self) -> Int {
+  claim result <= longest_period
+
   match self {
     :days(count) => count
     :months(count) => count * 31

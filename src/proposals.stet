@@ -22,19 +22,53 @@ spec fn allows_delay(rule: Rule, booked: [Span], spans: [Span], delay: Int) -> B
 // steady clocks. `windows` are those that it could put over the limit if it left later, in order.
 data Hurdle { rule: Rule, steady: List<Span>, windows: List<Window> }
 
+spec fn Hurdle.has_windows_of(self, booked: [Span]) -> Bool {
+  every window in @windows { window.is_of(@rule, booked) }
+}
+
 spec fn Hurdle.allows(self, delay: Int) -> Bool {
   every window in @windows { not is_overdrawn(window, @steady, delay) }
 }
 
 // A hurdle for each rule whose countries the trip goes to.
 fn hurdles_of(budgets: [Budget], trip: Itinerary) -> List<Hurdle> {
-  budgets
-    .filter(budget => trip.legs.any(leg => budget.rule.countries.has(leg.arrival.country)))
-    .map(budget => Hurdle.of(budget, trip))
+  claim result.size <= budgets.size
+  claim every hurdle in result {
+    any budget in budgets {
+      hurdle.rule == budget.rule and hurdle.has_windows_of(budget.booked)
+    }
+  }
+
+  claim every delay in 0..delay_limit(trip.dates()) {
+    (every hurdle in result { hurdle.allows(delay) }) == every budget in budgets {
+      allows_delay(budget.rule, budget.booked, steady_spans(budget.rule, trip), delay)
+    }
+  }
+
+  var hurdles = List<Hurdle>()
+  for done, budget in budgets {
+    invariant hurdles.size <= done
+    invariant every delay in 0..delay_limit(trip.dates()) {
+      (every hurdle in hurdles { hurdle.allows(delay) }) == every at in 0..done {
+        allows_delay(
+          budgets[at].rule,
+          budgets[at].booked,
+          steady_spans(budgets[at].rule, trip),
+          delay,
+        )
+      }
+    }
+
+    if trip.legs.any(leg => budget.rule.countries.has(leg.arrival.country)) {
+      hurdles.push(Hurdle.of(budget, trip))
+    }
+  }
+
+  hurdles
 }
 
 fn Hurdle.of(budget: Budget, trip: Itinerary) -> Hurdle {
-  claim result.rule == budget.rule
+  claim result.rule == budget.rule and result.has_windows_of(budget.booked)
   claim every delay in 0..delay_limit(trip.dates()) {
     result.allows(delay)
       == allows_delay(budget.rule, budget.booked, steady_spans(budget.rule, trip), delay)
