@@ -1,5 +1,5 @@
 // What else the limits allow: how long each stay could last, and how soon the client could go.
-part longest_stay, earliest_return, earliest_departure, proposals
+part longest_stay, earliest_return, earliest_departure, proposals, departure_claims
 
 import ./booking { Calendar, Trip, is_within_limit }
 import ./days { Day, Span, Tally, days_before, days_in, is_counted }
@@ -87,7 +87,6 @@ pub fn advise(calendar: Calendar, wanted: Trip, outcome: Outcome) -> Advice {
     }
   })
 
-  prove budgets.size <= calendar.rules.size
   delay = if outcome is :too_late(_) { none } else { delay_to_fit(calendar, budgets, wanted) }
   Advice { stays, earliest_departure: delayed(wanted.itinerary.start().day(), delay) }
 }

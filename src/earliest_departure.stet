@@ -13,6 +13,8 @@
 //
 // So a delay that fits only because of a change of the clocks is never found. The search also gives
 // up after `max_proposals`, or once it has spent `max_steps` on rules that spoil them.
+//
+// departure_claims.stet defines the terms that the claims use, and has their lemmas.
 part of advice
 
 const days_in_a_year = 366
@@ -28,38 +30,6 @@ fn steps_to_try(trip_days: Int, period_days: Int) -> Int { 2 * trip_days + perio
 // 366 * 20 * 4,452 steps. Rounded up, that's 33 million.
 const max_steps: Int =
   (max_proposals * max_rules * steps_to_try(days_in_a_year, longest_period)).round_up(1_000_000)
-
-// After this delay the trip is still in the century, shares no date with another, and keeps every
-// rule on steady clocks. These are the delays that should be proposed.
-spec fn is_clear(calendar: Calendar, wanted: Trip, delay: Int) -> Bool {
-  delay >= 1
-    and wanted.itinerary.dates().until + delay <= places.last_day + 1
-    and is_free_after(calendar, wanted, delay)
-    and every (_, rule) in calendar.rules {
-      if rule.applies_to(wanted.purpose) {
-        allows_delay(rule, calendar.spans(rule), steady_spans(rule, wanted.itinerary), delay)
-      }
-    }
-}
-
-spec fn is_free_after(calendar: Calendar, wanted: Trip, delay: Int) -> Bool {
-  dates = wanted.itinerary.dates()
-  every day in dates.from + delay..dates.until + delay { not is_away_on(calendar, none, day) }
-}
-
-// The trip is over a year long, the file is over its quota, or a year's worth of sooner delays are
-// clear.
-spec fn may_give_up_before(calendar: Calendar, wanted: Trip, delay: Int) -> Bool {
-  wanted.itinerary.dates().until - wanted.itinerary.dates().from > 366
-    or calendar.rules.size > 20
-    or any tried: List<Size> {
-      tried.size == 366 and are_clear_before(calendar, wanted, tried, delay)
-    }
-}
-
-spec fn are_clear_before(calendar: Calendar, wanted: Trip, tried: [Size], delay: Int) -> Bool {
-  is_rising(tried) and every each in tried { each < delay and is_clear(calendar, wanted, each) }
-}
 
 fn delay_to_fit(calendar: Calendar, budgets: [Budget], wanted: Trip) -> Int? {
   proved require are_budgets_of(calendar, wanted.purpose, budgets)
@@ -89,6 +59,7 @@ fn delay_to_fit(calendar: Calendar, budgets: [Budget], wanted: Trip) -> Int? {
       == (days_in(busy.spans, dates.from + delay, dates.until + delay) == 0)
   }
 
+  // No clear delay is skipped, and no other is proposed.
   prove every delay: Size { proposals.has(delay) == is_clear(calendar, wanted, delay) }
 
   tried = proposals.first_items(max_proposals)
@@ -105,7 +76,7 @@ fn fits_after(calendar: Calendar, wanted: Trip, delay: Int) -> Bool {
     and calendar.check(Trip { ..wanted, itinerary: later }).fits()
 }
 
-// Stages 2 and 3.
+// Stages 2 and 3, on proposals that are in order.
 fn first_that_fits(
   calendar: Calendar,
   wanted: Trip,
@@ -118,8 +89,8 @@ fn first_that_fits(
   claim if result is some(delay) { proposals.has(delay) and fits_after(calendar, wanted, delay) }
 
   // Only a trip of over a year can run out of steps.
-  spec has_enough_steps = wanted.itinerary.dates().until - wanted.itinerary.dates().from
-      <= days_in_a_year
+  spec trip_days = wanted.itinerary.dates().until - wanted.itinerary.dates().from
+  spec has_enough_steps = trip_days <= days_in_a_year
     and (old hurdles).size <= max_rules
     and proposals.size <= max_proposals
   claim every delay in proposals {
@@ -185,47 +156,4 @@ fn Hurdle.spoils(self, later: Itinerary, delay: Int) -> Bool {
   }
 
   false
-}
-
-spec fn Hurdle.is_for(self, calendar: Calendar, wanted: Trip) -> Bool {
-  @rule.applies_to(wanted.purpose)
-    and (any (_, rule) in calendar.rules { rule == @rule })
-    and @has_windows_of(calendar.spans(@rule))
-}
-
-// The trip shares no date with another, so each day of it that's counted adds to the booked ones.
-proof fn spoiled_does_not_fit(
-  calendar: Calendar,
-  wanted: Trip,
-  hurdle: Hurdle,
-  later: Itinerary,
-  delay: Int,
-) {
-  require hurdle.is_for(calendar, wanted) and is_free_after(calendar, wanted, delay)
-  require wanted.itinerary.delayed(delay) == later
-  require any window in hurdle.windows { is_overdrawn(window, hurdle.rule.spans(later), 0) }
-
-  spec booked = calendar.spans(hurdle.rule)
-  spec added = hurdle.rule.spans(later)
-  claim not fits_after(calendar, wanted, delay)
-
-  prove later.dates().from == wanted.itinerary.dates().from + delay
-  prove later.dates().until == wanted.itinerary.dates().until + delay
-  prove every day: Int {
-    if is_counted(booked, day) { is_away_on(calendar, none, day) }
-  }
-
-  prove every day: Int {
-    if is_counted(added, day) { not is_counted(booked, day) }
-  }
-
-  prove every window in hurdle.windows {
-    days_in_window(hurdle.rule.period, booked + added, window.last)
-      == window.days + days_in_window(hurdle.rule.period, added, window.last)
-  } by {
-    days.days_in_apart(booked, added, window.first, window.last + 1)
-  }
-
-  prove not is_within_limit(hurdle.rule, booked, added)
-  prove Trip { ..wanted, itinerary: later }.spans(hurdle.rule) == added
 }

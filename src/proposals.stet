@@ -2,33 +2,9 @@
 // delay after which a trip keeps every rule on steady clocks, and shares no date with another.
 part of advice
 
-// The window holds a day of the spans once they're delayed, and can't spare as many as it holds.
-spec fn is_overdrawn(window: Window, spans: [Span], delay: Int) -> Bool {
-  added = days_in(spans, window.first - delay, window.last + 1 - delay)
-  added > 0 and window.days + added > window.max_days
-}
-
-// With the booked days, the delayed spans keep the rule in every window that they touch.
-spec fn allows_delay(rule: Rule, booked: [Span], spans: [Span], delay: Int) -> Bool {
-  every last: Day {
-    added = days_in(spans, rule.period.window_start(last) - delay, last + 1 - delay)
-    if added > 0 {
-      days_in_window(rule.period, booked, last) + added <= rule.max_days(last)
-    }
-  }
-}
-
 // What a trip has to get past under one rule. `steady` has the days of it that the rule counts on
 // steady clocks. `windows` are those that it could put over the limit if it left later, in order.
 data Hurdle { rule: Rule, steady: List<Span>, windows: List<Window> }
-
-spec fn Hurdle.has_windows_of(self, booked: [Span]) -> Bool {
-  every window in @windows { window.is_of(@rule, booked) }
-}
-
-spec fn Hurdle.allows(self, delay: Int) -> Bool {
-  every window in @windows { not is_overdrawn(window, @steady, delay) }
-}
 
 // A hurdle for each rule whose countries the trip goes to.
 fn hurdles_of(budgets: [Budget], trip: Itinerary) -> List<Hurdle> {
@@ -47,7 +23,6 @@ fn hurdles_of(budgets: [Budget], trip: Itinerary) -> List<Hurdle> {
 
   var hurdles = List<Hurdle>()
   for done, budget in budgets {
-    invariant hurdles.size <= done
     invariant every delay in 0..delay_limit(trip.dates()) {
       (every hurdle in hurdles { hurdle.allows(delay) }) == every at in 0..done {
         allows_delay(
@@ -148,7 +123,6 @@ fn propose(hurdles: [Hurdle], busy: Tally, dates: Span) -> List<Size> {
   for delay, until in barred_until {
     invariant soonest >= 1 and every from in 0..delay { barred_until[from] <= soonest }
     invariant soonest == 1 or any from in 0..delay { barred_until[from] == soonest }
-    invariant is_rising(delays) and every each in delays { each < delay }
     invariant every each: Size {
       delays.has(each)
         == (1 <= each < delay
@@ -163,10 +137,6 @@ fn propose(hurdles: [Hurdle], busy: Tally, dates: Span) -> List<Size> {
   }
 
   delays
-}
-
-spec fn is_rising(delays: [Size]) -> Bool {
-  every later in 0..delays.size, sooner in 0..later { delays[sooner] < delays[later] }
 }
 
 spec fn is_barred(barred_until: [Int], delay: Int) -> Bool {
@@ -238,8 +208,7 @@ fn bar_delays_into(
   spare = max(window.days_to_spare(), 0)
   var at = 0
   while at + spare < counted.size {
-    // The delays that are done are those that move one of the first `at` days to the window's
-    // start.
+    // A delay is done if the first day that it moves into the window is one of the first `at`.
     invariant at >= 0 and every delay in 0..barred_until.size {
       is_done = days_before(spans, window.first - delay) < at
       if is_barred(old barred_until, delay) or (is_done and is_overdrawn(window, spans, delay)) {
@@ -272,16 +241,4 @@ fn bar_delays_into(
 
     at += step
   }
-}
-
-proof fn runs_overdraw(spans: [Span], first: Int, last: Int, step: Int, from: Int, until: Int) {
-  require step >= 1
-  require days_before(spans, first + step) == days_before(spans, first) + step
-  require days_before(spans, last + step) == days_before(spans, last) + step
-  require days_before(spans, first) <= days_before(spans, last)
-
-  spec is_over = days_in(spans, from, until) > days_before(spans, last) - days_before(spans, first)
-  spec is_hit = last - first < until - from and from < first + step and last < until
-  claim if is_hit { is_over }
-  claim if is_over and 0 <= days_before(spans, from) - days_before(spans, first) < step { is_hit }
 }

@@ -9,8 +9,6 @@ pub fn Itinerary.on_steady_clocks(self) -> Itinerary {
 
   var legs = copy @legs
   for at in 1..legs.size {
-    invariant @has_dates_and_stops_of(legs)
-
     landed = legs[at - 1].arrival.at
     legs[at - 1].arrival = legs[at - 1].arrival.on_clocks_of(landed)
     legs[at].departure = legs[at].departure.on_clocks_of(landed)
@@ -26,8 +24,6 @@ pub fn Itinerary.with_steady_passages(self) -> Itinerary {
 
   var legs = copy @legs
   for at in 1..legs.size {
-    invariant @has_dates_and_stops_of(legs)
-
     (leaves, lands) = (@legs[at - 1].departure, @legs[at].arrival)
     before = lands.on_clocks_of(leaves.at).at - leaves.at
     after = lands.at - leaves.on_clocks_of(lands.at).at
