@@ -1,4 +1,4 @@
-// The stored data, and the rules that every change to it follows.
+// The stored data, and the checks that every change to it has to pass.
 import server/private_rows { Private, Reader }
 import server/saved_state { Tx }
 import server/store
@@ -88,84 +88,116 @@ pub fn State.remove_client(edit self, client: Str) {
 pub State is saved_state.Stored {
   keeps_members = true
 
+  // The store runs these checks on every change, and gives the function its name. A client's own
+  // rules are in a table. The one check that isn't proved of every route is the `guard_rule`.
   fn rules(before: State, after: State, edit tx: Tx) {
-    State { clients, people, limits, trips } = after
+    State { clients: _, people: _, limits: _, trips: _ } = after  // A new table needs rules here.
 
-    is_filed = clients.all_changes(before.clients, (id, _, row) => row is none or row?.owner == id)
-      and trips.all_changes(before.trips, ((id, _), _, row) => row is none or row?.owner == id)
-      and limits.all_changes(before.limits, ((id, _), _, row) => row is none or row?.owner == id)
-    kept_is_filed = tx.keeps_rule("a row belongs to the file that it's in", is_filed)
-    proved require kept_is_filed
+    rows_are_filed =
+      tx.keeps_rule("a row belongs to the file that it's in", rows_are_in_own_file(before, after))
+    proved require rows_are_filed
 
-    by_adviser = clients.all_changes(before.clients, (id, was, _) => {
-      was is none or before.role(id, tx.user_id) == :adviser
-    })
+    file_is_protected =
+      tx.keeps_rule("only the adviser changes a file", only_adviser_changes_file(before, after, tx))
+    proved require file_is_protected
 
-    kept_by_adviser = tx.keeps_rule("only the adviser changes a file", by_adviser)
-    proved require kept_by_adviser
+    rules_are_protected =
+      tx.keeps_rule("only the adviser sets limits", only_adviser_changes_rules(before, after, tx))
+    proved require rules_are_protected
 
-    set_by_adviser = limits.all_changes(before.limits, ((client, _), _, _) => {
-      before.role(client, tx.user_id) == :adviser
-    })
-
-    kept_set_by_adviser = tx.keeps_rule("only the adviser sets limits", set_by_adviser)
-    proved require kept_set_by_adviser
-
-    by_insider = trips.all_changes(before.trips, ((client, _), _, _) => {
-      before.role(client, tx.user_id) is not none
-    })
-
-    kept_by_insider = tx.keeps_rule("only the people on a file change its trips", by_insider)
-    proved require kept_by_insider
-
-    past_is_kept = trips.all_changes(before.trips, ((client, _), was, row) => {
-      if before.role(client, tx.user_id) == :adviser { return true }
-
-      reader = private_rows.read_as(client)
-      saved = was?.read(reader) else return was is none
-      changed = row?.read(reader) else return saved.itinerary.past_is_kept_by([], tx.now)
-      saved.itinerary.past_is_kept_by(changed.itinerary.legs, tx.now)
-    })
-
-    kept_past_is_kept =
-      tx.keeps_rule("only the adviser changes the past of a trip that has begun", past_is_kept)
-    proved require kept_past_is_kept
-
-    purpose_is_kept = trips.all_changes(before.trips, ((client, _), was, row) => {
-      if before.role(client, tx.user_id) == :adviser { return true }
-
-      reader = private_rows.read_as(client)
-      saved = was?.read(reader) else return was is none
-      changed = row?.read(reader) else return row is none
-      changed.purpose == saved.purpose
-        or not saved.has_fixed_purpose(before.rules_of(reader), tx.now)
-    })
-
-    kept_purpose_is_kept = tx.keeps_rule(
-      "only the adviser takes a begun trip's days out of a count by changing its purpose",
-      purpose_is_kept,
+    trips_are_protected = tx.keeps_rule(
+      "only the people on a file change its trips",
+      only_insiders_change_trips(before, after, tx),
     )
-    proved require kept_purpose_is_kept
+    proved require trips_are_protected
 
-    all_fit = trips.all_changes(before.trips, ((client, id), was, row) => {
-      reader = private_rows.read_as(client)
-      trip = row?.read(reader) else return row is none
-      is_adviser = before.role(client, tx.user_id) == :adviser
-      after.calendar(reader, without: id).admits(trip, was?.read(reader), is_adviser)
-    })
+    past_is_protected = tx.keeps_rule(
+      "only the adviser changes the past of a trip that has begun",
+      only_adviser_changes_past(before, after, tx),
+    )
+    proved require past_is_protected
+
+    purpose_is_protected = tx.keeps_rule(
+      "only the adviser takes a begun trip's days out of a count by changing its purpose",
+      only_adviser_changes_fixed_purpose(before, after, tx),
+    )
+    proved require purpose_is_protected
 
     tx.guard_rule(
       "no day is added over a limit, unless the adviser overrides it and names each trip at risk",
-      all_fit,
+      changed_trips_are_admitted(before, after, tx),
     )
 
-    is_admitted = people.all_changes(before.people, ((client, member), _, role) => {
-      is_opening_or_leaving =
-        member == tx.user_id and (role is none or not before.clients.has(client))
-      is_opening_or_leaving or before.role(client, tx.user_id) == :adviser
-    })
-
-    kept_is_admitted = tx.keeps_rule("only the adviser chooses who is on a file", is_admitted)
-    proved require kept_is_admitted
+    people_are_protected = tx.keeps_rule(
+      "only the adviser chooses who is on a file",
+      only_adviser_chooses_people(before, after, tx),
+    )
+    proved require people_are_protected
   }
+}
+
+fn rows_are_in_own_file(before: State, after: State) -> Bool {
+  after.clients.all_changes(before.clients, (id, _, row) => row is none or row?.owner == id)
+    and after.trips.all_changes(before.trips, ((id, _), _, row) => row is none or row?.owner == id)
+    and after.limits.all_changes(
+      before.limits,
+      ((id, _), _, row) => row is none or row?.owner == id,
+    )
+}
+
+fn only_adviser_changes_file(before: State, after: State, tx: Tx) -> Bool {
+  after.clients.all_changes(before.clients, (id, was, _) => {
+    was is none or before.role(id, tx.user_id) == :adviser
+  })
+}
+
+fn only_adviser_changes_rules(before: State, after: State, tx: Tx) -> Bool {
+  after.limits.all_changes(before.limits, ((client, _), _, _) => {
+    before.role(client, tx.user_id) == :adviser
+  })
+}
+
+fn only_insiders_change_trips(before: State, after: State, tx: Tx) -> Bool {
+  after.trips.all_changes(before.trips, ((client, _), _, _) => {
+    before.role(client, tx.user_id) is not none
+  })
+}
+
+fn only_adviser_changes_past(before: State, after: State, tx: Tx) -> Bool {
+  after.trips.all_changes(before.trips, ((client, _), was, row) => {
+    if before.role(client, tx.user_id) == :adviser { return true }
+
+    reader = private_rows.read_as(client)
+    saved = was?.read(reader) else return was is none
+    changed = row?.read(reader) else return saved.itinerary.past_is_kept_by([], tx.now)
+    saved.itinerary.past_is_kept_by(changed.itinerary.legs, tx.now)
+  })
+}
+
+fn only_adviser_changes_fixed_purpose(before: State, after: State, tx: Tx) -> Bool {
+  after.trips.all_changes(before.trips, ((client, _), was, row) => {
+    if before.role(client, tx.user_id) == :adviser { return true }
+
+    reader = private_rows.read_as(client)
+    saved = was?.read(reader) else return was is none
+    changed = row?.read(reader) else return row is none
+    changed.purpose == saved.purpose or not saved.has_fixed_purpose(before.rules_of(reader), tx.now)
+  })
+}
+
+fn changed_trips_are_admitted(before: State, after: State, tx: Tx) -> Bool {
+  after.trips.all_changes(before.trips, ((client, id), was, row) => {
+    reader = private_rows.read_as(client)
+    trip = row?.read(reader) else return row is none
+    is_adviser = before.role(client, tx.user_id) == :adviser
+    after.calendar(reader, without: id).admits(trip, was?.read(reader), is_adviser)
+  })
+}
+
+fn only_adviser_chooses_people(before: State, after: State, tx: Tx) -> Bool {
+  after.people.all_changes(before.people, ((client, member), _, role) => {
+    is_opening_or_leaving =
+      member == tx.user_id and (role is none or not before.clients.has(client))
+    is_opening_or_leaving or before.role(client, tx.user_id) == :adviser
+  })
 }
