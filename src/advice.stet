@@ -16,8 +16,11 @@ pub data StayAdvice { country: Country, arrives: Day, leave_by: Day?, earliest_r
 // `earliest_departure` is the first date, from the one asked for, on which the whole trip fits.
 pub data Advice { stays: List<StayAdvice>, earliest_departure: Day? }
 
-// A rule, and the days that it counts already. It can't run out if it allows all of every window.
-data Budget { rule: Rule, booked: List<Span>, used: Tally, can_run_out: Bool }
+// A rule, and the days that it counts already. `booked` has those of the other trips, which a
+// longest stay or a departure has to fit beside. `with_taken` adds those of the trip that the
+// client goes on, which a return comes after. A rule can't run out if it allows all of every
+// window.
+data Budget { rule: Rule, booked: List<Span>, with_taken: Tally, can_run_out: Bool }
 
 // What came of the request for a trip. It's `too_late` if that was to change a trip that has begun,
 // and doesn't fit. The client is then on the version that's given, and can't leave on another date.
@@ -97,14 +100,19 @@ fn delayed(day: Day, delay: Int?) -> Day? { day + (try delay) }
 fn budgets_of(calendar: Calendar, purpose: Purpose, taken: Trip?) -> List<Budget> {
   claim are_budgets_of(calendar, purpose, result) and result.size <= calendar.rules.size
   claim every budget in result {
-    budget.used.spans
+    budget.with_taken.spans
       == if taken is some(trip) { budget.booked + trip.spans(budget.rule) } else { budget.booked }
   }
 
   budgets = calendar.rules.filter(((_, rule)) => rule.applies_to(purpose)).map(((_, rule)) => {
     booked = calendar.spans(rule)
-    used = if taken is some(trip) { Tally.of(booked + trip.spans(rule)) } else { Tally.of(booked) }
-    Budget { rule, booked, used, can_run_out: rule.can_run_out() }
+    with_taken = if taken is some(trip) {
+      Tally.of(booked + trip.spans(rule))
+    } else {
+      Tally.of(booked)
+    }
+
+    Budget { rule, booked, with_taken, can_run_out: rule.can_run_out() }
   })
 
   budgets.sorted_by(budget => budget.rule.period.longest())  // Short periods are cheaper to search.

@@ -12,7 +12,7 @@ pub data Trip {
   accepted_risks: List<Text> = [],  // The trips that it put at risk, which the adviser named.
 }
 
-// The days of this trip that a rule counts.
+// The days of this trip that a rule counts. There are none if the rule is for the other purpose.
 pub fn Trip.spans(self, rule: Rule) -> List<Span> {
   claim if rule.purpose is none { result == rule.spans(@itinerary) }
 

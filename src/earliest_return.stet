@@ -100,7 +100,9 @@ spec fn is_away_on(calendar: Calendar, taken: Trip?, day: Int) -> Bool {
 
 spec fn is_open(budgets: [Budget], busy: [Span], country: Country, day: Day) -> Bool {
   not is_counted(busy, day) and every budget in budgets {
-    if budget.rule.countries.has(country) { has_day_to_spare(budget.rule, budget.used.spans, day) }
+    if budget.rule.countries.has(country) {
+      has_day_to_spare(budget.rule, budget.with_taken.spans, day)
+    }
   }
 }
 
@@ -153,14 +155,14 @@ fn skip_full_days(budgets: [Budget], country: Country, from: TravelDay) -> Day {
 
 // The last day of the latest window that holds `day`, and has none to spare.
 fn Budget.last_full_window(self, day: TravelDay) -> Day? {
-  claim if result is none { has_day_to_spare(@rule, @used.spans, day) }
+  claim if result is none { has_day_to_spare(@rule, @with_taken.spans, day) }
   claim if result is some(last) {
     day <= last < day + @rule.period.longest()
-      and every later in day..last + 1 { not has_day_to_spare(@rule, @used.spans, later) }
+      and every later in day..last + 1 { not has_day_to_spare(@rule, @with_taken.spans, later) }
   }
 
   for last in reverse day..day + @rule.period.longest() {
-    window = window_ending(last, @rule, @used)
+    window = window_ending(last, @rule, @with_taken)
     if window.first <= day and window.days >= window.max_days { return last }
   }
 

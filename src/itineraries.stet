@@ -5,7 +5,8 @@ import server/store
 import ./days { Day, Span }
 import ./places { Country, TravelDay, Waypoint }
 
-// `is_transit` marks the stop after this leg as only a connection. See `Itinerary.connects_at`.
+// `is_transit` is the caller's mark on the stop after this leg. `Itinerary.connects_at` says when
+// that makes it a connection, and each rule says whether that's short enough to be let off.
 pub data Leg { departure: Waypoint, arrival: Waypoint, is_transit: Bool = false }
 
 // A leg that goes west may land on an earlier date than it leaves.

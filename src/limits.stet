@@ -169,11 +169,12 @@ fn Rule.span(self, trip: Itinerary, visit: Visit) -> Span? {
     }
   }
 
-  is_transit = connection is some(length) and length < 1h * @transit_hours
-  if is_transit and not @counts_transit { none } else { counted }
+  is_short_connection = connection is some(length) and length < 1h * @transit_hours
+  if is_short_connection and not @counts_transit { none } else { counted }
 }
 
-// The days of a trip's legs that this rule counts, if it applies to that trip.
+// The days of some legs that this rule would count. It ignores the rule's purpose, so for a trip's
+// days, call `Trip.spans`.
 pub fn Rule.spans(self, itinerary: Itinerary) -> List<Span> {
   claim every day: Int {
     is_counted(result, day)

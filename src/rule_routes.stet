@@ -41,7 +41,7 @@ fn create(caller: SignedIn<Text>, request: Request, client: Str, entered: RuleJs
   database.write(request, caller, (state, tx) => {
     viewer = access.writer_for(state, tx, client)
     viewer.require_adviser()
-    if state.limits.count_under(client) >= max_rules {
+    if state.client_rules.count_under(client) >= max_rules {
       fail error.conflict("a file has at most {max_rules} rules", code: "over_quota")
     }
 
@@ -60,7 +60,7 @@ fn change(
   database.write(request, caller, (state, tx) => {
     viewer = access.writer_for(state, tx, client)
     viewer.require_adviser()
-    if not state.limits.has((client, id)) { fail error.not_found() }
+    if not state.client_rules.has((client, id)) { fail error.not_found() }
 
     http.json_of(200, save(edit state, viewer, id, rule))
   })
@@ -76,7 +76,7 @@ fn save(edit state: State, viewer: Viewer, id: Str, rule: Rule) -> SavedReply {
     )
   }
 
-  state.limits.put((viewer.client_id(), id), Private(viewer.client_id(), rule))
+  state.client_rules.put((viewer.client_id(), id), Private(viewer.client_id(), rule))
   calendar = Calendar { ..viewer.calendar(state), rules: [(id, rule)] }
   SavedReply { id, rule: Flat(RuleJson.of(rule)), trips_at_risk: risk_replies(calendar.review()) }
 }
@@ -84,9 +84,9 @@ fn save(edit state: State, viewer: Viewer, id: Str, rule: Rule) -> SavedReply {
 fn delete(caller: SignedIn<Text>, request: Request, client: Str, id: Str) -> Response {
   database.write(request, caller, (state, tx) => {
     access.writer_for(state, tx, client).require_adviser()
-    if not state.limits.has((client, id)) { fail error.not_found() }
+    if not state.client_rules.has((client, id)) { fail error.not_found() }
 
-    state.limits.remove((client, id))
+    state.client_rules.remove((client, id))
     http.empty(204)
   })
 }

@@ -28,11 +28,11 @@ pub PeopleIndexes is store.Indexes<(Text, Text), Role> {
 pub type State {
   pub clients: store.Table<Text, Private<Client>> = store.Table(),
   pub people: store.Table<(Text, Text), Role, store.InMemory, PeopleIndexes> = store.Table(),
-  pub limits: store.Table<(Text, Text), Private<Rule>> = store.Table(),
+  pub client_rules: store.Table<(Text, Text), Private<Rule>> = store.Table(),
   pub trips: store.Table<(Text, Text), Private<Trip>> = store.Table(),
 }
 
-pub State is store.Tables
+pub State is store.Tables { client_rules as "limits" }
 
 pub const database = saved_state.Database<State>.new()
 
@@ -45,14 +45,14 @@ pub fn open<T: Copy>(row: Private<T>, reader: Reader) -> T {
 // Each of a client's rules with its id, oldest first.
 pub fn State.rules_of(self, reader: Reader) -> List<(Text, Rule)> {
   claim every id: Text {
-    if @limits.row((reader.owner, id)) is some(row) {
+    if @client_rules.row((reader.owner, id)) is some(row) {
       any (listed, rule) in result { listed == id and row.read(reader) == rule }
     }
   }
 
-  claim every (id, rule) in result { @limits.row((reader.owner, id))?.read(reader) == rule }
+  claim every (id, rule) in result { @client_rules.row((reader.owner, id))?.read(reader) == rule }
 
-  @limits.all().under(reader.owner).to_list().map((((_, id), row)) => (id, open(row, reader)))
+  @client_rules.all().under(reader.owner).to_list().map((((_, id), row)) => (id, open(row, reader)))
 }
 
 // A client's rules and trips. `without` is the id of a trip to leave out.
@@ -78,10 +78,11 @@ pub fn State.calendar(self, reader: Reader, without: Str? = none) -> Calendar {
 }
 
 pub fn State.remove_client(edit self, client: Str) {
-  State { clients: _, people: _, limits: _, trips: _ } = self  // A new table has to be listed here.
+  // A new table has to be listed here.
+  State { clients: _, people: _, client_rules: _, trips: _ } = self
   @clients.remove(client)
   _ = @people.remove_range(:under(client))
-  _ = @limits.remove_range(:under(client))
+  _ = @client_rules.remove_range(:under(client))
   _ = @trips.remove_range(:under(client))
 }
 
@@ -89,9 +90,11 @@ pub State is saved_state.Stored {
   keeps_members = true
 
   // The store runs these checks on every change, and gives the function its name. A client's own
-  // rules are in a table. The one check that isn't proved of every route is the `guard_rule`.
+  // rules are in `client_rules`. The one check that isn't proved of every route is the
+  // `guard_rule`.
   fn rules(before: State, after: State, edit tx: Tx) {
-    State { clients: _, people: _, limits: _, trips: _ } = after  // A new table needs rules here.
+    // A new table needs checks here.
+    State { clients: _, people: _, client_rules: _, trips: _ } = after
 
     rows_are_filed =
       tx.keeps_rule("a row belongs to the file that it's in", rows_are_in_own_file(before, after))
@@ -139,8 +142,8 @@ pub State is saved_state.Stored {
 fn rows_are_in_own_file(before: State, after: State) -> Bool {
   after.clients.all_changes(before.clients, (id, _, row) => row is none or row?.owner == id)
     and after.trips.all_changes(before.trips, ((id, _), _, row) => row is none or row?.owner == id)
-    and after.limits.all_changes(
-      before.limits,
+    and after.client_rules.all_changes(
+      before.client_rules,
       ((id, _), _, row) => row is none or row?.owner == id,
     )
 }
@@ -152,7 +155,7 @@ fn only_adviser_changes_file(before: State, after: State, tx: Tx) -> Bool {
 }
 
 fn only_adviser_changes_rules(before: State, after: State, tx: Tx) -> Bool {
-  after.limits.all_changes(before.limits, ((client, _), _, _) => {
+  after.client_rules.all_changes(before.client_rules, ((client, _), _, _) => {
     before.role(client, tx.user_id) == :adviser
   })
 }

@@ -1,4 +1,4 @@
-// These break each rule in `State.rules` on purpose, which the routes never do.
+// These break each of the store's checks in `State.rules` on purpose, which the routes never do.
 import ./itineraries { Itinerary }
 import ./samples { europe, round_trip, trip_of, trip_to, work_in_europe }
 
@@ -8,7 +8,7 @@ fn anns_file() -> State {
   state.clients.put("ann", client_row("ann"))
   state.people.put(("ann", "ada"), :adviser)
   state.people.put(("ann", "sam"), :spouse)
-  state.limits.put(("ann", "europe"), Private("ann", europe(10)))
+  state.client_rules.put(("ann", "europe"), Private("ann", europe(10)))
   state
 }
 
@@ -30,7 +30,10 @@ fn is_allowed_at(now: Moment, before: State, member: Str, make_edit: fn(edit Sta
 test "a row belongs to the file that it's in" {
   expect is_allowed("ada", state => state.clients.put("bo", client_row("bo")))
   expect not is_allowed("ada", state => state.clients.put("bo", client_row("ann")))
-  expect not is_allowed("ada", state => state.limits.put(("ann", "new"), Private("bo", europe())))
+  expect not is_allowed(
+    "ada",
+    state => state.client_rules.put(("ann", "new"), Private("bo", europe())),
+  )
 }
 
 test "only the adviser changes a file" {
@@ -46,15 +49,16 @@ test "only the adviser chooses who is on a file" {
 }
 
 test "only the adviser sets limits" {
-  expect is_allowed("ada", state => state.limits.remove(("ann", "europe")))
-  expect not is_allowed("sam", state => state.limits.remove(("ann", "europe")))
+  expect is_allowed("ada", state => state.client_rules.remove(("ann", "europe")))
+  expect not is_allowed("sam", state => state.client_rules.remove(("ann", "europe")))
 }
 
 test "removing a client leaves none of their rows" {
   var state = anns_file()
   book_until(edit state, "2027-06-10")
   state.remove_client("ann")
-  expect state.trips.size() + state.clients.size() + state.people.size() + state.limits.size() == 0
+  expect state.trips.size() + state.clients.size() + state.people.size() + state.client_rules.size()
+    == 0
 }
 
 fn book_until(edit state: State, last: Str, is_overridden: Bool = false) {
@@ -131,7 +135,7 @@ test "a trip that's over a limit may be changed, but no day may be added to it" 
 
 test "a change of purpose may add no day over a limit" {
   var file = anns_file()
-  file.limits.put(("ann", "europe"), Private("ann", work_in_europe()))
+  file.client_rules.put(("ann", "europe"), Private("ann", work_in_europe()))
   (last, fits) = each(("2027-06-10", true), ("2027-06-11", false))
   file.trips.put(("ann", "june"), Private("ann", trip_to("FR", "2027-06-01", last, :family)))
 
@@ -174,7 +178,7 @@ test "only the adviser takes a begun trip's days out of a count by changing its 
     (begins - 1ms, "sam", work_in_europe(), true),
     (begins, "sam", europe(10), true),
   )
-  file.limits.put(("ann", "europe"), Private("ann", rule))
+  file.client_rules.put(("ann", "europe"), Private("ann", rule))
   expect is_allowed_at(now, file, member, state => state.trips.put(("ann", "june"), for_family))
     == may_change
 }
