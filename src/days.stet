@@ -142,14 +142,6 @@ pub spec fn are_runs_of(runs: [Span], spans: [Span], from: Int, until: Int) -> B
     and every at in 1..runs.size { runs[at - 1].until < runs[at].from }
 }
 
-pub proof fn no_days_in(spans: [Span], from: Int, until: Int) {
-  require every day in from..until { not is_counted(spans, day) }
-  claim days_in(spans, from, until) == 0
-  decreases max(until - from, 0)
-
-  if from < until { no_days_in(spans, from, until - 1) }
-}
-
 pub proof fn days_in_at_most(spans: [Span], within: Span, from: Int, until: Int) {
   require every day: Int {
     if is_counted(spans, day) { within.from <= day < within.until }
@@ -178,14 +170,6 @@ pub proof fn no_more_days_in(some_spans: [Span], all_spans: [Span], from: Int, u
   decreases max(until - from, 0)
 
   if from < until { no_more_days_in(some_spans, all_spans, from, until - 1) }
-}
-
-pub proof fn days_in_both(left: [Span], right: [Span], from: Int, until: Int) {
-  claim days_in(left + right, from, until)
-    <= days_in(left, from, until) + days_in(right, from, until)
-  decreases max(until - from, 0)
-
-  if from < until { days_in_both(left, right, from, until - 1) }
 }
 
 // Spans that share no day add up.

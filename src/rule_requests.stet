@@ -1,6 +1,7 @@
 // A rule as the adviser enters it, and as it's listed.
 import error
 import json { Json }
+import ./bad_fields { invalid }
 import ./limits {
   Bound, Counting, Countries, MaxDays, MinDays, Purpose, Rule, RuleName, TransitHours,
 }
@@ -68,8 +69,4 @@ fn RuleJson.bound(self) -> Bound {
   }
 
   :minimum(days_outside)
-}
-
-fn invalid(field: Str, take reason: error.Sentence) -> error.Error {
-  error.with_field(error.bad_request(reason), field)
 }

@@ -2,6 +2,7 @@
 import error
 import json { Json }
 import zone { LocalTime }
+import ./bad_fields { invalid }
 import ./booking { Trip }
 import ./itineraries { Itinerary, Leg }
 import ./limits { Purpose }
@@ -92,8 +93,4 @@ fn WaypointJson.resolve(self, field: Str) -> Waypoint {
       :out_of_range => invalid("{field}.time", "must be in the years 2000 to 2099")
     }
   }
-}
-
-fn invalid(field: Str, take reason: error.Sentence) -> error.Error {
-  error.with_field(error.bad_request(reason), field)
 }
