@@ -1,36 +1,113 @@
 # Days Allowed in Each Country
 
-An HTTP service that books an expatriate's trips against rolling limits on the days spent in each
-country. SPEC.md is the brief.
+Someone who lives abroad may be allowed only so many days in other countries, such as 90 in any 180
+in Europe. This HTTP service keeps their trips, and checks each new one against all of their limits.
+It confirms a trip that fits and refuses one that doesn't, even if the limit would only be broken on
+a later trip. It also says how long they could stay, and how soon they could go back.
 
-    stet build && tmp/main
+Each traveler has a *file*, which three kinds of people use:
+- **The adviser** opens the file, enters its rules and puts people on it. Only the adviser can let a
+  trip break a limit, or correct travel that has already happened.
+- **The client** is the traveler. They check, book, change and cancel their trips, and see how many
+  days they have left.
+- **An assistant,** or a spouse, does the same on the client's behalf.
 
-It listens on `HOST` and `PORT` (127.0.0.1:8080), and keeps its data in the folder `DATA` (data). It
-upgrades data from before minimums, so going back to such a release needs a backup. A release from
-before rules had a purpose won't start once a rule has been given one.
+## Book a trip
+Start the server with `stet build && tmp/main`. Then run this in another shell, with curl and Python
+installed. Ada is the adviser, Ann is her client in the Emirates, and Sam is Ann's assistant.
 
-## Try it
 ```sh
-post() { curl -s "127.0.0.1:8080$1" ${TOKEN:+--oauth2-bearer "$TOKEN"} --json "$2"; }
+send() { curl -s -X "$2" "127.0.0.1:8080$3" ${1:+--oauth2-bearer "$1"} --json "$4"; }
 field() { python3 -c "import json, sys; print(json.load(sys.stdin)['$1'])"; }
 
-TOKEN=$(post /join '{"name": "ada", "password": "a long password"}' | field token)
-CLIENT=$(post /clients '{"name": "Ann", "home": "AE"}' | field id)
+ADA=$(send "" POST /join '{"name": "ada", "password": "a long password"}' | field token)
+SAM=$(send "" POST /join '{"name": "sam", "password": "another password"}')
 
-post /clients/$CLIENT/rules '{"name": "90 in 180", "countries": ["FR", "DE", "IT"],
-  "max_days": 90, "period": {"days": 180}, "counts": "partial_days", "counts_transit": false}'
+# Ada opens Ann's file, puts Sam on it, and allows 90 days in any 180.
+FILE=/clients/$(send "$ADA" POST /clients '{"name": "Ann", "home": "AE"}' | field id)
+send "$ADA" PUT "$FILE/people/$(echo "$SAM" | field id)" '{"role": "assistant"}' > /dev/null
+send "$ADA" POST "$FILE/rules" '{"name": "90 in 180", "countries": ["FR", "DE", "IT"],
+  "max_days": 90, "period": {"days": 180}, "counts": "partial_days", "counts_transit": false
+}' > /dev/null
 
-post /clients/$CLIENT/trips '{"purpose": "family", "legs": [
-  {"departure": {"country": "AE", "time": "2027-06-01T08:00"},
-   "arrival":   {"country": "FR", "time": "2027-06-01T13:00"}},
-  {"departure": {"country": "FR", "time": "2027-08-29T10:00"},
-   "arrival":   {"country": "AE", "time": "2027-08-29T19:00"}}]}'
+# Sam books June and July in France.
+send "$(echo "$SAM" | field token)" POST "$FILE/trips" '{"purpose": "family", "legs": [
+  {"departure": {"country": "AE", "time": "2029-06-01T08:00"},
+   "arrival":   {"country": "FR", "time": "2029-06-01T13:00"}},
+  {"departure": {"country": "FR", "time": "2029-07-31T10:00"},
+   "arrival":   {"country": "AE", "time": "2029-07-31T19:00"}}]}'
 ```
-The trip is confirmed. Its longest stay is 90 days, and the earliest return is 2027-11-28.
 
-## Routes
-Whoever opens a client's file is its adviser. Anyone who isn't on the file gets 404. A write that
-repeats an `Idempotency-Key` header isn't done twice.
+This is the answer, with its ids left out:
+
+```json
+{"id": "…", "fits": true, "overlaps": [],
+ "fullest_windows": [{"rule": "…", "name": "90 in 180", "from": "2029-06-01",
+                      "through": "2029-11-27", "days": 61, "max_days": 90}],
+ "trips_at_risk": [],
+ "stays": [{"country": "FR", "arrives": "2029-06-01", "longest_stay_days": 90,
+            "leave_by": "2029-08-29", "earliest_return": "2029-08-01"}],
+ "earliest_departure": "2029-06-01"}
+```
+
+The trip fits, so it's booked. A *window* is one stretch of dates that a rule limits, and the
+fullest one has 61 of its 90 days used. Ann could stay until August 29, or go back as soon as August
+1.
+
+## What's proved, and what's tested
+The compiler proves these for every input. The reference below explains their terms.
+- **Counting.** A rule counts exactly the days that its definition gives, and none twice. It drops
+  no stop but a short connection that it lets off, which is never a visit from home and straight
+  back. A minimum loses exactly the dates of each passage. A rule for one purpose counts trips for
+  it as usual, and never counts, refuses or names a trip with the other. Reading a file gives all of
+  its rules and trips, and none of another's.
+- **The count** has each rule's window, runs and days left, from the same days that a check goes by.
+- **Limits.** A trip fits exactly when it overlaps no other, and no window that it touches is over a
+  limit. A check names every trip that it would put over on one of that trip's own days, and only
+  trips that would be over. Saving a rule or listing the trips misses none that's over on one of its
+  days.
+- **Booking.** A trip is saved only if it fits, is a change that needs no override, or is overridden
+  by the adviser. An override has to list every trip at risk, and can't allow an overlap. What's
+  saved has the legs and purpose that were checked, and no other trip is touched.
+- **Changes.** A change needs no override exactly when the reference says so, and then puts no
+  window over, or further over. One that adds no day and overlaps nothing is saved, unless the
+  request gets an error, such as for a quota.
+- **The longest stay** ends on the last date that the stop's own rules and the next trip allow, and
+  every earlier date would do too. It takes a connection as a stay. A booking until then can still
+  be refused, as when an earlier stop is over a limit of its own.
+- **The earliest return** is the first date with no trip on it and a day to spare. After a refused
+  change to a begun trip, it follows that trip and counts it as saved.
+- **The earliest departure** passes over no *clear* date on which the trip fits. On a clear date the
+  trip shares no date with another, and would keep every rule if no clocks changed during it. The
+  search gives up before such a date only if 366 sooner ones were clear, or the trip is over a year
+  long. No date is given for a change to a begun trip that doesn't fit.
+- **Who may do what.** On every route, only people on a file change its trips. Only the adviser
+  changes its rules, adds people, changes where the client has been on a begun trip, or takes that
+  trip's days out of a count by changing its purpose. A change is found to leave the past alone
+  exactly when the departures and arrivals that have happened stay the same.
+- **Privacy.** A client's name, rules and trips are read only for someone on the file, or by the
+  store's checks. An outsider who tries to read a file gets the same refusal whatever is stored.
+  That trusts sign-in and each route to pass on its caller, and says nothing of timing.
+
+Two things are checked on every call. An earliest departure has to pass a booking's check, and the
+store checks each saved trip again for an overlap or a missing override.
+
+The proofs are about requests that finish, and trust the store to keep its rows. The rest is only
+tested:
+- Examples and drawn requests test how a request is read, including its local times and bare dates.
+  They also test the quotas, the other routes, and that an outsider's writes reveal nothing.
+- A slow, plain model (src/model.tests) checks the replies to drawn requests. That covers what a
+  route hands to the proved code and does with its answer, such as when a trip is marked as
+  `overridden`.
+- It also checks the dates of a window of months or a fixed year, `days_outside`, the local date on
+  which the next trip leaves, and how a trip is timed if no clocks change.
+- Scripts test that the built server decides the largest trips on the largest files in time.
+- Simulations test races, crashes and retries.
+
+## Reference
+The server listens on `HOST` and `PORT` (127.0.0.1:8080), and keeps its data in the folder `DATA`
+(data). Anyone who isn't on a file gets 404 for it. A write that repeats an `Idempotency-Key` header
+isn't done twice. NOTES.md has the finer rules.
 
 | Route | Who | For |
 |-|-|-|
@@ -44,7 +121,8 @@ repeats an `Idempotency-Key` header isn't done twice.
 | `POST …/checks` | on the file | The decision on a trip, with nothing booked |
 | `GET …/days?on=DATE` | on the file | The count under each rule, on a date in 2000 to 2099 |
 
-**A rule** allows `max_days` in all of its `countries` together.
+### Rules
+A rule allows `max_days` in all of its `countries` together.
 - `period` is `{"days": 180}` or `{"months": 12}`, which roll, or a fixed year such as
   `{"year_from": {"month": 4, "day": 6}}`.
 - Or it's *chosen dates*, such as `{"dates": {"from": "2029-07-01", "through": "2030-06-30"}}`, with
@@ -52,11 +130,11 @@ repeats an `Idempotency-Key` header isn't done twice.
   counts nor limits any other date.
 - `counts` is `partial_days`, `midnights` or `whole_days`.
 - If `counts_transit` is false, a connection shorter than `transit_hours` (24) isn't counted.
-- With a `purpose`, `work` or `family`, it counts only the trips with that purpose. For any other
-  trip it has no entry in `fullest_windows`, `trips_at_risk` or `over_limit`, and no say in
-  `leave_by` or the earliest dates. Any other value, null, or a purpose on a minimum gets 400.
+- With a `purpose`, `work` or `family`, it counts only the trips with that purpose. It has no say in
+  any other trip's decision, and never names it. Any other value, null, or a purpose on a minimum
+  gets 400.
 
-**A minimum** is a rule that gives `min_days_outside` in place of `max_days` and `counts`. It's from
+A *minimum* is a rule that gives `min_days_outside` in place of `max_days` and `counts`. It's from
 1 to the length of the period's shortest window, taking a fixed year or chosen dates whole.
 - A *passage* runs from the departure of a leg into the rule's countries to the arrival of the next
   leg out of them. It *loses* every date from the earliest local date of its departures and arrivals
@@ -68,7 +146,8 @@ repeats an `Idempotency-Key` header isn't done twice.
 - `leave_by` allows for the dates lost on the way in and out. The way out is taken to land as many
   dates after it leaves as the passage's own last leg does, and never on an earlier date.
 
-**A trip** has a `purpose`, `work` or `family`, and `legs` from home and back, in local times. Where
+### Trips
+A trip has a `purpose`, `work` or `family`, and `legs` from home and back, in local times. Where
 a country has several time zones, add a `zone` from src/country_zones.txt. `"transit": true` on a
 leg marks the stop after it as a connection, which needs a time of day on its arrival and on its
 departure. Otherwise the answer is 400, and `field` names the first that's missing. Anywhere else, a
@@ -77,45 +156,44 @@ that time. A written time that they skip gets 400, and so does a date that they 
 a trip that breaks a limit, the adviser adds `"override": {"trips_at_risk": […]}`, with the id of
 each trip that the refusal named.
 
-A stop isn't a connection if the leg in leaves the home country and the leg out lands in it. Every
-rule counts it as if it had no mark, though the mark is listed, and still needs its times of day.
+A stop isn't a connection if the leg in leaves the home country and the leg out lands in it. Its
+mark is still listed, and still needs the times of day.
 
-**The past.** A departure or arrival has happened if its moment is now or earlier, and a trip has
-begun if its first departure, as saved, has happened. When a client, spouse or assistant changes a
-trip that has begun, the departures and arrivals that have happened must stay exactly the same: none
-altered, removed or added. A transit mark is part of its leg's arrival. Otherwise, or if they cancel
-it, the answer is 403 `adviser_only`, whether or not it would fit, and nothing is saved. So only the
-adviser records an early return after the event.
+### The past
+A trip has *begun* if its first departure, as saved, is now or earlier. Anyone but the adviser then
+gets 403 `adviser_only`, whether or not the result would fit, if they:
+- cancel it;
+- alter, remove or add a departure or an arrival that's now or earlier, or that arrival's transit
+  mark;
+- change its purpose, when a rule for its saved purpose counts any of its days, even one that's
+  ahead.
 
-They get the same answer if they change the purpose of a trip that has begun, and a rule that gives
-its saved purpose counts any day of it as saved, even one that's still ahead.
+They may request any other change, and record a separate past trip, which is checked like any other.
 
-Anyone on the file may change what's ahead to other times that are ahead, change any other trip's
-purpose, change or cancel a trip that hasn't begun, and record a separate past trip, which is
-checked like any other. The adviser may correct anything.
-
-**A change** *adds* a day if a rule counts it for the changed trip, and not for the trip as saved.
+### Changes
+A change *adds* a day if a rule counts it for the changed trip, and not for the trip as saved.
 It needs no override if it overlaps no other trip, and every window that holds an added day is then
 within its limit. So a trip that's over a limit can be shortened, but moving it may be refused. If
 the changed trip still touches a window that's over, the answer is 200 with `fits` false. Its
 `overridden` stays as it was, until the adviser overrides again or a change makes it fit.
 
-When a purpose is corrected, the trip's days leave the rules for its old purpose at once, and are
-added to those for the new one, so the correction may need an override.
+A corrected purpose moves the trip's days to the rules for that purpose, so it may need an override.
 
-**A decision** comes with 201 or 200, or with 409 if a booking is refused.
+### Decisions
+A decision comes with 201 or 200, or with 409 if a booking is refused.
 
 | Field | Meaning |
 |-|-|
 | `id`, `fits` | The trip's id if it was saved, and whether it overlaps nothing and touches no window that's over |
 | `overlaps` | Confirmed trips at the same time |
 | `fullest_windows` | For each rule, the window with the fewest days to spare that the trip touches, and the latest on a tie |
-| `trips_at_risk` | Confirmed trips that would be over a limit, from the last day of the `window` |
+| `trips_at_risk` | Confirmed trips that would be over a limit on one of their own days, from the last day of the `window` |
 | `stays[].longest_stay_days`, `leave_by` | How long that stop could last, if the client then went home |
-| `stays[].earliest_return` | The first free date with a day to spare there for the purpose that was asked for, after the trip, or in place of a refused one. If a change to a trip that has begun is refused, it's after that trip as saved |
-| `earliest_departure` | The first date, from the one asked for, on which the trip would fit with the same local times, or null. It's always null if a change to a trip that has begun doesn't fit, even one that's saved |
+| `stays[].earliest_return` | The first free date with a day to spare there for this purpose, after the trip or in place of a refused one. If a change to a begun trip is refused, it's after that trip as saved |
+| `earliest_departure` | The first date, from the one asked for, on which the trip would fit with the same local times, or null. It's null if a change to a begun trip doesn't fit |
 
-**The count** is `{"rules": […]}`, in the order of the list of rules. It leaves out any whose chosen
+### The count
+The count is `{"rules": […]}`, in the order of the list of rules. It leaves out any whose chosen
 dates don't hold the date.
 
 | Field | Meaning |
@@ -152,107 +230,16 @@ dates don't hold the date.
 - The earliest return is the first date with a day to spare, even if the day of landing wouldn't
   count. So under `whole_days` a client can land a day sooner, and under a limit of 0 midnights it's
   null, though a day trip fits.
-- An earliest departure passes over a date on which the trip would share a date with another, even
-  if it would fit.
-- It may pass over a date on which a connection is short enough only because of the clocks, and
-  that can be a whole season. Under a minimum, a connection includes its flights.
-- It's null if the clocks spoil a year's worth of dates that would otherwise do. On a trip of over a
-  year, the search may give up sooner, also with null.
+- An earliest departure shares no date with another trip, even if such a date would fit.
+- An earliest departure can pass over a date, or a whole season, in which a connection is short
+  enough only by the clocks. Under a minimum, a connection includes its flights.
+- The search for one gives up with null if the clocks spoil a year's worth of dates that would
+  otherwise do. On a trip of over a year, it may give up with null sooner.
 - A person is put on a file without being asked, by any adviser who knows their id. Once they're
   taken off, or the file is deleted, a retry of one of their earlier writes, on any file, gets 409
   `already_done`.
 - A time that the clocks repeat means the first, so a connection that leaves at the second looks
   shorter than it is.
+- The server upgrades data from before there were minimums, so going back to such a release needs a
+  backup. A release from before rules had a purpose won't start once a rule has been given one.
 - After a crash, a data file that's been cut short may be taken as it is.
-
-## What's proved, and what's tested
-The proofs have three gaps in common:
-- **They start from a saved rule and a parsed trip.** Reading a request into those, which includes
-  turning its local times into moments, is only tested. So is where a window of months or a fixed
-  year starts, and how long it is.
-- **They stop short of the reply.** Apart from *Booking*, *Every route* and *Privacy*, it's only
-  tested that a route hands the right file and trip to the proved code, and writes out its answer.
-- **They're about requests that finish,** and trust the store to keep its rows. That a decision
-  comes in time on a large file is only tested.
-
-**Proved:**
-- *Counting.* A rule counts exactly the days that its definition gives for each unbroken time in its
-  countries. No stop is dropped, except a short connection that the rule lets off, and a window
-  counts no day twice. A visit from home and straight back is never let off, whatever its mark.
-  Reading a file gives all of its rules and trips, and none of another file's.
-- *A rule for one purpose* counts a trip with that purpose just as it would without one, and no day
-  of a trip with the other. It gives that other trip no fullest window, never refuses it, and never
-  names it as at risk or over the limit.
-- *A minimum* loses exactly the dates of each passage. So no date at a stop in its countries, or on
-  the legs in and out, is a full day outside, except on a short connection that it lets off. A
-  window's limit is its length less the minimum.
-- *The count.* Each rule's window, runs and days left are as described above, and come from the same
-  days that a check goes by. Every rule is there in order, unless its chosen dates don't hold the
-  date. `days_outside` is only tested.
-- *Limits.* A trip is found to fit exactly when it overlaps no other trip, and no window that it
-  touches is over a limit, including those that end after it. Two trips that would have the client
-  away at the same moment are always found to overlap.
-- *Trips at risk.* A check names every confirmed trip that the new one would put over a limit on one
-  of that trip's own days, and names only trips that would be over. Saving a rule, or listing the
-  trips, finds every trip that's over on one of its days.
-- *Changes.* A change is found to need no override exactly when it overlaps no other trip, and no
-  window that holds an added day is over a limit. It then puts no window over a limit, or further
-  over one. A change that adds no day and overlaps nothing is saved, unless the request gets an
-  error, such as for changing the past or for a quota.
-- *Booking.* A trip is saved only if it fits, or it's a change that needs no override, or the
-  adviser overrides it. An override has to list every trip at risk, and can't allow an overlap.
-  What's saved has the legs and purpose that were checked, and no other trip is touched.
-- *The longest stay.* `leave_by` is the last date to which a stop could run, going by the rules for
-  its country and the trip's purpose, and by the date that the next trip leaves. Every earlier date
-  from the arrival would do too. It takes a connection as an ordinary stay, and a minimum's way in
-  and out as described above. A booking until that date can still be refused, since it leaves no
-  time to get home for the next trip, and an earlier stop may be over a limit of its own.
-- *The earliest return* is the first date with no trip on it that has a day to spare, in every
-  window of each rule for that country and the purpose that was asked for. If a change to a trip
-  that has begun is refused, the return is after that trip as saved, and counts its days under its
-  saved purpose. In other cases it's only tested that the return comes after a trip that's accepted
-  and counts its days, or takes the place of one that's refused.
-- *The earliest departure* isn't given for a change to a trip that has begun, unless that fits.
-  That it's then the trip's own date is only tested.
-- *The past.* A client, spouse or assistant is found to leave a begun trip's past alone exactly when
-  its departures and arrivals that have happened stay the same, with the arrivals' transit marks.
-  The client is then in the same country as before at every moment until now.
-- *Every route.* Only people on a file change its trips. Only the adviser changes its rules, adds
-  people, changes the past of a trip that has begun, or takes such a trip's days out of a count by
-  changing its purpose. The store also checks these on every change.
-- *Privacy.* A client's name, rules and trips are read only for someone on the file, or by the
-  store's checks. An outsider who asks for a file's people, rules, trips or count, or for a check,
-  gets the same refusal whatever is stored, even if there's no such file. That trusts sign-in, and
-  each of those five routes to pass on its caller. It says nothing of timing.
-
-**Checked on every change,** whichever route makes it: the store saves a trip only if it fits, or
-it's a change that needs no override, or the adviser overrides it. That check is proved to refuse:
-- an overlap;
-- a broken limit that the adviser hasn't overridden, or another trip put over a limit without being
-  named, unless it's a change that needs no override;
-- with no override, a further lost date in a window that's then short of a minimum.
-
-**Checked on every decision:** no earliest departure is given until the trip, moved to that date,
-has passed the same check as a booking. For a change, that check leaves out the trip as saved.
-
-**Only tested:**
-- Against a slow, plain model (src/model.tests): where a window of months or a fixed year starts
-  and how long it is, the local date on which the next trip leaves, and what the server replies to
-  drawn bookings, changes, corrected purposes, overrides and counts across time zones. That includes
-  that a trip which fits is really saved, and when it's marked as `overridden`.
-- That no date before the earliest departure would do, against trying each date for drawn trips.
-  That includes that a rule for the other purpose doesn't delay it. The limits above say which
-  dates it does pass over.
-- That a connection is refused without its times of day, on drawn requests in several spellings.
-- That a bare date is its first instant, wherever any zone's clocks skip or repeat 00:00.
-- That an outsider's writes, and the replies about their own files, are the same with and without a
-  client's trip and rule.
-- By examples: turning a request's local times into moments, the replies to a change of what's
-  ahead, which rules are refused and how they're listed, the other routes, and the four quotas, each
-  at its limit.
-- On the built server: that the longest trip gets its decision in time under each kind of rule, that
-  an override can name every trip on a full file, and that such a trip can then be shortened.
-  That file's count is read under 20 rules, and the trip's purpose is corrected under 20 for work.
-  On a file of 2,400 trips and 20 rules, a decision comes in time even if the clocks spoil a year's
-  worth of departures for a trip of 50 legs.
-- By simulation: races, crashes and retries.
