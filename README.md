@@ -90,7 +90,7 @@ The compiler proves these for every input. The reference below explains their te
   That trusts sign-in and each route to pass on its caller, and says nothing of timing.
 
 Two things are checked on every call. An earliest departure has to pass a booking's check, and the
-store checks each saved trip again for an overlap or a missing override.
+store's own check of each saved trip is proved to refuse an overlap or a missing override.
 
 The proofs are about requests that finish, and trust the store to keep its rows. The rest is only
 tested:
